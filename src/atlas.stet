@@ -1,0 +1,46 @@
+// Which zone server holds each part of the map.
+import ./geometry { Point, Rectangle }
+
+pub const max_areas = 1000
+
+pub data Area { bounds: Rectangle, server: Text }
+
+// An area's id is its place in `areas`. None is ever removed, so a server that reconnects finds its
+// areas as it left them, even if they came from a split.
+pub type Atlas { pub readonly areas: List<Area> = [], pub readonly online: Set<Text> = Set() }
+  // No two areas overlap.
+  claim every i, a in @areas {
+    every j, b in @areas { i == j or not a.bounds.overlaps(b.bounds) }
+  }
+
+pub table Refusal | words: Str {
+  overlap         | "overlaps another area"
+  too_many_areas  | "too many areas"
+}
+
+pub fn Atlas.new() -> Atlas { Atlas {} }
+
+pub fn Atlas.connect(edit self, server: Str) { @online.add(server) }
+
+pub fn Atlas.disconnect(edit self, server: Str) { @online.swap_remove(server) }
+
+// Returns the connected server whose area has this point.
+pub fn Atlas.server_at(self, point: Point) -> Text? {
+  area = try @areas.first_where(area => area.bounds.has(point))
+  if @online.has(area.server) { area.server } else { none }
+}
+
+// Gives `server` a new area, and returns its id. A server may also repeat a claim of its own, or
+// stand in for one that's offline by claiming exactly that server's area.
+pub fn Atlas.claim_area(edit self, server: Str, bounds: Rectangle) -> Size fails Refusal {
+  if @areas.find_where(area => area.bounds.overlaps(bounds)) is some(id) {
+    Area { bounds: taken, server: holder } = @areas[id]
+    if taken != bounds or (holder != server and @online.has(holder)) { fail :overlap }
+    @areas[id].server = server
+    return id
+  }
+
+  if @areas.size >= max_areas { fail :too_many_areas }
+  @areas.push(Area { bounds, server })
+  @areas.size - 1
+}

@@ -1,0 +1,45 @@
+import ./helpers { at, rectangle }
+
+fn west_and_east() -> Atlas {
+  var atlas = Atlas()
+  atlas.connect("west")
+  atlas.connect("east")
+  _ = atlas.claim_area("west", rectangle(0, 0, 100, 100))
+  _ = atlas.claim_area("east", rectangle(100, 0, 200, 100))
+  atlas
+}
+
+test "a border belongs to the area on its high side" {
+  atlas = west_and_east()
+  expect atlas.server_at(at(99, 0)) == "west"
+  expect atlas.server_at(at(100, 0)) == "east"
+  expect atlas.server_at(at(200, 0)) is none
+  expect atlas.server_at(at(0, 100)) is none
+}
+
+test "a claim may not overlap an area, though its holder may repeat it" {
+  var atlas = west_and_east()
+  expect atlas.claim_area("east", rectangle(99, 99, 100, 101)) fails :overlap
+  expect atlas.claim_area("east", rectangle(0, 0, 100, 100)) fails :overlap
+  expect atlas.claim_area("west", rectangle(0, 0, 50, 100)) fails :overlap
+  expect atlas.claim_area("west", rectangle(0, 0, 100, 100)) == 0
+  expect atlas.areas.size == 2
+}
+
+test "another server can take over exactly the area of one that's offline" {
+  var atlas = west_and_east()
+  atlas.disconnect("west")
+  expect atlas.server_at(at(5, 5)) is none
+  expect atlas.claim_area("east", rectangle(0, 0, 50, 100)) fails :overlap
+  expect atlas.claim_area("east", rectangle(0, 0, 100, 100)) == 0
+  expect atlas.server_at(at(5, 5)) == "east"
+}
+
+test "the number of areas is limited" {
+  var atlas = Atlas()
+  for x in 0..max_areas {
+    expect atlas.claim_area("west", rectangle(x, 0, x + 1, 1)) == x
+  }
+
+  expect atlas.claim_area("west", rectangle(0, 1, 1, 2)) fails :too_many_areas
+}

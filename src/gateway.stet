@@ -1,0 +1,57 @@
+// How the connections' tasks share the hub, and get their mail from it.
+import net
+import shared_state { SharedState }
+import tasks
+import server/listener
+import ./hub { Hub }
+import ./mailroom { Link }
+
+const mail_posted = tasks.Notify.new()
+
+pub shared port Gateway = SharedState<Hub>
+
+pub fn new(take hub: Hub) -> SharedState<Hub> { shared_state.new(hub, Hub.visit_tables) }
+
+// Makes one change to the hub, and wakes the connections that it posted mail to.
+pub fn change<R: Owned>(f: pure fn(edit Hub) -> R) -> R {
+  shared_state.change(Gateway, (hub, tx) => {
+    answer = f(edit hub)
+    for link in hub.mailroom.take_links_to_wake() { tx.wake_all(mail_signal(link)) }
+    answer
+  })
+}
+
+fn mail_signal(link: Link) -> tasks.Notify { mail_posted.derive(Int(link)) }
+
+fn has_mail(link: Link) -> Bool {
+  shared_state.read(Gateway, hub => hub.mailroom.backlog(link) > 0)
+}
+
+// Sends the connection its mail until a line arrives, and returns that line. Returns none if the
+// hub has ended the connection.
+pub fn next_line(edit connection: listener.Connection, link: Link, max_size: Size) -> List<u8>? {
+  loop {
+    if not send_mail(edit connection, link) { return none }
+    connection.mark_idle()
+    line = connection.read_line_or(max_size, mail_signal(link), () => has_mail(link))
+    if line is not none { return line }
+  }
+}
+
+// Returns false if that was the connection's last mail.
+fn send_mail(edit connection: listener.Connection, link: Link) -> Bool {
+  if not has_mail(link) { return true }
+  mail = change(hub => hub.mailroom.collect(link))
+  connection.send(mail.text)
+  not mail.is_last
+}
+
+pub fn send_goodbye(socket: net.Conn, reason: listener.EndReason) {
+  match reason {
+    :full => _ = Net.write(socket, "bye full\n")
+    :draining => _ = Net.write(socket, "bye shutting down\n")
+    :idle => _ = Net.write(socket, "bye silent too long\n")
+    :too_long => _ = Net.write(socket, "bye line too long\n")
+    :stopped(_) | :closed | :aborted => {}
+  }
+}

@@ -1,0 +1,28 @@
+// Points and rectangles on the map, in whole units of the game's choosing.
+
+pub type Coordinate = Int where -1_000_000_000 <= it <= 1_000_000_000
+
+pub data Point { x: Coordinate, y: Coordinate }
+
+// It includes its low edges and not its high ones, so that neighbors share no point.
+pub data Rectangle { low: Point, high: Point } where low.x < high.x and low.y < high.y
+
+pub fn Point.words(self) -> Text { "{@x} {@y}" }
+
+pub fn Rectangle.words(self) -> Text { "{@low.words()} {@high.words()}" }
+
+// Returns none if the rectangle would be empty.
+pub fn Rectangle.between(low: Point, high: Point) -> Rectangle? {
+  if low.x < high.x and low.y < high.y { Rectangle { low, high } } else { none }
+}
+
+pub fn Rectangle.has(self, point: Point) -> Bool {
+  @low.x <= point.x < @high.x and @low.y <= point.y < @high.y
+}
+
+pub fn Rectangle.overlaps(self, other: Rectangle) -> Bool {
+  @low.x < other.high.x
+    and other.low.x < @high.x
+    and @low.y < other.high.y
+    and other.low.y < @high.y
+}
