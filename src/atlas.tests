@@ -1,13 +1,4 @@
-import ./helpers { at, rectangle }
-
-fn west_and_east() -> Atlas {
-  var atlas = Atlas()
-  atlas.connect("west")
-  atlas.connect("east")
-  _ = atlas.claim_area("west", rectangle(0, 0, 100, 100))
-  _ = atlas.claim_area("east", rectangle(100, 0, 200, 100))
-  atlas
-}
+import ./helpers { at, rectangle, west_and_east }
 
 test "a border belongs to the area on its high side" {
   atlas = west_and_east()
