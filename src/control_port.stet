@@ -32,19 +32,19 @@ pub fn handle_connection(edit connection: listener.Connection, credentials: Cred
 unique type ZoneSession { server: Text } cleanup disconnect_zone(server)
 
 fn disconnect_zone(server: Str) {
-  gateway.change(hub => hub.disconnect_zone(server))
+  gateway.change((hub, now) => hub.disconnect_zone(server, now))
   Log.line("zone server {server} disconnected")
 }
 
 fn serve_zone(edit connection: listener.Connection, server: Str) {
-  link = gateway.change(hub => hub.connect_zone(server))
+  link = gateway.change((hub, _) => hub.connect_zone(server))
     else return connection.send("bye already connected\n")
   session = ZoneSession { server }
   Log.line("zone server {server} connected")
 
   while gateway.next_line(edit connection, link, max_line_size) is some(line) {
     message = parse_zone_line(line) else return connection.send("bye bad line\n")
-    gateway.change(hub => hub.hear_zone(session.server, message))
+    gateway.change((hub, now) => hub.hear_zone(session.server, message, now))
   }
 }
 

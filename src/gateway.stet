@@ -6,6 +6,7 @@ import server/listener
 import ./hub { Hub }
 import ./mailroom { Link }
 
+const tick_interval = 50ms
 const mail_posted = tasks.Notify.new()
 
 pub shared port Gateway = SharedState<Hub>
@@ -13,12 +14,20 @@ pub shared port Gateway = SharedState<Hub>
 pub fn new(take hub: Hub) -> SharedState<Hub> { shared_state.new(hub, Hub.visit_tables) }
 
 // Makes one change to the hub, and wakes the connections that it posted mail to.
-pub fn change<R: Owned>(f: pure fn(edit Hub) -> R) -> R {
+pub fn change<R: Owned>(f: pure fn(edit Hub, MonotonicTime) -> R) -> R {
   shared_state.change(Gateway, (hub, tx) => {
-    answer = f(edit hub)
+    answer = f(edit hub, Clock.monotonic())
     for link in hub.mailroom.take_links_to_wake() { tx.wake_all(mail_signal(link)) }
     answer
   })
+}
+
+pub fn keep_time() {
+  while tasks.sleep(tick_interval) is :woke {
+    tasks.isolated(() => change((hub, now) => hub.tick(now))) catch why {
+      Log.line("a tick failed: {why}")
+    }
+  }
 }
 
 fn mail_signal(link: Link) -> tasks.Notify { mail_posted.derive(Int(link)) }
@@ -41,7 +50,7 @@ pub fn next_line(edit connection: listener.Connection, link: Link, max_size: Siz
 // Returns false if that was the connection's last mail.
 fn send_mail(edit connection: listener.Connection, link: Link) -> Bool {
   if not has_mail(link) { return true }
-  mail = change(hub => hub.mailroom.collect(link))
+  mail = change((hub, _) => hub.mailroom.collect(link))
   connection.send(mail.text)
   not mail.is_last
 }

@@ -1,5 +1,13 @@
+import codec
+import sha256
 import ./atlas { Atlas }
 import ./geometry { Coordinate, Point, Rectangle }
+
+pub const ticket_key = "a-key-for-the-tests"
+
+pub fn sign(text: Str) -> Text {
+  "{text}.{codec.hex(sha256.hmac(ticket_key, text).to_send())}"
+}
 
 pub fn at(x: Coordinate, y: Coordinate) -> Point { Point { x, y } }
 

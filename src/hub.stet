@@ -2,24 +2,33 @@
 // socket. What's to be sent goes into the mailroom, in the same change as its cause.
 import shared_state { Table, Visitor }
 import ./atlas { Atlas }
+import ./character { Character, Order, Surroundings, lease_wait }
+import ./geometry { Point }
 import ./mailroom { Link, Mailroom }
 import ./protocol { ZoneMessage }
 
 const max_zone_backlog = 64 << 20
+const max_player_backlog = 256 << 10
+
+pub data Settings { spawn: Point }
 
 data Zone { link: Link }
 
 pub type Hub {
+  settings: Settings,
+  started_at: MonotonicTime,
   pub mailroom: Mailroom = Mailroom(),
   atlas: Frozen<Atlas> = Frozen.of(Atlas()),  // It's frozen so that a change needn't copy it.
   zones: Table<Text, Zone> = Table(),         // the servers that are connected
+  characters: Table<Text, Character> = Table(),
 }
 
-pub fn Hub.new() -> Hub { Hub {} }
+pub fn Hub.new(settings: Settings, now: MonotonicTime) -> Hub { Hub { settings, started_at: now } }
 
 pub fn Hub.visit_tables(edit self, edit visitor: Visitor) {
   @mailroom.visit_tables(edit visitor)
   @zones.visit(edit visitor)
+  @characters.visit(edit visitor)
 }
 
 // Returns none if a server of that name is already connected.
@@ -36,14 +45,20 @@ pub fn Hub.connect_zone(edit self, server: Str) -> Link? {
   link
 }
 
-pub fn Hub.disconnect_zone(edit self, server: Str) {
+pub fn Hub.disconnect_zone(edit self, server: Str, now: MonotonicTime) {
   link = @zones.get(server)?.link else return
   @mailroom.close(link)
   @zones.remove(server)
   @atlas.edit_value(atlas => atlas.disconnect(server))
+  for name in @characters.keys_where((_, character) => character.owner() == server) {
+    @tell_player(name, "interrupted")
+    orders = @characters.at_to_edit(name).lose(server, now)
+    @send_orders(name, orders)
+    @advance(name, now)
+  }
 }
 
-pub fn Hub.hear_zone(edit self, server: Str, message: ZoneMessage) {
+pub fn Hub.hear_zone(edit self, server: Str, message: ZoneMessage, now: MonotonicTime) {
   match message {
     :ping => @tell_zone(server, "pong")
     :claim_area(bounds) => {
@@ -53,6 +68,74 @@ pub fn Hub.hear_zone(edit self, server: Str, message: ZoneMessage) {
 
       @announce_area(id)
     }
+    :report(name, report) => {
+      edit character = @characters.get_to_edit(name) else return
+      orders = character.hear(server, report, now)
+      @send_orders(name, orders)
+      @advance(name, now)
+    }
+    :tell(name, event) => {
+      character = @characters.get(name) else return
+      if character.owner() == server { @tell_player(name, "event {event}") }
+    }
+  }
+}
+
+// A new connection takes the character over from an old one, which may be dead without knowing it.
+pub fn Hub.connect_player(edit self, name: Str, now: MonotonicTime) -> Link {
+  link = @mailroom.open(max_player_backlog)
+  @mailroom.post(link, "welcome {name}")
+
+  // A server may still hold a lease from the gateway that ran before this one.
+  newcomer = Character(@settings.spawn, not_before: @started_at + lease_wait)
+  edit character = @characters.get_or_insert(name, newcomer)
+  if replace(edit character.player, link) is some(replaced) { @mailroom.end(replaced, "replaced") }
+  @advance(name, now)
+  link
+}
+
+pub fn Hub.disconnect_player(edit self, name: Str, link: Link, now: MonotonicTime) {
+  @mailroom.close(link)
+  if not @is_playing(name, link) { return }
+  @characters.at_to_edit(name).player = none
+  @advance(name, now)
+}
+
+pub fn Hub.hear_player(edit self, name: Str, link: Link, command: Str, now: MonotonicTime) {
+  if not @is_playing(name, link) { return }
+  @characters.at_to_edit(name).hold(command)
+  @advance(name, now)
+}
+
+fn Hub.is_playing(self, name: Str, link: Link) -> Bool { @characters.get(name)?.player == link }
+
+// Does whatever has come due with time.
+pub fn Hub.tick(edit self, now: MonotonicTime) {
+  for name in @characters.keys_where((_, character) => character.needs_attention(now)) {
+    @advance(name, now)
+  }
+}
+
+// Commands are delivered before the character's next step, which may stop its owner, and again
+// after it, since it may have found one.
+fn Hub.advance(edit self, name: Str, now: MonotonicTime) {
+  @deliver(name)
+  orders = @characters.at_to_edit(name).advance(Surroundings { atlas: @atlas.value, now })
+  @send_orders(name, orders)
+  @deliver(name)
+  if @characters.at(name).phase is :gone { @characters.remove(name) }
+}
+
+fn Hub.deliver(edit self, name: Str) {
+  delivery = @characters.at_to_edit(name).deliver() else return
+  for index, command in delivery.batch.commands {
+    @tell_zone(delivery.server, "command {name} {delivery.batch.first_number + index} {command}")
+  }
+}
+
+fn Hub.send_orders(edit self, name: Str, orders: [Order]) {
+  for order in orders {
+    @tell_zone(order.server, protocol.order_line(name, order.action))
   }
 }
 
@@ -64,4 +147,8 @@ fn Hub.announce_area(edit self, id: Size) {
 // A server that's offline has dropped all that it had, so there's nothing to tell it.
 fn Hub.tell_zone(edit self, server: Str, take line: Text) {
   if @zones.get(server)?.link is some(link) { @mailroom.post(link, line) }
+}
+
+fn Hub.tell_player(edit self, name: Str, take line: Text) {
+  if @characters.at(name).player is some(link) { @mailroom.post(link, line) }
 }

@@ -9,18 +9,41 @@ import server/config
 import server/listener
 import ./control_port { Credentials }
 import ./gateway { Gateway }
-import ./hub { Hub }
+import ./geometry { Coordinate, Point }
+import ./hub { Hub, Settings }
+import ./player_port
 import ./protocol
 
+const min_key_size = 16
+
 data Options is cli.Cli {
-  control: net.Address,  // where zone servers connect
+  listen: net.Address,      // where players connect
+  control: net.Address,     // where zone servers connect
+  spawn_x: Coordinate = 0,  // where a character starts
+  spawn_y: Coordinate = 0,
 }
 
 // The exit code is 2 for a bad setting, and 1 for any other failure.
 fn main() {
   options = cli.read<Options>("gateway")
   credentials = read_credentials()
-  with Gateway = gateway.new(Hub()) { serve_control(options.control, credentials) }
+  ticket_key = read_ticket_key()
+  spawn = Point { x: options.spawn_x, y: options.spawn_y }
+  with Gateway = gateway.new(Hub(Settings { spawn }, Clock.monotonic())) {
+    _ = tasks.all(
+      () => serve_players(options.listen, ticket_key),
+      () => serve_control(options.control, credentials),
+    )
+  }
+}
+
+fn read_ticket_key() -> settings.Secret {
+  key = settings.secret("TICKET_KEY") else fail settings.invalid("TICKET_KEY", "is required")
+  if key.expose().size < min_key_size {
+    fail settings.invalid("TICKET_KEY", "has to be at least {min_key_size} bytes")
+  }
+
+  key
 }
 
 fn read_credentials() -> Credentials {
@@ -32,6 +55,18 @@ fn read_credentials() -> Credentials {
   Credentials { zones }
 }
 
+fn serve_players(address: net.Address, ticket_key: settings.Secret) {
+  has_listened = listener.serve(
+    address.host,
+    address.port,
+    player_port.options,
+    port => Console.line("players on {address.line_with_port(port)}"),
+    connection => player_port.handle_connection(edit connection, ticket_key),
+    gateway.send_goodbye,
+  )
+  if not has_listened { tasks.quit(1) }
+}
+
 fn serve_control(address: net.Address, credentials: Credentials) {
   has_listened = listener.serve(
     address.host,
@@ -40,6 +75,7 @@ fn serve_control(address: net.Address, credentials: Credentials) {
     port => Console.line("control on {address.line_with_port(port)}"),
     connection => control_port.handle_connection(edit connection, credentials),
     gateway.send_goodbye,
+    background: gateway.keep_time,
   )
   if not has_listened { tasks.quit(1) }
 }

@@ -1,17 +1,22 @@
 // These tests run the real main on a simulated network and clock.
 import tasks
 import server/scenarios { checkpoint, close, connect_to, send_sigterm, wait, write_bytes }
+import ./helpers { sign, ticket_key }
 
 with scenarios
 
+const players = 7000
 const control = 8090
 
 fn with_gateway(scene: fn()) {
   scenarios.run(
     main,
     settings: [
+      "--listen",
+      "127.0.0.1:{players}",
       "--control",
       "127.0.0.1:{control}",
+      "TICKET_KEY={ticket_key}",
       "ZONE_TOKENS=west:token-of-the-west,east:token-of-the-east,spare:token-of-the-spare",
     ],
     scene,
@@ -35,6 +40,25 @@ fn send_last(connection: Str, text: Str) -> Text {
 fn dial_in(server: Str) -> Text {
   connect_to(server, control)
   send(server, "zone token-of-the-{server}\n")
+}
+
+fn play(connection: Str, name: Str) -> Text {
+  connect_to(connection, players)
+  send(connection, "play {sign("{name}.99999999999")}\n")
+}
+
+// West and east meet at x = 100, and Ann is in the west.
+fn with_ann_in_the_west(scene: fn()) {
+  with_gateway(() => {
+    wait(4s)
+    _ = dial_in("west")
+    _ = dial_in("east")
+    _ = send("west", "claim 0 0 100 100\n")
+    _ = send("east", "claim 100 0 200 100\n")
+    expect play("ann", "ann") == "welcome ann\n"
+    expect receive("west") == "enter ann 0 0\n"
+    scene()
+  })
 }
 
 test "a zone server claims an area, and finds it again when it reconnects" {
@@ -97,5 +121,73 @@ test "a shutdown doesn't wait for an idle connection" {
     expect since.exit_codes() == [0]
     expect checkpoint().at - since.at < 3000
     expect receive("west") == "bye shutting down\n"
+  })
+}
+
+test "commands reach the owner, and only the owner's events reach the player" {
+  with_ann_in_the_west(() => {
+    expect send("ann", "look\nsay  hi ✓ \n") == ""
+    expect receive("west") == "command ann 1 look\ncommand ann 2 say  hi ✓ \n"
+    expect send("east", "tell ann a lie\ntell nobody hello\nat nobody 1 1\n") == ""
+    _ = send("west", "tell ann a  field\n")
+    expect receive("ann") == "event a  field\n"
+  })
+}
+
+test "a player needs a ticket, and can't slip a line to a server" {
+  with_ann_in_the_west(() => {
+    connect_to("bob", players)
+    expect send_last("bob", "play ann.99999999999.00\n") == "bye bad ticket\n"
+    expect send_last("bob", "play {sign("ann.1")}\n") == "bye bad ticket\n"
+    expect send_last("bob", "zone token-of-the-spare\n") == "bye bad line\n"
+    expect send_last("ann", "look\rleave bob\n") == "bye bad line\n"
+    expect receive("west") == "leave ann\n"
+  })
+}
+
+test "a second connection takes the character over" {
+  with_ann_in_the_west(() => {
+    expect play("phone", "ann") == "welcome ann\n"
+    expect send_last("ann", "") == "bye replaced\n"
+    _ = send("phone", "look\n")
+    expect receive("west") == "command ann 1 look\n"
+  })
+}
+
+test "a character that has left is forgotten" {
+  with_ann_in_the_west(() => {
+    _ = send("ann", "wave\n")
+    close("ann")
+    expect send("west", "at ann 7 7\n") == "command ann 1 wave\nleave ann\n"
+    _ = send("west", "left ann\n")
+    _ = play("ann", "ann")
+    _ = send("ann", "look\n")
+    expect receive("west") == "enter ann 0 0\ncommand ann 1 look\n"
+  })
+}
+
+test "a player stays connected while their server restarts, and no command is sent twice" {
+  with_ann_in_the_west(() => {
+    _ = send("ann", "before\n")
+    expect send("west", "at ann 7 8\n") == "command ann 1 before\n"
+    close("west")
+    expect send("ann", "during\n") == "interrupted\n"
+    _ = dial_in("west")
+    wait(3s)
+    expect send("west", "ping\n") == "pong\n"
+    wait(1s)
+    expect receive("west") == "enter ann 7 8\ncommand ann 2 during\n"
+  })
+}
+
+test "no character enters until an earlier gateway's leases have run out" {
+  with_gateway(() => {
+    _ = dial_in("west")
+    _ = send("west", "claim 0 0 100 100\n")
+    _ = play("ann", "ann")
+    wait(3s)
+    expect send("west", "ping\n") == "pong\n"
+    wait(1s)
+    expect receive("west") == "enter ann 0 0\n"
   })
 }

@@ -1,9 +1,14 @@
-// Parses the lines that arrive. README.md describes them.
+// The lines that zone servers send and get. README.md describes them.
+import ./character { Action, Report }
 import ./geometry { Coordinate, Point, Rectangle }
 
 const max_name_size = 32
 
-pub type ZoneMessage = ping | claim_area(Rectangle)
+pub type ZoneMessage =
+  | ping
+  | claim_area(Rectangle)
+  | report(name: Text, report: Report)
+  | tell(name: Text, event: Text)
 
 // Returns none if the line has a control character, since with a CR, say, a part of it could pass
 // for a line of the gateway's own when it's passed on.
@@ -22,8 +27,25 @@ pub fn parse_zone_message(line: Str) -> ZoneMessage? {
     ["ping"] => :ping
     ["claim", x0, y0, x1, y1] =>
       :claim_area(try Rectangle.between(try parse_point(x0, y0), try parse_point(x1, y1)))
+    ["at", name, x, y] => :report(name, :position(try parse_point(x, y)))
+    ["left", name] => :report(name, :left)
+    ["tell", name, _, ..] => :tell(name, try after_words(line, 2))
     else => none
   }
+}
+
+pub fn order_line(name: Str, action: Action) -> Text {
+  match action {
+    :enter(position) => "enter {name} {position.words()}"
+    :leave => "leave {name}"
+  }
+}
+
+// Returns the rest of the line exactly as it is, spaces and all.
+fn after_words(line: Str, count: Size) -> Str? {
+  var rest = line
+  for _ in 0..count { rest = try rest.cut(' ').1 }
+  rest
 }
 
 fn parse_coordinate(word: Str) -> Coordinate? { Coordinate.of(try word.to_int()) }

@@ -1,0 +1,40 @@
+// Handles one player's connection.
+import settings
+import server/config
+import server/listener
+import ./gateway
+import ./mailroom { Link }
+import ./protocol
+import ./ticket
+
+const max_line_size = 1024
+
+pub const options: listener.Options = listener.Options {
+  idle_timeout: 10s,
+  shutdown_timeout: 4s,
+  files_per_connection: 0,
+}
+
+// However the connection ends, even in a panic, the hub hears of it.
+unique type PlayerSession { name: Text, link: Link } cleanup disconnect_player(name, link)
+
+fn disconnect_player(name: Str, link: Link) {
+  gateway.change((hub, now) => hub.disconnect_player(name, link, now))
+}
+
+pub fn handle_connection(edit connection: listener.Connection, ticket_key: settings.Secret) {
+  connection.mark_idle()
+  greeting = connection.read_line(max_line_size).utf8_lossy()
+  given = greeting.strip_prefix("play ") else return connection.send("bye bad line\n")
+  name = ticket.verify(given, ticket_key.expose(), Clock.now())
+    else return connection.send("bye bad ticket\n")
+  if not config.has_memory_for_growth() { fail listener.EndReason.full }
+
+  link = gateway.change((hub, now) => hub.connect_player(name, now))
+  session = PlayerSession { name, link }
+  connection.idle_timeout = forever  // A player may only listen. TCP keepalive drops a dead one.
+  while gateway.next_line(edit connection, link, max_line_size) is some(line) {
+    command = protocol.printable_text(line) else return connection.send("bye bad line\n")
+    gateway.change((hub, now) => hub.hear_player(session.name, link, command, now))
+  }
+}
