@@ -1,5 +1,5 @@
 // Which zone server holds each part of the map.
-import ./geometry { Point, Rectangle }
+import ./geometry { Distance, Point, Rectangle }
 
 pub const max_areas = 1000
 
@@ -28,6 +28,14 @@ pub fn Atlas.disconnect(edit self, server: Str) { @online.swap_remove(server) }
 pub fn Atlas.server_at(self, point: Point) -> Text? {
   area = try @areas.first_where(area => area.bounds.has(point))
   if @online.has(area.server) { area.server } else { none }
+}
+
+// Returns the server that a character at `point` should be handed to, or none if it should stay
+// with `owner`. It stays while it's within the margin of any of its owner's areas, and also where
+// there's nobody to take it.
+pub fn Atlas.next_owner(self, owner: Str, point: Point, margin: Distance) -> Text? {
+  if @areas.any(area => area.bounds.is_near(point, margin) and area.server == owner) { return none }
+  @server_at(point)
 }
 
 // Gives `server` a new area, and returns its id. A server may also repeat a claim of its own, or

@@ -34,3 +34,18 @@ test "the number of areas is limited" {
 
   expect atlas.claim_area("west", rectangle(0, 1, 1, 2)) fails :too_many_areas
 }
+
+test "a character changes hands only once it's past the margin" {
+  atlas = west_and_east()
+  expect atlas.next_owner("west", at(110, 50), 10) is none
+  expect atlas.next_owner("west", at(111, 50), 10) == "east"
+  expect atlas.next_owner("east", at(90, 50), 10) is none
+  expect atlas.next_owner("east", at(89, 50), 10) == "west"
+}
+
+test "a character stays with its owner where there's nobody to take it" {
+  var atlas = west_and_east()
+  expect atlas.next_owner("west", at(500, 500), 10) is none
+  atlas.disconnect("east")
+  expect atlas.next_owner("west", at(150, 50), 10) is none
+}

@@ -2,46 +2,84 @@
 // the rules here need no network and no clock.
 import ./atlas { Atlas }
 import ./command_queue { Batch, CommandQueue }
-import ./geometry { Point }
+import ./geometry { Distance, Point }
 import ./mailroom { Link }
 
 // A server may run its characters for 3 s after a ping that was answered, even if it's cut off and
 // doesn't know it. The extra second allows for a slow clock, and for it to save them.
 pub const lease_wait = 4s
 
+const retry_delay = 2s  // after a handover that failed
+
+pub data Rules { margin: Distance, max_hold: Duration }
+
+// No two handovers have the same id, so a late answer can't be taken for a later one's.
+pub data Handover { id: Int, from: Text, to: Text, deadline: MonotonicTime }
+
+// A handover has two rounds. The owner freezes the character and sends its state, and then the next
+// server is offered that state. Neither runs the character until the gateway has chosen between
+// them, so it can call the handover off at any point without hearing from either.
 pub type Phase =
-  | unowned(not_before: MonotonicTime)
+  | unowned(not_before: MonotonicTime, state: Text?)
   | running(owner: Text)
+  | freezing(Handover)
+  | offered(Handover, state: Text)
   | leaving(owner: Text)  // The owner has been told to put it away, and hasn't yet said it has.
   | gone
 
 // What a server says about a character.
-pub type Report = position(Point) | left
+pub type Report =
+  | position(Point)
+  | frozen(id: Int, position: Point, state: Text)
+  | ready(id: Int)
+  | refused(id: Int)
+  | left
 
-pub type Action = enter(Point) | leave
+// Why a handover was called off.
+pub type Setback = refused | timed_out | server_lost | turned_back
+
+pub type Action =
+  | enter(Point, state: Text?)
+  | leave
+  | freeze(id: Int)
+  | offer(id: Int, position: Point, state: Text)
+  | own(from: Text)
+  | drop
+  | resume(instead_of: Text, Setback)
+  | forget
 
 pub data Order { server: Text, action: Action }
 
 pub data Delivery { server: Text, batch: Batch }
 
-pub data Surroundings { atlas: read Atlas, now: MonotonicTime }
+pub data Surroundings { atlas: Frozen<Atlas>, rules: Rules, now: MonotonicTime, handover_id: Int }
 
 pub type Character {
   pub player: Link? = none,
   pub readonly phase: Phase,
   pub readonly position: Point,
   pub readonly commands: CommandQueue = CommandQueue(),
+  retry_at: MonotonicTime? = none,
 }
 
 pub fn Character.new(position: Point, not_before: MonotonicTime) -> Character {
-  Character { position, phase: :unowned(not_before) }
+  Character { position, phase: :unowned(not_before, none) }
 }
 
 pub fn Character.owner(self) -> Text? {
   match @phase {
     :running(owner) | :leaving(owner) => owner
-    :unowned(_) | :gone => none
+    :freezing(handover) | :offered(handover, _) => handover.from
+    :unowned(_, _) | :gone => none
   }
+}
+
+pub fn Character.handover(self) -> Handover? {
+  if @phase is :freezing(handover) | :offered(handover, _) { handover } else { none }
+}
+
+pub fn Character.involves(self, server: Str) -> Bool {
+  @owner() == server or @handover()?.to == server
 }
 
 pub fn Character.hold(edit self, take command: Text) { @commands.hold(command) }
@@ -54,11 +92,22 @@ pub fn Character.deliver(edit self) -> Delivery? {
 }
 
 // A report that's late, or from a server that has no say, is ignored.
-pub fn Character.hear(edit self, server: Str, report: Report, now: MonotonicTime) -> List<Order> {
-  match (report, @phase) {
-    (:position(point), :running(owner) | :leaving(owner)) if server == owner => @position = point
-    (:left, :leaving(owner)) if server == owner => @phase = :unowned(now)
-    else => {}
+pub fn Character.hear(edit self, server: Str, report: Report, around: Surroundings) -> List<Order> {
+  match report {
+    :position(point) => if @owner() == server and @phase is not :offered(_, _) { @position = point }
+    :frozen(id, position, state) => if copy @phase is :freezing(handover) {
+      if handover.id == id and handover.from == server {
+        @position = position
+        return @offer(handover, state, around)
+      }
+    }
+    :ready(id) => if @offer_to(server, id) is some(handover) { return @complete(handover, around) }
+    :refused(id) => if @offer_to(server, id) is some(handover) {
+      return @call_off(handover, :refused, around.now)
+    }
+    :left => if @phase is :leaving(owner) and owner == server {
+      @phase = :unowned(around.now, none)
+    }
   }
 
   []
@@ -66,23 +115,46 @@ pub fn Character.hear(edit self, server: Str, report: Report, now: MonotonicTime
 
 // Call this when a server's connection has ended.
 pub fn Character.lose(edit self, server: Str, now: MonotonicTime) -> List<Order> {
-  if @owner() == server { @phase = :unowned(now + lease_wait) }
-  []
+  handover = @handover()
+  if handover is some(doomed) and doomed.to == server {
+    return @call_off(doomed, :server_lost, now)
+  }
+
+  if @owner() != server { return [] }
+
+  // An owner that has frozen the character can't still be running it, and its state is up to date.
+  @phase = match @phase {
+    :offered(_, state) => :unowned(now, state)
+    else => :unowned(now + lease_wait, none)
+  }
+
+  if handover is some(doomed) { [Order { server: doomed.to, action: :forget }] } else { [] }
 }
 
 // Whether `advance` has something to do just because time has passed.
 pub fn Character.needs_attention(self, now: MonotonicTime) -> Bool {
-  @phase is :unowned(not_before) and now >= not_before
+  match @phase {
+    :unowned(not_before, _) => now >= not_before
+    :running(_) => @retry_at is some(time) and now >= time
+    :freezing(handover) | :offered(handover, _) => now >= handover.deadline
+    :leaving(_) | :gone => false
+  }
 }
 
-// Takes the step that's due, if any. Call it after each change, and when `needs_attention` says to.
+// Takes the step that's due, if any. Call it after each change to the character or the map, and
+// when `needs_attention` says to.
 pub fn Character.advance(edit self, around: Surroundings) -> List<Order> {
   match copy @phase {
-    :unowned(not_before) => if around.now >= not_before { @find_owner(around.atlas) } else { [] }
-    :running(owner) => {
-      if @is_wanted() { return [] }
-      @phase = :leaving(owner)
-      [Order { server: owner, action: :leave }]
+    :unowned(not_before, state) => if around.now >= not_before {
+      @find_owner(state, around.atlas)
+    } else {
+      []
+    }
+    :running(owner) => if @is_wanted() { @follow(owner, around) } else { @leave(owner) }
+    :freezing(handover) | :offered(handover, _) => if around.now >= handover.deadline {
+      @call_off(handover, :timed_out, around.now)
+    } else {
+      []
     }
     :leaving(_) | :gone => []
   }
@@ -91,13 +163,72 @@ pub fn Character.advance(edit self, around: Surroundings) -> List<Order> {
 // A character stays after its player has disconnected, until their last commands are delivered.
 fn Character.is_wanted(self) -> Bool { @player is not none or not @commands.held.is_empty() }
 
-fn Character.find_owner(edit self, atlas: Atlas) -> List<Order> {
-  if not @is_wanted() {
+fn Character.find_owner(edit self, state: Text?, atlas: Atlas) -> List<Order> {
+  if not @is_wanted() and state is none {
     @phase = :gone
     return []
   }
 
   server = atlas.server_at(@position) else return []
   @phase = :running(server)
-  [Order { server, action: :enter(@position) }]
+  [Order { server, action: :enter(@position, state) }]
+}
+
+fn Character.leave(edit self, owner: Str) -> List<Order> {
+  @phase = :leaving(owner)
+  [Order { server: owner, action: :leave }]
+}
+
+// Starts a handover if the character has gone far enough.
+fn Character.follow(edit self, owner: Str, around: Surroundings) -> List<Order> {
+  if @retry_at is some(time) and around.now < time { return [] }
+  @retry_at = none
+  to = @next_owner(owner, around) else return []
+  id = around.handover_id
+  @phase = :freezing(Handover { id, from: owner, to, deadline: around.now + around.rules.max_hold })
+  [Order { server: owner, action: :freeze(id) }]
+}
+
+fn Character.next_owner(self, owner: Str, around: Surroundings) -> Text? {
+  around.atlas.next_owner(owner, @position, around.rules.margin)
+}
+
+// The character may have stepped back before it was frozen, and the map may change at any time.
+fn Character.is_still_due(self, handover: Handover, around: Surroundings) -> Bool {
+  @next_owner(handover.from, around) == handover.to
+}
+
+fn Character.offer(edit self, handover: Handover, state: Str, around: Surroundings) -> List<Order> {
+  if not @is_still_due(handover, around) { return @call_off(handover, :turned_back, around.now) }
+  @phase = :offered(handover, state)
+  [Order { server: handover.to, action: :offer(handover.id, @position, state) }]
+}
+
+// Returns the handover, if it's waiting for this server's answer to this offer.
+fn Character.offer_to(self, server: Str, id: Int) -> Handover? {
+  :offered(handover, _) = @phase else return none
+  if handover.id == id and handover.to == server { handover } else { none }
+}
+
+fn Character.complete(edit self, handover: Handover, around: Surroundings) -> List<Order> {
+  if not @is_still_due(handover, around) { return @call_off(handover, :turned_back, around.now) }
+  @phase = :running(handover.to)
+  [
+    Order { server: handover.from, action: :drop },
+    Order { server: handover.to, action: :own(handover.from) },
+  ]
+}
+
+fn Character.call_off(
+  edit self,
+  handover: Handover,
+  why: Setback,
+  now: MonotonicTime,
+) -> List<Order> {
+  @phase = :running(handover.from)
+  @retry_at = now + retry_delay
+  [
+    Order { server: handover.to, action: :forget },
+    Order { server: handover.from, action: :resume(handover.to, why) },
+  ]
 }

@@ -1,15 +1,22 @@
 import ./helpers { at, west_and_east }
 
 // A character, with a map and a clock around it.
-data Bench { character: Character, atlas: Atlas, now: MonotonicTime }
+data Bench { character: Character, atlas: Atlas, now: MonotonicTime, handover_id: Int = 1 }
+
+fn Bench.surroundings(self) -> Surroundings {
+  rules = Rules { margin: 10, max_hold: 500ms }
+  Surroundings { atlas: Frozen.of(@atlas), rules, now: @now, handover_id: @handover_id }
+}
 
 fn Bench.advance(edit self, after: Duration = 0s) -> List<Order> {
   @now += after
-  @character.advance(Surroundings { atlas: @atlas, now: @now })
+  orders = @character.advance(@surroundings())
+  @handover_id += orders.count(order => order.action is :freeze(_))
+  orders
 }
 
 fn Bench.hear(edit self, server: Str, report: Report) -> List<Order> {
-  orders = @character.hear(server, report, @now)
+  orders = @character.hear(server, report, @surroundings())
   orders + @advance()
 }
 
@@ -29,7 +36,7 @@ fn running_in_the_west() -> Bench {
   now = Clock.monotonic()
   var bench = Bench { character: Character(at(50, 50), now), atlas: west_and_east(), now }
   bench.character.player = Link(1)
-  expect bench.advance() == [order("west", :enter(at(50, 50)))]
+  expect bench.advance() == [order("west", :enter(at(50, 50), none))]
   bench
 }
 
@@ -68,7 +75,7 @@ test "a player who comes straight back waits until the character has been put aw
   bench.character.player = Link(2)
   bench.character.hold("a")
   expect bench.advance(after: 1h) == [] and bench.character.deliver() is none
-  expect bench.hear("west", :left) == [order("west", :enter(at(50, 50)))]
+  expect bench.hear("west", :left) == [order("west", :enter(at(50, 50), none))]
   expect bench.character.deliver() == delivery("west", 1, ["a"])
 }
 
@@ -78,7 +85,7 @@ test "a lost server's character gets no new owner until the lease has run out" {
   _ = bench.atlas.claim_area("east", bench.atlas.areas[0].bounds)
   bench.character.hold("a")
   expect bench.advance(after: 3999ms) == [] and bench.character.deliver() is none
-  expect bench.advance(after: 1ms) == [order("east", :enter(at(50, 50)))]
+  expect bench.advance(after: 1ms) == [order("east", :enter(at(50, 50), none))]
   expect bench.character.deliver() == delivery("east", 1, ["a"])
 }
 
@@ -88,4 +95,100 @@ test "a character isn't forgotten while a lost server may still be running it" {
   bench.character.player = none
   expect bench.advance(after: 3999ms) == [] and bench.character.phase != :gone
   expect bench.advance(after: 1ms) == [] and bench.character.phase == :gone
+}
+
+// A handover to the east has begun, and one command is held.
+fn freezing() -> Bench {
+  var bench = running_in_the_west()
+  expect bench.hear("west", :position(at(111, 50))).last() == order("west", :freeze(1))
+  bench.character.hold("a")
+  expect bench.character.deliver() is none
+  bench
+}
+
+fn offered() -> Bench {
+  var bench = freezing()
+  orders = bench.hear("west", :frozen(1, at(112, 50), "hp=7"))
+  expect orders == [order("east", :offer(1, at(112, 50), "hp=7"))]
+  expect bench.character.deliver() is none
+  bench
+}
+
+fn in_either_round() -> Bench {
+  if each(true, false) { freezing() } else { offered() }
+}
+
+fn called_off(why: Setback) -> List<Order> {
+  [order("east", :forget), order("west", :resume("east", why))]
+}
+
+test "a handover gives the held commands to the new owner" {
+  var bench = offered()
+  expect bench.hear("east", :ready(1)) == [order("west", :drop), order("east", :own("west"))]
+  expect bench.character.deliver() == delivery("east", 1, ["a"])
+}
+
+test "a refused handover gives the held commands to the old owner, and is tried again later" {
+  var bench = offered()
+  expect bench.hear("east", :refused(1)) == called_off(:refused)
+  expect bench.character.deliver() == delivery("west", 1, ["a"])
+  expect bench.advance(after: 1999ms) == []
+  expect bench.advance(after: 1ms).last() == order("west", :freeze(2))
+}
+
+test "a handover is called off when its time is up" {
+  var bench = in_either_round()
+  expect bench.advance(after: 499ms) == []
+  expect bench.advance(after: 1ms) == called_off(:timed_out)
+  expect bench.hear("east", :ready(1)) == []
+  expect bench.character.deliver() == delivery("west", 1, ["a"])
+}
+
+test "a handover is called off if the next server is lost" {
+  var bench = in_either_round()
+  expect bench.lose("east") == called_off(:server_lost)
+  expect bench.character.deliver() == delivery("west", 1, ["a"])
+}
+
+test "a handover is called off if the character stepped back before it was frozen" {
+  var bench = freezing()
+  expect bench.hear("west", :frozen(1, at(110, 50), "hp=7")) == called_off(:turned_back)
+}
+
+test "an answer counts only from the right server, in the right round of the right handover" {
+  var bench = offered()
+  _ = bench.advance(after: 500ms)
+  _ = bench.advance(after: 2s)
+  expect bench.hear("west", :frozen(1, at(112, 50), "stale")) == []
+  expect bench.hear("east", :frozen(2, at(112, 50), "forged")) == []
+  expect bench.hear("east", :ready(2)) == []
+  expect bench.hear("west", :frozen(2, at(112, 50), "hp=6")).size == 1
+  expect bench.hear("east", :ready(1)) == [] and bench.hear("east", :refused(1)) == []
+  expect bench.hear("west", :ready(2)) == [] and bench.character.owner() == "west"
+}
+
+test "if the owner is lost after it froze the character, the state goes on at once" {
+  var bench = offered()
+  orders = bench.lose("west")
+  expect orders == [order("east", :forget), order("east", :enter(at(112, 50), "hp=7"))]
+  expect bench.character.deliver() == delivery("east", 1, ["a"])
+}
+
+test "if the owner is lost before it froze the character, its lease has to run out" {
+  var bench = freezing()
+  expect bench.lose("west") == [order("east", :forget)]
+  expect bench.advance(after: 3999ms) == []
+  expect bench.advance(after: 1ms) == [order("east", :enter(at(111, 50), none))]
+  expect bench.character.deliver() == delivery("east", 1, ["a"])
+}
+
+test "pacing within the margin starts no handover, on either side" (steps: List<(u8, u8)>) {
+  var bench = offered()
+  _ = bench.hear("east", each(Report.ready(1), Report.refused(1)))
+  owner = bench.character.owner() else panic("there's no owner")
+  for (across, along) in steps {
+    _ = bench.hear(owner, :position(at(90 + across % 21, along % 100)))
+    _ = bench.advance(after: 300ms)
+    expect bench.character.phase == :running(owner)
+  }
 }

@@ -2,6 +2,8 @@
 
 pub type Coordinate = Int where -1_000_000_000 <= it <= 1_000_000_000
 
+pub type Distance = Int where 0 <= it <= 1_000_000_000
+
 pub data Point { x: Coordinate, y: Coordinate }
 
 // It includes its low edges and not its high ones, so that neighbors share no point.
@@ -18,6 +20,11 @@ pub fn Rectangle.between(low: Point, high: Point) -> Rectangle? {
 
 pub fn Rectangle.has(self, point: Point) -> Bool {
   @low.x <= point.x < @high.x and @low.y <= point.y < @high.y
+}
+
+// Whether the point is inside, or no more than `margin` past any edge.
+pub fn Rectangle.is_near(self, point: Point, margin: Distance) -> Bool {
+  @low.x - margin <= point.x <= @high.x + margin and @low.y - margin <= point.y <= @high.y + margin
 }
 
 pub fn Rectangle.overlaps(self, other: Rectangle) -> Bool {

@@ -2,7 +2,7 @@
 // socket. What's to be sent goes into the mailroom, in the same change as its cause.
 import shared_state { Table, Visitor }
 import ./atlas { Atlas }
-import ./character { Character, Order, Surroundings, lease_wait }
+import ./character { Character, Order, Rules, Surroundings, lease_wait }
 import ./geometry { Point }
 import ./mailroom { Link, Mailroom }
 import ./protocol { ZoneMessage }
@@ -10,7 +10,7 @@ import ./protocol { ZoneMessage }
 const max_zone_backlog = 64 << 20
 const max_player_backlog = 256 << 10
 
-pub data Settings { spawn: Point }
+pub data Settings { spawn: Point, rules: Rules }
 
 data Zone { link: Link }
 
@@ -21,6 +21,8 @@ pub type Hub {
   atlas: Frozen<Atlas> = Frozen.of(Atlas()),  // It's frozen so that a change needn't copy it.
   zones: Table<Text, Zone> = Table(),         // the servers that are connected
   characters: Table<Text, Character> = Table(),
+  next_handover_id: Int = 1,
+  has_map_changed: Bool = false,  // since the last tick
 }
 
 pub fn Hub.new(settings: Settings, now: MonotonicTime) -> Hub { Hub { settings, started_at: now } }
@@ -37,6 +39,7 @@ pub fn Hub.connect_zone(edit self, server: Str) -> Link? {
   link = @mailroom.open(max_zone_backlog)
   @zones.put(server, Zone { link })
   @atlas.edit_value(atlas => atlas.connect(server))
+  @has_map_changed = true
   for id, area in copy @atlas.areas {
     if area.server == server { @announce_area(id) }
   }
@@ -50,8 +53,8 @@ pub fn Hub.disconnect_zone(edit self, server: Str, now: MonotonicTime) {
   @mailroom.close(link)
   @zones.remove(server)
   @atlas.edit_value(atlas => atlas.disconnect(server))
-  for name in @characters.keys_where((_, character) => character.owner() == server) {
-    @tell_player(name, "interrupted")
+  for name in @characters.keys_where((_, character) => character.involves(server)) {
+    if @characters.at(name).owner() == server { @tell_player(name, "interrupted") }
     orders = @characters.at_to_edit(name).lose(server, now)
     @send_orders(name, orders)
     @advance(name, now)
@@ -66,11 +69,13 @@ pub fn Hub.hear_zone(edit self, server: Str, message: ZoneMessage, now: Monotoni
         return @tell_zone(server, "error {refusal.words}")
       }
 
+      @has_map_changed = true
       @announce_area(id)
     }
     :report(name, report) => {
-      edit character = @characters.get_to_edit(name) else return
-      orders = character.hear(server, report, now)
+      if not @characters.has(name) { return }
+      around = @surroundings(now)
+      orders = @characters.at_to_edit(name).hear(server, report, around)
       @send_orders(name, orders)
       @advance(name, now)
     }
@@ -109,21 +114,26 @@ pub fn Hub.hear_player(edit self, name: Str, link: Link, command: Str, now: Mono
 
 fn Hub.is_playing(self, name: Str, link: Link) -> Bool { @characters.get(name)?.player == link }
 
-// Does whatever has come due with time.
+// Does whatever has come due with time, or because the map has changed.
 pub fn Hub.tick(edit self, now: MonotonicTime) {
-  for name in @characters.keys_where((_, character) => character.needs_attention(now)) {
-    @advance(name, now)
-  }
+  review_all = replace(edit @has_map_changed, false)
+  names = @characters.keys_where((_, character) => review_all or character.needs_attention(now))
+  for name in names { @advance(name, now) }
 }
 
 // Commands are delivered before the character's next step, which may stop its owner, and again
 // after it, since it may have found one.
 fn Hub.advance(edit self, name: Str, now: MonotonicTime) {
   @deliver(name)
-  orders = @characters.at_to_edit(name).advance(Surroundings { atlas: @atlas.value, now })
+  around = @surroundings(now)
+  orders = @characters.at_to_edit(name).advance(around)
   @send_orders(name, orders)
   @deliver(name)
   if @characters.at(name).phase is :gone { @characters.remove(name) }
+}
+
+fn Hub.surroundings(self, now: MonotonicTime) -> Surroundings {
+  Surroundings { atlas: @atlas, rules: @settings.rules, now, handover_id: @next_handover_id }
 }
 
 fn Hub.deliver(edit self, name: Str) {
@@ -136,6 +146,7 @@ fn Hub.deliver(edit self, name: Str) {
 fn Hub.send_orders(edit self, name: Str, orders: [Order]) {
   for order in orders {
     @tell_zone(order.server, protocol.order_line(name, order.action))
+    if order.action is :freeze(_) { @next_handover_id += 1 }
   }
 }
 

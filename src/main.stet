@@ -7,18 +7,23 @@ import settings
 import tasks
 import server/config
 import server/listener
+import ./character { Rules }
 import ./control_port { Credentials }
 import ./gateway { Gateway }
-import ./geometry { Coordinate, Point }
+import ./geometry { Coordinate, Distance, Point }
 import ./hub { Hub, Settings }
 import ./player_port
 import ./protocol
 
 const min_key_size = 16
 
+type Hold = Duration where 0s < it <= 1m
+
 data Options is cli.Cli {
   listen: net.Address,      // where players connect
   control: net.Address,     // where zone servers connect
+  margin: Distance = 10,    // how far a character may stray from its server's areas
+  max_hold: Hold = 500ms,   // how long a handover may take before it's called off
   spawn_x: Coordinate = 0,  // where a character starts
   spawn_y: Coordinate = 0,
 }
@@ -29,7 +34,8 @@ fn main() {
   credentials = read_credentials()
   ticket_key = read_ticket_key()
   spawn = Point { x: options.spawn_x, y: options.spawn_y }
-  with Gateway = gateway.new(Hub(Settings { spawn }, Clock.monotonic())) {
+  rules = Rules { margin: options.margin, max_hold: options.max_hold }
+  with Gateway = gateway.new(Hub(Settings { spawn, rules }, Clock.monotonic())) {
     _ = tasks.all(
       () => serve_players(options.listen, ticket_key),
       () => serve_control(options.control, credentials),

@@ -191,3 +191,36 @@ test "no character enters until an earlier gateway's leases have run out" {
     expect receive("west") == "enter ann 0 0\n"
   })
 }
+
+test "a character crosses a border, with its state and its held commands" {
+  with_ann_in_the_west(() => {
+    _ = send("ann", "before\n")
+    expect send("west", "at ann 111 50\n") == "command ann 1 before\nfreeze ann 1\n"
+    expect send("ann", "during\n") == ""
+    expect send("west", "frozen ann 1 112 50 hp=7 mood=fine\n") == ""
+    expect receive("east") == "offer ann 1 112 50 hp=7 mood=fine\n"
+    expect send("east", "ready ann 1\n") == "own ann\ncommand ann 2 during\n"
+    expect send("west", "tell ann from the west\n") == "drop ann\n"
+    _ = send("east", "tell ann from the east\n")
+    expect receive("ann") == "event from the east\n"
+  })
+}
+
+test "a handover that gets no answer is called off, and the player notices nothing" {
+  with_ann_in_the_west(() => {
+    _ = send("west", "at ann 111 50\nfrozen ann 1 111 50 hp=7\n")
+    _ = send("ann", "during\n")
+    wait(450ms)
+    expect receive("west") == "resume ann\ncommand ann 1 during\n"
+    expect send("east", "ready ann 1\n") == "offer ann 1 111 50 hp=7\nforget ann\n"
+    expect receive("ann") == ""
+  })
+}
+
+test "a character on unclaimed ground moves when a server claims it" {
+  with_ann_in_the_west(() => {
+    expect send("west", "at ann 50 150\n") == ""
+    _ = send("east", "claim 0 100 100 200\n")
+    expect receive("west") == "freeze ann 1\n"
+  })
+}

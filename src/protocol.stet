@@ -28,6 +28,10 @@ pub fn parse_zone_message(line: Str) -> ZoneMessage? {
     ["claim", x0, y0, x1, y1] =>
       :claim_area(try Rectangle.between(try parse_point(x0, y0), try parse_point(x1, y1)))
     ["at", name, x, y] => :report(name, :position(try parse_point(x, y)))
+    ["frozen", name, id, x, y, _, ..] =>
+      :report(name, :frozen(try id.to_int(), try parse_point(x, y), try after_words(line, 5)))
+    ["ready", name, id] => :report(name, :ready(try id.to_int()))
+    ["refuse", name, id] => :report(name, :refused(try id.to_int()))
     ["left", name] => :report(name, :left)
     ["tell", name, _, ..] => :tell(name, try after_words(line, 2))
     else => none
@@ -36,8 +40,15 @@ pub fn parse_zone_message(line: Str) -> ZoneMessage? {
 
 pub fn order_line(name: Str, action: Action) -> Text {
   match action {
-    :enter(position) => "enter {name} {position.words()}"
+    :enter(position, none) => "enter {name} {position.words()}"
+    :enter(position, some(state)) => "enter {name} {position.words()} {state}"
     :leave => "leave {name}"
+    :freeze(id) => "freeze {name} {id}"
+    :offer(id, position, state) => "offer {name} {id} {position.words()} {state}"
+    :own(_) => "own {name}"
+    :drop => "drop {name}"
+    :resume(_, _) => "resume {name}"
+    :forget => "forget {name}"
   }
 }
 
