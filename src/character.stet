@@ -4,12 +4,16 @@ import ./atlas { Atlas }
 import ./command_queue { Batch, CommandQueue }
 import ./geometry { Distance, Point }
 import ./mailroom { Link }
+import ./motion { Motion }
 
 // A server may run its characters for 3 s after a ping that was answered, even if it's cut off and
 // doesn't know it. The extra second allows for a slow clock, and for it to save them.
 pub const lease_wait = 4s
 
 const retry_delay = 2s  // after a handover that failed
+
+// A warning outlasts its prediction, so that a player who dithers doesn't cause a stream of them.
+const warning_life = 2s
 
 pub data Rules { margin: Distance, max_hold: Duration }
 
@@ -41,6 +45,7 @@ pub type Setback = refused | timed_out | server_lost | turned_back
 pub type Action =
   | enter(Point, state: Text?)
   | leave
+  | warn(Point)
   | freeze(id: Int)
   | offer(id: Int, position: Point, state: Text)
   | own(from: Text)
@@ -54,11 +59,16 @@ pub data Delivery { server: Text, batch: Batch }
 
 pub data Surroundings { atlas: Frozen<Atlas>, rules: Rules, now: MonotonicTime, handover_id: Int }
 
+// A server that has been told to expect the character.
+data Warning { server: Text, until: MonotonicTime }
+
 pub type Character {
   pub player: Link? = none,
   pub readonly phase: Phase,
   pub readonly position: Point,
   pub readonly commands: CommandQueue = CommandQueue(),
+  motion: Motion = Motion(),
+  warning: Warning? = none,
   retry_at: MonotonicTime? = none,
 }
 
@@ -79,7 +89,7 @@ pub fn Character.handover(self) -> Handover? {
 }
 
 pub fn Character.involves(self, server: Str) -> Bool {
-  @owner() == server or @handover()?.to == server
+  @owner() == server or @handover()?.to == server or @warning?.server == server
 }
 
 pub fn Character.hold(edit self, take command: Text) { @commands.hold(command) }
@@ -94,7 +104,10 @@ pub fn Character.deliver(edit self) -> Delivery? {
 // A report that's late, or from a server that has no say, is ignored.
 pub fn Character.hear(edit self, server: Str, report: Report, around: Surroundings) -> List<Order> {
   match report {
-    :position(point) => if @owner() == server and @phase is not :offered(_, _) { @position = point }
+    :position(point) => if @owner() == server and @phase is not :offered(_, _) {
+      @position = point
+      @motion.record(point, around.now)
+    }
     :frozen(id, position, state) => if copy @phase is :freezing(handover) {
       if handover.id == id and handover.from == server {
         @position = position
@@ -115,6 +128,7 @@ pub fn Character.hear(edit self, server: Str, report: Report, around: Surroundin
 
 // Call this when a server's connection has ended.
 pub fn Character.lose(edit self, server: Str, now: MonotonicTime) -> List<Order> {
+  if @warning?.server == server { @warning = none }
   handover = @handover()
   if handover is some(doomed) and doomed.to == server {
     return @call_off(doomed, :server_lost, now)
@@ -128,14 +142,14 @@ pub fn Character.lose(edit self, server: Str, now: MonotonicTime) -> List<Order>
     else => :unowned(now + lease_wait, none)
   }
 
-  if handover is some(doomed) { [Order { server: doomed.to, action: :forget }] } else { [] }
+  if handover is some(doomed) { [Order { server: doomed.to, action: :forget }] } else { @unwarn() }
 }
 
 // Whether `advance` has something to do just because time has passed.
 pub fn Character.needs_attention(self, now: MonotonicTime) -> Bool {
   match @phase {
     :unowned(not_before, _) => now >= not_before
-    :running(_) => @retry_at is some(time) and now >= time
+    :running(_) => (@retry_at else @warning?.until) is some(time) and now >= time
     :freezing(handover) | :offered(handover, _) => now >= handover.deadline
     :leaving(_) | :gone => false
   }
@@ -176,17 +190,42 @@ fn Character.find_owner(edit self, state: Text?, atlas: Atlas) -> List<Order> {
 
 fn Character.leave(edit self, owner: Str) -> List<Order> {
   @phase = :leaving(owner)
-  [Order { server: owner, action: :leave }]
+  @unwarn() + [Order { server: owner, action: :leave }]
 }
 
-// Starts a handover if the character has gone far enough.
+// Starts a handover if the character has gone far enough, or warns the next server if it soon will.
 fn Character.follow(edit self, owner: Str, around: Surroundings) -> List<Order> {
   if @retry_at is some(time) and around.now < time { return [] }
   @retry_at = none
-  to = @next_owner(owner, around) else return []
+  to = @next_owner(owner, around) else return @look_ahead(owner, around)
+
+  // The warning now belongs to the handover, which withdraws it if it's called off.
+  warnings = @warn(to, around.now)
+  @warning = none
   id = around.handover_id
   @phase = :freezing(Handover { id, from: owner, to, deadline: around.now + around.rules.max_hold })
-  [Order { server: owner, action: :freeze(id) }]
+  warnings + [Order { server: owner, action: :freeze(id) }]
+}
+
+fn Character.look_ahead(edit self, owner: Str, around: Surroundings) -> List<Order> {
+  if @motion.forecast(around.now) is some(point) {
+    next = around.atlas.next_owner(owner, point, around.rules.margin)
+    if next is some(server) { return @warn(server, around.now) }
+  }
+
+  if @warning is some(warning) and around.now >= warning.until { @unwarn() } else { [] }
+}
+
+fn Character.warn(edit self, server: Str, now: MonotonicTime) -> List<Order> {
+  is_news = @warning?.server != server
+  orders = if is_news { @unwarn() + [Order { server, action: :warn(@position) }] } else { [] }
+  @warning = Warning { server, until: now + warning_life }
+  orders
+}
+
+fn Character.unwarn(edit self) -> List<Order> {
+  warning = @warning.take() else return []
+  [Order { server: warning.server, action: :forget }]
 }
 
 fn Character.next_owner(self, owner: Str, around: Surroundings) -> Text? {

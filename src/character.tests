@@ -1,4 +1,4 @@
-import ./helpers { at, west_and_east }
+import ./helpers { at, rectangle, west_and_east }
 
 // A character, with a map and a clock around it.
 data Bench { character: Character, atlas: Atlas, now: MonotonicTime, handover_id: Int = 1 }
@@ -191,4 +191,55 @@ test "pacing within the margin starts no handover, on either side" (steps: List<
     _ = bench.advance(after: 300ms)
     expect bench.character.phase == :running(owner)
   }
+}
+
+// The character is running east at 20 units a second.
+fn expected_in_the_east() -> Bench {
+  var bench = running_in_the_west()
+  for x in [86, 88, 90] {
+    expect bench.hear("west", :position(at(x, 50))) == []
+    bench.now += 100ms
+  }
+
+  expect bench.hear("west", :position(at(92, 50))) == [order("east", :warn(at(92, 50)))]
+  bench
+}
+
+test "the next server is warned once, a second before the handover" {
+  var bench = expected_in_the_east()
+  for x in 94..=110 by 2 {
+    bench.now += 100ms
+    expect bench.hear("west", :position(at(x, 50))) == []
+  }
+
+  expect bench.hear("west", :position(at(112, 50))) == [order("west", :freeze(1))]
+}
+
+test "a warning is withdrawn if the character stops, leaves or loses its owner" {
+  forget = order("east", :forget)
+  var stopping = expected_in_the_east()
+  expect stopping.advance(after: 1999ms) == [] and stopping.advance(after: 1ms) == [forget]
+
+  var leaving = expected_in_the_east()
+  leaving.character.player = none
+  expect leaving.advance() == [forget, order("west", :leave)]
+
+  var stranded = expected_in_the_east()
+  expect stranded.lose("west") == [forget]
+}
+
+test "a warning moves to another server if the character veers" {
+  var bench = expected_in_the_east()
+  bench.atlas.connect("north")
+  _ = bench.atlas.claim_area("north", rectangle(0, 100, 200, 200))
+  bench.now += 100ms
+  orders = bench.hear("west", :position(at(92, 58)))
+  expect orders == [order("east", :forget), order("north", :warn(at(92, 58)))]
+}
+
+test "a server that reconnects is warned again" {
+  var bench = expected_in_the_east()
+  expect bench.lose("east") == []
+  bench.atlas.connect("east")
+  expect bench.advance() == [order("east", :warn(at(92, 50)))]
 }

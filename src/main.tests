@@ -196,6 +196,7 @@ test "a character crosses a border, with its state and its held commands" {
   with_ann_in_the_west(() => {
     _ = send("ann", "before\n")
     expect send("west", "at ann 111 50\n") == "command ann 1 before\nfreeze ann 1\n"
+    expect receive("east") == "expect ann 111 50\n"
     expect send("ann", "during\n") == ""
     expect send("west", "frozen ann 1 112 50 hp=7 mood=fine\n") == ""
     expect receive("east") == "offer ann 1 112 50 hp=7 mood=fine\n"
@@ -212,7 +213,8 @@ test "a handover that gets no answer is called off, and the player notices nothi
     _ = send("ann", "during\n")
     wait(450ms)
     expect receive("west") == "resume ann\ncommand ann 1 during\n"
-    expect send("east", "ready ann 1\n") == "offer ann 1 111 50 hp=7\nforget ann\n"
+    too_late = send("east", "ready ann 1\n")
+    expect too_late == "expect ann 111 50\noffer ann 1 111 50 hp=7\nforget ann\n"
     expect receive("ann") == ""
   })
 }
@@ -222,5 +224,16 @@ test "a character on unclaimed ground moves when a server claims it" {
     expect send("west", "at ann 50 150\n") == ""
     _ = send("east", "claim 0 100 100 200\n")
     expect receive("west") == "freeze ann 1\n"
+  })
+}
+
+test "the next server is warned of an approach, and told when it comes to nothing" {
+  with_ann_in_the_west(() => {
+    _ = send("west", "at ann 90 50\n")
+    wait(200ms)
+    expect send("west", "at ann 99 50\n") == ""
+    expect receive("east") == "expect ann 99 50\n"
+    wait(3s)
+    expect receive("east") == "forget ann\n"
   })
 }

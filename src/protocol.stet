@@ -43,6 +43,7 @@ pub fn order_line(name: Str, action: Action) -> Text {
     :enter(position, none) => "enter {name} {position.words()}"
     :enter(position, some(state)) => "enter {name} {position.words()} {state}"
     :leave => "leave {name}"
+    :warn(position) => "expect {name} {position.words()}"
     :freeze(id) => "freeze {name} {id}"
     :offer(id, position, state) => "offer {name} {id} {position.words()} {state}"
     :own(_) => "own {name}"
