@@ -1,5 +1,5 @@
 // Which zone server holds each part of the map.
-import ./geometry { Distance, Point, Rectangle }
+import ./geometry { Axis, Coordinate, Distance, Point, Rectangle }
 
 pub const max_areas = 1000
 
@@ -16,6 +16,9 @@ pub type Atlas { pub readonly areas: List<Area> = [], pub readonly online: Set<T
 pub table Refusal | words: Str {
   overlap         | "overlaps another area"
   too_many_areas  | "too many areas"
+  no_such_area    | "no such area"
+  no_such_server  | "no such server"
+  misses_area     | "the line misses the area"
 }
 
 pub fn Atlas.new() -> Atlas { Atlas {} }
@@ -50,5 +53,17 @@ pub fn Atlas.claim_area(edit self, server: Str, bounds: Rectangle) -> Size fails
 
   if @areas.size >= max_areas { fail :too_many_areas }
   @areas.push(Area { bounds, server })
+  @areas.size - 1
+}
+
+// Cuts an area in two and gives the part above the line to `server`. Returns that part's id.
+pub fn Atlas.split(edit self, id: Size, axis: Axis, line: Coordinate, server: Str) -> Size
+    fails Refusal {
+  area = @areas.get(id) else fail :no_such_area
+  (lower, upper) = area.bounds.cut(axis, line) else fail :misses_area
+  if not @online.has(server) { fail :no_such_server }
+  if @areas.size >= max_areas { fail :too_many_areas }
+  @areas[id].bounds = lower
+  @areas.push(Area { bounds: upper, server })
   @areas.size - 1
 }

@@ -29,10 +29,12 @@ test "another server can take over exactly the area of one that's offline" {
 test "the number of areas is limited" {
   var atlas = Atlas()
   for x in 0..max_areas {
-    expect atlas.claim_area("west", rectangle(x, 0, x + 1, 1)) == x
+    expect atlas.claim_area("west", rectangle(x, 0, x + 1, 2)) == x
   }
 
-  expect atlas.claim_area("west", rectangle(0, 1, 1, 2)) fails :too_many_areas
+  expect atlas.claim_area("west", rectangle(0, 2, 1, 3)) fails :too_many_areas
+  atlas.connect("west")
+  expect atlas.split(0, :y, 1, "west") fails :too_many_areas
 }
 
 test "a character changes hands only once it's past the margin" {
@@ -48,4 +50,21 @@ test "a character stays with its owner where there's nobody to take it" {
   expect atlas.next_owner("west", at(500, 500), 10) is none
   atlas.disconnect("east")
   expect atlas.next_owner("west", at(150, 50), 10) is none
+}
+
+test "a split gives away the part above the line" {
+  var atlas = west_and_east()
+  expect atlas.split(0, :y, 30, "east") == 2
+  expect atlas.split(0, :x, 99, "east") == 3
+  expect atlas.areas[0] == Area { bounds: rectangle(0, 0, 99, 30), server: "west" }
+  expect atlas.areas[2] == Area { bounds: rectangle(0, 30, 100, 100), server: "east" }
+  expect atlas.areas[3] == Area { bounds: rectangle(99, 0, 100, 30), server: "east" }
+}
+
+test "a split needs an area, a line through it and a connected server" {
+  var atlas = west_and_east()
+  expect atlas.split(2, :x, 50, "east") fails :no_such_area
+  expect atlas.split(0, each(Axis.all), each(-1, 0, 100, 101), "east") fails :misses_area
+  expect atlas.split(0, :x, 50, "north") fails :no_such_server
+  expect atlas.areas == west_and_east().areas
 }

@@ -1,8 +1,9 @@
-// Handles one connection to the control port, from a zone server.
+// Handles one connection to the control port, from a zone server or an operator.
 import server/auth_throttle
 import server/config
 import server/listener
 import ./gateway
+import ./mailroom { Link }
 import ./protocol
 
 const max_sign_in_size = 512
@@ -15,17 +16,33 @@ pub const options: listener.Options = listener.Options {
   shutdown_timeout: 4s,
 }
 
-pub data Credentials { zones: config.Tokens }
+pub data Credentials { zones: config.Tokens, operators: config.Tokens }
 
 pub fn handle_connection(edit connection: listener.Connection, credentials: Credentials) {
   connection.mark_idle()
   line = connection.read_line(max_sign_in_size).utf8_lossy()
-  token = line.strip_prefix("zone ") else return connection.send("bye bad line\n")
-  match auth_throttle.verify_token_text(connection.socket, token, credentials.zones) {
-    :valid(server) => serve_zone(edit connection, server)
+  match line.cut(' ') {
+    ("zone", some(token)) => {
+      server = sign_in(edit connection, token, credentials.zones) else return
+      serve_zone(edit connection, server)
+    }
+    ("operator", some(token)) => {
+      name = sign_in(edit connection, token, credentials.operators) else return
+      serve_operator(edit connection, name)
+    }
+    else => connection.send("bye bad line\n")
+  }
+}
+
+// Returns the name that goes with the token, or else tells the client why not.
+fn sign_in(edit connection: listener.Connection, token: Str, tokens: config.Tokens) -> Text? {
+  match auth_throttle.verify_token_text(connection.socket, token, tokens) {
+    :valid(name) => return name
     :invalid => connection.send("bye bad token\n")
     :try_later => connection.send("bye try later\n")
   }
+
+  none
 }
 
 // However the connection ends, even in a panic, the hub hears of it.
@@ -50,4 +67,23 @@ fn serve_zone(edit connection: listener.Connection, server: Str) {
 
 fn parse_zone_line(line: [u8]) -> protocol.ZoneMessage? {
   protocol.parse_zone_message(try protocol.printable_text(line))
+}
+
+unique type OperatorSession { link: Link } cleanup disconnect_operator(link)
+
+fn disconnect_operator(link: Link) { gateway.change((hub, _) => hub.disconnect_operator(link)) }
+
+fn serve_operator(edit connection: listener.Connection, name: Str) {
+  session = OperatorSession { link: gateway.change((hub, _) => hub.connect_operator(name)) }
+  Log.line("operator {name} connected")
+  connection.idle_timeout = forever  // An operator may only watch.
+
+  while gateway.next_line(edit connection, session.link, max_line_size) is some(line) {
+    // A person may be typing, so a slip doesn't end the connection.
+    request = protocol.parse_operator_request(line.utf8_lossy())
+    gateway.change((hub, _) => match request {
+      some(known) => hub.hear_operator(session.link, known)
+      none => hub.mailroom.post(session.link, "error bad line")
+    })
+  }
 }

@@ -4,6 +4,8 @@ pub type Coordinate = Int where -1_000_000_000 <= it <= 1_000_000_000
 
 pub type Distance = Int where 0 <= it <= 1_000_000_000
 
+pub type Axis = x | y
+
 pub data Point { x: Coordinate, y: Coordinate }
 
 // It includes its low edges and not its high ones, so that neighbors share no point.
@@ -32,4 +34,14 @@ pub fn Rectangle.overlaps(self, other: Rectangle) -> Bool {
     and other.low.x < @high.x
     and @low.y < other.high.y
     and other.low.y < @high.y
+}
+
+// Returns the parts below and above the line, or none if the line doesn't pass through it.
+pub fn Rectangle.cut(self, axis: Axis, line: Coordinate) -> (Rectangle, Rectangle)? {
+  (lower_end, upper_start) = match axis {
+    :x => (Point { ..@high, x: line }, Point { ..@low, x: line })
+    :y => (Point { ..@high, y: line }, Point { ..@low, y: line })
+  }
+
+  (try Rectangle.between(@low, lower_end), try Rectangle.between(upper_start, @high))
 }

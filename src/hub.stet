@@ -1,11 +1,13 @@
 // All of the gateway's state, and what each message does to it. Nothing here waits or touches a
 // socket. What's to be sent goes into the mailroom, in the same change as its cause.
+part hub_operators
+
 import shared_state { Table, Visitor }
 import ./atlas { Atlas }
 import ./character { Character, Order, Rules, Surroundings, lease_wait }
-import ./geometry { Point }
+import ./geometry { Axis, Coordinate, Point }
 import ./mailroom { Link, Mailroom }
-import ./protocol { ZoneMessage }
+import ./protocol { OperatorRequest, ZoneMessage }
 
 const max_zone_backlog = 64 << 20
 const max_player_backlog = 256 << 10
@@ -21,6 +23,7 @@ pub type Hub {
   atlas: Frozen<Atlas> = Frozen.of(Atlas()),  // It's frozen so that a change needn't copy it.
   zones: Table<Text, Zone> = Table(),         // the servers that are connected
   characters: Table<Text, Character> = Table(),
+  watchers: List<Link> = [],  // the operators who get news
   next_handover_id: Int = 1,
   has_map_changed: Bool = false,  // since the last tick
 }
@@ -45,6 +48,7 @@ pub fn Hub.connect_zone(edit self, server: Str) -> Link? {
   }
 
   @mailroom.post(link, "welcome {server}")
+  @tell_watchers("up {server}")
   link
 }
 
@@ -53,6 +57,7 @@ pub fn Hub.disconnect_zone(edit self, server: Str, now: MonotonicTime) {
   @mailroom.close(link)
   @zones.remove(server)
   @atlas.edit_value(atlas => atlas.disconnect(server))
+  @tell_watchers("down {server}")
   for name in @characters.keys_where((_, character) => character.involves(server)) {
     if @characters.at(name).owner() == server { @tell_player(name, "interrupted") }
     orders = @characters.at_to_edit(name).lose(server, now)
@@ -146,6 +151,7 @@ fn Hub.deliver(edit self, name: Str) {
 fn Hub.send_orders(edit self, name: Str, orders: [Order]) {
   for order in orders {
     @tell_zone(order.server, protocol.order_line(name, order.action))
+    if protocol.news_line(name, order) is some(news) { @tell_watchers(news) }
     if order.action is :freeze(_) { @next_handover_id += 1 }
   }
 }

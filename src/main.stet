@@ -21,7 +21,7 @@ type Hold = Duration where 0s < it <= 1m
 
 data Options is cli.Cli {
   listen: net.Address,      // where players connect
-  control: net.Address,     // where zone servers connect
+  control: net.Address,     // where zone servers and operators connect
   margin: Distance = 10,    // how far a character may stray from its server's areas
   max_hold: Hold = 500ms,   // how long a handover may take before it's called off
   spawn_x: Coordinate = 0,  // where a character starts
@@ -58,7 +58,12 @@ fn read_credentials() -> Credentials {
     fail settings.invalid("ZONE_TOKENS", "has a name that isn't 1 to 32 letters, digits, _ or -")
   }
 
-  Credentials { zones }
+  operators = config.tokens_from_env("OPERATOR_TOKENS")
+  if operators.overlaps(zones) {
+    fail settings.invalid("OPERATOR_TOKENS", "has a token that's also in ZONE_TOKENS")
+  }
+
+  Credentials { zones, operators }
 }
 
 fn serve_players(address: net.Address, ticket_key: settings.Secret) {

@@ -17,6 +17,7 @@ fn with_gateway(scene: fn()) {
       "--control",
       "127.0.0.1:{control}",
       "TICKET_KEY={ticket_key}",
+      "OPERATOR_TOKENS=olga:token-of-the-operator",
       "ZONE_TOKENS=west:token-of-the-west,east:token-of-the-east,spare:token-of-the-spare",
     ],
     scene,
@@ -40,6 +41,11 @@ fn send_last(connection: Str, text: Str) -> Text {
 fn dial_in(server: Str) -> Text {
   connect_to(server, control)
   send(server, "zone token-of-the-{server}\n")
+}
+
+fn sign_in_operator() {
+  connect_to("olga", control)
+  expect send("olga", "operator token-of-the-operator\n") == "welcome olga\n"
 }
 
 fn play(connection: Str, name: Str) -> Text {
@@ -235,5 +241,67 @@ test "the next server is warned of an approach, and told when it comes to nothin
     expect receive("east") == "expect ann 99 50\n"
     wait(3s)
     expect receive("east") == "forget ann\n"
+  })
+}
+
+test "an operator splits an area, and watches its players move" {
+  with_ann_in_the_west(() => {
+    sign_in_operator()
+    expect send("olga", "watch\n") == "ok\n"
+    _ = dial_in("spare")
+    _ = play("bob", "bob")
+    _ = send("west", "at ann 80 50\nat bob 60 50\n")
+    expect send("olga", "split 0 x 50 spare\n") == "up spare\nentered bob west\nok 2\n"
+
+    // Bob is within the margin of the new border, so he stays.
+    expect send("west", "frozen ann 1 80 50 hp=7\n") == "area 0 0 0 50 100\nfreeze ann 1\n"
+    expect send("spare", "ready ann 1\n")
+      == "area 2 50 0 100 100\nexpect ann 80 50\noffer ann 1 80 50 hp=7\nown ann\n"
+    expect send("olga", "where ann\n") == "moved ann west spare\nok 80 50 spare\n"
+    expect send("olga", "status\n").lines() == [
+      "server east 0",
+      "server spare 1",
+      "server west 1",
+      "area 0 0 0 50 100 west 0",
+      "area 1 100 0 200 100 east 0",
+      "area 2 50 0 100 100 spare 2",
+      "ok",
+    ]
+
+    _ = send("ann", "look\n")
+    expect receive("spare") == "command ann 1 look\n"
+  })
+}
+
+test "an operator sees why a handover failed" {
+  with_ann_in_the_west(() => {
+    sign_in_operator()
+    _ = send("olga", "watch\n")
+    _ = send("west", "at ann 111 50\n")
+    close("east")
+    expect receive("olga") == "down east\nstayed ann west east server_lost\n"
+    close("west")
+    expect send("olga", "where ann\n") == "down west\nok 111 50 (none)\n"
+  })
+}
+
+test "an operator's mistakes are explained" {
+  with_ann_in_the_west(() => {
+    sign_in_operator()
+    expect send("olga", "split 0 z 50 east\n") == "error bad line\n"
+    expect send("olga", "split 7 x 50 east\n") == "error no such area\n"
+    expect send("olga", "split 0 x 100 east\n") == "error the line misses the area\n"
+    expect send("olga", "split 0 x 50 spare\n") == "error no such server\n"
+    expect send("olga", "where bob\n") == "error no such character\n"
+  })
+}
+
+test "a token is good for one role only" {
+  with_gateway(() => {
+    connect_to("other", control)
+    expect send_last("other", "operator token-of-the-west\n") == "bye bad token\n"
+    expect send_last("other", "zone token-of-the-operator\n") == "bye bad token\n"
+    _ = dial_in("west")
+    expect send_last("west", "split 0 x 50 west\n") == "bye bad line\n"
   })
 }

@@ -1,6 +1,6 @@
-// The lines that zone servers send and get. README.md describes them.
-import ./character { Action, Report }
-import ./geometry { Coordinate, Point, Rectangle }
+// The lines that zone servers and operators send and get. README.md describes them.
+import ./character { Action, Order, Report }
+import ./geometry { Axis, Coordinate, Point, Rectangle }
 
 const max_name_size = 32
 
@@ -9,6 +9,12 @@ pub type ZoneMessage =
   | claim_area(Rectangle)
   | report(name: Text, report: Report)
   | tell(name: Text, event: Text)
+
+pub type OperatorRequest =
+  | status
+  | locate(name: Text)
+  | split(area: Size, axis: Axis, line: Coordinate, server: Text)
+  | watch
 
 // Returns none if the line has a control character, since with a CR, say, a part of it could pass
 // for a line of the gateway's own when it's passed on.
@@ -38,6 +44,21 @@ pub fn parse_zone_message(line: Str) -> ZoneMessage? {
   }
 }
 
+pub fn parse_operator_request(line: Str) -> OperatorRequest? {
+  match line.words().list() {
+    ["status"] => :status
+    ["where", name] => :locate(name)
+    ["split", area, axis, at, server] => :split(
+      try Size.of(try area.to_int()),
+      try Axis.from_name(axis),
+      try parse_coordinate(at),
+      server,
+    )
+    ["watch"] => :watch
+    else => none
+  }
+}
+
 pub fn order_line(name: Str, action: Action) -> Text {
   match action {
     :enter(position, none) => "enter {name} {position.words()}"
@@ -50,6 +71,17 @@ pub fn order_line(name: Str, action: Action) -> Text {
     :drop => "drop {name}"
     :resume(_, _) => "resume {name}"
     :forget => "forget {name}"
+  }
+}
+
+// What an operator who is watching is told of an order, if anything.
+pub fn news_line(name: Str, order: Order) -> Text? {
+  match order.action {
+    :enter(_, _) => "entered {name} {order.server}"
+    :leave => "leaving {name} {order.server}"
+    :own(from) => "moved {name} {from} {order.server}"
+    :resume(to, setback) => "stayed {name} {order.server} {to} {setback.name}"
+    :warn(_) | :freeze(_) | :offer(_, _, _) | :drop | :forget => none
   }
 }
 

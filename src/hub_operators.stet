@@ -1,0 +1,70 @@
+// What operators can see and do.
+part of hub
+
+const max_operator_backlog = 16 << 20
+
+pub fn Hub.connect_operator(edit self, name: Str) -> Link {
+  link = @mailroom.open(max_operator_backlog)
+  @mailroom.post(link, "welcome {name}")
+  link
+}
+
+pub fn Hub.disconnect_operator(edit self, link: Link) {
+  @mailroom.close(link)
+  @watchers.retain(watcher => watcher != link)
+}
+
+pub fn Hub.hear_operator(edit self, link: Link, request: OperatorRequest) {
+  reply = match request {
+    :status => {
+      for line in @server_lines() + @area_lines() { @mailroom.post(link, line) }
+      "ok"
+    }
+    :locate(name) => @locate(name)
+    :split(area, axis, line, server) => @split(area, axis, line, server)
+    :watch => {
+      @watchers.push_unique(link)
+      "ok"
+    }
+  }
+
+  @mailroom.post(link, reply)
+}
+
+fn Hub.server_lines(self) -> List<Text> {
+  @zones.keys().sorted().map(server => {
+    "server {server} {@characters.count((_, character) => character.owner() == server)}"
+  })
+}
+
+fn Hub.area_lines(self) -> List<Text> {
+  var positions = List<Point>(), lines = List<Text>()
+  @characters.each((_, character) => positions.push(character.position))
+  for id, area in @atlas.areas {
+    crowd = positions.count(position => area.bounds.has(position))
+    lines.push("area {id} {area.bounds.words()} {area.server} {crowd}")
+  }
+
+  lines
+}
+
+fn Hub.locate(self, name: Str) -> Text {
+  character = @characters.get(name) else return "error no such character"
+  "ok {character.position.words()} {character.owner() else "(none)"}"
+}
+
+// The characters follow by ordinary handovers, from the next tick on.
+fn Hub.split(edit self, area: Size, axis: Axis, line: Coordinate, server: Str) -> Text {
+  new_area = @atlas.edit_value(atlas => atlas.split(area, axis, line, server)) catch refusal {
+    return "error {refusal.words}"
+  }
+
+  @has_map_changed = true
+  @announce_area(area)
+  @announce_area(new_area)
+  "ok {new_area}"
+}
+
+fn Hub.tell_watchers(edit self, news: Str) {
+  for link in @watchers { @mailroom.post(link, news) }
+}
