@@ -57,7 +57,8 @@ pub data Order { server: Text, action: Action }
 
 pub data Delivery { server: Text, batch: Batch }
 
-pub data Surroundings { atlas: Frozen<Atlas>, rules: Rules, now: MonotonicTime, handover_id: Int }
+// `handover_id` is for a handover that starts now, and is none if the owner has too many already.
+pub data Surroundings { atlas: Frozen<Atlas>, rules: Rules, now: MonotonicTime, handover_id: Int? }
 
 // A server that has been told to expect the character.
 data Warning { server: Text, until: MonotonicTime }
@@ -145,11 +146,12 @@ pub fn Character.lose(edit self, server: Str, now: MonotonicTime) -> List<Order>
   if handover is some(doomed) { [Order { server: doomed.to, action: :forget }] } else { @unwarn() }
 }
 
-// Whether `advance` has something to do just because time has passed.
+// Whether `deliver` or `advance` may have something to do, though nothing new has been heard.
 pub fn Character.needs_attention(self, now: MonotonicTime) -> Bool {
   match @phase {
     :unowned(not_before, _) => now >= not_before
-    :running(_) => (@retry_at else @warning?.until) is some(time) and now >= time
+    :running(_) => not @commands.held.is_empty()
+      or ((@retry_at else @warning?.until) is some(time) and now >= time)
     :freezing(handover) | :offered(handover, _) => now >= handover.deadline
     :leaving(_) | :gone => false
   }
@@ -198,11 +200,14 @@ fn Character.follow(edit self, owner: Str, around: Surroundings) -> List<Order> 
   if @retry_at is some(time) and around.now < time { return [] }
   @retry_at = none
   to = @next_owner(owner, around) else return @look_ahead(owner, around)
+  id = around.handover_id else {
+    @retry_at = around.now
+    return @warn(to, around.now)
+  }
 
   // The warning now belongs to the handover, which withdraws it if it's called off.
   warnings = @warn(to, around.now)
   @warning = none
-  id = around.handover_id
   @phase = :freezing(Handover { id, from: owner, to, deadline: around.now + around.rules.max_hold })
   warnings + [Order { server: owner, action: :freeze(id) }]
 }

@@ -7,6 +7,11 @@ import ./hub { Hub }
 import ./mailroom { Link }
 
 const tick_interval = 50ms
+
+// A peer that's blocked in a write of its own may not read until the gateway has, so a connection
+// reads this many of its longest lines ahead while it sends.
+const lines_read_ahead = 256
+
 const mail_posted = tasks.Notify.new()
 
 pub shared port Gateway = SharedState<Hub>
@@ -38,20 +43,44 @@ fn has_mail(link: Link) -> Bool {
 
 // Sends the connection its mail until a line arrives, and returns that line. Returns none if the
 // hub has ended the connection.
-pub fn next_line(edit connection: listener.Connection, link: Link, max_size: Size) -> List<u8>? {
+pub fn next_line(
+  edit connection: listener.Connection,
+  link: Link,
+  max_line_size: Size,
+) -> List<u8>? {
   loop {
-    if not send_mail(edit connection, link) { return none }
+    if not send_mail(edit connection, link, max_line_size) { return none }
     connection.mark_idle()
-    line = connection.read_line_or(max_size, mail_signal(link), () => has_mail(link))
+    line = connection.read_line_or(max_line_size, mail_signal(link), () => has_mail(link))
     if line is not none { return line }
   }
 }
 
+// Sends the connection its mail, but takes no line from it, until `is_ready` returns true. Returns
+// false if the hub has ended the connection.
+pub fn pause_until(
+  edit connection: listener.Connection,
+  link: Link,
+  max_line_size: Size,
+  is_ready: fn() -> Bool,
+) -> Bool {
+  while not is_ready() {
+    if not send_mail(edit connection, link, max_line_size) { return false }
+    connection.mark_idle()
+    if listener.is_draining() { fail listener.EndReason.draining }
+
+    // If the peer has closed, the lines that it sent first are still to be read.
+    _ = connection.wait_for(mail_signal(link), tick_interval, () => has_mail(link))
+  }
+
+  true
+}
+
 // Returns false if that was the connection's last mail.
-fn send_mail(edit connection: listener.Connection, link: Link) -> Bool {
+fn send_mail(edit connection: listener.Connection, link: Link, max_line_size: Size) -> Bool {
   if not has_mail(link) { return true }
   mail = change((hub, _) => hub.mailroom.collect(link))
-  connection.send(mail.text)
+  connection.send_while_reading(mail.text, lines_read_ahead * max_line_size)
   not mail.is_last
 }
 

@@ -12,9 +12,17 @@ import ./protocol { OperatorRequest, ZoneMessage }
 const max_zone_backlog = 64 << 20
 const max_player_backlog = 256 << 10
 
+// Commands are held while their server is this many bytes behind, and a player's connection isn't
+// read while this many are held. So a flood slows its sender, and nothing has to be dropped.
+const busy_zone_backlog = 256 << 10
+const max_held_commands = 64
+
+// If a whole crowd were frozen at once, its server might answer too late for every one of them.
+const max_handovers_per_zone = 64
+
 pub data Settings { spawn: Point, rules: Rules }
 
-data Zone { link: Link }
+data Zone { link: Link, outgoing_handovers: Size = 0 }
 
 pub type Hub {
   settings: Settings,
@@ -79,7 +87,7 @@ pub fn Hub.hear_zone(edit self, server: Str, message: ZoneMessage, now: Monotoni
     }
     :report(name, report) => {
       if not @characters.has(name) { return }
-      around = @surroundings(now)
+      around = @surroundings(name, now)
       orders = @characters.at_to_edit(name).hear(server, report, around)
       @send_orders(name, orders)
       @advance(name, now)
@@ -111,6 +119,10 @@ pub fn Hub.disconnect_player(edit self, name: Str, link: Link, now: MonotonicTim
   @advance(name, now)
 }
 
+pub fn Hub.has_room_for_command(self, name: Str) -> Bool {
+  (@characters.get(name)?.commands.held.size else 0) < max_held_commands
+}
+
 pub fn Hub.hear_player(edit self, name: Str, link: Link, command: Str, now: MonotonicTime) {
   if not @is_playing(name, link) { return }
   @characters.at_to_edit(name).hold(command)
@@ -130,18 +142,23 @@ pub fn Hub.tick(edit self, now: MonotonicTime) {
 // after it, since it may have found one.
 fn Hub.advance(edit self, name: Str, now: MonotonicTime) {
   @deliver(name)
-  around = @surroundings(now)
+  around = @surroundings(name, now)
   orders = @characters.at_to_edit(name).advance(around)
   @send_orders(name, orders)
   @deliver(name)
   if @characters.at(name).phase is :gone { @characters.remove(name) }
 }
 
-fn Hub.surroundings(self, now: MonotonicTime) -> Surroundings {
-  Surroundings { atlas: @atlas, rules: @settings.rules, now, handover_id: @next_handover_id }
+fn Hub.surroundings(self, name: Str, now: MonotonicTime) -> Surroundings {
+  is_crowded = @characters.at(name).owner() is some(owner)
+    and @zones.at(owner).outgoing_handovers >= max_handovers_per_zone
+  handover_id = if is_crowded { none } else { @next_handover_id }
+  Surroundings { atlas: @atlas, rules: @settings.rules, now, handover_id }
 }
 
 fn Hub.deliver(edit self, name: Str) {
+  owner = @characters.at(name).owner() else return
+  if @mailroom.backlog(@zones.at(owner).link) >= busy_zone_backlog { return }
   delivery = @characters.at_to_edit(name).deliver() else return
   for index, command in delivery.batch.commands {
     @tell_zone(delivery.server, "command {name} {delivery.batch.first_number + index} {command}")
@@ -152,7 +169,18 @@ fn Hub.send_orders(edit self, name: Str, orders: [Order]) {
   for order in orders {
     @tell_zone(order.server, protocol.order_line(name, order.action))
     if protocol.news_line(name, order) is some(news) { @tell_watchers(news) }
-    if order.action is :freeze(_) { @next_handover_id += 1 }
+    @count_handovers(order)
+  }
+}
+
+fn Hub.count_handovers(edit self, order: Order) {
+  match order.action {
+    :freeze(_) => {
+      @next_handover_id += 1
+      @zones.at_to_edit(order.server).outgoing_handovers += 1
+    }
+    :drop | :resume(_, _) => @zones.at_to_edit(order.server).outgoing_handovers -= 1
+    :enter(_, _) | :leave | :warn(_) | :offer(_, _, _) | :own(_) | :forget => {}
   }
 }
 

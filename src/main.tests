@@ -1,6 +1,8 @@
 // These tests run the real main on a simulated network and clock.
 import tasks
-import server/scenarios { checkpoint, close, connect_to, send_sigterm, wait, write_bytes }
+import server/scenarios {
+  checkpoint, close, connect_to, send_sigterm, wait, write_bytes, write_bytes_until,
+}
 import ./helpers { sign, ticket_key }
 
 with scenarios
@@ -303,5 +305,41 @@ test "a token is good for one role only" {
     expect send_last("other", "zone token-of-the-operator\n") == "bye bad token\n"
     _ = dial_in("west")
     expect send_last("west", "split 0 x 50 west\n") == "bye bad line\n"
+  })
+}
+
+fn numbered_lines(count: Size, line: fn(Int) -> Text) -> Text {
+  List.filled_by(count, index => line(index + 1) + "\n").join("")
+}
+
+test "a player who floods is slowed down, and loses nothing even by hanging up" {
+  with_ann_in_the_west(() => {
+    started = checkpoint().at
+    _ = send("ann", numbered_lines(400, n => "step {n}"))
+    close("ann")
+    reply = write_bytes_until("west", "", 4s, reply => reply.bytes().ends_with("leave ann\n"))
+    expect reply.bytes() == numbered_lines(400, n => "command ann {n} step {n}") + "leave ann\n"
+    expect checkpoint().at - started >= 2000
+  })
+}
+
+test "a player with too many commands held still gets events, and loses none of the commands" {
+  with_ann_in_the_west(() => {
+    _ = send("west", "at ann 111 50\n")
+    _ = send("ann", numbered_lines(100, n => "step {n}"))
+    _ = send("west", "tell ann hello\n")
+    expect receive("ann") == "event hello\n"
+    wait(500ms)
+    expect receive("west") == "resume ann\n" + numbered_lines(100, n => "command ann {n} step {n}")
+  })
+}
+
+test "a player who doesn't read is dropped, and holds up nobody else" {
+  with_ann_in_the_west(() => {
+    _ = play("bob", "bob")
+    events = numbered_lines(200, _ => "tell ann {"x".repeat(4000)}")
+    expect write_bytes("west", events + "tell bob hello\n", 1s).bytes() == "enter bob 0 0\n"
+    expect receive("bob") == "event hello\n"
+    expect send_last("ann", "").ends_with("x\nbye too slow\n")
   })
 }

@@ -1,13 +1,18 @@
 // Handles one player's connection.
+import rate_limit { Bucket, BucketLimit }
 import settings
+import shared_state
 import server/config
 import server/listener
-import ./gateway
+import ./gateway { Gateway }
 import ./mailroom { Link }
 import ./protocol
 import ./ticket
 
 const max_line_size = 1024
+
+// A player who sends faster than this is slowed down, so that they can't crowd out the others.
+const pace = BucketLimit { n: 100, per: 1s, burst: 200 }
 
 pub const options: listener.Options = listener.Options {
   idle_timeout: 10s,
@@ -33,8 +38,20 @@ pub fn handle_connection(edit connection: listener.Connection, ticket_key: setti
   link = gateway.change((hub, now) => hub.connect_player(name, now))
   session = PlayerSession { name, link }
   connection.idle_timeout = forever  // A player may only listen. TCP keepalive drops a dead one.
-  while gateway.next_line(edit connection, link, max_line_size) is some(line) {
+  var allowance = Bucket.full(pace, Clock.monotonic())
+  while gateway.pause_until(
+    edit connection,
+    link,
+    max_line_size,
+    () => may_send(name, edit allowance),
+  ) {
+    line = gateway.next_line(edit connection, link, max_line_size) else return
     command = protocol.printable_text(line) else return connection.send("bye bad line\n")
     gateway.change((hub, now) => hub.hear_player(session.name, link, command, now))
   }
+}
+
+fn may_send(name: Str, edit allowance: Bucket) -> Bool {
+  shared_state.read(Gateway, hub => hub.has_room_for_command(name))
+    and allowance.try_take(pace, Clock.monotonic()) is :allowed
 }
