@@ -1,0 +1,221 @@
+// Runs the hub against toy zone servers, over wires that lag and get cut, while players wander,
+// come and go, and an operator splits the map. The rules are judged by what the servers see.
+import random
+import /demo/toy_zone { ToyZone }
+import ./character { Rules }
+import ./helpers { at }
+import ./hub { Hub, Settings }
+import ./mailroom { Link }
+import ./protocol
+
+const lease = 3s
+
+data Server {
+  game: ToyZone,
+  claim_line: Text,
+  link: Link? = none,
+  to_server: Deque<Text> = Deque(),
+  to_gateway: Deque<Text> = Deque(),
+  lease_end: MonotonicTime? = none,  // set while it's cut off but doesn't know
+}
+
+data Player {
+  name: Text,
+  link: Link? = none,
+  in_transit: Deque<Text> = Deque(),  // commands that no server has seen yet
+  command_count: Int = 0,             // what the character's state should be
+}
+
+data World {
+  hub: Hub,
+  now: MonotonicTime,
+  operator: Link,
+  servers: List<Server>,
+  players: List<Player>,
+  news: Text = "",
+}
+
+fn World.new() -> World {
+  now = Clock.monotonic()
+  rules = Rules { margin: 3, max_hold: 500ms }
+  var hub = Hub(Settings { spawn: at(20, 20), rules }, now - 1h)
+  operator = hub.connect_operator("olga")
+  hub.hear_operator(operator, :watch)
+  servers: List<Server> = [
+    Server { game: ToyZone { name: "west" }, claim_line: "claim -9999 -9999 20 20" },
+    Server { game: ToyZone { name: "east" }, claim_line: "claim 20 -9999 9999 20" },
+    Server { game: ToyZone { name: "north" }, claim_line: "claim -9999 20 9999 9999" },
+  ]
+
+  World { hub, now, operator, servers, players: [Player { name: "ann" }, Player { name: "bob" }] }
+}
+
+fn World.dial_in(edit self, index: Size) {
+  edit server = @servers[index]
+  if server.link is not none { return }
+  server.game.avatars.clear()
+  server.lease_end = none
+  server.link = @hub.connect_zone(server.game.name)
+  server.to_gateway.push_back(server.claim_line)
+}
+
+// The server runs its characters for as long as it may. The commands on its wire are lost.
+fn World.cut_off(edit self, index: Size) {
+  if @servers[index].link.take() is none { return }
+  @hub.disconnect_zone(@servers[index].game.name, @now)
+  @servers[index].lease_end = @now + lease
+  @servers[index].to_gateway = Deque()
+  while @servers[index].to_server.pop_front() is some(line) {
+    if line.split(' ').list() is ["command", name, number, ..] {
+      edit player = @players.first_where(player => player.name == name) else panic("no such player")
+      command = line.trim_prefix("command {name} {number} ")
+      expect player.in_transit.any(sent => sent == command)
+      player.in_transit.retain(sent => sent != command)
+    }
+  }
+}
+
+fn World.server_reads(edit self, index: Size) {
+  edit server = @servers[index]
+  line = server.to_server.pop_front() else return
+  if line.starts_with("error ") { return }  // After a split, its first claim no longer fits.
+  for reply in server.game.hear(line) { server.to_gateway.push_back(reply) }
+
+  for edit player in @players {
+    match line.split(' ').list() {
+      ["enter", name, _, _] if name == player.name => player.command_count = 0
+      ["command", name, number, ..] if name == player.name => {
+        expect player.in_transit.pop_front() == line.trim_prefix("command {name} {number} ")
+        player.command_count += 1
+        expect server.game.avatars.get(name)?.command_count == player.command_count
+      }
+      else => {}
+    }
+  }
+}
+
+fn World.gateway_reads(edit self, index: Size) {
+  line = @servers[index].to_gateway.pop_front() else return
+  message = protocol.parse_zone_message(line) else panic("a bad line: {line}")
+  @hub.hear_zone(@servers[index].game.name, message, @now)
+}
+
+fn World.pass(edit self, time: Duration) {
+  @now += time
+  for edit server in @servers {
+    if server.lease_end is some(end) and @now >= end { server.game.avatars.clear() }
+  }
+
+  @hub.tick(@now)
+}
+
+fn World.sign_in(edit self, index: Size) {
+  edit player = @players[index]
+  old_link = replace(edit player.link, @hub.connect_player(player.name, @now))
+  if old_link is some(link) {
+    @hub.hear_player(player.name, link, "from a connection that was replaced", @now)
+    @hub.disconnect_player(player.name, link, @now)
+  }
+}
+
+fn World.hang_up(edit self, index: Size) {
+  edit player = @players[index]
+  if player.link.take() is some(link) { @hub.disconnect_player(player.name, link, @now) }
+}
+
+fn World.command(edit self, index: Size, command: Str) {
+  edit player = @players[index]
+  link = player.link else return
+  player.in_transit.push_back(command)
+  @hub.hear_player(player.name, link, command, @now)
+}
+
+// Puts the hub's mail on the wires, and checks the rules that hold at every moment.
+fn World.flush(edit self) {
+  for edit server in @servers {
+    link = server.link else continue
+    for line in @hub.mailroom.collect(link).text.lines() { server.to_server.push_back(line) }
+  }
+
+  for player in @players {
+    expect @runner_count(player.name) <= 1
+    if player.link is some(link) { expect not @hub.mailroom.collect(link).is_last }
+  }
+
+  @news.add(@hub.mailroom.collect(@operator).text)
+}
+
+fn World.runner_count(self, name: Str) -> Int {
+  @servers.count(server => server.game.avatars.get(name)?.mode == :running)
+}
+
+fn World.take_step(edit self, step: Int, edit rng: random.Rng) {
+  server = rng.below(3)
+  player = rng.below(2)
+  match rng.below(500) {
+    0..=159 => for _ in 0..=rng.below(4) { @server_reads(server) }
+    160..=399 => for _ in 0..=rng.below(4) { @gateway_reads(server) }
+    400..=449 => @command(player, "go {rng.below(21) - 10} {rng.below(21) - 10} #{step}")
+    450..=474 => @pass(Duration.from_ms(rng.below(100)))
+    475..=477 => @pass(Duration.from_ms(rng.below(5000)))
+    478 => @cut_off(server)
+    479 => @hang_up(player)
+    480..=483 => @sign_in(player)
+    484..=486 => @servers[server].game.refuses_offers = rng.below(3) == 0
+    487 => {
+      axis = if rng.below(2) == 0 { "x" } else { "y" }
+      line = "split {rng.below(5)} {axis} {rng.below(40)} {@servers[server].game.name}"
+      @hub.hear_operator(@operator, protocol.parse_operator_request(line) else panic("a bad split"))
+    }
+    else => @dial_in(server)
+  }
+
+  @flush()
+}
+
+// Mends every fault, and waits until nothing more happens.
+fn World.settle(edit self) {
+  for _ in 0..10 {
+    @pass(1s)
+    @flush()
+    for index in 0..3 {
+      @dial_in(index)
+      @servers[index].game.refuses_offers = false
+    }
+
+    while @servers.any(server => server.to_server.size + server.to_gateway.size > 0) {
+      for index in 0..3 {
+        @server_reads(index)
+        @gateway_reads(index)
+        @flush()
+      }
+    }
+  }
+}
+
+// Returns what the operator saw.
+fn run_chaos(seed: u64) -> Text {
+  var world = World(), rng = random.new(seed)
+  for step in 0..4000 { world.take_step(step, edit rng) }
+  world.settle()
+
+  for player in world.players {
+    copies = if player.link is none { 0 } else { 1 }
+    expect world.runner_count(player.name) == copies
+    expect world.servers.count(server => server.game.avatars.has(player.name)) == copies
+    expect player.in_transit.is_empty()
+  }
+
+  world.news
+}
+
+test "a character runs on one server, and gets each command once and in order" (seed: u64) {
+  _ = run_chaos(seed)
+}
+
+test "those runs reach every way for a handover to end" {
+  news = List.filled_by(100, seed => run_chaos(u64(seed))).join("")
+  for word in ["moved", "refused", "timed_out", "server_lost", "turned_back", "leaving", "ok 3"] {
+    expect news.count(word) >= 20
+  }
+}
