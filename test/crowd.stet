@@ -1,0 +1,136 @@
+// Runs the built gateway on real sockets, with toy zone servers and a map that has the most areas
+// allowed. A crowd walks over a border together, and then an operator splits the area under it.
+// Every command is as long as it may be. Set PLAYERS for a crowd of another size.
+import codec
+import exec
+import net
+import settings
+import sha256
+import tasks
+import server/listener
+import /demo/zone_link
+
+const ticket_key = "a-key-for-the-crowd"
+const step_interval = 200ms
+
+fn main() {
+  program = Env.get("PROGRAM") else panic("PROGRAM isn't set")
+  port = settings.port("PORT") else panic("PORT isn't set")
+  control = net.Port(port + 1)
+  count = Size((Env.get("PLAYERS") else "900").to_int() else panic("PLAYERS isn't a number"))
+
+  gateway = start_gateway(program, port, control)
+  tasks.cancel_when(() => run_crowd(port, control, count), () => run_zones(control))
+
+  if exec.stop(gateway, :term, 10s) is not :exited(0) { panic("the gateway didn't stop cleanly") }
+}
+
+fn start_gateway(program: Str, port: net.Port, control: net.Port) -> exec.Child {
+  flags = "--listen 127.0.0.1:{port} --control 127.0.0.1:{control} --spawn-x 950"
+  command = exec.any_program(program, flags.words().map(word => "{word}"))
+  start = exec.Start {
+    output: :pipe,
+    error: :inherit,
+    settings: [
+      exec.EnvVar { name: "TICKET_KEY", value: ticket_key },
+      exec.EnvVar {
+        name: "ZONE_TOKENS",
+        value: "west:token-of-the-west,east:token-of-the-east,spare:token-of-the-spare",
+      },
+      exec.EnvVar { name: "OPERATOR_TOKENS", value: "olga:token-of-the-operator" },
+    ],
+  }
+
+  :started(gateway) = exec.start(command, start) else panic("the gateway didn't start")
+  var printed = List<u8>()
+  while printed.count(byte => byte == '\n') < 2 {
+    printed.extend(Exec.stream(gateway, :output)?.next() else panic("the gateway didn't listen"))
+  }
+
+  gateway
+}
+
+fn run_zones(control: net.Port) {
+  _ = tasks.map(["west", "east", "spare"], name => {
+    // The small areas come first, so that every search of the map has to pass them.
+    claims: List<Text> = match name {
+      "spare" => List.filled_by(997, x => "{x} -100 {x + 1} -99")
+      "west" => ["0 0 1000 1000"]
+      else => ["1000 0 2000 1000"]
+    }
+
+    if name != "spare" { _ = tasks.sleep(1s) }
+    socket = net.connect("127.0.0.1", control) catch e { panic("{name} couldn't connect: {e}") }
+    var connection = listener.wrap_outgoing(socket.id(), 60s)
+    zone_link.serve(edit connection, "token-of-the-{name}", claims) catch e {
+      if not tasks.is_canceled() { panic("{name} stopped: {e}") }
+    }
+  })
+}
+
+fn run_crowd(port: net.Port, control: net.Port, count: Size) {
+  socket = net.connect("127.0.0.1", control)
+  var operator = listener.wrap_outgoing(socket.id(), 60s)
+  operator.send("operator token-of-the-operator\nwatch\n")
+  (_, waits) = tasks.all(
+    () => {
+      watch_moves(edit operator, count, "west east")
+      operator.send("status\n")
+      var area = ""
+      while area.is_empty() {
+        line = read_text(edit operator)
+        if line.words().list() is ["area", id, .., "east", _] { area = id }
+      }
+
+      started = Clock.monotonic()
+      operator.send("split {area} x 1020 spare\n")
+      watch_moves(edit operator, count, "east spare")
+      Console.print("the split moved {count} players in {Clock.monotonic() - started}")
+    },
+    () => tasks.map_index(count, number => play(port, number)),
+  )
+
+  sorted = waits.flat_map(each => each).sorted()
+  (median, longest) = (sorted[sorted.size / 2], sorted[sorted.size - 1])
+  Console.print("{sorted.size} commands were answered in {median} (median), and {longest} at most")
+}
+
+fn watch_moves(edit operator: listener.Connection, count: Size, route: Str) {
+  var moved = Set<Text>()
+  while moved.size < count {
+    line = read_text(edit operator)
+    if line.words().list() is ["moved", name, from, to] {
+      if "{from} {to}" != route or not moved.add(name) { panic("unexpected: {line}") }
+    } else if line.starts_with("error ") or line.starts_with("down ") {
+      panic("unexpected: {line}")
+    }
+  }
+}
+
+// Walks east for ten steps, and then marks time until the spare server answers. Returns how long
+// each command took.
+fn play(port: net.Port, number: Int) -> List<Duration> {
+  _ = tasks.sleep(4s + 200us * number)
+  socket = net.connect("127.0.0.1", port)
+  var connection = listener.wrap_outgoing(socket.id(), 60s), waits = List<Duration>()
+  signed = "player-{number}.{(Clock.now() + 1h).seconds()}"
+  connection.send("play {signed}.{codec.hex(sha256.hmac(ticket_key, signed).to_send())}\n")
+  if read_text(edit connection) != "welcome player-{number}" { panic("{number} wasn't welcome") }
+
+  for step in 1..=1000 {
+    sent_at = Clock.monotonic()
+    connection.send((if step <= 10 { "go 10 0 " } else { "go 0 0 " }).pad_end(1024, 'x') + "\n")
+    event = read_text(edit connection)
+    waits.push(Clock.monotonic() - sent_at)
+    server = event.strip_prefix("event step {step} at {950 + 10 * min(step, 10)} 0 on ")
+      else panic("player {number} got, at step {step}: {event}")
+    if server == "spare" { return waits }
+    _ = tasks.sleep(step_interval)
+  }
+
+  panic("player {number} never reached the spare server")
+}
+
+fn read_text(edit connection: listener.Connection) -> Text {
+  connection.read_line(1024).utf8_lossy()
+}
