@@ -14,6 +14,8 @@ pub const options: listener.Options = listener.Options {
   idle_timeout: max_silence,
   write_timeout: max_silence,
   shutdown_timeout: 4s,
+  max_connections: 1100,  // a server for every area, and some operators
+  files_per_connection: 0,
 }
 
 pub data Credentials { zones: config.Tokens, operators: config.Tokens }
