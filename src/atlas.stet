@@ -21,6 +21,45 @@ pub table Refusal | words: Str {
   misses_area     | "the line misses the area"
 }
 
+// How far the point is from the area, along the axis on which it's farther.
+pub spec fn distance(area: Area, point: Point) -> Int {
+  Rectangle { low, high } = area.bounds
+  max(max(max(low.x - point.x, point.x - high.x), max(low.y - point.y, point.y - high.y)), 0)
+}
+
+pub spec fn Atlas.is_within_margin(self, server: Str, point: Point, margin: Int) -> Bool {
+  any area in @areas { area.server == server and distance(area, point) <= margin }
+}
+
+pub spec fn Atlas.serves(self, server: Str, point: Point) -> Bool {
+  @online.has(server) and any area in @areas { area.server == server and area.bounds.has(point) }
+}
+
+// No point is in two areas.
+pub proof fn areas_share_no_point(atlas: Atlas, i: Size, j: Size, point: Point) {
+  require i < j < atlas.areas.size
+
+  claim not (atlas.areas[i].bounds.has(point) and atlas.areas[j].bounds.has(point))
+}
+
+// Whoever paces along a border between two areas, within the margin of it, stays with whichever of
+// the two servers has them.
+pub proof fn pacing_stays_put(
+  atlas: Atlas,
+  a: Area,
+  b: Area,
+  border: Point,
+  point: Point,
+  margin: Distance,
+) {
+  require atlas.areas.has(a) and atlas.areas.has(b)
+  require distance(a, border) == 0 and distance(b, border) == 0
+  require (point.x - border.x).abs() <= margin and (point.y - border.y).abs() <= margin
+
+  claim atlas.next_owner(a.server, point, margin) is none
+  claim atlas.next_owner(b.server, point, margin) is none
+}
+
 pub fn Atlas.new() -> Atlas { Atlas {} }
 
 pub fn Atlas.connect(edit self, server: Str) { @online.add(server) }
@@ -29,6 +68,11 @@ pub fn Atlas.disconnect(edit self, server: Str) { @online.swap_remove(server) }
 
 // Returns the connected server whose area has this point.
 pub fn Atlas.server_at(self, point: Point) -> Text? {
+  claim if result is some(server) { @serves(server, point) }
+  claim every area in @areas {
+    if area.bounds.has(point) and @online.has(area.server) { result == area.server }
+  }
+
   area = try @areas.first_where(area => area.bounds.has(point))
   if @online.has(area.server) { area.server } else { none }
 }
@@ -37,6 +81,9 @@ pub fn Atlas.server_at(self, point: Point) -> Text? {
 // with `owner`. It stays while it's within the margin of any of its owner's areas, and also where
 // there's nobody to take it.
 pub fn Atlas.next_owner(self, owner: Str, point: Point, margin: Distance) -> Text? {
+  claim result == if @is_within_margin(owner, point, margin) { none } else { @server_at(point) }
+  claim result != owner
+
   if @areas.any(area => area.bounds.is_near(point, margin) and area.server == owner) { return none }
   @server_at(point)
 }
@@ -44,6 +91,16 @@ pub fn Atlas.next_owner(self, owner: Str, point: Point, margin: Distance) -> Tex
 // Gives `server` a new area, and returns its id. A server may also repeat a claim of its own, or
 // stand in for one that's offline by claiming exactly that server's area.
 pub fn Atlas.claim_area(edit self, server: Str, bounds: Rectangle) -> Size fails Refusal {
+  claim if succeeds {
+    result < @areas.size and @areas[result] == Area { bounds, server }
+  }
+
+  // Nothing is taken from a server that's connected.
+  claim @areas.size >= old @areas.size
+  claim every id, area in old @areas {
+    @areas[id].bounds == area.bounds and if @online.has(area.server) { @areas[id] == area }
+  }
+
   if @areas.find_where(area => area.bounds.overlaps(bounds)) is some(id) {
     Area { bounds: taken, server: holder } = @areas[id]
     if taken != bounds or (holder != server and @online.has(holder)) { fail :overlap }
@@ -59,6 +116,21 @@ pub fn Atlas.claim_area(edit self, server: Str, bounds: Rectangle) -> Size fails
 // Cuts an area in two and gives the part above the line to `server`. Returns that part's id.
 pub fn Atlas.split(edit self, id: Size, axis: Axis, line: Coordinate, server: Str) -> Size
     fails Refusal {
+  claim if fails { @areas == old @areas }
+  claim if succeeds {
+    result == old @areas.size and @areas.size == result + 1 and @areas[result].server == server
+  }
+
+  // The two parts cover just what the area did, and no other area changes.
+  claim if succeeds {
+    every point: Point {
+      (old @areas)[id].bounds.has(point)
+        == (@areas[id].bounds.has(point) or @areas[result].bounds.has(point))
+    }
+  }
+
+  claim every other, area in old @areas { other == id or @areas[other] == area }
+
   area = @areas.get(id) else fail :no_such_area
   (lower, upper) = area.bounds.cut(axis, line) else fail :misses_area
   if not @online.has(server) { fail :no_such_server }

@@ -38,6 +38,11 @@ pub fn Rectangle.overlaps(self, other: Rectangle) -> Bool {
 
 // Returns the parts below and above the line, or none if the line doesn't pass through it.
 pub fn Rectangle.cut(self, axis: Axis, line: Coordinate) -> (Rectangle, Rectangle)? {
+  claim (result is not none) == match axis {
+    :x => @low.x < line < @high.x
+    :y => @low.y < line < @high.y
+  }
+
   (lower_end, upper_start) = match axis {
     :x => (Point { ..@high, x: line }, Point { ..@low, x: line })
     :y => (Point { ..@high, y: line }, Point { ..@low, y: line })
