@@ -1,5 +1,7 @@
 // Who owns one character, and who gets its commands. Each step returns the orders to send, so that
 // the rules here need no network and no clock.
+part character_specs
+
 import ./atlas { Atlas }
 import ./command_queue { Batch, CommandQueue }
 import ./geometry { Distance, Point }
@@ -72,6 +74,7 @@ pub type Character {
   warning: Warning? = none,
   retry_at: MonotonicTime? = none,
 }
+  claim if @phase is :freezing(handover) | :offered(handover, _) { handover.from != handover.to }
 
 pub fn Character.new(position: Point, not_before: MonotonicTime) -> Character {
   Character { position, phase: :unowned(not_before, none) }
@@ -93,10 +96,28 @@ pub fn Character.involves(self, server: Str) -> Bool {
   @owner() == server or @handover()?.to == server or @warning?.server == server
 }
 
-pub fn Character.hold(edit self, take command: Text) { @commands.hold(command) }
+pub fn Character.hold(edit self, take command: Text) {
+  claim @commands.held == old @commands.held + [command]
+  claim @commands.sent_count == old @commands.sent_count and @phase == old @phase
+
+  @commands.hold(command)
+}
 
 // Gives up the held commands, if there's a server that's running the character.
 pub fn Character.deliver(edit self) -> Delivery? {
+  claim @phase == old @phase
+  claim (result is not none) == (@phase is :running(_) and not (old @commands.held).is_empty())
+  claim if result is none { @commands == old @commands }
+
+  // Only the owner gets commands. It gets all of them in order, and none is kept to be sent again.
+  claim if result is some(Delivery { server, batch }) {
+    @phase == :running(server)
+      and batch.commands == old @commands.held
+      and batch.first_number == old @commands.sent_count + 1
+      and @commands.held.is_empty()
+      and @commands.sent_count == old @commands.sent_count + batch.commands.size
+  }
+
   :running(owner) = @phase else return none
   if @commands.held.is_empty() { return none }
   Delivery { server: owner, batch: @commands.release() }
@@ -104,6 +125,24 @@ pub fn Character.deliver(edit self) -> Delivery? {
 
 // A report that's late, or from a server that has no say, is ignored.
 pub fn Character.hear(edit self, server: Str, report: Report, around: Surroundings) -> List<Order> {
+  claim @commands == old @commands and orders_match(old @phase, @phase, result)
+  claim keeps_runner(old @phase, @phase) or confirms_stop(old @phase, server, report)
+  claim respects_lease(old @phase, @phase, around.now)
+  claim if not (old self).involves(server) { self == old self and result.is_empty() }
+
+  // A handover's deadline is never put off, and it never leaves the character without an owner.
+  claim @handover() is none or @handover() == (old self).handover()
+  claim if old @phase is not :leaving(_) and (old self).owner() is some(from) {
+    @owner() == from
+      // The owner changes only when the next server accepts, and never within the margin.
+      or ((old self).handover() is some(handover)
+        and server == handover.to
+        and report == :ready(handover.id)
+        and @owner() == server
+        and around.atlas.serves(server, @position)
+        and not around.atlas.is_within_margin(from, @position, around.rules.margin))
+  }
+
   match report {
     :position(point) => if @owner() == server and @phase is not :offered(_, _) {
       @position = point
@@ -129,6 +168,21 @@ pub fn Character.hear(edit self, server: Str, report: Report, around: Surroundin
 
 // Call this when a server's connection has ended.
 pub fn Character.lose(edit self, server: Str, now: MonotonicTime) -> List<Order> {
+  claim @commands == old @commands
+  claim respects_lease(old @phase, @phase, now)
+  claim if (old self).owner() == server {
+    @phase is :unowned(_, _) and every order in result { not starts_it(order) }
+  } else {
+    @owner() == (old self).owner()
+      and keeps_runner(old @phase, @phase)
+      and orders_match(old @phase, @phase, result)
+  }
+
+  // If the server may be running the character, nobody else does until its lease has run out.
+  claim if possible_runner(old @phase) == server {
+    @phase is :unowned(not_before, _) and not_before >= now + 4s
+  }
+
   if @warning?.server == server { @warning = none }
   handover = @handover()
   if handover is some(doomed) and doomed.to == server {
@@ -148,6 +202,8 @@ pub fn Character.lose(edit self, server: Str, now: MonotonicTime) -> List<Order>
 
 // Whether `deliver` or `advance` may have something to do, though nothing new has been heard.
 pub fn Character.needs_attention(self, now: MonotonicTime) -> Bool {
+  claim if @handover() is some(handover) and now >= handover.deadline { result }
+
   match @phase {
     :unowned(not_before, _) => now >= not_before
     :running(_) => not @commands.held.is_empty()
@@ -160,6 +216,33 @@ pub fn Character.needs_attention(self, now: MonotonicTime) -> Bool {
 // Takes the step that's due, if any. Call it after each change to the character or the map, and
 // when `needs_attention` says to.
 pub fn Character.advance(edit self, around: Surroundings) -> List<Order> {
+  claim @commands == old @commands and orders_match(old @phase, @phase, result)
+  claim keeps_runner(old @phase, @phase) and respects_lease(old @phase, @phase, around.now)
+  claim if (old self).owner() is some(owner) { @owner() == owner }
+
+  // It's never forgotten while it has a player or a command.
+  claim if @phase is :gone and old @phase is not :gone {
+    @player is none and @commands.held.is_empty()
+  }
+
+  // A handover never begins within the margin, and does begin past it unless it has to wait.
+  claim if old @phase is :running(owner) {
+    if @handover() is some(handover) {
+      not around.atlas.is_within_margin(owner, @position, around.rules.margin)
+        and handover.deadline == around.now + around.rules.max_hold
+    } else {
+      around.atlas.next_owner(owner, @position, around.rules.margin) is none
+        or @player is none
+        or around.handover_id is none
+        or (@retry_at is some(time) and around.now < time)
+    }
+  }
+
+  // Once a handover's time is up, the old owner is running the character again.
+  claim if (old self).handover() is some(handover) {
+    @phase == if around.now < handover.deadline { old @phase } else { :running(handover.from) }
+  }
+
   match copy @phase {
     :unowned(not_before, state) => if around.now >= not_before {
       @find_owner(state, around.atlas)
