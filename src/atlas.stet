@@ -77,6 +77,13 @@ pub fn Atlas.server_at(self, point: Point) -> Text? {
   if @online.has(area.server) { area.server } else { none }
 }
 
+// Returns the server for a character that has no owner, if it's connected. The character may have
+// strayed onto ground that nobody will ever claim, so this goes by the nearest area.
+pub fn Atlas.first_owner(self, point: Point) -> Text? {
+  area = try @areas.min_by(area => area.bounds.steps_from(point))
+  if @online.has(area.server) { area.server } else { none }
+}
+
 // Returns the server that a character at `point` should be handed to, or none if it should stay
 // with `owner`. It stays while it's within the margin of any of its owner's areas, and also where
 // there's nobody to take it.

@@ -42,9 +42,9 @@ fn World.new() -> World {
   operator = hub.connect_operator("olga")
   hub.hear_operator(operator, :watch)
   servers: List<Server> = [
-    Server { game: ToyZone { name: "west" }, claim_line: "claim -9999 -9999 20 20" },
-    Server { game: ToyZone { name: "east" }, claim_line: "claim 20 -9999 9999 20" },
-    Server { game: ToyZone { name: "north" }, claim_line: "claim -9999 20 9999 9999" },
+    Server { game: ToyZone { name: "west" }, claim_line: "claim 0 0 20 20" },
+    Server { game: ToyZone { name: "east" }, claim_line: "claim 20 0 40 20" },
+    Server { game: ToyZone { name: "north" }, claim_line: "claim 0 20 40 40" },
   ]
 
   World { hub, now, operator, servers, players: [Player { name: "ann" }, Player { name: "bob" }] }

@@ -268,7 +268,7 @@ fn Character.find_owner(edit self, state: Text?, atlas: Atlas) -> List<Order> {
     return []
   }
 
-  server = atlas.server_at(@position) else return []
+  server = atlas.first_owner(@position) else return []
   @phase = :running(server)
   [Order { server, action: :enter(@position, state) }]
 }

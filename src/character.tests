@@ -243,3 +243,11 @@ test "a server that reconnects is warned again" {
   bench.atlas.connect("east")
   expect bench.advance() == [order("east", :warn(at(92, 50)))]
 }
+
+test "a character that strayed off the map comes back with its server" {
+  var bench = running_in_the_west()
+  _ = bench.hear("west", :position(at(-1, 50)))
+  _ = bench.lose("west")
+  bench.atlas.connect("west")
+  expect bench.advance(after: 4s) == [order("west", :enter(at(-1, 50), none))]
+}

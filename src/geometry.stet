@@ -29,6 +29,13 @@ pub fn Rectangle.is_near(self, point: Point, margin: Distance) -> Bool {
   @low.x - margin <= point.x <= @high.x + margin and @low.y - margin <= point.y <= @high.y + margin
 }
 
+// How many steps it takes to get inside, going along the axes.
+pub fn Rectangle.steps_from(self, point: Point) -> Int {
+  across = max(@low.x - point.x, point.x - (@high.x - 1))
+  along = max(@low.y - point.y, point.y - (@high.y - 1))
+  max(across, 0) + max(along, 0)
+}
+
 pub fn Rectangle.overlaps(self, other: Rectangle) -> Bool {
   @low.x < other.high.x
     and other.low.x < @high.x
