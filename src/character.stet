@@ -12,7 +12,7 @@ import ./motion { Motion }
 // doesn't know it. The extra second allows for a slow clock, and for it to save them.
 pub const lease_wait = 4s
 
-const retry_delay = 2s  // after a handover that failed
+const retry_delay = 2s  // after a handover, or a search for an owner, that failed
 
 // A warning outlasts its prediction, so that a player who dithers doesn't cause a stream of them.
 const warning_life = 2s
@@ -205,7 +205,7 @@ pub fn Character.needs_attention(self, now: MonotonicTime) -> Bool {
   claim if @handover() is some(handover) and now >= handover.deadline { result }
 
   match @phase {
-    :unowned(not_before, _) => now >= not_before
+    :unowned(not_before, _) => now >= max(not_before, @retry_at else not_before)
     :running(_) => not @commands.held.is_empty()
       or ((@retry_at else @warning?.until) is some(time) and now >= time)
     :freezing(handover) | :offered(handover, _) => now >= handover.deadline
@@ -245,7 +245,7 @@ pub fn Character.advance(edit self, around: Surroundings) -> List<Order> {
 
   match copy @phase {
     :unowned(not_before, state) => if around.now >= not_before {
-      @find_owner(state, around.atlas)
+      @find_owner(state, around)
     } else {
       []
     }
@@ -262,13 +262,18 @@ pub fn Character.advance(edit self, around: Surroundings) -> List<Order> {
 // A character stays after its player has disconnected, until their last commands are delivered.
 fn Character.is_wanted(self) -> Bool { @player is not none or not @commands.held.is_empty() }
 
-fn Character.find_owner(edit self, state: Text?, atlas: Atlas) -> List<Order> {
+fn Character.find_owner(edit self, state: Text?, around: Surroundings) -> List<Order> {
   if not @is_wanted() and state is none {
     @phase = :gone
     return []
   }
 
-  server = atlas.first_owner(@position) else return []
+  server = around.atlas.first_owner(@position) else {
+    @retry_at = around.now + retry_delay
+    return []
+  }
+
+  @retry_at = none
   @phase = :running(server)
   [Order { server, action: :enter(@position, state) }]
 }

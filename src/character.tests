@@ -251,3 +251,11 @@ test "a character that strayed off the map comes back with its server" {
   bench.atlas.connect("west")
   expect bench.advance(after: 4s) == [order("west", :enter(at(-1, 50), none))]
 }
+
+test "a character that's waiting for a server isn't looked at on every tick" {
+  var bench = running_in_the_west()
+  _ = bench.lose("west")
+  expect bench.character.needs_attention(bench.now + 4s)
+  expect bench.advance(after: 4s) == []
+  expect not bench.character.needs_attention(bench.now + 50ms)
+}

@@ -7,6 +7,7 @@ import ./hub { Hub }
 import ./mailroom { Link }
 
 const tick_interval = 50ms
+const shutdown_check_interval = 1s
 
 // A peer that's blocked in a write of its own may not read until the gateway has, so a connection
 // reads this many of its longest lines ahead while it sends.
@@ -56,21 +57,25 @@ pub fn next_line(
   }
 }
 
-// Sends the connection its mail, but takes no line from it, until `is_ready` returns true. Returns
-// false if the hub has ended the connection.
+// Sends the connection its mail, but takes no line from it, until `is_ready` is true of the hub.
+// Returns false if the hub has ended the connection.
 pub fn pause_until(
   edit connection: listener.Connection,
   link: Link,
   max_line_size: Size,
-  is_ready: fn() -> Bool,
+  is_ready: pure fn(Hub) -> Bool,
 ) -> Bool {
-  while not is_ready() {
+  while not shared_state.read(Gateway, is_ready) {
     if not send_mail(edit connection, link, max_line_size) { return false }
     connection.mark_idle()
     if listener.is_draining() { fail listener.EndReason.draining }
 
     // If the peer has closed, the lines that it sent first are still to be read.
-    _ = connection.wait_for(mail_signal(link), tick_interval, () => has_mail(link))
+    _ = connection.wait_for(
+      mail_signal(link),
+      shutdown_check_interval,
+      () => has_mail(link) or shared_state.read(Gateway, is_ready),
+    )
   }
 
   true

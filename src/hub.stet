@@ -119,7 +119,8 @@ pub fn Hub.disconnect_player(edit self, name: Str, link: Link, now: MonotonicTim
   @advance(name, now)
 }
 
-pub fn Hub.has_room_for_command(self, name: Str) -> Bool {
+// Whether another of this player's commands can be held.
+pub fn Hub.has_room_for(self, name: Str) -> Bool {
   (@characters.get(name)?.commands.held.size else 0) < max_held_commands
 }
 
@@ -163,6 +164,9 @@ fn Hub.deliver(edit self, name: Str) {
   for index, command in delivery.batch.commands {
     @tell_zone(delivery.server, "command {name} {delivery.batch.first_number + index} {command}")
   }
+
+  was_full = delivery.batch.commands.size >= max_held_commands
+  if was_full and @characters.at(name).player is some(link) { @mailroom.wake(link) }
 }
 
 fn Hub.send_orders(edit self, name: Str, orders: [Order]) {

@@ -39,12 +39,12 @@ test "commands wait for a server that's behind, and then their player has to" {
   now = Clock.monotonic()
   var hub = crowded_west(1, now), count = 0
   link = hub.characters.at("0").player else panic("there's no player")
-  while hub.has_room_for_command("0") and count < 1000 {
+  while hub.has_room_for("0") and count < 1000 {
     hub.hear_player("0", link, "x".repeat(1024), now)
     count += 1
   }
 
   expect hub.collect("west").size == count - 64
   hub.tick(now)
-  expect hub.collect("west").size == 64 and hub.has_room_for_command("0")
+  expect hub.collect("west").size == 64 and hub.has_room_for("0")
 }

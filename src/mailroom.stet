@@ -68,5 +68,8 @@ pub fn Mailroom.collect(edit self, link: Link) -> Mail {
   Mail { text, is_last: outbox.is_ended }
 }
 
-// Returns the connections that have got mail since the last call, and had none before.
+// Wakes a connection that may be waiting for something other than mail.
+pub fn Mailroom.wake(edit self, link: Link) { @to_wake.push(link) }
+
+// Returns the connections that have had something new to look at since the last call.
 pub fn Mailroom.take_links_to_wake(edit self) -> List<Link> { replace(edit @to_wake, []) }

@@ -1,10 +1,10 @@
 // Handles one player's connection.
 import rate_limit { Bucket, BucketLimit }
 import settings
-import shared_state
+import tasks
 import server/config
 import server/listener
-import ./gateway { Gateway }
+import ./gateway
 import ./mailroom { Link }
 import ./protocol
 import ./ticket
@@ -39,19 +39,12 @@ pub fn handle_connection(edit connection: listener.Connection, ticket_key: setti
   session = PlayerSession { name, link }
   connection.idle_timeout = forever  // A player may only listen. TCP keepalive drops a dead one.
   var allowance = Bucket.full(pace, Clock.monotonic())
-  while gateway.pause_until(
-    edit connection,
-    link,
-    max_line_size,
-    () => may_send(name, edit allowance),
-  ) {
+  while gateway.pause_until(edit connection, link, max_line_size, hub => hub.has_room_for(name)) {
     line = gateway.next_line(edit connection, link, max_line_size) else return
     command = protocol.printable_text(line) else return connection.send("bye bad line\n")
     gateway.change((hub, now) => hub.hear_player(session.name, link, command, now))
+    while allowance.try_take(pace, Clock.monotonic()) is :wait(delay) {
+      if tasks.sleep(delay) is not :woke { return }
+    }
   }
-}
-
-fn may_send(name: Str, edit allowance: Bucket) -> Bool {
-  shared_state.read(Gateway, hub => hub.has_room_for_command(name))
-    and allowance.try_take(pace, Clock.monotonic()) is :allowed
 }
