@@ -343,3 +343,76 @@ test "a player who doesn't read is dropped, and holds up nobody else" {
     expect send_last("ann", "").ends_with("x\nbye too slow\n")
   })
 }
+
+test "commands that race with the end of a handover each reach the owner, in order" {
+  with_ann_in_the_west(() => {
+    _ = send("west", "at ann 111 50\nfrozen ann 1 111 50 hp=7\n")
+    _ = receive("east")
+    is_accepted = each(true, false)
+    answer = if is_accepted { "ready ann 1\n" } else { "refuse ann 1\n" }
+    (_, east_at_once) = simulate(
+      only: [],
+      () => tasks.all(() => send("ann", "one\ntwo\nthree\n"), () => send("east", answer)),
+    )
+
+    commands = "command ann 1 one\ncommand ann 2 two\ncommand ann 3 three\n"
+    wait(200ms)
+    expect (receive("west"), east_at_once + receive("east"))
+      == if is_accepted {
+        ("drop ann\n", "own ann\n{commands}")
+      } else {
+        ("resume ann\n{commands}", "forget ann\n")
+      }
+  })
+}
+
+test "of the connections that sign in as one player at once, one is left, and it enters once" {
+  with_ann_in_the_west(() => {
+    replies = simulate(only: [], () => tasks.map_index(3, i => play("bob-{i}", "bob")))
+    wait(200ms)
+    expect send("west", "tell bob hello\n") == "enter bob 0 0\n"
+    expect List.filled_by(3, i => replies[i] + receive("bob-{i}")).sorted() == [
+      "welcome bob\nbye replaced\n",
+      "welcome bob\nbye replaced\n",
+      "welcome bob\nevent hello\n",
+    ]
+  })
+}
+
+test "the longest lines are carried whole, and longer ones end the connection" {
+  with_ann_in_the_west(() => {
+    command = "x".repeat(1024)
+    state = "s".repeat(8192 - "frozen ann 1 111 50 ".size)
+    _ = send("ann", "{command}\n")
+    expect send("west", "at ann 111 50\nfrozen ann 1 111 50 {state}\n")
+      == "command ann 1 {command}\nfreeze ann 1\n"
+    expect receive("east") == "expect ann 111 50\noffer ann 1 111 50 {state}\n"
+    expect send_last("ann", "{command}x\n") == "bye line too long\n"
+    expect send_last("east", "frozen ann 1 111 50 {state}s\n") == "bye line too long\n"
+  })
+}
+
+test "a shutdown doesn't wait for a player whose commands are held" {
+  with_gateway(() => {
+    _ = play("ann", "ann")
+    _ = send("ann", numbered_lines(100, n => "step {n}"))
+    since = checkpoint()
+    send_sigterm()
+    expect since.exit_codes() == [0]
+    expect receive("ann") == "bye shutting down\n"
+  })
+}
+
+test "an unsafe setting stops the gateway from starting" {
+  with_gateway(() => {
+    send_sigterm()
+    since = checkpoint()
+    setting = each(
+      "TICKET_KEY=short",
+      "OPERATOR_TOKENS=olga:token-of-the-west",
+      "ZONE_TOKENS=far west:token-of-the-west",
+    )
+    _ = scenarios.start([setting])
+    expect since.exit_codes() == [2]
+  })
+}
