@@ -170,6 +170,7 @@ pub fn Character.hear(edit self, server: Str, report: Report, around: Surroundin
 pub fn Character.lose(edit self, server: Str, now: MonotonicTime) -> List<Order> {
   claim @commands == old @commands
   claim respects_lease(old @phase, @phase, now)
+  claim @handover() is none or @handover() == (old self).handover()
   claim if (old self).owner() == server {
     @phase is :unowned(_, _) and every order in result { not starts_it(order) }
   } else {
@@ -226,6 +227,7 @@ pub fn Character.advance(edit self, around: Surroundings) -> List<Order> {
   }
 
   // A handover never begins within the margin, and does begin past it unless it has to wait.
+  claim if @handover() is not none and (old self).handover() is none { old @phase is :running(_) }
   claim if old @phase is :running(owner) {
     if @handover() is some(handover) {
       not around.atlas.is_within_margin(owner, @position, around.rules.margin)
