@@ -14,3 +14,17 @@
 5. A handover holds my commands only briefly.
 6. No part of the map belongs to two areas, and a split loses none of it.
 7. Nobody else can command my character, and only its owner can speak for it.
+
+## Other rules
+- A restart of the gateway ends every connection, and forgets the map and any held commands. No character enters in its first 4 seconds, since an earlier gateway's leases may still be running.
+- A server keeps its areas while it's offline, and is told them again before its welcome. Another server can take one over meanwhile by claiming exactly that rectangle. Areas are never merged or removed, and there can be 1,000.
+- A second connection for a server is refused while the first is open. A second connection for a player replaces the first, and the owner isn't told.
+- A character that walks onto unclaimed ground, or into an offline server's area, stays with its owner.
+- A character with no owner enters at the server of the area that it's in, or else of the nearest area, and waits for that server for as long as it takes.
+- A failed handover is tried again after 2 seconds. A handover is also called off if the character is back within the margin by the time it's frozen.
+- A server hands over at most 64 characters at a time. The rest play on until their turn.
+- A warning is withdrawn 2 seconds after the last prediction that supported it.
+- A player may send 100 commands a second, or 200 in a burst, and have 64 held. Beyond that their connection is read more slowly, and nothing is dropped.
+- Commands that the gateway has read are delivered even if the player has hung up. Their numbers start again from 1 once the character has left and been forgotten.
+- A ticket can be used again until it expires, and a session outlasts its ticket.
+- A connection that falls behind in reading is ended: a player at 256 KB, an operator at 16 MB and a server at 64 MB.

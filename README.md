@@ -1,3 +1,128 @@
 # Gateway across zone borders
 
 A game gateway that keeps each player's one connection open while it hands their character between the zone servers that own neighboring parts of the map.
+
+Zone servers dial in and claim rectangles of the map. The gateway carries each player's commands to their character's owner, predicts crossings from the positions that the owner reports, warns the next server, and passes the character over while it holds their commands. Operators can split a crowded area and watch its players move.
+
+## Try it
+In bash, build the gateway and a toy zone server, and start a world with a border at x = 100:
+
+```bash
+stet build
+stet build demo/zone.stet -o tmp/zone
+
+export TICKET_KEY=a-key-for-the-demo OPERATOR_TOKENS=olga:token-of-the-operator
+export ZONE_TOKENS=west:token-of-the-west,east:token-of-the-east,spare:token-of-the-spare
+tmp/main --listen 127.0.0.1:7000 --control 127.0.0.1:7001 &
+gateway=$!
+sleep 4  # No character enters sooner.
+ZONE_TOKEN=token-of-the-west tmp/zone --gateway 127.0.0.1:7001 --area "0 0 100 100" &
+ZONE_TOKEN=token-of-the-east tmp/zone --gateway 127.0.0.1:7001 --area "100 0 200 100" &
+ZONE_TOKEN=token-of-the-spare tmp/zone --gateway 127.0.0.1:7001 &
+sleep 1
+```
+
+Sign a ticket, as a login service would, and walk over the border:
+
+```bash
+signed=ann.$(($(date +%s) + 60))
+signature=$(printf %s "$signed" | openssl dgst -sha256 -hmac "$TICKET_KEY" -r | cut -c1-64)
+exec 3<>/dev/tcp/127.0.0.1/7000
+echo "play $signed.$signature" >&3
+for stride in 105 75 0; do echo "go $stride 0" >&3; sleep 0.2; done
+head -4 <&3
+# welcome ann
+# event step 1 at 105 0 on west
+# event step 2 at 180 0 on west
+# event step 3 at 180 0 on east
+```
+
+Split the area that she's in, and then stop. The toy servers end with the gateway.
+
+```bash
+exec 4<>/dev/tcp/127.0.0.1/7001
+printf 'operator token-of-the-operator\nwatch\nwhere ann\n' >&4
+echo "split 1 x 150 spare" >&4
+head -5 <&4
+# welcome olga
+# ok
+# ok 180 0 east
+# ok 2
+# moved ann east spare
+kill $gateway
+```
+
+## Settings
+| Setting | Meaning |
+|-|-|
+| `--listen HOST:PORT` | Where players connect. |
+| `--control HOST:PORT` | Where zone servers and operators connect. |
+| `--margin 10` | How far a character may stray from its owner's areas before it's handed over. |
+| `--max-hold 500ms` | How long a handover may take before it's called off. It's checked every 50 ms. |
+| `--spawn-x 0`, `--spawn-y 0` | Where a character enters. |
+| `TICKET_KEY` | The key that signs players' tickets, of at least 16 bytes. |
+| `ZONE_TOKENS`, `OPERATOR_TOKENS` | `name:token` pairs, separated by commas. A server goes by its token's name. |
+
+Nothing is encrypted, so keep the control port on a private network, and put a TLS proxy in front of the players' port.
+
+## The protocol
+Each message is a line of UTF-8 over TCP, with no byte below 0x20. A name is 1 to 32 letters, digits, `_` or `-`. Coordinates are whole numbers within a billion of 0, and an area `X0 Y0 X1 Y1` includes its low edges but not its high ones. The gateway answers a good first line with `welcome NAME`, and sends `bye REASON` before it ends a connection.
+
+### Players
+The first line is `play NAME.EXPIRY.SIGNATURE`, where the expiry is in Unix seconds and the signature is the HMAC-SHA-256 of `NAME.EXPIRY`, in hex. Every later line, of up to 1,024 bytes, is a command for the game.
+
+The player gets `event TEXT` from the game, and sees nothing of a handover. `interrupted` means that their server was lost, so their latest commands may not have taken effect. The connection stays open, and later commands wait for the next owner.
+
+### Zone servers
+The first line is `zone TOKEN`. A line may have 8,192 bytes, and a bad one ends the connection.
+
+| The server sends | Meaning |
+|-|-|
+| `ping` | Answered by `pong`. Send one every second. |
+| `claim X0 Y0 X1 Y1` | Answered by `area …` or `error REASON`. |
+| `at NAME X Y` | A character's position. |
+| `tell NAME TEXT` | An event for its player. |
+
+| The gateway sends | The server has to |
+|-|-|
+| `area ID X0 Y0 X1 Y1` | Note that it holds this area. A split may shrink it. |
+| `enter NAME X Y [STATE]` | Run the character. With no state, load it from the game's own storage, and report its position if it differs. |
+| `command NAME NUMBER TEXT` | Apply the command. Numbers count up from 1, across handovers. |
+| `leave NAME` | Stop running it, save it and answer `left NAME`. |
+| `expect NAME X Y` | Get ready, if it likes. The character is likely to arrive within a second. |
+| `freeze NAME ID` | Stop running it, but keep it, and answer `frozen NAME ID X Y STATE`. The state is any text. |
+| `offer NAME ID X Y STATE` | Answer `refuse NAME ID`, or load it without running it and answer `ready NAME ID`. |
+| `own NAME` | Run the character that it was offered. |
+| `drop NAME` | Discard the frozen character, which has a new owner. |
+| `resume NAME` | Run the frozen character again. The handover was called off. |
+| `forget NAME` | Discard the warning or the offer. |
+
+So a handover is `expect`, `freeze`, `offer`, and then either `drop` and `own`, or `forget` and `resume`. The held commands follow `own` or `resume`.
+
+**A server runs characters on a lease.** It has to stop running them all, and close its connection, once 3 seconds have passed since it sent the latest ping that has been answered. Its sign-in counts as the first ping. It also has to stop when the connection ends. The gateway drops a server that's silent for 5 seconds, and gives a lost server's characters to nobody for another 4. They then come back from the game's storage, so a server should save now and then, and on `freeze`.
+
+### Operators
+The first line is `operator TOKEN`. Each reply ends with a line that begins with `ok` or `error`.
+
+| Request | Reply |
+|-|-|
+| `status` | `server NAME CHARACTERS` for each connected server, and `area ID X0 Y0 X1 Y1 SERVER CHARACTERS` for each area. |
+| `where NAME` | `ok X Y SERVER`, with `(none)` if it has no owner. |
+| `split ID x LINE SERVER`, or with `y` | `ok ID`, for the new area. It's the part from the line upward, and goes to that server. |
+| `watch` | `ok`, and from then on `up SERVER`, `down SERVER`, `entered NAME SERVER`, `leaving NAME SERVER`, `moved NAME FROM TO` and `stayed NAME FROM TO WHY`. |
+
+## What's proved
+These hold for every input to the rules for the map (src/atlas.stet) and for one character (src/character.stet).
+- No two areas overlap. A split's two parts cover just what the area did, and a claim takes nothing from a connected server.
+- A server is told to run a character only when no other can be running it: the last one has said that it stopped, or 4 seconds have passed since it was lost. A handover leaves the character with its old owner until the next one accepts that very handover, unless the old one is lost.
+- Commands are given only to the server that's running the character, in order, and none is kept to be given again. No step of a handover, failed or not, drops or reorders them.
+- No handover begins or completes while the character is within the margin of one of its owner's areas. So pacing within the margin of a border causes none, whichever side has the character.
+- A handover's deadline is never put off, and if it's still unfinished at the first check after that, the old owner gets the character back.
+
+## What's only tested
+Everything around those rules: that the hub calls them at the right times and sends what they return, that handover ids aren't reused, parsing, sign-in, prediction, flow control, and that players stay connected. One test runs the hub against toy servers over wires that lag and get cut, and judges ownership and commands by what the servers see. That a real zone server keeps to its lease is up to that server.
+
+test/crowd.stet walks a crowd over a border on real sockets, and then splits the area under it, on a map of 1,000 areas. With 900 players who each sent five 1 KB commands a second, the slowest round trip took under 20 ms. With 10,000 the gateway's one core was full, the slowest took under a second, and it used about 200 MB.
+
+## The files
+In src/, **atlas**, **character** and **motion** are the rules, and use no network or clock. **hub** applies each message to them and posts the results in the **mailroom**. **player_port** and **control_port** handle connections, and share the hub through **gateway**. demo/ has the toy zone server.

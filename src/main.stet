@@ -24,8 +24,8 @@ data Options is cli.Cli {
   control: net.Address,     // where zone servers and operators connect
   margin: Distance = 10,    // how far a character may stray from its server's areas
   max_hold: Hold = 500ms,   // how long a handover may take before it's called off
-  spawn_x: Coordinate = 0,  // where a character starts
-  spawn_y: Coordinate = 0,
+  spawn_x: Coordinate = 0,  // the x at which a character enters
+  spawn_y: Coordinate = 0,  // the y at which a character enters
 }
 
 // The exit code is 2 for a bad setting, and 1 for any other failure.
