@@ -1,16 +1,14 @@
 // Runs the built gateway on real sockets, with toy zone servers and a map that has the most areas
 // allowed. A crowd walks over a border together, and then an operator splits the area under it.
 // Every command is as long as it may be. Set PLAYERS for a crowd of another size.
-import codec
 import exec
 import net
 import settings
-import sha256
 import tasks
 import server/listener
 import /demo/zone_link
+import ./harness { play_line, read_text, start_gateway }
 
-const ticket_key = "a-key-for-the-crowd"
 const step_interval = 200ms
 
 fn main() {
@@ -23,31 +21,6 @@ fn main() {
   tasks.cancel_when(() => run_crowd(port, control, count), () => run_zones(control))
 
   if exec.stop(gateway, :term, 10s) is not :exited(0) { panic("the gateway didn't stop cleanly") }
-}
-
-fn start_gateway(program: Str, port: net.Port, control: net.Port) -> exec.Child {
-  flags = "--listen 127.0.0.1:{port} --control 127.0.0.1:{control} --spawn-x 950"
-  command = exec.any_program(program, flags.words().map(word => "{word}"))
-  start = exec.Start {
-    output: :pipe,
-    error: :inherit,
-    settings: [
-      exec.EnvVar { name: "TICKET_KEY", value: ticket_key },
-      exec.EnvVar {
-        name: "ZONE_TOKENS",
-        value: "west:token-of-the-west,east:token-of-the-east,spare:token-of-the-spare",
-      },
-      exec.EnvVar { name: "OPERATOR_TOKENS", value: "olga:token-of-the-operator" },
-    ],
-  }
-
-  :started(gateway) = exec.start(command, start) else panic("the gateway didn't start")
-  var printed = List<u8>()
-  while printed.count(byte => byte == '\n') < 2 {
-    printed.extend(Exec.stream(gateway, :output)?.next() else panic("the gateway didn't listen"))
-  }
-
-  gateway
 }
 
 fn run_zones(control: net.Port) {
@@ -113,8 +86,7 @@ fn play(port: net.Port, number: Int) -> List<Duration> {
   _ = tasks.sleep(4s + 200us * number)
   socket = net.connect("127.0.0.1", port)
   var connection = listener.wrap_outgoing(socket.id(), 60s), waits = List<Duration>()
-  signed = "player-{number}.{(Clock.now() + 1h).seconds()}"
-  connection.send("play {signed}.{codec.hex(sha256.hmac(ticket_key, signed).to_send())}\n")
+  connection.send(play_line("player-{number}"))
   if read_text(edit connection) != "welcome player-{number}" { panic("{number} wasn't welcome") }
 
   for step in 1..=1000 {
@@ -129,8 +101,4 @@ fn play(port: net.Port, number: Int) -> List<Duration> {
   }
 
   panic("player {number} never reached the spare server")
-}
-
-fn read_text(edit connection: listener.Connection) -> Text {
-  connection.read_line(1024).utf8_lossy()
 }
