@@ -17,7 +17,7 @@ fn main() {
   control = net.Port(port + 1)
   count = Size((Env.get("PLAYERS") else "900").to_int() else panic("PLAYERS isn't a number"))
 
-  gateway = start_gateway(program, port, control)
+  gateway = start_gateway(program, port, control, spawn_x: 950)
   tasks.cancel_when(() => run_crowd(port, control, count), () => run_zones(control))
 
   if exec.stop(gateway, :term, 10s) is not :exited(0) { panic("the gateway didn't stop cleanly") }

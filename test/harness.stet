@@ -7,8 +7,13 @@ import server/listener
 
 const ticket_key = "a-key-for-the-scripts"
 
-pub fn start_gateway(program: Str, port: net.Port, control: net.Port) -> exec.Child {
-  flags = "--listen 127.0.0.1:{port} --control 127.0.0.1:{control} --spawn-x 950"
+pub fn start_gateway(
+  program: Str,
+  port: net.Port,
+  control: net.Port,
+  spawn_x: Int = 0,
+) -> exec.Child {
+  flags = "--listen 127.0.0.1:{port} --control 127.0.0.1:{control} --spawn-x {spawn_x}"
   command = exec.any_program(program, flags.words().map(word => "{word}"))
   start = exec.Start {
     output: :pipe,

@@ -1,0 +1,185 @@
+// Players hang up on the built gateway. It takes real sockets to show what the system does with the
+// input of a connection that has been closed or reset.
+import exec
+import net
+import settings
+import tasks
+import server/listener { Connection }
+import ./harness { play_line, read_text, start_gateway }
+
+// West and east meet at x = 100.
+type World { port: net.Port, west: Connection, east: Connection }
+
+fn main() {
+  program = Env.get("PROGRAM") else panic("PROGRAM isn't set")
+  port = settings.port("PORT") else panic("PORT isn't set")
+  control = net.Port(port + 1)
+  gateway = start_gateway(program, port, control)
+  _ = tasks.sleep(4s)  // No character enters sooner.
+
+  west = net.connect("127.0.0.1", control)
+  east = net.connect("127.0.0.1", control)
+  var world = World {
+    port,
+    west: dial_in(west, "west", "0 0 100 100"),
+    east: dial_in(east, "east", "100 0 200 100"),
+  }
+
+  for _ in 0..30 { world.quit_after_a_burst() }
+  world.quit_with_an_event_unread()
+  world.quit_while_slowed()
+  world.quit_during_a_handover()
+  world.quit_during_a_refused_handover()
+  world.quit_within_a_line()
+  world.quit_and_come_back()
+
+  if exec.stop(gateway, :term, 10s) is not :exited(0) { panic("the gateway didn't stop cleanly") }
+}
+
+fn World.quit_after_a_burst(edit self) {
+  send_and_close(@sign_in(), numbered(20))
+  check("a burst", serve_ann(edit @west), commands(20) + ["leave ann"])
+}
+
+fn World.quit_with_an_event_unread(edit self) {
+  ann = @sign_in()
+  @leave_an_event_unread(ann)
+  send_and_close(ann, numbered(10))
+  check("an unread event", serve_ann(edit @west), commands(10) + ["leave ann"])
+}
+
+fn World.quit_while_slowed(edit self) {
+  started = Clock.monotonic()
+  send_and_close(@sign_in(), numbered(400))
+  check("slowed", serve_ann(edit @west), commands(400) + ["leave ann"])
+  if Clock.monotonic() - started < 1.9s { panic("hanging up got around the limit on pace") }
+}
+
+fn World.quit_during_a_handover(edit self) {
+  id = @quit_while_freezing()
+  @east.send("ready ann {id}\n")
+  check("east, accepting", serve_ann(edit @east), ["own ann"] + commands(100) + ["leave ann"])
+  check("west, relieved", catch_up(edit @west), ["drop ann"])
+}
+
+fn World.quit_during_a_refused_handover(edit self) {
+  id = @quit_while_freezing()
+  @east.send("refuse ann {id}\n")
+  check("east, refusing", catch_up(edit @east), ["forget ann"])
+  check("west, refused", serve_ann(edit @west), ["resume ann"] + commands(100) + ["leave ann"])
+}
+
+// Returns the handover's id, once east has the offer.
+fn World.quit_while_freezing(edit self) -> Text {
+  ann = @sign_in()
+  @west.send("at ann 150 5\n")
+  freeze = read_text(edit @west)
+  id = freeze.strip_prefix("freeze ann ") else panic("west got: {freeze}")
+  send_and_close(ann, numbered(100))
+  for _ in 0..5 {
+    @west.send("tell ann tick\n")
+    _ = tasks.sleep(20ms)
+  }
+
+  @west.send("frozen ann {id} 150 5 hp=7\n")
+  check("west, frozen", catch_up(edit @west), [])
+  check("the offer", catch_up(edit @east), ["expect ann 150 5", "offer ann {id} 150 5 hp=7"])
+  id
+}
+
+fn World.quit_within_a_line(edit self) {
+  send_and_close(@sign_in(), "c1\nc2\ngive 10")
+  check("an unfinished line", serve_ann(edit @west), commands(2) + ["leave ann"])
+}
+
+fn World.quit_and_come_back(edit self) {
+  send_and_close(@sign_in(), numbered(400))
+  port = @port
+  (lines, _) = tasks.all(
+    () => serve_ann(edit @west),
+    () => {
+      _ = tasks.sleep(500ms)
+      send_and_close(connect_ann(port), "again\n")
+    },
+  )
+
+  old_count = Size(lines.size - 2)
+  check(
+    "coming back",
+    lines,
+    commands(old_count) + ["command ann {old_count + 1} again", "leave ann"],
+  )
+  if old_count == 400 {
+    panic("the second sign-in waited for the first one's commands")
+  }
+}
+
+fn dial_in(socket: net.Conn, name: Str, area: Str) -> Connection {
+  var server = listener.wrap_outgoing(socket.id(), 10s)
+  server.send("zone token-of-the-{name}\nclaim {area}\n")
+  _ = catch_up(edit server)
+  server
+}
+
+// Returns Ann's connection, once she has newly entered on west.
+fn World.sign_in(edit self) -> net.Conn {
+  check("east, before a case", catch_up(edit @east), [])
+  ann = connect_ann(@port)
+  check("signing in", [read_text(edit @west)], ["enter ann 0 0"])
+  ann
+}
+
+fn connect_ann(port: net.Port) -> net.Conn {
+  socket = net.connect("127.0.0.1", port)
+  var connection = listener.wrap_outgoing(socket.id(), 10s)
+  connection.send(play_line("ann"))
+  check("the welcome", [read_text(edit connection)], ["welcome ann"])
+  socket
+}
+
+// After this, closing her connection resets it.
+fn World.leave_an_event_unread(edit self, ann: net.Conn) {
+  @west.send("tell ann tick\n")
+  while Net.peek(ann) is :quiet and tasks.sleep(1ms) is :woke {}
+}
+
+fn send_and_close(socket: net.Conn, text: Str) {
+  socket.add(text)
+  Net.close(socket)
+}
+
+// Answers each command as a game would, until Ann is put away. Returns all that the server got.
+fn serve_ann(edit server: Connection) -> List<Text> {
+  var lines = List<Text>()
+  while lines.last() != "leave ann" {
+    line = read_text(edit server)
+    if line.starts_with("command ") { server.send("tell ann done\n") }
+    lines.push(line)
+  }
+
+  server.send("left ann\n")
+  lines + catch_up(edit server)
+}
+
+// Waits until the gateway has heard all that the server has sent, and returns what came meanwhile.
+fn catch_up(edit server: Connection) -> List<Text> {
+  server.send("ping\n")
+  var lines = List<Text>()
+  loop {
+    line = read_text(edit server)
+    if line == "pong" { return lines }
+    lines.push(line)
+  }
+}
+
+fn numbered(count: Size) -> Text { List.filled_by(count, index => "c{index + 1}\n").join("") }
+
+fn commands(count: Size) -> List<Text> {
+  List.filled_by(count, index => "command ann {index + 1} c{index + 1}")
+}
+
+fn check(what: Str, got: [Text], expected: [Text]) {
+  if got != expected {
+    panic("{what}: expected {expected.size} lines, and got {got.size}: {got}")
+  }
+}
