@@ -323,6 +323,88 @@ test "a player who floods is slowed down, and loses nothing even by hanging up" 
   })
 }
 
+// Like `send`, but takes hardly any time, so what it returns may be only a part of the answer.
+fn send_quickly(connection: Str, text: Str) -> Text {
+  write_bytes_until(connection, text, 5ms, _ => true).bytes().utf8_lossy()
+}
+
+type CommandCount = Int where 0 <= it <= 300
+
+// What the game sends Ann after she has gone. A flood is more than a player may fall behind by.
+type Chatter = silence | ticks | flood
+
+// What her commands have to wait for.
+type Holdup = nothing | handover | refused_handover
+
+data HangUp {
+  command_count: CommandCount,
+  has_unfinished_line: Bool,
+  has_unread_event: Bool,
+  chatter: Chatter,
+  is_answered: Bool,  // whether her server answers each command with an event
+  holdup: Holdup,
+}
+
+fn Holdup.begin(self) {
+  if self is :nothing { return }
+  _ = send("west", "at ann 150 5\nfrozen ann 1 150 5 hp=7\n")
+  _ = receive("east")
+}
+
+// Returns what west gets meanwhile.
+fn Chatter.send(self) -> Text {
+  match self {
+    :silence => ""
+    :ticks => List.filled_by(5, _ => send_quickly("west", "tell ann tick\n")).join("")
+    :flood => send_quickly("west", "tell ann {"x".repeat(8000)}\n".repeat(50))
+  }
+}
+
+// Adds to what the server has heard, until it's told to put Ann away or gets nothing for a second.
+fn serve_ann(server: Str, edit heard: Text, is_answered: Bool) {
+  var answer_count = 0
+  while not heard.ends_with("leave ann\n") {
+    owed = if is_answered { heard.count("command ") - answer_count } else { 0 }
+    answer_count += owed
+    reply = write_bytes_until(server, "tell ann done\n".repeat(owed), 1s, _ => true)
+    if reply.bytes().is_empty() { return }
+    heard.add(reply.bytes().utf8_lossy())
+  }
+}
+
+fn HangUp.check(self) {
+  with_ann_in_the_west(() => {
+    @holdup.begin()
+    tail = if @has_unfinished_line { "give 10" } else { "" }
+    _ = send_quickly("ann", numbered_lines(@command_count, n => "c{n}") + tail)
+    var west = if @has_unread_event { send_quickly("west", "tell ann tick\n") } else { "" }
+    close("ann")
+    west += @chatter.send()
+
+    ending = numbered_lines(@command_count, n => "command ann {n} c{n}") + "leave ann\n"
+    match @holdup {
+      :nothing => {
+        serve_ann("west", edit west, @is_answered)
+        expect west == ending and receive("east") == ""
+      }
+      :handover => {
+        var east = send_quickly("east", "ready ann 1\n")
+        serve_ann("east", edit east, @is_answered)
+        expect east == "own ann\n{ending}" and west + receive("west") == "drop ann\n"
+      }
+      :refused_handover => {
+        east = send_quickly("east", "refuse ann 1\n")
+        serve_ann("west", edit west, @is_answered)
+        expect west == "resume ann\n{ending}" and east + receive("east") == "forget ann\n"
+      }
+    }
+  })
+}
+
+test "however a player hangs up, the owner gets each whole command and then leave" (way: HangUp) {
+  way.check()
+}
+
 test "a player with too many commands held still gets events, and loses none of the commands" {
   with_ann_in_the_west(() => {
     _ = send("west", "at ann 111 50\n")
