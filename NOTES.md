@@ -14,6 +14,7 @@
 5. A handover holds my commands only briefly.
 6. No part of the map belongs to two areas, and a split loses none of it.
 7. Nobody else can command my character, and only its owner can speak for it.
+8. Hanging up loses none of my commands that reached the gateway, whatever the game is sending me.
 
 ## Other rules
 - A restart of the gateway ends every connection, and forgets the map and any held commands. No character enters in its first 4 seconds, since an earlier gateway's leases may still be running.
@@ -25,6 +26,6 @@
 - A server hands over at most 64 characters at a time. The rest play on until their turn.
 - A warning is withdrawn 2 seconds after the last prediction that supported it.
 - A player may send 100 commands a second, or 200 in a burst, and have 64 held. Beyond that their connection is read more slowly, and nothing is dropped.
-- Commands that the gateway has read are delivered even if the player has hung up. Their numbers start again from 1 once the character has left and been forgotten.
+- Commands' numbers start again from 1 once the character has left and been forgotten.
 - A ticket can be used again until it expires, and a session outlasts its ticket.
 - A connection that falls behind in reading is ended: a player at 256 KB, an operator at 16 MB and a server at 64 MB.

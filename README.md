@@ -73,6 +73,10 @@ The first line is `play NAME.EXPIRY.SIGNATURE`, where the expiry is in Unix seco
 
 The player gets `event TEXT` from the game, and sees nothing of a handover. `interrupted` means that their server was lost, so their latest commands may not have taken effect. The connection stays open, and later commands wait for the next owner.
 
+**A player may hang up at any time.** Every whole command that has reached the gateway's machine by then goes to the owner, once and in order, and `leave` follows the last. They're still paced and held as usual, so the character stays for as long as that takes. Events for the player are discarded, and an unfinished last line isn't a command. What the player's own machine hadn't yet sent may never arrive.
+
+**Where the gateway itself ends a connection, it may leave later commands untaken.** It does that for a bad or overlong line, a slow reader, a second sign-in or a shutdown. A bad line, a second sign-in and a shutdown also cut short the commands of a player who has already hung up. Those that are delivered have no gap, and come before any from a newer connection. A player who signs in again is welcomed at once.
+
 ### Zone servers
 The first line is `zone TOKEN`. A line may have 8,192 bytes, and a bad one ends the connection.
 
@@ -120,9 +124,11 @@ These hold for every input to the rules for the map (src/atlas.stet) and for one
 - A handover's deadline is never put off, and if it's still unfinished at the first check after that, the old owner gets the character back.
 
 ## What's only tested
-Everything around those rules: that the hub calls them at the right times and sends what they return, that handover ids aren't reused, parsing, sign-in, prediction, flow control, and that players stay connected. One test runs the hub against toy servers over wires that lag and get cut, and judges ownership and commands by what the servers see. That a real zone server keeps to its lease is up to that server.
+Everything around those rules: that the hub calls them at the right times and sends what they return, that handover ids aren't reused, parsing, sign-in, prediction, flow control, that players stay connected, and that hanging up loses no commands. One test runs the hub against toy servers over wires that lag and get cut, and judges ownership and commands by what the servers see. That a real zone server keeps to its lease is up to that server.
+
+One test draws ways for a player to hang up, on a simulated network, and test/hang_up.stet tries some on real sockets. Reading on after a reset needs a system that keeps what had arrived, as Linux does.
 
 test/crowd.stet walks a crowd over a border on real sockets, and then splits the area under it, on a map of 1,000 areas. With 900 players who each sent five 1 KB commands a second, the slowest round trip took under 20 ms. With 10,000 the gateway's one core was full, the slowest took under a second, and it used about 200 MB.
 
 ## The files
-In src/, **atlas**, **character** and **motion** are the rules, and use no network or clock. **hub** applies each message to them and posts the results in the **mailroom**. **player_port** and **control_port** handle connections, and share the hub through **gateway**. demo/ has the toy zone server.
+In src/, **atlas**, **character** and **motion** are the rules, and use no network or clock. **hub** applies each message to them and posts the results in the **mailroom**. **player_port** and **control_port** handle connections, and share the hub through **gateway**. **inbox** goes on taking a connection's lines after its peer has hung up. demo/ has the toy zone server.

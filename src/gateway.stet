@@ -81,6 +81,18 @@ pub fn pause_until(
   true
 }
 
+// Like `pause_until`, for a peer that has hung up and so is sent no mail.
+pub fn wait_until(link: Link, is_ready: pure fn(Hub) -> Bool) {
+  while tasks.yield_now() and not listener.is_draining() {
+    signal = mail_signal(link)
+    if signal.wait_until(shutdown_check_interval, () => shared_state.read(Gateway, is_ready)) {
+      return
+    }
+  }
+
+  fail listener.EndReason.draining
+}
+
 // Returns false if that was the connection's last mail.
 fn send_mail(edit connection: listener.Connection, link: Link, max_line_size: Size) -> Bool {
   if not has_mail(link) { return true }

@@ -22,6 +22,9 @@ const max_handovers_per_zone = 64
 
 pub data Settings { spawn: Point, rules: Rules }
 
+// Whether the hub takes a connection's next line now, later or never.
+pub type Intake = open | paused | closed
+
 data Zone { link: Link, outgoing_handovers: Size = 0 }
 
 pub type Hub {
@@ -119,8 +122,12 @@ pub fn Hub.disconnect_player(edit self, name: Str, link: Link, now: MonotonicTim
   @advance(name, now)
 }
 
+pub fn Hub.intake(self, name: Str, link: Link) -> Intake {
+  if not @is_playing(name, link) { :closed } else if @has_room_for(name) { :open } else { :paused }
+}
+
 // Whether another of this player's commands can be held.
-pub fn Hub.has_room_for(self, name: Str) -> Bool {
+fn Hub.has_room_for(self, name: Str) -> Bool {
   (@characters.get(name)?.commands.held.size else 0) < max_held_commands
 }
 

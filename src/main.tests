@@ -336,9 +336,24 @@ type Chatter = silence | ticks | flood
 // What her commands have to wait for.
 type Holdup = nothing | handover | refused_handover
 
+// What she sends after her numbered commands.
+type Tail = nothing | unfinished | longest | too_long | bad
+
+const longest_command: Text = "x".repeat(1024)
+
+fn Tail.text(self) -> Text {
+  match self {
+    :nothing => ""
+    :unfinished => "give 10"
+    :longest => "{longest_command}\r\n"
+    :too_long => "{longest_command}x\nafter a gap\n"
+    :bad => "look\rleave bob\nafter a gap\n"
+  }
+}
+
 data HangUp {
   command_count: CommandCount,
-  has_unfinished_line: Bool,
+  tail: Tail,
   has_unread_event: Bool,
   chatter: Chatter,
   is_answered: Bool,  // whether her server answers each command with an event
@@ -375,13 +390,17 @@ fn serve_ann(server: Str, edit heard: Text, is_answered: Bool) {
 fn HangUp.check(self) {
   with_ann_in_the_west(() => {
     @holdup.begin()
-    tail = if @has_unfinished_line { "give 10" } else { "" }
-    _ = send_quickly("ann", numbered_lines(@command_count, n => "c{n}") + tail)
+    _ = send_quickly("ann", numbered_lines(@command_count, n => "c{n}") + @tail.text())
     var west = if @has_unread_event { send_quickly("west", "tell ann tick\n") } else { "" }
     close("ann")
     west += @chatter.send()
 
-    ending = numbered_lines(@command_count, n => "command ann {n} c{n}") + "leave ann\n"
+    var ending = numbered_lines(@command_count, n => "command ann {n} c{n}")
+    if @tail is :longest {
+      ending.add("command ann {@command_count + 1} {longest_command}\n")
+    }
+
+    ending.add("leave ann\n")
     match @holdup {
       :nothing => {
         serve_ann("west", edit west, @is_answered)
@@ -403,6 +422,73 @@ fn HangUp.check(self) {
 
 test "however a player hangs up, the owner gets each whole command and then leave" (way: HangUp) {
   way.check()
+}
+
+test "the lines that a player leaves behind are judged like any others, even in a flood of events" {
+  way = HangUp {
+    command_count: 100,
+    tail: each(Tail.all),
+    has_unread_event: each(true, false),
+    chatter: :flood,
+    is_answered: true,
+    holdup: :handover,
+  }
+
+  way.check()
+}
+
+// Ann hangs up with more commands than can be held, and the gateway finds that she's gone.
+fn hang_up_during_a_handover() {
+  Holdup.handover.begin()
+  _ = send_quickly("ann", numbered_lines(100, n => "c{n}"))
+  close("ann")
+  _ = Chatter.ticks.send()
+}
+
+test "a player who comes back is welcomed at once, and follows just the commands that were held" {
+  with_ann_in_the_west(() => {
+    hang_up_during_a_handover()
+    expect play("ann", "ann") == "welcome ann\n"
+    _ = send_quickly("ann", "again\n")
+    held = numbered_lines(64, n => "command ann {n} c{n}")
+    expect send("east", "ready ann 1\n") == "own ann\n{held}command ann 65 again\n"
+    wait(2s)
+    expect send("east", "tell ann hello\n") == "" and receive("ann") == "event hello\n"
+  })
+}
+
+test "a shutdown doesn't wait for the commands of a player who has hung up" {
+  with_ann_in_the_west(() => {
+    hang_up_during_a_handover()
+    since = checkpoint()
+    send_sigterm()
+    expect since.exit_codes() == [0]
+    expect checkpoint().at - since.at < 3000
+  })
+}
+
+test "players who hang up at the same time each lose nothing" {
+  with_ann_in_the_west(() => {
+    names = ["bob", "cat", "dan"]
+    for name in names { _ = play(name, name) }
+    _ = receive("west")
+    _ = simulate(only: [], () => tasks.map(names, name => {
+      _ = send_quickly(name, numbered_lines(250, n => "c{n}"))
+      close(name)
+    }))
+
+    var heard = ""
+    for _ in 0..10 {
+      heard += send_quickly("west", names.map(name => "tell {name} tick\n").join(""))
+      wait(100ms)
+    }
+
+    heard += receive("west")
+    for name in names {
+      expect heard.lines().filter(line => line.contains(" {name}")).join("\n")
+        == numbered_lines(250, n => "command {name} {n} c{n}") + "leave {name}"
+    }
+  })
 }
 
 test "a player with too many commands held still gets events, and loses none of the commands" {

@@ -5,6 +5,7 @@ import tasks
 import server/config
 import server/listener
 import ./gateway
+import ./inbox { Inbox }
 import ./mailroom { Link }
 import ./protocol
 import ./ticket
@@ -38,9 +39,8 @@ pub fn handle_connection(edit connection: listener.Connection, ticket_key: setti
   link = gateway.change((hub, now) => hub.connect_player(name, now))
   session = PlayerSession { name, link }
   connection.idle_timeout = forever  // A player may only listen. TCP keepalive drops a dead one.
-  var allowance = Bucket.full(pace, Clock.monotonic())
-  while gateway.pause_until(edit connection, link, max_line_size, hub => hub.has_room_for(name)) {
-    line = gateway.next_line(edit connection, link, max_line_size) else return
+  var allowance = Bucket.full(pace, Clock.monotonic()), inbox = Inbox(link, max_line_size)
+  while inbox.next_line(edit connection, hub => hub.intake(name, link)) is some(line) {
     command = protocol.printable_text(line) else return connection.send("bye bad line\n")
     gateway.change((hub, now) => hub.hear_player(session.name, link, command, now))
     while allowance.try_take(pace, Clock.monotonic()) is :wait(delay) {

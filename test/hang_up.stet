@@ -32,6 +32,7 @@ fn main() {
   world.quit_during_a_refused_handover()
   world.quit_within_a_line()
   world.quit_and_come_back()
+  world.quit_with_the_longest_commands_in_a_flood()
 
   if exec.stop(gateway, :term, 10s) is not :exited(0) { panic("the gateway didn't stop cleanly") }
 }
@@ -112,6 +113,14 @@ fn World.quit_and_come_back(edit self) {
   if old_count == 400 {
     panic("the second sign-in waited for the first one's commands")
   }
+}
+
+fn World.quit_with_the_longest_commands_in_a_flood(edit self) {
+  longest = "x".repeat(1024)
+  send_and_close(@sign_in(), numbered(250) + "{longest}\n".repeat(20))
+  @west.send("tell ann {"x".repeat(8000)}\n".repeat(200))
+  expected = commands(250) + List.filled_by(20, index => "command ann {251 + index} {longest}")
+  check("a flood", serve_ann(edit @west), expected + ["leave ann"])
 }
 
 fn dial_in(socket: net.Conn, name: Str, area: Str) -> Connection {

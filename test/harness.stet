@@ -43,5 +43,5 @@ pub fn play_line(name: Str) -> Text {
 }
 
 pub fn read_text(edit connection: listener.Connection) -> Text {
-  connection.read_line(1024).utf8_lossy()
+  connection.read_line(8 << 10).utf8_lossy()
 }
