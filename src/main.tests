@@ -467,6 +467,18 @@ test "a shutdown doesn't wait for the commands of a player who has hung up" {
   })
 }
 
+test "a player who hangs up before a server has their character is still put away" {
+  with_gateway(() => {
+    wait(4s)
+    _ = play("ann", "ann")
+    _ = send("ann", "bank\n")
+    close("ann")
+    _ = dial_in("west")
+    expect send("west", "claim 0 0 100 100\n")
+      == "area 0 0 0 100 100\nenter ann 0 0\ncommand ann 1 bank\nleave ann\n"
+  })
+}
+
 test "players who hang up at the same time each lose nothing" {
   with_ann_in_the_west(() => {
     names = ["bob", "cat", "dan"]
