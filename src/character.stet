@@ -204,6 +204,7 @@ pub fn Character.lose(edit self, server: Str, now: MonotonicTime) -> List<Order>
 // Whether `deliver` or `advance` may have something to do, though nothing new has been heard.
 pub fn Character.needs_attention(self, now: MonotonicTime) -> Bool {
   claim if @handover() is some(handover) and now >= handover.deadline { result }
+  claim if is_left_standing(self) { result }
 
   match @phase {
     :unowned(not_before, _) => now >= max(not_before, @retry_at else not_before)
@@ -224,6 +225,13 @@ pub fn Character.advance(edit self, around: Surroundings) -> List<Order> {
   // It's never forgotten while it has a player or a command.
   claim if @phase is :gone and old @phase is not :gone {
     @player is none and @commands.held.is_empty()
+  }
+
+  // It's put away once its player has gone and their last command is delivered, and never sooner.
+  claim if is_left_standing(old self) {
+    @phase is :leaving(owner) and result.last() == Order { server: owner, action: :leave }
+  } else {
+    every order in result { order.action is not :leave }
   }
 
   // A handover never begins within the margin, and does begin past it unless it has to wait.

@@ -51,3 +51,8 @@ spec fn keeps_runner(before: Phase, after: Phase) -> Bool {
 spec fn respects_lease(before: Phase, after: Phase, now: MonotonicTime) -> Bool {
   if before is :unowned(not_before, _) and now < not_before { after == before }
 }
+
+// A server is running the character, though its player has gone and left it nothing more to do.
+spec fn is_left_standing(character: Character) -> Bool {
+  character.phase is :running(_) and character.player is none and character.commands.held.is_empty()
+}

@@ -334,7 +334,7 @@ type CommandCount = Int where 0 <= it <= 300
 type Chatter = silence | ticks | flood
 
 // What her commands have to wait for.
-type Holdup = nothing | handover | refused_handover
+type Holdup = nothing | handover | refused_handover | unanswered_handover | lost_owner
 
 // What she sends after her numbered commands.
 type Tail = nothing | unfinished | longest | too_long | bad
@@ -411,8 +411,15 @@ fn HangUp.check(self) {
         serve_ann("east", edit east, @is_answered)
         expect east == "own ann\n{ending}" and west + receive("west") == "drop ann\n"
       }
-      :refused_handover => {
-        east = send_quickly("east", "refuse ann 1\n")
+      :lost_owner => {
+        close("west")
+        var east = ""
+        serve_ann("east", edit east, @is_answered)
+        expect east == "forget ann\nenter ann 150 5 hp=7\n{ending}" and west == ""
+      }
+      :refused_handover | :unanswered_handover => {
+        east =
+          send_quickly("east", if @holdup is :refused_handover { "refuse ann 1\n" } else { "" })
         serve_ann("west", edit west, @is_answered)
         expect west == "resume ann\n{ending}" and east + receive("east") == "forget ann\n"
       }
