@@ -15,6 +15,7 @@
 6. No part of the map belongs to two areas, and a split loses none of it.
 7. Nobody else can command my character, and only its owner can speak for it.
 8. Hanging up loses none of my commands that reached the gateway, whatever the game is sending me.
+9. Once I've hung up and my last command is delivered, my character is put away.
 
 ## Other rules
 - A restart of the gateway ends every connection, and forgets the map and any held commands. No character enters in its first 4 seconds, since an earlier gateway's leases may still be running.

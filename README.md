@@ -122,6 +122,7 @@ These hold for every input to the rules for the map (src/atlas.stet) and for one
 - Commands are given only to the server that's running the character, in order, and none is kept to be given again. No step of a handover, failed or not, drops or reorders them.
 - No handover begins or completes while the character is within the margin of one of its owner's areas. So pacing within the margin of a border causes none, whichever side has the character.
 - A handover's deadline is never put off, and if it's still unfinished at the first check after that, the old owner gets the character back.
+- A running character with no player and no held commands is put away at the next check, and no check puts away one that has either. Keeping the player until their last command has been read is only tested.
 
 ## What's only tested
 Everything around those rules: that the hub calls them at the right times and sends what they return, that handover ids aren't reused, parsing, sign-in, prediction, flow control, that players stay connected, and that hanging up loses no commands. One test runs the hub against toy servers over wires that lag and get cut, and judges ownership and commands by what the servers see. That a real zone server keeps to its lease is up to that server.

@@ -208,7 +208,8 @@ pub fn Character.needs_attention(self, now: MonotonicTime) -> Bool {
 
   match @phase {
     :unowned(not_before, _) => now >= max(not_before, @retry_at else not_before)
-    :running(_) => not @commands.held.is_empty()
+    :running(_) => @player is none
+      or not @commands.held.is_empty()
       or ((@retry_at else @warning?.until) is some(time) and now >= time)
     :freezing(handover) | :offered(handover, _) => now >= handover.deadline
     :leaving(_) | :gone => false
