@@ -106,7 +106,7 @@ So a handover is `expect`, `freeze`, `offer`, and then either `drop` and `own`, 
 **A server runs characters on a lease.** It has to stop running them all, and close its connection, once 3 seconds have passed since it sent the latest ping that has been answered. Its sign-in counts as the first ping. It also has to stop when the connection ends. The gateway drops a server that's silent for 5 seconds, and gives a lost server's characters to nobody for another 4. They then come back from the game's storage, so a server should save now and then, and on `freeze`.
 
 ### Operators
-The first line is `operator TOKEN`. Each reply ends with a line that begins with `ok` or `error`.
+The first line is `operator TOKEN`. Each reply ends with a line that begins with `ok` or `error`. Requests that have arrived are carried out even if the operator hangs up.
 
 | Request | Reply |
 |-|-|

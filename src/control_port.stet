@@ -3,6 +3,7 @@ import server/auth_throttle
 import server/config
 import server/listener
 import ./gateway
+import ./inbox { Inbox }
 import ./mailroom { Link }
 import ./protocol
 
@@ -61,6 +62,8 @@ fn serve_zone(edit connection: listener.Connection, server: Str) {
   session = ZoneSession { server }
   Log.line("zone server {server} connected")
 
+  // This has no Inbox, since a `ready` left by a server that's known to be gone would win it a
+  // character, and lose the commands that were held.
   while gateway.next_line(edit connection, link, max_line_size) is some(line) {
     message = parse_zone_line(line) else return connection.send("bye bad line\n")
     gateway.change((hub, now) => hub.hear_zone(session.server, message, now))
@@ -80,7 +83,8 @@ fn serve_operator(edit connection: listener.Connection, name: Str) {
   Log.line("operator {name} connected")
   connection.idle_timeout = forever  // An operator may only watch.
 
-  while gateway.next_line(edit connection, session.link, max_line_size) is some(line) {
+  var inbox = Inbox(session.link, max_line_size)
+  while inbox.next_line(edit connection, _ => :open) is some(line) {
     // A person may be typing, so a slip doesn't end the connection.
     request = protocol.parse_operator_request(line.utf8_lossy())
     gateway.change((hub, _) => match request {

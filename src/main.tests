@@ -328,6 +328,8 @@ fn send_quickly(connection: Str, text: Str) -> Text {
   write_bytes_until(connection, text, 5ms, _ => true).bytes().utf8_lossy()
 }
 
+// This passes the limits on pace and on held commands, and fits in one read. A simulated reset
+// would discard what's still in the socket, so test/hang_up.stet has the larger cases.
 type CommandCount = Int where 0 <= it <= 300
 
 // What the game sends Ann after she has gone. A flood is more than a player may fall behind by.

@@ -1,5 +1,5 @@
-// Players hang up on the built gateway. It takes real sockets to show what the system does with the
-// input of a connection that has been closed or reset.
+// Players and an operator hang up on the built gateway. This takes real sockets, since a simulated
+// reset discards the input that had arrived, and Linux keeps it.
 import exec
 import net
 import settings
@@ -33,6 +33,7 @@ fn main() {
   world.quit_within_a_line()
   world.quit_and_come_back()
   world.quit_with_the_longest_commands_in_a_flood()
+  world.quit_as_an_operator(control)
 
   if exec.stop(gateway, :term, 10s) is not :exited(0) { panic("the gateway didn't stop cleanly") }
 }
@@ -121,6 +122,12 @@ fn World.quit_with_the_longest_commands_in_a_flood(edit self) {
   @west.send("tell ann {"x".repeat(8000)}\n".repeat(200))
   expected = commands(250) + List.filled_by(20, index => "command ann {251 + index} {longest}")
   check("a flood", serve_ann(edit @west), expected + ["leave ann"])
+}
+
+fn World.quit_as_an_operator(edit self, control: net.Port) {
+  requests = "status\n".repeat(3000) + "split 0 x 50 east\n"
+  send_and_close(net.connect("127.0.0.1", control), "operator token-of-the-operator\n{requests}")
+  check("an operator's last request", [read_text(edit @east)], ["area 2 50 0 100 100"])
 }
 
 fn dial_in(socket: net.Conn, name: Str, area: Str) -> Connection {
