@@ -1,10 +1,7 @@
 # Notes
 
 ## Open questions about the spec
-- **What happens when a character's owner crashes?** The spec asks for each command once, and for one owner at any moment. Nobody can tell which commands a dead server had applied, so the gateway never sends those again, and tells the player `interrupted`. The character has no owner until the dead server's lease has run out and a connected server holds its position. Its commands are held meanwhile.
-- **Who keeps a character between visits?** The zone servers do. The gateway saves nothing, and forgets a character once its owner has put it away.
-- **Who may connect?** The spec doesn't say. Zone servers and operators have tokens, and a player has a ticket that the game's login service has signed.
-- **How is the margin measured?** Along each axis, from the nearest of all the areas that the owner holds. It applies to a split too, so a player who stands within the margin of the new border stays with the old server.
+None.
 
 ## Rules that must always hold
 1. My character is never run by two servers at once, and a handover never leaves it with none.
@@ -16,11 +13,16 @@
 7. Nobody else can command my character, and only its owner can speak for it.
 8. Hanging up loses none of my commands that reached the gateway, whatever the game is sending me.
 9. Once I've hung up and my last command is delivered, my character is put away.
+10. Commands that were sent to an owner which then crashed are never sent again, and I'm told `interrupted`. My character has no owner until that server's lease has run out and a connected server can take it, and my later commands are held meanwhile.
+11. The zone servers keep my character between visits. The gateway saves nothing, and forgets it once its owner has put it away.
+12. A zone server or an operator connects only with a token, and a player only with a ticket that the game's login service has signed.
+13. The margin is measured along each axis, from the nearest of all the areas that the owner holds. It applies to a split too, so if I stand within the margin of the new border, I stay with the old server.
 
 ## Other rules
 - A restart of the gateway ends every connection, and forgets the map and any held commands. No character enters in its first 4 seconds, since an earlier gateway's leases may still be running.
 - A server keeps its areas while it's offline, and is told them again before its welcome. Another server can take one over meanwhile by claiming exactly that rectangle. Areas are never merged or removed, and there can be 1,000.
 - A second connection for a server is refused while the first is open. A second connection for a player replaces the first, and the owner isn't told.
+- A server is lost as soon as its connection fails, and any of its lines that haven't been taken by then are ignored.
 - A character that walks onto unclaimed ground, or into an offline server's area, stays with its owner.
 - A character with no owner enters at the server of the area that it's in, or else of the nearest area, and waits for that server for as long as it takes.
 - A failed handover is tried again after 2 seconds. A handover is also called off if the character is back within the margin by the time it's frozen.
