@@ -12,6 +12,7 @@ pub type Atlas { pub readonly areas: List<Area> = [], pub readonly online: Set<T
   claim every i, a in @areas {
     every j, b in @areas { i == j or not a.bounds.overlaps(b.bounds) }
   }
+  claim every method except [connect, disconnect] { identical(@online, old @online) }
 
 pub table Refusal | words: Str {
   overlap         | "overlaps another area"
@@ -25,6 +26,12 @@ pub table Refusal | words: Str {
 pub spec fn distance(area: Area, point: Point) -> Int {
   Rectangle { low, high } = area.bounds
   max(max(max(low.x - point.x, point.x - high.x), max(low.y - point.y, point.y - high.y)), 0)
+}
+
+pub spec fn Atlas.is_nearest(self, area: Area, point: Point) -> Bool {
+  every other in @areas {
+    area.bounds.steps_from(point) <= other.bounds.steps_from(point)
+  }
 }
 
 pub spec fn Atlas.is_within_margin(self, server: Str, point: Point, margin: Int) -> Bool {
@@ -62,9 +69,23 @@ pub proof fn pacing_stays_put(
 
 pub fn Atlas.new() -> Atlas { Atlas {} }
 
-pub fn Atlas.connect(edit self, server: Str) { @online.add(server) }
+pub fn Atlas.connect(edit self, server: Str) {
+  claim @areas == old @areas
+  claim every name: Text {
+    @online.has(name) == ((old @online).has(name) or name == server)
+  }
 
-pub fn Atlas.disconnect(edit self, server: Str) { @online.swap_remove(server) }
+  @online.add(server)
+}
+
+pub fn Atlas.disconnect(edit self, server: Str) {
+  claim @areas == old @areas
+  claim every name: Text {
+    @online.has(name) == ((old @online).has(name) and name != server)
+  }
+
+  @online.swap_remove(server)
+}
 
 // Returns the connected server whose area has this point.
 pub fn Atlas.server_at(self, point: Point) -> Text? {
@@ -80,6 +101,21 @@ pub fn Atlas.server_at(self, point: Point) -> Text? {
 // Returns the server for a character that has no owner, if it's connected. The character may have
 // strayed onto ground that nobody will ever claim, so this goes by the nearest area.
 pub fn Atlas.first_owner(self, point: Point) -> Text? {
+  claim if result is some(server) {
+    @online.has(server)
+      and any area in @areas { area.server == server and @is_nearest(area, point) }
+  } else {
+    @areas.is_empty()
+      or any area in @areas { not @online.has(area.server) and @is_nearest(area, point) }
+  }
+
+  // On claimed ground, it's that area's server or nobody.
+  claim every area in @areas {
+    if area.bounds.has(point) {
+      result == if @online.has(area.server) { area.server } else { none }
+    }
+  }
+
   area = try @areas.min_by(area => area.bounds.steps_from(point))
   if @online.has(area.server) { area.server } else { none }
 }
@@ -127,6 +163,21 @@ pub fn Atlas.split(edit self, id: Size, axis: Axis, line: Coordinate, server: St
   claim if succeeds {
     result == old @areas.size and @areas.size == result + 1 and @areas[result].server == server
   }
+
+  // The part below the line keeps its server.
+  claim if succeeds {
+    @areas[id].server == (old @areas)[id].server and match axis {
+      :x => @areas[id].bounds.high.x == line and @areas[result].bounds.low.x == line
+      :y => @areas[id].bounds.high.y == line and @areas[result].bounds.low.y == line
+    }
+  }
+
+  // It's refused only for one of these reasons.
+  claim succeeds
+    == (id < old @areas.size
+      and (old @areas)[id].bounds.cut(axis, line) is not none
+      and @online.has(server)
+      and old @areas.size < max_areas)
 
   // The two parts cover just what the area did, and no other area changes.
   claim if succeeds {

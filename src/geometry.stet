@@ -31,6 +31,16 @@ pub fn Rectangle.is_near(self, point: Point, margin: Distance) -> Bool {
 
 // How many steps it takes to get inside, going along the axes.
 pub fn Rectangle.steps_from(self, point: Point) -> Int {
+  claim every inside: Point {
+    if @has(inside) {
+      result <= (inside.x - point.x).abs() + (inside.y - point.y).abs()
+    }
+  }
+
+  claim result
+    == (point.x.clamp(@low.x, @high.x - 1) - point.x).abs()
+      + (point.y.clamp(@low.y, @high.y - 1) - point.y).abs()
+
   across = max(@low.x - point.x, point.x - (@high.x - 1))
   along = max(@low.y - point.y, point.y - (@high.y - 1))
   max(across, 0) + max(along, 0)
