@@ -75,12 +75,17 @@ pub type Character {
   retry_at: MonotonicTime? = none,
 }
   claim if @phase is :freezing(handover) | :offered(handover, _) { handover.from != handover.to }
+  claim if @warning is some(warning) { @phase is :running(owner) and owner != warning.server }
+  claim every method except [hold, deliver] { @commands == old @commands }
 
 pub fn Character.new(position: Point, not_before: MonotonicTime) -> Character {
   Character { position, phase: :unowned(not_before, none) }
 }
 
 pub fn Character.owner(self) -> Text? {
+  claim result
+    == if @phase is :offered(handover, _) { handover.from } else { possible_runner(@phase) }
+
   match @phase {
     :running(owner) | :leaving(owner) => owner
     :freezing(handover) | :offered(handover, _) => handover.from
@@ -125,10 +130,48 @@ pub fn Character.deliver(edit self) -> Delivery? {
 
 // A report that's late, or from a server that has no say, is ignored.
 pub fn Character.hear(edit self, server: Str, report: Report, around: Surroundings) -> List<Order> {
-  claim @commands == old @commands and orders_match(old @phase, @phase, result)
+  claim orders_match(old @phase, @phase, result) and tells_both_sides(old @phase, @phase, result)
   claim keeps_runner(old @phase, @phase) or confirms_stop(old @phase, server, report)
   claim respects_lease(old @phase, @phase, around.now)
-  claim if not (old self).involves(server) { self == old self and result.is_empty() }
+
+  // Only its owner speaks for it. All that another server can do is to answer an offer.
+  claim if (old self).owner() != server {
+    @position == old @position
+      and @motion == old @motion
+      and (answers_offer(old @phase, server, report) or (self == old self and result.is_empty()))
+  }
+
+  // It's where its owner last said, and once it's frozen it stays there.
+  claim @position == reported_position(old self, server, report)
+
+  // The offer carries the position and state that the owner froze, and follows them at once.
+  claim if old @phase is :freezing(handover) {
+    if report is :frozen(id, position, state) and id == handover.id and server == handover.from {
+      if is_due(handover, position, around) {
+        result == [Order { server: handover.to, action: :offer(id, position, state) }]
+      } else {
+        @phase == :running(server)
+      }
+    } else {
+      @phase == old @phase
+    }
+  }
+
+  // An answer to the offer settles the handover.
+  claim if old @phase is :offered(handover, _) {
+    @phase
+      == if not answers_offer(old @phase, server, report) {
+        old @phase
+      } else if report is :ready(_) and is_due(handover, @position, around) {
+        :running(handover.to)
+      } else {
+        :running(handover.from)
+      }
+  }
+
+  claim if old @phase == :leaving(server) and report is :left {
+    @phase == :unowned(around.now, none)
+  }
 
   // A handover's deadline is never put off, and it never leaves the character without an owner.
   claim @handover() is none or @handover() == (old self).handover()
@@ -168,8 +211,8 @@ pub fn Character.hear(edit self, server: Str, report: Report, around: Surroundin
 
 // Call this when a server's connection has ended.
 pub fn Character.lose(edit self, server: Str, now: MonotonicTime) -> List<Order> {
-  claim @commands == old @commands
-  claim respects_lease(old @phase, @phase, now)
+  claim @position == old @position and respects_lease(old @phase, @phase, now)
+  claim tells_both_sides(old @phase, @phase, result) and not @involves(server)
   claim @handover() is none or @handover() == (old self).handover()
   claim if (old self).owner() == server {
     @phase is :unowned(_, _) and every order in result { not starts_it(order) }
@@ -184,6 +227,16 @@ pub fn Character.lose(edit self, server: Str, now: MonotonicTime) -> List<Order>
     @phase is :unowned(not_before, _) and not_before >= now + 4s
   }
 
+  // Its state is passed on only if the server had frozen it, and so can't have changed it since.
+  claim if (old self).owner() == server {
+    @phase
+      == if old @phase is :offered(_, state) {
+        :unowned(now, state)
+      } else {
+        :unowned(now + 4s, none)
+      }
+  }
+
   if @warning?.server == server { @warning = none }
   handover = @handover()
   if handover is some(doomed) and doomed.to == server {
@@ -191,6 +244,7 @@ pub fn Character.lose(edit self, server: Str, now: MonotonicTime) -> List<Order>
   }
 
   if @owner() != server { return [] }
+  withdrawals = @unwarn()
 
   // An owner that has frozen the character can't still be running it, and its state is up to date.
   @phase = match @phase {
@@ -198,7 +252,11 @@ pub fn Character.lose(edit self, server: Str, now: MonotonicTime) -> List<Order>
     else => :unowned(now + lease_wait, none)
   }
 
-  if handover is some(doomed) { [Order { server: doomed.to, action: :forget }] } else { @unwarn() }
+  if handover is some(doomed) {
+    [Order { server: doomed.to, action: :forget }]
+  } else {
+    withdrawals
+  }
 }
 
 // Whether `deliver` or `advance` may have something to do, though nothing new has been heard.
@@ -219,9 +277,21 @@ pub fn Character.needs_attention(self, now: MonotonicTime) -> Bool {
 // Takes the step that's due, if any. Call it after each change to the character or the map, and
 // when `needs_attention` says to.
 pub fn Character.advance(edit self, around: Surroundings) -> List<Order> {
-  claim @commands == old @commands and orders_match(old @phase, @phase, result)
+  claim orders_match(old @phase, @phase, result) and tells_both_sides(old @phase, @phase, result)
+  claim @position == old @position
   claim keeps_runner(old @phase, @phase) and respects_lease(old @phase, @phase, around.now)
   claim if (old self).owner() is some(owner) { @owner() == owner }
+
+  // Once it may have an owner, it enters where it was, as soon as that area's server is connected.
+  claim if old @phase is :unowned(not_before, state) and around.now >= not_before {
+    if @player is none and @commands.held.is_empty() and state is none {
+      @phase is :gone
+    } else if around.atlas.first_owner(@position) is some(server) {
+      result == [Order { server, action: :enter(@position, state) }]
+    } else {
+      @phase == old @phase
+    }
+  }
 
   // It's never forgotten while it has a player or a command.
   claim if @phase is :gone and old @phase is not :gone {
@@ -274,6 +344,8 @@ pub fn Character.advance(edit self, around: Surroundings) -> List<Order> {
 fn Character.is_wanted(self) -> Bool { @player is not none or not @commands.held.is_empty() }
 
 fn Character.find_owner(edit self, state: Text?, around: Surroundings) -> List<Order> {
+  proved require @phase is :unowned(_, _)
+
   if not @is_wanted() and state is none {
     @phase = :gone
     return []
@@ -290,12 +362,15 @@ fn Character.find_owner(edit self, state: Text?, around: Surroundings) -> List<O
 }
 
 fn Character.leave(edit self, owner: Str) -> List<Order> {
+  withdrawals = @unwarn()
   @phase = :leaving(owner)
-  @unwarn() + [Order { server: owner, action: :leave }]
+  withdrawals + [Order { server: owner, action: :leave }]
 }
 
 // Starts a handover if the character has gone far enough, or warns the next server if it soon will.
 fn Character.follow(edit self, owner: Str, around: Surroundings) -> List<Order> {
+  proved require @phase == :running(owner)
+
   if @retry_at is some(time) and around.now < time { return [] }
   @retry_at = none
   to = @next_owner(owner, around) else return @look_ahead(owner, around)
@@ -312,6 +387,8 @@ fn Character.follow(edit self, owner: Str, around: Surroundings) -> List<Order> 
 }
 
 fn Character.look_ahead(edit self, owner: Str, around: Surroundings) -> List<Order> {
+  proved require @phase == :running(owner)
+
   if @motion.forecast(around.now) is some(point) {
     next = around.atlas.next_owner(owner, point, around.rules.margin)
     if next is some(server) { return @warn(server, around.now) }
@@ -321,6 +398,8 @@ fn Character.look_ahead(edit self, owner: Str, around: Surroundings) -> List<Ord
 }
 
 fn Character.warn(edit self, server: Str, now: MonotonicTime) -> List<Order> {
+  proved require @phase is :running(owner) and owner != server
+
   is_news = @warning?.server != server
   orders = if is_news { @unwarn() + [Order { server, action: :warn(@position) }] } else { [] }
   @warning = Warning { server, until: now + warning_life }
@@ -342,6 +421,8 @@ fn Character.is_still_due(self, handover: Handover, around: Surroundings) -> Boo
 }
 
 fn Character.offer(edit self, handover: Handover, state: Str, around: Surroundings) -> List<Order> {
+  proved require @handover() == handover
+
   if not @is_still_due(handover, around) { return @call_off(handover, :turned_back, around.now) }
   @phase = :offered(handover, state)
   [Order { server: handover.to, action: :offer(handover.id, @position, state) }]
@@ -354,6 +435,8 @@ fn Character.offer_to(self, server: Str, id: Int) -> Handover? {
 }
 
 fn Character.complete(edit self, handover: Handover, around: Surroundings) -> List<Order> {
+  proved require @handover() == handover
+
   if not @is_still_due(handover, around) { return @call_off(handover, :turned_back, around.now) }
   @phase = :running(handover.to)
   [
@@ -368,6 +451,8 @@ fn Character.call_off(
   why: Setback,
   now: MonotonicTime,
 ) -> List<Order> {
+  proved require @handover() == handover
+
   @phase = :running(handover.from)
   @retry_at = now + retry_delay
   [

@@ -22,6 +22,62 @@ spec fn orders_match(before: Phase, after: Phase, orders: [Order]) -> Bool {
     and (before == after or before is not :running(_) or any order in orders { stops_it(order) })
 }
 
+// Each order is one that the protocol has for this change of phase, and a handover that ends leaves
+// neither server waiting: the one that doesn't get the character is told to discard its copy.
+spec fn tells_both_sides(before: Phase, after: Phase, orders: [Order]) -> Bool {
+  (every order in orders { is_called_for(before, after, order) })
+    and if before is :freezing(handover) | :offered(handover, _) {
+      match after {
+        :freezing(_) | :offered(_, _) => true
+        :running(owner) if owner == handover.to =>
+          orders.has(Order { server: handover.from, action: :drop })
+        else => orders.has(Order { server: handover.to, action: :forget })
+      }
+    }
+}
+
+spec fn is_called_for(before: Phase, after: Phase, order: Order) -> Bool {
+  Order { server, action } = order
+  match action {
+    :enter(_, state) => before is :unowned(_, kept) and state == kept and after == :running(server)
+    :leave => before == :running(server) and after == :leaving(server)
+    :warn(_) => before is :running(owner) and server != owner
+    :freeze(id) => before == :running(server) and after is :freezing(handover) and handover.id == id
+    :offer(id, _, state) => before is :freezing(handover)
+      and after == :offered(handover, state)
+      and handover.id == id
+      and handover.to == server
+    :own(_) => before is :offered(handover, _) and handover.to == server
+    :drop =>
+      before is :offered(handover, _) and handover.from == server and after == :running(handover.to)
+    :resume(_, _) =>
+      before is :freezing(handover) | :offered(handover, _) and handover.from == server
+    :forget => possible_runner(after) != server and after is not :offered(_, _)
+  }
+}
+
+// Whether this is the answer of the server that has been offered the character, to that very offer.
+spec fn answers_offer(phase: Phase, server: Str, report: Report) -> Bool {
+  phase is :offered(handover, _)
+    and handover.to == server
+    and (report == :ready(handover.id) or report == :refused(handover.id))
+}
+
+// Where the character is after this report.
+spec fn reported_position(character: Character, server: Str, report: Report) -> Point {
+  match report {
+    :position(point) if possible_runner(character.phase) == server => point
+    :frozen(_, point, _) if confirms_stop(character.phase, server, report) => point
+    else => character.position
+  }
+}
+
+// Whether a character at this position is past its owner's margin, and on the next server's ground.
+spec fn is_due(handover: Handover, position: Point, around: Surroundings) -> Bool {
+  not around.atlas.is_within_margin(handover.from, position, around.rules.margin)
+    and around.atlas.serves(handover.to, position)
+}
+
 // The only server that may be running the character, for all that the gateway has heard. This
 // leaves out a lost server, which may be until an unowned character's `not_before`.
 spec fn possible_runner(phase: Phase) -> Text? {
