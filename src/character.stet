@@ -133,6 +133,7 @@ pub fn Character.hear(edit self, server: Str, report: Report, around: Surroundin
   claim orders_match(old @phase, @phase, result) and tells_both_sides(old @phase, @phase, result)
   claim keeps_runner(old @phase, @phase) or confirms_stop(old @phase, server, report)
   claim respects_lease(old @phase, @phase, around.now)
+  claim waits_briefly(old self, self, around.now)
 
   // Only its owner speaks for it. All that another server can do is to answer an offer.
   claim if (old self).owner() != server {
@@ -213,6 +214,7 @@ pub fn Character.hear(edit self, server: Str, report: Report, around: Surroundin
 pub fn Character.lose(edit self, server: Str, now: MonotonicTime) -> List<Order> {
   claim @position == old @position and respects_lease(old @phase, @phase, now)
   claim tells_both_sides(old @phase, @phase, result) and not @involves(server)
+  claim waits_briefly(old self, self, now)
   claim @handover() is none or @handover() == (old self).handover()
   claim if (old self).owner() == server {
     @phase is :unowned(_, _) and every order in result { not starts_it(order) }
@@ -263,6 +265,16 @@ pub fn Character.lose(edit self, server: Str, now: MonotonicTime) -> List<Order>
 pub fn Character.needs_attention(self, now: MonotonicTime) -> Bool {
   claim if @handover() is some(handover) and now >= handover.deadline { result }
   claim if is_left_standing(self) { result }
+  claim if @phase is :running(_) and not @commands.held.is_empty() { result }
+  claim if @is_due_an_owner(now) { result }
+
+  // A handover that had to wait is taken up again.
+  claim if @phase is :running(_) and @retry_at is some(time) and now >= time { result }
+
+  // A character that's simply being played costs a tick nothing.
+  claim if @phase is :running(_) and @player is not none and @commands.held.is_empty() {
+    not result or @retry_at is not none or @warning is not none
+  }
 
   match @phase {
     :unowned(not_before, _) => now >= max(not_before, @retry_at else not_before)
@@ -278,7 +290,7 @@ pub fn Character.needs_attention(self, now: MonotonicTime) -> Bool {
 // when `needs_attention` says to.
 pub fn Character.advance(edit self, around: Surroundings) -> List<Order> {
   claim orders_match(old @phase, @phase, result) and tells_both_sides(old @phase, @phase, result)
-  claim @position == old @position
+  claim @position == old @position and waits_briefly(old self, self, around.now)
   claim keeps_runner(old @phase, @phase) and respects_lease(old @phase, @phase, around.now)
   claim if (old self).owner() is some(owner) { @owner() == owner }
 

@@ -112,3 +112,16 @@ spec fn respects_lease(before: Phase, after: Phase, now: MonotonicTime) -> Bool 
 spec fn is_left_standing(character: Character) -> Bool {
   character.phase is :running(_) and character.player is none and character.commands.held.is_empty()
 }
+
+// It has no owner, any lease on it has run out, and it's time to look for a server again.
+pub spec fn Character.is_due_an_owner(self, now: MonotonicTime) -> Bool {
+  @phase is :unowned(not_before, _) and now >= not_before and now >= (@retry_at else now)
+}
+
+// No step puts the next try off by more than 2 seconds, or the next owner by more than 4.
+spec fn waits_briefly(before: Character, after: Character, now: MonotonicTime) -> Bool {
+  (after.retry_at == before.retry_at or (after.retry_at else now) <= now + 2s)
+    and if after.phase is :unowned(not_before, _) {
+      after.phase == before.phase or not_before <= now + 4s
+    }
+}
