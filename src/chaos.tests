@@ -1,5 +1,6 @@
 // Runs the hub against toy zone servers, over wires that lag and get cut, while players wander,
-// come and go, and an operator splits the map. The rules are judged by what the servers see.
+// come and go, and an operator splits the map. The rules are judged by what the servers and the
+// players see.
 import random
 import /demo/toy_zone { ToyZone }
 import ./character { Rules }
@@ -7,6 +8,7 @@ import ./helpers { at }
 import ./hub { Hub, Settings }
 import ./mailroom { Link }
 import ./protocol
+import ./referee { Referee }
 
 const lease = 3s
 
@@ -24,6 +26,7 @@ data Player {
   link: Link? = none,
   in_transit: Deque<Text> = Deque(),  // commands that no server has seen yet
   command_count: Int = 0,             // what the character's state should be
+  mail: Text = "",                    // what it has been sent, and hasn't yet looked at
 }
 
 data World {
@@ -32,6 +35,7 @@ data World {
   operator: Link,
   servers: List<Server>,
   players: List<Player>,
+  referee: Referee,
   news: Text = "",
 }
 
@@ -47,7 +51,8 @@ fn World.new() -> World {
     Server { game: ToyZone { name: "north" }, claim_line: "claim 0 20 40 40" },
   ]
 
-  World { hub, now, operator, servers, players: [Player { name: "ann" }, Player { name: "bob" }] }
+  players: List<Player> = [Player { name: "ann" }, Player { name: "bob" }]
+  World { hub, now, operator, servers, players, referee: Referee(rules.margin) }
 }
 
 fn World.dial_in(edit self, index: Size) {
@@ -62,7 +67,11 @@ fn World.dial_in(edit self, index: Size) {
 // The server runs its characters for as long as it may. The commands on its wire are lost.
 fn World.cut_off(edit self, index: Size) {
   if @servers[index].link.take() is none { return }
-  @hub.disconnect_zone(@servers[index].game.name, @now)
+  lost = copy @servers[index].game.name
+  was_owned = @players.map(player => @referee.owner(player.name) == lost)
+  @referee.note_lost(lost, @now)
+  @hub.disconnect_zone(lost, @now)
+  @flush()
   @servers[index].lease_end = @now + lease
   @servers[index].to_gateway = Deque()
   while @servers[index].to_server.pop_front() is some(line) {
@@ -71,7 +80,13 @@ fn World.cut_off(edit self, index: Size) {
       command = line.trim_prefix("command {name} {number} ")
       expect player.in_transit.any(sent => sent == command)
       player.in_transit.retain(sent => sent != command)
+      expect player.link is none or player.mail == "interrupted\n"
     }
+  }
+
+  for at, edit player in @players {
+    is_told = was_owned[at] and player.link is not none
+    expect replace(edit player.mail, "") == if is_told { "interrupted\n" } else { "" }
   }
 }
 
@@ -96,8 +111,36 @@ fn World.server_reads(edit self, index: Size) {
 
 fn World.gateway_reads(edit self, index: Size) {
   line = @servers[index].to_gateway.pop_front() else return
+  @hear_zone(copy @servers[index].game.name, line)
+}
+
+fn World.hear_zone(edit self, server: Str, line: Str) {
   message = protocol.parse_zone_message(line) else panic("a bad line: {line}")
-  @hub.hear_zone(@servers[index].game.name, message, @now)
+  @referee.note_heard(server, line)
+  @hub.hear_zone(server, message, @now)
+  @flush()
+  if line.split(' ').list() is ["tell", name, ..] {
+    edit player = @players.first_where(player => player.name == name) else panic("no such player")
+    is_told = @referee.owner(name) == server and player.link is not none
+    event = line.trim_prefix("tell {name} ")
+    expect replace(edit player.mail, "") == if is_told { "event {event}\n" } else { "" }
+  }
+}
+
+// A server speaks for a character that it doesn't own, though it may have been offered it.
+fn World.meddle(edit self, index: Size, name: Str) {
+  @pass(0s)  // Otherwise any line could prompt a step that was due anyway.
+  server = copy @servers[index].game.name
+  if @servers[index].link is none or @referee.owner(name) == server { return }
+  before = @locate(name)
+  for line in ["at {name} 39 39", "tell {name} a lie", "left {name}"] { @hear_zone(server, line) }
+  expect @locate(name) == before
+}
+
+fn World.locate(edit self, name: Str) -> Text {
+  @flush()
+  @hub.hear_operator(@operator, :locate(name))
+  @hub.mailroom.collect(@operator).text
 }
 
 fn World.pass(edit self, time: Duration) {
@@ -107,15 +150,22 @@ fn World.pass(edit self, time: Duration) {
   }
 
   @hub.tick(@now)
+  @flush()
+  @referee.check_waits(@now, @servers.all(server => server.link is not none))
 }
 
 fn World.sign_in(edit self, index: Size) {
+  name = copy @players[index].name
+  if @locate(name) == "error no such character\n" { @referee.note_newcomer(name) }
   edit player = @players[index]
   old_link = replace(edit player.link, @hub.connect_player(player.name, @now))
   if old_link is some(link) {
     @hub.hear_player(player.name, link, "from a connection that was replaced", @now)
     @hub.disconnect_player(player.name, link, @now)
   }
+
+  @flush()
+  expect replace(edit @players[index].mail, "") == "welcome {name}\n"
 }
 
 fn World.hang_up(edit self, index: Size) {
@@ -127,22 +177,34 @@ fn World.command(edit self, index: Size, command: Str) {
   edit player = @players[index]
   link = player.link else return
   player.in_transit.push_back(command)
+  @referee.note_command(player.name)
   @hub.hear_player(player.name, link, command, @now)
 }
 
-// Puts the hub's mail on the wires, and checks the rules that hold at every moment.
+// Puts the hub's mail on the wires.
 fn World.flush(edit self) {
   for edit server in @servers {
     link = server.link else continue
-    for line in @hub.mailroom.collect(link).text.lines() { server.to_server.push_back(line) }
+    for line in @hub.mailroom.collect(link).text.lines() {
+      @referee.note_sent(server.game.name, line, @now)
+      server.to_server.push_back(line)
+    }
   }
 
-  for player in @players {
-    expect @runner_count(player.name) <= 1
-    if player.link is some(link) { expect not @hub.mailroom.collect(link).is_last }
+  for edit player in @players {
+    mail = @hub.mailroom.collect(player.link else continue)
+    expect not mail.is_last
+    player.mail.add(mail.text)
   }
 
   @news.add(@hub.mailroom.collect(@operator).text)
+}
+
+// Checks the rules that hold at every moment. A player gets no mail but what a step has expected.
+fn World.check(edit self) {
+  @flush()
+  @referee.check_commands()
+  for player in @players { expect @runner_count(player.name) <= 1 and player.mail == "" }
 }
 
 fn World.runner_count(self, name: Str) -> Int {
@@ -167,17 +229,18 @@ fn World.take_step(edit self, step: Int, edit rng: random.Rng) {
       line = "split {rng.below(5)} {axis} {rng.below(40)} {@servers[server].game.name}"
       @hub.hear_operator(@operator, protocol.parse_operator_request(line) else panic("a bad split"))
     }
+    488..=489 => @meddle(server, copy @players[player].name)
     else => @dial_in(server)
   }
 
-  @flush()
+  @check()
 }
 
 // Mends every fault, and waits until nothing more happens.
 fn World.settle(edit self) {
   for _ in 0..10 {
     @pass(1s)
-    @flush()
+    @check()
     for index in 0..3 {
       @dial_in(index)
       @servers[index].game.refuses_offers = false
@@ -187,7 +250,7 @@ fn World.settle(edit self) {
       for index in 0..3 {
         @server_reads(index)
         @gateway_reads(index)
-        @flush()
+        @check()
       }
     }
   }
@@ -199,11 +262,16 @@ fn run_chaos(seed: u64) -> Text {
   for step in 0..4000 { world.take_step(step, edit rng) }
   world.settle()
 
-  for player in world.players {
+  for player in copy world.players {
     copies = if player.link is none { 0 } else { 1 }
     expect world.runner_count(player.name) == copies
     expect world.servers.count(server => server.game.avatars.has(player.name)) == copies
     expect player.in_transit.is_empty()
+    expect if player.link is none {
+      world.locate(player.name) == "error no such character\n"
+    } else {
+      world.referee.destination(player.name) is none
+    }
   }
 
   world.news

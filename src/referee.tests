@@ -1,0 +1,157 @@
+// Judges the gateway by the lines that pass between it and the zone servers, at the moment when it
+// sends or reads them. It's written from README.md and NOTES.md, and shares no code with the gateway.
+
+const max_hold = 500ms
+const lease_wait = 4s
+const max_handovers = 64
+
+data Spot { x: Int, y: Int }
+
+data Plot { server: Text, low: Spot, high: Spot }
+
+type Stage =
+  | waiting(not_before: MonotonicTime?)
+  | running
+  | freezing(id: Text, since: MonotonicTime)
+  | frozen(offer: Text, since: MonotonicTime)  // The offer is its id, position and state.
+  | leaving
+
+// What has been said about one character.
+data Track {
+  owner: Text? = none,
+  stage: Stage = :waiting(none),
+  spot: Spot? = none,
+  sent_count: Int = 0,
+  held_count: Int = 0,
+}
+
+pub type Referee {
+  margin: Int,
+  plots: Map<Text, Plot> = Map(),  // by their ids
+  tracks: Map<Text, Track> = Map(),
+  handover_ids: Set<Text> = Set(),
+  handover_counts: Map<Text, Int> = Map(),  // by the server that has the character
+  pub most_handovers: Int = 0,              // that one server has had at a time
+}
+
+pub fn Referee.new(margin: Int) -> Referee { Referee { margin } }
+
+fn number(word: Str) -> Int { word.to_int() else panic("{word} isn't a number") }
+
+fn spot(x: Str, y: Str) -> Spot { Spot { x: number(x), y: number(y) } }
+
+fn Plot.is_within(self, margin: Int, spot: Spot) -> Bool {
+  @low.x - margin <= spot.x <= @high.x + margin and @low.y - margin <= spot.y <= @high.y + margin
+}
+
+fn Plot.has(self, spot: Spot) -> Bool {
+  @low.x <= spot.x < @high.x and @low.y <= spot.y < @high.y
+}
+
+pub fn Referee.owner(self, name: Str) -> Text? { @tracks.get(name)?.owner }
+
+// Returns the server that the character belongs with, if it's past its owner's margin.
+pub fn Referee.destination(self, name: Str) -> Text? {
+  track = @tracks[name]
+  spot = try track.spot
+  if @plots.any((_, plot) => track.owner == plot.server and plot.is_within(@margin, spot)) {
+    return none
+  }
+
+  @plots.values().first_where(plot => plot.has(spot))?.server
+}
+
+// A player signs in whose character the gateway doesn't know.
+pub fn Referee.note_newcomer(edit self, name: Str) {
+  if @tracks.get(name) is some(track) { expect track.owner is none and track.held_count == 0 }
+  @tracks[name] = Track {}
+}
+
+pub fn Referee.note_command(edit self, name: Str) { @tracks[name].held_count += 1 }
+
+pub fn Referee.note_sent(edit self, server: Str, line: Str, now: MonotonicTime) {
+  match line.split(' ').list() {
+    ["area", id, x0, y0, x1, y1] =>
+      @plots[id] = Plot { server, low: spot(x0, y0), high: spot(x1, y1) }
+    ["enter", name, x, y, ..] => {
+      edit track = @tracks[name]
+      expect track.stage is :waiting(not_before) and now >= (not_before else now)
+      expect (track.spot else spot(x, y)) == spot(x, y)
+      (track.owner, track.stage, track.spot) = (server, :running, spot(x, y))
+    }
+    ["command", name, count, ..] => {
+      edit track = @tracks[name]
+      track.sent_count += 1
+      track.held_count -= 1
+      expect track.owner == server and track.stage is :running and number(count) == track.sent_count
+    }
+    ["freeze", name, id] => {
+      expect @handover_ids.add(id) and @destination(name) is not none
+      @tracks[name].stage = :freezing(id, now)
+      @handover_counts.increment(server)
+      @most_handovers = max(@most_handovers, @handover_counts[server])
+      expect @most_handovers <= max_handovers
+    }
+    ["offer", name, ..] => {
+      expect @tracks[name].stage is :frozen(offer, _) and line == "offer {name} {offer}"
+    }
+    ["own", name] => {
+      expect @destination(name) == server
+      edit track = @tracks[name]
+      (track.owner, track.stage) = (server, :running)
+    }
+    ["resume", name] => {
+      @tracks[name].stage = :running
+      @handover_counts[server] -= 1
+    }
+    ["drop", _] => @handover_counts[server] -= 1
+    ["leave", name] => {
+      expect @tracks[name].held_count == 0
+      @tracks[name].stage = :leaving
+    }
+    else => {}
+  }
+}
+
+// Call this before the gateway hears the line.
+pub fn Referee.note_heard(edit self, server: Str, line: Str) {
+  [_, name, ..] = line.split(' ').list() else return
+  if @owner(name) != server { return }
+  edit track = @tracks[name]
+  match line.split(' ').list() {
+    ["at", _, x, y] => track.spot = spot(x, y)
+    ["frozen", _, id, ..] => if copy track.stage is :freezing(asked, since) and asked == id {
+      track.stage = :frozen(line.trim_prefix("frozen {name} "), since)
+    }
+    ["left", _] => (track.owner, track.stage) = (none, :waiting(none))
+    else => {}
+  }
+}
+
+pub fn Referee.note_lost(edit self, server: Str, now: MonotonicTime) {
+  @handover_counts[server] = 0
+  for _, edit track in @tracks {
+    if track.owner != server { continue }
+    lease_end = if track.stage is :frozen(_, _) { now } else { now + lease_wait }
+    (track.owner, track.stage) = (none, :waiting(lease_end))
+  }
+}
+
+// No command is held while a server is running its character.
+pub fn Referee.check_commands(self) {
+  for _, track in @tracks { expect track.stage is not :running or track.held_count == 0 }
+}
+
+// Call this after a tick. No handover outlasts its time, and if every server is connected, no command
+// waits for an owner any longer than a lease.
+pub fn Referee.check_waits(self, now: MonotonicTime, are_all_connected: Bool) {
+  for _, track in @tracks {
+    match track.stage {
+      :freezing(_, since) | :frozen(_, since) => expect now - since < max_hold
+      :waiting(not_before) => if are_all_connected and not @plots.is_empty() {
+        expect track.held_count == 0 or now < (not_before else now)
+      }
+      :running | :leaving => {}
+    }
+  }
+}
