@@ -39,7 +39,7 @@ data World {
   news: Text = "",
 }
 
-fn World.new() -> World {
+fn World.new(player_count: Size) -> World {
   now = Clock.monotonic()
   rules = Rules { margin: 3, max_hold: 500ms }
   var hub = Hub(Settings { spawn: at(20, 20), rules }, now - 1h)
@@ -51,7 +51,7 @@ fn World.new() -> World {
     Server { game: ToyZone { name: "north" }, claim_line: "claim 0 20 40 40" },
   ]
 
-  players: List<Player> = [Player { name: "ann" }, Player { name: "bob" }]
+  players = List.filled_by(player_count, number => Player { name: "player-{number}" })
   World { hub, now, operator, servers, players, referee: Referee(rules.margin) }
 }
 
@@ -149,8 +149,14 @@ fn World.pass(edit self, time: Duration) {
     if server.lease_end is some(end) and @now >= end { server.game.avatars.clear() }
   }
 
+  @flush()
+  @referee.note_tick()
   @hub.tick(@now)
   @flush()
+  for player in @players {
+    if player.link is not none { @referee.check_turn(player.name, @now) }
+  }
+
   @referee.check_waits(@now, @servers.all(server => server.link is not none))
 }
 
@@ -192,7 +198,9 @@ fn World.flush(edit self) {
   }
 
   for edit player in @players {
-    mail = @hub.mailroom.collect(player.link else continue)
+    link = player.link else continue
+    if @hub.mailroom.backlog(link) == 0 { continue }
+    mail = @hub.mailroom.collect(link)
     expect not mail.is_last
     player.mail.add(mail.text)
   }
@@ -211,13 +219,21 @@ fn World.runner_count(self, name: Str) -> Int {
   @servers.count(server => server.game.avatars.get(name)?.mode == :running)
 }
 
+// The players act in two parties, so that a crowd crosses a border together. The wires grow to
+// match.
 fn World.take_step(edit self, step: Int, edit rng: random.Rng) {
   server = rng.below(3)
-  player = rng.below(2)
+  party_size = @players.size / 2
+  first = party_size * rng.below(2)
+  line_count = 1 + rng.below(4 * party_size)
+  player = first + rng.below(party_size)
   match rng.below(500) {
-    0..=159 => for _ in 0..=rng.below(4) { @server_reads(server) }
-    160..=399 => for _ in 0..=rng.below(4) { @gateway_reads(server) }
-    400..=449 => @command(player, "go {rng.below(21) - 10} {rng.below(21) - 10} #{step}")
+    0..=159 => for _ in 0..line_count { @server_reads(server) }
+    160..=399 => for _ in 0..line_count { @gateway_reads(server) }
+    400..=449 => {
+      command = "go {rng.below(21) - 10} {rng.below(21) - 10} #{step}"
+      for member in first..first + party_size { @command(member, command) }
+    }
     450..=474 => @pass(Duration.from_ms(rng.below(100)))
     475..=477 => @pass(Duration.from_ms(rng.below(5000)))
     478 => @cut_off(server)
@@ -256,34 +272,60 @@ fn World.settle(edit self) {
   }
 }
 
-// Returns what the operator saw.
-fn run_chaos(seed: u64) -> Text {
-  var world = World(), rng = random.new(seed)
-  for step in 0..4000 { world.take_step(step, edit rng) }
-  world.settle()
+fn World.run_chaos(edit self, seed: u64, step_count: Size) {
+  var rng = random.new(seed)
+  for step in 0..step_count { @take_step(step, edit rng) }
+  @settle()
 
-  for player in copy world.players {
+  for player in copy @players {
     copies = if player.link is none { 0 } else { 1 }
-    expect world.runner_count(player.name) == copies
-    expect world.servers.count(server => server.game.avatars.has(player.name)) == copies
+    expect @runner_count(player.name) == copies
+    expect @servers.count(server => server.game.avatars.has(player.name)) == copies
     expect player.in_transit.is_empty()
     expect if player.link is none {
-      world.locate(player.name) == "error no such character\n"
+      @locate(player.name) == "error no such character\n"
     } else {
-      world.referee.destination(player.name) is none
+      @referee.destination(player.name) is none
     }
   }
+}
 
+// Returns what the operator saw.
+fn run_pair(seed: u64) -> Text {
+  var world = World(2)
+  world.run_chaos(seed, 4000)
   world.news
 }
 
 test "a character runs on one server, and gets each command once and in order" (seed: u64) {
-  _ = run_chaos(seed)
+  _ = run_pair(seed)
 }
 
 test "those runs reach every way for a handover to end" {
-  news = List.filled_by(100, seed => run_chaos(u64(seed))).join("")
+  news = List.filled_by(100, seed => run_pair(u64(seed))).join("")
   for word in ["moved", "refused", "timed_out", "server_lost", "turned_back", "leaving", "ok 3"] {
     expect news.count(word) >= 20
   }
+}
+
+// Everyone is signed in, and each party is more than a server may hand over at a time.
+fn crowded_world() -> World {
+  var world = World(140)
+  for index in 0..world.players.size { world.sign_in(index) }
+  world.settle()
+  world
+}
+
+// A crowd's run is slow, so there are only this many.
+type CrowdSeed = u64 where it < 32
+
+test "the same rules hold for a crowd" (seed: CrowdSeed) {
+  var world = crowded_world()
+  world.run_chaos(seed, 600)
+}
+
+test "a crowd's runs reach the limit on handovers, and go on past it" {
+  var world = crowded_world()
+  world.run_chaos(each(0, 2, 4), 600)
+  expect world.referee.most_handovers == 64 and world.news.count("moved") > 64
 }

@@ -3,6 +3,7 @@
 
 const max_hold = 500ms
 const lease_wait = 4s
+const retry_delay = 2s
 const max_handovers = 64
 
 data Spot { x: Int, y: Int }
@@ -21,16 +22,18 @@ data Track {
   owner: Text? = none,
   stage: Stage = :waiting(none),
   spot: Spot? = none,
+  retry_at: MonotonicTime? = none,
   sent_count: Int = 0,
   held_count: Int = 0,
 }
 
 pub type Referee {
   margin: Int,
-  plots: Map<Text, Plot> = Map(),  // by their ids
+  plots: Map<Text, Plot> = Map(),  // the connected servers' areas, by their ids
   tracks: Map<Text, Track> = Map(),
   handover_ids: Set<Text> = Set(),
   handover_counts: Map<Text, Int> = Map(),  // by the server that has the character
+  full_servers: Set<Text> = Set(),  // those that have had all that they may since the latest tick began
   pub most_handovers: Int = 0,              // that one server has had at a time
 }
 
@@ -91,6 +94,7 @@ pub fn Referee.note_sent(edit self, server: Str, line: Str, now: MonotonicTime) 
       @handover_counts.increment(server)
       @most_handovers = max(@most_handovers, @handover_counts[server])
       expect @most_handovers <= max_handovers
+      if @handover_counts[server] == max_handovers { @full_servers.add(server) }
     }
     ["offer", name, ..] => {
       expect @tracks[name].stage is :frozen(offer, _) and line == "offer {name} {offer}"
@@ -102,6 +106,7 @@ pub fn Referee.note_sent(edit self, server: Str, line: Str, now: MonotonicTime) 
     }
     ["resume", name] => {
       @tracks[name].stage = :running
+      @tracks[name].retry_at = now + retry_delay
       @handover_counts[server] -= 1
     }
     ["drop", _] => @handover_counts[server] -= 1
@@ -129,12 +134,26 @@ pub fn Referee.note_heard(edit self, server: Str, line: Str) {
 }
 
 pub fn Referee.note_lost(edit self, server: Str, now: MonotonicTime) {
+  @plots.retain((_, plot) => plot.server != server)
   @handover_counts[server] = 0
   for _, edit track in @tracks {
     if track.owner != server { continue }
     lease_end = if track.stage is :frozen(_, _) { now } else { now + lease_wait }
     (track.owner, track.stage) = (none, :waiting(lease_end))
   }
+}
+
+pub fn Referee.note_tick(edit self) {
+  @full_servers = Set.of(@handover_counts.filter_map((server, count) => {
+    if count == max_handovers { server } else { none }
+  }))
+}
+
+// Call this after a tick. A player who is past the margin is left there only for a reason.
+pub fn Referee.check_turn(self, name: Str, now: MonotonicTime) {
+  track = @tracks[name]
+  if track.stage is not :running or @destination(name) is none { return }
+  expect @full_servers.any(server => track.owner == server) or now < (track.retry_at else now)
 }
 
 // No command is held while a server is running its character.
