@@ -50,7 +50,7 @@ pub fn Hub.visit_tables(edit self, edit visitor: Visitor) {
 // Returns none if a server of that name is already connected.
 pub fn Hub.connect_zone(edit self, server: Str) -> Link? {
   if @zones.has(server) { return none }
-  link = @mailroom.open(max_zone_backlog)
+  link = @mailroom.open(:zone(server), max_zone_backlog)
   @zones.put(server, Zone { link })
   @atlas.edit_value(atlas => atlas.connect(server))
   @has_map_changed = true
@@ -104,7 +104,7 @@ pub fn Hub.hear_zone(edit self, server: Str, message: ZoneMessage, now: Monotoni
 
 // A new connection takes the character over from an old one, which may be dead without knowing it.
 pub fn Hub.connect_player(edit self, name: Str, now: MonotonicTime) -> Link {
-  link = @mailroom.open(max_player_backlog)
+  link = @mailroom.open(:player(name), max_player_backlog)
   @mailroom.post(link, "welcome {name}")
 
   // A server may still hold a lease from the gateway that ran before this one.
@@ -116,6 +116,8 @@ pub fn Hub.connect_player(edit self, name: Str, now: MonotonicTime) -> Link {
 }
 
 pub fn Hub.disconnect_player(edit self, name: Str, link: Link, now: MonotonicTime) {
+  require @mailroom.is_for(link, :player(name))
+
   @mailroom.close(link)
   if not @is_playing(name, link) { return }
   @characters.at_to_edit(name).player = none

@@ -4,17 +4,21 @@ part of hub
 const max_operator_backlog = 16 << 20
 
 pub fn Hub.connect_operator(edit self, name: Str) -> Link {
-  link = @mailroom.open(max_operator_backlog)
+  link = @mailroom.open(:operator, max_operator_backlog)
   @mailroom.post(link, "welcome {name}")
   link
 }
 
 pub fn Hub.disconnect_operator(edit self, link: Link) {
+  require @mailroom.is_for(link, :operator)
+
   @mailroom.close(link)
   @watchers.retain(watcher => watcher != link)
 }
 
 pub fn Hub.hear_operator(edit self, link: Link, request: OperatorRequest) {
+  require @mailroom.is_for(link, :operator)
+
   reply = match request {
     :status => {
       for line in @server_lines() + @area_lines() { @mailroom.post(link, line) }

@@ -5,15 +5,67 @@ import shared_state { Queue, Table, Visitor }
 // Names one connection, and is never used for another.
 pub type Link = distinct Int
 
+// Who is at the other end of a connection.
+pub type Peer = player(name: Text) | zone(server: Text) | operator
+
 // If `is_last` is set, the connection ends after this text.
 pub data Mail { text: Text, is_last: Bool }
 
-data Outbox { max_size: Size, lines: Queue<Text> = Queue(), size: Size = 0, is_ended: Bool = false }
+data Outbox {
+  peer: Frozen<Peer>,  // It's frozen so that a change needn't copy its name.
+  max_size: Size,
+  lines: Queue<Text> = Queue(),
+  size: Size = 0,
+  is_ended: Bool = false,
+}
 
 pub type Mailroom {
   outboxes: Table<Link, Outbox> = Table(),
   link_count: Int = 0,
   to_wake: List<Link> = [],
+}
+  claim every link: Link { not @outboxes.has(link) or Int(link) <= @link_count }
+
+  // A link never comes to mean anyone else.
+  claim every method { @link_count >= old @link_count }
+  claim every method except [open, close] {
+    every link: Link { @peer(link) == (old self).peer(link) }
+  }
+
+// Returns none if the link has been closed.
+pub spec fn Mailroom.peer(self, link: Link) -> Peer? {
+  if @outboxes.get(link) is some(outbox) { outbox.peer.value } else { none }
+}
+
+// Whether the link is open, and its connection hasn't been told to end.
+pub spec fn Mailroom.is_live(self, link: Link) -> Bool {
+  @outboxes.get(link) is some(outbox) and not outbox.is_ended
+}
+
+// Nothing has been posted to this link, and it hasn't been ended or closed.
+pub spec fn Mailroom.is_untouched(self, link: Link, since: Mailroom) -> Bool {
+  identical(@outboxes.get(link), since.outboxes.get(link))
+}
+
+pub spec fn Mailroom.touches_only(self, link: Link, since: Mailroom) -> Bool {
+  every other: Link { other == link or @is_untouched(other, since) }
+}
+
+// Just this line has been posted to the link. That ends a connection only if it's too far behind.
+pub spec fn Mailroom.has_posted(self, link: Link, line: Text, since: Mailroom) -> Bool {
+  since.outboxes.get(link) is some(before)
+    and @outboxes.get(link) is some(after)
+    and if before.is_ended or before.size + line.size > before.max_size {
+      after.is_ended
+    } else {
+      not after.is_ended and identical(after.lines, with_line(before.lines, line))
+    }
+}
+
+spec fn with_line(lines: Queue<Text>, line: Text) -> Queue<Text> {
+  var longer = lines
+  longer.push_back(line)
+  longer
 }
 
 pub fn Mailroom.new() -> Mailroom { Mailroom {} }
@@ -25,22 +77,39 @@ pub fn Mailroom.visit_tables(edit self, edit visitor: Visitor) {
 fn Outbox.visit_tables(edit self, edit visitor: Visitor) { @lines.visit(edit visitor) }
 
 // The connection is ended if it ever falls more than `max_size` bytes behind.
-pub fn Mailroom.open(edit self, max_size: Size) -> Link {
+pub fn Mailroom.open(edit self, take peer: Peer, max_size: Size) -> Link {
+  claim Int(result) > old @link_count and (old self).peer(result) is none
+  claim @peer(result) == old peer and @is_live(result) and @touches_only(result, old self)
+
   @link_count += 1
   link = Link(@link_count)
-  @outboxes.put(link, Outbox { max_size })
+  @outboxes.put(link, Outbox { peer: Frozen.of(peer), max_size })
   link
 }
 
-pub fn Mailroom.close(edit self, link: Link) { @outboxes.remove(link) }
+pub fn Mailroom.close(edit self, link: Link) {
+  claim @peer(link) is none and @touches_only(link, old self)
+
+  @outboxes.remove(link)
+}
+
+pub fn Mailroom.is_for(self, link: Link, peer: Peer) -> Bool {
+  claim result == (@peer(link) == peer)
+
+  @outboxes.get(link) is some(outbox) and outbox.peer.value == peer
+}
 
 pub fn Mailroom.post(edit self, link: Link, take line: Text) {
+  claim @has_posted(link, old line, old self) and @touches_only(link, old self)
+
   if @backlog(link) + line.size > @outboxes.at(link).max_size { return @end(link, "too slow") }
   @append(link, line)
 }
 
 // Ends the connection once it has been sent what's already waiting.
 pub fn Mailroom.end(edit self, link: Link, reason: Str) {
+  claim not @is_live(link) and @touches_only(link, old self)
+
   @append(link, "bye {reason}")
   @outboxes.at_to_edit(link).is_ended = true
 }
@@ -57,6 +126,9 @@ fn Mailroom.append(edit self, link: Link, take line: Text) {
 pub fn Mailroom.backlog(self, link: Link) -> Size { @outboxes.at(link).size }
 
 pub fn Mailroom.collect(edit self, link: Link) -> Mail {
+  claim result.is_last == not @is_live(link) and @is_live(link) == (old self).is_live(link)
+  claim @touches_only(link, old self)
+
   edit outbox = @outboxes.at_to_edit(link)
   var text = ""
   while outbox.lines.pop_front() is some(line) {

@@ -1,5 +1,6 @@
 // Judges the gateway by the lines that pass between it and the zone servers, at the moment when it
-// sends or reads them. It's written from README.md and NOTES.md, and shares no code with the gateway.
+// sends or reads them. It's written from README.md and NOTES.md, and shares no code with the
+// gateway.
 
 const max_hold = 500ms
 const lease_wait = 4s
@@ -33,8 +34,9 @@ pub type Referee {
   tracks: Map<Text, Track> = Map(),
   handover_ids: Set<Text> = Set(),
   handover_counts: Map<Text, Int> = Map(),  // by the server that has the character
-  full_servers: Set<Text> = Set(),  // those that have had all that they may since the latest tick began
-  pub most_handovers: Int = 0,              // that one server has had at a time
+  // those that have had all that they may since the latest tick began
+  full_servers: Set<Text> = Set(),
+  pub most_handovers: Int = 0,  // that one server has had at a time
 }
 
 pub fn Referee.new(margin: Int) -> Referee { Referee { margin } }
@@ -47,9 +49,7 @@ fn Plot.is_within(self, margin: Int, spot: Spot) -> Bool {
   @low.x - margin <= spot.x <= @high.x + margin and @low.y - margin <= spot.y <= @high.y + margin
 }
 
-fn Plot.has(self, spot: Spot) -> Bool {
-  @low.x <= spot.x < @high.x and @low.y <= spot.y < @high.y
-}
+fn Plot.has(self, spot: Spot) -> Bool { @low.x <= spot.x < @high.x and @low.y <= spot.y < @high.y }
 
 pub fn Referee.owner(self, name: Str) -> Text? { @tracks.get(name)?.owner }
 
@@ -74,8 +74,11 @@ pub fn Referee.note_command(edit self, name: Str) { @tracks[name].held_count += 
 
 pub fn Referee.note_sent(edit self, server: Str, line: Str, now: MonotonicTime) {
   match line.split(' ').list() {
-    ["area", id, x0, y0, x1, y1] =>
-      @plots[id] = Plot { server, low: spot(x0, y0), high: spot(x1, y1) }
+    ["area", id, x0, y0, x1, y1] => @plots[id] = Plot {
+      server,
+      low: spot(x0, y0),
+      high: spot(x1, y1),
+    }
     ["enter", name, x, y, ..] => {
       edit track = @tracks[name]
       expect track.stage is :waiting(not_before) and now >= (not_before else now)
@@ -161,8 +164,8 @@ pub fn Referee.check_commands(self) {
   for _, track in @tracks { expect track.stage is not :running or track.held_count == 0 }
 }
 
-// Call this after a tick. No handover outlasts its time, and if every server is connected, no command
-// waits for an owner any longer than a lease.
+// Call this after a tick. No handover outlasts its time, and if every server is connected, no
+// command waits for an owner any longer than a lease.
 pub fn Referee.check_waits(self, now: MonotonicTime, are_all_connected: Bool) {
   for _, track in @tracks {
     match track.stage {
