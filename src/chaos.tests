@@ -140,7 +140,7 @@ fn World.meddle(edit self, index: Size, name: Str) {
 fn World.locate(edit self, name: Str) -> Text {
   @flush()
   @hub.hear_operator(@operator, :locate(name))
-  @hub.mailroom.collect(@operator).text
+  @hub.collect_mail(@operator).text
 }
 
 fn World.pass(edit self, time: Duration) {
@@ -191,7 +191,7 @@ fn World.command(edit self, index: Size, command: Str) {
 fn World.flush(edit self) {
   for edit server in @servers {
     link = server.link else continue
-    for line in @hub.mailroom.collect(link).text.lines() {
+    for line in @hub.collect_mail(link).text.lines() {
       @referee.note_sent(server.game.name, line, @now)
       server.to_server.push_back(line)
     }
@@ -200,12 +200,12 @@ fn World.flush(edit self) {
   for edit player in @players {
     link = player.link else continue
     if @hub.mailroom.backlog(link) == 0 { continue }
-    mail = @hub.mailroom.collect(link)
+    mail = @hub.collect_mail(link)
     expect not mail.is_last
     player.mail.add(mail.text)
   }
 
-  @news.add(@hub.mailroom.collect(@operator).text)
+  @news.add(@hub.collect_mail(@operator).text)
 }
 
 // Checks the rules that hold at every moment. A player gets no mail but what a step has expected.

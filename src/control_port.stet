@@ -85,11 +85,7 @@ fn serve_operator(edit connection: listener.Connection, name: Str) {
 
   var inbox = Inbox(session.link, max_line_size)
   while inbox.next_line(edit connection, _ => :open) is some(line) {
-    // A person may be typing, so a slip doesn't end the connection.
     request = protocol.parse_operator_request(line.utf8_lossy())
-    gateway.change((hub, _) => match request {
-      some(known) => hub.hear_operator(session.link, known)
-      none => hub.mailroom.post(session.link, "error bad line")
-    })
+    gateway.change((hub, _) => hub.hear_operator(session.link, request))
   }
 }

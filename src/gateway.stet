@@ -23,7 +23,7 @@ pub fn new(take hub: Hub) -> SharedState<Hub> { shared_state.new(hub, Hub.visit_
 pub fn change<R: Owned>(f: pure fn(edit Hub, MonotonicTime) -> R) -> R {
   shared_state.change(Gateway, (hub, tx) => {
     answer = f(edit hub, Clock.monotonic())
-    for link in hub.mailroom.take_links_to_wake() { tx.wake_all(mail_signal(link)) }
+    for link in hub.take_links_to_wake() { tx.wake_all(mail_signal(link)) }
     answer
   })
 }
@@ -96,7 +96,7 @@ pub fn wait_until(link: Link, is_ready: pure fn(Hub) -> Bool) {
 // Returns false if that was the connection's last mail.
 fn send_mail(edit connection: listener.Connection, link: Link, max_line_size: Size) -> Bool {
   if not has_mail(link) { return true }
-  mail = change((hub, _) => hub.mailroom.collect(link))
+  mail = change((hub, _) => hub.collect_mail(link))
   connection.send_while_reading(mail.text, lines_read_ahead * max_line_size)
   not mail.is_last
 }

@@ -6,7 +6,7 @@ import shared_state { Table, Visitor }
 import ./atlas { Atlas }
 import ./character { Character, Order, Rules, Surroundings, lease_wait }
 import ./geometry { Axis, Coordinate, Point }
-import ./mailroom { Link, Mailroom }
+import ./mailroom { Link, Mail, Mailroom }
 import ./protocol { OperatorRequest, ZoneMessage }
 
 const max_zone_backlog = 64 << 20
@@ -30,7 +30,7 @@ data Zone { link: Link, outgoing_handovers: Size = 0 }
 pub type Hub {
   settings: Settings,
   started_at: MonotonicTime,
-  pub mailroom: Mailroom = Mailroom(),
+  pub readonly mailroom: Mailroom = Mailroom(),
   atlas: Frozen<Atlas> = Frozen.of(Atlas()),  // It's frozen so that a change needn't copy it.
   zones: Table<Text, Zone> = Table(),         // the servers that are connected
   characters: Table<Text, Character> = Table(),
@@ -46,6 +46,13 @@ pub fn Hub.visit_tables(edit self, edit visitor: Visitor) {
   @zones.visit(edit visitor)
   @characters.visit(edit visitor)
 }
+
+pub fn Hub.collect_mail(edit self, link: Link) -> Mail { @mailroom.collect(link) }
+
+pub fn Hub.take_links_to_wake(edit self) -> List<Link> { @mailroom.take_links_to_wake() }
+
+// For a peer that has hung up, and whose last lines are still being read.
+pub fn Hub.discard_later_mail(edit self, link: Link) { @mailroom.end(link, "hung up") }
 
 // Returns none if a server of that name is already connected.
 pub fn Hub.connect_zone(edit self, server: Str) -> Link? {

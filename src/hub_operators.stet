@@ -16,10 +16,12 @@ pub fn Hub.disconnect_operator(edit self, link: Link) {
   @watchers.retain(watcher => watcher != link)
 }
 
-pub fn Hub.hear_operator(edit self, link: Link, request: OperatorRequest) {
+// The request is none for a bad line. A person may be typing, so a slip doesn't end the connection.
+pub fn Hub.hear_operator(edit self, link: Link, request: OperatorRequest?) {
   require @mailroom.is_for(link, :operator)
 
-  reply = match request {
+  known = request else return @mailroom.post(link, "error bad line")
+  reply = match known {
     :status => {
       for line in @server_lines() + @area_lines() { @mailroom.post(link, line) }
       "ok"

@@ -36,7 +36,7 @@ pub fn Inbox.next_line(
 
     // A flood of mail can make a peer that has gone pass for a slow reader, so ask the socket.
     if not has_hung_up(connection) { return none }
-    gateway.change((hub, _) => hub.mailroom.end(@link, "hung up"))  // Later mail is discarded.
+    gateway.change((hub, _) => hub.discard_later_mail(@link))
     lines = LineReader.new_fail_fast(@max_line_size + "\r\n".size)
     @leftovers = Leftovers { lines, bytes: connection.buffered() }
   }
