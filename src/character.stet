@@ -133,7 +133,7 @@ pub fn Character.hear(edit self, server: Str, report: Report, around: Surroundin
   claim orders_match(old @phase, @phase, result) and tells_both_sides(old @phase, @phase, result)
   claim keeps_runner(old @phase, @phase) or confirms_stop(old @phase, server, report)
   claim respects_lease(old @phase, @phase, around.now)
-  claim waits_briefly(old self, self, around.now)
+  claim waits_briefly(old self, self, around.now) and involves_no_more(old self, self, result)
 
   // Only its owner speaks for it. All that another server can do is to answer an offer.
   claim if (old self).owner() != server {
@@ -214,7 +214,7 @@ pub fn Character.hear(edit self, server: Str, report: Report, around: Surroundin
 pub fn Character.lose(edit self, server: Str, now: MonotonicTime) -> List<Order> {
   claim @position == old @position and respects_lease(old @phase, @phase, now)
   claim tells_both_sides(old @phase, @phase, result) and not @involves(server)
-  claim waits_briefly(old self, self, now)
+  claim waits_briefly(old self, self, now) and involves_no_more(old self, self, result)
   claim @handover() is none or @handover() == (old self).handover()
   claim if (old self).owner() == server {
     @phase is :unowned(_, _) and every order in result { not starts_it(order) }
@@ -294,6 +294,13 @@ pub fn Character.advance(edit self, around: Surroundings) -> List<Order> {
   claim keeps_runner(old @phase, @phase) and respects_lease(old @phase, @phase, around.now)
   claim if (old self).owner() is some(owner) { @owner() == owner }
 
+  // A server that wasn't involved already is turned to only if it's connected.
+  claim every server: Text {
+    if @involves(server) or result.any(order => order.server == server) {
+      (old self).involves(server) or around.atlas.online.has(server)
+    }
+  }
+
   // Once it may have an owner, it enters where it was, as soon as that area's server is connected.
   claim if old @phase is :unowned(not_before, state) and around.now >= not_before {
     if @player is none and @commands.held.is_empty() and state is none {
@@ -322,6 +329,7 @@ pub fn Character.advance(edit self, around: Surroundings) -> List<Order> {
   claim if old @phase is :running(owner) {
     if @handover() is some(handover) {
       not around.atlas.is_within_margin(owner, @position, around.rules.margin)
+        and around.handover_id == handover.id
         and handover.deadline == around.now + around.rules.max_hold
     } else {
       around.atlas.next_owner(owner, @position, around.rules.margin) is none

@@ -125,3 +125,9 @@ spec fn waits_briefly(before: Character, after: Character, now: MonotonicTime) -
       after.phase == before.phase or not_before <= now + 4s
     }
 }
+
+// The step neither brings in another server nor sends it an order.
+spec fn involves_no_more(before: Character, after: Character, orders: [Order]) -> Bool {
+  (every server: Text { before.involves(server) or not after.involves(server) })
+    and every order in orders { before.involves(order.server) }
+}

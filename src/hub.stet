@@ -1,10 +1,10 @@
 // All of the gateway's state, and what each message does to it. Nothing here waits or touches a
 // socket. What's to be sent goes into the mailroom, in the same change as its cause.
-part hub_operators
+part hub_operators, hub_specs
 
 import shared_state { Table, Visitor }
 import ./atlas { Atlas }
-import ./character { Character, Order, Rules, Surroundings, lease_wait }
+import ./character { Character, Order, Report, Rules, Surroundings, lease_wait }
 import ./geometry { Axis, Coordinate, Point }
 import ./mailroom { Link, Mail, Mailroom }
 import ./protocol { OperatorRequest, ZoneMessage }
@@ -25,7 +25,14 @@ pub data Settings { spawn: Point, rules: Rules }
 // Whether the hub takes a connection's next line now, later or never.
 pub type Intake = open | paused | closed
 
-data Zone { link: Link, outgoing_handovers: Size = 0 }
+data Zone {
+  link: Link,
+  outgoing_handovers: Size = 0,
+  departing: ProofOnly<SpecSet<Text>> = proof_only(SpecSet()),  // the characters that it counts
+}
+
+// What a character's next step is for.
+type Cause = report(server: Str, report: read Report) | loss(server: Str) | check
 
 pub type Hub {
   settings: Settings,
@@ -38,6 +45,40 @@ pub type Hub {
   next_handover_id: Int = 1,
   has_map_changed: Bool = false,  // since the last tick
 }
+  // Each link that's kept leads to the right peer, so no two share one.
+  claim every server: Text {
+    if @zones.get(server) is some(zone) { @mailroom.peer(zone.link) == :zone(server) }
+  }
+  claim every name: Text {
+    if @characters.get(name)?.player is some(link) { @mailroom.peer(link) == :player(name) }
+  }
+  claim every link in @watchers { @mailroom.peer(link) == :operator }
+  claim every method except [connect_zone, disconnect_zone] {
+    identical(@atlas.online, old @atlas.online)
+      and every server: Text { @zones.get(server)?.link == (old @zones).get(server)?.link }
+  }
+
+  // Only a connected server owns a character, is warned of one or can be given one.
+  claim every server: Text { not @atlas.online.has(server) or @zones.has(server) }
+  claim every name: Text {
+    if @characters.get(name) is some(character) {
+      every server: Text { not character.involves(server) or @zones.has(server) }
+    }
+  }
+
+  // A server's count of handovers is exact, and within the limit.
+  claim every server: Text {
+    if @zones.get(server) is some(zone) {
+      zone.outgoing_handovers == zone.departing.size() and zone.outgoing_handovers <= 64
+    }
+  }
+  claim every server: Text {
+    if @zones.get(server) is some(zone) {
+      every name: Text {
+        zone.departing.has(name) == is_departing(@characters.get(name), server)
+      }
+    }
+  }
 
 pub fn Hub.new(settings: Settings, now: MonotonicTime) -> Hub { Hub { settings, started_at: now } }
 
@@ -72,16 +113,26 @@ pub fn Hub.connect_zone(edit self, server: Str) -> Link? {
 
 pub fn Hub.disconnect_zone(edit self, server: Str, now: MonotonicTime) {
   link = @zones.get(server)?.link else return
-  @mailroom.close(link)
-  @zones.remove(server)
   @atlas.edit_value(atlas => atlas.disconnect(server))
   @tell_watchers("down {server}")
-  for name in @characters.keys_where((_, character) => character.involves(server)) {
+  names = @names_involving(server)
+  for done, name in names {
+    invariant @zones.get(server)?.link == link and not @atlas.online.has(server)
+    invariant every other: Text { not @involves(other, server) or names[done..].has(other) }
+
     if @characters.at(name).owner() == server { @tell_player(name, "interrupted") }
-    orders = @characters.at_to_edit(name).lose(server, now)
-    @send_orders(name, orders)
+    @take_step(name, :loss(server), now)
     @advance(name, now)
   }
+
+  @zones.remove(server)
+  @mailroom.close(link)
+}
+
+fn Hub.names_involving(self, server: Str) -> List<Text> {
+  claim every name: Text { not @involves(name, server) or result.has(name) }
+
+  @characters.keys_where((_, character) => character.involves(server))
 }
 
 pub fn Hub.hear_zone(edit self, server: Str, message: ZoneMessage, now: MonotonicTime) {
@@ -97,9 +148,7 @@ pub fn Hub.hear_zone(edit self, server: Str, message: ZoneMessage, now: Monotoni
     }
     :report(name, report) => {
       if not @characters.has(name) { return }
-      around = @surroundings(name, now)
-      orders = @characters.at_to_edit(name).hear(server, report, around)
-      @send_orders(name, orders)
+      @take_step(name, :report(server, report), now)
       @advance(name, now)
     }
     :tell(name, event) => {
@@ -125,8 +174,9 @@ pub fn Hub.connect_player(edit self, name: Str, now: MonotonicTime) -> Link {
 pub fn Hub.disconnect_player(edit self, name: Str, link: Link, now: MonotonicTime) {
   require @mailroom.is_for(link, :player(name))
 
+  was_playing = @is_playing(name, link)
   @mailroom.close(link)
-  if not @is_playing(name, link) { return }
+  if not was_playing { return }
   @characters.at_to_edit(name).player = none
   @advance(name, now)
 }
@@ -158,12 +208,44 @@ pub fn Hub.tick(edit self, now: MonotonicTime) {
 // Commands are delivered before the character's next step, which may stop its owner, and again
 // after it, since it may have found one.
 fn Hub.advance(edit self, name: Str, now: MonotonicTime) {
+  claim @changes_only(name, old self) and @turns_to_connected(name, old self)
+
   @deliver(name)
-  around = @surroundings(name, now)
-  orders = @characters.at_to_edit(name).advance(around)
-  @send_orders(name, orders)
+  @take_step(name, :check, now)
   @deliver(name)
   if @characters.at(name).phase is :gone { @characters.remove(name) }
+}
+
+// Every change of a character's phase is made here, along with its bookkeeping and its orders.
+fn Hub.take_step(edit self, name: Str, cause: Cause, now: MonotonicTime) {
+  claim @changes_only(name, old self) and @turns_to_connected(name, old self)
+  claim if cause is :loss(server) { not @involves(name, server) }
+
+  around = @surroundings(name, now)
+  edit character = @characters.at_to_edit(name)
+  earlier = character.handover()
+  orders = match cause {
+    :report(server, report) => character.hear(server, report, around)
+    :loss(server) => character.lose(server, now)
+    :check => character.advance(around)
+  }
+
+  match (earlier, character.handover()) {
+    (none, some(begun)) => {
+      @next_handover_id += 1
+      edit zone = @zones.at_to_edit(begun.from)
+      zone.outgoing_handovers += 1
+      zone.departing = proof_only(zone.departing.with_key(name))
+    }
+    (some(ended), none) => {
+      edit zone = @zones.at_to_edit(ended.from)
+      zone.outgoing_handovers -= 1
+      zone.departing = proof_only(zone.departing.without(name))
+    }
+    else => {}
+  }
+
+  @send_orders(name, orders)
 }
 
 fn Hub.surroundings(self, name: Str, now: MonotonicTime) -> Surroundings {
@@ -174,6 +256,8 @@ fn Hub.surroundings(self, name: Str, now: MonotonicTime) -> Surroundings {
 }
 
 fn Hub.deliver(edit self, name: Str) {
+  claim @changes_only(name, old self) and @turns_to_connected(name, old self)
+
   owner = @characters.at(name).owner() else return
   if @mailroom.backlog(@zones.at(owner).link) >= busy_zone_backlog { return }
   delivery = @characters.at_to_edit(name).deliver() else return
@@ -189,18 +273,6 @@ fn Hub.send_orders(edit self, name: Str, orders: [Order]) {
   for order in orders {
     @tell_zone(order.server, protocol.order_line(name, order.action))
     if protocol.news_line(name, order) is some(news) { @tell_watchers(news) }
-    @count_handovers(order)
-  }
-}
-
-fn Hub.count_handovers(edit self, order: Order) {
-  match order.action {
-    :freeze(_) => {
-      @next_handover_id += 1
-      @zones.at_to_edit(order.server).outgoing_handovers += 1
-    }
-    :drop | :resume(_, _) => @zones.at_to_edit(order.server).outgoing_handovers -= 1
-    :enter(_, _) | :leave | :warn(_) | :offer(_, _, _) | :own(_) | :forget => {}
   }
 }
 

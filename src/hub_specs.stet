@@ -1,0 +1,26 @@
+// The terms that the claims in hub.stet are written in.
+part of hub
+
+// Whether this server is handing the character over.
+spec fn is_departing(character: read Character?, server: Str) -> Bool {
+  character is some(known) and known.handover() is some(handover) and handover.from == server
+}
+
+spec fn Hub.changes_only(self, name: Str, since: Hub) -> Bool {
+  every other: Text {
+    other == name or @characters.get(other) == since.characters.get(other)
+  }
+}
+
+spec fn Hub.involves(self, name: Str, server: Str) -> Bool {
+  @characters.get(name) is some(character) and character.involves(server)
+}
+
+// Any server that has newly become involved with the character is connected.
+spec fn Hub.turns_to_connected(self, name: Str, since: Hub) -> Bool {
+  every server: Text {
+    if @involves(name, server) {
+      since.involves(name, server) or since.atlas.online.has(server)
+    }
+  }
+}
