@@ -294,6 +294,8 @@ pub fn Character.advance(edit self, around: Surroundings) -> List<Order> {
   claim keeps_runner(old @phase, @phase) and respects_lease(old @phase, @phase, around.now)
   claim if (old self).owner() is some(owner) { @owner() == owner }
 
+  claim result.count(order => order.action is :freeze(_)) <= 1
+
   // A server that wasn't involved already is turned to only if it's connected.
   claim every server: Text {
     if @involves(server) or result.any(order => order.server == server) {

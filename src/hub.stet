@@ -66,6 +66,8 @@ pub type Hub {
     }
   }
 
+  claim every method { @next_handover_id >= old @next_handover_id }
+
   // A server's count of handovers is exact, and within the limit.
   claim every server: Text {
     if @zones.get(server) is some(zone) {
@@ -221,6 +223,18 @@ fn Hub.take_step(edit self, name: Str, cause: Cause, now: MonotonicTime) {
   claim @changes_only(name, old self) and @turns_to_connected(name, old self)
   claim if cause is :loss(server) { not @involves(name, server) }
 
+  // The character takes one step, and the orders that it returns are sent.
+  claim Character.hear.calls.size + Character.lose.calls.size + Character.advance.calls.size == 1
+  claim Hub.send_orders.calls.size == 1
+  claim before Hub.send_orders(_, subject, orders) { subject == name and were_returned(orders) }
+
+  // A handover takes the next id, which is then spent. The counter never goes back.
+  claim before Hub.send_orders(hub, _, orders) {
+    every order in orders {
+      if order.action is :freeze(id) { id == old @next_handover_id and id < hub.next_handover_id }
+    }
+  }
+
   around = @surroundings(name, now)
   edit character = @characters.at_to_edit(name)
   earlier = character.handover()
@@ -256,7 +270,19 @@ fn Hub.surroundings(self, name: Str, now: MonotonicTime) -> Surroundings {
 }
 
 fn Hub.deliver(edit self, name: Str) {
+  spec was = (old @characters).at(name)
   claim @changes_only(name, old self) and @turns_to_connected(name, old self)
+
+  // The held commands go to the server that's running the character, in order and numbered on from
+  // the last. Just those that went are held no longer.
+  claim before Hub.tell_zone(_, server, line) {
+    done = Hub.tell_zone.calls.size
+    was.phase == :running(server)
+      and was.commands.held.get(done) is some(command)
+      and line == "command {name} {was.commands.sent_count + done + 1} {command}"
+  }
+
+  claim has_delivered(was, @characters.at(name), Hub.tell_zone.calls.size)
 
   owner = @characters.at(name).owner() else return
   if @mailroom.backlog(@zones.at(owner).link) >= busy_zone_backlog { return }
@@ -270,6 +296,16 @@ fn Hub.deliver(edit self, name: Str) {
 }
 
 fn Hub.send_orders(edit self, name: Str, orders: [Order]) {
+  proved require every order in orders { @zones.has(order.server) }
+
+  // Each order goes to the server that it names, once and in order.
+  claim Hub.tell_zone.calls.size == orders.size
+  claim before Hub.tell_zone(_, server, line) {
+    orders.get(Hub.tell_zone.calls.size) is some(order)
+      and server == order.server
+      and line == protocol.order_line(name, order.action)
+  }
+
   for order in orders {
     @tell_zone(order.server, protocol.order_line(name, order.action))
     if protocol.news_line(name, order) is some(news) { @tell_watchers(news) }
@@ -283,6 +319,13 @@ fn Hub.announce_area(edit self, id: Size) {
 
 // A server that's offline has dropped all that it had, so there's nothing to tell it.
 fn Hub.tell_zone(edit self, server: Str, take line: Text) {
+  claim if @zones.get(server) is some(zone) {
+    @mailroom.has_posted(zone.link, old line, old @mailroom)
+      and @mailroom.touches_only(zone.link, old @mailroom)
+  } else {
+    identical(@mailroom, old @mailroom)
+  }
+
   if @zones.get(server)?.link is some(link) { @mailroom.post(link, line) }
 }
 

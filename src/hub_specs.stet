@@ -24,3 +24,17 @@ spec fn Hub.turns_to_connected(self, name: Str, since: Hub) -> Bool {
     }
   }
 }
+
+// Whether a character's step returned these orders.
+spec fn were_returned(orders: [Order]) -> Bool {
+  (any Character.hear returned given { given == orders })
+    or (any Character.lose returned given { given == orders })
+    or any Character.advance returned given { given == orders }
+}
+
+// The first `count` of the held commands have gone, and the rest are still held.
+spec fn has_delivered(before: Character, after: Character, count: Int) -> Bool {
+  0 <= count <= before.commands.held.size
+    and after.commands.held == before.commands.held[count..]
+    and after.commands.sent_count == before.commands.sent_count + count
+}

@@ -7,7 +7,7 @@ import settings
 import tasks
 import server/config
 import server/listener
-import ./character { Rules }
+import ./character { Character, Rules }
 import ./control_port { Credentials }
 import ./gateway { Gateway }
 import ./geometry { Coordinate, Distance, Point }
@@ -27,6 +27,14 @@ data Options is cli.Cli {
   spawn_x: Coordinate = 0,  // the x at which a character enters
   spawn_y: Coordinate = 0,  // the y at which a character enters
 }
+
+// The hub's claims about orders and commands are on these methods, and nothing goes around them.
+claim never uses Character.hear except [Hub.take_step]
+claim never uses Character.lose except [Hub.take_step]
+claim never uses Character.advance except [Hub.take_step]
+claim never uses Hub.send_orders except [Hub.take_step]
+claim never uses protocol.order_line except [Hub.send_orders]
+claim never uses Character.deliver except [Hub.deliver]
 
 // The exit code is 2 for a bad setting, and 1 for any other failure.
 fn main() {
