@@ -68,6 +68,26 @@ pub type Hub {
 
   claim every method { @next_handover_id >= old @next_handover_id }
 
+  // No handover, split or tick sends a player anything or ends their connection. The methods that
+  // are left out here have their own claims.
+  claim every method except [connect_player, disconnect_player] {
+    every name: Text { @player(name) == (old self).player(name) }
+  }
+  claim every method except [
+    connect_player,
+    disconnect_player,
+    hear_zone,
+    disconnect_zone,
+    part_from,
+    tell_player,
+    visit_tables,
+    collect_mail,
+    discard_later_mail,
+  ] { @leaves_players_alone(old self) }
+
+  // No character is kept once it's gone.
+  claim every name: Text { @characters.get(name)?.phase is not some(:gone) }
+
   // A server's count of handovers is exact, and within the limit.
   claim every server: Text {
     if @zones.get(server) is some(zone) {
@@ -85,17 +105,29 @@ pub type Hub {
 pub fn Hub.new(settings: Settings, now: MonotonicTime) -> Hub { Hub { settings, started_at: now } }
 
 pub fn Hub.visit_tables(edit self, edit visitor: Visitor) {
+  claim every link: Link { @mailroom.is_live(link) == (old @mailroom).is_live(link) }
+
   @mailroom.visit_tables(edit visitor)
   @zones.visit(edit visitor)
   @characters.visit(edit visitor)
 }
 
-pub fn Hub.collect_mail(edit self, link: Link) -> Mail { @mailroom.collect(link) }
+pub fn Hub.collect_mail(edit self, link: Link) -> Mail {
+  claim @mailroom.touches_only(link, old @mailroom)
+  claim @mailroom.is_live(link) == (old @mailroom).is_live(link)
+  claim result.is_last == not @mailroom.is_live(link)
+
+  @mailroom.collect(link)
+}
 
 pub fn Hub.take_links_to_wake(edit self) -> List<Link> { @mailroom.take_links_to_wake() }
 
 // For a peer that has hung up, and whose last lines are still being read.
-pub fn Hub.discard_later_mail(edit self, link: Link) { @mailroom.end(link, "hung up") }
+pub fn Hub.discard_later_mail(edit self, link: Link) {
+  claim @mailroom.touches_only(link, old @mailroom)
+
+  @mailroom.end(link, "hung up")
+}
 
 // Returns none if a server of that name is already connected.
 pub fn Hub.connect_zone(edit self, server: Str) -> Link? {
@@ -105,6 +137,8 @@ pub fn Hub.connect_zone(edit self, server: Str) -> Link? {
   @atlas.edit_value(atlas => atlas.connect(server))
   @has_map_changed = true
   for id, area in copy @atlas.areas {
+    invariant @leaves_players_alone(old self)
+
     if area.server == server { @announce_area(id) }
   }
 
@@ -114,6 +148,19 @@ pub fn Hub.connect_zone(edit self, server: Str) -> Link? {
 }
 
 pub fn Hub.disconnect_zone(edit self, server: Str, now: MonotonicTime) {
+  claim every name: Text { not @involves(name, server) }
+
+  // Each of that server's players is told, once, and no other player is sent anything.
+  claim every link: Link {
+    if (old @mailroom).peer(link) is some(:player(name)) {
+      if (old self).is_owned_player(name, link, server) {
+        @mailroom.has_posted(link, "interrupted", old @mailroom)
+      } else {
+        @mailroom.is_untouched(link, old @mailroom)
+      }
+    }
+  }
+
   link = @zones.get(server)?.link else return
   @atlas.edit_value(atlas => atlas.disconnect(server))
   @tell_watchers("down {server}")
@@ -121,14 +168,42 @@ pub fn Hub.disconnect_zone(edit self, server: Str, now: MonotonicTime) {
   for done, name in names {
     invariant @zones.get(server)?.link == link and not @atlas.online.has(server)
     invariant every other: Text { not @involves(other, server) or names[done..].has(other) }
+    invariant every other: Text { @player(other) == (old self).player(other) }
+    invariant every other: Text { not @owns(server, other) or (old self).owns(server, other) }
+    invariant every to: Link {
+      if (old @mailroom).peer(to) is some(:player(other)) {
+        if (old self).is_owned_player(other, to, server) and not @owns(server, other) {
+          @mailroom.has_posted(to, "interrupted", old @mailroom)
+        } else {
+          @mailroom.is_untouched(to, old @mailroom)
+        }
+      }
+    }
 
-    if @characters.at(name).owner() == server { @tell_player(name, "interrupted") }
-    @take_step(name, :loss(server), now)
-    @advance(name, now)
+    @part_from(server, name, now)
   }
 
   @zones.remove(server)
   @mailroom.close(link)
+}
+
+// Frees one character from a server that has been lost.
+fn Hub.part_from(edit self, server: Str, name: Str, now: MonotonicTime) {
+  proved require not @atlas.online.has(server)
+  claim @changes_only(name, old self) and not @involves(name, server)
+  claim every link: Link {
+    if (old @mailroom).peer(link) is some(:player(_)) {
+      if (old self).is_owned_player(name, link, server) {
+        @mailroom.has_posted(link, "interrupted", old @mailroom)
+      } else {
+        @mailroom.is_untouched(link, old @mailroom)
+      }
+    }
+  }
+
+  if @characters.at(name).owner() == server { @tell_player(name, "interrupted") }
+  @take_step(name, :loss(server), now)
+  @advance(name, now)
 }
 
 fn Hub.names_involving(self, server: Str) -> List<Text> {
@@ -138,6 +213,16 @@ fn Hub.names_involving(self, server: Str) -> List<Text> {
 }
 
 pub fn Hub.hear_zone(edit self, server: Str, message: ZoneMessage, now: MonotonicTime) {
+  // An event from a character's owner reaches its player, and nothing else reaches any player.
+  claim if message is :tell(name, event)
+      and (old self).owns(server, name)
+      and (old self).player(name) is some(link) {
+    @mailroom.has_posted(link, "event {event}", old @mailroom)
+      and @mailroom.touches_only(link, old @mailroom)
+  } else {
+    @leaves_players_alone(old self)
+  }
+
   match message {
     :ping => @tell_zone(server, "pong")
     :claim_area(bounds) => {
@@ -162,6 +247,18 @@ pub fn Hub.hear_zone(edit self, server: Str, message: ZoneMessage, now: Monotoni
 
 // A new connection takes the character over from an old one, which may be dead without knowing it.
 pub fn Hub.connect_player(edit self, name: Str, now: MonotonicTime) -> Link {
+  claim (old @mailroom).peer(result) is none and @player(name) == result
+  claim every other: Text { other == name or @player(other) == (old self).player(other) }
+
+  // It ends the connection that it replaces, and no other.
+  claim every link: Link {
+    if (old self).player(name) == link {
+      not @mailroom.is_live(link)
+    } else if (old @mailroom).peer(link) is some(:player(_)) {
+      @mailroom.is_untouched(link, old @mailroom)
+    }
+  }
+
   link = @mailroom.open(:player(name), max_player_backlog)
   @mailroom.post(link, "welcome {name}")
 
@@ -175,6 +272,17 @@ pub fn Hub.connect_player(edit self, name: Str, now: MonotonicTime) -> Link {
 
 pub fn Hub.disconnect_player(edit self, name: Str, link: Link, now: MonotonicTime) {
   require @mailroom.is_for(link, :player(name))
+
+  // The end of a connection that was replaced takes nothing from the new one.
+  claim every other: Text {
+    @player(other) == if (old self).player(other) == link { none } else { (old self).player(other) }
+  }
+
+  claim every other: Link {
+    if other != link and (old @mailroom).peer(other) is some(:player(_)) {
+      @mailroom.is_untouched(other, old @mailroom)
+    }
+  }
 
   was_playing = @is_playing(name, link)
   @mailroom.close(link)
@@ -210,18 +318,21 @@ pub fn Hub.tick(edit self, now: MonotonicTime) {
 // Commands are delivered before the character's next step, which may stop its owner, and again
 // after it, since it may have found one.
 fn Hub.advance(edit self, name: Str, now: MonotonicTime) {
+  claim every server: Text { @owns(server, name) or not (old self).owns(server, name) }
   claim @changes_only(name, old self) and @turns_to_connected(name, old self)
 
   @deliver(name)
   @take_step(name, :check, now)
-  @deliver(name)
-  if @characters.at(name).phase is :gone { @characters.remove(name) }
+  if @characters.has(name) { @deliver(name) }
 }
 
 // Every change of a character's phase is made here, along with its bookkeeping and its orders.
 fn Hub.take_step(edit self, name: Str, cause: Cause, now: MonotonicTime) {
   claim @changes_only(name, old self) and @turns_to_connected(name, old self)
   claim if cause is :loss(server) { not @involves(name, server) }
+  claim if cause is :check {
+    every server: Text { @owns(server, name) or not (old self).owns(server, name) }
+  }
 
   // The character takes one step, and the orders that it returns are sent.
   claim Character.hear.calls.size + Character.lose.calls.size + Character.advance.calls.size == 1
@@ -244,6 +355,7 @@ fn Hub.take_step(edit self, name: Str, cause: Cause, now: MonotonicTime) {
     :check => character.advance(around)
   }
 
+  is_gone = character.phase is :gone
   match (earlier, character.handover()) {
     (none, some(begun)) => {
       @next_handover_id += 1
@@ -259,6 +371,7 @@ fn Hub.take_step(edit self, name: Str, cause: Cause, now: MonotonicTime) {
     else => {}
   }
 
+  if is_gone { @characters.remove(name) }
   @send_orders(name, orders)
 }
 
@@ -282,7 +395,9 @@ fn Hub.deliver(edit self, name: Str) {
       and line == "command {name} {was.commands.sent_count + done + 1} {command}"
   }
 
-  claim has_delivered(was, @characters.at(name), Hub.tell_zone.calls.size)
+  claim @characters.get(name) is some(character)
+    and character.phase == was.phase
+    and has_delivered(was, character, Hub.tell_zone.calls.size)
 
   owner = @characters.at(name).owner() else return
   if @mailroom.backlog(@zones.at(owner).link) >= busy_zone_backlog { return }
@@ -330,5 +445,12 @@ fn Hub.tell_zone(edit self, server: Str, take line: Text) {
 }
 
 fn Hub.tell_player(edit self, name: Str, take line: Text) {
+  claim if @player(name) is some(link) {
+    @mailroom.has_posted(link, old line, old @mailroom)
+      and @mailroom.touches_only(link, old @mailroom)
+  } else {
+    identical(@mailroom, old @mailroom)
+  }
+
   if @characters.at(name).player is some(link) { @mailroom.post(link, line) }
 }

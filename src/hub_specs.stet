@@ -38,3 +38,23 @@ spec fn has_delivered(before: Character, after: Character, count: Int) -> Bool {
     and after.commands.held == before.commands.held[count..]
     and after.commands.sent_count == before.commands.sent_count + count
 }
+
+// The character's current connection.
+spec fn Hub.player(self, name: Str) -> Link? { @characters.get(name)?.player }
+
+spec fn Hub.owns(self, server: Str, name: Str) -> Bool {
+  @characters.get(name) is some(character) and character.owner() == server
+}
+
+spec fn Hub.is_owned_player(self, name: Str, link: Link, server: Str) -> Bool {
+  @player(name) == link and @owns(server, name)
+}
+
+// No player's connection has been sent anything, ended or closed.
+spec fn Hub.leaves_players_alone(self, since: Hub) -> Bool {
+  every link: Link {
+    if since.mailroom.peer(link) is some(:player(_)) {
+      @mailroom.is_untouched(link, since.mailroom)
+    }
+  }
+}

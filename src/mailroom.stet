@@ -17,6 +17,7 @@ data Outbox {
   lines: Queue<Text> = Queue(),
   size: Size = 0,
   is_ended: Bool = false,
+  history: ProofOnly<List<Text>> = proof_only([]),  // every line that has been put in `lines`
 }
 
 pub type Mailroom {
@@ -30,6 +31,9 @@ pub type Mailroom {
   claim every method { @link_count >= old @link_count }
   claim every method except [open, close] {
     every link: Link { @peer(link) == (old self).peer(link) }
+  }
+  claim every method except [open, close, post, end] {
+    every link: Link { @is_live(link) == (old self).is_live(link) }
   }
 
 // Returns none if the link has been closed.
@@ -58,14 +62,10 @@ pub spec fn Mailroom.has_posted(self, link: Link, line: Text, since: Mailroom) -
     and if before.is_ended or before.size + line.size > before.max_size {
       after.is_ended
     } else {
-      not after.is_ended and identical(after.lines, with_line(before.lines, line))
+      not after.is_ended
+        and after.history == before.history + [line]
+        and after.size == before.size + line.size + 1
     }
-}
-
-spec fn with_line(lines: Queue<Text>, line: Text) -> Queue<Text> {
-  var longer = lines
-  longer.push_back(line)
-  longer
 }
 
 pub fn Mailroom.new() -> Mailroom { Mailroom {} }
@@ -119,6 +119,7 @@ fn Mailroom.append(edit self, link: Link, take line: Text) {
   if outbox.is_ended { return }
   if outbox.size == 0 { @to_wake.push(link) }
   outbox.size += line.size + 1
+  outbox.history = proof_only(outbox.history + [line])
   outbox.lines.push_back(line)
 }
 
