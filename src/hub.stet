@@ -68,6 +68,11 @@ pub type Hub {
 
   claim every method { @next_handover_id >= old @next_handover_id }
 
+  // Nothing else adds a command to a character's, and they leave only from the front, counted.
+  claim every method except [connect_player, hear_player] {
+    every name: Text { @keeps_commands(name, old self) }
+  }
+
   // No handover, split or tick sends a player anything or ends their connection. The methods that
   // are left out here have their own claims.
   claim every method except [connect_player, disconnect_player] {
@@ -213,6 +218,22 @@ fn Hub.names_involving(self, server: Str) -> List<Text> {
 }
 
 pub fn Hub.hear_zone(edit self, server: Str, message: ZoneMessage, now: MonotonicTime) {
+  // A report is put to the character that it names, as coming from this server.
+  claim before Hub.take_step(_, subject, cause, time) {
+    time == now
+      and message is :report(name, report)
+      and subject == name
+      and (cause is :check or (cause is :report(from, said) and from == server and said == report))
+  }
+
+  claim if message is :report(name, _) and (old @characters).has(name) { Character.hear called }
+
+  claim if message is :report(name, _) {
+    @changes_only(name, old self)
+  } else {
+    identical(@characters, old @characters)
+  }
+
   // An event from a character's owner reaches its player, and nothing else reaches any player.
   claim if message is :tell(name, event)
       and (old self).owns(server, name)
@@ -249,6 +270,11 @@ pub fn Hub.hear_zone(edit self, server: Str, message: ZoneMessage, now: Monotoni
 pub fn Hub.connect_player(edit self, name: Str, now: MonotonicTime) -> Link {
   claim (old @mailroom).peer(result) is none and @player(name) == result
   claim every other: Text { other == name or @player(other) == (old self).player(other) }
+
+  // A character that's still here keeps its commands and its owner.
+  claim @changes_only(name, old self)
+  claim if (old @characters).has(name) { @keeps_commands(name, old self) }
+  claim every server: Text { @owns(server, name) or not (old self).owns(server, name) }
 
   // It ends the connection that it replaces, and no other.
   claim every link: Link {
@@ -301,6 +327,16 @@ fn Hub.has_room_for(self, name: Str) -> Bool {
 }
 
 pub fn Hub.hear_player(edit self, name: Str, link: Link, command: Str, now: MonotonicTime) {
+  // Only its current connection commands a character, and the command joins the end of its queue.
+  claim if (old self).player(name) == link {
+    @changes_only(name, old self)
+      and (old @characters).get(name) is some(before)
+      and @characters.get(name) is some(after)
+      and goes_on_from(before.commands.sent_count, before.commands.held + [command], after)
+  } else {
+    identical(self, old self)
+  }
+
   if not @is_playing(name, link) { return }
   @characters.at_to_edit(name).hold(command)
   @advance(name, now)
@@ -334,8 +370,30 @@ fn Hub.take_step(edit self, name: Str, cause: Cause, now: MonotonicTime) {
     every server: Text { @owns(server, name) or not (old self).owns(server, name) }
   }
 
+  // It's forgotten only when it has no owner, no player and no commands.
+  claim if (old @characters).get(name) is some(before) and not @characters.has(name) {
+    before.owner() is none and before.player is none and before.commands.held.is_empty()
+  }
+
+  // Its rules are given the real cause, map, settings and time.
+  claim before Character.hear(_, server, report, around) {
+    cause is :report(from, said)
+      and server == from
+      and report == said
+      and (old self).is_surrounded_by(around, now)
+  }
+
+  claim before Character.lose(_, server, time) {
+    cause is :loss(lost) and server == lost and time == now
+  }
+
+  claim before Character.advance(_, around) {
+    cause is :check and (old self).is_surrounded_by(around, now)
+  }
+
   // The character takes one step, and the orders that it returns are sent.
   claim Character.hear.calls.size + Character.lose.calls.size + Character.advance.calls.size == 1
+  claim if cause is :report(_, _) { Character.hear called }
   claim Hub.send_orders.calls.size == 1
   claim before Hub.send_orders(_, subject, orders) { subject == name and were_returned(orders) }
 
@@ -376,6 +434,13 @@ fn Hub.take_step(edit self, name: Str, cause: Cause, now: MonotonicTime) {
 }
 
 fn Hub.surroundings(self, name: Str, now: MonotonicTime) -> Surroundings {
+  // A handover has to wait only if its server has 64 under way.
+  claim if result.handover_id is none {
+    any server: Text {
+      @owns(server, name) and @zones.get(server) is some(zone) and zone.departing.size() == 64
+    }
+  }
+
   is_crowded = @characters.at(name).owner() is some(owner)
     and @zones.at(owner).outgoing_handovers >= max_handovers_per_zone
   handover_id = if is_crowded { none } else { @next_handover_id }
@@ -387,7 +452,7 @@ fn Hub.deliver(edit self, name: Str) {
   claim @changes_only(name, old self) and @turns_to_connected(name, old self)
 
   // The held commands go to the server that's running the character, in order and numbered on from
-  // the last. Just those that went are held no longer.
+  // the last. Just those that went are counted as sent.
   claim before Hub.tell_zone(_, server, line) {
     done = Hub.tell_zone.calls.size
     was.phase == :running(server)
@@ -397,7 +462,7 @@ fn Hub.deliver(edit self, name: Str) {
 
   claim @characters.get(name) is some(character)
     and character.phase == was.phase
-    and has_delivered(was, character, Hub.tell_zone.calls.size)
+    and character.commands.sent_count == was.commands.sent_count + Hub.tell_zone.calls.size
 
   owner = @characters.at(name).owner() else return
   if @mailroom.backlog(@zones.at(owner).link) >= busy_zone_backlog { return }

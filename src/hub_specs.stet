@@ -32,13 +32,6 @@ spec fn were_returned(orders: [Order]) -> Bool {
     or any Character.advance returned given { given == orders }
 }
 
-// The first `count` of the held commands have gone, and the rest are still held.
-spec fn has_delivered(before: Character, after: Character, count: Int) -> Bool {
-  0 <= count <= before.commands.held.size
-    and after.commands.held == before.commands.held[count..]
-    and after.commands.sent_count == before.commands.sent_count + count
-}
-
 // The character's current connection.
 spec fn Hub.player(self, name: Str) -> Link? { @characters.get(name)?.player }
 
@@ -57,4 +50,21 @@ spec fn Hub.leaves_players_alone(self, since: Hub) -> Bool {
       @mailroom.is_untouched(link, since.mailroom)
     }
   }
+}
+
+// The character's commands are these, numbered on from `sent_count`, less some from the front.
+spec fn goes_on_from(sent_count: Int, held: [Text], character: Character) -> Bool {
+  count = character.commands.sent_count - sent_count
+  0 <= count <= held.size and character.commands.held == held[count..]
+}
+
+spec fn Hub.keeps_commands(self, name: Str, since: Hub) -> Bool {
+  if @characters.get(name) is some(after) {
+    since.characters.get(name) is some(before)
+      and goes_on_from(before.commands.sent_count, before.commands.held, after)
+  }
+}
+
+spec fn Hub.is_surrounded_by(self, around: Surroundings, now: MonotonicTime) -> Bool {
+  identical(around.atlas, @atlas) and around.rules == @settings.rules and around.now == now
 }
