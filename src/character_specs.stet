@@ -131,3 +131,7 @@ spec fn involves_no_more(before: Character, after: Character, orders: [Order]) -
   (every server: Text { before.involves(server) or not after.involves(server) })
     and every order in orders { before.involves(order.server) }
 }
+
+pub spec fn Character.is_same_but_for_commands(self, other: Character) -> Bool {
+  self == Character { ..other, commands: @commands }
+}

@@ -73,6 +73,13 @@ pub type Hub {
     every name: Text { @keeps_commands(name, old self) }
   }
 
+  claim every method except [
+    disconnect_zone,
+    disconnect_player,
+    disconnect_operator,
+    collect_mail,
+  ] { @mailroom.has_sent_nothing(old @mailroom) }
+
   // No handover, split or tick sends a player anything or ends their connection. The methods that
   // are left out here have their own claims.
   claim every method except [connect_player, disconnect_player] {
@@ -346,14 +353,40 @@ fn Hub.is_playing(self, name: Str, link: Link) -> Bool { @characters.get(name)?.
 
 // Does whatever has come due with time, or because the map has changed.
 pub fn Hub.tick(edit self, now: MonotonicTime) {
+  claim every name: Text { @has_attended_to(name, old self, now) }
+
   review_all = replace(edit @has_map_changed, false)
-  names = @characters.keys_where((_, character) => review_all or character.needs_attention(now))
-  for name in names { @advance(name, now) }
+  names = @names_to_review(review_all, now)
+  for done, name in names {
+    invariant @mailroom.has_sent_nothing(old @mailroom)
+    invariant every other: Text {
+      if names[..done].has(other) {
+        @has_attended_to(other, old self, now)
+      } else {
+        @characters.get(other) == (old @characters).get(other)
+      }
+    }
+
+    @advance(name, now)
+  }
+}
+
+fn Hub.names_to_review(self, review_all: Bool, now: MonotonicTime) -> List<Text> {
+  claim every name: Text {
+    result.has(name)
+      == (@characters.get(name) is some(character)
+        and (review_all or character.needs_attention(now)))
+  }
+
+  claim every j, name in result { not result[..j].has(name) }
+
+  @characters.keys_where((_, character) => review_all or character.needs_attention(now))
 }
 
 // Commands are delivered before the character's next step, which may stop its owner, and again
 // after it, since it may have found one.
 fn Hub.advance(edit self, name: Str, now: MonotonicTime) {
+  claim @has_attended_to(name, old self, now)
   claim every server: Text { @owns(server, name) or not (old self).owns(server, name) }
   claim @changes_only(name, old self) and @turns_to_connected(name, old self)
 
@@ -369,6 +402,8 @@ fn Hub.take_step(edit self, name: Str, cause: Cause, now: MonotonicTime) {
   claim if cause is :check {
     every server: Text { @owns(server, name) or not (old self).owns(server, name) }
   }
+
+  claim if cause is :check { @has_taken_due_step(name, old self, now) }
 
   // It's forgotten only when it has no owner, no player and no commands.
   claim if (old @characters).get(name) is some(before) and not @characters.has(name) {
@@ -451,6 +486,9 @@ fn Hub.deliver(edit self, name: Str) {
   spec was = (old @characters).at(name)
   claim @changes_only(name, old self) and @turns_to_connected(name, old self)
 
+  claim not @is_holding_needlessly(name)
+  claim was.phase is :running(_) or @characters.get(name) == was
+
   // The held commands go to the server that's running the character, in order and numbered on from
   // the last. Just those that went are counted as sent.
   claim before Hub.tell_zone(_, server, line) {
@@ -461,7 +499,7 @@ fn Hub.deliver(edit self, name: Str) {
   }
 
   claim @characters.get(name) is some(character)
-    and character.phase == was.phase
+    and character.is_same_but_for_commands(was)
     and character.commands.sent_count == was.commands.sent_count + Hub.tell_zone.calls.size
 
   owner = @characters.at(name).owner() else return

@@ -68,3 +68,38 @@ spec fn Hub.keeps_commands(self, name: Str, since: Hub) -> Bool {
 spec fn Hub.is_surrounded_by(self, around: Surroundings, now: MonotonicTime) -> Bool {
   identical(around.atlas, @atlas) and around.rules == @settings.rules and around.now == now
 }
+
+// A server is running the character and keeping up with its mail, and yet commands are held.
+spec fn Hub.is_holding_needlessly(self, name: Str) -> Bool {
+  @characters.get(name) is some(character)
+    and not character.commands.held.is_empty()
+    and character.phase is :running(owner)
+    and @zones.get(owner) is some(zone)
+    and not @mailroom.is_behind(zone.link, 256 << 10)
+}
+
+// If a step was due, it has been taken: a handover that's out of time is called off, a character
+// that was waiting for a connected server enters it, and one whose player is done is put away.
+spec fn Hub.has_taken_due_step(self, name: Str, since: Hub, now: MonotonicTime) -> Bool {
+  phase = @characters.get(name)?.phase
+  if since.characters.get(name) is some(before) {
+    is_wanted = before.player is not none or not before.commands.held.is_empty()
+    match before.phase {
+      :freezing(handover) | :offered(handover, _) =>
+        now < handover.deadline or phase == :running(handover.from)
+      :unowned(_, state) => if before.is_due_an_owner(now) {
+        if not is_wanted and state is none {
+          phase is none
+        } else if since.atlas.first_owner(before.position) is some(server) {
+          phase == :running(server)
+        }
+      }
+      :running(owner) => is_wanted or phase == :leaving(owner)
+      :leaving(_) | :gone => true
+    }
+  }
+}
+
+spec fn Hub.has_attended_to(self, name: Str, since: Hub, now: MonotonicTime) -> Bool {
+  @has_taken_due_step(name, since, now) and not @is_holding_needlessly(name)
+}

@@ -35,6 +35,7 @@ pub type Mailroom {
   claim every method except [open, close, post, end] {
     every link: Link { @is_live(link) == (old self).is_live(link) }
   }
+  claim every method except [close, collect] { @has_sent_nothing(old self) }
 
 // Returns none if the link has been closed.
 pub spec fn Mailroom.peer(self, link: Link) -> Peer? {
@@ -44,6 +45,17 @@ pub spec fn Mailroom.peer(self, link: Link) -> Peer? {
 // Whether the link is open, and its connection hasn't been told to end.
 pub spec fn Mailroom.is_live(self, link: Link) -> Bool {
   @outboxes.get(link) is some(outbox) and not outbox.is_ended
+}
+
+pub spec fn Mailroom.is_behind(self, link: Link, size: Int) -> Bool {
+  @outboxes.get(link) is some(outbox) and outbox.size >= size
+}
+
+// No link's backlog has shrunk.
+pub spec fn Mailroom.has_sent_nothing(self, since: Mailroom) -> Bool {
+  every link: Link {
+    if since.outboxes.get(link) is some(before) { @is_behind(link, before.size) }
+  }
 }
 
 // Nothing has been posted to this link, and it hasn't been ended or closed.
