@@ -3,6 +3,7 @@ import server/auth_throttle
 import server/config
 import server/listener
 import ./gateway
+import ./hub { Hub }
 import ./inbox { Inbox }
 import ./mailroom { Link }
 import ./protocol
@@ -21,7 +22,34 @@ pub const options: listener.Options = listener.Options {
 
 pub data Credentials { zones: config.Tokens, operators: config.Tokens }
 
+spec fn has_shown_token(name: Str, tokens: config.Tokens) -> Bool {
+  any auth_throttle.verify_token_text(_, _, known) returned :valid(holder) {
+    holder == name and identical(known, tokens)
+  }
+}
+
+spec fn is_connected_as(server: Str) -> Bool {
+  any Hub.connect_zone(_, name) returned some(_) { name == server }
+}
+
 pub fn handle_connection(edit connection: listener.Connection, credentials: Credentials) {
+  // A server acts only under the name on its token, and a token is good for one role.
+  claim before Hub.connect_zone(_, server) { has_shown_token(server, credentials.zones) }
+  claim before Hub.hear_zone(_, server, _, _) { is_connected_as(server) }
+  claim before Hub.connect_operator(_, name) { has_shown_token(name, credentials.operators) }
+  claim before Hub.hear_operator(_, link, _) { Hub.connect_operator returned link }
+
+  // It collects only its own mail, and until it has signed in, a refusal gives nothing away.
+  claim before Hub.collect_mail(_, link) {
+    Hub.connect_zone returned some(link) or Hub.connect_operator returned link
+  }
+
+  claim before listener.Connection.send(_, line) {
+    Hub.connect_zone called
+      or Hub.connect_operator called
+      or any reason in ["bad line", "bad token", "try later"] { line == "bye {reason}\n" }
+  }
+
   connection.mark_idle()
   line = connection.read_line(max_sign_in_size).utf8_lossy()
   match line.cut(' ') {

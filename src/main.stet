@@ -36,6 +36,14 @@ claim never uses Hub.send_orders except [Hub.take_step]
 claim never uses protocol.order_line except [Hub.send_orders]
 claim never uses Character.deliver except [Hub.deliver]
 
+// Nor does anything go around the checks of tickets and tokens.
+claim never uses Hub.connect_player except [player_port.handle_connection]
+claim never uses Hub.hear_player except [player_port.handle_connection]
+claim never uses Hub.connect_zone except [control_port.handle_connection]
+claim never uses Hub.hear_zone except [control_port.handle_connection]
+claim never uses Hub.connect_operator except [control_port.handle_connection]
+claim never uses Hub.hear_operator except [control_port.handle_connection]
+
 // The exit code is 2 for a bad setting, and 1 for any other failure.
 fn main() {
   options = cli.read<Options>("gateway")

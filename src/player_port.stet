@@ -5,6 +5,7 @@ import tasks
 import server/config
 import server/listener
 import ./gateway
+import ./hub { Hub }
 import ./inbox { Inbox }
 import ./mailroom { Link }
 import ./protocol
@@ -28,7 +29,22 @@ fn disconnect_player(name: Str, link: Link) {
   gateway.change((hub, now) => hub.disconnect_player(name, link, now))
 }
 
+spec fn has_signed_in(name: Str, link: Link) -> Bool {
+  any Hub.connect_player(_, signed_in, _) returned given { signed_in == name and given == link }
+}
+
 pub fn handle_connection(edit connection: listener.Connection, ticket_key: settings.Secret) {
+  // A player signs in under the name on a good ticket, and then commands just that character.
+  claim before Hub.connect_player(_, name, _) { ticket.verify returned some(name) }
+  claim before Hub.hear_player(_, name, link, _, _) { has_signed_in(name, link) }
+  claim before ticket.verify(_, key, now) { key == ticket_key.expose() and Clock.now returned now }
+
+  // It collects only its own mail, and until it has signed in, a refusal gives nothing away.
+  claim before Hub.collect_mail(_, link) { Hub.connect_player returned link }
+  claim before listener.Connection.send(_, line) {
+    Hub.connect_player called or line == "bye bad line\n" or line == "bye bad ticket\n"
+  }
+
   connection.mark_idle()
   greeting = connection.read_line(max_line_size).utf8_lossy()
   given = greeting.strip_prefix("play ") else return connection.send("bye bad line\n")

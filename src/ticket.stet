@@ -9,6 +9,18 @@ import ./protocol
 pub fn verify(ticket: Str, key: [u8], now: Moment) -> Text? {
   require key.size > 0
 
+  // The signature covers the very name that's returned, and an expiry that hasn't come.
+  claim if result is some(name) {
+    ticket.cut_last('.') is (signed, some(signature))
+      and codec.from_hex(signature) is some(given)
+      and sha256.hmac(key, signed).matches(given)
+      and signed.cut('.') is (signed_name, some(expiry))
+      and name == signed_name
+      and protocol.is_name(name)
+      and expiry.to_int() is some(seconds)
+      and now.ms() < seconds * 1000
+  }
+
   (signed, signature) = ticket.cut_last('.')
   if not sha256.hmac(key, signed).matches(try codec.from_hex(try signature)) { return none }
 
