@@ -7,6 +7,7 @@ fn crowded_west(count: Size, now: MonotonicTime) -> Hub {
   for server in ["west", "east"] { _ = hub.connect_zone(server) }
   hub.hear_zone("west", :claim_area(rectangle(0, 0, 100, 100)), now)
   for number in 0..count { _ = hub.connect_player("{number}", now) }
+  hub.tick(now)  // Otherwise the test's first tick would look at everyone, since the map is new.
   _ = hub.collect("west")
   hub
 }
