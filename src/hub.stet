@@ -1,6 +1,6 @@
 // All of the gateway's state, and what each message does to it. Nothing here waits or touches a
 // socket. What's to be sent goes into the mailroom, in the same change as its cause.
-part hub_operators, hub_specs
+part hub_operators, hub_specs, hub_steps
 
 import shared_state { Table, Visitor }
 import ./atlas { Atlas }
@@ -30,9 +30,6 @@ data Zone {
   outgoing_handovers: Size = 0,
   departing: ProofOnly<SpecSet<Text>> = proof_only(SpecSet()),  // the characters that it counts
 }
-
-// What a character's next step is for.
-type Cause = report(server: Str, report: read Report) | loss(server: Str) | check
 
 pub type Hub {
   settings: Settings,
@@ -381,153 +378,6 @@ fn Hub.names_to_review(self, review_all: Bool, now: MonotonicTime) -> List<Text>
   claim every j, name in result { not result[..j].has(name) }
 
   @characters.keys_where((_, character) => review_all or character.needs_attention(now))
-}
-
-// Commands are delivered before the character's next step, which may stop its owner, and again
-// after it, since it may have found one.
-fn Hub.advance(edit self, name: Str, now: MonotonicTime) {
-  claim @has_attended_to(name, old self, now)
-  claim every server: Text { @owns(server, name) or not (old self).owns(server, name) }
-  claim @changes_only(name, old self) and @turns_to_connected(name, old self)
-
-  @deliver(name)
-  @take_step(name, :check, now)
-  if @characters.has(name) { @deliver(name) }
-}
-
-// Every change of a character's phase is made here, along with its bookkeeping and its orders.
-fn Hub.take_step(edit self, name: Str, cause: Cause, now: MonotonicTime) {
-  claim @changes_only(name, old self) and @turns_to_connected(name, old self)
-  claim if cause is :loss(server) { not @involves(name, server) }
-  claim if cause is :check {
-    every server: Text { @owns(server, name) or not (old self).owns(server, name) }
-  }
-
-  claim if cause is :check { @has_taken_due_step(name, old self, now) }
-
-  // It's forgotten only when it has no owner, no player and no commands.
-  claim if (old @characters).get(name) is some(before) and not @characters.has(name) {
-    before.owner() is none and before.player is none and before.commands.held.is_empty()
-  }
-
-  // Its rules are given the real cause, map, settings and time.
-  claim before Character.hear(_, server, report, around) {
-    cause is :report(from, said)
-      and server == from
-      and report == said
-      and (old self).is_surrounded_by(around, now)
-  }
-
-  claim before Character.lose(_, server, time) {
-    cause is :loss(lost) and server == lost and time == now
-  }
-
-  claim before Character.advance(_, around) {
-    cause is :check and (old self).is_surrounded_by(around, now)
-  }
-
-  // The character takes one step, and the orders that it returns are sent.
-  claim Character.hear.calls.size + Character.lose.calls.size + Character.advance.calls.size == 1
-  claim if cause is :report(_, _) { Character.hear called }
-  claim Hub.send_orders.calls.size == 1
-  claim before Hub.send_orders(_, subject, orders) { subject == name and were_returned(orders) }
-
-  // A handover takes the next id, which is then spent. The counter never goes back.
-  claim before Hub.send_orders(hub, _, orders) {
-    every order in orders {
-      if order.action is :freeze(id) { id == old @next_handover_id and id < hub.next_handover_id }
-    }
-  }
-
-  around = @surroundings(name, now)
-  edit character = @characters.at_to_edit(name)
-  earlier = character.handover()
-  orders = match cause {
-    :report(server, report) => character.hear(server, report, around)
-    :loss(server) => character.lose(server, now)
-    :check => character.advance(around)
-  }
-
-  is_gone = character.phase is :gone
-  match (earlier, character.handover()) {
-    (none, some(begun)) => {
-      @next_handover_id += 1
-      edit zone = @zones.at_to_edit(begun.from)
-      zone.outgoing_handovers += 1
-      zone.departing = proof_only(zone.departing.with_key(name))
-    }
-    (some(ended), none) => {
-      edit zone = @zones.at_to_edit(ended.from)
-      zone.outgoing_handovers -= 1
-      zone.departing = proof_only(zone.departing.without(name))
-    }
-    else => {}
-  }
-
-  if is_gone { @characters.remove(name) }
-  @send_orders(name, orders)
-}
-
-fn Hub.surroundings(self, name: Str, now: MonotonicTime) -> Surroundings {
-  // A handover has to wait only if its server has 64 under way.
-  claim if result.handover_id is none {
-    any server: Text {
-      @owns(server, name) and @zones.get(server) is some(zone) and zone.departing.size() == 64
-    }
-  }
-
-  is_crowded = @characters.at(name).owner() is some(owner)
-    and @zones.at(owner).outgoing_handovers >= max_handovers_per_zone
-  handover_id = if is_crowded { none } else { @next_handover_id }
-  Surroundings { atlas: @atlas, rules: @settings.rules, now, handover_id }
-}
-
-fn Hub.deliver(edit self, name: Str) {
-  spec was = (old @characters).at(name)
-  claim @changes_only(name, old self) and @turns_to_connected(name, old self)
-
-  claim not @is_holding_needlessly(name)
-  claim was.phase is :running(_) or @characters.get(name) == was
-
-  // The held commands go to the server that's running the character, in order and numbered on from
-  // the last. Just those that went are counted as sent.
-  claim before Hub.tell_zone(_, server, line) {
-    done = Hub.tell_zone.calls.size
-    was.phase == :running(server)
-      and was.commands.held.get(done) is some(command)
-      and line == "command {name} {was.commands.sent_count + done + 1} {command}"
-  }
-
-  claim @characters.get(name) is some(character)
-    and character.is_same_but_for_commands(was)
-    and character.commands.sent_count == was.commands.sent_count + Hub.tell_zone.calls.size
-
-  owner = @characters.at(name).owner() else return
-  if @mailroom.backlog(@zones.at(owner).link) >= busy_zone_backlog { return }
-  delivery = @characters.at_to_edit(name).deliver() else return
-  for index, command in delivery.batch.commands {
-    @tell_zone(delivery.server, "command {name} {delivery.batch.first_number + index} {command}")
-  }
-
-  was_full = delivery.batch.commands.size >= max_held_commands
-  if was_full and @characters.at(name).player is some(link) { @mailroom.wake(link) }
-}
-
-fn Hub.send_orders(edit self, name: Str, orders: [Order]) {
-  proved require every order in orders { @zones.has(order.server) }
-
-  // Each order goes to the server that it names, once and in order.
-  claim Hub.tell_zone.calls.size == orders.size
-  claim before Hub.tell_zone(_, server, line) {
-    orders.get(Hub.tell_zone.calls.size) is some(order)
-      and server == order.server
-      and line == protocol.order_line(name, order.action)
-  }
-
-  for order in orders {
-    @tell_zone(order.server, protocol.order_line(name, order.action))
-    if protocol.news_line(name, order) is some(news) { @tell_watchers(news) }
-  }
 }
 
 fn Hub.announce_area(edit self, id: Size) {
