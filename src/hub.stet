@@ -63,6 +63,10 @@ pub type Hub {
     }
   }
 
+  // The margin and the other settings never change, and no handover's id comes round again.
+  claim every method {
+    @settings == old @settings and @started_at == old @started_at
+  }
   claim every method { @next_handover_id >= old @next_handover_id }
 
   // Nothing else adds a command to a character's, and they leave only from the front, counted.
@@ -70,6 +74,7 @@ pub type Hub {
     every name: Text { @keeps_commands(name, old self) }
   }
 
+  // A server that's behind stays so until its own connection collects its mail.
   claim every method except [
     disconnect_zone,
     disconnect_player,
@@ -158,6 +163,9 @@ pub fn Hub.connect_zone(edit self, server: Str) -> Link? {
 
 pub fn Hub.disconnect_zone(edit self, server: Str, now: MonotonicTime) {
   claim every name: Text { not @involves(name, server) }
+  claim before Hub.take_step(_, _, cause, time) {
+    time == now and (cause is :check or (cause is :loss(lost) and lost == server))
+  }
 
   // Each of that server's players is told, once, and no other player is sent anything.
   claim every link: Link {
@@ -272,6 +280,7 @@ pub fn Hub.hear_zone(edit self, server: Str, message: ZoneMessage, now: Monotoni
 
 // A new connection takes the character over from an old one, which may be dead without knowing it.
 pub fn Hub.connect_player(edit self, name: Str, now: MonotonicTime) -> Link {
+  claim before Hub.take_step(_, _, cause, time) { cause is :check and time == now }
   claim (old @mailroom).peer(result) is none and @player(name) == result
   claim every other: Text { other == name or @player(other) == (old self).player(other) }
 
@@ -279,6 +288,14 @@ pub fn Hub.connect_player(edit self, name: Str, now: MonotonicTime) -> Link {
   claim @changes_only(name, old self)
   claim if (old @characters).has(name) { @keeps_commands(name, old self) }
   claim every server: Text { @owns(server, name) or not (old self).owns(server, name) }
+
+  // A newcomer waits for the leases of any gateway that ran before this one.
+  claim if not (old @characters).has(name) and now < @started_at + 4s {
+    @characters.get(name)?.phase == :unowned(@started_at + 4s, none)
+  }
+
+  // The new connection may fall 256 KB behind.
+  claim before Mailroom.open(_, _, max_size) { max_size == 256 << 10 }
 
   // It ends the connection that it replaces, and no other.
   claim every link: Link {
@@ -302,6 +319,8 @@ pub fn Hub.connect_player(edit self, name: Str, now: MonotonicTime) -> Link {
 
 pub fn Hub.disconnect_player(edit self, name: Str, link: Link, now: MonotonicTime) {
   require @mailroom.is_for(link, :player(name))
+
+  claim before Hub.take_step(_, _, cause, time) { cause is :check and time == now }
 
   // The end of a connection that was replaced takes nothing from the new one.
   claim every other: Text {
@@ -331,6 +350,8 @@ fn Hub.has_room_for(self, name: Str) -> Bool {
 }
 
 pub fn Hub.hear_player(edit self, name: Str, link: Link, command: Str, now: MonotonicTime) {
+  claim before Hub.take_step(_, _, cause, time) { cause is :check and time == now }
+
   // Only its current connection commands a character, and the command joins the end of its queue.
   claim if (old self).player(name) == link {
     @changes_only(name, old self)
@@ -350,6 +371,7 @@ fn Hub.is_playing(self, name: Str, link: Link) -> Bool { @characters.get(name)?.
 
 // Does whatever has come due with time, or because the map has changed.
 pub fn Hub.tick(edit self, now: MonotonicTime) {
+  claim before Hub.take_step(_, _, cause, time) { cause is :check and time == now }
   claim every name: Text { @has_attended_to(name, old self, now) }
 
   review_all = replace(edit @has_map_changed, false)

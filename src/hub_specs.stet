@@ -103,3 +103,11 @@ spec fn Hub.has_taken_due_step(self, name: Str, since: Hub, now: MonotonicTime) 
 spec fn Hub.has_attended_to(self, name: Str, since: Hub, now: MonotonicTime) -> Bool {
   @has_taken_due_step(name, since, now) and not @is_holding_needlessly(name)
 }
+
+// An unowned character is neither given an owner nor forgotten until any lease on it has run out.
+spec fn Hub.respects_lease(self, name: Str, since: Hub, now: MonotonicTime) -> Bool {
+  phase = since.characters.get(name)?.phase
+  if phase is some(:unowned(not_before, _)) and now < not_before {
+    @characters.get(name)?.phase == phase
+  }
+}

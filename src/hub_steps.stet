@@ -7,7 +7,7 @@ type Cause = report(server: Str, report: read Report) | loss(server: Str) | chec
 // Commands are delivered before the character's next step, which may stop its owner, and again
 // after it, since it may have found one.
 fn Hub.advance(edit self, name: Str, now: MonotonicTime) {
-  claim @has_attended_to(name, old self, now)
+  claim @has_attended_to(name, old self, now) and @respects_lease(name, old self, now)
   claim every server: Text { @owns(server, name) or not (old self).owns(server, name) }
   claim @changes_only(name, old self) and @turns_to_connected(name, old self)
 
@@ -25,6 +25,7 @@ fn Hub.take_step(edit self, name: Str, cause: Cause, now: MonotonicTime) {
   }
 
   claim if cause is :check { @has_taken_due_step(name, old self, now) }
+  claim @respects_lease(name, old self, now)
 
   // It's forgotten only when it has no owner, no player and no commands.
   claim if (old @characters).get(name) is some(before) and not @characters.has(name) {

@@ -30,7 +30,9 @@ pub type Mailroom {
   // A link never comes to mean anyone else.
   claim every method { @link_count >= old @link_count }
   claim every method except [open, close] {
-    every link: Link { @peer(link) == (old self).peer(link) }
+    every link: Link {
+      @peer(link) == (old self).peer(link) and @limit(link) == (old self).limit(link)
+    }
   }
   claim every method except [open, close, post, end] {
     every link: Link { @is_live(link) == (old self).is_live(link) }
@@ -41,6 +43,9 @@ pub type Mailroom {
 pub spec fn Mailroom.peer(self, link: Link) -> Peer? {
   if @outboxes.get(link) is some(outbox) { outbox.peer.value } else { none }
 }
+
+// How many bytes the link may fall behind by.
+pub spec fn Mailroom.limit(self, link: Link) -> Size? { @outboxes.get(link)?.max_size }
 
 // Whether the link is open, and its connection hasn't been told to end.
 pub spec fn Mailroom.is_live(self, link: Link) -> Bool {
@@ -91,6 +96,7 @@ fn Outbox.visit_tables(edit self, edit visitor: Visitor) { @lines.visit(edit vis
 // The connection is ended if it ever falls more than `max_size` bytes behind.
 pub fn Mailroom.open(edit self, take peer: Peer, max_size: Size) -> Link {
   claim Int(result) > old @link_count and (old self).peer(result) is none
+  claim @limit(result) == max_size
   claim @peer(result) == old peer and @is_live(result) and @touches_only(result, old self)
 
   @link_count += 1
