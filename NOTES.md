@@ -1,7 +1,7 @@
 # Notes
 
 ## Open questions about the spec
-None.
+- **Does rule 10's wait apply to a character that its owner had already frozen?** If the owner crashes after `frozen` and before the handover ends, the gateway has the character's state and knows that it isn't running. So it enters again at once with that state, without waiting for the lease, since rule 1 says that a handover never leaves it with no owner. Read strictly, rule 10 would hold it for 4 seconds.
 
 ## Rules that must always hold
 1. My character is never run by two servers at once, and a handover never leaves it with none.
@@ -23,6 +23,7 @@ None.
 - A server keeps its areas while it's offline, and is told them again before its welcome. Another server can take one over meanwhile by claiming exactly that rectangle. Areas are never merged or removed, and there can be 1,000.
 - A second connection for a server is refused while the first is open. A second connection for a player replaces the first, and the owner isn't told.
 - A server is lost as soon as its connection fails, and any of its lines that haven't been taken by then are ignored.
+- `interrupted` goes to the players who are connected when their server is lost. One who had hung up isn't told when they come back.
 - A character that walks onto unclaimed ground, or into an offline server's area, stays with its owner.
 - A character with no owner enters at the server of the area that it's in, or else of the nearest area, and waits for that server for as long as it takes.
 - A failed handover is tried again after 2 seconds. A handover is also called off if the character is back within the margin by the time it's frozen.

@@ -103,7 +103,7 @@ The first line is `zone TOKEN`. A line may have 8,192 bytes, and a bad one ends 
 
 So a handover is `expect`, `freeze`, `offer`, and then either `drop` and `own`, or `forget` and `resume`. The held commands follow `own` or `resume`.
 
-**A server runs characters on a lease.** It has to stop running them all, and close its connection, once 3 seconds have passed since it sent the latest ping that has been answered. Its sign-in counts as the first ping. It also has to stop when the connection ends. The gateway drops a server that's silent for 5 seconds, and gives a lost server's characters to nobody for another 4. They then come back from the game's storage, so a server should save now and then, and on `freeze`.
+**A server runs characters on a lease.** It has to stop running them all, and close its connection, once 3 seconds have passed since it sent the latest ping that has been answered. Its sign-in counts as the first ping. It also has to stop when the connection ends. The gateway drops a server that's silent for 5 seconds, and gives a lost server's characters to nobody for another 4, apart from one whose `frozen` state it has already offered. The rest then come back from the game's storage, so a server should save now and then, and on `freeze`.
 
 ### Operators
 The first line is `operator TOKEN`. Each reply ends with a line that begins with `ok` or `error`. Requests that have arrived are carried out even if the operator hangs up.
@@ -116,20 +116,50 @@ The first line is `operator TOKEN`. Each reply ends with a line that begins with
 | `watch` | `ok`, and from then on `up SERVER`, `down SERVER`, `entered NAME SERVER`, `leaving NAME SERVER`, `moved NAME FROM TO` and `stayed NAME FROM TO WHY`. |
 
 ## What's proved
-These hold for every input to the rules for the map (src/atlas.stet) and for one character (src/character.stet).
-- No two areas overlap. A split's two parts cover just what the area did, and a claim takes nothing from a connected server.
+These hold for every input. "Sent" means posted in the mailroom for that connection, and a "check" is the hub's look at a character, after a message about it or in a tick.
+
+**The map** (src/atlas.stet)
+- No two areas overlap. A split's two parts cover just what the area did, and the lower keeps its server. A claim takes nothing from a connected server.
+- A character with no owner enters at the server of the area that it's in, or else of a nearest area, and nowhere else.
+
+**One character** (src/character.stet)
 - A server is told to run a character only when no other can be running it: the last one has said that it stopped, or 4 seconds have passed since it was lost. A handover leaves the character with its old owner until the next one accepts that very handover, unless the old one is lost.
-- Commands are given only to the server that's running the character, in order, and none is kept to be given again. No step of a handover, failed or not, drops or reorders them.
+- Only its owner can move it. All that another server can do is to accept or refuse the offer that it was made.
+- An offer carries the position and state that the owner froze. If it's accepted and the character is still past the margin on that server's ground, the handover completes. However a handover ends, the server that doesn't get the character is ordered to `drop` or `forget` it.
 - No handover begins or completes while the character is within the margin of one of its owner's areas. So pacing within the margin of a border causes none, whichever side has the character.
-- A handover's deadline is never put off, and if it's still unfinished at the first check after that, the old owner gets the character back.
-- A running character with no player and no held commands is put away at the next check, and no check puts away one that has either. Keeping the player until their last command has been read is only tested.
+- A handover's deadline is never put off. A running character is put away at the first check at which it has no player and no held commands, and at no other.
+
+**The hub** (src/hub.stet and its parts)
+- Each order that a character's rules return is sent once, in order, to the server that it names, which is connected. Those rules are given the real map, settings and sender, and the time that the hub was given.
+- Commands are sent only to the server that's running the character, in order, numbered without a gap, and none is kept to be sent again. Only a player's current connection adds one, and no handover, failed or not, drops or reorders them.
+- No handover's id is used twice. A server's count of handovers is exact, so it never has more than 64, and the limit holds nobody back while it has fewer.
+- A tick calls off every handover whose time is up, and gives the character back to its old owner. It leaves no command held for a running character, unless the server is 256 KB behind. It finds an owner for each character that's due one, if that server is connected, and no step puts the next try off by more than 2 seconds.
+- No handover, split or tick sends a player anything or ends their connection. An event reaches a player just when it comes from their character's owner. When a server is lost, each connected player whose character it owned is sent `interrupted`, once, and no other player is sent anything. Either line ends a connection only if it's 256 KB behind.
+- A check forgets a character only when it has no owner, no player and no commands. No character enters in the gateway's first 4 seconds.
+
+**Signing in** (src/player_port.stet, src/control_port.stet and src/ticket.stet)
+- A player gets in only with an unexpired ticket that's signed with the gateway's key, and commands only the character that it names.
+- A zone server or an operator gets in only after Stet's library has accepted a token for that role, and a server speaks only under that token's name.
+- A connection collects only its own mail, and a refused sign-in is answered with fixed words.
+
+The proofs cover calls that return. They don't rule out a panic, which would undo that one change and end the connection or the tick that made it. `stet prove --list-claims` has the claims themselves.
+
+## What's checked at run time
+When a player hangs up, or an operator makes a request or hangs up, the hub checks that the link is their own.
 
 ## What's only tested
-Everything around those rules: that the hub calls them at the right times and sends what they return, that handover ids aren't reused, parsing, sign-in, prediction, flow control, that players stay connected, and that hanging up loses no commands. One test runs the hub against toy servers over wires that lag and get cut, and judges ownership and commands by what the servers see. That a real zone server keeps to its lease is up to that server.
+- That posted lines come out of the mailroom whole and in order and reach the socket, the wording of orders, and parsing.
+- That a tick comes every 50 ms with the clock's time, and looks at every character after the map has changed.
+- That the hub hears of each connection's end, that a good ticket or token is accepted, and that nothing outside the hub closes a player's connection without cause.
+- Prediction, flow control, what operators see, and that hanging up loses no commands. That includes keeping the player until their last command has been read.
+
+That a real zone server keeps to its lease is up to that server. The limits in package.stet keep the gateway from saving anything.
+
+The chaos test runs the hub against toy servers over wires that lag and get cut, with two players and with 140, which reaches the limit on handovers. It judges ownership and commands by what the servers see, and expects each player's mail exactly. A referee that shares no code with the gateway checks each line to a server: the commands' numbers, the margin, ids, offers and leases, and how long commands and handovers wait.
 
 One test draws ways for a player to hang up, on a simulated network, and test/hang_up.stet tries some on real sockets. Reading on after a reset needs a system that keeps what had arrived, as Linux does.
 
 test/crowd.stet walks a crowd over a border on real sockets, and then splits the area under it, on a map of 1,000 areas. With 900 players who each sent five 1 KB commands a second, the slowest round trip took under 20 ms. With 10,000 the gateway's one core was full, the slowest took under a second, and it used about 200 MB.
 
 ## The files
-In src/, **atlas**, **character** and **motion** are the rules, and use no network or clock. **hub** applies each message to them and posts the results in the **mailroom**. **player_port** and **control_port** handle connections, and share the hub through **gateway**. **inbox** goes on taking a connection's lines after its peer has hung up. demo/ has the toy zone server.
+In src/, **atlas**, **character** and **motion** are the rules, and use no network or clock. **hub** applies each message to them and posts the results in the **mailroom**. The **_specs** files define the terms that claims use. **player_port** and **control_port** handle connections, and share the hub through **gateway**. **inbox** goes on taking a connection's lines after its peer has hung up. demo/ has the toy zone server.
