@@ -605,3 +605,23 @@ test "an unsafe setting stops the gateway from starting" {
     expect since.exit_codes() == [2]
   })
 }
+
+test "the margin, the hold and the spawn point are the ones that were asked for" {
+  with_gateway(() => {
+    send_sigterm()
+    addresses = "--listen 127.0.0.1:{players} --control 127.0.0.1:{control}"
+    flags = "{addresses} --margin 30 --max-hold 2s --spawn-x 7 --spawn-y 8"
+    _ = scenarios.start(flags.words().map(word => "{word}"))
+    wait(4s)
+    for server in ["west", "east"] { _ = dial_in(server) }
+    _ = send("west", "claim 0 0 100 100\n")
+    _ = send("east", "claim 100 0 200 100\n")
+    _ = play("ann", "ann")
+    expect send("west", "at ann 130 50\n") == "enter ann 7 8\n"
+    expect send("west", "at ann 131 50\n") == "freeze ann 1\n"
+    wait(1500ms)
+    expect receive("west") == ""
+    wait(500ms)
+    expect receive("west") == "resume ann\n"
+  })
+}
