@@ -133,14 +133,14 @@ These hold for every input. "Sent" means posted in the mailroom for that connect
 - Each order that a character's rules return is sent once, in order, to the server that it names, which is connected. Those rules are given the real map, settings and sender, and the time that the hub was given.
 - Commands are sent only to the server that's running the character, in order, numbered without a gap, and none is kept to be sent again. Only a player's current connection adds one, and no handover, failed or not, drops or reorders them.
 - No handover's id is used twice. A server's count of handovers is exact, so it never has more than 64, and the limit holds nobody back while it has fewer.
-- A tick calls off every handover whose time is up, and gives the character back to its old owner. It leaves no command held for a running character, unless the server is 256 KB behind. It finds an owner for each character that's due one, if that server is connected, and no step puts the next try off by more than 2 seconds.
+- A tick calls off every handover whose time is up, and gives the character back to its old owner. It leaves no command held for a running character, unless the server is 256 KB behind. It puts away each running character whose player is done. It finds an owner for each that's due one, if that server is connected, and no step puts the next try off by more than 2 seconds.
 - No handover, split or tick sends a player anything or ends their connection. An event reaches a player just when it comes from their character's owner. When a server is lost, each connected player whose character it owned is sent `interrupted`, once, and no other player is sent anything. Either line ends a connection only if it's 256 KB behind.
 - A check forgets a character only when it has no owner, no player and no commands. No character enters in the gateway's first 4 seconds.
 
 **Signing in** (src/player_port.stet, src/control_port.stet and src/ticket.stet)
 - A player gets in only with an unexpired ticket that's signed with the gateway's key, and commands only the character that it names.
 - A zone server or an operator gets in only after Stet's library has accepted a token for that role, and a server speaks only under that token's name.
-- A connection collects only its own mail, and a refused sign-in is answered with fixed words.
+- A connection collects only its own mail, and one with no good ticket or token is refused in fixed words.
 
 The proofs cover calls that return. They don't rule out a panic, which would undo that one change and end the connection or the tick that made it. `stet prove --list-claims` has the claims themselves.
 
@@ -149,6 +149,7 @@ When a player hangs up, or an operator makes a request or hangs up, the hub chec
 
 ## What's only tested
 - That posted lines come out of the mailroom whole and in order and reach the socket, the wording of orders, and parsing.
+- That the hub starts with the flags' settings and the clock's time.
 - That a tick comes every 50 ms with the clock's time, and looks at every character after the map has changed.
 - That the hub hears of each connection's end, that a good ticket or token is accepted, and that nothing outside the hub closes a player's connection without cause.
 - Prediction, flow control, what operators see, and that hanging up loses no commands. That includes keeping the player until their last command has been read.
