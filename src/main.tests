@@ -625,3 +625,39 @@ test "the margin, the hold and the spawn point are the ones that were asked for"
     expect receive("west") == "resume ann\n"
   })
 }
+
+// Each of these players sends 100 KB, which is within their limits, and west doesn't read it yet.
+fn put_the_west_behind(player_count: Size) {
+  for number in 0..player_count {
+    _ = play("busy-{number}", "busy-{number}")
+    _ = send("busy-{number}", "{longest_command}\n".repeat(100))
+  }
+}
+
+test "a silent server is dropped after five seconds, even if it has fallen behind since" {
+  with_ann_in_the_west(() => {
+    wait(4s)
+    put_the_west_behind(1)
+    wait(1s)
+    expect receive("ann") == "interrupted\n"
+  })
+}
+
+const long_event: Text = "x".repeat(8000)
+
+// Sends that many long events, and returns what the player gets if they read as it arrives.
+fn read_a_burst(name: Str, count: Size) -> Text {
+  (reply, _) = tasks.all(
+    () => write_bytes(name, "", 1s),
+    () => send_quickly("west", "tell {name} {long_event}\n".repeat(count)),
+  )
+
+  reply.bytes().utf8_lossy()
+}
+
+test "a player who is being slowed down isn't taken for a slow reader" {
+  with_ann_in_the_west(() => {
+    _ = send("ann", numbered_lines(300, n => "c{n}"))
+    expect read_a_burst("ann", 40).count("event {long_event}\n") == 40
+  })
+}
