@@ -661,3 +661,36 @@ test "a player who is being slowed down isn't taken for a slow reader" {
     expect read_a_burst("ann", 40).count("event {long_event}\n") == 40
   })
 }
+
+// The simulated network holds 8 long events, and a player may be 32 more behind.
+type EventCount = Int where 0 <= it <= 40
+
+// What's going on in each direction, after west's last line.
+data Traffic {
+  command_count: CommandCount,  // from Ann, who is slowed down after 200
+  event_count: EventCount,      // long ones, to Ann
+  is_read_at_once: Bool,
+  is_west_flooded: Bool,
+}
+
+test "whatever waits in one direction, the other goes on, and silence is timed" (traffic: Traffic) {
+  Traffic { command_count, event_count, is_read_at_once, is_west_flooded } = traffic
+  with_ann_in_the_west(() => {
+    _ = send_quickly("ann", numbered_lines(command_count, n => "c{n}"))
+    burst = "ping\n" + "tell ann {long_event}\n".repeat(event_count)
+    last_heard = checkpoint().at
+    (events, commands) = tasks.all(
+      () => if is_read_at_once { write_bytes("ann", "", 1s).bytes().utf8_lossy() } else { "" },
+      () => write_bytes_until("west", burst, 1200ms, _ => false).bytes().utf8_lossy(),
+    )
+
+    expect commands.replace("pong\n", "")
+      == numbered_lines(command_count, n => "command ann {n} c{n}")
+    expect events + receive("ann") == "event {long_event}\n".repeat(event_count)
+
+    if is_west_flooded { put_the_west_behind(1) }
+    news = write_bytes_until("ann", "", 10s, _ => true).bytes()
+    silence = checkpoint().at - last_heard - 100  // A read returns 100 ms after its last byte.
+    expect news == "interrupted\n" and 5000 <= silence < 5100
+  })
+}
