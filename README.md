@@ -140,7 +140,7 @@ These hold for every input. "Sent" means posted in the mailroom for that connect
 **Signing in** (src/player_port.stet, src/control_port.stet and src/ticket.stet)
 - A player gets in only with an unexpired ticket that's signed with the gateway's key, and commands only the character that it names.
 - A zone server or an operator gets in only after Stet's library has accepted a token for that role, and a server speaks only under that token's name.
-- A connection collects only its own mail, and one with no good ticket or token is refused in fixed words.
+- A connection collects and ends only its own mail, and one with no good ticket or token is refused in fixed words.
 
 The proofs cover calls that return. They don't rule out a panic, which would undo that one change and end the connection or the tick that made it. `stet prove --list-claims` has the claims themselves.
 
@@ -158,9 +158,9 @@ That a real zone server keeps to its lease is up to that server. The limits in p
 
 The chaos test runs the hub against toy servers over wires that lag and get cut, with two players and with 140, which reaches the limit on handovers. It judges ownership and commands by what the servers see, and expects each player's mail exactly. A referee that shares no code with the gateway checks each line to a server: the commands' numbers, the margin, ids, offers and leases, and how long commands and handovers wait.
 
-One test draws ways for a player to hang up, on a simulated network, and test/hang_up.stet tries some on real sockets. Reading on after a reset needs a system that keeps what had arrived, as Linux does.
+One test draws ways for a player to hang up, on a simulated network, and test/hang_up.stet tries some on real sockets. Reading on after a reset needs a system that keeps what had arrived, as Linux does. Another draws traffic in both directions, to show that neither waits for the other, and test/busy_server.stet tries a server that's behind in reading.
 
-test/crowd.stet walks a crowd over a border on real sockets, and then splits the area under it, on a map of 1,000 areas. With 900 players who each sent five 1 KB commands a second, the slowest round trip took under 20 ms. With 10,000 the gateway's one core was full, the slowest took under a second, and it used about 200 MB.
+test/crowd.stet walks a crowd over a border on real sockets, and then splits the area under it, on a map of 1,000 areas. With 900 players who each sent five 1 KB commands a second, the slowest round trip took about 20 ms. With 5,000 it took 0.4 s, and the split 2 to 4 s. With 10,000 the gateway's one core was overloaded: the slowest took 1 to 2 s, the split 20 to 30 s, and it used about 230 MB.
 
 ## The files
-In src/, **atlas**, **character** and **motion** are the rules, and use no network or clock. **hub** applies each message to them and posts the results in the **mailroom**. The **_specs** files define the terms that claims use. **player_port** and **control_port** handle connections, and share the hub through **gateway**. **inbox** goes on taking a connection's lines after its peer has hung up. demo/ has the toy zone server.
+In src/, **atlas**, **character** and **motion** are the rules, and use no network or clock. **hub** applies each message to them and posts the results in the **mailroom**. The **_specs** files define the terms that claims use. **player_port** and **control_port** handle connections, and share the hub through **gateway**, which gives each connection a second task to send its mail. **inbox** goes on taking a connection's lines after its peer has hung up. demo/ has the toy zone server.

@@ -1,4 +1,5 @@
 // Handles one connection to the control port, from a zone server or an operator.
+import tasks
 import server/auth_throttle
 import server/config
 import server/listener
@@ -11,6 +12,10 @@ import ./protocol
 const max_sign_in_size = 512
 const max_line_size = 8 << 10
 const max_silence = 5s
+
+// A server's lines are taken in runs of this many bytes, and the events in one run go out before
+// the next. So a burst doesn't put a player behind who is reading.
+const max_run_size = 32 << 10
 
 pub const options: listener.Options = listener.Options {
   idle_timeout: max_silence,
@@ -39,11 +44,16 @@ pub fn handle_connection(edit connection: listener.Connection, credentials: Cred
   claim before Hub.connect_operator(_, name) { has_shown_token(name, credentials.operators) }
   claim before Hub.hear_operator(_, link, _) { Hub.connect_operator returned link }
 
-  // It collects only its own mail, and until it has signed in, a refusal gives nothing away.
+  // It collects and ends only its own mail.
   claim before Hub.collect_mail(_, link) {
     Hub.connect_zone returned some(link) or Hub.connect_operator returned link
   }
 
+  claim before Hub.end_mail(_, link) {
+    Hub.connect_zone returned some(link) or Hub.connect_operator returned link
+  }
+
+  // Until it has signed in, a refusal gives nothing away.
   claim before listener.Connection.send(_, line) {
     Hub.connect_zone called
       or Hub.connect_operator called
@@ -90,11 +100,36 @@ fn serve_zone(edit connection: listener.Connection, server: Str) {
   session = ZoneSession { server }
   Log.line("zone server {server} connected")
 
-  // This has no Inbox, since a `ready` left by a server that's known to be gone would win it a
-  // character, and lose the commands that were held.
-  while gateway.next_line(edit connection, link, max_line_size) is some(line) {
-    message = parse_zone_line(line) else return connection.send("bye bad line\n")
-    gateway.change((hub, now) => hub.hear_zone(session.server, message, now))
+  // It's lost as soon as either direction ends, so nothing waits for the mail that it hasn't read.
+  socket = connection.socket
+  was_well_formed = tasks.cancel_when(
+    () => take_messages(edit connection, session.server),
+    () => gateway.send_mail(socket, link, options.write_timeout),
+  )
+  if not was_well_formed { connection.send("bye bad line\n") }
+}
+
+// Returns false at a bad line. This has no Inbox, since a `ready` left by a server that's known to
+// be gone would win it a character, and lose the commands that were held.
+fn take_messages(edit connection: listener.Connection, server: Str) -> Bool {
+  var run_size = 0
+  loop {
+    connection.mark_idle()
+
+    // The listener's own limit doesn't count a server as silent while it's receiving.
+    line = tasks.limit_waits(max_silence, () => connection.read_line(max_line_size))
+    if tasks.is_canceled() { return true }
+    message = parse_zone_line(line) else {
+      _ = tasks.sleep(0s)  // The answers to its earlier lines go first.
+      return false
+    }
+
+    gateway.change((hub, now) => hub.hear_zone(server, message, now))
+    run_size += line.size
+    if run_size >= max_run_size {
+      run_size = 0
+      _ = tasks.sleep(0s)
+    }
   }
 }
 
@@ -111,9 +146,18 @@ fn serve_operator(edit connection: listener.Connection, name: Str) {
   Log.line("operator {name} connected")
   connection.idle_timeout = forever  // An operator may only watch.
 
-  var inbox = Inbox(session.link, max_line_size)
+  gateway.while_sending_mail(
+    connection.socket,
+    session.link,
+    options.write_timeout,
+    () => take_requests(edit connection, session.link),
+  )
+}
+
+fn take_requests(edit connection: listener.Connection, link: Link) {
+  var inbox = Inbox(link, max_line_size)
   while inbox.next_line(edit connection, _ => :open) is some(line) {
     request = protocol.parse_operator_request(line.utf8_lossy())
-    gateway.change((hub, _) => hub.hear_operator(session.link, request))
+    gateway.change((hub, _) => hub.hear_operator(link, request))
   }
 }

@@ -1,19 +1,17 @@
-// How the connections' tasks share the hub, and get their mail from it.
+// How the connections' tasks share the hub, and get their mail from it. Each connection has one
+// task that reads and another that writes, so that neither direction waits for the other.
 import net
 import shared_state { SharedState }
 import tasks
 import server/listener
 import ./hub { Hub }
-import ./mailroom { Link }
+import ./mailroom { Link, Task }
 
 const tick_interval = 50ms
 const shutdown_check_interval = 1s
 
-// A peer that's blocked in a write of its own may not read until the gateway has, so a connection
-// reads this many of its longest lines ahead while it sends.
-const lines_read_ahead = 256
-
 const mail_posted = tasks.Notify.new()
+const intake_changed = tasks.Notify.new()
 
 pub shared port Gateway = SharedState<Hub>
 
@@ -23,7 +21,7 @@ pub fn new(take hub: Hub) -> SharedState<Hub> { shared_state.new(hub, Hub.visit_
 pub fn change<R: Owned>(f: pure fn(edit Hub, MonotonicTime) -> R) -> R {
   shared_state.change(Gateway, (hub, tx) => {
     answer = f(edit hub, Clock.monotonic())
-    for link in hub.take_links_to_wake() { tx.wake_all(mail_signal(link)) }
+    for task in hub.take_tasks_to_wake() { tx.wake_all(signal(task)) }
     answer
   })
 }
@@ -36,69 +34,70 @@ pub fn keep_time() {
   }
 }
 
-fn mail_signal(link: Link) -> tasks.Notify { mail_posted.derive(Int(link)) }
-
-fn has_mail(link: Link) -> Bool {
-  shared_state.read(Gateway, hub => hub.mailroom.backlog(link) > 0)
+fn signal(task: Task) -> tasks.Notify {
+  match task {
+    :reader(link) => intake_changed.derive(Int(link))
+    :writer(link) => mail_posted.derive(Int(link))
+  }
 }
 
-// Sends the connection its mail until a line arrives, and returns that line. Returns none if the
-// hub has ended the connection.
-pub fn next_line(
+fn end_mail(link: Link) { change((hub, _) => hub.end_mail(link)) }
+
+fn is_ended(link: Link) -> Bool {
+  shared_state.read(Gateway, hub => hub.mailroom.is_ended(link))
+}
+
+fn has_mail(link: Link) -> Bool {
+  shared_state.read(Gateway, hub => hub.mailroom.backlog(link) > 0 or hub.mailroom.is_ended(link))
+}
+
+// Sends the connection its mail as it's posted, until the last has gone or a write fails. Run it
+// beside the task that takes the connection's lines.
+pub fn send_mail(socket: net.ConnId, link: Link, write_timeout: Duration) {
+  while signal(:writer(link)).wait_until(forever, () => has_mail(link)) {
+    mail = change((hub, _) => hub.collect_mail(link))
+    (outcome, _) = net.write_counted(socket, mail.text, write_timeout)
+    if mail.is_last { return }
+    if outcome is not :sent { return end_mail(link) }
+  }
+}
+
+// Runs `take_lines` beside `send_mail`, and ends as it did once the mail that's waiting has gone.
+pub fn while_sending_mail(
+  socket: net.ConnId,
+  link: Link,
+  write_timeout: Duration,
+  take_lines: fn() fails listener.EndReason,
+) {
+  var failure: listener.EndReason? = none
+  _ = tasks.all(
+    () => {
+      take_lines() catch reason { failure = reason }
+      end_mail(link)
+    },
+    () => send_mail(socket, link, write_timeout),
+  )
+
+  if failure is some(reason) { fail reason }
+}
+
+// Returns none once the connection's mail has ended, even if more lines have arrived.
+pub fn read_line_until_ended(
   edit connection: listener.Connection,
   link: Link,
   max_line_size: Size,
 ) -> List<u8>? {
-  loop {
-    if not send_mail(edit connection, link, max_line_size) { return none }
-    connection.mark_idle()
-    line = connection.read_line_or(max_line_size, mail_signal(link), () => has_mail(link))
-    if line is not none { return line }
-  }
+  if is_ended(link) { return none }
+  connection.read_line_or(max_line_size, signal(:reader(link)), () => is_ended(link))
 }
 
-// Sends the connection its mail, but takes no line from it, until `is_ready` is true of the hub.
-// Returns false if the hub has ended the connection.
-pub fn pause_until(
-  edit connection: listener.Connection,
-  link: Link,
-  max_line_size: Size,
-  is_ready: pure fn(Hub) -> Bool,
-) -> Bool {
-  while not shared_state.read(Gateway, is_ready) {
-    if not send_mail(edit connection, link, max_line_size) { return false }
-    connection.mark_idle()
-    if listener.is_draining() { fail listener.EndReason.draining }
-
-    // If the peer has closed, the lines that it sent first are still to be read.
-    _ = connection.wait_for(
-      mail_signal(link),
-      shutdown_check_interval,
-      () => has_mail(link) or shared_state.read(Gateway, is_ready),
-    )
-  }
-
-  true
-}
-
-// Like `pause_until`, for a peer that has hung up and so is sent no mail.
+// Waits until `is_ready` is true of the hub, which then has to wake the link's reader.
 pub fn wait_until(link: Link, is_ready: pure fn(Hub) -> Bool) {
-  while tasks.yield_now() and not listener.is_draining() {
-    signal = mail_signal(link)
-    if signal.wait_until(shutdown_check_interval, () => shared_state.read(Gateway, is_ready)) {
-      return
-    }
+  while not shared_state.read(Gateway, is_ready) {
+    if tasks.is_canceled() or listener.is_draining() { fail listener.EndReason.draining }
+    _ = signal(:reader(link))
+      .wait_until(shutdown_check_interval, () => shared_state.read(Gateway, is_ready))
   }
-
-  fail listener.EndReason.draining
-}
-
-// Returns false if that was the connection's last mail.
-fn send_mail(edit connection: listener.Connection, link: Link, max_line_size: Size) -> Bool {
-  if not has_mail(link) { return true }
-  mail = change((hub, _) => hub.collect_mail(link))
-  connection.send_while_reading(mail.text, lines_read_ahead * max_line_size)
-  not mail.is_last
 }
 
 pub fn send_goodbye(socket: net.Conn, reason: listener.EndReason) {

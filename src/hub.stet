@@ -6,7 +6,7 @@ import shared_state { Table, Visitor }
 import ./atlas { Atlas }
 import ./character { Character, Order, Report, Rules, Surroundings, lease_wait }
 import ./geometry { Axis, Coordinate, Point }
-import ./mailroom { Link, Mail, Mailroom }
+import ./mailroom { Link, Mail, Mailroom, Task }
 import ./protocol { OperatorRequest, ZoneMessage }
 
 const max_zone_backlog = 64 << 20
@@ -96,7 +96,8 @@ pub type Hub {
     tell_player,
     visit_tables,
     collect_mail,
-    discard_later_mail,
+    end_mail,
+    reject_line,
   ] { @leaves_players_alone(old self) }
 
   // No character is kept once it's gone.
@@ -134,13 +135,19 @@ pub fn Hub.collect_mail(edit self, link: Link) -> Mail {
   @mailroom.collect(link)
 }
 
-pub fn Hub.take_links_to_wake(edit self) -> List<Link> { @mailroom.take_links_to_wake() }
+pub fn Hub.take_tasks_to_wake(edit self) -> List<Task> { @mailroom.take_tasks_to_wake() }
 
-// For a peer that has hung up, and whose last lines are still being read.
-pub fn Hub.discard_later_mail(edit self, link: Link) {
+// For a connection that can't be written to, or has nothing more to say. Later mail is discarded.
+pub fn Hub.end_mail(edit self, link: Link) {
   claim @mailroom.touches_only(link, old @mailroom)
 
-  @mailroom.end(link, "hung up")
+  @mailroom.seal(link)
+}
+
+pub fn Hub.reject_line(edit self, link: Link) {
+  claim @mailroom.touches_only(link, old @mailroom)
+
+  @mailroom.end(link, "bad line")
 }
 
 // Returns none if a server of that name is already connected.

@@ -132,7 +132,7 @@ fn Hub.deliver(edit self, name: Str) {
   }
 
   was_full = delivery.batch.commands.size >= max_held_commands
-  if was_full and @characters.at(name).player is some(link) { @mailroom.wake(link) }
+  if was_full and @characters.at(name).player is some(link) { @mailroom.wake_reader(link) }
 }
 
 fn Hub.send_orders(edit self, name: Str, orders: [Order]) {

@@ -1,5 +1,5 @@
-// The lines that each connection has yet to be sent. Only a connection's own task writes to its
-// socket, so its lines stay in order and a slow reader delays nobody else.
+// The lines that each connection has yet to be sent. Each has one task that writes to its socket,
+// so its lines stay in order and a slow reader delays nobody else.
 import shared_state { Queue, Table, Visitor }
 
 // Names one connection, and is never used for another.
@@ -10,6 +10,9 @@ pub type Peer = player(name: Text) | zone(server: Text) | operator
 
 // If `is_last` is set, the connection ends after this text.
 pub data Mail { text: Text, is_last: Bool }
+
+// One of a connection's two tasks.
+pub type Task = reader(Link) | writer(Link)
 
 data Outbox {
   peer: Frozen<Peer>,  // It's frozen so that a change needn't copy its name.
@@ -23,7 +26,7 @@ data Outbox {
 pub type Mailroom {
   outboxes: Table<Link, Outbox> = Table(),
   link_count: Int = 0,
-  to_wake: List<Link> = [],
+  to_wake: List<Task> = [],
 }
   claim every link: Link { not @outboxes.has(link) or Int(link) <= @link_count }
 
@@ -34,7 +37,7 @@ pub type Mailroom {
       @peer(link) == (old self).peer(link) and @limit(link) == (old self).limit(link)
     }
   }
-  claim every method except [open, close, post, end] {
+  claim every method except [open, close, post, end, seal] {
     every link: Link { @is_live(link) == (old self).is_live(link) }
   }
   claim every method except [close, collect] { @has_sent_nothing(old self) }
@@ -129,13 +132,23 @@ pub fn Mailroom.end(edit self, link: Link, reason: Str) {
   claim not @is_live(link) and @touches_only(link, old self)
 
   @append(link, "bye {reason}")
-  @outboxes.at_to_edit(link).is_ended = true
+  @seal(link)
 }
+
+// Like `end`, with no last words. Whatever is posted later is discarded.
+pub fn Mailroom.seal(edit self, link: Link) {
+  claim not @is_live(link) and @touches_only(link, old self)
+
+  @outboxes.at_to_edit(link).is_ended = true
+  @to_wake.extend([:reader(link), :writer(link)])
+}
+
+pub fn Mailroom.is_ended(self, link: Link) -> Bool { @outboxes.at(link).is_ended }
 
 fn Mailroom.append(edit self, link: Link, take line: Text) {
   edit outbox = @outboxes.at_to_edit(link)
   if outbox.is_ended { return }
-  if outbox.size == 0 { @to_wake.push(link) }
+  if outbox.size == 0 { @to_wake.push(:writer(link)) }
   outbox.size += line.size + 1
   outbox.history = proof_only(outbox.history + [line])
   outbox.lines.push_back(line)
@@ -159,8 +172,8 @@ pub fn Mailroom.collect(edit self, link: Link) -> Mail {
   Mail { text, is_last: outbox.is_ended }
 }
 
-// Wakes a connection that may be waiting for something other than mail.
-pub fn Mailroom.wake(edit self, link: Link) { @to_wake.push(link) }
+// For a connection that may be waiting until the hub will take its next line.
+pub fn Mailroom.wake_reader(edit self, link: Link) { @to_wake.push(:reader(link)) }
 
-// Returns the connections that have had something new to look at since the last call.
-pub fn Mailroom.take_links_to_wake(edit self) -> List<Link> { replace(edit @to_wake, []) }
+// Returns the tasks that have had something new to look at since the last call.
+pub fn Mailroom.take_tasks_to_wake(edit self) -> List<Task> { replace(edit @to_wake, []) }

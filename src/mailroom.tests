@@ -3,7 +3,7 @@ test "lines are collected once and in order, and the first wakes the connection"
   link = mailroom.open(:operator, 100)
   mailroom.post(link, "one")
   mailroom.post(link, "two")
-  expect mailroom.take_links_to_wake() == [link]
+  expect mailroom.take_tasks_to_wake() == [:writer(link)]
   expect mailroom.collect(link) == Mail { text: "one\ntwo\n", is_last: false }
   expect mailroom.collect(link) == Mail { text: "", is_last: false }
 }

@@ -108,6 +108,9 @@ test "a zone server that sends a bad line is disconnected" {
       _ = dial_in("west")
       expect send_last("west", "{line}\n") == "bye bad line\n"
     }
+
+    _ = dial_in("west")
+    expect send_last("west", "ping\nhello\n") == "pong\nbye bad line\n"
   })
 }
 

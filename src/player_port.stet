@@ -39,8 +39,12 @@ pub fn handle_connection(edit connection: listener.Connection, ticket_key: setti
   claim before Hub.hear_player(_, name, link, _, _) { has_signed_in(name, link) }
   claim before ticket.verify(_, key, now) { key == ticket_key.expose() and Clock.now returned now }
 
-  // It collects only its own mail, and until it has signed in, a refusal gives nothing away.
+  // It collects and ends only its own mail.
   claim before Hub.collect_mail(_, link) { Hub.connect_player returned link }
+  claim before Hub.end_mail(_, link) { Hub.connect_player returned link }
+  claim before Hub.reject_line(_, link) { Hub.connect_player returned link }
+
+  // Until it has signed in, a refusal gives nothing away.
   claim before listener.Connection.send(_, line) {
     Hub.connect_player called or line == "bye bad line\n" or line == "bye bad ticket\n"
   }
@@ -55,10 +59,20 @@ pub fn handle_connection(edit connection: listener.Connection, ticket_key: setti
   link = gateway.change((hub, now) => hub.connect_player(name, now))
   session = PlayerSession { name, link }
   connection.idle_timeout = forever  // A player may only listen. TCP keepalive drops a dead one.
+  gateway.while_sending_mail(
+    connection.socket,
+    link,
+    options.write_timeout,
+    () => take_commands(edit connection, session.name, link),
+  )
+}
+
+fn take_commands(edit connection: listener.Connection, name: Str, link: Link) {
   var allowance = Bucket.full(pace, Clock.monotonic()), inbox = Inbox(link, max_line_size)
   while inbox.next_line(edit connection, hub => hub.intake(name, link)) is some(line) {
-    command = protocol.printable_text(line) else return connection.send("bye bad line\n")
-    gateway.change((hub, now) => hub.hear_player(session.name, link, command, now))
+    command =
+      protocol.printable_text(line) else return gateway.change((hub, _) => hub.reject_line(link))
+    gateway.change((hub, now) => hub.hear_player(name, link, command, now))
     while allowance.try_take(pace, Clock.monotonic()) is :wait(delay) {
       if tasks.sleep(delay) is not :woke { return }
     }

@@ -1,5 +1,5 @@
-// Players send more than a server has read, and it goes on talking. This takes real sockets, since
-// a simulated peer reads whenever it writes.
+// Players send more than a server has read, and it goes on talking, and later falls silent. This
+// takes real sockets, since a simulated peer reads whenever it writes.
 import exec
 import net
 import settings
@@ -20,7 +20,8 @@ fn main() {
   _ = tasks.sleep(4s)  // No character enters sooner.
 
   west_socket = net.connect("127.0.0.1", control)
-  var west = listener.wrap_outgoing(west_socket.id(), 10s)
+  west_id = west_socket.id()
+  var west = listener.wrap_outgoing(west_id, 10s)
   west.send("zone token-of-the-west\nclaim 0 0 100 100\n")
   ann_socket = net.connect("127.0.0.1", port)
   var ann = listener.wrap_outgoing(ann_socket.id(), 3s)
@@ -40,17 +41,39 @@ fn main() {
 
       catch_up(edit west)
     },
-    () => tasks.map_index(player_count, number => send_a_burst(port, number)),
+    () => send_bursts(port, "early"),
   )
+
+  west.send("ping\n")
+  west.flush()
+  last_spoke = Clock.monotonic()
+  ann.idle_timeout = 10s
+  _ = tasks.all(
+    () => tasks.cancel_when(() => expect_line(edit ann, "interrupted"), () => sip(west_id)),
+    () => send_bursts(port, "late"),
+  )
+
+  silence = Clock.monotonic() - last_spoke
+  if not 5s <= silence < 7s { panic("west was dropped after {silence} of silence") }
 
   if exec.stop(gateway, :term, 10s) is not :exited(0) { panic("the gateway didn't stop cleanly") }
 }
 
-// The socket is returned so that it stays open.
-fn send_a_burst(port: net.Port, number: Int) -> net.Conn {
-  socket = net.connect("127.0.0.1", port)
-  socket.add(play_line("player-{number}") + "{command}\n".repeat(burst_size))
-  socket
+// The sockets are returned so that they stay open.
+fn send_bursts(port: net.Port, party: Str) -> List<net.Conn> {
+  tasks.map_index(player_count, number => {
+    socket = net.connect("127.0.0.1", port)
+    socket.add(play_line("{party}-{number}") + "{command}\n".repeat(burst_size))
+    socket
+  })
+}
+
+// Reads about a megabyte a second, until it's canceled.
+fn sip(socket: net.ConnId) {
+  while tasks.sleep(10ms) is :woke {
+    var bytes = List<u8>()
+    _ = Net.read(socket, edit bytes, 10_000)
+  }
 }
 
 // Reads every command that the players sent.
