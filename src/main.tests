@@ -697,3 +697,14 @@ test "whatever waits in one direction, the other goes on, and silence is timed" 
     expect news == "interrupted\n" and 5000 <= silence < 5100
   })
 }
+
+test "signing in again doesn't get a player another burst" {
+  with_ann_in_the_west(() => {
+    started = checkpoint().at
+    _ = send_quickly("ann", numbered_lines(200, _ => "hit"))
+    _ = play("phone", "ann")
+    _ = send_quickly("phone", numbered_lines(200, _ => "hit"))
+    count = write_bytes_until("west", "", 200ms, _ => false).bytes().utf8_lossy().count("command ")
+    expect 200 < count <= 200 + (checkpoint().at - started) / 10
+  })
+}
