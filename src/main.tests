@@ -708,3 +708,41 @@ test "signing in again doesn't get a player another burst" {
     expect 200 < count <= 200 + (checkpoint().at - started) / 10
   })
 }
+
+type Milliseconds = Int where 100 <= it <= 2500
+
+// One connection of Ann's. If she doesn't hang up, the next one replaces it.
+data Visit { command_count: CommandCount, length: Milliseconds, hangs_up: Bool }
+
+// How many of Ann's commands west had by that time.
+data Tally { at: Int, count: Int }
+
+// Returns how many commands west gets from Ann. It puts her away if it's told to.
+fn Visit.make(self, connection: Str) -> Int {
+  _ = play(connection, "ann")
+  _ = send_quickly(connection, numbered_lines(@command_count, _ => "hit"))
+  if @hangs_up { close(connection) }
+  heard = write_bytes_until("west", "ping\n", Duration.from_ms(@length), _ => false).bytes()
+  rest = send_quickly("west", if heard.ends_with("leave ann\n") { "left ann\n" } else { "" })
+  (heard.utf8_lossy() + rest).count("command ann ")
+}
+
+test "however a player comes and goes, they keep to one pace of their own" (visits: [Visit; 4]) {
+  with_ann_in_the_west(() => {
+    var tallies: List<Tally> = [Tally { at: checkpoint().at, count: 0 }], total = 0
+    for number, visit in visits {
+      count = visit.make("ann-{number}")
+      total += count
+      now = checkpoint().at
+      for since in tallies {
+        expect total - since.count <= 200 + (now - since.at) / 10 + 1
+      }
+
+      tallies.push(Tally { at: now, count: total })
+    }
+
+    _ = play("bob", "bob")
+    _ = send_quickly("bob", numbered_lines(200, _ => "hit"))
+    expect send_quickly("west", "").count("command bob ") == 200
+  })
+}
