@@ -29,7 +29,7 @@
 - A failed handover is tried again after 2 seconds. A handover is also called off if the character is back within the margin by the time it's frozen.
 - A server hands over at most 64 characters at a time. The rest play on until their turn.
 - A warning is withdrawn 2 seconds after the last prediction that supported it.
-- A player may send 100 commands a second, or 200 in a burst, and have 64 held. Beyond that their connection is read more slowly, and nothing is dropped.
+- A player may send 100 commands a second, or 200 in a burst, however often they sign in, and have 64 held. Beyond that their connection is read more slowly, and nothing is dropped.
 - Commands' numbers start again from 1 once the character has left and been forgotten.
 - A ticket can be used again until it expires, and a session outlasts its ticket.
 - A connection that falls behind in reading is ended: a player at 256 KB, an operator at 16 MB and a server at 64 MB.

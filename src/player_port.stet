@@ -1,10 +1,11 @@
 // Handles one player's connection.
-import rate_limit { Bucket, BucketLimit }
 import settings
+import shared_state
 import tasks
 import server/config
 import server/listener
-import ./gateway
+import server/rate
+import ./gateway { Gateway }
 import ./hub { Hub }
 import ./inbox { Inbox }
 import ./mailroom { Link }
@@ -14,7 +15,8 @@ import ./ticket
 const max_line_size = 1024
 
 // A player who sends faster than this is slowed down, so that they can't crowd out the others.
-const pace = BucketLimit { n: 100, per: 1s, burst: 200 }
+// It's counted by name, so it outlasts a connection, and the character too.
+const pace = rate.Rate { name: "commands", n: 100, per: 1s, burst: 200 }
 
 pub const options: listener.Options = listener.Options {
   idle_timeout: 10s,
@@ -68,13 +70,21 @@ pub fn handle_connection(edit connection: listener.Connection, ticket_key: setti
 }
 
 fn take_commands(edit connection: listener.Connection, name: Str, link: Link) {
-  var allowance = Bucket.full(pace, Clock.monotonic()), inbox = Inbox(link, max_line_size)
+  var inbox = Inbox(link, max_line_size)
   while inbox.next_line(edit connection, hub => hub.intake(name, link)) is some(line) {
     command =
       protocol.printable_text(line) else return gateway.change((hub, _) => hub.reject_line(link))
+    if not wait_for_turn(name, link) { return }
     gateway.change((hub, now) => hub.hear_player(name, link, command, now))
-    while allowance.try_take(pace, Clock.monotonic()) is :wait(delay) {
-      if tasks.sleep(delay) is not :woke { return }
-    }
   }
+}
+
+// Returns false if the connection is replaced first, which then leaves the turn to the new one.
+fn wait_for_turn(name: Str, link: Link) -> Bool {
+  while not rate.spend(pace, name, 1) {
+    if tasks.sleep(pace.per / pace.n) is not :woke { return false }
+    if shared_state.read(Gateway, hub => hub.intake(name, link)) is :closed { return false }
+  }
+
+  true
 }

@@ -25,17 +25,32 @@ fn main() {
     east: dial_in(east, "east", "100 0 200 100"),
   }
 
-  for _ in 0..30 { world.quit_after_a_burst() }
+  for _ in 0..3 {
+    for _ in 0..10 { world.quit_after_a_burst() }
+    world.rest()
+  }
+
   world.quit_with_an_event_unread()
+  world.rest()
   world.quit_while_slowed()
+  world.rest()
   world.quit_during_a_handover()
   world.quit_during_a_refused_handover()
   world.quit_within_a_line()
+  world.rest()
   world.quit_and_come_back()
+  world.rest()
   world.quit_with_the_longest_commands_in_a_flood()
   world.quit_as_an_operator(control)
 
   if exec.stop(gateway, :term, 10s) is not :exited(0) { panic("the gateway didn't stop cleanly") }
+}
+
+// Waits until Ann may send a whole burst again.
+fn World.rest(edit self) {
+  _ = tasks.sleep(2s)
+  check("west, at rest", catch_up(edit @west), [])
+  check("east, at rest", catch_up(edit @east), [])
 }
 
 fn World.quit_after_a_burst(edit self) {
