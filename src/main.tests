@@ -746,3 +746,15 @@ test "however a player comes and goes, they keep to one pace of their own" (visi
     expect send_quickly("west", "").count("command bob ") == 200
   })
 }
+
+test "a gateway that's shutting down renews no lease, though a server is never between lines" {
+  with_ann_in_the_west(() => {
+    _ = send("west", "pi")
+    (_, heard) = tasks.all(send_sigterm, () => {
+      wait(2s)
+      send("west", "ng\npi")
+    })
+
+    expect heard == "bye shutting down\n"
+  })
+}
