@@ -44,6 +44,9 @@ pub fn handle_connection(edit connection: listener.Connection, credentials: Cred
   claim before Hub.connect_operator(_, name) { has_shown_token(name, credentials.operators) }
   claim before Hub.hear_operator(_, link, _) { Hub.connect_operator returned link }
 
+  // No server is heard, and so no lease is renewed, once another gateway could have the port.
+  claim before Hub.hear_zone(_, _, _, _) { last listener.is_draining returned false }
+
   // It collects and ends only its own mail.
   claim before Hub.collect_mail(_, link) {
     Hub.connect_zone returned some(link) or Hub.connect_operator returned link
