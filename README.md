@@ -137,9 +137,10 @@ These hold for every input. "Sent" means posted in the mailroom for that connect
 - No handover, split or tick sends a player anything or ends their connection. An event reaches a player just when it comes from their character's owner. When a server is lost, each connected player whose character it owned is sent `interrupted`, once, and no other player is sent anything. Either line ends a connection only if it's 256 KB behind.
 - A check forgets a character only when it has no owner, no player and no commands. No character enters in the gateway's first 4 seconds.
 
-**Signing in** (src/player_port.stet, src/control_port.stet and src/ticket.stet)
+**Connections** (src/player_port.stet, src/control_port.stet and src/ticket.stet)
 - A player gets in only with an unexpired ticket that's signed with the gateway's key, and commands only the character that it names.
 - A zone server or an operator gets in only after Stet's library has accepted a token for that role, and a server speaks only under that token's name.
+- No server is heard once a shutdown has begun, so no lease is renewed after another gateway could have started.
 - A connection collects and ends only its own mail, and one with no good ticket or token is refused in fixed words.
 
 The proofs cover calls that return. They don't rule out a panic, which would undo that one change and end the connection or the tick that made it. `stet prove --list-claims` has the claims themselves.

@@ -127,6 +127,7 @@ fn take_messages(edit connection: listener.Connection, server: Str) -> Bool {
       return false
     }
 
+    if listener.is_draining() { fail listener.EndReason.draining }
     gateway.change((hub, now) => hub.hear_zone(server, message, now))
     run_size += line.size
     if run_size >= max_run_size {
