@@ -62,6 +62,7 @@ fn World.dial_in(edit self, index: Size) {
   server.lease_end = none
   server.link = @hub.connect_zone(server.game.name)
   server.to_gateway.push_back(server.claim_line)
+  @flush()  // The referee has to see its areas before any order that they lead to.
 }
 
 // The server runs its characters for as long as it may. The commands on its wire are lost.
@@ -299,6 +300,10 @@ fn run_pair(seed: u64) -> Text {
 
 test "a character runs on one server, and gets each command once and in order" (seed: u64) {
   _ = run_pair(seed)
+}
+
+test "a server that has just dialed in may be handed a character" {
+  _ = run_pair(16579487413319983798)
 }
 
 test "those runs reach every way for a handover to end" {
