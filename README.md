@@ -132,7 +132,7 @@ These hold for every input. "Sent" means posted in the mailroom for that connect
 **The hub** (src/hub.stet and its parts)
 - Each order that a character's rules return is sent once, in order, to the server that it names, which is connected. Those rules are given the real map, settings and sender, and the time that the hub was given.
 - Commands are sent only to the server that's running the character, in order, numbered without a gap, and none is kept to be sent again. Only a player's current connection adds one, and no handover, failed or not, drops or reorders them.
-- No handover's id is used twice. A server's count of handovers is exact, so it never has more than 64, and the limit holds nobody back while it has fewer.
+- No handover's id is used twice. A server's count of handovers is exact, so it never has more than 64, and no check holds a character back for that limit while it has fewer. One that's held back is marked for the next tick.
 - A tick calls off every handover whose time is up, and gives the character back to its old owner. It leaves no command held for a running character, unless the server is 256 KB behind. It puts away each running character whose player is done. It finds an owner for each that's due one, if that server is connected, and no step puts the next try off by more than 2 seconds.
 - No handover, split or tick sends a player anything or ends their connection. An event reaches a player just when it comes from their character's owner. When a server is lost, each connected player whose character it owned is sent `interrupted`, once, and no other player is sent anything. Either line ends a connection only if it's 256 KB behind.
 - A check forgets a character only when it has no owner, no player and no commands. No character enters in the gateway's first 4 seconds.
@@ -151,7 +151,7 @@ When a player hangs up, or an operator makes a request or hangs up, the hub chec
 ## What's only tested
 - That posted lines come out of the mailroom whole and in order and reach the socket, the wording of orders, and parsing.
 - That the hub starts with the flags' settings and the clock's time.
-- That a tick comes every 50 ms with the clock's time, and looks at every character after the map has changed.
+- That a tick comes every 50 ms with the clock's time, and looks at every character after the map has changed, and at each that's waiting for a handover.
 - That the hub hears of each connection's end, that a good ticket or token is accepted, and that nothing outside the hub closes a player's connection without cause.
 - Prediction, flow control, what operators see, and that hanging up loses no commands. That includes keeping the player until their last command has been read.
 

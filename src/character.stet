@@ -326,7 +326,8 @@ pub fn Character.advance(edit self, around: Surroundings) -> List<Order> {
     every order in result { order.action is not :leave }
   }
 
-  // A handover never begins within the margin, and does begin past it unless it has to wait.
+  // A handover never begins within the margin, and does begin past it unless it has to wait. One
+  // that waits for its turn is due again at once, so every tick looks at it.
   claim if @handover() is not none and (old self).handover() is none { old @phase is :running(_) }
   claim if old @phase is :running(owner) {
     if @handover() is some(handover) {
@@ -336,7 +337,7 @@ pub fn Character.advance(edit self, around: Surroundings) -> List<Order> {
     } else {
       around.atlas.next_owner(owner, @position, around.rules.margin) is none
         or @player is none
-        or around.handover_id is none
+        or (around.handover_id is none and @needs_attention(around.now))
         or (@retry_at is some(time) and around.now < time)
     }
   }
