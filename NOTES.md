@@ -1,7 +1,11 @@
 # Notes
 
 ## Open questions about the spec
-- **Does rule 10's wait apply to a character that its owner had already frozen?** If the owner crashes after `frozen` and before the handover ends, the gateway has the character's state and knows that it isn't running. So it enters again at once with that state, without waiting for the lease, since rule 1 says that a handover never leaves it with no owner. Read strictly, rule 10 would hold it for 4 seconds.
+- **Does rule 10's wait apply to a character that its owner had already frozen?** If the owner crashes after `frozen` and before the handover ends, the gateway has the character's state and knows that it isn't running. So it enters again at once with that state, without waiting for the lease, since rule 1 says that a handover never leaves it with no owner. Read strictly, rule 10 would hold it for 4 seconds. The risk is a crashed owner that saves its frozen copy late, over the new owner's.
+- **Should a server say how many commands it has applied?** Today the gateway knows only what the server's machine has taken, and a `pong` waits behind the commands before it. So if players within their limits keep sending faster than a server applies, its lease can run out, and all of them are `interrupted`. That took 5 seconds with 100 players at full pace and a server that applied 5,000 short commands a second. With acknowledgments the gateway could slow the players instead, but every server would have to send them.
+- **Is a player owed `interrupted` if they weren't connected when their server was lost?** Today they aren't told, even if they come back seconds later and their last commands were lost. The gateway could tell those whose character it still has, but by rule 11 not the rest.
+- **How long should a character wait for an offline server?** Today one with no owner waits for the server of the area that it's in, though others are connected. So a player who had walked into a dead server's area is stuck once their own server restarts, until that area is served again. If they had sent a command meanwhile, signing in again doesn't free them. Entering at the nearest connected server would.
+- **What if a server goes on pinging, but never answers `leave`?** Today the character stays with it. Its player can sign in, but their commands are held until that server answers or is lost, and they're told nothing. A time limit would have to drop the whole server, to keep rule 1.
 
 ## Rules that must always hold
 1. My character is never run by two servers at once, and a handover never leaves it with none.

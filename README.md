@@ -66,7 +66,7 @@ kill $gateway
 Nothing is encrypted, so keep the control port on a private network, and put a TLS proxy in front of the players' port.
 
 ## The protocol
-Each message is a line of UTF-8 over TCP, with no byte below 0x20. A name is 1 to 32 letters, digits, `_` or `-`. Coordinates are whole numbers within a billion of 0, and an area `X0 Y0 X1 Y1` includes its low edges but not its high ones. The gateway answers a good first line with `welcome NAME`, and sends `bye REASON` before it ends a connection.
+Each message is a line of UTF-8 over TCP, with no byte below 0x20. A name is 1 to 32 letters, digits, `_` or `-`. Coordinates are whole numbers within a billion of 0, and an area `X0 Y0 X1 Y1` includes its low edges but not its high ones. The gateway answers a good first line with `welcome NAME`, and sends `bye REASON` before it ends a connection, though a peer that's behind in reading may not get it.
 
 ### Players
 The first line is `play NAME.EXPIRY.SIGNATURE`, where the expiry is in Unix seconds and the signature is the HMAC-SHA-256 of `NAME.EXPIRY`, in hex. Every later line, of up to 1,024 bytes, is a command for the game.
@@ -103,7 +103,7 @@ The first line is `zone TOKEN`. A line may have 8,192 bytes, and a bad one ends 
 
 So a handover is `expect`, `freeze`, `offer`, and then either `drop` and `own`, or `forget` and `resume`. The held commands follow `own` or `resume`.
 
-**A server runs characters on a lease.** It has to stop running them all, and close its connection, once 3 seconds have passed since it sent the latest ping that has been answered. Its sign-in counts as the first ping. It also has to stop when the connection ends. The gateway drops a server that's silent for 5 seconds, and gives a lost server's characters to nobody for another 4, apart from one whose `frozen` state it has already offered. The rest then come back from the game's storage, so a server should save now and then, and on `freeze`.
+**A server runs characters on a lease.** It has to stop running them all, and close its connection, once 3 seconds have passed since it sent the latest ping that has been answered. Its sign-in counts as the first ping. It also has to stop when the connection ends. A `pong` comes after the lines that were sent before it, so a server that falls seconds behind in reading loses its lease. The gateway drops a server that's silent for 5 seconds, and gives a lost server's characters to nobody for another 4, apart from one whose `frozen` state it has already offered. The rest then come back from the game's storage, so a server should save now and then, and on `freeze`.
 
 ### Operators
 The first line is `operator TOKEN`. Each reply ends with a line that begins with `ok` or `error`. Requests that have arrived are carried out even if the operator hangs up.
