@@ -44,9 +44,9 @@ fn main() {
     () => send_bursts(port, "early"),
   )
 
+  last_spoke = Clock.monotonic()
   west.send("ping\n")
   west.flush()
-  last_spoke = Clock.monotonic()
   ann.idle_timeout = 10s
   _ = tasks.all(
     () => tasks.cancel_when(() => expect_line(edit ann, "interrupted"), () => sip(west_id)),
