@@ -1,9 +1,7 @@
 # Notes
 
 ## Open questions about the spec
-- **Does rule 10's wait apply to a character that its owner had already frozen?** If the owner crashes after `frozen` and before the handover ends, the gateway has the character's state and knows that it isn't running. So it enters again at once with that state, without waiting for the lease, since rule 1 says that a handover never leaves it with no owner. Read strictly, rule 10 would hold it for 4 seconds. The risk is a crashed owner that saves its frozen copy late, over the new owner's.
 - **Should a server say how many commands it has applied?** Today the gateway knows only what the server's machine has taken, and a `pong` waits behind the commands before it. So if players within their limits keep sending faster than a server applies, its lease can run out, and all of them are `interrupted`. That took 5 seconds with 100 players at full pace and a server that applied 5,000 short commands a second. With acknowledgments the gateway could slow the players instead, but every server would have to send them.
-- **Is a player owed `interrupted` if they weren't connected when their server was lost?** Today they aren't told, even if they come back seconds later and their last commands were lost. The gateway could tell those whose character it still has, but by rule 11 not the rest.
 - **How long should a character wait for an offline server?** Today one with no owner waits for the server of the area that it's in, though others are connected. So a player who had walked into a dead server's area is stuck once their own server restarts, until that area is served again. If they had sent a command meanwhile, signing in again doesn't free them. Entering at the nearest connected server would.
 - **What if a server goes on pinging, but never answers `leave`?** Today the character stays with it. Its player can sign in, but their commands are held until that server answers or is lost, and they're told nothing. A time limit would have to drop the whole server, to keep rule 1.
 
@@ -17,7 +15,7 @@
 7. Nobody else can command my character, and only its owner can speak for it.
 8. Hanging up loses none of my commands that reached the gateway, whatever the game is sending me.
 9. Once I've hung up and my last command is delivered, my character is put away.
-10. Commands that were sent to an owner which then crashed are never sent again, and I'm told `interrupted`. My character has no owner until that server's lease has run out and a connected server can take it, and my later commands are held meanwhile.
+10. Commands that were sent to an owner which then crashed are never sent again, and I'm told `interrupted` if I'm connected at the time. My character has no owner until that server's lease has run out and a connected server can take it, and my later commands are held meanwhile. But if its frozen state was already offered, it enters again at once, with that state.
 11. The zone servers keep my character between visits. The gateway saves nothing, and forgets it once its owner has put it away.
 12. A zone server or an operator connects only with a token, and a player only with a ticket that the game's login service has signed.
 13. The margin is measured along each axis, from the nearest of all the areas that the owner holds. It applies to a split too, so if I stand within the margin of the new border, I stay with the old server.
@@ -27,7 +25,6 @@
 - A server keeps its areas while it's offline, and is told them again before its welcome. Another server can take one over meanwhile by claiming exactly that rectangle. Areas are never merged or removed, and there can be 1,000.
 - A second connection for a server is refused while the first is open. A second connection for a player replaces the first, and the owner isn't told.
 - A server is lost as soon as its connection fails, and any of its lines that haven't been taken by then are ignored.
-- `interrupted` goes to the players who are connected when their server is lost. One who had hung up isn't told when they come back.
 - A character that walks onto unclaimed ground, or into an offline server's area, stays with its owner.
 - A character with no owner enters at the server of the area that it's in, or else of the nearest area, and waits for that server for as long as it takes.
 - A failed handover is tried again after 2 seconds. A handover is also called off if the character is back within the margin by the time it's frozen.
