@@ -11,6 +11,7 @@ const players = 7000
 const control = 8090
 
 fn with_gateway(scene: fn()) {
+  zone_tokens = ["west", "east", "north", "spare"].map(name => "{name}:token-of-the-{name}")
   scenarios.run(
     main,
     settings: [
@@ -20,7 +21,7 @@ fn with_gateway(scene: fn()) {
       "127.0.0.1:{control}",
       "TICKET_KEY={ticket_key}",
       "OPERATOR_TOKENS=olga:token-of-the-operator",
-      "ZONE_TOKENS=west:token-of-the-west,east:token-of-the-east,spare:token-of-the-spare",
+      "ZONE_TOKENS={zone_tokens.join(",")}",
     ],
     scene,
   )
@@ -756,5 +757,59 @@ test "a gateway that's shutting down renews no lease, though a server is never b
     })
 
     expect heard == "bye shutting down\n"
+  })
+}
+
+// North meets west at y = 100.
+fn add_the_north() {
+  _ = dial_in("north")
+  expect send("north", "claim 0 100 100 200\n") == "area 2 0 100 100 200\n"
+}
+
+// These servers ping, and have been sent nothing else.
+fn expect_only_pongs(servers: [Str]) {
+  for server in servers { expect send(server, "ping\n") == "pong\n" }
+}
+
+test "a dead server's player plays on at the nearest server, and goes back when it returns" {
+  with_ann_in_the_west(() => {
+    add_the_north()
+    Holdup.handover.begin()
+    expect send("east", "ready ann 1\n") == "own ann\n"
+    expect send("west", "ping\n") == "drop ann\npong\n"
+    close("east")
+    expect send("ann", "hi\n") == "interrupted\n"
+    wait(3500ms)
+    expect_only_pongs(["west", "north"])
+    wait(500ms)
+    expect receive("west") == "enter ann 150 5\ncommand ann 1 hi\n"
+
+    expect dial_in("east") + receive("east")
+      == "area 1 100 0 200 100\nwelcome east\nexpect ann 150 5\n"
+    expect send("west", "frozen ann 2 150 5 hp=6\n") == "freeze ann 2\n"
+    expect send("east", "ready ann 2\n") == "offer ann 2 150 5 hp=6\nown ann\n"
+    expect receive("west") == "drop ann\n" and receive("ann") == ""
+  })
+}
+
+test "while the spawn's server is down, a player enters at the nearest, or the first of a tie" {
+  with_ann_in_the_west(() => {
+    add_the_north()
+    close("west")
+    _ = play("bob", "bob")
+    expect receive("east") == "enter bob 0 0\n" and receive("north") == ""
+  })
+}
+
+test "while no area is served, a player waits, and enters at the first server to come back" {
+  with_ann_in_the_west(() => {
+    add_the_north()
+    _ = dial_in("spare")
+    for server in ["west", "east", "north"] { close(server) }
+    _ = play("bob", "bob")
+    wait(1s)
+    expect_only_pongs(["spare"])
+    expect dial_in("north") + receive("north")
+      == "area 2 0 100 100 200\nwelcome north\nenter bob 0 0\n"
   })
 }
