@@ -28,9 +28,12 @@ pub spec fn distance(area: Area, point: Point) -> Int {
   max(max(max(low.x - point.x, point.x - high.x), max(low.y - point.y, point.y - high.y)), 0)
 }
 
-pub spec fn Atlas.is_nearest(self, area: Area, point: Point) -> Bool {
-  every other in @areas {
-    area.bounds.steps_from(point) <= other.bounds.steps_from(point)
+// The area's server is connected, and no other such area is nearer, or as near with a lower id.
+pub spec fn Atlas.is_nearest_served(self, id: Int, area: Area, point: Point) -> Bool {
+  steps = area.bounds.steps_from(point)
+  @online.has(area.server) and every other_id, other in @areas {
+    other_steps = other.bounds.steps_from(point)
+    not @online.has(other.server) or steps < other_steps or (steps == other_steps and id <= other_id)
   }
 }
 
@@ -101,19 +104,15 @@ pub fn Atlas.server_at(self, point: Point) -> Text? {
 // Returns the server for a character that has no owner, if it's connected. The character may have
 // strayed onto ground that nobody will ever claim, so this goes by the nearest area.
 pub fn Atlas.first_owner(self, point: Point) -> Text? {
+  // Nobody is left waiting while any area's server is connected.
+  claim (result is not none) == any area in @areas { @online.has(area.server) }
   claim if result is some(server) {
-    @online.has(server)
-      and any area in @areas { area.server == server and @is_nearest(area, point) }
-  } else {
-    @areas.is_empty()
-      or any area in @areas { not @online.has(area.server) and @is_nearest(area, point) }
+    any id, area in @areas { area.server == server and @is_nearest_served(id, area, point) }
   }
 
-  // On claimed ground, it's that area's server or nobody.
+  // On a connected server's ground, it's that server.
   claim every area in @areas {
-    if area.bounds.has(point) {
-      result == if @online.has(area.server) { area.server } else { none }
-    }
+    if area.bounds.has(point) and @online.has(area.server) { result == area.server }
   }
 
   area = try @areas.min_by(area => area.bounds.steps_from(point))

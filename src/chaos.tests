@@ -158,7 +158,7 @@ fn World.pass(edit self, time: Duration) {
     if player.link is not none { @referee.check_turn(player.name, @now) }
   }
 
-  @referee.check_waits(@now, @servers.all(server => server.link is not none))
+  @referee.check_waits(@now)
 }
 
 fn World.sign_in(edit self, index: Size) {

@@ -51,6 +51,15 @@ fn Plot.is_within(self, margin: Int, spot: Spot) -> Bool {
 
 fn Plot.has(self, spot: Spot) -> Bool { @low.x <= spot.x < @high.x and @low.y <= spot.y < @high.y }
 
+fn Plot.steps_from(self, spot: Spot) -> Int {
+  (spot.x.clamp(@low.x, @high.x - 1) - spot.x).abs() + (spot.y.clamp(@low.y, @high.y - 1) - spot.y).abs()
+}
+
+fn Referee.nearest_server(self, spot: Spot) -> Text? {
+  ids = @plots.keys()
+  @plots[try ids.min_by(id => (@plots[id].steps_from(spot), number(id)))].server
+}
+
 pub fn Referee.owner(self, name: Str) -> Text? { @tracks.get(name)?.owner }
 
 // Returns the server that the character belongs with, if it's past its owner's margin.
@@ -80,6 +89,7 @@ pub fn Referee.note_sent(edit self, server: Str, line: Str, now: MonotonicTime) 
       high: spot(x1, y1),
     }
     ["enter", name, x, y, ..] => {
+      expect @nearest_server(spot(x, y)) == server
       edit track = @tracks[name]
       expect track.stage is :waiting(not_before) and now >= (not_before else now)
       expect (track.spot else spot(x, y)) == spot(x, y)
@@ -152,9 +162,15 @@ pub fn Referee.note_tick(edit self) {
   }))
 }
 
-// Call this after a tick. A player who is past the margin is left there only for a reason.
+// It has no owner, though any lease on it has run out and some area's server is connected.
+fn Referee.is_stranded(self, track: Track, now: MonotonicTime) -> Bool {
+  track.stage is :waiting(not_before) and now >= (not_before else now) and not @plots.is_empty()
+}
+
+// Call this after a tick. A player is left with no owner, or past the margin, only for a reason.
 pub fn Referee.check_turn(self, name: Str, now: MonotonicTime) {
   track = @tracks[name]
+  expect not @is_stranded(track, now)
   if track.stage is not :running or @destination(name) is none { return }
   expect @full_servers.any(server => track.owner == server) or now < (track.retry_at else now)
 }
@@ -164,15 +180,13 @@ pub fn Referee.check_commands(self) {
   for _, track in @tracks { expect track.stage is not :running or track.held_count == 0 }
 }
 
-// Call this after a tick. No handover outlasts its time, and if every server is connected, no
-// command waits for an owner any longer than a lease.
-pub fn Referee.check_waits(self, now: MonotonicTime, are_all_connected: Bool) {
+// Call this after a tick. No handover outlasts its time, and no command waits needlessly for an
+// owner.
+pub fn Referee.check_waits(self, now: MonotonicTime) {
   for _, track in @tracks {
     match track.stage {
       :freezing(_, since) | :frozen(_, since) => expect now - since < max_hold
-      :waiting(not_before) => if are_all_connected and not @plots.is_empty() {
-        expect track.held_count == 0 or now < (not_before else now)
-      }
+      :waiting(_) => expect track.held_count == 0 or not @is_stranded(track, now)
       :running | :leaving => {}
     }
   }
