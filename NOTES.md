@@ -2,7 +2,6 @@
 
 ## Open questions about the spec
 - **Should a server say how many commands it has applied?** Today the gateway knows only what the server's machine has taken, and a `pong` waits behind the commands before it. So if players within their limits keep sending faster than a server applies, its lease can run out, and all of them are `interrupted`. That took 5 seconds with 100 players at full pace and a server that applied 5,000 short commands a second. With acknowledgments the gateway could slow the players instead, but every server would have to send them.
-- **How long should a character wait for an offline server?** Today one with no owner waits for the server of the area that it's in, though others are connected. So a player who had walked into a dead server's area is stuck once their own server restarts, until that area is served again. If they had sent a command meanwhile, signing in again doesn't free them. Entering at the nearest connected server would.
 - **What if a server goes on pinging, but never answers `leave`?** Today the character stays with it. Its player can sign in, but their commands are held until that server answers or is lost, and they're told nothing. A time limit would have to drop the whole server, to keep rule 1.
 
 ## Rules that must always hold
@@ -19,6 +18,7 @@
 11. The zone servers keep my character between visits. The gateway saves nothing, and forgets it once its owner has put it away.
 12. A zone server or an operator connects only with a token, and a player only with a ticket that the game's login service has signed.
 13. The margin is measured along each axis, from the nearest of all the areas that the owner holds. It applies to a split too, so if I stand within the margin of the new border, I stay with the old server.
+14. Once the wait for a lease is over, my character has an owner if any area's server is connected.
 
 ## Other rules
 - A restart of the gateway ends every connection, and forgets the map and any held commands. No character enters in its first 4 seconds, since an earlier gateway's leases may still be running.
@@ -26,7 +26,7 @@
 - A second connection for a server is refused while the first is open. A second connection for a player replaces the first, and the owner isn't told.
 - A server is lost as soon as its connection fails, and any of its lines that haven't been taken by then are ignored.
 - A character that walks onto unclaimed ground, or into an offline server's area, stays with its owner.
-- A character with no owner enters at the server of the area that it's in, or else of the nearest area, and waits for that server for as long as it takes.
+- A character that's due an owner enters at the server of the nearest area whose server is connected, counting steps along the axes. The lowest id wins a tie. When its own area is served again, it goes there by an ordinary handover.
 - A failed handover is tried again after 2 seconds. A handover is also called off if the character is back within the margin by the time it's frozen.
 - A server hands over at most 64 characters at a time. The rest play on until their turn.
 - A warning is withdrawn 2 seconds after the last prediction that supported it.

@@ -90,7 +90,7 @@ The first line is `zone TOKEN`. A line may have 8,192 bytes, and a bad one ends 
 | The gateway sends | The server has to |
 |-|-|
 | `area ID X0 Y0 X1 Y1` | Note that it holds this area. A split may shrink it. |
-| `enter NAME X Y [STATE]` | Run the character. With no state, load it from the game's own storage, and report its position if it differs. |
+| `enter NAME X Y [STATE]` | Run the character. With no state, load it from the game's own storage, and report its position if it differs. The position may be outside this server's areas, as when another server is offline. |
 | `command NAME NUMBER TEXT` | Apply the command. Numbers count up from 1, across handovers. |
 | `leave NAME` | Stop running it, save it and answer `left NAME`. |
 | `expect NAME X Y` | Get ready, if it likes. The character is likely to arrive within a second. |
@@ -120,7 +120,7 @@ These hold for every input. "Sent" means posted in the mailroom for that connect
 
 **The map** (src/atlas.stet)
 - No two areas overlap. A split's two parts cover just what the area did, and the lower keeps its server. A claim takes nothing from a connected server.
-- A character with no owner enters at the server of the area that it's in, or else of a nearest area, and nowhere else.
+- A character with no owner enters at the server of the nearest area whose server is connected, and the lowest id wins a tie. There's always a server for it, unless no area's server is connected.
 
 **One character** (src/character.stet)
 - A server is told to run a character only when no other can be running it: the last one has said that it stopped, or 4 seconds have passed since it was lost. A handover leaves the character with its old owner until the next one accepts that very handover, unless the old one is lost.
@@ -133,7 +133,7 @@ These hold for every input. "Sent" means posted in the mailroom for that connect
 - Each order that a character's rules return is sent once, in order, to the server that it names, which is connected. Those rules are given the real map, settings and sender, and the time that the hub was given.
 - Commands are sent only to the server that's running the character, in order, numbered without a gap, and none is kept to be sent again. Only a player's current connection adds one, and no handover, failed or not, drops or reorders them.
 - No handover's id is used twice. A server's count of handovers is exact, so it never has more than 64, and no check holds a character back for that limit while it has fewer. One that's held back is marked for the next tick.
-- A tick calls off every handover whose time is up, and gives the character back to its old owner. It leaves no command held for a running character, unless the server is 256 KB behind. It puts away each running character whose player is done. It finds an owner for each that's due one, if that server is connected, and no step puts the next try off by more than 2 seconds.
+- A tick calls off every handover whose time is up, and gives the character back to its old owner. It leaves no command held for a running character, unless the server is 256 KB behind. It puts away each running character whose player is done. It finds an owner for each that's due one, if any area's server is connected, and no step puts the next try off by more than 2 seconds.
 - No handover, split or tick sends a player anything or ends their connection. An event reaches a player just when it comes from their character's owner. When a server is lost, each connected player whose character it owned is sent `interrupted`, once, and no other player is sent anything. Either line ends a connection only if it's 256 KB behind.
 - A check forgets a character only when it has no owner, no player and no commands. No character enters in the gateway's first 4 seconds.
 

@@ -33,7 +33,9 @@ pub spec fn Atlas.is_nearest_served(self, id: Int, area: Area, point: Point) -> 
   steps = area.bounds.steps_from(point)
   @online.has(area.server) and every other_id, other in @areas {
     other_steps = other.bounds.steps_from(point)
-    not @online.has(other.server) or steps < other_steps or (steps == other_steps and id <= other_id)
+    not @online.has(other.server)
+      or steps < other_steps
+      or (steps == other_steps and id <= other_id)
   }
 }
 
@@ -101,13 +103,15 @@ pub fn Atlas.server_at(self, point: Point) -> Text? {
   if @online.has(area.server) { area.server } else { none }
 }
 
-// Returns the server for a character that has no owner, if it's connected. The character may have
-// strayed onto ground that nobody will ever claim, so this goes by the nearest area.
+// Returns the server for a character that has no owner. Nobody may ever serve the ground that it's
+// on, so this goes by the nearest area whose server is connected.
 pub fn Atlas.first_owner(self, point: Point) -> Text? {
   // Nobody is left waiting while any area's server is connected.
   claim (result is not none) == any area in @areas { @online.has(area.server) }
   claim if result is some(server) {
-    any id, area in @areas { area.server == server and @is_nearest_served(id, area, point) }
+    any id, area in @areas {
+      area.server == server and @is_nearest_served(id, area, point)
+    }
   }
 
   // On a connected server's ground, it's that server.
@@ -115,7 +119,7 @@ pub fn Atlas.first_owner(self, point: Point) -> Text? {
     if area.bounds.has(point) and @online.has(area.server) { result == area.server }
   }
 
-  area = try @areas.min_by(area => area.bounds.steps_from(point))
+  area = try @areas.min_by(area => (not @online.has(area.server), area.bounds.steps_from(point)))
   if @online.has(area.server) { area.server } else { none }
 }
 

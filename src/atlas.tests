@@ -69,11 +69,13 @@ test "a split needs an area, a line through it and a connected server" {
   expect atlas.areas == west_and_east().areas
 }
 
-test "a character with no owner goes to the nearest area's server, or waits for it" {
+test "a character with no owner goes to the nearest area whose server is connected" {
   var atlas = west_and_east()
   expect atlas.first_owner(at(99, 0)) == "west" and atlas.first_owner(at(100, 0)) == "east"
   expect atlas.first_owner(at(-5, 50)) == "west" and atlas.first_owner(at(150, 900)) == "east"
   atlas.disconnect("east")
+  expect atlas.first_owner(at(100, 0)) == "west"
+  atlas.disconnect("west")
   expect atlas.first_owner(at(100, 0)) is none
   expect Atlas().first_owner(at(0, 0)) is none
 }

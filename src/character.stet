@@ -303,7 +303,7 @@ pub fn Character.advance(edit self, around: Surroundings) -> List<Order> {
     }
   }
 
-  // Once it may have an owner, it enters where it was, as soon as that area's server is connected.
+  // Once it may have an owner, it enters where it was, as soon as any area's server is connected.
   claim if old @phase is :unowned(not_before, state) and around.now >= not_before {
     if @player is none and @commands.held.is_empty() and state is none {
       @phase is :gone

@@ -254,7 +254,7 @@ test "a character that strayed off the map comes back with its server" {
 
 test "a character that's waiting for a server isn't looked at on every tick" {
   var bench = running_in_the_west()
-  _ = bench.lose("west")
+  for server in ["west", "east"] { _ = bench.lose(server) }
   expect bench.character.needs_attention(bench.now + 4s)
   expect bench.advance(after: 4s) == []
   expect not bench.character.needs_attention(bench.now + 50ms)

@@ -52,7 +52,8 @@ fn Plot.is_within(self, margin: Int, spot: Spot) -> Bool {
 fn Plot.has(self, spot: Spot) -> Bool { @low.x <= spot.x < @high.x and @low.y <= spot.y < @high.y }
 
 fn Plot.steps_from(self, spot: Spot) -> Int {
-  (spot.x.clamp(@low.x, @high.x - 1) - spot.x).abs() + (spot.y.clamp(@low.y, @high.y - 1) - spot.y).abs()
+  (spot.x.clamp(@low.x, @high.x - 1) - spot.x).abs()
+    + (spot.y.clamp(@low.y, @high.y - 1) - spot.y).abs()
 }
 
 fn Referee.nearest_server(self, spot: Spot) -> Text? {
