@@ -2,7 +2,6 @@
 
 ## Open questions about the spec
 - **Should a server say how many commands it has applied?** Today the gateway knows only what the server's machine has taken, and a `pong` waits behind the commands before it. So if players within their limits keep sending faster than a server applies, its lease can run out, and all of them are `interrupted`. That took 5 seconds with 100 players at full pace and a server that applied 5,000 short commands a second. With acknowledgments the gateway could slow the players instead, but every server would have to send them.
-- **What if a server goes on pinging, but never answers `leave`?** Today the character stays with it. Its player can sign in, but their commands are held until that server answers or is lost, and they're told nothing. A time limit would have to drop the whole server, to keep rule 1.
 
 ## Rules that must always hold
 1. My character is never run by two servers at once, and a handover never leaves it with none.
@@ -27,6 +26,7 @@
 - A server is lost as soon as its connection fails, and any of its lines that haven't been taken by then are ignored.
 - A character that walks onto unclaimed ground, or into an offline server's area, stays with its owner.
 - A character that's due an owner enters at the server of the nearest area whose server is connected, counting steps along the axes. The lowest id wins a tie. When its own area is served again, it goes there by an ordinary handover.
+- A server isn't dropped for not answering `leave`. The character stays with it, and its player's new commands are held, until `left` comes or the server is lost.
 - A failed handover is tried again after 2 seconds. A handover is also called off if the character is back within the margin by the time it's frozen.
 - A server hands over at most 64 characters at a time. The rest play on until their turn.
 - A warning is withdrawn 2 seconds after the last prediction that supported it.

@@ -110,7 +110,7 @@ The first line is `operator TOKEN`. Each reply ends with a line that begins with
 
 | Request | Reply |
 |-|-|
-| `status` | `server NAME CHARACTERS` for each connected server, and `area ID X0 Y0 X1 Y1 SERVER CHARACTERS` for each area. |
+| `status` | `server NAME CHARACTERS` for each connected server, `area ID X0 Y0 X1 Y1 SERVER CHARACTERS` for each area, and then `stuck NAME SERVER`, sorted by name, for each character whose `leave` has gone unanswered for 5 seconds. |
 | `where NAME` | `ok X Y SERVER`, with `(none)` if it has no owner. |
 | `split ID x LINE SERVER`, or with `y` | `ok ID`, for the new area. It's the part from the line upward, and goes to that server. |
 | `watch` | `ok`, and from then on `up SERVER`, `down SERVER`, `entered NAME SERVER`, `leaving NAME SERVER`, `moved NAME FROM TO` and `stayed NAME FROM TO WHY`. |

@@ -44,7 +44,7 @@ fn World.new(player_count: Size) -> World {
   rules = Rules { margin: 3, max_hold: 500ms }
   var hub = Hub(Settings { spawn: at(20, 20), rules }, now - 1h)
   operator = hub.connect_operator("olga")
-  hub.hear_operator(operator, :watch)
+  hub.hear_operator(operator, :watch, now)
   servers: List<Server> = [
     Server { game: ToyZone { name: "west" }, claim_line: "claim 0 0 20 20" },
     Server { game: ToyZone { name: "east" }, claim_line: "claim 20 0 40 20" },
@@ -140,7 +140,7 @@ fn World.meddle(edit self, index: Size, name: Str) {
 
 fn World.locate(edit self, name: Str) -> Text {
   @flush()
-  @hub.hear_operator(@operator, :locate(name))
+  @hub.hear_operator(@operator, :locate(name), @now)
   @hub.collect_mail(@operator).text
 }
 
@@ -244,7 +244,8 @@ fn World.take_step(edit self, step: Int, edit rng: random.Rng) {
     487 => {
       axis = if rng.below(2) == 0 { "x" } else { "y" }
       line = "split {rng.below(5)} {axis} {rng.below(40)} {@servers[server].game.name}"
-      @hub.hear_operator(@operator, protocol.parse_operator_request(line) else panic("a bad split"))
+      request = protocol.parse_operator_request(line) else panic("a bad split")
+      @hub.hear_operator(@operator, request, @now)
     }
     488..=489 => @meddle(server, copy @players[player].name)
     else => @dial_in(server)

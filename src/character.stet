@@ -30,7 +30,7 @@ pub type Phase =
   | running(owner: Text)
   | freezing(Handover)
   | offered(Handover, state: Text)
-  | leaving(owner: Text)  // The owner has been told to put it away, and hasn't yet said it has.
+  | leaving(owner: Text, since: MonotonicTime)  // The owner hasn't yet answered `leave`.
   | gone
 
 // What a server says about a character.
@@ -87,7 +87,7 @@ pub fn Character.owner(self) -> Text? {
     == if @phase is :offered(handover, _) { handover.from } else { possible_runner(@phase) }
 
   match @phase {
-    :running(owner) | :leaving(owner) => owner
+    :running(owner) | :leaving(owner, _) => owner
     :freezing(handover) | :offered(handover, _) => handover.from
     :unowned(_, _) | :gone => none
   }
@@ -170,13 +170,13 @@ pub fn Character.hear(edit self, server: Str, report: Report, around: Surroundin
       }
   }
 
-  claim if old @phase == :leaving(server) and report is :left {
+  claim if old @phase is :leaving(owner, _) and owner == server and report is :left {
     @phase == :unowned(around.now, none)
   }
 
   // A handover's deadline is never put off, and it never leaves the character without an owner.
   claim @handover() is none or @handover() == (old self).handover()
-  claim if old @phase is not :leaving(_) and (old self).owner() is some(from) {
+  claim if old @phase is not :leaving(_, _) and (old self).owner() is some(from) {
     @owner() == from
       // The owner changes only when the next server accepts, and never within the margin.
       or ((old self).handover() is some(handover)
@@ -202,7 +202,7 @@ pub fn Character.hear(edit self, server: Str, report: Report, around: Surroundin
     :refused(id) => if @offer_to(server, id) is some(handover) {
       return @call_off(handover, :refused, around.now)
     }
-    :left => if @phase is :leaving(owner) and owner == server {
+    :left => if @phase is :leaving(owner, _) and owner == server {
       @phase = :unowned(around.now, none)
     }
   }
@@ -282,7 +282,7 @@ pub fn Character.needs_attention(self, now: MonotonicTime) -> Bool {
       or not @commands.held.is_empty()
       or ((@retry_at else @warning?.until) is some(time) and now >= time)
     :freezing(handover) | :offered(handover, _) => now >= handover.deadline
-    :leaving(_) | :gone => false
+    :leaving(_, _) | :gone => false
   }
 }
 
@@ -321,7 +321,9 @@ pub fn Character.advance(edit self, around: Surroundings) -> List<Order> {
 
   // It's put away once its player has gone and their last command is delivered, and never sooner.
   claim if is_left_standing(old self) {
-    @phase is :leaving(owner) and result.last() == Order { server: owner, action: :leave }
+    @phase is :leaving(owner, since)
+      and since == around.now
+      and result.last() == Order { server: owner, action: :leave }
   } else {
     every order in result { order.action is not :leave }
   }
@@ -353,13 +355,13 @@ pub fn Character.advance(edit self, around: Surroundings) -> List<Order> {
     } else {
       []
     }
-    :running(owner) => if @is_wanted() { @follow(owner, around) } else { @leave(owner) }
+    :running(owner) => if @is_wanted() { @follow(owner, around) } else { @leave(owner, around.now) }
     :freezing(handover) | :offered(handover, _) => if around.now >= handover.deadline {
       @call_off(handover, :timed_out, around.now)
     } else {
       []
     }
-    :leaving(_) | :gone => []
+    :leaving(_, _) | :gone => []
   }
 }
 
@@ -384,9 +386,9 @@ fn Character.find_owner(edit self, state: Text?, around: Surroundings) -> List<O
   [Order { server, action: :enter(@position, state) }]
 }
 
-fn Character.leave(edit self, owner: Str) -> List<Order> {
+fn Character.leave(edit self, owner: Str, now: MonotonicTime) -> List<Order> {
   withdrawals = @unwarn()
-  @phase = :leaving(owner)
+  @phase = :leaving(owner, now)
   withdrawals + [Order { server: owner, action: :leave }]
 }
 

@@ -40,7 +40,7 @@ spec fn is_called_for(before: Phase, after: Phase, order: Order) -> Bool {
   Order { server, action } = order
   match action {
     :enter(_, state) => before is :unowned(_, kept) and state == kept and after == :running(server)
-    :leave => before == :running(server) and after == :leaving(server)
+    :leave => before == :running(server) and after is :leaving(owner, _) and owner == server
     :warn(_) => before is :running(owner) and server != owner
     :freeze(id) => before == :running(server) and after is :freezing(handover) and handover.id == id
     :offer(id, _, state) => before is :freezing(handover)
@@ -82,7 +82,7 @@ spec fn is_due(handover: Handover, position: Point, around: Surroundings) -> Boo
 // leaves out a lost server, which may be until an unowned character's `not_before`.
 spec fn possible_runner(phase: Phase) -> Text? {
   match phase {
-    :running(owner) | :leaving(owner) => owner
+    :running(owner) | :leaving(owner, _) => owner
     :freezing(handover) => handover.from
     :offered(_, _) | :unowned(_, _) | :gone => none
   }
@@ -92,7 +92,7 @@ spec fn possible_runner(phase: Phase) -> Text? {
 spec fn confirms_stop(phase: Phase, server: Str, report: Report) -> Bool {
   match (phase, report) {
     (:freezing(handover), :frozen(id, _, _)) => handover.from == server and handover.id == id
-    (:leaving(owner), :left) => owner == server
+    (:leaving(owner, _), :left) => owner == server
     else => false
   }
 }

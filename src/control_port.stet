@@ -42,7 +42,7 @@ pub fn handle_connection(edit connection: listener.Connection, credentials: Cred
   claim before Hub.connect_zone(_, server) { has_shown_token(server, credentials.zones) }
   claim before Hub.hear_zone(_, server, _, _) { is_connected_as(server) }
   claim before Hub.connect_operator(_, name) { has_shown_token(name, credentials.operators) }
-  claim before Hub.hear_operator(_, link, _) { Hub.connect_operator returned link }
+  claim before Hub.hear_operator(_, link, _, _) { Hub.connect_operator returned link }
 
   // No server is heard, and so no lease is renewed, once another gateway could have the port.
   claim before Hub.hear_zone(_, _, _, _) { last listener.is_draining returned false }
@@ -162,6 +162,6 @@ fn take_requests(edit connection: listener.Connection, link: Link) {
   var inbox = Inbox(link, max_line_size)
   while inbox.next_line(edit connection, _ => :open) is some(line) {
     request = protocol.parse_operator_request(line.utf8_lossy())
-    gateway.change((hub, _) => hub.hear_operator(link, request))
+    gateway.change((hub, now) => hub.hear_operator(link, request, now))
   }
 }

@@ -2,6 +2,7 @@
 part of hub
 
 const max_operator_backlog = 16 << 20
+const stuck_after = 5s  // with no answer to `leave`
 
 pub fn Hub.connect_operator(edit self, name: Str) -> Link {
   link = @mailroom.open(:operator, max_operator_backlog)
@@ -17,13 +18,13 @@ pub fn Hub.disconnect_operator(edit self, link: Link) {
 }
 
 // The request is none for a bad line. A person may be typing, so a slip doesn't end the connection.
-pub fn Hub.hear_operator(edit self, link: Link, request: OperatorRequest?) {
+pub fn Hub.hear_operator(edit self, link: Link, request: OperatorRequest?, now: MonotonicTime) {
   require @mailroom.is_for(link, :operator)
 
   known = request else return @mailroom.post(link, "error bad line")
   reply = match known {
     :status => {
-      for line in @server_lines() + @area_lines() { @mailroom.post(link, line) }
+      for line in @server_lines() + @area_lines() + @stuck_lines(now) { @mailroom.post(link, line) }
       "ok"
     }
     :locate(name) => @locate(name)
@@ -52,6 +53,17 @@ fn Hub.area_lines(self) -> List<Text> {
   }
 
   lines
+}
+
+fn Hub.stuck_lines(self, now: MonotonicTime) -> List<Text> {
+  var stuck = List<(Text, Text)>()
+  @characters.each((name, character) => {
+    if character.phase is :leaving(server, since) and now - since >= stuck_after {
+      stuck.push((name, server))
+    }
+  })
+
+  stuck.sorted().map(((name, server)) => "stuck {name} {server}")
 }
 
 fn Hub.locate(self, name: Str) -> Text {

@@ -94,8 +94,8 @@ spec fn Hub.has_taken_due_step(self, name: Str, since: Hub, now: MonotonicTime) 
           phase == :running(server)
         }
       }
-      :running(owner) => is_wanted or phase == :leaving(owner)
-      :leaving(_) | :gone => true
+      :running(owner) => is_wanted or phase == :leaving(owner, now)
+      :leaving(_, _) | :gone => true
     }
   }
 }

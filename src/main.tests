@@ -813,3 +813,44 @@ test "while no area is served, a player waits, and enters at the first server to
       == "area 2 0 100 100 200\nwelcome north\nenter bob 0 0\n"
   })
 }
+
+fn status_after_areas() -> Text {
+  send("olga", "status\n").cut_text("area 1 100 0 200 100 east 0\n").1 else panic("no last area")
+}
+
+test "an operator sees a leave that has gone unanswered for five seconds, until it's answered" {
+  with_ann_in_the_west(() => {
+    sign_in_operator()
+    close("ann")
+    wait(4s)
+    expect_only_pongs(["east"])
+    expect send("west", "ping\n") == "leave ann\npong\n"
+    expect status_after_areas() == "ok\n"
+    if each(true, false) { _ = play("ann", "ann") }
+    wait(700ms)
+    expect status_after_areas() == "stuck ann west\nok\n"
+    expect_only_pongs(["west"])
+    _ = send("west", "left ann\n")
+    expect status_after_areas() == "ok\n"
+  })
+}
+
+test "stuck characters are listed by name, until their server is lost" {
+  with_ann_in_the_west(() => {
+    sign_in_operator()
+    for name in ["cat", "bob-2", "dan", "bob"] {
+      _ = play(name, name)
+      close(name)
+    }
+
+    for _ in 0..2 {
+      for server in ["west", "east"] { _ = send(server, "ping\n") }
+      wait(3s)
+    }
+
+    expect status_after_areas()
+      == "stuck bob west\nstuck bob-2 west\nstuck cat west\nstuck dan west\nok\n"
+    close("west")
+    expect status_after_areas() == "ok\n"
+  })
+}
