@@ -60,7 +60,7 @@ fn World.dial_in(edit self, index: Size) {
   if server.link is not none { return }
   server.game.avatars.clear()
   server.lease_end = none
-  server.link = @hub.connect_zone(server.game.name)
+  server.link = @hub.connect_zone(server.game.name, none)
   server.to_gateway.push_back(server.claim_line)
   @flush()  // The referee has to see its areas before any order that they lead to.
 }
@@ -118,7 +118,7 @@ fn World.gateway_reads(edit self, index: Size) {
 fn World.hear_zone(edit self, server: Str, line: Str) {
   message = protocol.parse_zone_message(line) else panic("a bad line: {line}")
   @referee.note_heard(server, line)
-  @hub.hear_zone(server, message, @now)
+  expect @hub.hear_zone(server, message, @now)
   @flush()
   if line.split(' ').list() is ["tell", name, ..] {
     edit player = @players.first_where(player => player.name == name) else panic("no such player")

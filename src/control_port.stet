@@ -8,6 +8,7 @@ import ./hub { Hub }
 import ./inbox { Inbox }
 import ./mailroom { Link }
 import ./protocol
+import ./window { WindowSize }
 
 const max_sign_in_size = 512
 const max_line_size = 8 << 10
@@ -34,12 +35,12 @@ spec fn has_shown_token(name: Str, tokens: config.Tokens) -> Bool {
 }
 
 spec fn is_connected_as(server: Str) -> Bool {
-  any Hub.connect_zone(_, name) returned some(_) { name == server }
+  any Hub.connect_zone(_, name, _) returned some(_) { name == server }
 }
 
 pub fn handle_connection(edit connection: listener.Connection, credentials: Credentials) {
   // A server acts only under the name on its token, and a token is good for one role.
-  claim before Hub.connect_zone(_, server) { has_shown_token(server, credentials.zones) }
+  claim before Hub.connect_zone(_, server, _) { has_shown_token(server, credentials.zones) }
   claim before Hub.hear_zone(_, server, _, _) { is_connected_as(server) }
   claim before Hub.connect_operator(_, name) { has_shown_token(name, credentials.operators) }
   claim before Hub.hear_operator(_, link, _, _) { Hub.connect_operator returned link }
@@ -66,9 +67,10 @@ pub fn handle_connection(edit connection: listener.Connection, credentials: Cred
   connection.mark_idle()
   line = connection.read_line(max_sign_in_size).utf8_lossy()
   match line.cut(' ') {
-    ("zone", some(token)) => {
-      server = sign_in(edit connection, token, credentials.zones) else return
-      serve_zone(edit connection, server)
+    ("zone", some(rest)) => {
+      asked = protocol.parse_zone_sign_in(rest) else return connection.send("bye bad line\n")
+      server = sign_in(edit connection, asked.token, credentials.zones) else return
+      serve_zone(edit connection, server, asked.window_size)
     }
     ("operator", some(token)) => {
       name = sign_in(edit connection, token, credentials.operators) else return
@@ -97,8 +99,8 @@ fn disconnect_zone(server: Str) {
   Log.line("zone server {server} disconnected")
 }
 
-fn serve_zone(edit connection: listener.Connection, server: Str) {
-  link = gateway.change((hub, _) => hub.connect_zone(server))
+fn serve_zone(edit connection: listener.Connection, server: Str, window_size: WindowSize?) {
+  link = gateway.change((hub, _) => hub.connect_zone(server, window_size))
     else return connection.send("bye already connected\n")
   session = ZoneSession { server }
   Log.line("zone server {server} connected")
@@ -122,19 +124,24 @@ fn take_messages(edit connection: listener.Connection, server: Str) -> Bool {
     // The listener's own limit doesn't count a server as silent while it's receiving.
     line = tasks.limit_waits(max_silence, () => connection.read_line(max_line_size))
     if tasks.is_canceled() { return true }
-    message = parse_zone_line(line) else {
+    if not take_message(server, line) {
       _ = tasks.sleep(0s)  // The answers to its earlier lines go first.
       return false
     }
 
-    if listener.is_draining() { fail listener.EndReason.draining }
-    gateway.change((hub, now) => hub.hear_zone(server, message, now))
     run_size += line.size
     if run_size >= max_run_size {
       run_size = 0
       _ = tasks.sleep(0s)
     }
   }
+}
+
+// Returns false for a bad line.
+fn take_message(server: Str, line: [u8]) -> Bool {
+  message = parse_zone_line(line) else return false
+  if listener.is_draining() { fail listener.EndReason.draining }
+  gateway.change((hub, now) => hub.hear_zone(server, message, now))
 }
 
 fn parse_zone_line(line: [u8]) -> protocol.ZoneMessage? {

@@ -5,9 +5,10 @@ part hub_operators, hub_specs, hub_steps
 import shared_state { Table, Visitor }
 import ./atlas { Atlas }
 import ./character { Character, Order, Report, Rules, Surroundings, lease_wait }
-import ./geometry { Axis, Coordinate, Point }
+import ./geometry { Axis, Coordinate, Point, Rectangle }
 import ./mailroom { Link, Mail, Mailroom, Task }
 import ./protocol { OperatorRequest, ZoneMessage }
+import ./window { Window, WindowSize }
 
 const max_zone_backlog = 64 << 20
 const max_player_backlog = 256 << 10
@@ -27,6 +28,7 @@ pub type Intake = open | paused | closed
 
 data Zone {
   link: Link,
+  window: Window?,
   outgoing_handovers: Size = 0,
   departing: ProofOnly<SpecSet<Text>> = proof_only(SpecSet()),  // the characters that it counts
 }
@@ -151,10 +153,10 @@ pub fn Hub.reject_line(edit self, link: Link) {
 }
 
 // Returns none if a server of that name is already connected.
-pub fn Hub.connect_zone(edit self, server: Str) -> Link? {
+pub fn Hub.connect_zone(edit self, server: Str, window_size: WindowSize?) -> Link? {
   if @zones.has(server) { return none }
   link = @mailroom.open(:zone(server), max_zone_backlog)
-  @zones.put(server, Zone { link })
+  @zones.put(server, Zone { link, window: window_size.map(size => Window(size)) })
   @atlas.edit_value(atlas => atlas.connect(server))
   @has_map_changed = true
   for id, area in copy @atlas.areas {
@@ -236,7 +238,8 @@ fn Hub.names_involving(self, server: Str) -> List<Text> {
   @characters.keys_where((_, character) => character.involves(server))
 }
 
-pub fn Hub.hear_zone(edit self, server: Str, message: ZoneMessage, now: MonotonicTime) {
+// Returns false for a `done` that makes a bad line.
+pub fn Hub.hear_zone(edit self, server: Str, message: ZoneMessage, now: MonotonicTime) -> Bool {
   // A report is put to the character that it names, as coming from this server.
   claim before Hub.take_step(_, subject, cause, time) {
     time == now
@@ -265,24 +268,32 @@ pub fn Hub.hear_zone(edit self, server: Str, message: ZoneMessage, now: Monotoni
 
   match message {
     :ping => @tell_zone(server, "pong")
-    :claim_area(bounds) => {
-      id = @atlas.edit_value(atlas => atlas.claim_area(server, bounds)) catch refusal {
-        return @tell_zone(server, "error {refusal.words}")
-      }
-
-      @has_map_changed = true
-      @announce_area(id)
-    }
-    :report(name, report) => {
-      if not @characters.has(name) { return }
+    :done(count) => return @hear_done(server, count)
+    :claim_area(bounds) => @claim_area(server, bounds)
+    :report(name, report) => if @characters.has(name) {
       @take_step(name, :report(server, report), now)
       @advance(name, now)
     }
-    :tell(name, event) => {
-      character = @characters.get(name) else return
-      if character.owner() == server { @tell_player(name, "event {event}") }
+    :tell(name, event) => if @characters.get(name)?.owner() == server {
+      @tell_player(name, "event {event}")
     }
   }
+
+  true
+}
+
+fn Hub.hear_done(edit self, server: Str, count: Int) -> Bool {
+  edit window = @zones.at_to_edit(server).window else return false
+  window.hear_done(count)
+}
+
+fn Hub.claim_area(edit self, server: Str, bounds: Rectangle) {
+  id = @atlas.edit_value(atlas => atlas.claim_area(server, bounds)) catch refusal {
+    return @tell_zone(server, "error {refusal.words}")
+  }
+
+  @has_map_changed = true
+  @announce_area(id)
 }
 
 // A new connection takes the character over from an old one, which may be dead without knowing it.

@@ -4,8 +4,8 @@ import ./helpers { at, rectangle }
 fn crowded_west(count: Size, now: MonotonicTime) -> Hub {
   rules = Rules { margin: 10, max_hold: 500ms }
   var hub = Hub(Settings { spawn: at(90, 50), rules }, now - lease_wait)
-  for server in ["west", "east"] { _ = hub.connect_zone(server) }
-  hub.hear_zone("west", :claim_area(rectangle(0, 0, 100, 100)), now)
+  for server in ["west", "east"] { _ = hub.connect_zone(server, none) }
+  expect hub.hear_zone("west", :claim_area(rectangle(0, 0, 100, 100)), now)
   for number in 0..count { _ = hub.connect_player("{number}", now) }
   hub.tick(now)  // Otherwise the test's first tick would look at everyone, since the map is new.
   _ = hub.collect("west")
@@ -27,8 +27,8 @@ test "a crowd is handed over a few at a time, until all have moved" {
     for line in freezes {
       [_, name, number] = line.words().list() else panic("a bad line")
       id = number.to_int() else panic("a bad id")
-      hub.hear_zone("west", :report(name, :frozen(id, at(90, 50), "state")), now)
-      hub.hear_zone("east", :report(name, :ready(id)), now)
+      expect hub.hear_zone("west", :report(name, :frozen(id, at(90, 50), "state")), now)
+      expect hub.hear_zone("east", :report(name, :ready(id)), now)
     }
   }
 

@@ -131,6 +131,10 @@ fn Hub.deliver(edit self, name: Str) {
     @tell_zone(delivery.server, "command {name} {delivery.batch.first_number + index} {command}")
   }
 
+  if edit @zones.at_to_edit(delivery.server).window is some(window) {
+    window.count_sent(delivery.batch.commands.size)
+  }
+
   was_full = delivery.batch.commands.size >= max_held_commands
   if was_full and @characters.at(name).player is some(link) { @mailroom.wake_reader(link) }
 }

@@ -41,9 +41,10 @@ fn send_last(connection: Str, text: Str) -> Text {
   reply.bytes().utf8_lossy()
 }
 
-fn dial_in(server: Str) -> Text {
+fn dial_in(server: Str, window: Int? = none) -> Text {
   connect_to(server, control)
-  send(server, "zone token-of-the-{server}\n")
+  ending = if window is some(size) { " window {size}" } else { "" }
+  send(server, "zone token-of-the-{server}{ending}\n")
 }
 
 fn sign_in_operator() {
@@ -57,10 +58,13 @@ fn play(connection: Str, name: Str) -> Text {
 }
 
 // West and east meet at x = 100, and Ann is in the west.
-fn with_ann_in_the_west(scene: fn()) {
+fn with_ann_in_the_west(scene: fn()) { with_west_window(none, scene) }
+
+// The same, where west signs in with this window.
+fn with_west_window(window: Int?, scene: fn()) {
   with_gateway(() => {
     wait(4s)
-    _ = dial_in("west")
+    _ = dial_in("west", window)
     _ = dial_in("east")
     _ = send("west", "claim 0 0 100 100\n")
     _ = send("east", "claim 100 0 200 100\n")
@@ -852,5 +856,32 @@ test "stuck characters are listed by name, until their server is lost" {
       == "stuck bob west\nstuck bob-2 west\nstuck cat west\nstuck dan west\nok\n"
     close("west")
     expect status_after_areas() == "ok\n"
+  })
+}
+
+test "a window's size is from 1 to 100,000, and doesn't stand in for a token" {
+  with_gateway(() => {
+    expect dial_in("west", 1) == "welcome west\n" and dial_in("east", 100_000) == "welcome east\n"
+    connect_to("spare", control)
+    for size in [" 0", " 100001", " -1", " 1.5", " many", " 5 5", " ", ""] {
+      expect send_last("spare", "zone token-of-the-spare window{size}\n") == "bye bad line\n"
+    }
+
+    expect send_last("spare", "zone a-guess window 5\n") == "bye bad token\n"
+  })
+}
+
+test "done is a bad line if it goes back, runs ahead or comes from a server with no window" {
+  with_west_window(5, () => {
+    _ = send("ann", "c1\nc2\nc3\n")
+    _ = receive("west")
+    expect send("west", "done 0\ndone 3\ndone 3\nping\n") == "pong\n"
+    line = each("done 2", "done 4", "done -1", "done", "done all", "done 3 3")
+    expect send_last("west", "ping\n{line}\nping\n") == "pong\nbye bad line\n"
+    expect send_last("east", "done 0\n") == "bye bad line\n"
+
+    // The count starts again with each connection.
+    _ = dial_in("west", 5)
+    expect send_last("west", "done 0\nping\ndone 3\n") == "pong\nbye bad line\n"
   })
 }

@@ -1,11 +1,15 @@
 // The lines that zone servers and operators send and get. README.md describes them.
 import ./character { Action, Order, Report }
 import ./geometry { Axis, Coordinate, Point, Rectangle }
+import ./window { WindowSize }
 
 const max_name_size = 32
 
+pub data ZoneSignIn { token: Str, window_size: WindowSize? = none }
+
 pub type ZoneMessage =
   | ping
+  | done(count: Int)
   | claim_area(Rectangle)
   | report(name: Text, report: Report)
   | tell(name: Text, event: Text)
@@ -28,9 +32,19 @@ pub fn is_name(word: Str) -> Bool {
     and word.bytes.all(byte => byte is 'a'..='z' | 'A'..='Z' | '0'..='9' | '_' | '-')
 }
 
+// Reads what follows `zone` on a server's first line. A token may have spaces in it.
+pub fn parse_zone_sign_in(text: Str) -> ZoneSignIn? {
+  if text.ends_with(" window") { return none }
+  match text.cut_text(" window ") {
+    (token, none) => ZoneSignIn { token }
+    (token, some(size)) => ZoneSignIn { token, window_size: try WindowSize.of(try size.to_int()) }
+  }
+}
+
 pub fn parse_zone_message(line: Str) -> ZoneMessage? {
   match line.split(' ').list() {
     ["ping"] => :ping
+    ["done", count] => :done(try count.to_int())
     ["claim", x0, y0, x1, y1] =>
       :claim_area(try Rectangle.between(try parse_point(x0, y0), try parse_point(x1, y1)))
     ["at", name, x, y] => :report(name, :position(try parse_point(x, y)))

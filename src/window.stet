@@ -1,0 +1,22 @@
+// How many commands a server will have outstanding, on one connection.
+
+pub type WindowSize = Int where 1 <= it <= 100_000
+
+pub type Window {
+  pub readonly size: WindowSize,
+  pub readonly sent_count: Size = 0,
+  pub readonly done_count: Size = 0,
+}
+  claim @done_count <= @sent_count
+  claim every method { @size == old @size }
+
+pub fn Window.new(size: WindowSize) -> Window { Window { size } }
+
+pub fn Window.count_sent(edit self, count: Size) { @sent_count += count }
+
+// Returns false for a count that can't be right.
+pub fn Window.hear_done(edit self, count: Int) -> Bool {
+  if not @done_count <= count <= @sent_count { return false }
+  @done_count = count
+  true
+}
