@@ -885,3 +885,65 @@ test "done is a bad line if it goes back, runs ahead or comes from a server with
     expect send_last("west", "done 0\nping\ndone 3\n") == "pong\nbye bad line\n"
   })
 }
+
+test "commands wait for room in their server's window, and its pong doesn't" {
+  with_west_window(2, () => {
+    _ = send("ann", numbered_lines(5, n => "c{n}"))
+    expect send("west", "ping\n") == "command ann 1 c1\ncommand ann 2 c2\npong\n"
+    expect send("west", "done 1\n") == "command ann 3 c3\n"
+    expect send("west", "done 1\n") == ""
+    expect send("west", "done 3\n") == "command ann 4 c4\ncommand ann 5 c5\n"
+    expect send_last("west", "done 2\n") == "bye bad line\n"
+  })
+}
+
+test "a busy player doesn't starve a quiet one" {
+  with_west_window(1, () => {
+    _ = send("ann", numbered_lines(50, n => "a{n}"))
+    _ = play("bob", "bob")
+    _ = send("bob", "b1\n")
+    expect receive("west") == "command ann 1 a1\nenter bob 0 0\n"
+    expect send("west", "done 1\n") == "command ann 2 a2\n"
+    expect send("west", "done 2\n") == "command bob 1 b1\n"
+  })
+}
+
+test "a character is handed over while its commands wait, and they go to its next owner" {
+  with_west_window(1, () => {
+    _ = send("ann", "c1\nc2\nc3\n")
+    hangs_up = each(false, true)
+    if hangs_up { close("ann") }
+    expect send("west", "at ann 150 5\n") == "command ann 1 c1\nfreeze ann 1\n"
+    _ = send("west", "frozen ann 1 150 5 hp=7\n")
+    _ = receive("east")
+    expect send("east", "ready ann 1\n")
+      == "own ann\ncommand ann 2 c2\ncommand ann 3 c3\n" + if hangs_up { "leave ann\n" } else { "" }
+    expect send("west", "done 1\n") == "drop ann\n"
+  })
+}
+
+test "leave follows the last command through the window" {
+  with_west_window(1, () => {
+    _ = send("ann", "c1\nc2\nc3\n")
+    close("ann")
+    expect receive("west") == "command ann 1 c1\n"
+    expect send("west", "done 1\n") == "command ann 2 c2\n"
+    expect send("west", "done 2\nping\n") == "command ann 3 c3\nleave ann\npong\n"
+    expect send_last("west", "done 4\n") == "bye bad line\n"
+  })
+}
+
+test "a server that sends no done is kept, and a player who is slowed by it loses nothing" {
+  with_west_window(7, () => {
+    _ = send("ann", numbered_lines(140, n => "c{n}"))
+    close("ann")
+    var heard = receive("west")
+    for _ in 0..5 {
+      wait(3s)
+      expect_only_pongs(["west"])
+    }
+
+    for round in 1..20 { heard += send("west", "done {7 * round}\n") }
+    expect heard == numbered_lines(140, n => "command ann {n} c{n}") + "leave ann\n"
+  })
+}
