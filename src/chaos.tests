@@ -9,12 +9,15 @@ import ./hub { Hub, Settings }
 import ./mailroom { Link }
 import ./protocol
 import ./referee { Referee }
+import ./window { WindowSize }
 
 const lease = 3s
 
 data Server {
   game: ToyZone,
   claim_line: Text,
+  window_size: WindowSize? = none,
+  done_count: Int = 0,
   link: Link? = none,
   to_server: Deque<Text> = Deque(),
   to_gateway: Deque<Text> = Deque(),
@@ -55,12 +58,20 @@ fn World.new(player_count: Size) -> World {
   World { hub, now, operator, servers, players, referee: Referee(rules.margin) }
 }
 
+// West has no window, so that characters pass between both kinds of server.
+fn World.set_windows(edit self, east: WindowSize, north: WindowSize) {
+  @servers[1].window_size = east
+  @servers[2].window_size = north
+}
+
 fn World.dial_in(edit self, index: Size) {
   edit server = @servers[index]
   if server.link is not none { return }
   server.game.avatars.clear()
   server.lease_end = none
-  server.link = @hub.connect_zone(server.game.name, none)
+  server.done_count = 0
+  server.link = @hub.connect_zone(server.game.name, server.window_size)
+  if server.window_size is some(size) { @referee.note_window(server.game.name, size) }
   server.to_gateway.push_back(server.claim_line)
   @flush()  // The referee has to see its areas before any order that they lead to.
 }
@@ -96,6 +107,12 @@ fn World.server_reads(edit self, index: Size) {
   line = server.to_server.pop_front() else return
   if line.starts_with("error ") { return }  // After a split, its first claim no longer fits.
   for reply in server.game.hear(line) { server.to_gateway.push_back(reply) }
+  if line.starts_with("command ") { server.done_count += 1 }
+
+  // It reports several commands at a time, and whenever it has caught up.
+  if server.window_size is not none and server.to_server.size % 3 == 0 {
+    server.to_gateway.push_back("done {server.done_count}")
+  }
 
   for edit player in @players {
     match line.split(' ').list() {
@@ -317,9 +334,13 @@ test "those runs reach every way for a handover to end" {
 // Everyone is signed in, and each party is more than a server may hand over at a time.
 fn crowded_world() -> World {
   var world = World(140)
-  for index in 0..world.players.size { world.sign_in(index) }
-  world.settle()
+  world.sign_everyone_in()
   world
+}
+
+fn World.sign_everyone_in(edit self) {
+  for index in 0..@players.size { @sign_in(index) }
+  @settle()
 }
 
 // A crowd's run is slow, so there are only this many.
@@ -334,4 +355,20 @@ test "a crowd's runs reach the limit on handovers, and go on past it" {
   var world = crowded_world()
   world.run_chaos(each(0, 2, 4), 600)
   expect world.referee.most_handovers == 64 and world.news.count("moved") > 64
+}
+
+type SmallWindow = Int where 1 <= it <= 8
+
+test "the same rules hold with windows" (seed: u64, east: SmallWindow, north: SmallWindow) {
+  var world = World(6)
+  world.set_windows(east, north)
+  world.sign_everyone_in()
+  world.run_chaos(seed, 2000)
+}
+
+test "the same rules hold for a crowd that waits for windows" (seed: CrowdSeed) {
+  var world = World(140)
+  world.set_windows(east: 100, north: 10)
+  world.sign_everyone_in()
+  world.run_chaos(seed, 600)
 }

@@ -26,12 +26,17 @@ data Track {
   retry_at: MonotonicTime? = none,
   sent_count: Int = 0,
   held_count: Int = 0,
+  passed_by: Set<Text> = Set(),  // those who have had a turn while it has waited for one
 }
+
+// A server's window, and its commands.
+data Ledger { size: Int, sent: Int = 0, done: Int = 0 }
 
 pub type Referee {
   margin: Int,
   plots: Map<Text, Plot> = Map(),  // the connected servers' areas, by their ids
   tracks: Map<Text, Track> = Map(),
+  ledgers: Map<Text, Ledger> = Map(),
   handover_ids: Set<Text> = Set(),
   handover_counts: Map<Text, Int> = Map(),  // by the server that has the character
   // those that have had all that they may since the latest tick began
@@ -82,6 +87,25 @@ pub fn Referee.note_newcomer(edit self, name: Str) {
 
 pub fn Referee.note_command(edit self, name: Str) { @tracks[name].held_count += 1 }
 
+pub fn Referee.note_window(edit self, server: Str, size: Int) { @ledgers[server] = Ledger { size } }
+
+fn Referee.is_window_full(self, server: Str) -> Bool {
+  @ledgers.get(server) is some(ledger) and ledger.sent - ledger.done >= ledger.size
+}
+
+// A command needs room in the window, and nobody has two turns while another waits for one.
+fn Referee.note_turn(edit self, server: Str, name: Str) {
+  expect not @is_window_full(server)
+  @ledgers[server].sent += 1
+  for other, edit track in @tracks {
+    if other == name {
+      track.passed_by.clear()
+    } else if track.held_count > 0 and track.stage is :running and track.owner == server {
+      expect track.passed_by.add(name)
+    }
+  }
+}
+
 pub fn Referee.note_sent(edit self, server: Str, line: Str, now: MonotonicTime) {
   match line.split(' ').list() {
     ["area", id, x0, y0, x1, y1] => @plots[id] = Plot {
@@ -97,6 +121,7 @@ pub fn Referee.note_sent(edit self, server: Str, line: Str, now: MonotonicTime) 
       (track.owner, track.stage, track.spot) = (server, :running, spot(x, y))
     }
     ["command", name, count, ..] => {
+      if @ledgers.has(server) { @note_turn(server, name) }
       edit track = @tracks[name]
       track.sent_count += 1
       track.held_count -= 1
@@ -105,6 +130,7 @@ pub fn Referee.note_sent(edit self, server: Str, line: Str, now: MonotonicTime) 
     ["freeze", name, id] => {
       expect @handover_ids.add(id) and @destination(name) is not none
       @tracks[name].stage = :freezing(id, now)
+      @tracks[name].passed_by.clear()
       @handover_counts.increment(server)
       @most_handovers = max(@most_handovers, @handover_counts[server])
       expect @most_handovers <= max_handovers
@@ -134,6 +160,7 @@ pub fn Referee.note_sent(edit self, server: Str, line: Str, now: MonotonicTime) 
 
 // Call this before the gateway hears the line.
 pub fn Referee.note_heard(edit self, server: Str, line: Str) {
+  if line.strip_prefix("done ") is some(count) { @ledgers[server].done = number(count) }
   [_, name, ..] = line.split(' ').list() else return
   if @owner(name) != server { return }
   edit track = @tracks[name]
@@ -154,6 +181,7 @@ pub fn Referee.note_lost(edit self, server: Str, now: MonotonicTime) {
     if track.owner != server { continue }
     lease_end = if track.stage is :frozen(_, _) { now } else { now + lease_wait }
     (track.owner, track.stage) = (none, :waiting(lease_end))
+    track.passed_by.clear()
   }
 }
 
@@ -176,9 +204,13 @@ pub fn Referee.check_turn(self, name: Str, now: MonotonicTime) {
   expect @full_servers.any(server => track.owner == server) or now < (track.retry_at else now)
 }
 
-// No command is held while a server is running its character.
+// No command is held while a server is running its character, unless that server's window is full.
 pub fn Referee.check_commands(self) {
-  for _, track in @tracks { expect track.stage is not :running or track.held_count == 0 }
+  for _, track in @tracks {
+    if track.stage is :running and track.held_count != 0 {
+      expect track.owner is some(server) and @is_window_full(server)
+    }
+  }
 }
 
 // Call this after a tick. No handover outlasts its time, and no command waits needlessly for an

@@ -7,7 +7,8 @@ pub type Window {
   pub readonly sent_count: Size = 0,
   pub readonly done_count: Size = 0,
 }
-  claim @done_count <= @sent_count
+  // A server never has more commands outstanding than it asked for.
+  claim @done_count <= @sent_count <= @done_count + @size
   claim every method { @size == old @size }
 
 pub fn Window.new(size: WindowSize) -> Window { Window { size } }
