@@ -1,7 +1,7 @@
 # Notes
 
 ## Open questions about the spec
-- **Should a server say how many commands it has applied?** Today the gateway knows only what the server's machine has taken, and a `pong` waits behind the commands before it. So if players within their limits keep sending faster than a server applies, its lease can run out, and all of them are `interrupted`. That took 5 seconds with 100 players at full pace and a server that applied 5,000 short commands a second. With acknowledgments the gateway could slow the players instead, but every server would have to send them.
+None.
 
 ## Rules that must always hold
 1. My character is never run by two servers at once, and a handover never leaves it with none.
@@ -18,6 +18,8 @@
 12. A zone server or an operator connects only with a token, and a player only with a ticket that the game's login service has signed.
 13. The margin is measured along each axis, from the nearest of all the areas that the owner holds. It applies to a split too, so if I stand within the margin of the new border, I stay with the old server.
 14. Once the wait for a lease is over, my character has an owner if any area's server is connected.
+15. A server with a window never has more commands outstanding than it asked for, and mine still arrive once and in order.
+16. However many commands wait for such a server, they don't hold up its `pong` or my handover.
 
 ## Other rules
 - A restart of the gateway ends every connection, and forgets the map and any held commands. No character enters in its first 4 seconds, since an earlier gateway's leases may still be running.
@@ -29,6 +31,8 @@
 - A server isn't dropped for not answering `leave`. The character stays with it, and its player's new commands are held, until `left` comes or the server is lost.
 - A failed handover is tried again after 2 seconds. A handover is also called off if the character is back within the margin by the time it's frozen.
 - A server hands over at most 64 characters at a time. The rest play on until their turn.
+- A character keeps its place in line for a window during a handover. If its turn comes meanwhile, the others go on, and it goes first if the handover is called off. At a new owner it joins the end of the line.
+- Commands also wait while their server is 256 KB behind in reading, with or without a window.
 - A warning is withdrawn 2 seconds after the last prediction that supported it.
 - A player may send 100 commands a second, or 200 in a burst, however often they sign in, and have 64 held. Beyond that their connection is read more slowly, and nothing is dropped.
 - Commands' numbers start again from 1 once the character has left and been forgotten.

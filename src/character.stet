@@ -69,7 +69,8 @@ pub type Character {
   pub player: Link? = none,
   pub readonly phase: Phase,
   pub readonly position: Point,
-  pub readonly commands: CommandQueue = CommandQueue(),
+  // It's frozen so that a step takes no longer when many commands are held.
+  pub readonly commands: Frozen<CommandQueue> = Frozen.of(CommandQueue()),
   motion: Motion = Motion(),
   warning: Warning? = none,
   retry_at: MonotonicTime? = none,
@@ -105,27 +106,29 @@ pub fn Character.hold(edit self, take command: Text) {
   claim @commands.held == old @commands.held + [command]
   claim @commands.sent_count == old @commands.sent_count and @phase == old @phase
 
-  @commands.hold(command)
+  @commands.edit_value(queue => queue.hold(command))
 }
 
-// Gives up the held commands, if there's a server that's running the character.
-pub fn Character.deliver(edit self) -> Delivery? {
+// Gives up the held commands, as many as the limit allows, if there's a server that's running the
+// character.
+pub fn Character.deliver(edit self, limit: Size) -> Delivery? {
   claim @phase == old @phase
   claim (result is not none) == (@phase is :running(_) and not (old @commands.held).is_empty())
   claim if result is none { @commands == old @commands }
 
-  // Only the owner gets commands. It gets all of them in order, and none is kept to be sent again.
+  // Only the owner gets commands. It gets them in order, and none is kept to be sent again.
   claim if result is some(Delivery { server, batch }) {
     @phase == :running(server)
-      and batch.commands == old @commands.held
+      and batch.commands.size == min(limit, old @commands.held.size)
+      and batch.commands == (old @commands.held)[..batch.commands.size]
       and batch.first_number == old @commands.sent_count + 1
-      and @commands.held.is_empty()
+      and @commands.held == (old @commands.held)[batch.commands.size..]
       and @commands.sent_count == old @commands.sent_count + batch.commands.size
   }
 
   :running(owner) = @phase else return none
   if @commands.held.is_empty() { return none }
-  Delivery { server: owner, batch: @commands.release() }
+  Delivery { server: owner, batch: @commands.edit_value(queue => queue.release(limit)) }
 }
 
 // A report that's late, or from a server that has no say, is ignored.
@@ -262,24 +265,25 @@ pub fn Character.lose(edit self, server: Str, now: MonotonicTime) -> List<Order>
 }
 
 // Whether `deliver` or `advance` may have something to do, though nothing new has been heard.
-pub fn Character.needs_attention(self, now: MonotonicTime) -> Bool {
+// `awaits_turn` says that its commands are in line for its server's window.
+pub fn Character.needs_attention(self, now: MonotonicTime, awaits_turn: Bool) -> Bool {
   claim if @handover() is some(handover) and now >= handover.deadline { result }
   claim if is_left_standing(self) { result }
-  claim if @phase is :running(_) and not @commands.held.is_empty() { result }
+  claim if @phase is :running(_) and not @commands.held.is_empty() and not awaits_turn { result }
   claim if @is_due_an_owner(now) { result }
 
   // A handover that had to wait is taken up again.
   claim if @phase is :running(_) and @retry_at is some(time) and now >= time { result }
 
-  // A character that's simply being played costs a tick nothing.
-  claim if @phase is :running(_) and @player is not none and @commands.held.is_empty() {
-    not result or @retry_at is not none or @warning is not none
+  // A character that's simply being played, or is waiting for its turn, costs a tick nothing.
+  claim if @phase is :running(_) and @retry_at is none and @warning is none {
+    not result or if @commands.held.is_empty() { @player is none } else { not awaits_turn }
   }
 
   match @phase {
     :unowned(not_before, _) => now >= max(not_before, @retry_at else not_before)
-    :running(_) => @player is none
-      or not @commands.held.is_empty()
+    :running(_) => not @is_wanted()
+      or not (@commands.held.is_empty() or awaits_turn)
       or ((@retry_at else @warning?.until) is some(time) and now >= time)
     :freezing(handover) | :offered(handover, _) => now >= handover.deadline
     :leaving(_, _) | :gone => false
@@ -338,8 +342,8 @@ pub fn Character.advance(edit self, around: Surroundings) -> List<Order> {
         and handover.deadline == around.now + around.rules.max_hold
     } else {
       around.atlas.next_owner(owner, @position, around.rules.margin) is none
-        or @player is none
-        or (around.handover_id is none and @needs_attention(around.now))
+        or is_left_standing(old self)
+        or (around.handover_id is none and @needs_attention(around.now, awaits_turn: true))
         or (@retry_at is some(time) and around.now < time)
     }
   }

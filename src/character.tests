@@ -44,10 +44,10 @@ test "commands go to the owner once, numbered in order" {
   var bench = running_in_the_west()
   bench.character.hold("a")
   bench.character.hold("b")
-  expect bench.character.deliver() == delivery("west", 1, ["a", "b"])
-  expect bench.character.deliver() is none
+  expect bench.character.deliver(64) == delivery("west", 1, ["a", "b"])
+  expect bench.character.deliver(64) is none
   bench.character.hold("c")
-  expect bench.character.deliver() == delivery("west", 3, ["c"])
+  expect bench.character.deliver(64) == delivery("west", 3, ["c"])
 }
 
 test "only the owner can move a character" {
@@ -62,7 +62,7 @@ test "a character leaves after its last commands, and is gone once its owner say
   bench.character.hold("a")
   bench.character.player = none
   expect bench.advance() == []
-  expect bench.character.deliver() == delivery("west", 1, ["a"])
+  expect bench.character.deliver(64) == delivery("west", 1, ["a"])
   expect bench.advance() == [order("west", :leave)]
   expect bench.hear("east", :left) == [] and bench.character.owner() == "west"
   expect bench.hear("west", :left) == [] and bench.character.phase == :gone
@@ -74,9 +74,9 @@ test "a player who comes straight back waits until the character has been put aw
   _ = bench.advance()
   bench.character.player = Link(2)
   bench.character.hold("a")
-  expect bench.advance(after: 1h) == [] and bench.character.deliver() is none
+  expect bench.advance(after: 1h) == [] and bench.character.deliver(64) is none
   expect bench.hear("west", :left) == [order("west", :enter(at(50, 50), none))]
-  expect bench.character.deliver() == delivery("west", 1, ["a"])
+  expect bench.character.deliver(64) == delivery("west", 1, ["a"])
 }
 
 test "a lost server's character gets no new owner until the lease has run out" {
@@ -84,9 +84,9 @@ test "a lost server's character gets no new owner until the lease has run out" {
   expect bench.lose("west") == []
   _ = bench.atlas.claim_area("east", bench.atlas.areas[0].bounds)
   bench.character.hold("a")
-  expect bench.advance(after: 3999ms) == [] and bench.character.deliver() is none
+  expect bench.advance(after: 3999ms) == [] and bench.character.deliver(64) is none
   expect bench.advance(after: 1ms) == [order("east", :enter(at(50, 50), none))]
-  expect bench.character.deliver() == delivery("east", 1, ["a"])
+  expect bench.character.deliver(64) == delivery("east", 1, ["a"])
 }
 
 test "a character isn't forgotten while a lost server may still be running it" {
@@ -102,7 +102,7 @@ fn freezing() -> Bench {
   var bench = running_in_the_west()
   expect bench.hear("west", :position(at(111, 50))).last() == order("west", :freeze(1))
   bench.character.hold("a")
-  expect bench.character.deliver() is none
+  expect bench.character.deliver(64) is none
   bench
 }
 
@@ -110,7 +110,7 @@ fn offered() -> Bench {
   var bench = freezing()
   orders = bench.hear("west", :frozen(1, at(112, 50), "hp=7"))
   expect orders == [order("east", :offer(1, at(112, 50), "hp=7"))]
-  expect bench.character.deliver() is none
+  expect bench.character.deliver(64) is none
   bench
 }
 
@@ -125,13 +125,13 @@ fn called_off(why: Setback) -> List<Order> {
 test "a handover gives the held commands to the new owner" {
   var bench = offered()
   expect bench.hear("east", :ready(1)) == [order("west", :drop), order("east", :own("west"))]
-  expect bench.character.deliver() == delivery("east", 1, ["a"])
+  expect bench.character.deliver(64) == delivery("east", 1, ["a"])
 }
 
 test "a refused handover gives the held commands to the old owner, and is tried again later" {
   var bench = offered()
   expect bench.hear("east", :refused(1)) == called_off(:refused)
-  expect bench.character.deliver() == delivery("west", 1, ["a"])
+  expect bench.character.deliver(64) == delivery("west", 1, ["a"])
   expect bench.advance(after: 1999ms) == []
   expect bench.advance(after: 1ms).last() == order("west", :freeze(2))
 }
@@ -141,13 +141,13 @@ test "a handover is called off when its time is up" {
   expect bench.advance(after: 499ms) == []
   expect bench.advance(after: 1ms) == called_off(:timed_out)
   expect bench.hear("east", :ready(1)) == []
-  expect bench.character.deliver() == delivery("west", 1, ["a"])
+  expect bench.character.deliver(64) == delivery("west", 1, ["a"])
 }
 
 test "a handover is called off if the next server is lost" {
   var bench = in_either_round()
   expect bench.lose("east") == called_off(:server_lost)
-  expect bench.character.deliver() == delivery("west", 1, ["a"])
+  expect bench.character.deliver(64) == delivery("west", 1, ["a"])
 }
 
 test "a handover is called off if the character stepped back before it was frozen" {
@@ -171,7 +171,7 @@ test "if the owner is lost after it froze the character, the state goes on at on
   var bench = offered()
   orders = bench.lose("west")
   expect orders == [order("east", :forget), order("east", :enter(at(112, 50), "hp=7"))]
-  expect bench.character.deliver() == delivery("east", 1, ["a"])
+  expect bench.character.deliver(64) == delivery("east", 1, ["a"])
 }
 
 test "if the owner is lost before it froze the character, its lease has to run out" {
@@ -179,7 +179,7 @@ test "if the owner is lost before it froze the character, its lease has to run o
   expect bench.lose("west") == [order("east", :forget)]
   expect bench.advance(after: 3999ms) == []
   expect bench.advance(after: 1ms) == [order("east", :enter(at(111, 50), none))]
-  expect bench.character.deliver() == delivery("east", 1, ["a"])
+  expect bench.character.deliver(64) == delivery("east", 1, ["a"])
 }
 
 test "pacing within the margin starts no handover, on either side" (steps: List<(u8, u8)>) {
@@ -255,7 +255,7 @@ test "a character that strayed off the map comes back with its server" {
 test "a character that's waiting for a server isn't looked at on every tick" {
   var bench = running_in_the_west()
   for server in ["west", "east"] { _ = bench.lose(server) }
-  expect bench.character.needs_attention(bench.now + 4s)
+  expect bench.character.needs_attention(bench.now + 4s, awaits_turn: false)
   expect bench.advance(after: 4s) == []
-  expect not bench.character.needs_attention(bench.now + 50ms)
+  expect not bench.character.needs_attention(bench.now + 50ms, awaits_turn: false)
 }

@@ -9,8 +9,10 @@ pub fn CommandQueue.new() -> CommandQueue { CommandQueue {} }
 
 pub fn CommandQueue.hold(edit self, take command: Text) { @held.push(command) }
 
-pub fn CommandQueue.release(edit self) -> Batch {
+// Gives up the oldest commands, as many as the limit allows.
+pub fn CommandQueue.release(edit self, limit: Size) -> Batch {
   first_number = @sent_count + 1
+  rest = @held.split_off(min(limit, @held.size))
   @sent_count += @held.size
-  Batch { first_number, commands: replace(edit @held, []) }
+  Batch { first_number, commands: replace(edit @held, rest) }
 }

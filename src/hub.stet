@@ -13,8 +13,9 @@ import ./window { Window, WindowSize }
 const max_zone_backlog = 64 << 20
 const max_player_backlog = 256 << 10
 
-// Commands are held while their server is this many bytes behind, and a player's connection isn't
-// read while this many are held. So a flood slows its sender, and nothing has to be dropped.
+// Commands are held while their server's window is full or it's this many bytes behind, and a
+// player's connection isn't read while this many are held. So a flood slows its sender, and nothing
+// has to be dropped.
 const busy_zone_backlog = 256 << 10
 const max_held_commands = 64
 
@@ -31,6 +32,10 @@ data Zone {
   window: Window?,
   outgoing_handovers: Size = 0,
   departing: ProofOnly<SpecSet<Text>> = proof_only(SpecSet()),  // the characters that it counts
+}
+
+fn Zone.visit_tables(edit self, edit visitor: Visitor) {
+  if edit @window is some(window) { window.visit_tables(edit visitor) }
 }
 
 pub type Hub {
@@ -102,6 +107,20 @@ pub type Hub {
     reject_line,
   ] { @leaves_players_alone(old self) }
 
+  // A server keeps the window that it asked for, and only its own lines make room in it.
+  claim every method except [disconnect_zone] {
+    every server: Text {
+      if (old @zones).get(server)?.window is some(before) {
+        @zones.get(server)?.window is some(after)
+          and after.size == before.size
+          and after.sent_count >= before.sent_count
+      }
+    }
+  }
+  claim every method except [connect_zone, disconnect_zone, hear_zone, hear_done] {
+    every server: Text { @done_count(server) == (old self).done_count(server) }
+  }
+
   // No character is kept once it's gone.
   claim every name: Text { @characters.get(name)?.phase is not some(:gone) }
 
@@ -125,7 +144,7 @@ pub fn Hub.visit_tables(edit self, edit visitor: Visitor) {
   claim every link: Link { @mailroom.is_live(link) == (old @mailroom).is_live(link) }
 
   @mailroom.visit_tables(edit visitor)
-  @zones.visit(edit visitor)
+  @zones.visit_with_rows(edit visitor, Zone.visit_tables)
   @characters.visit(edit visitor)
 }
 
@@ -154,6 +173,8 @@ pub fn Hub.reject_line(edit self, link: Link) {
 
 // Returns none if a server of that name is already connected.
 pub fn Hub.connect_zone(edit self, server: Str, window_size: WindowSize?) -> Link? {
+  claim if result is not none { @zones.get(server)?.window?.size == window_size }
+
   if @zones.has(server) { return none }
   link = @mailroom.open(:zone(server), max_zone_backlog)
   @zones.put(server, Zone { link, window: window_size.map(size => Window(size)) })
@@ -242,18 +263,40 @@ fn Hub.names_involving(self, server: Str) -> List<Text> {
 pub fn Hub.hear_zone(edit self, server: Str, message: ZoneMessage, now: MonotonicTime) -> Bool {
   // A report is put to the character that it names, as coming from this server.
   claim before Hub.take_step(_, subject, cause, time) {
-    time == now
-      and message is :report(name, report)
-      and subject == name
-      and (cause is :check or (cause is :report(from, said) and from == server and said == report))
+    time == now and match message {
+      :report(name, report) => subject == name
+        and (cause is :check
+          or (cause is :report(from, said) and from == server and said == report))
+      :done(_) => cause is :check
+      else => false
+    }
   }
 
   claim if message is :report(name, _) and (old @characters).has(name) { Character.hear called }
 
   claim if message is :report(name, _) {
     @changes_only(name, old self)
+  } else if message is :done(_) {
+    every name: Text {
+      @is_unchanged(name, old self) or (old self).holds_for(server, name)
+    }
   } else {
     identical(@characters, old @characters)
+  }
+
+  // A ping is answered at once, however many commands are waiting.
+  claim if message is :ping and @zones.get(server) is some(zone) {
+    @mailroom.has_posted(zone.link, "pong", old @mailroom)
+  }
+
+  // Commands count as done only on their own server's word.
+  claim every other: Text {
+    @done_count(other)
+      == if result and other == server and message is :done(count) {
+        count
+      } else {
+        (old self).done_count(other)
+      }
   }
 
   // An event from a character's owner reaches its player, and nothing else reaches any player.
@@ -268,7 +311,7 @@ pub fn Hub.hear_zone(edit self, server: Str, message: ZoneMessage, now: Monotoni
 
   match message {
     :ping => @tell_zone(server, "pong")
-    :done(count) => return @hear_done(server, count)
+    :done(count) => return @hear_done(server, count, now)
     :claim_area(bounds) => @claim_area(server, bounds)
     :report(name, report) => if @characters.has(name) {
       @take_step(name, :report(server, report), now)
@@ -282,9 +325,11 @@ pub fn Hub.hear_zone(edit self, server: Str, message: ZoneMessage, now: Monotoni
   true
 }
 
-fn Hub.hear_done(edit self, server: Str, count: Int) -> Bool {
+fn Hub.hear_done(edit self, server: Str, count: Int, now: MonotonicTime) -> Bool {
   edit window = @zones.at_to_edit(server).window else return false
-  window.hear_done(count)
+  if not window.hear_done(count) { return false }
+  @give_turns(server, now)
+  true
 }
 
 fn Hub.claim_area(edit self, server: Str, bounds: Rectangle) {
@@ -392,6 +437,19 @@ pub fn Hub.tick(edit self, now: MonotonicTime) {
   claim before Hub.take_step(_, _, cause, time) { cause is :check and time == now }
   claim every name: Text { @has_attended_to(name, old self, now) }
 
+  // A server that was behind with its mail may have caught up, and have room in its window.
+  for server in @zones.keys_where((server, _) => @next_turn(server) is not none) {
+    invariant every name: Text { @is_unchanged(name, old self) or (old self).is_holding(name) }
+
+    @give_turns(server, now)
+  }
+
+  @review(now)
+}
+
+fn Hub.review(edit self, now: MonotonicTime) {
+  claim every name: Text { @has_attended_to(name, old self, now) }
+
   review_all = replace(edit @has_map_changed, false)
   names = @names_to_review(review_all, now)
   for done, name in names {
@@ -412,12 +470,41 @@ fn Hub.names_to_review(self, review_all: Bool, now: MonotonicTime) -> List<Text>
   claim every name: Text {
     result.has(name)
       == (@characters.get(name) is some(character)
-        and (review_all or character.needs_attention(now)))
+        and (review_all or character.needs_attention(now, @awaits_turn(name, character))))
   }
 
   claim every j, name in result { not result[..j].has(name) }
 
-  @characters.keys_where((_, character) => review_all or character.needs_attention(now))
+  candidates = @characters.keys_where(
+    (_, character) => review_all or character.needs_attention(now, awaits_turn: false)
+  )
+  var names = List<Text>()
+  for done, name in candidates {
+    invariant every j, other in names { not names[..j].has(other) }
+    invariant every other: Text {
+      names.has(other)
+        == (candidates[..done].has(other)
+          and @characters.get(other) is some(character)
+          and (review_all or character.needs_attention(now, @awaits_turn(other, character))))
+    }
+
+    character = @characters.at(name)
+    if review_all or character.needs_attention(now, @awaits_turn(name, character)) {
+      names.push(name)
+    }
+  }
+
+  names
+}
+
+fn Hub.awaits_turn(self, name: Str, character: Character) -> Bool {
+  not character.commands.held.is_empty()
+    and character.phase is :running(owner)
+    and @is_in_line(owner, name)
+}
+
+fn Hub.is_in_line(self, server: Str, name: Str) -> Bool {
+  @zones.get(server) is some(zone) and zone.window is some(window) and window.is_waiting(name)
 }
 
 fn Hub.announce_area(edit self, id: Size) {

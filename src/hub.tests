@@ -1,10 +1,10 @@
 import ./helpers { at, rectangle }
 
 // West holds the whole map and has `count` players, who are named by their numbers.
-fn crowded_west(count: Size, now: MonotonicTime) -> Hub {
+fn crowded_west(count: Size, now: MonotonicTime, window_size: WindowSize? = none) -> Hub {
   rules = Rules { margin: 10, max_hold: 500ms }
   var hub = Hub(Settings { spawn: at(90, 50), rules }, now - lease_wait)
-  for server in ["west", "east"] { _ = hub.connect_zone(server, none) }
+  for server in ["west", "east"] { _ = hub.connect_zone(server, window_size) }
   expect hub.hear_zone("west", :claim_area(rectangle(0, 0, 100, 100)), now)
   for number in 0..count { _ = hub.connect_player("{number}", now) }
   hub.tick(now)  // Otherwise the test's first tick would look at everyone, since the map is new.
@@ -48,4 +48,51 @@ test "commands wait for a server that's behind, and then their player has to" {
   expect hub.collect("west").size == count - 64
   hub.tick(now)
   expect hub.collect("west").size == 64 and hub.has_room_for("0")
+}
+
+fn Hub.command(edit self, name: Str, command: Str, count: Size, now: MonotonicTime) {
+  link = @characters.at(name).player else panic("there's no player")
+  for _ in 0..count { @hear_player(name, link, command, now) }
+}
+
+// Returns what west gets after it has sent this.
+fn Hub.ask_west(edit self, message: ZoneMessage, now: MonotonicTime) -> List<Text> {
+  expect @hear_zone("west", message, now)
+  @collect("west")
+}
+
+test "a failed handover costs a character no turn, and holds up nobody else's" {
+  now = Clock.monotonic()
+  var hub = crowded_west(3, now, window_size: 1)
+  for name in ["0", "1", "2"] { hub.command(name, "hit", 3, now) }
+  expect hub.hear_zone("east", :claim_area(rectangle(100, 0, 200, 100)), now)
+  expect hub.ask_west(:report("0", :position(at(150, 5))), now) == ["command 0 1 hit", "freeze 0 1"]
+  is_skipped = each(true, false)
+  if is_skipped { expect hub.ask_west(:done(1), now) == ["command 1 1 hit"] }
+  hub.tick(now + 500ms)
+  expect hub.ask_west(:done(if is_skipped { 2 } else { 1 }), now + 500ms)
+    == ["resume 0", "command 0 2 hit"]
+}
+
+test "the largest window doesn't flood a server's mail, and turns go on once it has caught up" {
+  now = Clock.monotonic()
+  var hub = crowded_west(4, now, window_size: 100_000)
+  while hub.characters.at("0").commands.held.is_empty() {
+    hub.command("0", "x".repeat(1024), 1, now)
+  }
+
+  for name in ["1", "2"] { hub.command(name, "hit", 2, now) }
+  expect hub.collect("west").size < 256
+  hub.command("3", "hit", 1, now)
+  hub.tick(now)
+  expect hub.collect("west").filter_map(line => line.words().get(1))
+    == ["0", "1", "2", "3", "1", "2"]
+}
+
+test "a tick doesn't look at characters that are waiting for their turn" {
+  now = Clock.monotonic()
+  var hub = crowded_west(2, now, window_size: 1)
+  for name in ["0", "1"] { hub.command(name, "hit", 3, now) }
+  hub.disconnect_player("1", hub.characters.at("1").player else panic("there's no player"), now)
+  expect hub.names_to_review(false, now + 1h).is_empty()
 }

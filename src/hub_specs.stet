@@ -12,6 +12,38 @@ spec fn Hub.changes_only(self, name: Str, since: Hub) -> Bool {
   }
 }
 
+spec fn Hub.is_unchanged(self, name: Str, since: Hub) -> Bool {
+  @characters.get(name) == since.characters.get(name)
+}
+
+// A server is running the character, which has commands held.
+spec fn Hub.is_holding(self, name: Str) -> Bool {
+  @characters.get(name) is some(character)
+    and character.phase is :running(_)
+    and not character.commands.held.is_empty()
+}
+
+spec fn Hub.holds_for(self, server: Str, name: Str) -> Bool {
+  @is_holding(name) and @owns(server, name)
+}
+
+spec fn Hub.keeps_others_in_line(self, name: Str, since: Hub) -> Bool {
+  every server: Text {
+    every other: Text {
+      other == name or @is_in_line(server, other) == since.is_in_line(server, other)
+    }
+  }
+}
+
+// If the server has a window, it has counted this many more commands as sent.
+spec fn Hub.has_counted(self, server: Str, count: Int, since: Hub) -> Bool {
+  if since.zones.get(server)?.window is some(before) {
+    @zones.get(server)?.window is some(after) and after.sent_count == before.sent_count + count
+  }
+}
+
+spec fn Hub.done_count(self, server: Str) -> Int? { @zones.get(server)?.window?.done_count }
+
 spec fn Hub.involves(self, name: Str, server: Str) -> Bool {
   @characters.get(name) is some(character) and character.involves(server)
 }
@@ -69,13 +101,15 @@ spec fn Hub.is_surrounded_by(self, around: Surroundings, now: MonotonicTime) -> 
   identical(around.atlas, @atlas) and around.rules == @settings.rules and around.now == now
 }
 
-// A server is running the character and keeping up with its mail, and yet commands are held.
+// A server is running the character and keeping up with its mail, and yet commands are held, and
+// aren't in line for its window.
 spec fn Hub.is_holding_needlessly(self, name: Str) -> Bool {
   @characters.get(name) is some(character)
     and not character.commands.held.is_empty()
     and character.phase is :running(owner)
     and @zones.get(owner) is some(zone)
     and not @mailroom.is_behind(zone.link, 256 << 10)
+    and not @is_in_line(owner, name)
 }
 
 // If a step was due, it has been taken: a handover that's out of time is called off, a character

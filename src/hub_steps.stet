@@ -10,6 +10,7 @@ fn Hub.advance(edit self, name: Str, now: MonotonicTime) {
   claim @has_attended_to(name, old self, now) and @respects_lease(name, old self, now)
   claim every server: Text { @owns(server, name) or not (old self).owns(server, name) }
   claim @changes_only(name, old self) and @turns_to_connected(name, old self)
+  claim @keeps_others_in_line(name, old self)
 
   @deliver(name)
   @take_step(name, :check, now)
@@ -19,6 +20,7 @@ fn Hub.advance(edit self, name: Str, now: MonotonicTime) {
 // Every change of a character's phase is made here, along with its bookkeeping and its orders.
 fn Hub.take_step(edit self, name: Str, cause: Cause, now: MonotonicTime) {
   claim @changes_only(name, old self) and @turns_to_connected(name, old self)
+  claim @keeps_others_in_line(name, old self)
   claim if cause is :loss(server) { not @involves(name, server) }
   claim if cause is :check {
     every server: Text { @owns(server, name) or not (old self).owns(server, name) }
@@ -71,6 +73,7 @@ fn Hub.take_step(edit self, name: Str, cause: Cause, now: MonotonicTime) {
   }
 
   is_gone = character.phase is :gone
+  has_moved = earlier is some(handover) and character.owner() == handover.to
   match (earlier, character.handover()) {
     (none, some(begun)) => {
       @next_handover_id += 1
@@ -82,6 +85,7 @@ fn Hub.take_step(edit self, name: Str, cause: Cause, now: MonotonicTime) {
       edit zone = @zones.at_to_edit(ended.from)
       zone.outgoing_handovers -= 1
       zone.departing = proof_only(zone.departing.without(name))
+      if has_moved and edit zone.window is some(window) { window.forget(name) }
     }
     else => {}
   }
@@ -107,6 +111,7 @@ fn Hub.surroundings(self, name: Str, now: MonotonicTime) -> Surroundings {
 fn Hub.deliver(edit self, name: Str) {
   spec was = (old @characters).at(name)
   claim @changes_only(name, old self) and @turns_to_connected(name, old self)
+  claim @keeps_others_in_line(name, old self)
 
   claim not @is_holding_needlessly(name)
   claim was.phase is :running(_) or @characters.get(name) == was
@@ -124,19 +129,72 @@ fn Hub.deliver(edit self, name: Str) {
     and character.is_same_but_for_commands(was)
     and character.commands.sent_count == was.commands.sent_count + Hub.tell_zone.calls.size
 
-  owner = @characters.at(name).owner() else return
-  if @mailroom.backlog(@zones.at(owner).link) >= busy_zone_backlog { return }
-  delivery = @characters.at_to_edit(name).deliver() else return
+  // Each one is counted against that server's window, if it has one.
+  claim if was.phase is :running(server) {
+    @has_counted(server, Hub.tell_zone.calls.size, old self)
+  }
+
+  held_count = @characters.at(name).commands.held.size
+  if held_count == 0 { return }
+  :running(owner) = copy @characters.at(name).phase else return
+  count = @ask_for_turn(owner, name, held_count)
+  if count == 0 { return }
+  delivery = @characters.at_to_edit(name).deliver(count) else return
   for index, command in delivery.batch.commands {
     @tell_zone(delivery.server, "command {name} {delivery.batch.first_number + index} {command}")
   }
 
-  if edit @zones.at_to_edit(delivery.server).window is some(window) {
-    window.count_sent(delivery.batch.commands.size)
+  was_full = held_count >= max_held_commands
+  if was_full and @characters.at(name).player is some(link) { @mailroom.wake_reader(link) }
+}
+
+// Returns how many of a character's held commands are to be sent now. If the server has a window,
+// they're counted against it, and the character gets in line for the rest.
+fn Hub.ask_for_turn(edit self, server: Str, name: Str, held_count: Size) -> Size {
+  claim @keeps_others_in_line(name, old self) and @has_counted(server, result, old self)
+  claim result <= held_count
+  claim result == held_count
+    or @is_in_line(server, name)
+    or (@zones.get(server) is some(zone) and @mailroom.is_behind(zone.link, 256 << 10))
+
+  limit = if @is_behind(@zones.at(server)) { 0 } else { held_count }
+  edit window = @zones.at_to_edit(server).window else return limit
+  count = min(limit, window.allowance(name))
+  if count > 0 { window.take_turn(name, count) }
+  if count < held_count { window.wait_for_turn(name) }
+  count
+}
+
+fn Hub.is_behind(self, zone: Zone) -> Bool { @mailroom.backlog(zone.link) >= busy_zone_backlog }
+
+// Returns the character whose turn it is, if this server has a window and can be sent a command.
+fn Hub.next_turn(self, server: Str) -> Text? {
+  zone = @zones.at(server)
+  if zone.window is some(window) and not @is_behind(zone) { window.next_turn() } else { none }
+}
+
+// Shares out the room in a server's window.
+fn Hub.give_turns(edit self, server: Str, now: MonotonicTime) {
+  claim @next_turn(server) is none
+  claim every name: Text {
+    @is_unchanged(name, old self) or (old self).holds_for(server, name)
   }
 
-  was_full = delivery.batch.commands.size >= max_held_commands
-  if was_full and @characters.at(name).player is some(link) { @mailroom.wake_reader(link) }
+  while @next_turn(server) is some(name) {
+    invariant every other: Text {
+      @is_unchanged(other, old self) or (old self).holds_for(server, other)
+    }
+
+    if @characters.at(name).phase == :running(server) {
+      if @characters.at(name).commands.held.is_empty() { panic("it's in line with no command") }
+      @deliver(name)
+
+      // If its player has gone, `leave` follows the last command.
+      if @characters.at(name).commands.held.is_empty() { @take_step(name, :check, now) }
+    } else if edit @zones.at_to_edit(server).window is some(window) {
+      window.skip(name)
+    }
+  }
 }
 
 fn Hub.send_orders(edit self, name: Str, orders: [Order]) {
