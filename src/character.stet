@@ -282,8 +282,7 @@ pub fn Character.needs_attention(self, now: MonotonicTime, awaits_turn: Bool) ->
 
   match @phase {
     :unowned(not_before, _) => now >= max(not_before, @retry_at else not_before)
-    :running(_) => not @is_wanted()
-      or not (@commands.held.is_empty() or awaits_turn)
+    :running(_) => (if @commands.held.is_empty() { @player is none } else { not awaits_turn })
       or ((@retry_at else @warning?.until) is some(time) and now >= time)
     :freezing(handover) | :offered(handover, _) => now >= handover.deadline
     :leaving(_, _) | :gone => false

@@ -462,7 +462,7 @@ fn Hub.review(edit self, now: MonotonicTime) {
       }
     }
 
-    @advance(name, now)
+    if review_all or not @only_awaits_turn(name, now) { @advance(name, now) }
   }
 }
 
@@ -470,37 +470,22 @@ fn Hub.names_to_review(self, review_all: Bool, now: MonotonicTime) -> List<Text>
   claim every name: Text {
     result.has(name)
       == (@characters.get(name) is some(character)
-        and (review_all or character.needs_attention(now, @awaits_turn(name, character))))
+        and (review_all or character.needs_attention(now, awaits_turn: false)))
   }
 
   claim every j, name in result { not result[..j].has(name) }
 
-  candidates = @characters.keys_where(
+  @characters.keys_where(
     (_, character) => review_all or character.needs_attention(now, awaits_turn: false)
   )
-  var names = List<Text>()
-  for done, name in candidates {
-    invariant every j, other in names { not names[..j].has(other) }
-    invariant every other: Text {
-      names.has(other)
-        == (candidates[..done].has(other)
-          and @characters.get(other) is some(character)
-          and (review_all or character.needs_attention(now, @awaits_turn(other, character))))
-    }
-
-    character = @characters.at(name)
-    if review_all or character.needs_attention(now, @awaits_turn(name, character)) {
-      names.push(name)
-    }
-  }
-
-  names
 }
 
-fn Hub.awaits_turn(self, name: Str, character: Character) -> Bool {
-  not character.commands.held.is_empty()
-    and character.phase is :running(owner)
+// Whether the character is in line for its server's window, and has nothing else due.
+fn Hub.only_awaits_turn(self, name: Str, now: MonotonicTime) -> Bool {
+  character = @characters.at(name)
+  character.phase is :running(owner)
     and @is_in_line(owner, name)
+    and not character.needs_attention(now, awaits_turn: true)
 }
 
 fn Hub.is_in_line(self, server: Str, name: Str) -> Bool {

@@ -94,5 +94,5 @@ test "a tick doesn't look at characters that are waiting for their turn" {
   var hub = crowded_west(2, now, window_size: 1)
   for name in ["0", "1"] { hub.command(name, "hit", 3, now) }
   hub.disconnect_player("1", hub.characters.at("1").player else panic("there's no player"), now)
-  expect hub.names_to_review(false, now + 1h).is_empty()
+  for name in ["0", "1"] { expect hub.only_awaits_turn(name, now + 1h) }
 }
