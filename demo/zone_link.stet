@@ -1,10 +1,12 @@
-// A zone server's side of its connection to the gateway, including its lease.
+// A zone server's side of its connection to the gateway, including its lease and its window.
 import tasks
 import server/listener
 import ./toy_zone { ToyZone }
 
 const ping_interval = 1s
 const lease = 3s
+const window_size = 1000
+const commands_per_report = window_size / 4
 const max_line_size = 16 << 10
 const nothing_else = tasks.Notify.new()
 
@@ -13,10 +15,10 @@ pub data LeaseExpired {}
 // Plays the game until the connection or the lease ends, when its characters end with it.
 pub fn serve(edit connection: listener.Connection, token: Str, claims: [Text]) {
   // The sign-in counts as the first ping, which the welcome answers.
-  var game = ToyZone { name: "" }, unanswered = Deque<MonotonicTime>()
+  var game = ToyZone { name: "" }, unanswered = Deque<MonotonicTime>(), done_count = 0
   var last_ping = Clock.monotonic(), lease_end = last_ping + lease
   unanswered.push_back(last_ping)
-  connection.send("zone {token}\n")
+  connection.send("zone {token} window {window_size}\n")
   for bounds in claims { connection.send("claim {bounds}\n") }
 
   loop {
@@ -39,6 +41,11 @@ pub fn serve(edit connection: listener.Connection, token: Str, claims: [Text]) {
       Log.line("the gateway said: {line}")
     } else {
       for reply in game.hear(line) { connection.send("{reply}\n") }
+    }
+
+    if line.starts_with("command ") {
+      done_count += 1
+      if done_count % commands_per_report == 0 { connection.send("done {done_count}\n") }
     }
   }
 }
