@@ -78,11 +78,12 @@ The player gets `event TEXT` from the game, and sees nothing of a handover. `int
 **Where the gateway itself ends a connection, it may leave later commands untaken.** It does that for a bad or overlong line, a slow reader, a second sign-in or a shutdown. A bad line, a second sign-in and a shutdown also cut short the commands of a player who has already hung up. Those that are delivered have no gap, and come before any from a newer connection. A player who signs in again is welcomed at once.
 
 ### Zone servers
-The first line is `zone TOKEN`. A line may have 8,192 bytes, and a bad one ends the connection.
+The first line is `zone TOKEN window SIZE`, with a size from 1 to 100,000, or just `zone TOKEN` for no window. A line may have 8,192 bytes, and a bad one ends the connection.
 
 | The server sends | Meaning |
 |-|-|
 | `ping` | Answered by `pong`. Send one every second. |
+| `done COUNT` | How many commands it has applied on this connection, in all. There's no answer. It's a bad line if the count is below its last or above what it was sent, or if it has no window. |
 | `claim X0 Y0 X1 Y1` | Answered by `area …` or `error REASON`. |
 | `at NAME X Y` | A character's position. |
 | `tell NAME TEXT` | An event for its player. |
@@ -104,6 +105,12 @@ The first line is `zone TOKEN`. A line may have 8,192 bytes, and a bad one ends 
 So a handover is `expect`, `freeze`, `offer`, and then either `drop` and `own`, or `forget` and `resume`. The held commands follow `own` or `resume`.
 
 **A server runs characters on a lease.** It has to stop running them all, and close its connection, once 3 seconds have passed since it sent the latest ping that has been answered. Its sign-in counts as the first ping. It also has to stop when the connection ends. A `pong` comes after the lines that were sent before it, so a server that falls seconds behind in reading loses its lease. The gateway drops a server that's silent for 5 seconds, and gives a lost server's characters to nobody for another 4, apart from one whose `frozen` state it has already offered. The rest then come back from the game's storage, so a server should save now and then, and on `freeze`.
+
+**A window keeps an overloaded server within reach.** The server is sent no command while SIZE commands are not yet done. The rest are held, which slows their players and drops nothing. As room comes free, the characters that are waiting take turns, one command each. No other line waits for the window, except that `leave` follows the last command. So the server keeps its lease, and a split can move its characters, whose held commands go to their next owner. With no window, a server that can't keep up falls ever further behind, until its handovers time out and its lease ends.
+
+**To choose a window's size,** take what the server applies in a tenth of a second when it's busy, such as 250 for 2,500 commands a second.
+- A `freeze` can be behind one full window, and its `offer` behind another at the next server. Both have to be worked through well within `--max-hold`, so too large a window brings the timeouts back.
+- Too small a window leaves the server idle. It has to cover what's applied between two `done` lines, plus a round trip to the gateway. So send `done` several times in each window, say every 20 ms. The toy server sends one for each quarter of its window.
 
 ### Operators
 The first line is `operator TOKEN`. Each reply ends with a line that begins with `ok` or `error`. Requests that have arrived are carried out even if the operator hangs up.
@@ -132,8 +139,9 @@ These hold for every input. "Sent" means posted in the mailroom for that connect
 **The hub** (src/hub.stet and its parts)
 - Each order that a character's rules return is sent once, in order, to the server that it names, which is connected. Those rules are given the real map, settings and sender, and the time that the hub was given.
 - Commands are sent only to the server that's running the character, in order, numbered without a gap, and none is kept to be sent again. Only a player's current connection adds one, and no handover, failed or not, drops or reorders them.
+- Each command is counted against its server's window, and those that aren't yet done never outnumber its size. Only that server's `done` makes room. A `ping` is answered in the same step, however many commands are held.
 - No handover's id is used twice. A server's count of handovers is exact, so it never has more than 64, and no check holds a character back for that limit while it has fewer. One that's held back is marked for the next tick.
-- A tick calls off every handover whose time is up, and gives the character back to its old owner. It leaves no command held for a running character, unless the server is 256 KB behind. It puts away each running character whose player is done. It finds an owner for each that's due one, if any area's server is connected, and no step puts the next try off by more than 2 seconds.
+- A tick calls off every handover whose time is up, and gives the character back to its old owner. It leaves no command held for a running character, unless the server is 256 KB behind or the character is in line for its window. It puts away each running character whose player is done. It finds an owner for each that's due one, if any area's server is connected, and no step puts the next try off by more than 2 seconds.
 - No handover, split or tick sends a player anything or ends their connection. An event reaches a player just when it comes from their character's owner. When a server is lost, each connected player whose character it owned is sent `interrupted`, once, and no other player is sent anything. Either line ends a connection only if it's 256 KB behind.
 - A check forgets a character only when it has no owner, no player and no commands. No character enters in the gateway's first 4 seconds.
 
@@ -153,15 +161,18 @@ When a player hangs up, or an operator makes a request or hangs up, the hub chec
 - That the hub starts with the flags' settings and the clock's time.
 - That a tick comes every 50 ms with the clock's time, and looks at every character after the map has changed, and at each that's waiting for a handover.
 - That the hub hears of each connection's end, that a good ticket or token is accepted, and that nothing outside the hub closes a player's connection without cause.
+- That the characters in line for a window take fair turns, get all the room that comes free, and don't delay a handover.
 - Prediction, flow control, what operators see, and that hanging up loses no commands. That includes keeping the player until their last command has been read.
 
 That a real zone server keeps to its lease is up to that server. The limits in package.stet keep the gateway from saving anything.
 
-The chaos test runs the hub against toy servers over wires that lag and get cut, with two players and with 140, which reaches the limit on handovers. It judges ownership and commands by what the servers see, and expects each player's mail exactly. A referee that shares no code with the gateway checks each line to a server: the commands' numbers, the margin, ids, offers and leases, and how long commands and handovers wait.
+The chaos test runs the hub against toy servers over wires that lag and get cut, with and without windows, with a few players and with 140, which reaches the limit on handovers. It judges ownership and commands by what the servers see, and expects each player's mail exactly. A referee that shares no code with the gateway checks each line to a server: the commands' numbers, the margin, ids, offers, leases, windows and turns, where a character enters, and how long commands, handovers and ownerless characters wait.
 
 One test draws ways for a player to hang up, on a simulated network, and test/hang_up.stet tries some on real sockets. Reading on after a reset needs a system that keeps what had arrived, as Linux does. Another draws traffic in both directions, to show that neither waits for the other, and test/busy_server.stet tries a server that's behind in reading.
+
+test/overload.stet has 300 players send 3,000 commands a second to a server that applies 2,500, with a window of 250. It expects a split to move half of them within 2 seconds, and the server to keep its lease if there's no split.
 
 test/crowd.stet walks a crowd over a border on real sockets, and then splits the area under it, on a map of 1,000 areas. With 900 players who each sent five 1 KB commands a second, the slowest round trip took about 20 ms. With 5,000 it took 0.4 s, and the split 2 to 4 s. With 10,000 the gateway's one core was overloaded: the slowest took 1 to 2 s, the split 20 to 30 s, and it used about 230 MB.
 
 ## The files
-In src/, **atlas**, **character** and **motion** are the rules, and use no network or clock. **hub** applies each message to them and posts the results in the **mailroom**. The **_specs** files define the terms that claims use. **player_port** and **control_port** handle connections, and share the hub through **gateway**, which gives each connection a second task to send its mail. **inbox** goes on taking a connection's lines after its peer has hung up. demo/ has the toy zone server.
+In src/, **atlas**, **character**, **motion** and **window** are the rules, and use no network or clock. **hub** applies each message to them and posts the results in the **mailroom**. The **_specs** files define the terms that claims use. **player_port** and **control_port** handle connections, and share the hub through **gateway**, which gives each connection a second task to send its mail. **inbox** goes on taking a connection's lines after its peer has hung up. demo/ has the toy zone server.
