@@ -85,13 +85,19 @@ fn Hub.take_step(edit self, name: Str, cause: Cause, now: MonotonicTime) {
       edit zone = @zones.at_to_edit(ended.from)
       zone.outgoing_handovers -= 1
       zone.departing = proof_only(zone.departing.without(name))
-      if has_moved and edit zone.window is some(window) { window.forget(name) }
     }
     else => {}
   }
 
   if is_gone { @characters.remove(name) }
+  if has_moved and earlier is some(ended) { @leave_line(ended.from, name) }
   @send_orders(name, orders)
+}
+
+fn Hub.leave_line(edit self, server: Str, name: Str) {
+  claim @keeps_others_in_line(name, old self)
+
+  if edit @zones.at_to_edit(server).window is some(window) { window.forget(name) }
 }
 
 fn Hub.surroundings(self, name: Str, now: MonotonicTime) -> Surroundings {

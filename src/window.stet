@@ -69,6 +69,10 @@ pub fn Window.skip(edit self, name: Str) {
 }
 
 pub fn Window.forget(edit self, name: Str) {
+  claim every other: Text {
+    @is_waiting(other) == ((old self).is_waiting(other) and other != name)
+  }
+
   @waiting.remove(name)
   @skipped.remove(name)
 }
