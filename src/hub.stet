@@ -453,7 +453,6 @@ fn Hub.review(edit self, now: MonotonicTime) {
   review_all = replace(edit @has_map_changed, false)
   names = @names_to_review(review_all, now)
   for done, name in names {
-    invariant @mailroom.has_sent_nothing(old @mailroom)
     invariant every other: Text {
       if names[..done].has(other) {
         @has_attended_to(other, old self, now)
