@@ -5,14 +5,25 @@ pub const max_areas = 1000
 
 pub data Area { bounds: Rectangle, server: Text }
 
-// An area's id is its place in `areas`. None is ever removed, so a server that reconnects finds its
-// areas as it left them, even if they came from a split.
-pub type Atlas { pub readonly areas: List<Area> = [], pub readonly online: Set<Text> = Set() }
+// A server keeps its areas while it's offline, so it finds them again when it reconnects, even if
+// they came from a split.
+pub type Atlas {
+  pub readonly areas: Map<Size, Area> = Map(),  // by id, and in order of id
+  pub readonly next_id: Size = 0,
+  pub readonly online: Set<Text> = Set(),
+}
   // No two areas overlap.
   claim every i, a in @areas {
     every j, b in @areas { i == j or not a.bounds.overlaps(b.bounds) }
   }
   claim every method except [connect, disconnect] { identical(@online, old @online) }
+
+  // No id is used twice.
+  claim every id, _ in @areas { id < @next_id }
+  claim every method {
+    @next_id >= old @next_id
+      and every id, _ in @areas { (old @areas).has(id) or id >= old @next_id }
+  }
 
 pub table Refusal | words: Str {
   overlap         | "overlaps another area"
@@ -40,16 +51,16 @@ pub spec fn Atlas.is_nearest_served(self, id: Int, area: Area, point: Point) -> 
 }
 
 pub spec fn Atlas.is_within_margin(self, server: Str, point: Point, margin: Int) -> Bool {
-  any area in @areas { area.server == server and distance(area, point) <= margin }
+  any _, area in @areas { area.server == server and distance(area, point) <= margin }
 }
 
 pub spec fn Atlas.serves(self, server: Str, point: Point) -> Bool {
-  @online.has(server) and any area in @areas { area.server == server and area.bounds.has(point) }
+  @online.has(server) and any _, area in @areas { area.server == server and area.bounds.has(point) }
 }
 
 // No point is in two areas.
 pub proof fn areas_share_no_point(atlas: Atlas, i: Size, j: Size, point: Point) {
-  require i < j < atlas.areas.size
+  require i != j and atlas.areas.has(i) and atlas.areas.has(j)
 
   claim not (atlas.areas[i].bounds.has(point) and atlas.areas[j].bounds.has(point))
 }
@@ -58,24 +69,24 @@ pub proof fn areas_share_no_point(atlas: Atlas, i: Size, j: Size, point: Point) 
 // the two servers has them.
 pub proof fn pacing_stays_put(
   atlas: Atlas,
-  a: Area,
-  b: Area,
+  i: Size,
+  j: Size,
   border: Point,
   point: Point,
   margin: Distance,
 ) {
-  require atlas.areas.has(a) and atlas.areas.has(b)
-  require distance(a, border) == 0 and distance(b, border) == 0
+  require atlas.areas.has(i) and atlas.areas.has(j)
+  require distance(atlas.areas[i], border) == 0 and distance(atlas.areas[j], border) == 0
   require (point.x - border.x).abs() <= margin and (point.y - border.y).abs() <= margin
 
-  claim atlas.next_owner(a.server, point, margin) is none
-  claim atlas.next_owner(b.server, point, margin) is none
+  claim atlas.next_owner(atlas.areas[i].server, point, margin) is none
+  claim atlas.next_owner(atlas.areas[j].server, point, margin) is none
 }
 
 pub fn Atlas.new() -> Atlas { Atlas {} }
 
 pub fn Atlas.connect(edit self, server: Str) {
-  claim @areas == old @areas
+  claim identical(@areas, old @areas)
   claim every name: Text {
     @online.has(name) == ((old @online).has(name) or name == server)
   }
@@ -84,7 +95,7 @@ pub fn Atlas.connect(edit self, server: Str) {
 }
 
 pub fn Atlas.disconnect(edit self, server: Str) {
-  claim @areas == old @areas
+  claim identical(@areas, old @areas)
   claim every name: Text {
     @online.has(name) == ((old @online).has(name) and name != server)
   }
@@ -95,19 +106,24 @@ pub fn Atlas.disconnect(edit self, server: Str) {
 // Returns the connected server whose area has this point.
 pub fn Atlas.server_at(self, point: Point) -> Text? {
   claim if result is some(server) { @serves(server, point) }
-  claim every area in @areas {
+  claim every _, area in @areas {
     if area.bounds.has(point) and @online.has(area.server) { result == area.server }
   }
 
-  area = try @areas.first_where(area => area.bounds.has(point))
-  if @online.has(area.server) { area.server } else { none }
+  for _, area in @areas {
+    if area.bounds.has(point) {
+      return if @online.has(area.server) { area.server } else { none }
+    }
+  }
+
+  none
 }
 
 // Returns the server for a character that has no owner. Nobody may ever serve the ground that it's
 // on, so this goes by the nearest area whose server is connected.
 pub fn Atlas.first_owner(self, point: Point) -> Text? {
   // Nobody is left waiting while any area's server is connected.
-  claim (result is not none) == any area in @areas { @online.has(area.server) }
+  claim (result is not none) == any _, area in @areas { @online.has(area.server) }
   claim if result is some(server) {
     any id, area in @areas {
       area.server == server and @is_nearest_served(id, area, point)
@@ -115,12 +131,30 @@ pub fn Atlas.first_owner(self, point: Point) -> Text? {
   }
 
   // On a connected server's ground, it's that server.
-  claim every area in @areas {
+  claim every _, area in @areas {
     if area.bounds.has(point) and @online.has(area.server) { result == area.server }
   }
 
-  area = try @areas.min_by(area => (not @online.has(area.server), area.bounds.steps_from(point)))
-  if @online.has(area.server) { area.server } else { none }
+  var nearest: (Int, Size)? = none  // its steps and its id
+  for id, area in @areas {
+    invariant if nearest is some((steps, best)) {
+      @areas.get(best) is some(found)
+        and @online.has(found.server)
+        and steps == found.bounds.steps_from(point)
+    }
+
+    invariant every seen, other in @areas {
+      if not _rest.has(seen) and @online.has(other.server) {
+        nearest is some(best) and best <= (other.bounds.steps_from(point), seen)
+      }
+    }
+
+    rank = (area.bounds.steps_from(point), id)
+    if (nearest is not some(best) or rank < best) and @online.has(area.server) { nearest = rank }
+  }
+
+  (_, id) = try nearest
+  @areas[id].server
 }
 
 // Returns the server that a character at `point` should be handed to, or none if it should stay
@@ -130,24 +164,24 @@ pub fn Atlas.next_owner(self, owner: Str, point: Point, margin: Distance) -> Tex
   claim result == if @is_within_margin(owner, point, margin) { none } else { @server_at(point) }
   claim result != owner
 
-  if @areas.any(area => area.bounds.is_near(point, margin) and area.server == owner) { return none }
+  if @areas.any((_, area) => area.bounds.is_near(point, margin) and area.server == owner) {
+    return none
+  }
+
   @server_at(point)
 }
 
 // Gives `server` a new area, and returns its id. A server may also repeat a claim of its own, or
 // stand in for one that's offline by claiming exactly that server's area.
 pub fn Atlas.claim_area(edit self, server: Str, bounds: Rectangle) -> Size fails Refusal {
-  claim if succeeds {
-    result < @areas.size and @areas[result] == Area { bounds, server }
-  }
+  claim if succeeds { @areas.get(result) == Area { bounds, server } }
 
   // Nothing is taken from a server that's connected.
-  claim @areas.size >= old @areas.size
   claim every id, area in old @areas {
-    @areas[id].bounds == area.bounds and if @online.has(area.server) { @areas[id] == area }
+    @areas.get(id)?.bounds == area.bounds and if @online.has(area.server) { @areas.get(id) == area }
   }
 
-  if @areas.find_where(area => area.bounds.overlaps(bounds)) is some(id) {
+  if @find_overlap(bounds) is some(id) {
     Area { bounds: taken, server: holder } = @areas[id]
     if taken != bounds or (holder != server and @online.has(holder)) { fail :overlap }
     @areas[id].server = server
@@ -155,16 +189,35 @@ pub fn Atlas.claim_area(edit self, server: Str, bounds: Rectangle) -> Size fails
   }
 
   if @areas.size >= max_areas { fail :too_many_areas }
-  @areas.push(Area { bounds, server })
-  @areas.size - 1
+  @add(Area { bounds, server })
+}
+
+fn Atlas.find_overlap(self, bounds: Rectangle) -> Size? {
+  for id, area in @areas {
+    if area.bounds.overlaps(bounds) { return id }
+  }
+
+  none
+}
+
+// Returns the new area's id.
+fn Atlas.add(edit self, take area: Area) -> Size {
+  proved require every _, other in @areas { not other.bounds.overlaps(area.bounds) }
+
+  id = @next_id
+  @next_id += 1
+  @areas[id] = area
+  id
 }
 
 // Cuts an area in two and gives the part above the line to `server`. Returns that part's id.
 pub fn Atlas.split(edit self, id: Size, axis: Axis, line: Coordinate, server: Str) -> Size
     fails Refusal {
-  claim if fails { @areas == old @areas }
+  claim if fails { identical(self, old self) }
   claim if succeeds {
-    result == old @areas.size and @areas.size == result + 1 and @areas[result].server == server
+    result == old @next_id
+      and @areas.size == old @areas.size + 1
+      and @areas[result].server == server
   }
 
   // The part below the line keeps its server.
@@ -177,7 +230,7 @@ pub fn Atlas.split(edit self, id: Size, axis: Axis, line: Coordinate, server: St
 
   // It's refused only for one of these reasons.
   claim succeeds
-    == (id < old @areas.size
+    == ((old @areas).has(id)
       and (old @areas)[id].bounds.cut(axis, line) is not none
       and @online.has(server)
       and old @areas.size < max_areas)
@@ -190,13 +243,12 @@ pub fn Atlas.split(edit self, id: Size, axis: Axis, line: Coordinate, server: St
     }
   }
 
-  claim every other, area in old @areas { other == id or @areas[other] == area }
+  claim every other, area in old @areas { other == id or @areas.get(other) == area }
 
   area = @areas.get(id) else fail :no_such_area
   (lower, upper) = area.bounds.cut(axis, line) else fail :misses_area
   if not @online.has(server) { fail :no_such_server }
   if @areas.size >= max_areas { fail :too_many_areas }
   @areas[id].bounds = lower
-  @areas.push(Area { bounds: upper, server })
-  @areas.size - 1
+  @add(Area { bounds: upper, server })
 }
