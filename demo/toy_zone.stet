@@ -33,7 +33,7 @@ pub fn ToyZone.hear(edit self, line: Str) -> List<Text> {
       @remove(name, :running)
       return ["left {name}"]
     }
-    ["welcome" | "area" | "expect" | "pong", ..] => {}
+    ["welcome" | "area" | "vacate" | "expect" | "pong", ..] => {}
     else => panic("the gateway said: {line}")
   }
 

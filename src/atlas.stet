@@ -58,6 +58,14 @@ pub spec fn Atlas.serves(self, server: Str, point: Point) -> Bool {
   @online.has(server) and any _, area in @areas { area.server == server and area.bounds.has(point) }
 }
 
+spec fn Atlas.is_claimed(self, point: Point) -> Bool {
+  any _, area in @areas { area.bounds.has(point) }
+}
+
+spec fn Atlas.has_same_ground(self, other: Atlas) -> Bool {
+  every point: Point { @is_claimed(point) == other.is_claimed(point) }
+}
+
 // No point is in two areas.
 pub proof fn areas_share_no_point(atlas: Atlas, i: Size, j: Size, point: Point) {
   require i != j and atlas.areas.has(i) and atlas.areas.has(j)
@@ -251,4 +259,20 @@ pub fn Atlas.split(edit self, id: Size, axis: Axis, line: Coordinate, server: St
   if @areas.size >= max_areas { fail :too_many_areas }
   @areas[id].bounds = lower
   @add(Area { bounds: upper, server })
+}
+
+// Gives a whole area to `server`. Returns the server that had it, which may be the same one.
+pub fn Atlas.move(edit self, id: Size, server: Str) -> Text fails Refusal {
+  claim succeeds == ((old @areas).has(id) and @online.has(server))
+  claim if fails { identical(self, old self) }
+  claim if succeeds {
+    result == (old @areas)[id].server and @areas.get(id) == Area { ..(old @areas)[id], server }
+  }
+
+  claim every other: Size { other == id or @areas.get(other) == (old @areas).get(other) }
+  claim @has_same_ground(old self)
+
+  if not @areas.has(id) { fail :no_such_area }
+  if not @online.has(server) { fail :no_such_server }
+  replace(edit @areas[id].server, server)
 }

@@ -29,6 +29,7 @@ pub fn Hub.hear_operator(edit self, link: Link, request: OperatorRequest?, now: 
     }
     :locate(name) => @locate(name)
     :split(area, axis, line, server) => @split(area, axis, line, server)
+    :move(area, server) => @move(area, server)
     :watch => {
       @watchers.push_unique(link)
       "ok"
@@ -81,6 +82,22 @@ fn Hub.split(edit self, area: Size, axis: Axis, line: Coordinate, server: Str) -
   @announce_area(area)
   @announce_area(new_area)
   "ok {new_area}"
+}
+
+fn Hub.move(edit self, area: Size, server: Str) -> Text {
+  holder = @atlas.edit_value(atlas => atlas.move(area, server)) catch refusal {
+    return "error {refusal.words}"
+  }
+
+  if holder != server { @announce_transfer(area, vacated: area, holder) }
+  "ok"
+}
+
+// Ground that `holder` had as the area `vacated` now belongs to `area`.
+fn Hub.announce_transfer(edit self, area: Size, vacated: Size, holder: Str) {
+  @has_map_changed = true
+  @announce_area(area)
+  @tell_zone(holder, "vacate {vacated}")
 }
 
 fn Hub.tell_watchers(edit self, news: Str) {

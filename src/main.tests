@@ -947,3 +947,62 @@ test "a server that sends no done is kept, and a player who is slowed by it lose
     expect heard == numbered_lines(140, n => "command ann {n} c{n}") + "leave ann\n"
   })
 }
+
+const all_servers: [Str; 4] = ["west", "east", "north", "spare"]
+
+// West, east and north hold areas 0 to 2, and spare holds none. Ann is on west at 75 5, and the
+// operator is watching.
+fn with_four_servers(scene: fn()) {
+  with_ann_in_the_west(() => {
+    add_the_north()
+    _ = dial_in("spare")
+    sign_in_operator()
+    expect send("olga", "watch\n") == "ok\n" and send("west", "at ann 75 5\n") == ""
+    expect_only_pongs(all_servers)
+    scene()
+  })
+}
+
+fn ask(request: Str) -> Text { send("olga", "{request}\n") }
+
+test "an area is moved to another server, and its players follow" {
+  with_four_servers(() => {
+    expect ask("move 0 spare") == "ok\n"
+    expect send("west", "frozen ann 1 75 5 hp=7\n") == "vacate 0\nfreeze ann 1\n"
+    expect send("ann", "during\n") == ""
+    expect send("spare", "ready ann 1\n").lines() == [
+      "area 0 0 0 100 100",
+      "expect ann 75 5",
+      "offer ann 1 75 5 hp=7",
+      "own ann",
+      "command ann 1 during",
+    ]
+
+    expect receive("west") == "drop ann\n" and receive("ann") == ""
+    expect ask("move 0 spare") == "moved ann west spare\nok\n"
+    expect ask("move 9 nobody") == "error no such area\n"
+    expect ask("move 0 nobody") == "error no such server\n"
+    expect_only_pongs(all_servers)
+  })
+}
+
+test "an area is moved from an offline server, which isn't told of it when it returns" {
+  with_four_servers(() => {
+    close("east")
+    expect ask("move 1 east") == "down east\nerror no such server\n"
+    expect ask("move 1 spare") == "ok\n" and receive("spare") == "area 1 100 0 200 100\n"
+    expect dial_in("east") == "welcome east\n"
+  })
+}
+
+test "a handover is called off if a move has made it needless, or sent it elsewhere" {
+  with_four_servers(() => {
+    _ = send("west", "at ann 150 5\nfrozen ann 1 150 5 hp=7\n")
+    _ = receive("east")
+    server = each("west", "spare")
+    expect ask("move 1 {server}") == "ok\n" and receive(server) == "area 1 100 0 200 100\n"
+    expect send("east", "ready ann 1\n") == "vacate 1\nforget ann\n"
+    expect receive("west") == "resume ann\n"
+    expect receive("olga") == "stayed ann west east turned_back\n"
+  })
+}

@@ -18,6 +18,7 @@ pub type OperatorRequest =
   | status
   | locate(name: Text)
   | split(area: Size, axis: Axis, line: Coordinate, server: Text)
+  | move(area: Size, server: Text)
   | watch
 
 // Returns none if the line has a control character, since with a CR, say, a part of it could pass
@@ -62,12 +63,9 @@ pub fn parse_operator_request(line: Str) -> OperatorRequest? {
   match line.words().list() {
     ["status"] => :status
     ["where", name] => :locate(name)
-    ["split", area, axis, at, server] => :split(
-      try Size.of(try area.to_int()),
-      try Axis.from_name(axis),
-      try parse_coordinate(at),
-      server,
-    )
+    ["split", area, axis, at, server] =>
+      :split(try parse_area_id(area), try Axis.from_name(axis), try parse_coordinate(at), server)
+    ["move", area, server] => :move(try parse_area_id(area), server)
     ["watch"] => :watch
     else => none
   }
@@ -105,6 +103,8 @@ fn after_words(line: Str, count: Size) -> Str? {
   for _ in 0..count { rest = try rest.cut(' ').1 }
   rest
 }
+
+fn parse_area_id(word: Str) -> Size? { Size.of(try word.to_int()) }
 
 fn parse_coordinate(word: Str) -> Coordinate? { Coordinate.of(try word.to_int()) }
 
