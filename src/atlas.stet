@@ -58,6 +58,10 @@ pub spec fn Atlas.serves(self, server: Str, point: Point) -> Bool {
   @online.has(server) and any _, area in @areas { area.server == server and area.bounds.has(point) }
 }
 
+pub spec fn Atlas.has_ground(self, server: Str) -> Bool {
+  any _, area in @areas { area.server == server }
+}
+
 spec fn Atlas.is_claimed(self, point: Point) -> Bool {
   any _, area in @areas { area.bounds.has(point) }
 }
@@ -167,16 +171,31 @@ pub fn Atlas.first_owner(self, point: Point) -> Text? {
 
 // Returns the server that a character at `point` should be handed to, or none if it should stay
 // with `owner`. It stays while it's within the margin of any of its owner's areas, and also where
-// there's nobody to take it.
+// there's nobody to take it. But if the owner has no areas, it goes wherever it would enter.
 pub fn Atlas.next_owner(self, owner: Str, point: Point, margin: Distance) -> Text? {
-  claim result == if @is_within_margin(owner, point, margin) { none } else { @server_at(point) }
+  claim result
+    == if @is_within_margin(owner, point, margin) {
+      none
+    } else if @has_ground(owner) {
+      @server_at(point)
+    } else {
+      @first_owner(point)
+    }
+
   claim result != owner
+  claim if result is some(server) { @online.has(server) and @has_ground(server) }
+
+  // Nobody is left behind on a server with no areas while any area's server is connected.
+  claim if result is none and not @has_ground(owner) {
+    every _, area in @areas { not @online.has(area.server) }
+  }
 
   if @areas.any((_, area) => area.bounds.is_near(point, margin) and area.server == owner) {
     return none
   }
 
-  @server_at(point)
+  if @server_at(point) is some(server) { return server }
+  if @areas.any((_, area) => area.server == owner) { none } else { @first_owner(point) }
 }
 
 // Gives `server` a new area, and returns its id. A server may also repeat a claim of its own, or

@@ -79,3 +79,14 @@ test "a character with no owner goes to the nearest area whose server is connect
   expect atlas.first_owner(at(100, 0)) is none
   expect Atlas().first_owner(at(0, 0)) is none
 }
+
+test "a character whose owner has no areas goes where it would enter, if there's anywhere" {
+  var atlas = west_and_east()
+  atlas.connect("spare")
+  expect atlas.next_owner("spare", at(105, 5), 10) == "east"
+  expect atlas.next_owner("spare", at(-30, 150), 10) == "west"
+  atlas.disconnect("east")
+  expect atlas.next_owner("spare", at(150, 5), 10) == "west"
+  atlas.disconnect("west")
+  expect atlas.next_owner("spare", at(150, 5), 10) is none
+}

@@ -1,5 +1,5 @@
 // Runs the hub against toy zone servers, over wires that lag and get cut, while players wander,
-// come and go, and an operator splits the map. The rules are judged by what the servers and the
+// come and go, and an operator changes the map. The rules are judged by what the servers and the
 // players see.
 import random
 import /demo/toy_zone { ToyZone }
@@ -40,6 +40,7 @@ data World {
   players: List<Player>,
   referee: Referee,
   news: Text = "",
+  is_reshaped: Bool = false,  // whether the operator does more than split
 }
 
 fn World.new(player_count: Size) -> World {
@@ -260,14 +261,22 @@ fn World.take_step(edit self, step: Int, edit rng: random.Rng) {
     484..=486 => @servers[server].game.refuses_offers = rng.below(3) == 0
     487 => {
       axis = if rng.below(2) == 0 { "x" } else { "y" }
-      line = "split {rng.below(5)} {axis} {rng.below(40)} {@servers[server].game.name}"
-      request = protocol.parse_operator_request(line) else panic("a bad split")
-      @hub.hear_operator(@operator, request, @now)
+      @ask("split {rng.below(5)} {axis} {rng.below(40)} {@servers[server].game.name}")
     }
     488..=489 => @meddle(server, copy @players[player].name)
     else => @dial_in(server)
   }
 
+  @check()
+}
+
+fn World.ask(edit self, line: Str) {
+  request = protocol.parse_operator_request(line) else panic("a bad request: {line}")
+  @hub.hear_operator(@operator, request, @now)
+}
+
+fn World.reshape(edit self, edit rng: random.Rng) {
+  @ask("move {rng.below(5)} {@servers[rng.below(3)].game.name}")
   @check()
 }
 
@@ -293,7 +302,11 @@ fn World.settle(edit self) {
 
 fn World.run_chaos(edit self, seed: u64, step_count: Size) {
   var rng = random.new(seed)
-  for step in 0..step_count { @take_step(step, edit rng) }
+  for step in 0..step_count {
+    @take_step(step, edit rng)
+    if @is_reshaped and rng.below(40) == 0 { @reshape(edit rng) }
+  }
+
   @settle()
 
   for player in copy @players {
@@ -371,4 +384,21 @@ test "the same rules hold for a crowd that waits for windows" (seed: CrowdSeed) 
   world.set_windows(east: 100, north: 10)
   world.sign_everyone_in()
   world.run_chaos(seed, 600)
+}
+
+// Returns what the operator saw.
+fn run_reshaped(seed: u64, east: SmallWindow, north: SmallWindow) -> Text {
+  var world = World { ..World(4), is_reshaped: true }
+  world.set_windows(east, north)
+  world.sign_everyone_in()
+  world.run_chaos(seed, 2000)
+  world.news
+}
+
+test "the same rules hold while the map is reshaped" (
+  seed: u64,
+  east: SmallWindow,
+  north: SmallWindow,
+) {
+  _ = run_reshaped(seed, east, north)
 }

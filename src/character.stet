@@ -186,7 +186,7 @@ pub fn Character.hear(edit self, server: Str, report: Report, around: Surroundin
         and server == handover.to
         and report == :ready(handover.id)
         and @owner() == server
-        and around.atlas.serves(server, @position)
+        and is_due(handover, @position, around)
         and not around.atlas.is_within_margin(from, @position, around.rules.margin))
   }
 

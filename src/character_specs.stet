@@ -73,9 +73,12 @@ spec fn reported_position(character: Character, server: Str, report: Report) -> 
 }
 
 // Whether a character at this position is past its owner's margin, and on the next server's ground.
+// If its owner has no areas, it's enough that it would enter at the next server.
 spec fn is_due(handover: Handover, position: Point, around: Surroundings) -> Bool {
   not around.atlas.is_within_margin(handover.from, position, around.rules.margin)
-    and around.atlas.serves(handover.to, position)
+    and (around.atlas.serves(handover.to, position)
+      or (not around.atlas.has_ground(handover.from)
+        and around.atlas.first_owner(position) == handover.to))
 }
 
 // The only server that may be running the character, for all that the gateway has heard. This

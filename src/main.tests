@@ -1006,3 +1006,37 @@ test "a handover is called off if a move has made it needless, or sent it elsewh
     expect receive("olga") == "stayed ann west east turned_back\n"
   })
 }
+
+// The character has been told to freeze at this place, and both servers do their parts.
+fn hand_over(name: Str, id: Int, place: Str, from: Str, to: Str) {
+  expect send(from, "frozen {name} {id} {place} hp=7\n") == ""
+  expect send(to, "ready {name} {id}\n") == "offer {name} {id} {place} hp=7\nown {name}\n"
+}
+
+test "a character off the map stays while its owner holds any area, and then goes to the nearest" {
+  with_four_servers(() => {
+    expect send("west", "at ann -30 150\n") == ""
+    expect ask("split 0 y 1 west") == "ok 3\n" and ask("move 3 spare") == "ok\n"
+    expect receive("west") == "area 0 0 0 100 1\narea 3 0 1 100 100\nvacate 3\n"
+    expect ask("move 0 spare") == "ok\n"
+    expect receive("west") == "vacate 0\nfreeze ann 1\n"
+    expect receive("north") == "expect ann -30 150\n"
+    hand_over("ann", 1, "-30 150", from: "west", to: "north")
+  })
+}
+
+test "a character stays on a server with no areas only until some area is served" {
+  with_ann_in_the_west(() => {
+    sign_in_operator()
+    expect ask("move 0 east") == "ok\n"
+    expect receive("west") == "vacate 0\nfreeze ann 1\n"
+    close("east")
+    wait(3s)
+    _ = send("ann", "look\n")
+    expect send("west", "ping\n") == "resume ann\ncommand ann 1 look\npong\n"
+    _ = dial_in("spare")
+    expect send("spare", "claim 500 0 600 100\n") == "area 2 500 0 600 100\nexpect ann 0 0\n"
+    expect receive("west") == "freeze ann 2\n"
+    hand_over("ann", 2, "0 0", from: "west", to: "spare")
+  })
+}

@@ -68,10 +68,13 @@ fn Referee.nearest_server(self, spot: Spot) -> Text? {
 
 pub fn Referee.owner(self, name: Str) -> Text? { @tracks.get(name)?.owner }
 
+fn Referee.has_plot(self, server: Str) -> Bool { @plots.any((_, plot) => plot.server == server) }
+
 // Returns the server that the character belongs with, if it's past its owner's margin.
 pub fn Referee.destination(self, name: Str) -> Text? {
   track = @tracks[name]
   spot = try track.spot
+  if track.owner is some(owner) and not @has_plot(owner) { return @nearest_server(spot) }
   if @plots.any((_, plot) => track.owner == plot.server and plot.is_within(@margin, spot)) {
     return none
   }
@@ -113,6 +116,7 @@ pub fn Referee.note_sent(edit self, server: Str, line: Str, now: MonotonicTime) 
       low: spot(x0, y0),
       high: spot(x1, y1),
     }
+    ["vacate", id] => if @plots.get(id)?.server == server { @plots.swap_remove(id) }
     ["enter", name, x, y, ..] => {
       expect @nearest_server(spot(x, y)) == server
       edit track = @tracks[name]
