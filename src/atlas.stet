@@ -31,6 +31,7 @@ pub table Refusal | words: Str {
   no_such_area    | "no such area"
   no_such_server  | "no such server"
   misses_area     | "the line misses the area"
+  not_a_rectangle | "not a rectangle"
 }
 
 // How far the point is from the area, along the axis on which it's farther.
@@ -294,4 +295,35 @@ pub fn Atlas.move(edit self, id: Size, server: Str) -> Text fails Refusal {
   if not @areas.has(id) { fail :no_such_area }
   if not @online.has(server) { fail :no_such_server }
   replace(edit @areas[id].server, server)
+}
+
+// Adds the area `other` to the area `id`, which keeps its server. Returns the server that had
+// `other`.
+pub fn Atlas.merge(edit self, id: Size, other: Size) -> Text fails Refusal {
+  claim succeeds
+    == ((old @areas).get(id) is some(kept)
+      and (old @areas).get(other) is some(added)
+      and kept.bounds.join(added.bounds) is not none
+      and @online.has(kept.server))
+
+  claim if fails { identical(self, old self) }
+  claim if succeeds {
+    result == (old @areas)[other].server
+      and not @areas.has(other)
+      and @areas.get(id)?.server == (old @areas)[id].server
+  }
+
+  claim every third: Size {
+    third == id or third == other or @areas.get(third) == (old @areas).get(third)
+  }
+
+  claim @has_same_ground(old self)
+
+  kept = copy @areas.get(id) else fail :no_such_area
+  added = copy @areas.get(other) else fail :no_such_area
+  whole = kept.bounds.join(added.bounds) else fail :not_a_rectangle
+  if not @online.has(kept.server) { fail :no_such_server }
+  @areas.retain((each, _) => each != other)
+  @areas[id].bounds = whole
+  added.server
 }

@@ -90,3 +90,42 @@ test "a character whose owner has no areas goes where it would enter, if there's
   atlas.disconnect("west")
   expect atlas.next_owner("spare", at(150, 5), 10) is none
 }
+
+// Every rectangle that fits in a square of three by three.
+fn each_small_rectangle() -> Rectangle {
+  (x, y) = (each(0..3), each(0..3))
+  rectangle(x, y, each(x + 1..4), each(y + 1..4))
+}
+
+fn cells(bounds: Rectangle) -> Int {
+  (bounds.high.x - bounds.low.x) * (bounds.high.y - bounds.low.y)
+}
+
+test "two areas merge just when they fill the rectangle around them" {
+  (a, b) = (each_small_rectangle(), each_small_rectangle())
+  var atlas = Atlas()
+  atlas.connect("west")
+  _ = atlas.claim_area("west", a)
+  other = if a.overlaps(b) { 0 } else { atlas.claim_area("east", b) }
+  around = Rectangle {
+    low: at(min(a.low.x, b.low.x), min(a.low.y, b.low.y)),
+    high: at(max(a.high.x, b.high.x), max(a.high.y, b.high.y)),
+  }
+
+  if other == 1 and cells(a) + cells(b) == cells(around) {
+    expect atlas.merge(0, other) == "east"
+    expect atlas.areas.values() == [Area { bounds: around, server: "west" }]
+  } else {
+    expect atlas.merge(0, other) fails :not_a_rectangle
+  }
+}
+
+test "a merge on a full map makes room for one area, with a new id, and keeps the others in order" {
+  var atlas = Atlas()
+  atlas.connect("west")
+  for x in 0..max_areas { _ = atlas.claim_area("west", rectangle(x, 0, x + 1, 2)) }
+  expect atlas.merge(1, 0) == "west"
+  expect atlas.split(5, :y, 1, "west") == 1000
+  expect atlas.split(6, :y, 1, "west") fails :too_many_areas
+  expect atlas.areas.keys() == List.filled_by(max_areas, index => index + 1)
+}

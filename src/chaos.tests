@@ -276,7 +276,14 @@ fn World.ask(edit self, line: Str) {
 }
 
 fn World.reshape(edit self, edit rng: random.Rng) {
-  @ask("move {rng.below(5)} {@servers[rng.below(3)].game.name}")
+  (area, other_area) = (rng.below(6), rng.below(6))
+  server = copy @servers[rng.below(3)].game.name
+  @ask(match rng.below(4) {
+    0 => "move {area} {server}"
+    1 => "split {area} y {rng.below(40)} {server}"
+    else => "merge {area} {other_area}"
+  })
+
   @check()
 }
 

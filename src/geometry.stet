@@ -67,3 +67,31 @@ pub fn Rectangle.cut(self, axis: Axis, line: Coordinate) -> (Rectangle, Rectangl
 
   (try Rectangle.between(@low, lower_end), try Rectangle.between(upper_start, @high))
 }
+
+// Returns the rectangle that the two make, or none unless they share the whole of a side.
+pub fn Rectangle.join(self, other: Rectangle) -> Rectangle? {
+  claim if result is some(whole) {
+    every point: Point { whole.has(point) == (@has(point) or other.has(point)) }
+  }
+
+  // Any cut can be undone, in either order.
+  claim every whole: Rectangle {
+    every axis: Axis {
+      every line: Coordinate {
+        if whole.cut(axis, line) is some(parts)
+            and (parts == (self, other) or parts == (other, self)) {
+          result == whole
+        }
+      }
+    }
+  }
+
+  if @leads_into(other) { return Rectangle { low: @low, high: other.high } }
+  if other.leads_into(self) { Rectangle { low: other.low, high: @high } } else { none }
+}
+
+// Whether one of its high sides is exactly a low side of the next.
+fn Rectangle.leads_into(self, next: Rectangle) -> Bool {
+  (@high.x == next.low.x and @low.y == next.low.y and @high.y == next.high.y)
+    or (@high.y == next.low.y and @low.x == next.low.x and @high.x == next.high.x)
+}

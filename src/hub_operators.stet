@@ -30,6 +30,7 @@ pub fn Hub.hear_operator(edit self, link: Link, request: OperatorRequest?, now: 
     :locate(name) => @locate(name)
     :split(area, axis, line, server) => @split(area, axis, line, server)
     :move(area, server) => @move(area, server)
+    :merge(area, other) => @merge(area, other)
     :watch => {
       @watchers.push_unique(link)
       "ok"
@@ -90,6 +91,15 @@ fn Hub.move(edit self, area: Size, server: Str) -> Text {
   }
 
   if holder != server { @announce_transfer(area, vacated: area, holder) }
+  "ok"
+}
+
+fn Hub.merge(edit self, area: Size, other: Size) -> Text {
+  holder = @atlas.edit_value(atlas => atlas.merge(area, other)) catch refusal {
+    return "error {refusal.words}"
+  }
+
+  @announce_transfer(area, vacated: other, holder)
   "ok"
 }
 

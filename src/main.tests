@@ -1040,3 +1040,42 @@ test "a character stays on a server with no areas only until some area is served
     hand_over("ann", 2, "0 0", from: "west", to: "spare")
   })
 }
+
+test "a merge undoes a split, and the id isn't used again" {
+  with_four_servers(() => {
+    expect ask("split 0 x 50 spare") == "ok 3\n"
+    expect receive("west") == "area 0 0 0 50 100\nfreeze ann 1\n"
+    expect receive("spare") == "area 3 50 0 100 100\nexpect ann 75 5\n"
+    hand_over("ann", 1, "75 5", from: "west", to: "spare")
+
+    expect ask("merge 0 3") == "moved ann west spare\nok\n"
+    expect receive("west") == "drop ann\narea 0 0 0 100 100\nexpect ann 75 5\n"
+    expect receive("spare") == "vacate 3\nfreeze ann 2\n"
+    hand_over("ann", 2, "75 5", from: "spare", to: "west")
+
+    expect ask("split 0 x 50 spare") == "moved ann spare west\nok 4\n"
+    expect ask("move 3 west") == "error no such area\n" and receive("ann") == ""
+  })
+}
+
+test "only areas that make a rectangle are merged, and only into a connected server's" {
+  with_four_servers(() => {
+    for pair in ["1 2", "0 0"] { expect ask("merge {pair}") == "error not a rectangle\n" }
+    for pair in ["0 9", "9 0", "9 9"] { expect ask("merge {pair}") == "error no such area\n" }
+    close("east")
+    expect ask("merge 1 0") == "down east\nerror no such server\n"
+    expect ask("merge 1 2") == "error not a rectangle\n"
+    expect ask("merge 0 1") == "ok\n" and receive("west") == "area 0 0 0 200 100\n"
+    expect ask("merge 0 2") == "error not a rectangle\n"
+    expect ask("status").lines().filter(line => line.starts_with("area "))
+      == ["area 0 0 0 200 100 west 1", "area 2 0 100 100 200 north 0"]
+    expect dial_in("east") == "welcome east\n"
+  })
+}
+
+test "a server that holds both areas is told of the larger one first" {
+  with_four_servers(() => {
+    expect ask("move 2 west") == "ok\n" and ask("merge 2 0") == "ok\n"
+    expect receive("west") == "area 2 0 100 100 200\narea 2 0 0 100 200\nvacate 0\n"
+  })
+}

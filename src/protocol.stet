@@ -19,6 +19,7 @@ pub type OperatorRequest =
   | locate(name: Text)
   | split(area: Size, axis: Axis, line: Coordinate, server: Text)
   | move(area: Size, server: Text)
+  | merge(area: Size, other: Size)
   | watch
 
 // Returns none if the line has a control character, since with a CR, say, a part of it could pass
@@ -66,6 +67,7 @@ pub fn parse_operator_request(line: Str) -> OperatorRequest? {
     ["split", area, axis, at, server] =>
       :split(try parse_area_id(area), try Axis.from_name(axis), try parse_coordinate(at), server)
     ["move", area, server] => :move(try parse_area_id(area), server)
+    ["merge", area, other] => :merge(try parse_area_id(area), try parse_area_id(other))
     ["watch"] => :watch
     else => none
   }
