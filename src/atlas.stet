@@ -11,12 +11,18 @@ pub type Atlas {
   pub readonly areas: Map<Size, Area> = Map(),  // by id, and in order of id
   pub readonly next_id: Size = 0,
   pub readonly online: Set<Text> = Set(),
+  pub readonly draining: Set<Text> = Set(),
 }
   // No two areas overlap.
   claim every i, a in @areas {
     every j, b in @areas { i == j or not a.bounds.overlaps(b.bounds) }
   }
   claim every method except [connect, disconnect] { identical(@online, old @online) }
+
+  // A draining server holds no ground, and is draining only until its connection ends.
+  claim every _, area in @areas { not @draining.has(area.server) }
+  claim every server: Text { @online.has(server) or not @draining.has(server) }
+  claim every method except [drain, undrain, disconnect] { identical(@draining, old @draining) }
 
   // No id is used twice.
   claim every id, _ in @areas { id < @next_id }
@@ -32,6 +38,9 @@ pub table Refusal | words: Str {
   no_such_server  | "no such server"
   misses_area     | "the line misses the area"
   not_a_rectangle | "not a rectangle"
+  same_server     | "same server"
+  draining        | "draining"
+  not_draining    | "not draining"
 }
 
 // How far the point is from the area, along the axis on which it's farther.
@@ -61,6 +70,10 @@ pub spec fn Atlas.serves(self, server: Str, point: Point) -> Bool {
 
 pub spec fn Atlas.has_ground(self, server: Str) -> Bool {
   any _, area in @areas { area.server == server }
+}
+
+spec fn Atlas.can_take_ground(self, server: Str) -> Bool {
+  @online.has(server) and not @draining.has(server)
 }
 
 spec fn Atlas.is_claimed(self, point: Point) -> Bool {
@@ -113,6 +126,11 @@ pub fn Atlas.disconnect(edit self, server: Str) {
     @online.has(name) == ((old @online).has(name) and name != server)
   }
 
+  claim every name: Text {
+    @draining.has(name) == ((old @draining).has(name) and name != server)
+  }
+
+  @draining.swap_remove(server)
   @online.swap_remove(server)
 }
 
@@ -209,6 +227,7 @@ pub fn Atlas.claim_area(edit self, server: Str, bounds: Rectangle) -> Size fails
     @areas.get(id)?.bounds == area.bounds and if @online.has(area.server) { @areas.get(id) == area }
   }
 
+  if @draining.has(server) { fail :draining }
   if @find_overlap(bounds) is some(id) {
     Area { bounds: taken, server: holder } = @areas[id]
     if taken != bounds or (holder != server and @online.has(holder)) { fail :overlap }
@@ -231,11 +250,18 @@ fn Atlas.find_overlap(self, bounds: Rectangle) -> Size? {
 // Returns the new area's id.
 fn Atlas.add(edit self, take area: Area) -> Size {
   proved require every _, other in @areas { not other.bounds.overlaps(area.bounds) }
+  proved require not @draining.has(area.server)
 
   id = @next_id
   @next_id += 1
   @areas[id] = area
   id
+}
+
+// Fails unless an operator may give this server ground.
+fn Atlas.check_taker(self, server: Str) fails Refusal {
+  if not @online.has(server) { fail :no_such_server }
+  if @draining.has(server) { fail :draining }
 }
 
 // Cuts an area in two and gives the part above the line to `server`. Returns that part's id.
@@ -260,7 +286,7 @@ pub fn Atlas.split(edit self, id: Size, axis: Axis, line: Coordinate, server: St
   claim succeeds
     == ((old @areas).has(id)
       and (old @areas)[id].bounds.cut(axis, line) is not none
-      and @online.has(server)
+      and @can_take_ground(server)
       and old @areas.size < max_areas)
 
   // The two parts cover just what the area did, and no other area changes.
@@ -275,7 +301,7 @@ pub fn Atlas.split(edit self, id: Size, axis: Axis, line: Coordinate, server: St
 
   area = @areas.get(id) else fail :no_such_area
   (lower, upper) = area.bounds.cut(axis, line) else fail :misses_area
-  if not @online.has(server) { fail :no_such_server }
+  @check_taker(server)
   if @areas.size >= max_areas { fail :too_many_areas }
   @areas[id].bounds = lower
   @add(Area { bounds: upper, server })
@@ -283,7 +309,7 @@ pub fn Atlas.split(edit self, id: Size, axis: Axis, line: Coordinate, server: St
 
 // Gives a whole area to `server`. Returns the server that had it, which may be the same one.
 pub fn Atlas.move(edit self, id: Size, server: Str) -> Text fails Refusal {
-  claim succeeds == ((old @areas).has(id) and @online.has(server))
+  claim succeeds == ((old @areas).has(id) and @can_take_ground(server))
   claim if fails { identical(self, old self) }
   claim if succeeds {
     result == (old @areas)[id].server and @areas.get(id) == Area { ..(old @areas)[id], server }
@@ -293,7 +319,7 @@ pub fn Atlas.move(edit self, id: Size, server: Str) -> Text fails Refusal {
   claim @has_same_ground(old self)
 
   if not @areas.has(id) { fail :no_such_area }
-  if not @online.has(server) { fail :no_such_server }
+  @check_taker(server)
   replace(edit @areas[id].server, server)
 }
 
@@ -326,4 +352,46 @@ pub fn Atlas.merge(edit self, id: Size, other: Size) -> Text fails Refusal {
   @areas.retain((each, _) => each != other)
   @areas[id].bounds = whole
   added.server
+}
+
+// Gives all of a server's areas to another, and keeps it from getting more. Returns their ids.
+pub fn Atlas.drain(edit self, server: Str, to: Str) -> List<Size> fails Refusal {
+  claim succeeds == (server != to and @online.has(server) and (old self).can_take_ground(to))
+  claim if fails { identical(self, old self) }
+  claim if succeeds {
+    every name: Text {
+      @draining.has(name) == ((old @draining).has(name) or name == server)
+    }
+  }
+
+  // Just that server's areas move.
+  claim if succeeds {
+    every id, area in old @areas {
+      @areas.get(id) == if area.server == server { Area { ..area, server: to } } else { area }
+    }
+  }
+
+  claim if succeeds {
+    every id: Size { result.has(id) == ((old @areas).get(id)?.server == server) }
+  }
+
+  claim @has_same_ground(old self)
+
+  if server == to { fail :same_server }
+  if not @online.has(server) { fail :no_such_server }
+  @check_taker(to)
+  ids = @areas.keys().filter(id => @areas[id].server == server)
+  for id in ids { @areas[id].server = to }
+  @draining.add(server)
+  ids
+}
+
+pub fn Atlas.undrain(edit self, server: Str) fails Refusal {
+  claim succeeds == (old @draining).has(server) and identical(@areas, old @areas)
+  claim every name: Text {
+    @draining.has(name) == ((old @draining).has(name) and name != server)
+  }
+
+  if not @draining.has(server) { fail :not_draining }
+  @draining.swap_remove(server)
 }

@@ -24,13 +24,16 @@ pub fn Hub.hear_operator(edit self, link: Link, request: OperatorRequest?, now: 
   known = request else return @mailroom.post(link, "error bad line")
   reply = match known {
     :status => {
-      for line in @server_lines() + @area_lines() + @stuck_lines(now) { @mailroom.post(link, line) }
+      lines = @server_lines() + @area_lines() + @draining_lines() + @stuck_lines(now)
+      for line in lines { @mailroom.post(link, line) }
       "ok"
     }
     :locate(name) => @locate(name)
     :split(area, axis, line, server) => @split(area, axis, line, server)
     :move(area, server) => @move(area, server)
     :merge(area, other) => @merge(area, other)
+    :drain(server, to) => @drain(server, to)
+    :undrain(server) => @undrain(server)
     :watch => {
       @watchers.push_unique(link)
       "ok"
@@ -55,6 +58,10 @@ fn Hub.area_lines(self) -> List<Text> {
   }
 
   lines
+}
+
+fn Hub.draining_lines(self) -> List<Text> {
+  @atlas.draining.keys().sorted().map(server => "draining {server}")
 }
 
 fn Hub.stuck_lines(self, now: MonotonicTime) -> List<Text> {
@@ -100,6 +107,21 @@ fn Hub.merge(edit self, area: Size, other: Size) -> Text {
   }
 
   @announce_transfer(area, vacated: other, holder)
+  "ok"
+}
+
+fn Hub.drain(edit self, server: Str, to: Str) -> Text {
+  areas = @atlas.edit_value(atlas => atlas.drain(server, to)) catch refusal {
+    return "error {refusal.words}"
+  }
+
+  for area in areas { @announce_transfer(area, vacated: area, holder: server) }
+  "ok"
+}
+
+fn Hub.undrain(edit self, server: Str) -> Text {
+  @atlas.edit_value(atlas => atlas.undrain(server)) catch refusal { return "error {refusal.words}" }
+
   "ok"
 }
 

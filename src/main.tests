@@ -1079,3 +1079,94 @@ test "a server that holds both areas is told of the larger one first" {
     expect receive("west") == "area 2 0 100 100 200\narea 2 0 0 100 200\nvacate 0\n"
   })
 }
+
+// Returns what `status` says after the areas.
+fn status_ending() -> List<Text> {
+  lines = ask("status").lines().map(line => "{line}")
+  last_area = lines.find_last_where(line => line.starts_with("area ")) else panic("no area")
+  copy lines[last_area + 1..]
+}
+
+// West is draining, and spare has just refused Ann.
+fn with_refused_drain(scene: fn()) {
+  with_four_servers(() => {
+    expect ask("drain west spare") == "ok\n"
+    expect send("west", "frozen ann 1 75 5 hp=7\n") == "vacate 0\nfreeze ann 1\n"
+    expect send("spare", "refuse ann 1\n")
+      == "area 0 0 0 100 100\nexpect ann 75 5\noffer ann 1 75 5 hp=7\nforget ann\n"
+    expect receive("west") == "resume ann\n"
+      and receive("olga") == "stayed ann west spare refused\n"
+    scene()
+  })
+}
+
+test "a draining server goes on running its characters, and can't be given ground" {
+  with_refused_drain(() => {
+    _ = send("ann", "look\n")
+    expect send("west", "claim 500 0 600 100\nclaim 0 0 100 100\n")
+      == "command ann 1 look\nerror draining\nerror draining\n"
+    expect status_ending() == ["draining west", "ok"]
+    for request in ["split 1 x 150 west", "move 1 west", "drain east west"] {
+      expect ask(request) == "error draining\n"
+    }
+
+    expect ask("drain west east") == "ok\n"
+    expect play("bob", "bob") == "welcome bob\n" and receive("spare") == "enter bob 0 0\n"
+    expect_only_pongs(["west", "east"])
+  })
+}
+
+test "a request is judged by its ids, then its shape, then who is connected, and then draining" {
+  with_refused_drain(() => {
+    for (request, refusal) in [
+      ("move 9 west", "no such area"),
+      ("split 9 x 150 west", "no such area"),
+      ("split 1 x 50 west", "the line misses the area"),
+      ("drain west west", "same server"),
+      ("drain nobody nobody", "same server"),
+      ("drain nobody west", "no such server"),
+      ("drain west nobody", "no such server"),
+      ("undrain nobody", "not draining"),
+      ("undrain east", "not draining"),
+      ("drain west", "bad line"),
+    ] {
+      expect ask(request) == "error {refusal}\n"
+    }
+
+    expect_only_pongs(all_servers)
+  })
+}
+
+test "areas are drained in order of id, and draining servers are listed by name" {
+  with_four_servers(() => {
+    _ = play("bob", "bob")
+    _ = send("west", "at bob 150 5\nfrozen bob 1 150 5 hp=7\n")
+    _ = send("east", "ready bob 1\n")
+    expect ask("move 2 west").ends_with("ok\n")
+    _ = receive("west")
+    expect ask("drain west spare\ndrain east spare") == "ok\nok\n"
+    expect receive("west") == "vacate 0\nvacate 2\nfreeze ann 2\n"
+    expect receive("spare").lines().first_items(3)
+      == ["area 0 0 0 100 100", "area 2 0 100 100 200", "area 1 100 0 200 100"]
+    expect status_ending() == ["draining east", "draining west", "ok"]
+  })
+}
+
+test "a draining server that's lost is lost like any other, and isn't draining when it returns" {
+  with_refused_drain(() => {
+    close("west")
+    expect receive("ann") == "interrupted\n" and receive("olga") == "down west\n"
+    expect dial_in("west") == "welcome west\n" and status_ending() == ["ok"]
+    expect ask("move 0 west") == "ok\n"
+  })
+}
+
+test "an undrained server gets no area back by itself, and so its characters still move on" {
+  with_refused_drain(() => {
+    expect ask("undrain west") == "ok\n" and status_ending() == ["ok"]
+    wait(1500ms)
+    expect receive("west") == "freeze ann 2\n" and receive("spare") == "expect ann 75 5\n"
+    hand_over("ann", 2, "75 5", from: "west", to: "spare")
+    expect send("west", "claim 500 0 600 100\n") == "drop ann\narea 3 500 0 600 100\n"
+  })
+}

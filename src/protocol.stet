@@ -20,6 +20,8 @@ pub type OperatorRequest =
   | split(area: Size, axis: Axis, line: Coordinate, server: Text)
   | move(area: Size, server: Text)
   | merge(area: Size, other: Size)
+  | drain(server: Text, to: Text)
+  | undrain(server: Text)
   | watch
 
 // Returns none if the line has a control character, since with a CR, say, a part of it could pass
@@ -68,6 +70,8 @@ pub fn parse_operator_request(line: Str) -> OperatorRequest? {
       :split(try parse_area_id(area), try Axis.from_name(axis), try parse_coordinate(at), server)
     ["move", area, server] => :move(try parse_area_id(area), server)
     ["merge", area, other] => :merge(try parse_area_id(area), try parse_area_id(other))
+    ["drain", server, to] => :drain(server, to)
+    ["undrain", server] => :undrain(server)
     ["watch"] => :watch
     else => none
   }
