@@ -98,8 +98,13 @@ pub fn Character.handover(self) -> Handover? {
   if @phase is :freezing(handover) | :offered(handover, _) { handover } else { none }
 }
 
+// A server that has only been warned has nothing of the character's, and isn't being waited for.
+pub fn Character.depends_on(self, server: Str) -> Bool {
+  @owner() == server or @handover()?.to == server
+}
+
 pub fn Character.involves(self, server: Str) -> Bool {
-  @owner() == server or @handover()?.to == server or @warning?.server == server
+  @depends_on(server) or @warning?.server == server
 }
 
 pub fn Character.hold(edit self, take command: Text) {

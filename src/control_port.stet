@@ -110,7 +110,12 @@ fn serve_zone(edit connection: listener.Connection, server: Str, window_size: Wi
   was_well_formed = tasks.cancel_when(
     () => take_messages(edit connection, session.server),
     () => gateway.send_mail(socket, link, options.write_timeout),
-  )
+  ) catch reason {
+    // The end of its mail cancels the read, which would pass for a shutdown and get a second `bye`.
+    if reason is :draining and gateway.is_ended(link) { return }
+    fail reason
+  }
+
   if not was_well_formed { connection.send("bye bad line\n") }
 }
 

@@ -43,7 +43,7 @@ fn signal(task: Task) -> tasks.Notify {
 
 fn end_mail(link: Link) { change((hub, _) => hub.end_mail(link)) }
 
-fn is_ended(link: Link) -> Bool {
+pub fn is_ended(link: Link) -> Bool {
   shared_state.read(Gateway, hub => hub.mailroom.is_ended(link))
 }
 

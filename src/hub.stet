@@ -30,6 +30,7 @@ pub type Intake = open | paused | closed
 data Zone {
   link: Link,
   window: Window?,
+  is_let_go: Bool = false,  // It has been sent `bye drained`, and its connection is about to end.
   outgoing_handovers: Size = 0,
   departing: ProofOnly<SpecSet<Text>> = proof_only(SpecSet()),  // the characters that it counts
 }
@@ -445,6 +446,23 @@ pub fn Hub.tick(edit self, now: MonotonicTime) {
   }
 
   @review(now)
+  @let_drained_servers_go()
+}
+
+fn Hub.let_drained_servers_go(edit self) {
+  for server in @atlas.draining.keys() {
+    // One whose connection has been ended has been let go already, or is as good as lost.
+    if @mailroom.is_ended(@zones.at(server).link) { continue }
+    if not @characters.any((_, character) => character.depends_on(server)) { @let_go(server) }
+  }
+}
+
+// It stays draining until its connection has ended, so nothing can be given to it meanwhile.
+fn Hub.let_go(edit self, server: Str) {
+  edit zone = @zones.at_to_edit(server)
+  zone.is_let_go = true
+  @mailroom.end(zone.link, "drained")
+  @tell_watchers("drained {server}")
 }
 
 fn Hub.review(edit self, now: MonotonicTime) {

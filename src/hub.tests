@@ -96,3 +96,13 @@ test "a tick doesn't look at characters that are waiting for their turn" {
   hub.disconnect_player("1", hub.characters.at("1").player else panic("there's no player"), now)
   for name in ["0", "1"] { expect hub.only_awaits_turn(name, now + 1h) }
 }
+
+test "a server that has been let go can't be undrained or given ground before it has gone" {
+  now = Clock.monotonic()
+  var hub = crowded_west(0, now)
+  expect hub.drain("west", "east") == "ok"
+  hub.tick(now)
+  expect hub.undrain("west") == "error not draining" and hub.move(0, "west") == "error draining"
+  expect hub.ask_west(:claim_area(rectangle(100, 0, 200, 100)), now) == ["vacate 0", "bye drained"]
+  expect hub.area_lines() == ["area 0 0 0 100 100 east 0"]
+}

@@ -120,6 +120,7 @@ fn Hub.drain(edit self, server: Str, to: Str) -> Text {
 }
 
 fn Hub.undrain(edit self, server: Str) -> Text {
+  if @zones.get(server) is some(zone) and zone.is_let_go { return "error not draining" }
   @atlas.edit_value(atlas => atlas.undrain(server)) catch refusal { return "error {refusal.words}" }
 
   "ok"

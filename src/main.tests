@@ -1170,3 +1170,104 @@ test "an undrained server gets no area back by itself, and so its characters sti
     expect send("west", "claim 500 0 600 100\n") == "drop ann\narea 3 500 0 600 100\n"
   })
 }
+
+test "a drained server is let go after its last drop, wherever its characters stood" {
+  with_four_servers(() => {
+    for name in ["bob", "cy"] { _ = play(name, name) }
+    _ = send("west", "at bob 105 5\nat cy -30 150\n")
+    expect ask("drain west spare") == "entered bob west\nentered cy west\nok\n"
+    expect receive("west") == "vacate 0\nfreeze ann 1\nfreeze bob 2\nfreeze cy 3\n"
+    frozen = "frozen ann 1 75 5 hp=7\nfrozen bob 2 105 5 hp=7\nfrozen cy 3 -30 150 hp=7\n"
+    _ = send_quickly("west", frozen)
+    _ = send_quickly("spare", "ready ann 1\n")
+    _ = send_quickly("east", "ready bob 2\n")
+    expect send("north", "ready cy 3\n") == "expect cy -30 150\noffer cy 3 -30 150 hp=7\nown cy\n"
+    expect send_last("west", "") == "drop ann\ndrop bob\ndrop cy\nbye drained\n"
+    expect receive("olga").lines() == [
+      "moved ann west spare",
+      "moved bob west east",
+      "moved cy west north",
+      "drained west",
+      "down west",
+    ]
+
+    for name in ["ann", "bob", "cy"] { expect receive(name) == "" }
+  })
+}
+
+test "a drain outlasts a refusal, and the server can be given ground when it comes back" {
+  with_refused_drain(() => {
+    wait(1200ms)
+    expect_only_pongs(["west"])
+    expect write_bytes("west", "", 600ms).bytes() == "freeze ann 2\n"
+    expect receive("spare") == "expect ann 75 5\n"
+    hand_over("ann", 2, "75 5", from: "west", to: "spare")
+    expect send_last("west", "") == "drop ann\nbye drained\n"
+    expect dial_in("west") == "welcome west\n"
+    expect ask("move 0 west") == "moved ann west spare\ndrained west\ndown west\nup west\nok\n"
+  })
+}
+
+test "an operator backs out of a drain" {
+  with_refused_drain(() => {
+    expect ask("undrain west\ndrain spare west") == "ok\nok\ndrained spare\ndown spare\n"
+    expect receive("west") == "area 0 0 0 100 100\n"
+    expect send_last("spare", "") == "vacate 0\nbye drained\n"
+    wait(2s)
+    expect_only_pongs(["west"])
+    expect ask("undrain west") == "error not draining\n"
+    expect ask("drain west west") == "error same server\n"
+  })
+}
+
+test "a draining server is kept until it has put its last character away" {
+  with_four_servers(() => {
+    close("ann")
+    expect receive("west") == "leave ann\n" and ask("drain west spare") == "leaving ann west\nok\n"
+    expect receive("west") == "vacate 0\n" and receive("spare") == "area 0 0 0 100 100\n"
+    for _ in 0..2 {
+      wait(3s)
+      expect_only_pongs(all_servers)
+    }
+
+    expect status_ending() == ["draining west", "stuck ann west", "ok"]
+    unfinished = each("", "pi")
+    expect send_last("west", "left ann\n{unfinished}") == "bye drained\n"
+  })
+}
+
+test "a draining server that has been offered a character is kept until it has answered" {
+  with_four_servers(() => {
+    _ = send("west", "at ann 150 5\nfrozen ann 1 150 5 hp=7\n")
+    expect ask("drain east spare") == "ok\n"
+    expect receive("east") == "expect ann 150 5\noffer ann 1 150 5 hp=7\nvacate 1\n"
+    expect send("east", "ready ann 1\n") == "forget ann\nbye drained\n"
+    expect receive("olga") == "stayed ann west east turned_back\ndrained east\ndown east\n"
+  })
+}
+
+test "a warning doesn't keep a draining server" {
+  with_four_servers(() => {
+    expect send("west", "at ann 99 5\n") == "" and receive("east") == "expect ann 99 5\n"
+    wait(1s)
+    expect ask("drain east spare") == "ok\ndrained east\ndown east\n"
+    expect send_last("east", "") == "vacate 1\nbye drained\n"
+    wait(1s)
+    expect_only_pongs(["west"])
+  })
+}
+
+test "of two servers that are drained into each other at once, one is left with all the ground" {
+  with_four_servers(() => {
+    connect_to("oscar", control)
+    _ = send("oscar", "operator token-of-the-operator\n")
+    (olga, oscar) = simulate(
+      only: [],
+      () => tasks.all(() => ask("drain east north"), () => send("oscar", "drain north east\n")),
+    )
+
+    expect olga.contains("ok\n") != (oscar == "ok\n")
+    kept = if oscar == "ok\n" { "east" } else { "north" }
+    expect ask("status").contains("area 1 100 0 200 100 {kept} 0\narea 2 0 100 100 200 {kept} 0\n")
+  })
+}
