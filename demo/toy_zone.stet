@@ -33,6 +33,7 @@ pub fn ToyZone.hear(edit self, line: Str) -> List<Text> {
       @remove(name, :running)
       return ["left {name}"]
     }
+    ["bye", "drained"] => if not @avatars.is_empty() { panic("{@name} still has characters") }
     ["welcome" | "area" | "vacate" | "expect" | "pong", ..] => {}
     else => panic("the gateway said: {line}")
   }

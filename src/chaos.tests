@@ -108,6 +108,7 @@ fn World.server_reads(edit self, index: Size) {
   line = server.to_server.pop_front() else return
   if line.starts_with("error ") { return }  // After a split, its first claim no longer fits.
   for reply in server.game.hear(line) { server.to_gateway.push_back(reply) }
+  if line == "bye drained" { return @cut_off(index) }
   if line.starts_with("command ") { server.done_count += 1 }
 
   // It reports several commands at a time, and whenever it has caught up.
@@ -231,6 +232,7 @@ fn World.flush(edit self) {
 fn World.check(edit self) {
   @flush()
   @referee.check_commands()
+  @referee.check_drains()
   for player in @players { expect @runner_count(player.name) <= 1 and player.mail == "" }
 }
 
@@ -273,14 +275,25 @@ fn World.take_step(edit self, step: Int, edit rng: random.Rng) {
 fn World.ask(edit self, line: Str) {
   request = protocol.parse_operator_request(line) else panic("a bad request: {line}")
   @hub.hear_operator(@operator, request, @now)
+  reply = @hub.collect_mail(@operator).text
+  @news.add(reply)
+  @flush()
+  if reply.starts_with("ok") {
+    @referee.note_accepted(line)
+    @news.add("accepted {line}\n")
+  }
 }
 
+// Servers refuse offers more often here, so that some of the handovers that follow fail.
 fn World.reshape(edit self, edit rng: random.Rng) {
+  @servers[rng.below(3)].game.refuses_offers = rng.below(4) == 0
   (area, other_area) = (rng.below(6), rng.below(6))
   server = copy @servers[rng.below(3)].game.name
-  @ask(match rng.below(4) {
-    0 => "move {area} {server}"
-    1 => "split {area} y {rng.below(40)} {server}"
+  @ask(match rng.below(11) {
+    0 | 1 => "move {area} {server}"
+    2 => "split {area} y {rng.below(40)} {server}"
+    3 | 4 => "drain {server} {@servers[rng.below(3)].game.name}"
+    5 | 6 => "undrain {server}"
     else => "merge {area} {other_area}"
   })
 
@@ -408,4 +421,22 @@ test "the same rules hold while the map is reshaped" (
   north: SmallWindow,
 ) {
   _ = run_reshaped(seed, east, north)
+}
+
+test "those runs reach every request, and every way for a handover to fail" {
+  news = List.filled_by(100, seed => run_reshaped(u64(seed), 2, 8)).join("")
+  for request in ["move", "merge", "drain", "undrain"] {
+    expect news.count("accepted {request}") >= 20
+  }
+
+  for word in ["drained", "error draining", "turned_back", "timed_out", "refused", "server_lost"] {
+    expect news.count(word) >= 20
+  }
+}
+
+test "the same rules hold for a crowd while the map is reshaped" (seed: CrowdSeed) {
+  var world = World { ..World(140), is_reshaped: true }
+  world.set_windows(east: 100, north: 10)
+  world.sign_everyone_in()
+  world.run_chaos(seed, 600)
 }

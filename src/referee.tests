@@ -21,6 +21,7 @@ type Stage =
 // What has been said about one character.
 data Track {
   owner: Text? = none,
+  expected_by: Text? = none,
   stage: Stage = :waiting(none),
   spot: Spot? = none,
   retry_at: MonotonicTime? = none,
@@ -37,6 +38,8 @@ pub type Referee {
   plots: Map<Text, Plot> = Map(),  // the connected servers' areas, by their ids
   tracks: Map<Text, Track> = Map(),
   ledgers: Map<Text, Ledger> = Map(),
+  draining: Set<Text> = Set(),
+  let_go: Set<Text> = Set(),  // those that have been sent `bye drained`, and are still connected
   handover_ids: Set<Text> = Set(),
   handover_counts: Map<Text, Int> = Map(),  // by the server that has the character
   // those that have had all that they may since the latest tick began
@@ -90,6 +93,29 @@ pub fn Referee.note_newcomer(edit self, name: Str) {
 
 pub fn Referee.note_command(edit self, name: Str) { @tracks[name].held_count += 1 }
 
+// Call this once the servers have been sent what comes of the request.
+pub fn Referee.note_accepted(edit self, request: Str) {
+  match request.split(' ').list() {
+    ["drain", server, _] => @draining.add(server)
+    ["undrain", server] => expect @draining.swap_remove(server) and not @let_go.has(server)
+    else => {}
+  }
+}
+
+// Whether the server owns a character, or has a part in a handover.
+fn Referee.is_needed(self, server: Str) -> Bool {
+  @tracks.any((_, track) => {
+    track.owner == server
+      or (track.expected_by == server and track.stage is :freezing(_, _) | :frozen(_, _))
+  })
+}
+
+// A draining server holds no ground, and none that has been let go is needed.
+pub fn Referee.check_drains(self) {
+  for server in @draining { expect not @has_plot(server) }
+  for server in @let_go { expect not @is_needed(server) }
+}
+
 pub fn Referee.note_window(edit self, server: Str, size: Int) { @ledgers[server] = Ledger { size } }
 
 fn Referee.is_window_full(self, server: Str) -> Bool {
@@ -117,6 +143,9 @@ pub fn Referee.note_sent(edit self, server: Str, line: Str, now: MonotonicTime) 
       high: spot(x1, y1),
     }
     ["vacate", id] => if @plots.get(id)?.server == server { @plots.swap_remove(id) }
+    ["bye", "drained"] => expect @draining.has(server) and @let_go.add(server)
+    ["expect", name, _, _] => @tracks[name].expected_by = server
+    ["forget", name] => if @tracks[name].expected_by == server { @tracks[name].expected_by = none }
     ["enter", name, x, y, ..] => {
       expect @nearest_server(spot(x, y)) == server
       edit track = @tracks[name]
@@ -146,7 +175,7 @@ pub fn Referee.note_sent(edit self, server: Str, line: Str, now: MonotonicTime) 
     ["own", name] => {
       expect @destination(name) == server
       edit track = @tracks[name]
-      (track.owner, track.stage) = (server, :running)
+      (track.owner, track.stage, track.expected_by) = (server, :running, none)
     }
     ["resume", name] => {
       @tracks[name].stage = :running
@@ -180,8 +209,11 @@ pub fn Referee.note_heard(edit self, server: Str, line: Str) {
 
 pub fn Referee.note_lost(edit self, server: Str, now: MonotonicTime) {
   @plots.retain((_, plot) => plot.server != server)
+  @draining.swap_remove(server)
+  @let_go.swap_remove(server)
   @handover_counts[server] = 0
   for _, edit track in @tracks {
+    if track.expected_by == server { track.expected_by = none }
     if track.owner != server { continue }
     lease_end = if track.stage is :frozen(_, _) { now } else { now + lease_wait }
     (track.owner, track.stage) = (none, :waiting(lease_end))
@@ -217,9 +249,10 @@ pub fn Referee.check_commands(self) {
   }
 }
 
-// Call this after a tick. No handover outlasts its time, and no command waits needlessly for an
-// owner.
+// Call this after a tick. No handover outlasts its time, no command waits needlessly for an
+// owner, and no draining server is kept needlessly.
 pub fn Referee.check_waits(self, now: MonotonicTime) {
+  for server in @draining { expect @let_go.has(server) or @is_needed(server) }
   for _, track in @tracks {
     match track.stage {
       :freezing(_, since) | :frozen(_, since) => expect now - since < max_hold
