@@ -12,7 +12,8 @@ const nothing_else = tasks.Notify.new()
 
 pub data LeaseExpired {}
 
-// Plays the game until the connection or the lease ends, when its characters end with it.
+// Plays the game until the connection or the lease ends, when its characters end with it. That's
+// a failure unless the gateway has drained it.
 pub fn serve(edit connection: listener.Connection, token: Str, claims: [Text]) {
   // The sign-in counts as the first ping, which the welcome answers.
   var game = ToyZone { name: "" }, unanswered = Deque<MonotonicTime>(), done_count = 0
@@ -37,11 +38,13 @@ pub fn serve(edit connection: listener.Connection, token: Str, claims: [Text]) {
     if line.strip_prefix("welcome ") is some(name) { game.name = name }
     if line == "pong" or line.starts_with("welcome ") {
       lease_end = (unanswered.pop_front() else panic("an answer to no ping")) + lease
-    } else if line.starts_with("error ") or line.starts_with("bye ") {
+    } else if line.starts_with("error ") or (line.starts_with("bye ") and line != "bye drained") {
       Log.line("the gateway said: {line}")
     } else {
       for reply in game.hear(line) { connection.send("{reply}\n") }
     }
+
+    if line == "bye drained" { return }
 
     if line.starts_with("command ") {
       done_count += 1

@@ -1,5 +1,6 @@
 // Runs the built gateway on real sockets, with toy zone servers and a map that has the most areas
-// allowed. A crowd walks over a border together, and then an operator splits the area under it.
+// allowed. A crowd walks over a border together, and then an operator splits the area under it,
+// merges it again, moves it, and drains the server that has nearly all the areas.
 // Every command is as long as it may be. Set PLAYERS for a crowd of another size.
 import exec
 import net
@@ -24,12 +25,13 @@ fn main() {
 }
 
 fn run_zones(control: net.Port) {
-  _ = tasks.map(["west", "east", "spare"], name => {
+  _ = tasks.map(["west", "east", "north", "spare"], name => {
     // The small areas come first, so that every search of the map has to pass them.
     claims: List<Text> = match name {
       "spare" => List.filled_by(997, x => "{x} -100 {x + 1} -99")
       "west" => ["0 0 1000 1000"]
-      else => ["1000 0 2000 1000"]
+      "east" => ["1000 0 2000 1000"]
+      else => []
     }
 
     if name != "spare" { _ = tasks.sleep(1s) }
@@ -55,10 +57,19 @@ fn run_crowd(port: net.Port, control: net.Port, count: Size) {
         if line.words().list() is ["area", id, .., "east", _] { area = id }
       }
 
-      started = Clock.monotonic()
-      operator.send("split {area} x 1020 spare\n")
-      watch_moves(edit operator, count, "east spare")
-      Console.print("the split moved {count} players in {Clock.monotonic() - started}")
+      for (request, route) in [
+        ("split {area} x 1020 spare", "east spare"),
+        ("merge {area} 999", "spare east"),
+        ("move {area} spare", "east spare"),
+        ("drain spare north", "spare north"),
+      ] {
+        started = Clock.monotonic()
+        operator.send("{request}\n")
+        watch_moves(edit operator, count, route)
+        Console.print("{request} moved {count} players in {Clock.monotonic() - started}")
+      }
+
+      while read_text(edit operator) != "drained spare" {}
     },
     () => tasks.map_index(count, number => play(port, number)),
   )
@@ -80,7 +91,7 @@ fn watch_moves(edit operator: listener.Connection, count: Size, route: Str) {
   }
 }
 
-// Walks east for ten steps, and then marks time until the spare server answers. Returns how long
+// Walks east for ten steps, and then marks time until the north server answers. Returns how long
 // each command took.
 fn play(port: net.Port, number: Int) -> List<Duration> {
   _ = tasks.sleep(4s + 200us * number)
@@ -96,9 +107,9 @@ fn play(port: net.Port, number: Int) -> List<Duration> {
     waits.push(Clock.monotonic() - sent_at)
     server = event.strip_prefix("event step {step} at {950 + 10 * min(step, 10)} 0 on ")
       else panic("player {number} got, at step {step}: {event}")
-    if server == "spare" { return waits }
+    if server == "north" { return waits }
     _ = tasks.sleep(step_interval)
   }
 
-  panic("player {number} never reached the spare server")
+  panic("player {number} never reached the north server")
 }

@@ -7,6 +7,9 @@ import server/listener
 
 const ticket_key = "a-key-for-the-scripts"
 
+const zone_tokens =
+  "west:token-of-the-west,east:token-of-the-east,north:token-of-the-north,spare:token-of-the-spare"
+
 pub fn start_gateway(
   program: Str,
   port: net.Port,
@@ -20,10 +23,7 @@ pub fn start_gateway(
     error: :inherit,
     settings: [
       exec.EnvVar { name: "TICKET_KEY", value: ticket_key },
-      exec.EnvVar {
-        name: "ZONE_TOKENS",
-        value: "west:token-of-the-west,east:token-of-the-east,spare:token-of-the-spare",
-      },
+      exec.EnvVar { name: "ZONE_TOKENS", value: zone_tokens },
       exec.EnvVar { name: "OPERATOR_TOKENS", value: "olga:token-of-the-operator" },
     ],
   }
