@@ -1,5 +1,6 @@
 // A crowd sends more than its server can apply, on real sockets. On one gateway an operator splits
-// the area under it, and on another the server has to bear it.
+// the area under it, and on another the server has to bear it. Then a server that's only busy is
+// drained.
 import exec
 import net
 import settings
@@ -8,9 +9,14 @@ import server/listener { Connection }
 import /demo/toy_zone { ToyZone }
 import ./harness { play_line, read_text, start_gateway }
 
-// The players send 3,000 commands a second, and a server applies 2,500.
+// The players send 3,000 commands a second, or 1,500 in the drain, and a server applies 2,500.
+table Trial | command_count: Int | command_interval: Duration {
+  split     | 60                 | 100ms
+  bear      | 150                | 100ms
+  drain     | 35                 | 200ms
+}
+
 const player_count = 300
-const command_interval = 100ms
 const frame_length = 20ms
 const commands_per_frame = 50
 
@@ -21,20 +27,24 @@ fn main() {
   program = Env.get("PROGRAM") else panic("PROGRAM isn't set")
   port = settings.port("PORT") else panic("PORT isn't set")
   _ = tasks.all(
-    () => run(program, port, command_count: 60, is_split: true),
-    () => run(program, net.Port(port + 2), command_count: 150, is_split: false),
+    () => for trial in [Trial.split, Trial.drain] { run(program, port, trial) },
+    () => run(program, net.Port(port + 2), :bear),
   )
 }
 
-fn run(program: Str, port: net.Port, command_count: Int, is_split: Bool) {
+fn run(program: Str, port: net.Port, trial: Trial) {
   control = net.Port(port + 1)
   gateway = start_gateway(program, port, control)
   _ = tasks.sleep(4s)  // No character enters sooner.
 
   (last_servers, _) = tasks.cancel_when(
     () => tasks.all(
-      () => tasks.map_index(player_count, number => play(port, number, command_count)),
-      () => if is_split { split(control) },
+      () => tasks.map_index(player_count, number => play(port, number, trial)),
+      () => match trial {
+        :split => split(control)
+        :bear => {}
+        :drain => drain(control)
+      },
     ),
     () => {
       _ = tasks.map(["west", "spare"], name => run_zone(control, name))
@@ -42,7 +52,8 @@ fn run(program: Str, port: net.Port, command_count: Int, is_split: Bool) {
   )
 
   for number, server in last_servers {
-    expected = if is_split and x_of(number) == 75 { "spare" } else { "west" }
+    has_moved = trial is :drain or (trial is :split and x_of(number) == 75)
+    expected = if has_moved { "spare" } else { "west" }
     if server != expected { panic("player {number} ended on {server}") }
   }
 
@@ -74,8 +85,26 @@ fn split(control: net.Port) {
   Console.print("the split moved {moved_count} players in {elapsed}")
 }
 
+fn drain(control: net.Port) {
+  _ = tasks.sleep(3s)
+  socket = net.connect("127.0.0.1", control)
+  var operator = listener.wrap_outgoing(socket.id(), 3s)
+  started = Clock.monotonic()
+  operator.send("operator token-of-the-operator\nwatch\ndrain west spare\n")
+  for expected in ["welcome", "ok", "ok"]
+      + List.filled(player_count, "moved")
+      + ["drained", "down"] {
+    line = read_text(edit operator)
+    if not line.starts_with(expected) { panic("the operator got: {line}") }
+  }
+
+  elapsed = Clock.monotonic() - started
+  if elapsed > 3s { panic("the drain took {elapsed}") }
+  Console.print("the drain moved {player_count} players in {elapsed}")
+}
+
 // Sends commands without waiting for their events. Returns the server that applied the last.
-fn play(port: net.Port, number: Int, command_count: Int) -> Text {
+fn play(port: net.Port, number: Int, trial: Trial) -> Text {
   socket = net.connect("127.0.0.1", port)
   var connection = listener.wrap_outgoing(socket.id(), 10s), server = ""
   socket.add(play_line("player-{number}"))
@@ -84,16 +113,16 @@ fn play(port: net.Port, number: Int, command_count: Int) -> Text {
   started = Clock.monotonic()
   _ = tasks.all(
     () => {
-      for step in 1..=command_count {
+      for step in 1..=trial.command_count {
         event = read_text(edit connection)
         server = event.strip_prefix("event step {step} at {x_of(number)} 5 on ")
           else panic("player {number} got, at step {step}: {event}")
       }
     },
     () => {
-      for step in 1..=command_count {
+      for step in 1..=trial.command_count {
         socket.add(if step == 1 { "go {x_of(number)} 5 1\n" } else { "go 0 0 {step}\n" })
-        _ = tasks.sleep(started + command_interval * step - Clock.monotonic())
+        _ = tasks.sleep(started + trial.command_interval * step - Clock.monotonic())
       }
     },
   )
@@ -109,7 +138,8 @@ fn run_zone(control: net.Port, name: Str) {
   }
 }
 
-// Reads its lines in order, and in each frame pings and reports what it has done.
+// Reads its lines in order, and in each frame pings and reports what it has done. It returns
+// once it has been drained.
 fn serve_slowly(edit connection: Connection, name: Str) {
   var game = ToyZone { name }, done_count = 0, pings = Deque<MonotonicTime>()
   var frame_end = Clock.monotonic(), lease_end = frame_end + lease
@@ -136,6 +166,7 @@ fn serve_slowly(edit connection: Connection, name: Str) {
       }
 
       for reply in game.hear(line) { connection.send("{reply}\n") }
+      if line == "bye drained" { return }
     }
 
     connection.flush()
