@@ -72,7 +72,7 @@ pub spec fn Atlas.has_ground(self, server: Str) -> Bool {
   any _, area in @areas { area.server == server }
 }
 
-spec fn Atlas.can_take_ground(self, server: Str) -> Bool {
+pub spec fn Atlas.can_take_ground(self, server: Str) -> Bool {
   @online.has(server) and not @draining.has(server)
 }
 
@@ -80,7 +80,7 @@ spec fn Atlas.is_claimed(self, point: Point) -> Bool {
   any _, area in @areas { area.bounds.has(point) }
 }
 
-spec fn Atlas.has_same_ground(self, other: Atlas) -> Bool {
+pub spec fn Atlas.has_same_ground(self, other: Atlas) -> Bool {
   every point: Point { @is_claimed(point) == other.is_claimed(point) }
 }
 
@@ -298,6 +298,7 @@ pub fn Atlas.split(edit self, id: Size, axis: Axis, line: Coordinate, server: St
   }
 
   claim every other, area in old @areas { other == id or @areas.get(other) == area }
+  claim @has_same_ground(old self)
 
   area = @areas.get(id) else fail :no_such_area
   (lower, upper) = area.bounds.cut(axis, line) else fail :misses_area
@@ -381,7 +382,19 @@ pub fn Atlas.drain(edit self, server: Str, to: Str) -> List<Size> fails Refusal 
   if not @online.has(server) { fail :no_such_server }
   @check_taker(to)
   ids = @areas.keys().filter(id => @areas[id].server == server)
-  for id in ids { @areas[id].server = to }
+  for done, id in ids {
+    invariant every each: Size {
+      @areas.get(each)
+        == if ids[..done].has(each) {
+          Area { ..(old @areas)[each], server: to }
+        } else {
+          (old @areas).get(each)
+        }
+    }
+
+    @areas[id].server = to
+  }
+
   @draining.add(server)
   ids
 }

@@ -311,6 +311,14 @@ pub fn Character.advance(edit self, around: Surroundings) -> List<Order> {
     }
   }
 
+  // It comes to depend only on a connected server that holds an area.
+  claim every server: Text {
+    if @depends_on(server) {
+      (old self).depends_on(server)
+        or (around.atlas.online.has(server) and around.atlas.has_ground(server))
+    }
+  }
+
   // Once it may have an owner, it enters where it was, as soon as any area's server is connected.
   claim if old @phase is :unowned(not_before, state) and around.now >= not_before {
     if @player is none and @commands.held.is_empty() and state is none {

@@ -132,6 +132,7 @@ spec fn waits_briefly(before: Character, after: Character, now: MonotonicTime) -
 // The step neither brings in another server nor sends it an order.
 spec fn involves_no_more(before: Character, after: Character, orders: [Order]) -> Bool {
   (every server: Text { before.involves(server) or not after.involves(server) })
+    and (every server: Text { before.depends_on(server) or not after.depends_on(server) })
     and every order in orders { before.involves(order.server) }
 }
 

@@ -71,6 +71,13 @@ pub type Hub {
     }
   }
 
+  // A server is let go only when no character depends on it, and none ever does again.
+  claim every server: Text {
+    if @zones.get(server) is some(zone) and zone.is_let_go {
+      not @atlas.can_take_ground(server) and not @is_needed(server)
+    }
+  }
+
   // The margin and the other settings never change, and no handover's id comes round again.
   claim every method {
     @settings == old @settings and @started_at == old @started_at
@@ -438,27 +445,53 @@ pub fn Hub.tick(edit self, now: MonotonicTime) {
   claim before Hub.take_step(_, _, cause, time) { cause is :check and time == now }
   claim every name: Text { @has_attended_to(name, old self, now) }
 
-  // A server that was behind with its mail may have caught up, and have room in its window.
+  // A draining server that no character depends on has its connection ended.
+  claim every server: Text { not @is_kept_needlessly(server) }
+
+  @give_overdue_turns(now)
+  @review(now)
+  @let_drained_servers_go()
+}
+
+// A server that was behind with its mail may have caught up, and have room in its window.
+fn Hub.give_overdue_turns(edit self, now: MonotonicTime) {
+  claim before Hub.take_step(_, _, cause, time) { cause is :check and time == now }
+  claim every name: Text { @is_unchanged(name, old self) or (old self).is_holding(name) }
+
   for server in @zones.keys_where((server, _) => @next_turn(server) is not none) {
     invariant every name: Text { @is_unchanged(name, old self) or (old self).is_holding(name) }
 
     @give_turns(server, now)
   }
-
-  @review(now)
-  @let_drained_servers_go()
 }
 
 fn Hub.let_drained_servers_go(edit self) {
-  for server in @atlas.draining.keys() {
+  claim every server: Text { not @is_kept_needlessly(server) }
+  claim @keeps_characters_and_map(old self)
+
+  servers = @atlas.draining.keys()
+  for done, server in servers {
+    invariant @keeps_characters_and_map(old self)
+    invariant every other: Text { not @is_kept_needlessly(other) or servers[done..].has(other) }
+
     // One whose connection has been ended has been let go already, or is as good as lost.
     if @mailroom.is_ended(@zones.at(server).link) { continue }
-    if not @characters.any((_, character) => character.depends_on(server)) { @let_go(server) }
+    if @names_depending_on(server).is_empty() { @let_go(server) }
   }
+}
+
+fn Hub.names_depending_on(self, server: Str) -> List<Text> {
+  claim every name: Text { result.has(name) == @depends_on(name, server) }
+
+  @characters.keys_where((_, character) => character.depends_on(server))
 }
 
 // It stays draining until its connection has ended, so nothing can be given to it meanwhile.
 fn Hub.let_go(edit self, server: Str) {
+  proved require @atlas.draining.has(server) and not @is_needed(server)
+  claim @keeps_characters_and_map(old self) and not @is_kept_needlessly(server)
+  claim every link: Link { (old @mailroom).is_live(link) or not @mailroom.is_live(link) }
+
   edit zone = @zones.at_to_edit(server)
   zone.is_let_go = true
   @mailroom.end(zone.link, "drained")
@@ -466,6 +499,7 @@ fn Hub.let_go(edit self, server: Str) {
 }
 
 fn Hub.review(edit self, now: MonotonicTime) {
+  claim before Hub.take_step(_, _, cause, time) { cause is :check and time == now }
   claim every name: Text { @has_attended_to(name, old self, now) }
 
   review_all = replace(edit @has_map_changed, false)

@@ -21,6 +21,9 @@ pub fn Hub.disconnect_operator(edit self, link: Link) {
 pub fn Hub.hear_operator(edit self, link: Link, request: OperatorRequest?, now: MonotonicTime) {
   require @mailroom.is_for(link, :operator)
 
+  // No request touches a character or its commands, or changes what ground is claimed.
+  claim identical(@characters, old @characters) and @atlas.has_same_ground(old @atlas)
+
   known = request else return @mailroom.post(link, "error bad line")
   reply = match known {
     :status => {

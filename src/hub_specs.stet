@@ -48,6 +48,30 @@ spec fn Hub.involves(self, name: Str, server: Str) -> Bool {
   @characters.get(name) is some(character) and character.involves(server)
 }
 
+spec fn Hub.depends_on(self, name: Str, server: Str) -> Bool {
+  @characters.get(name) is some(character) and character.depends_on(server)
+}
+
+spec fn Hub.is_needed(self, server: Str) -> Bool {
+  any name: Text { @depends_on(name, server) }
+}
+
+// The characters, their places in line and the map are as they were.
+spec fn Hub.keeps_characters_and_map(self, since: Hub) -> Bool {
+  identical(@characters, since.characters)
+    and identical(@atlas, since.atlas)
+    and every server: Text {
+      every name: Text { @is_in_line(server, name) == since.is_in_line(server, name) }
+    }
+}
+
+spec fn Hub.is_kept_needlessly(self, server: Str) -> Bool {
+  @atlas.draining.has(server)
+    and not @is_needed(server)
+    and @zones.get(server) is some(zone)
+    and @mailroom.is_live(zone.link)
+}
+
 // Any server that has newly become involved with the character is connected.
 spec fn Hub.turns_to_connected(self, name: Str, since: Hub) -> Bool {
   every server: Text {

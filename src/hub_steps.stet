@@ -181,6 +181,7 @@ fn Hub.next_turn(self, server: Str) -> Text? {
 
 // Shares out the room in a server's window.
 fn Hub.give_turns(edit self, server: Str, now: MonotonicTime) {
+  claim before Hub.take_step(_, _, cause, time) { cause is :check and time == now }
   claim @next_turn(server) is none
   claim every name: Text {
     @is_unchanged(name, old self) or (old self).holds_for(server, name)
