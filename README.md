@@ -2,7 +2,7 @@
 
 A game gateway that keeps each player's one connection open while it hands their character between the zone servers that own neighboring parts of the map.
 
-Zone servers dial in and claim rectangles of the map. The gateway carries each player's commands to their character's owner, predicts crossings from the positions that the owner reports, warns the next server, and passes the character over while it holds their commands. Operators can split a crowded area and watch its players move.
+Zone servers dial in and claim rectangles of the map. The gateway carries each player's commands to their character's owner, predicts crossings from the positions that the owner reports, warns the next server, and passes the character over while it holds their commands. Operators can split a crowded area, merge it again or drain a server, and watch its players move.
 
 ## Try it
 In bash, build the gateway and a toy zone server, and start a world with a border at x = 100:
@@ -37,7 +37,7 @@ head -4 <&3
 # event step 3 at 180 0 on east
 ```
 
-Split the area that she's in, and then stop. The toy servers end with the gateway.
+Split the area that she's in, and then undo that:
 
 ```bash
 exec 4<>/dev/tcp/127.0.0.1/7001
@@ -49,8 +49,33 @@ head -5 <&4
 # ok 180 0 east
 # ok 2
 # moved ann east spare
-kill $gateway
+echo "merge 1 2" >&4
+head -2 <&4
+# ok
+# moved ann spare east
 ```
+
+## Upgrade a server
+Drain it to a spare server, and wait for `down`. It's then safe to stop, and the toy server ends by itself. Start the new version, with no claim, and move each of its areas back. Going on from above:
+
+```bash
+echo "drain east spare" >&4
+head -4 <&4
+# ok
+# moved ann east spare
+# drained east
+# down east
+ZONE_TOKEN=token-of-the-east tmp/zone --gateway 127.0.0.1:7001 &
+head -1 <&4
+# up east
+echo "move 1 east" >&4
+head -2 <&4
+# ok
+# moved ann spare east
+kill $gateway  # The toy servers end with it.
+```
+
+`drain spare east` would give all the areas back at once, and retire the spare. If a drain doesn't finish, `status` shows what the server still owns and any `stuck` character, and `watch` shows why handovers fail. To back out of one, send `undrain east` and then `drain spare east`.
 
 ## Settings
 | Setting | Meaning |
@@ -90,7 +115,8 @@ The first line is `zone TOKEN window SIZE`, with a size from 1 to 100,000, or ju
 
 | The gateway sends | The server has to |
 |-|-|
-| `area ID X0 Y0 X1 Y1` | Note that it holds this area. A split may shrink it. |
+| `area ID X0 Y0 X1 Y1` | Note that it holds this area. A split may shrink it, and a merge may grow it. |
+| `vacate ID` | Note that it no longer holds this area. It goes on running each character until that one is handed over. |
 | `enter NAME X Y [STATE]` | Run the character. With no state, load it from the game's own storage, and report its position if it differs. The position may be outside this server's areas, as when another server is offline. |
 | `command NAME NUMBER TEXT` | Apply the command. Numbers count up from 1, across handovers. |
 | `leave NAME` | Stop running it, save it and answer `left NAME`. |
@@ -101,6 +127,7 @@ The first line is `zone TOKEN window SIZE`, with a size from 1 to 100,000, or ju
 | `drop NAME` | Discard the frozen character, which has a new owner. |
 | `resume NAME` | Run the frozen character again. The handover was called off. |
 | `forget NAME` | Discard the warning or the offer. |
+| `bye drained` | Stop, if it likes. It has no characters left, and the connection ends. |
 
 So a handover is `expect`, `freeze`, `offer`, and then either `drop` and `own`, or `forget` and `resume`. The held commands follow `own` or `resume`.
 
@@ -117,23 +144,34 @@ The first line is `operator TOKEN`. Each reply ends with a line that begins with
 
 | Request | Reply |
 |-|-|
-| `status` | `server NAME CHARACTERS` for each connected server, `area ID X0 Y0 X1 Y1 SERVER CHARACTERS` for each area, and then `stuck NAME SERVER`, sorted by name, for each character whose `leave` has gone unanswered for 5 seconds. |
+| `status` | `server NAME CHARACTERS` for each connected server, `area ID X0 Y0 X1 Y1 SERVER CHARACTERS` for each area, `draining SERVER` for each that's draining, sorted by name, and then `stuck NAME SERVER`, sorted by name, for each character whose `leave` has gone unanswered for 5 seconds. |
 | `where NAME` | `ok X Y SERVER`, with `(none)` if it has no owner. |
 | `split ID x LINE SERVER`, or with `y` | `ok ID`, for the new area. It's the part from the line upward, and goes to that server. |
-| `watch` | `ok`, and from then on `up SERVER`, `down SERVER`, `entered NAME SERVER`, `leaving NAME SERVER`, `moved NAME FROM TO` and `stayed NAME FROM TO WHY`. |
+| `move ID SERVER` | `ok`. The whole area goes to that server, even from one that's offline. |
+| `merge ID OTHER` | `ok`, or `error not a rectangle` unless the two make exactly one. ID grows and keeps its server, which has to be connected. OTHER's id is never used again. |
+| `drain SERVER TO` | `ok`, or `error same server`. All of SERVER's areas go to TO, and both have to be connected. SERVER is then draining. |
+| `undrain SERVER` | `ok`, or `error not draining`. The areas don't come back by themselves. |
+| `watch` | `ok`, and from then on `up SERVER`, `drained SERVER`, `down SERVER`, `entered NAME SERVER`, `leaving NAME SERVER`, `moved NAME FROM TO` and `stayed NAME FROM TO WHY`. |
+
+A request is checked for `error no such area`, then for its shape, then for `error no such server`, and then for `error draining`. One that's refused changes nothing. After one that's accepted, characters follow by ordinary handovers. A server with no areas hands over all of its characters, wherever they stand, each to the server at which it would enter.
+
+**A draining server can't be given ground,** by its own `claim` or by an operator. It runs each of its characters until that one is handed over or put away, however long that takes. Once it owns none and has no part in a handover, it gets `bye drained`, and watchers see `drained` and then `down`. If it's lost first, that's a loss like any other. It isn't draining when it next signs in.
 
 ## What's proved
 These hold for every input. "Sent" means posted in the mailroom for that connection, and a "check" is the hub's look at a character, after a message about it or in a tick.
 
 **The map** (src/atlas.stet)
 - No two areas overlap. A split's two parts cover just what the area did, and the lower keeps its server. A claim takes nothing from a connected server.
+- A split, move, merge or drain leaves just the same ground claimed, changes no area but those that it's about, and changes nothing on the map if it's refused. Any split can be undone by a merge, while the kept area's server is connected. No area's id is used twice.
+- A draining server holds no area, and an offline server isn't draining.
 - A character with no owner enters at the server of the nearest area whose server is connected, and the lowest id wins a tie. There's always a server for it, unless no area's server is connected.
 
 **One character** (src/character.stet)
 - A server is told to run a character only when no other can be running it: the last one has said that it stopped, or 4 seconds have passed since it was lost. A handover leaves the character with its old owner until the next one accepts that very handover, unless the old one is lost.
 - Only its owner can move it. All that another server can do is to accept or refuse the offer that it was made.
-- An offer carries the position and state that the owner froze. If it's accepted and the character is still past the margin on that server's ground, the handover completes. However a handover ends, the server that doesn't get the character is ordered to `drop` or `forget` it.
+- An offer carries the position and state that the owner froze. If it's accepted and the character is still past the margin on that server's ground, or would enter there and has an owner with no areas, the handover completes. If it's accepted and neither holds, it's called off. However a handover ends, the server that doesn't get the character is ordered to `drop` or `forget` it.
 - No handover begins or completes while the character is within the margin of one of its owner's areas. So pacing within the margin of a border causes none, whichever side has the character.
+- If its owner has no areas and any area's server is connected, a check begins a handover for a running character, unless it's being put away, or is waiting for a retry or for the limit on handovers.
 - A handover's deadline is never put off. A running character is put away at the first check at which it has no player and no held commands, and at no other.
 
 **The hub** (src/hub.stet and its parts)
@@ -142,7 +180,8 @@ These hold for every input. "Sent" means posted in the mailroom for that connect
 - Each command is counted against its server's window, and those that aren't yet done never outnumber its size. Only that server's `done` makes room. A `ping` is answered in the same step, however many commands are held.
 - No handover's id is used twice. A server's count of handovers is exact, so it never has more than 64, and no check holds a character back for that limit while it has fewer. One that's held back is marked for the next tick.
 - A tick calls off every handover whose time is up, and gives the character back to its old owner. It leaves no command held for a running character, unless the server is 256 KB behind or the character is in line for its window. It puts away each running character whose player is done. It finds an owner for each that's due one, if any area's server is connected, and no step puts the next try off by more than 2 seconds.
-- No handover, split or tick sends a player anything or ends their connection. An event reaches a player just when it comes from their character's owner. When a server is lost, each connected player whose character it owned is sent `interrupted`, once, and no other player is sent anything. Either line ends a connection only if it's 256 KB behind.
+- A server that has been let go owns no character, has no part in a handover and can't be given ground. A tick ends the connection of each draining server that no character depends on.
+- No operator's request changes a character or its commands. No handover, request or tick sends a player anything or ends their connection. An event reaches a player just when it comes from their character's owner. When a server is lost, each connected player whose character it owned is sent `interrupted`, once, and no other player is sent anything. Either line ends a connection only if it's 256 KB behind.
 - A check forgets a character only when it has no owner, no player and no commands. No character enters in the gateway's first 4 seconds.
 
 **Connections** (src/player_port.stet, src/control_port.stet and src/ticket.stet)
@@ -161,18 +200,19 @@ When a player hangs up, or an operator makes a request or hangs up, the hub chec
 - That the hub starts with the flags' settings and the clock's time.
 - That a tick comes every 50 ms with the clock's time, and looks at every character after the map has changed, and at each that's waiting for a handover.
 - That the hub hears of each connection's end, that a good ticket or token is accepted, and that nothing outside the hub closes a player's connection without cause.
+- That servers are told of the map's changes, by `area` and `vacate`, that `bye drained` goes just to a server that's let go and is its last line, that a merge is refused only when the two areas make no rectangle, and which error a refused request gets.
 - That the characters in line for a window take fair turns, get all the room that comes free, and don't delay a handover.
 - Prediction, flow control, what operators see, and that hanging up loses no commands. That includes keeping the player until their last command has been read.
 
 That a real zone server keeps to its lease is up to that server. The limits in package.stet keep the gateway from saving anything.
 
-The chaos test runs the hub against toy servers over wires that lag and get cut, with and without windows, with a few players and with 140, which reaches the limit on handovers. It judges ownership and commands by what the servers see, and expects each player's mail exactly. A referee that shares no code with the gateway checks each line to a server: the commands' numbers, the margin, ids, offers, leases, windows and turns, where a character enters, and how long commands, handovers and ownerless characters wait.
+The chaos test runs the hub against toy servers over wires that lag and get cut, with and without windows, with a few players and with 140, which reaches the limit on handovers. In some runs the operator also moves, merges, drains and undrains. It judges ownership and commands by what the servers see, and expects each player's mail exactly. A referee that shares no code with the gateway checks each line to a server: the commands' numbers, the margin, ids, offers, leases, windows and turns, where a character enters, when a draining server is let go, and how long commands, handovers and ownerless characters wait.
 
 One test draws ways for a player to hang up, on a simulated network, and test/hang_up.stet tries some on real sockets. Reading on after a reset needs a system that keeps what had arrived, as Linux does. Another draws traffic in both directions, to show that neither waits for the other, and test/busy_server.stet tries a server that's behind in reading.
 
-test/overload.stet has 300 players send 3,000 commands a second to a server that applies 2,500, with a window of 250. It expects a split to move half of them within 2 seconds, and the server to keep its lease if there's no split.
+test/overload.stet has 300 players send 3,000 commands a second to a server that applies 2,500, with a window of 250. It expects a split to move half of them within 2 seconds, and the server to keep its lease if there's no split. At half that load, it expects a drain to end within 3 seconds, with every command applied once and in order.
 
-test/crowd.stet walks a crowd over a border on real sockets, and then splits the area under it, on a map of 1,000 areas. With 900 players who each sent five 1 KB commands a second, the slowest round trip took about 20 ms. With 5,000 it took 0.4 s, and the split 2 to 4 s. With 10,000 the gateway's one core was overloaded: the slowest took 1 to 2 s, the split 20 to 30 s, and it used about 230 MB.
+test/crowd.stet walks a crowd over a border on real sockets, and then splits the area under it, merges it again, moves it and drains its server, on a map of 1,000 areas. With 900 players who each sent five 1 KB commands a second, the slowest round trip took about 20 ms. With 5,000 it took 0.4 s, and each of those changes 2 to 4 s. With 10,000 the gateway's one core was overloaded: the slowest took 1 to 2 s, the split 20 to 30 s, and it used about 230 MB.
 
 ## The files
 In src/, **atlas**, **character**, **motion** and **window** are the rules, and use no network or clock. **hub** applies each message to them and posts the results in the **mailroom**. The **_specs** files define the terms that claims use. **player_port** and **control_port** handle connections, and share the hub through **gateway**, which gives each connection a second task to send its mail. **inbox** goes on taking a connection's lines after its peer has hung up. demo/ has the toy zone server.
