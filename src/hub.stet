@@ -459,8 +459,6 @@ fn Hub.give_overdue_turns(edit self, now: MonotonicTime) {
   claim every name: Text { @is_unchanged(name, old self) or (old self).is_holding(name) }
 
   for server in @zones.keys_where((server, _) => @next_turn(server) is not none) {
-    invariant every name: Text { @is_unchanged(name, old self) or (old self).is_holding(name) }
-
     @give_turns(server, now)
   }
 }
