@@ -212,7 +212,7 @@ One test draws ways for a player to hang up, on a simulated network, and test/ha
 
 test/overload.stet has 300 players send 3,000 commands a second to a server that applies 2,500, with a window of 250. It expects a split to move half of them within 2 seconds, and the server to keep its lease if there's no split. At half that load, it expects a drain to end within 3 seconds, with every command applied once and in order.
 
-test/crowd.stet walks a crowd over a border on real sockets, and then splits the area under it, merges it again, moves it and drains its server, on a map of 1,000 areas. With 900 players who each sent five 1 KB commands a second, the slowest round trip took about 20 ms. With 5,000 it took 0.4 s, and each of those changes 2 to 4 s. With 10,000 the gateway's one core was overloaded: the slowest took 1 to 2 s, the split 20 to 30 s, and it used about 230 MB.
+test/crowd.stet walks a crowd over a border on real sockets, and then splits the area under it, merges it again, moves it and drains its server, on a map of 1,000 areas. With 900 players who each sent five 1 KB commands a second, the slowest round trip took about 20 ms. With 5,000 it took 0.4 s, and each of those changes up to 4 s. With 10,000 the gateway's one core was overloaded: the slowest took 1 to 2 s, the split 20 to 30 s, and it used about 230 MB.
 
 ## The files
 In src/, **atlas**, **character**, **motion** and **window** are the rules, and use no network or clock. **hub** applies each message to them and posts the results in the **mailroom**. The **_specs** files define the terms that claims use. **player_port** and **control_port** handle connections, and share the hub through **gateway**, which gives each connection a second task to send its mail. **inbox** goes on taking a connection's lines after its peer has hung up. demo/ has the toy zone server.
