@@ -1,7 +1,7 @@
 # Notes
 
 ## Open questions about the spec
-None.
+The ticket on replacing a server asks for its players to be back in the game "as soon as you can". The old server may only be cut off, and still running them, so rules 1 and 10 make them wait for its lease: 4 seconds from its last ping. Is that soon enough? Any sooner would need a shorter lease, or a way for the supervisor to say that the old server is dead.
 
 ## Rules that must always hold
 1. My character is never run by two servers at once, and a handover never leaves it with none.
@@ -13,7 +13,7 @@ None.
 7. Nobody else can command my character, and only its owner can speak for it.
 8. Hanging up loses none of my commands that reached the gateway, whatever the game is sending me.
 9. Once I've hung up and my last command is delivered, my character is put away.
-10. Commands that were sent to an owner which then crashed are never sent again, and I'm told `interrupted` if I'm connected at the time. My character has no owner until that server's lease has run out and a connected server can take it, and my later commands are held meanwhile. But if its frozen state was already offered, it enters again at once, with that state.
+10. Commands that were sent to an owner which then crashed or was replaced are never sent again, and I'm told `interrupted` if I'm connected at the time. My character has no owner until that server's lease has run out and a connected server can take it, and my later commands are held meanwhile. But if its frozen state was already offered, it enters again at once, with that state.
 11. The zone servers keep my character between visits. The gateway saves nothing, and forgets it once its owner has put it away.
 12. A zone server or an operator connects only with a token, and a player only with a ticket that the game's login service has signed.
 13. The margin is measured along each axis, from the nearest of all the areas that the owner holds. It applies to a split, move or merge too, so if I stand within the margin of an area that the old server still holds, I stay with it.
@@ -23,12 +23,17 @@ None.
 17. A draining server holds no ground, and is let go only when no character depends on it.
 18. A move, merge or drain never interrupts me or loses a command of mine, even if a handover fails.
 19. My character isn't left on a server that holds no area, unless no area has a connected server.
+20. Once a server has been replaced, only its newest connection speaks for it, and the end of an older one doesn't disturb it.
+21. Replacing a server changes no area, and doesn't interrupt me if my character is on another server.
 
 ## Other rules
 - A restart of the gateway ends every connection, and forgets the map and any held commands. No character enters in its first 4 seconds, since an earlier gateway's leases may still be running.
 - A server keeps its areas while it's offline, and is told those that it still holds before its welcome. Another server can take one over meanwhile by claiming exactly that rectangle.
 - There can be 1,000 areas at a time. The id of one that's merged away is never used again.
-- A second connection for a server is refused while the first is open. A second connection for a player replaces the first, and the owner isn't told.
+- A second connection for a player replaces the first, and the owner isn't told.
+- A second connection for a server replaces the first, until the gateway has seen that one end. So if it comes just after `bye drained`, watchers may see `replaced` in place of `down` and `up`.
+- A replaced server's characters wait until 4 seconds after the last `ping` that the gateway took from the old connection, or its sign-in. Its other lines don't count, and nor does its closing afterward.
+- A replaced connection's warnings end with it. The new one is warned afresh, and gets no `forget` for what the old one was told.
 - A server is lost as soon as its connection fails, and any of its lines that haven't been taken by then are ignored.
 - A character that walks onto unclaimed ground, or into an offline server's area, stays with its owner, if that holds any area. If not, it's handed to the server at which it would enter.
 - A character that's due an owner enters at the server of the nearest area whose server is connected, counting steps along the axes. The lowest id wins a tie. When its own area is served again, it goes there by an ordinary handover.
