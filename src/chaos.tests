@@ -79,11 +79,11 @@ fn World.dial_in(edit self, index: Size) {
 
 // The server runs its characters for as long as it may. The commands on its wire are lost.
 fn World.cut_off(edit self, index: Size) {
-  if @servers[index].link.take() is none { return }
+  link = @servers[index].link.take() else return
   lost = copy @servers[index].game.name
   was_owned = @players.map(player => @referee.owner(player.name) == lost)
   @referee.note_lost(lost, @now)
-  @hub.disconnect_zone(lost, @now)
+  @hub.disconnect_zone(lost, link, @now)
   @flush()
   @servers[index].lease_end = @now + lease
   @servers[index].to_gateway = Deque()
@@ -136,8 +136,9 @@ fn World.gateway_reads(edit self, index: Size) {
 
 fn World.hear_zone(edit self, server: Str, line: Str) {
   message = protocol.parse_zone_message(line) else panic("a bad line: {line}")
+  link = @servers.first_where(each => each.game.name == server)?.link else panic("it's offline")
   @referee.note_heard(server, line)
-  expect @hub.hear_zone(server, message, @now)
+  expect @hub.hear_zone(server, link, message, @now)
   @flush()
   if line.split(' ').list() is ["tell", name, ..] {
     edit player = @players.first_where(player => player.name == name) else panic("no such player")

@@ -34,19 +34,19 @@ spec fn has_shown_token(name: Str, tokens: config.Tokens) -> Bool {
   }
 }
 
-spec fn is_connected_as(server: Str) -> Bool {
-  any Hub.connect_zone(_, name, _) returned some(_) { name == server }
+spec fn is_connected_as(server: Str, link: Link) -> Bool {
+  any Hub.connect_zone(_, name, _) returned some(given) { name == server and given == link }
 }
 
 pub fn handle_connection(edit connection: listener.Connection, credentials: Credentials) {
   // A server acts only under the name on its token, and a token is good for one role.
   claim before Hub.connect_zone(_, server, _) { has_shown_token(server, credentials.zones) }
-  claim before Hub.hear_zone(_, server, _, _) { is_connected_as(server) }
+  claim before Hub.hear_zone(_, server, link, _, _) { is_connected_as(server, link) }
   claim before Hub.connect_operator(_, name) { has_shown_token(name, credentials.operators) }
   claim before Hub.hear_operator(_, link, _, _) { Hub.connect_operator returned link }
 
   // No server is heard, and so no lease is renewed, once another gateway could have the port.
-  claim before Hub.hear_zone(_, _, _, _) { last listener.is_draining returned false }
+  claim before Hub.hear_zone(_, _, _, _, _) { last listener.is_draining returned false }
 
   // It collects and ends only its own mail.
   claim before Hub.collect_mail(_, link) {
@@ -92,23 +92,23 @@ fn sign_in(edit connection: listener.Connection, token: Str, tokens: config.Toke
 }
 
 // However the connection ends, even in a panic, the hub hears of it.
-unique type ZoneSession { server: Text } cleanup disconnect_zone(server)
+unique type ZoneSession { server: Text, link: Link } cleanup disconnect_zone(server, link)
 
-fn disconnect_zone(server: Str) {
-  gateway.change((hub, now) => hub.disconnect_zone(server, now))
+fn disconnect_zone(server: Str, link: Link) {
+  gateway.change((hub, now) => hub.disconnect_zone(server, link, now))
   Log.line("zone server {server} disconnected")
 }
 
 fn serve_zone(edit connection: listener.Connection, server: Str, window_size: WindowSize?) {
   link = gateway.change((hub, _) => hub.connect_zone(server, window_size))
     else return connection.send("bye already connected\n")
-  session = ZoneSession { server }
+  session = ZoneSession { server, link }
   Log.line("zone server {server} connected")
 
   // It's lost as soon as either direction ends, so nothing waits for the mail that it hasn't read.
   socket = connection.socket
   was_well_formed = tasks.cancel_when(
-    () => take_messages(edit connection, session.server),
+    () => take_messages(edit connection, session.server, link),
     () => gateway.send_mail(socket, link, options.write_timeout),
   ) catch reason {
     // The end of its mail cancels the read, which would pass for a shutdown and get a second `bye`.
@@ -121,7 +121,7 @@ fn serve_zone(edit connection: listener.Connection, server: Str, window_size: Wi
 
 // Returns false at a bad line. This has no Inbox, since a `ready` left by a server that's known to
 // be gone would win it a character, and lose the commands that were held.
-fn take_messages(edit connection: listener.Connection, server: Str) -> Bool {
+fn take_messages(edit connection: listener.Connection, server: Str, link: Link) -> Bool {
   var run_size = 0
   loop {
     connection.mark_idle()
@@ -129,7 +129,7 @@ fn take_messages(edit connection: listener.Connection, server: Str) -> Bool {
     // The listener's own limit doesn't count a server as silent while it's receiving.
     line = tasks.limit_waits(max_silence, () => connection.read_line(max_line_size))
     if tasks.is_canceled() { return true }
-    if not take_message(server, line) {
+    if not take_message(server, link, line) {
       _ = tasks.sleep(0s)  // The answers to its earlier lines go first.
       return false
     }
@@ -143,10 +143,10 @@ fn take_messages(edit connection: listener.Connection, server: Str) -> Bool {
 }
 
 // Returns false for a bad line.
-fn take_message(server: Str, line: [u8]) -> Bool {
+fn take_message(server: Str, link: Link, line: [u8]) -> Bool {
   message = parse_zone_line(line) else return false
   if listener.is_draining() { fail listener.EndReason.draining }
-  gateway.change((hub, now) => hub.hear_zone(server, message, now))
+  gateway.change((hub, now) => hub.hear_zone(server, link, message, now))
 }
 
 fn parse_zone_line(line: [u8]) -> protocol.ZoneMessage? {

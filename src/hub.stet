@@ -199,24 +199,27 @@ pub fn Hub.connect_zone(edit self, server: Str, window_size: WindowSize?) -> Lin
   link
 }
 
-pub fn Hub.disconnect_zone(edit self, server: Str, now: MonotonicTime) {
-  claim every name: Text { not @involves(name, server) }
+pub fn Hub.disconnect_zone(edit self, server: Str, link: Link, now: MonotonicTime) {
+  require @mailroom.is_for(link, :zone(server))
+
+  spec is_lost = (old self).speaks_for(server, link)
+  claim if is_lost {
+    every name: Text { not @involves(name, server) }
+  }
+
+  // The end of any other connection takes nothing from the server.
+  claim if not is_lost {
+    identical(self, Hub { ..old self, mailroom: @mailroom })
+      and @mailroom.touches_only(link, old @mailroom)
+  }
+
   claim before Hub.take_step(_, _, cause, time) {
     time == now and (cause is :check or (cause is :loss(lost) and lost == server))
   }
 
-  // Each of that server's players is told, once, and no other player is sent anything.
-  claim every link: Link {
-    if (old @mailroom).peer(link) is some(:player(name)) {
-      if (old self).is_owned_player(name, link, server) {
-        @mailroom.has_posted(link, "interrupted", old @mailroom)
-      } else {
-        @mailroom.is_untouched(link, old @mailroom)
-      }
-    }
-  }
+  claim if is_lost { @has_interrupted(server, old self) }
 
-  link = @zones.get(server)?.link else return
+  if not @speaks_for(server, link) { return @mailroom.close(link) }
   @atlas.edit_value(atlas => atlas.disconnect(server))
   @tell_watchers("down {server}")
   names = @names_involving(server)
@@ -267,8 +270,21 @@ fn Hub.names_involving(self, server: Str) -> List<Text> {
   @characters.keys_where((_, character) => character.involves(server))
 }
 
+// Whether this is the server's current connection.
+pub fn Hub.speaks_for(self, server: Str, link: Link) -> Bool { @zones.get(server)?.link == link }
+
 // Returns false for a `done` that makes a bad line.
-pub fn Hub.hear_zone(edit self, server: Str, message: ZoneMessage, now: MonotonicTime) -> Bool {
+pub fn Hub.hear_zone(
+  edit self,
+  server: Str,
+  link: Link,
+  message: ZoneMessage,
+  now: MonotonicTime,
+) -> Bool {
+  // Only its current connection speaks for a server.
+  spec is_heard = (old self).speaks_for(server, link)
+  claim if not is_heard { identical(self, old self) }
+
   // A report is put to the character that it names, as coming from this server.
   claim before Hub.take_step(_, subject, cause, time) {
     time == now and match message {
@@ -280,7 +296,9 @@ pub fn Hub.hear_zone(edit self, server: Str, message: ZoneMessage, now: Monotoni
     }
   }
 
-  claim if message is :report(name, _) and (old @characters).has(name) { Character.hear called }
+  claim if is_heard and message is :report(name, _) and (old @characters).has(name) {
+    Character.hear called
+  }
 
   claim if message is :report(name, _) {
     @changes_only(name, old self)
@@ -293,14 +311,12 @@ pub fn Hub.hear_zone(edit self, server: Str, message: ZoneMessage, now: Monotoni
   }
 
   // A ping is answered at once, however many commands are waiting.
-  claim if message is :ping and @zones.get(server) is some(zone) {
-    @mailroom.has_posted(zone.link, "pong", old @mailroom)
-  }
+  claim if is_heard and message is :ping { @mailroom.has_posted(link, "pong", old @mailroom) }
 
   // Commands count as done only on their own server's word.
   claim every other: Text {
     @done_count(other)
-      == if result and other == server and message is :done(count) {
+      == if is_heard and result and other == server and message is :done(count) {
         count
       } else {
         (old self).done_count(other)
@@ -308,15 +324,17 @@ pub fn Hub.hear_zone(edit self, server: Str, message: ZoneMessage, now: Monotoni
   }
 
   // An event from a character's owner reaches its player, and nothing else reaches any player.
-  claim if message is :tell(name, event)
+  claim if is_heard
+      and message is :tell(name, event)
       and (old self).owns(server, name)
-      and (old self).player(name) is some(link) {
-    @mailroom.has_posted(link, "event {event}", old @mailroom)
-      and @mailroom.touches_only(link, old @mailroom)
+      and (old self).player(name) is some(player) {
+    @mailroom.has_posted(player, "event {event}", old @mailroom)
+      and @mailroom.touches_only(player, old @mailroom)
   } else {
     @leaves_players_alone(old self)
   }
 
+  if not @speaks_for(server, link) { return true }
   match message {
     :ping => @tell_zone(server, "pong")
     :done(count) => return @hear_done(server, count, now)

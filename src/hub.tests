@@ -5,11 +5,15 @@ fn crowded_west(count: Size, now: MonotonicTime, window_size: WindowSize? = none
   rules = Rules { margin: 10, max_hold: 500ms }
   var hub = Hub(Settings { spawn: at(90, 50), rules }, now - lease_wait)
   for server in ["west", "east"] { _ = hub.connect_zone(server, window_size) }
-  expect hub.hear_zone("west", :claim_area(rectangle(0, 0, 100, 100)), now)
+  expect hub.hear("west", :claim_area(rectangle(0, 0, 100, 100)), now)
   for number in 0..count { _ = hub.connect_player("{number}", now) }
   hub.tick(now)  // Otherwise the test's first tick would look at everyone, since the map is new.
   _ = hub.collect("west")
   hub
+}
+
+fn Hub.hear(edit self, server: Str, message: ZoneMessage, now: MonotonicTime) -> Bool {
+  @hear_zone(server, @zones.at(server).link, message, now)
 }
 
 fn Hub.collect(edit self, server: Str) -> List<Text> {
@@ -27,8 +31,8 @@ test "a crowd is handed over a few at a time, until all have moved" {
     for line in freezes {
       [_, name, number] = line.words().list() else panic("a bad line")
       id = number.to_int() else panic("a bad id")
-      expect hub.hear_zone("west", :report(name, :frozen(id, at(90, 50), "state")), now)
-      expect hub.hear_zone("east", :report(name, :ready(id)), now)
+      expect hub.hear("west", :report(name, :frozen(id, at(90, 50), "state")), now)
+      expect hub.hear("east", :report(name, :ready(id)), now)
     }
   }
 
@@ -57,7 +61,7 @@ fn Hub.command(edit self, name: Str, command: Str, count: Size, now: MonotonicTi
 
 // Returns what west gets after it has sent this.
 fn Hub.ask_west(edit self, message: ZoneMessage, now: MonotonicTime) -> List<Text> {
-  expect @hear_zone("west", message, now)
+  expect @hear("west", message, now)
   @collect("west")
 }
 
@@ -65,7 +69,7 @@ test "a failed handover costs a character no turn, and holds up nobody else's" {
   now = Clock.monotonic()
   var hub = crowded_west(3, now, window_size: 1)
   for name in ["0", "1", "2"] { hub.command(name, "hit", 3, now) }
-  expect hub.hear_zone("east", :claim_area(rectangle(100, 0, 200, 100)), now)
+  expect hub.hear("east", :claim_area(rectangle(100, 0, 200, 100)), now)
   expect hub.ask_west(:report("0", :position(at(150, 5))), now) == ["command 0 1 hit", "freeze 0 1"]
   is_skipped = each(true, false)
   if is_skipped { expect hub.ask_west(:done(1), now) == ["command 1 1 hit"] }
@@ -105,4 +109,14 @@ test "a server that has been let go can't be undrained or given ground before it
   expect hub.undrain("west") == "error not draining" and hub.move(0, "west") == "error draining"
   expect hub.ask_west(:claim_area(rectangle(100, 0, 200, 100)), now) == ["vacate 0", "bye drained"]
   expect hub.area_lines() == ["area 0 0 0 100 100 east 0"]
+}
+
+test "a server's earlier connection isn't heard" {
+  now = Clock.monotonic()
+  var hub = crowded_west(0, now)
+  earlier = hub.zones.at("west").link
+  hub.disconnect_zone("west", earlier, now)
+  _ = hub.connect_zone("west", none)
+  expect hub.hear_zone("west", earlier, :claim_area(rectangle(100, 0, 200, 100)), now)
+  expect hub.collect("west") == ["area 0 0 0 100 100", "welcome west"]
 }

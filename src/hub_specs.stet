@@ -99,6 +99,19 @@ spec fn Hub.is_owned_player(self, name: Str, link: Link, server: Str) -> Bool {
   @player(name) == link and @owns(server, name)
 }
 
+// Each of that server's players has been told, once, and no other player has been sent anything.
+spec fn Hub.has_interrupted(self, server: Str, since: Hub) -> Bool {
+  every link: Link {
+    if since.mailroom.peer(link) is some(:player(name)) {
+      if since.is_owned_player(name, link, server) {
+        @mailroom.has_posted(link, "interrupted", since.mailroom)
+      } else {
+        @mailroom.is_untouched(link, since.mailroom)
+      }
+    }
+  }
+}
+
 // No player's connection has been sent anything, ended or closed.
 spec fn Hub.leaves_players_alone(self, since: Hub) -> Bool {
   every link: Link {
