@@ -71,7 +71,7 @@ fn World.dial_in(edit self, index: Size) {
   server.game.avatars.clear()
   server.lease_end = none
   server.done_count = 0
-  server.link = @hub.connect_zone(server.game.name, server.window_size)
+  server.link = @hub.connect_zone(server.game.name, server.window_size, @now)
   if server.window_size is some(size) { @referee.note_window(server.game.name, size) }
   server.to_gateway.push_back(server.claim_line)
   @flush()  // The referee has to see its areas before any order that they lead to.

@@ -1,9 +1,10 @@
 // Handles one connection to the control port, from a zone server or an operator.
+import shared_state
 import tasks
 import server/auth_throttle
 import server/config
 import server/listener
-import ./gateway
+import ./gateway { Gateway }
 import ./hub { Hub }
 import ./inbox { Inbox }
 import ./mailroom { Link }
@@ -35,12 +36,12 @@ spec fn has_shown_token(name: Str, tokens: config.Tokens) -> Bool {
 }
 
 spec fn is_connected_as(server: Str, link: Link) -> Bool {
-  any Hub.connect_zone(_, name, _) returned some(given) { name == server and given == link }
+  any Hub.connect_zone(_, name, _, _) returned given { name == server and given == link }
 }
 
 pub fn handle_connection(edit connection: listener.Connection, credentials: Credentials) {
   // A server acts only under the name on its token, and a token is good for one role.
-  claim before Hub.connect_zone(_, server, _) { has_shown_token(server, credentials.zones) }
+  claim before Hub.connect_zone(_, server, _, _) { has_shown_token(server, credentials.zones) }
   claim before Hub.hear_zone(_, server, link, _, _) { is_connected_as(server, link) }
   claim before Hub.connect_operator(_, name) { has_shown_token(name, credentials.operators) }
   claim before Hub.hear_operator(_, link, _, _) { Hub.connect_operator returned link }
@@ -50,11 +51,11 @@ pub fn handle_connection(edit connection: listener.Connection, credentials: Cred
 
   // It collects and ends only its own mail.
   claim before Hub.collect_mail(_, link) {
-    Hub.connect_zone returned some(link) or Hub.connect_operator returned link
+    Hub.connect_zone returned link or Hub.connect_operator returned link
   }
 
   claim before Hub.end_mail(_, link) {
-    Hub.connect_zone returned some(link) or Hub.connect_operator returned link
+    Hub.connect_zone returned link or Hub.connect_operator returned link
   }
 
   // Until it has signed in, a refusal gives nothing away.
@@ -95,20 +96,30 @@ fn sign_in(edit connection: listener.Connection, token: Str, tokens: config.Toke
 unique type ZoneSession { server: Text, link: Link } cleanup disconnect_zone(server, link)
 
 fn disconnect_zone(server: Str, link: Link) {
+  was_replaced = is_replaced(server, link)
   gateway.change((hub, now) => hub.disconnect_zone(server, link, now))
-  Log.line("zone server {server} disconnected")
+  Log.line(
+    if was_replaced {
+      "zone server {server}'s replaced connection ended"
+    } else {
+      "zone server {server} disconnected"
+    }
+  )
+}
+
+fn is_replaced(server: Str, link: Link) -> Bool {
+  shared_state.read(Gateway, hub => not hub.speaks_for(server, link))
 }
 
 fn serve_zone(edit connection: listener.Connection, server: Str, window_size: WindowSize?) {
-  link = gateway.change((hub, _) => hub.connect_zone(server, window_size))
-    else return connection.send("bye already connected\n")
+  link = gateway.change((hub, now) => hub.connect_zone(server, window_size, now))
   session = ZoneSession { server, link }
   Log.line("zone server {server} connected")
 
   // It's lost as soon as either direction ends, so nothing waits for the mail that it hasn't read.
   socket = connection.socket
   was_well_formed = tasks.cancel_when(
-    () => take_messages(edit connection, session.server, link),
+    () => hear_out(edit connection, session.server, link),
     () => gateway.send_mail(socket, link, options.write_timeout),
   ) catch reason {
     // The end of its mail cancels the read, which would pass for a shutdown and get a second `bye`.
@@ -117,6 +128,19 @@ fn serve_zone(edit connection: listener.Connection, server: Str, window_size: Wi
   }
 
   if not was_well_formed { connection.send("bye bad line\n") }
+}
+
+// Takes messages, and returns false at a bad line. But once the connection has been replaced,
+// nothing that it sends may cut off its `bye replaced`, or get it another `bye`.
+fn hear_out(edit connection: listener.Connection, server: Str, link: Link) -> Bool {
+  was_well_formed = take_messages(edit connection, server, link) catch reason {
+    if not is_replaced(server, link) { fail reason }
+    true
+  }
+
+  if not is_replaced(server, link) { return was_well_formed }
+  _ = tasks.sleep(options.write_timeout)  // The end of its mail cancels this.
+  true
 }
 
 // Returns false at a bad line. This has no Inbox, since a `ready` left by a server that's known to

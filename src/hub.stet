@@ -179,11 +179,32 @@ pub fn Hub.reject_line(edit self, link: Link) {
   @mailroom.end(link, "bad line")
 }
 
-// Returns none if a server of that name is already connected.
-pub fn Hub.connect_zone(edit self, server: Str, window_size: WindowSize?) -> Link? {
-  claim if result is not none { @zones.get(server)?.window?.size == window_size }
+// A new connection replaces an old one, whose server may be hung or cut off, and starts with no
+// characters.
+pub fn Hub.connect_zone(
+  edit self,
+  server: Str,
+  window_size: WindowSize?,
+  now: MonotonicTime,
+) -> Link {
+  claim @zones.get(server)?.window?.size == window_size
 
-  if @zones.has(server) { return none }
+  var names = List<Text>()
+  if @zones.get(server)?.link is some(replaced) {
+    @mailroom.end(replaced, "replaced")
+    @tell_watchers("replaced {server}")
+    names = @remove_zone(server, now)
+  } else {
+    @tell_watchers("up {server}")
+  }
+
+  // No character is checked until the server is back, so none finds its areas offline.
+  link = @add_zone(server, window_size)
+  @advance_each(names, now)
+  link
+}
+
+fn Hub.add_zone(edit self, server: Str, window_size: WindowSize?) -> Link {
   link = @mailroom.open(:zone(server), max_zone_backlog)
   @zones.put(server, Zone { link, window: window_size.map(size => Window(size)) })
   @atlas.edit_value(atlas => atlas.connect(server))
@@ -195,7 +216,6 @@ pub fn Hub.connect_zone(edit self, server: Str, window_size: WindowSize?) -> Lin
   }
 
   @mailroom.post(link, "welcome {server}")
-  @tell_watchers("up {server}")
   link
 }
 
@@ -219,12 +239,21 @@ pub fn Hub.disconnect_zone(edit self, server: Str, link: Link, now: MonotonicTim
 
   claim if is_lost { @has_interrupted(server, old self) }
 
-  if not @speaks_for(server, link) { return @mailroom.close(link) }
+  if @speaks_for(server, link) {
+    @tell_watchers("down {server}")
+    names = @remove_zone(server, now)
+    @advance_each(names, now)
+  }
+
+  @mailroom.close(link)
+}
+
+// Returns the characters that the server had a part in, which are then due a check.
+fn Hub.remove_zone(edit self, server: Str, now: MonotonicTime) -> List<Text> {
   @atlas.edit_value(atlas => atlas.disconnect(server))
-  @tell_watchers("down {server}")
   names = @names_involving(server)
   for done, name in names {
-    invariant @zones.get(server)?.link == link and not @atlas.online.has(server)
+    invariant not @atlas.online.has(server)
     invariant every other: Text { not @involves(other, server) or names[done..].has(other) }
     invariant every other: Text { @player(other) == (old self).player(other) }
     invariant every other: Text { not @owns(server, other) or (old self).owns(server, other) }
@@ -242,10 +271,14 @@ pub fn Hub.disconnect_zone(edit self, server: Str, link: Link, now: MonotonicTim
   }
 
   @zones.remove(server)
-  @mailroom.close(link)
+  names
 }
 
-// Frees one character from a server that has been lost.
+fn Hub.advance_each(edit self, names: [Text], now: MonotonicTime) {
+  for name in names { @advance(name, now) }
+}
+
+// Frees one character from a server that has been lost or replaced.
 fn Hub.part_from(edit self, server: Str, name: Str, now: MonotonicTime) {
   proved require not @atlas.online.has(server)
   claim @changes_only(name, old self) and not @involves(name, server)
@@ -261,7 +294,7 @@ fn Hub.part_from(edit self, server: Str, name: Str, now: MonotonicTime) {
 
   if @characters.at(name).owner() == server { @tell_player(name, "interrupted") }
   @take_step(name, :loss(server), now)
-  @advance(name, now)
+  @deliver(name)
 }
 
 fn Hub.names_involving(self, server: Str) -> List<Text> {

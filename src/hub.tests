@@ -4,7 +4,7 @@ import ./helpers { at, rectangle }
 fn crowded_west(count: Size, now: MonotonicTime, window_size: WindowSize? = none) -> Hub {
   rules = Rules { margin: 10, max_hold: 500ms }
   var hub = Hub(Settings { spawn: at(90, 50), rules }, now - lease_wait)
-  for server in ["west", "east"] { _ = hub.connect_zone(server, window_size) }
+  for server in ["west", "east"] { _ = hub.connect_zone(server, window_size, now) }
   expect hub.hear("west", :claim_area(rectangle(0, 0, 100, 100)), now)
   for number in 0..count { _ = hub.connect_player("{number}", now) }
   hub.tick(now)  // Otherwise the test's first tick would look at everyone, since the map is new.
@@ -115,8 +115,8 @@ test "a server's earlier connection isn't heard" {
   now = Clock.monotonic()
   var hub = crowded_west(0, now)
   earlier = hub.zones.at("west").link
-  hub.disconnect_zone("west", earlier, now)
-  _ = hub.connect_zone("west", none)
+  if each(true, false) { hub.disconnect_zone("west", earlier, now) }
+  _ = hub.connect_zone("west", none, now)
   expect hub.hear_zone("west", earlier, :claim_area(rectangle(100, 0, 200, 100)), now)
   expect hub.collect("west") == ["area 0 0 0 100 100", "welcome west"]
 }

@@ -96,13 +96,12 @@ test "of the servers that claim the same ground at once, one gets it" {
   })
 }
 
-test "a zone server needs its token, and may have only one connection" {
+test "a zone server needs its token" {
   with_gateway(() => {
     _ = dial_in("west")
     connect_to("other", control)
     expect send_last("other", "zone a-guess\n") == "bye bad token\n"
     expect send_last("other", "claim 0 0 1 1\n") == "bye bad line\n"
-    expect send_last("other", "zone token-of-the-west\n") == "bye already connected\n"
     expect send("west", "ping\n") == "pong\n"
   })
 }
@@ -1269,5 +1268,192 @@ test "of two servers that are drained into each other at once, one is left with 
     expect olga.contains("ok\n") != (oscar == "ok\n")
     kept = if oscar == "ok\n" { "east" } else { "north" }
     expect ask("status").contains("area 1 100 0 200 100 {kept} 0\narea 2 0 100 100 200 {kept} 0\n")
+  })
+}
+
+const east_welcome = "area 1 100 0 200 100\nwelcome east\n"
+
+// Signs in as east on the named connection.
+fn restart_east(connection: Str, ending: Str = "") -> Text {
+  connect_to(connection, control)
+  send(connection, "zone token-of-the-east{ending}\n")
+}
+
+// Lets this many seconds pass, in which these connections ping and are sent nothing else.
+fn keep_pinging(connections: [Str], seconds: Size) {
+  for _ in 0..seconds {
+    expect_only_pongs(connections)
+    wait(1s - 100ms * connections.size)
+  }
+}
+
+test "a server's new connection replaces a silent one, and outlasts it" {
+  with_four_servers(() => {
+    wait(1s)
+    expect restart_east("fresh") == east_welcome
+    expect send_last("east", "") == "bye replaced\n"
+    keep_pinging(["west", "fresh", "north", "spare"], seconds: 7)
+    expect receive("olga") == "replaced east\n" and receive("ann") == ""
+    expect ask("status").lines().filter(line => line.starts_with("server east"))
+      == ["server east 0"]
+  })
+}
+
+// Returns the ids of the areas that `status` lists.
+fn area_ids() -> List<Text> {
+  ask("status").lines().filter_map(line => {
+    if line.words().list() is ["area", id, ..] { "{id}" } else { none }
+  })
+}
+
+test "what a replaced connection goes on to send is ignored" {
+  with_ann_in_the_west(() => {
+    sign_in_operator()
+    expect restart_east("fresh") == east_welcome
+    expect send("east", "claim 500 0 600 100\nhello\n") == "bye replaced\n"
+    close("east")
+    expect area_ids() == ["0", "1"]
+    expect_only_pongs(["fresh"])
+  })
+}
+
+test "a replaced connection that's behind in reading isn't heard, and gets just one bye" {
+  with_ann_in_the_west(() => {
+    sign_in_operator()
+    put_the_west_behind(1)
+    connect_to("fresh", control)
+    expect send("fresh", "zone token-of-the-west\n") == "area 0 0 0 100 100\nwelcome west\n"
+    ending = each("", "hello\n", "done 1\n", "{"x".repeat(9000)}\n")
+    heard = send_last("west", "ping\nclaim 500 0 600 100\ntell ann a lie\n{ending}")
+    expect heard.lines().filter(line => not line.contains(" busy-0 ")) == ["bye replaced"]
+    expect area_ids() == ["0", "1"] and receive("ann") == "interrupted\n"
+    expect_only_pongs(["fresh"])
+  })
+}
+
+test "a character can be handed to a server that has just been replaced" {
+  with_four_servers(() => {
+    expect restart_east("fresh") == east_welcome
+    expect send("west", "at ann 150 5\n") == "freeze ann 1\n"
+    expect receive("fresh") == "expect ann 150 5\n"
+    hand_over("ann", 1, "150 5", from: "west", to: "fresh")
+    expect receive("olga") == "replaced east\nmoved ann west east\n" and receive("ann") == ""
+  })
+}
+
+test "a handover to a server that's replaced is called off, and tried again" {
+  with_four_servers(() => {
+    expect send("west", "at ann 150 5\nfrozen ann 1 150 5 hp=7\n") == "freeze ann 1\n"
+    _ = send("ann", "hi\n")
+    expect restart_east("fresh") == east_welcome
+    expect receive("west") == "resume ann\ncommand ann 1 hi\n"
+    expect receive("olga") == "replaced east\nstayed ann west east server_lost\n"
+    expect send_last("east", "ready ann 1\n")
+      == "expect ann 150 5\noffer ann 1 150 5 hp=7\nbye replaced\n"
+    wait(1200ms)
+    expect_only_pongs(["west", "fresh"])
+    expect write_bytes("west", "", 600ms).bytes() == "freeze ann 2\n"
+    expect receive("fresh") == "expect ann 150 5\n"
+    hand_over("ann", 2, "150 5", from: "west", to: "fresh")
+    expect receive("ann") == ""
+  })
+}
+
+// Ann walks to this place, and is handed over.
+fn cross(id: Int, place: Str, from: Str, to: Str) {
+  expect send(from, "at ann {place}\n") == "freeze ann {id}\n"
+  expect receive(to) == "expect ann {place}\n"
+  hand_over("ann", id, place, from, to)
+  expect receive(from) == "drop ann\n"
+}
+
+test "a new connection has the window that it asked for, and counts from 0" {
+  with_four_servers(() => {
+    close("east")
+    _ = dial_in("east", 5)
+    cross(1, "150 5", from: "west", to: "east")
+    _ = send("ann", "c1\nc2\nc3\n")
+    expect receive("east") == numbered_lines(3, n => "command ann {n} c{n}")
+    expect send("east", "done 3\n") == ""
+    cross(2, "75 5", from: "east", to: "west")
+    has_window = each(true, false)
+    expect restart_east("fresh", if has_window { " window 1" } else { "" }) == east_welcome
+    cross(3, "150 5", from: "west", to: "fresh")
+    _ = send("ann", "a\nb\n")
+    if has_window {
+      expect receive("fresh") == "command ann 4 a\n"
+      expect send("fresh", "done 1\n") == "command ann 5 b\n"
+    } else {
+      expect send_last("fresh", "done 1\n") == "command ann 4 a\ncommand ann 5 b\nbye bad line\n"
+    }
+  })
+}
+
+test "a bad sign-in replaces nothing" {
+  with_four_servers(() => {
+    connect_to("other", control)
+    expect send_last("other", "zone token-of-the-east window 0\n") == "bye bad line\n"
+    expect send_last("other", "zone a-guess\n") == "bye bad token\n"
+    expect_only_pongs(["east"])
+    expect receive("olga") == ""
+  })
+}
+
+test "each connection replaces the last, and only the newest one's end takes the server down" {
+  with_four_servers(() => {
+    for name in ["first", "second", "third"] { expect restart_east(name) == east_welcome }
+    for name in ["east", "first", "second"] { expect send_last(name, "") == "bye replaced\n" }
+    expect receive("olga") == "replaced east\n".repeat(3)
+    close("third")
+    expect receive("olga") == "down east\n"
+    expect restart_east("fourth") == east_welcome and receive("olga") == "up east\n"
+  })
+}
+
+test "of the connections that sign in as one server at once, one is left" {
+  with_four_servers(() => {
+    replies = simulate(only: [], () => tasks.map_index(3, i => restart_east("east-{i}")))
+    wait(200ms)
+    expect List
+        .filled_by(3, i => replies[i] + send("east-{i}", "ping\n"))
+        .count(heard => { heard == east_welcome + "pong\n" })
+      == 1
+    expect replies.count(heard => heard == east_welcome + "bye replaced\n") == 2
+    expect receive("olga") == "replaced east\n".repeat(3)
+  })
+}
+
+test "a draining server that's replaced is no longer draining" {
+  with_refused_drain(() => {
+    connect_to("fresh", control)
+    expect send("fresh", "zone token-of-the-west\n") == "welcome west\n"
+    expect receive("ann") == "interrupted\n" and receive("olga") == "replaced west\n"
+    expect status_ending() == ["ok"] and ask("move 0 west") == "ok\n"
+  })
+}
+
+test "a new connection is warned afresh" {
+  with_four_servers(() => {
+    expect send("west", "at ann 99 5\n") == ""
+    expect restart_east("fresh") == east_welcome + "expect ann 99 5\n"
+    expect send_last("east", "") == "expect ann 99 5\nbye replaced\n"
+  })
+}
+
+test "a character that a replaced server had frozen enters at once, even at that server" {
+  with_four_servers(() => {
+    cross(1, "150 5", from: "west", to: "east")
+    _ = send_quickly("east", "at ann 75 5\nfrozen ann 2 75 5 hp=6\n")
+    expect receive("west") == "expect ann 75 5\noffer ann 2 75 5 hp=6\n"
+    _ = send_quickly("ann", "hi\n")
+    entry = "enter ann 75 5 hp=6\ncommand ann 1 hi\n"
+    if each(true, false) {
+      expect restart_east("fresh") == east_welcome and receive("west") == "forget ann\n{entry}"
+    } else {
+      _ = send_quickly("olga", "move 0 east\n")
+      expect restart_east("fresh") == "area 0 0 0 100 100\n{east_welcome}{entry}"
+    }
+
+    expect receive("ann") == "interrupted\n"
   })
 }
