@@ -218,8 +218,16 @@ pub fn Character.hear(edit self, server: Str, report: Report, around: Surroundin
   []
 }
 
-// Call this when a server's connection has ended.
-pub fn Character.lose(edit self, server: Str, now: MonotonicTime) -> List<Order> {
+// Call this when a server's connection has ended or been replaced. Its lease was last renewed no
+// later than `renewed_at`.
+pub fn Character.lose(
+  edit self,
+  server: Str,
+  renewed_at: MonotonicTime,
+  now: MonotonicTime,
+) -> List<Order> {
+  require renewed_at <= now
+
   claim @position == old @position and respects_lease(old @phase, @phase, now)
   claim tells_both_sides(old @phase, @phase, result) and not @involves(server)
   claim waits_briefly(old self, self, now) and involves_no_more(old self, self, result)
@@ -234,7 +242,7 @@ pub fn Character.lose(edit self, server: Str, now: MonotonicTime) -> List<Order>
 
   // If the server may be running the character, nobody else does until its lease has run out.
   claim if possible_runner(old @phase) == server {
-    @phase is :unowned(not_before, _) and not_before >= now + 4s
+    @phase is :unowned(not_before, _) and not_before >= renewed_at + 4s
   }
 
   // Its state is passed on only if the server had frozen it, and so can't have changed it since.
@@ -243,9 +251,12 @@ pub fn Character.lose(edit self, server: Str, now: MonotonicTime) -> List<Order>
       == if old @phase is :offered(_, state) {
         :unowned(now, state)
       } else {
-        :unowned(now + 4s, none)
+        :unowned(renewed_at + 4s, none)
       }
   }
+
+  // It then waits for nothing but the lease.
+  claim if (old self).owner() == server { @is_due_an_owner(max(now, renewed_at + 4s)) }
 
   if @warning?.server == server { @warning = none }
   handover = @handover()
@@ -255,11 +266,12 @@ pub fn Character.lose(edit self, server: Str, now: MonotonicTime) -> List<Order>
 
   if @owner() != server { return [] }
   withdrawals = @unwarn()
+  @retry_at = none
 
   // An owner that has frozen the character can't still be running it, and its state is up to date.
   @phase = match @phase {
     :offered(_, state) => :unowned(now, state)
-    else => :unowned(now + lease_wait, none)
+    else => :unowned(renewed_at + lease_wait, none)
   }
 
   if handover is some(doomed) {

@@ -22,7 +22,7 @@ fn Bench.hear(edit self, server: Str, report: Report) -> List<Order> {
 
 fn Bench.lose(edit self, server: Str) -> List<Order> {
   @atlas.disconnect(server)
-  orders = @character.lose(server, @now)
+  orders = @character.lose(server, renewed_at: @now, @now)
   orders + @advance()
 }
 
@@ -250,6 +250,14 @@ test "a character that strayed off the map comes back with its server" {
   _ = bench.lose("west")
   bench.atlas.connect("west")
   expect bench.advance(after: 4s) == [order("west", :enter(at(-1, 50), none))]
+}
+
+test "a handover that failed doesn't keep a character waiting beyond its owner's lease" {
+  var bench = in_either_round()
+  expect bench.lose("east") == called_off(:server_lost)
+  expect bench.character.lose("west", renewed_at: bench.now - 3s, bench.now) == []
+  expect not bench.character.needs_attention(bench.now + 999ms, awaits_turn: false)
+  expect bench.character.needs_attention(bench.now + 1s, awaits_turn: false)
 }
 
 test "a character that's waiting for a server isn't looked at on every tick" {

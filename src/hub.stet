@@ -30,7 +30,8 @@ pub type Intake = open | paused | closed
 data Zone {
   link: Link,
   window: Window?,
-  is_let_go: Bool = false,  // It has been sent `bye drained`, and its connection is about to end.
+  renewed_at: MonotonicTime,  // when its sign-in or its latest ping was heard
+  is_let_go: Bool = false,    // It has been sent `bye drained`, and its connection is about to end.
   outgoing_handovers: Size = 0,
   departing: ProofOnly<SpecSet<Text>> = proof_only(SpecSet()),  // the characters that it counts
 }
@@ -179,8 +180,8 @@ pub fn Hub.reject_line(edit self, link: Link) {
   @mailroom.end(link, "bad line")
 }
 
-// A new connection replaces an old one, whose server may be hung or cut off, and starts with no
-// characters.
+// A new connection replaces an old one, and starts with no characters. The old server may only be
+// cut off, and still running them, so they wait for what's left of its lease.
 pub fn Hub.connect_zone(
   edit self,
   server: Str,
@@ -191,22 +192,24 @@ pub fn Hub.connect_zone(
 
   var names = List<Text>()
   if @zones.get(server)?.link is some(replaced) {
+    renewed_at = @zones.at(server).renewed_at
     @mailroom.end(replaced, "replaced")
     @tell_watchers("replaced {server}")
-    names = @remove_zone(server, now)
+    names = @remove_zone(server, renewed_at, now)
   } else {
     @tell_watchers("up {server}")
   }
 
   // No character is checked until the server is back, so none finds its areas offline.
-  link = @add_zone(server, window_size)
+  link = @add_zone(server, window_size, now)
   @advance_each(names, now)
   link
 }
 
-fn Hub.add_zone(edit self, server: Str, window_size: WindowSize?) -> Link {
+fn Hub.add_zone(edit self, server: Str, window_size: WindowSize?, now: MonotonicTime) -> Link {
   link = @mailroom.open(:zone(server), max_zone_backlog)
-  @zones.put(server, Zone { link, window: window_size.map(size => Window(size)) })
+  window = window_size.map(size => Window(size))
+  @zones.put(server, Zone { link, window, renewed_at: now })
   @atlas.edit_value(atlas => atlas.connect(server))
   @has_map_changed = true
   for id, area in copy @atlas.areas {
@@ -234,14 +237,15 @@ pub fn Hub.disconnect_zone(edit self, server: Str, link: Link, now: MonotonicTim
   }
 
   claim before Hub.take_step(_, _, cause, time) {
-    time == now and (cause is :check or (cause is :loss(lost) and lost == server))
+    time == now
+      and (cause is :check or (cause is :loss(lost, since) and lost == server and since == now))
   }
 
   claim if is_lost { @has_interrupted(server, old self) }
 
   if @speaks_for(server, link) {
     @tell_watchers("down {server}")
-    names = @remove_zone(server, now)
+    names = @remove_zone(server, renewed_at: now, now)
     @advance_each(names, now)
   }
 
@@ -249,7 +253,12 @@ pub fn Hub.disconnect_zone(edit self, server: Str, link: Link, now: MonotonicTim
 }
 
 // Returns the characters that the server had a part in, which are then due a check.
-fn Hub.remove_zone(edit self, server: Str, now: MonotonicTime) -> List<Text> {
+fn Hub.remove_zone(
+  edit self,
+  server: Str,
+  renewed_at: MonotonicTime,
+  now: MonotonicTime,
+) -> List<Text> {
   @atlas.edit_value(atlas => atlas.disconnect(server))
   names = @names_involving(server)
   for done, name in names {
@@ -267,7 +276,7 @@ fn Hub.remove_zone(edit self, server: Str, now: MonotonicTime) -> List<Text> {
       }
     }
 
-    @part_from(server, name, now)
+    @part_from(server, name, renewed_at, now)
   }
 
   @zones.remove(server)
@@ -279,7 +288,7 @@ fn Hub.advance_each(edit self, names: [Text], now: MonotonicTime) {
 }
 
 // Frees one character from a server that has been lost or replaced.
-fn Hub.part_from(edit self, server: Str, name: Str, now: MonotonicTime) {
+fn Hub.part_from(edit self, server: Str, name: Str, renewed_at: MonotonicTime, now: MonotonicTime) {
   proved require not @atlas.online.has(server)
   claim @changes_only(name, old self) and not @involves(name, server)
   claim every link: Link {
@@ -293,7 +302,7 @@ fn Hub.part_from(edit self, server: Str, name: Str, now: MonotonicTime) {
   }
 
   if @characters.at(name).owner() == server { @tell_player(name, "interrupted") }
-  @take_step(name, :loss(server), now)
+  @take_step(name, :loss(server, renewed_at), now)
   @deliver(name)
 }
 
@@ -369,7 +378,10 @@ pub fn Hub.hear_zone(
 
   if not @speaks_for(server, link) { return true }
   match message {
-    :ping => @tell_zone(server, "pong")
+    :ping => {
+      @zones.at_to_edit(server).renewed_at = now
+      @tell_zone(server, "pong")
+    }
     :done(count) => return @hear_done(server, count, now)
     :claim_area(bounds) => @claim_area(server, bounds)
     :report(name, report) => if @characters.has(name) {

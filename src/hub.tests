@@ -120,3 +120,15 @@ test "a server's earlier connection isn't heard" {
   expect hub.hear_zone("west", earlier, :claim_area(rectangle(100, 0, 200, 100)), now)
   expect hub.collect("west") == ["area 0 0 0 100 100", "welcome west"]
 }
+
+test "a lease runs from the sign-in until the first ping, and a replaced connection can't renew it" {
+  now = Clock.monotonic()
+  var hub = crowded_west(1, now)
+  earlier = hub.zones.at("west").link
+  _ = hub.connect_zone("west", none, now + 1s)
+  expect hub.hear_zone("west", earlier, :ping, now + 2s)
+  hub.tick(now + 3999ms)
+  expect hub.collect("west") == ["area 0 0 0 100 100", "welcome west"]
+  hub.tick(now + 4s)
+  expect hub.collect("west") == ["enter 0 90 50"]
+}

@@ -2,7 +2,10 @@
 part of hub
 
 // What a character's next step is for.
-type Cause = report(server: Str, report: read Report) | loss(server: Str) | check
+type Cause =
+  | report(server: Str, report: read Report)
+  | loss(server: Str, renewed_at: MonotonicTime)
+  | check
 
 // Commands are delivered before the character's next step, which may stop its owner, and again
 // after it, since it may have found one.
@@ -21,7 +24,7 @@ fn Hub.advance(edit self, name: Str, now: MonotonicTime) {
 fn Hub.take_step(edit self, name: Str, cause: Cause, now: MonotonicTime) {
   claim @changes_only(name, old self) and @turns_to_connected(name, old self)
   claim @keeps_others_in_line(name, old self)
-  claim if cause is :loss(server) { not @involves(name, server) }
+  claim if cause is :loss(server, _) { not @involves(name, server) }
   claim if cause is :check {
     every server: Text { @owns(server, name) or not (old self).owns(server, name) }
   }
@@ -42,8 +45,8 @@ fn Hub.take_step(edit self, name: Str, cause: Cause, now: MonotonicTime) {
       and (old self).is_surrounded_by(around, now)
   }
 
-  claim before Character.lose(_, server, time) {
-    cause is :loss(lost) and server == lost and time == now
+  claim before Character.lose(_, server, renewed_at, time) {
+    cause is :loss(lost, given) and server == lost and renewed_at == given and time == now
   }
 
   claim before Character.advance(_, around) {
@@ -68,7 +71,7 @@ fn Hub.take_step(edit self, name: Str, cause: Cause, now: MonotonicTime) {
   earlier = character.handover()
   orders = match cause {
     :report(server, report) => character.hear(server, report, around)
-    :loss(server) => character.lose(server, now)
+    :loss(server, renewed_at) => character.lose(server, renewed_at, now)
     :check => character.advance(around)
   }
 

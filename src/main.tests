@@ -1440,6 +1440,57 @@ test "a new connection is warned afresh" {
   })
 }
 
+// How long a server has gone without a ping. It's dropped at 5 seconds.
+type Silence = Int where 0 <= it <= 4400
+
+test "a replaced server's players wait for the rest of its lease, and no longer" (
+  silence: Silence,
+) {
+  with_ann_in_the_west(() => {
+    _ = send("ann", "before\n")
+    expect receive("west") == "command ann 1 before\n"
+    pinged_at = checkpoint().at
+    expect_only_pongs(["west"])
+    wait(Duration.from_ms(silence))
+    _ = send("west", "at ann 7 8\n")
+
+    connect_to("fresh", control)
+    due_at = max(checkpoint().at, pinged_at + 4000)
+    reply = write_bytes_until(
+      "fresh",
+      "zone token-of-the-west\n",
+      5s,
+      reply => reply.bytes().contains("enter"),
+    )
+    expect reply.bytes() == "area 0 0 0 100 100\nwelcome west\nenter ann 7 8\n"
+
+    // A read returns 100 ms after its last byte, a checkpoint takes 50 ms, and so may the next
+    // tick.
+    expect 0 <= checkpoint().at - 150 - due_at <= 60
+    expect send("ann", "after\n") == "interrupted\n" and receive("fresh") == "command ann 2 after\n"
+  })
+}
+
+test "a player is interrupted once however often the server is replaced, and loses no held command" {
+  with_west_window(1, () => {
+    _ = send("ann", "sent\nheld\n")
+    expect receive("west") == "command ann 1 sent\n"
+    expect_only_pongs(["west"])
+    for name in ["first", "second"] {
+      wait(1s)
+      connect_to(name, control)
+      expect send(name, "zone token-of-the-west\n") == "area 0 0 0 100 100\nwelcome west\n"
+    }
+
+    if each(true, false) { close("west") }
+    expect send("ann", "during\n") == "interrupted\n"
+    expect write_bytes("second", "", 1500ms).bytes().is_empty()
+    expect write_bytes("second", "", 300ms).bytes()
+      == "enter ann 0 0\ncommand ann 2 held\ncommand ann 3 during\n"
+    expect receive("ann") == ""
+  })
+}
+
 test "a character that a replaced server had frozen enters at once, even at that server" {
   with_four_servers(() => {
     cross(1, "150 5", from: "west", to: "east")
