@@ -1,12 +1,12 @@
 // Runs the hub against toy zone servers, over wires that lag and get cut, while players wander,
-// come and go, and an operator changes the map. The rules are judged by what the servers and the
-// players see.
+// come and go, servers are replaced, and an operator changes the map. The rules are judged by what
+// the servers and the players see.
 import random
 import /demo/toy_zone { ToyZone }
 import ./character { Rules }
 import ./helpers { at }
 import ./hub { Hub, Settings }
-import ./mailroom { Link }
+import ./mailroom { Link, Mail }
 import ./protocol
 import ./referee { Referee }
 import ./window { WindowSize }
@@ -22,7 +22,12 @@ data Server {
   to_server: Deque<Text> = Deque(),
   to_gateway: Deque<Text> = Deque(),
   lease_end: MonotonicTime? = none,  // set while it's cut off but doesn't know
+  pinged_at: MonotonicTime? = none,  // when it signed in, or sent the last ping that was answered
 }
+
+// A server that has been replaced and doesn't know. It runs its characters for as long as it may,
+// and its connection lingers.
+data Ghost { game: ToyZone, lease_end: MonotonicTime, link: Link?, to_gateway: Deque<Text> }
 
 data Player {
   name: Text,
@@ -40,7 +45,9 @@ data World {
   players: List<Player>,
   referee: Referee,
   news: Text = "",
-  is_reshaped: Bool = false,  // whether the operator does more than split
+  is_reshaped: Bool = false,   // whether the operator does more than split
+  has_restarts: Bool = false,  // whether servers are replaced
+  ghosts: List<Ghost> = [],
 }
 
 fn World.new(player_count: Size) -> World {
@@ -71,6 +78,7 @@ fn World.dial_in(edit self, index: Size) {
   server.game.avatars.clear()
   server.lease_end = none
   server.done_count = 0
+  server.pinged_at = @now
   server.link = @hub.connect_zone(server.game.name, server.window_size, @now)
   if server.window_size is some(size) { @referee.note_window(server.game.name, size) }
   server.to_gateway.push_back(server.claim_line)
@@ -87,7 +95,12 @@ fn World.cut_off(edit self, index: Size) {
   @flush()
   @servers[index].lease_end = @now + lease
   @servers[index].to_gateway = Deque()
-  while @servers[index].to_server.pop_front() is some(line) {
+  @check_loss(replace(edit @servers[index].to_server, Deque()), was_owned)
+}
+
+// Just the players whose characters the server owned are told, and only they lose commands.
+fn World.check_loss(edit self, take unread: Deque<Text>, was_owned: [Bool]) {
+  while unread.pop_front() is some(line) {
     if line.split(' ').list() is ["command", name, number, ..] {
       edit player = @players.first_where(player => player.name == name) else panic("no such player")
       command = line.trim_prefix("command {name} {number} ")
@@ -101,6 +114,72 @@ fn World.cut_off(edit self, index: Size) {
     is_told = was_owned[at] and player.link is not none
     expect replace(edit player.mail, "") == if is_told { "interrupted\n" } else { "" }
   }
+}
+
+// A fresh server signs in while the old one is connected, and may ask for another window.
+fn World.restart(edit self, index: Size, window_size: WindowSize?) {
+  edit server = @servers[index]
+  link = server.link.take() else return
+  name = copy server.game.name
+  lease_end = (server.pinged_at else panic("it never signed in")) + lease
+  to_gateway = replace(edit server.to_gateway, Deque())
+  unread = replace(edit server.to_server, Deque())
+  server.window_size = window_size
+  @ghosts.push(Ghost { game: server.game, lease_end, link, to_gateway })
+  @end_leases()
+
+  was_owned = @players.map(player => @referee.owner(player.name) == name)
+  was_let_go = @hub.mailroom.is_ended(link)
+  earlier_news = replace(edit @news, "")
+  @referee.note_replaced(name, @now)
+  @dial_in(index)
+  @check_loss(unread, was_owned)
+
+  expect @hub.collect_mail(link)
+    == Mail { text: if was_let_go { "" } else { "bye replaced\n" }, is_last: true }
+  expect @servers[index].to_server.filter(line => not line.starts_with("area ")).first()
+    == "welcome {name}"
+  expect @news.lines().filter(line => line.words().count() == 2) == ["replaced {name}"]
+  @news = earlier_news + @news
+}
+
+// A replaced connection's lines come late, with some lies, and then it ends. None of that counts.
+fn World.haunt(edit self) {
+  index = @ghosts.find_where(ghost => ghost.link is not none) else return
+  link = @ghosts[index].link.take() else panic("it has no link")
+  server = copy @ghosts[index].game.name
+  name = copy @players[0].name
+  lies: List<Text> = ["ping", "done 1", "claim 50 0 60 9", "at {name} 39 39", "tell {name} a lie"]
+  before = @status()
+  for line in @ghosts[index].to_gateway.map(line => "{line}") + lies {
+    message = protocol.parse_zone_message(line) else panic("a bad line: {line}")
+    expect @hub.hear_zone(server, link, message, @now)
+  }
+
+  @hub.disconnect_zone(server, link, @now)
+  expect @hub.take_tasks_to_wake().is_empty() and @status() == before
+}
+
+fn World.status(edit self) -> Text {
+  @hub.hear_operator(@operator, :status, @now)
+  _ = @hub.take_tasks_to_wake()
+  @hub.collect_mail(@operator).text
+}
+
+fn World.ping(edit self, index: Size) {
+  if @servers[index].link is none { return }
+  @hear_zone(copy @servers[index].game.name, "ping")
+  if @servers[index].to_server.last() == "pong" { @servers[index].pinged_at = @now }
+}
+
+fn World.supervise(edit self, edit rng: random.Rng) {
+  match rng.below(12) {
+    0 => @restart(rng.below(3), WindowSize.of(rng.below(2) * (1 + rng.below(@players.size))))
+    1 => @haunt()
+    else => @ping(rng.below(3))
+  }
+
+  @check()
 }
 
 fn World.server_reads(edit self, index: Size) {
@@ -164,12 +243,19 @@ fn World.locate(edit self, name: Str) -> Text {
   @hub.collect_mail(@operator).text
 }
 
-fn World.pass(edit self, time: Duration) {
-  @now += time
+fn World.end_leases(edit self) {
   for edit server in @servers {
     if server.lease_end is some(end) and @now >= end { server.game.avatars.clear() }
   }
 
+  for edit ghost in @ghosts {
+    if @now >= ghost.lease_end { ghost.game.avatars.clear() }
+  }
+}
+
+fn World.pass(edit self, time: Duration) {
+  @now += time
+  @end_leases()
   @flush()
   @referee.note_tick()
   @hub.tick(@now)
@@ -239,6 +325,7 @@ fn World.check(edit self) {
 
 fn World.runner_count(self, name: Str) -> Int {
   @servers.count(server => server.game.avatars.get(name)?.mode == :running)
+    + @ghosts.count(ghost => ghost.game.avatars.get(name)?.mode == :running)
 }
 
 // The players act in two parties, so that a crowd crosses a border together. The wires grow to
@@ -326,6 +413,7 @@ fn World.run_chaos(edit self, seed: u64, step_count: Size) {
   for step in 0..step_count {
     @take_step(step, edit rng)
     if @is_reshaped and rng.below(40) == 0 { @reshape(edit rng) }
+    if @has_restarts and rng.below(10) == 0 { @supervise(edit rng) }
   }
 
   @settle()
@@ -438,6 +526,31 @@ test "those runs reach every request, and every way for a handover to fail" {
 test "the same rules hold for a crowd while the map is reshaped" (seed: CrowdSeed) {
   var world = World { ..World(140), is_reshaped: true }
   world.set_windows(east: 100, north: 10)
+  world.sign_everyone_in()
+  world.run_chaos(seed, 600)
+}
+
+// Returns what the operator saw.
+fn run_restarted(seed: u64, is_reshaped: Bool) -> Text {
+  var world = World { ..World(4), has_restarts: true, is_reshaped }
+  world.sign_everyone_in()
+  world.run_chaos(seed, 2000)
+  world.news
+}
+
+test "the same rules hold while servers are replaced" (seed: u64, is_reshaped: Bool) {
+  _ = run_restarted(seed, is_reshaped)
+}
+
+test "those runs replace servers during handovers, and some characters enter again at once" {
+  news = List.filled_by(100, seed => run_restarted(u64(seed), true)).join("")
+  for word in ["stayed", "entered"] {
+    expect ["west", "east", "north"].sum(server => news.count("replaced {server}\n{word} ")) >= 20
+  }
+}
+
+test "the same rules hold for a crowd while servers are replaced" (seed: CrowdSeed) {
+  var world = World { ..World(140), has_restarts: true }
   world.sign_everyone_in()
   world.run_chaos(seed, 600)
 }

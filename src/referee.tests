@@ -38,6 +38,7 @@ pub type Referee {
   plots: Map<Text, Plot> = Map(),  // the connected servers' areas, by their ids
   tracks: Map<Text, Track> = Map(),
   ledgers: Map<Text, Ledger> = Map(),
+  pinged_at: Map<Text, MonotonicTime> = Map(),  // A sign-in counts as a ping.
   draining: Set<Text> = Set(),
   let_go: Set<Text> = Set(),  // those that have been sent `bye drained`, and are still connected
   handover_ids: Set<Text> = Set(),
@@ -142,6 +143,7 @@ pub fn Referee.note_sent(edit self, server: Str, line: Str, now: MonotonicTime) 
       low: spot(x0, y0),
       high: spot(x1, y1),
     }
+    ["welcome", _] | ["pong"] => @pinged_at[server] = now
     ["vacate", id] => if @plots.get(id)?.server == server { @plots.swap_remove(id) }
     ["bye", "drained"] => expect @draining.has(server) and @let_go.add(server)
     ["expect", name, _, _] => @tracks[name].expected_by = server
@@ -209,14 +211,24 @@ pub fn Referee.note_heard(edit self, server: Str, line: Str) {
 
 pub fn Referee.note_lost(edit self, server: Str, now: MonotonicTime) {
   @plots.retain((_, plot) => plot.server != server)
+  @note_parting(server, now + lease_wait, now)
+}
+
+// Its areas are served throughout.
+pub fn Referee.note_replaced(edit self, server: Str, now: MonotonicTime) {
+  @ledgers.swap_remove(server)
+  @note_parting(server, @pinged_at[server] + lease_wait, now)
+}
+
+fn Referee.note_parting(edit self, server: Str, lease_end: MonotonicTime, now: MonotonicTime) {
   @draining.swap_remove(server)
   @let_go.swap_remove(server)
   @handover_counts[server] = 0
   for _, edit track in @tracks {
     if track.expected_by == server { track.expected_by = none }
     if track.owner != server { continue }
-    lease_end = if track.stage is :frozen(_, _) { now } else { now + lease_wait }
-    (track.owner, track.stage) = (none, :waiting(lease_end))
+    not_before = if track.stage is :frozen(_, _) { now } else { lease_end }
+    (track.owner, track.stage) = (none, :waiting(not_before))
     track.passed_by.clear()
   }
 }
