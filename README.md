@@ -16,10 +16,22 @@ export ZONE_TOKENS=west:token-of-the-west,east:token-of-the-east,spare:token-of-
 tmp/main --listen 127.0.0.1:7000 --control 127.0.0.1:7001 &
 gateway=$!
 sleep 4  # No character enters sooner.
+until exec 4<>/dev/tcp/127.0.0.1/7001; do sleep 1; done
+echo "operator token-of-the-operator" >&4
+head -1 <&4
+# welcome olga
+
+# Areas are numbered as they're claimed, so wait until `status` shows each server.
+await() { until echo status >&4; sed '/^ok/q' <&4 | grep "^$1"; do sleep 0.1; done; }
 ZONE_TOKEN=token-of-the-west tmp/zone --gateway 127.0.0.1:7001 --area "0 0 100 100" &
+await "area 0"
+# area 0 0 0 100 100 west 0
 ZONE_TOKEN=token-of-the-east tmp/zone --gateway 127.0.0.1:7001 --area "100 0 200 100" &
+await "area 1"
+# area 1 100 0 200 100 east 0
 ZONE_TOKEN=token-of-the-spare tmp/zone --gateway 127.0.0.1:7001 &
-sleep 1
+await "server spare"
+# server spare 0
 ```
 
 Sign a ticket, as a login service would, and walk over the border:
@@ -29,9 +41,9 @@ signed=ann.$(($(date +%s) + 60))
 signature=$(printf %s "$signed" | openssl dgst -sha256 -hmac "$TICKET_KEY" -r | cut -c1-64)
 exec 3<>/dev/tcp/127.0.0.1/7000
 echo "play $signed.$signature" >&3
-for stride in 105 75 0; do echo "go $stride 0" >&3; sleep 0.2; done
-head -4 <&3
+head -1 <&3
 # welcome ann
+for stride in 105 75 0; do echo "go $stride 0" >&3; head -1 <&3; done
 # event step 1 at 105 0 on west
 # event step 2 at 180 0 on west
 # event step 3 at 180 0 on east
@@ -40,11 +52,9 @@ head -4 <&3
 Split the area that she's in, and then undo that:
 
 ```bash
-exec 4<>/dev/tcp/127.0.0.1/7001
-printf 'operator token-of-the-operator\nwatch\nwhere ann\n' >&4
+printf 'watch\nwhere ann\n' >&4
 echo "split 1 x 150 spare" >&4
-head -5 <&4
-# welcome olga
+head -4 <&4
 # ok
 # ok 180 0 east
 # ok 2

@@ -1,0 +1,29 @@
+#!/usr/bin/env bash
+# Runs README.md's bash blocks, and expects the output that their lowercase comments show. West
+# starts late, as it may on a busy machine.
+set -eu
+project=$(dirname "$(dirname "$(realpath "$0")")")
+if ! command -v openssl >/dev/null; then
+  echo "the demo needs openssl" >"$SKIP_FILE"
+  exit 0
+fi
+
+mkdir tmp
+ln -s "$PROGRAM" tmp/main
+zone=$PWD/zone
+(cd "$project" && stet build demo/zone.stet --dev -o "$zone")
+cat >tmp/zone <<END
+#!/bin/sh
+if [ "\$ZONE_TOKEN" = token-of-the-west ]; then sleep 0.5; fi
+exec "$zone" "\$@"
+END
+chmod +x tmp/zone
+
+sed -n '/^```bash$/,/^```$/p' "$project/README.md" |
+  sed -e '/^```/d' -e '/^stet build/d' \
+    -e "s/\b7000\b/@players/g; s/\b7001\b/$((PORT + 1))/g; s/@players/$PORT/g" >demo
+echo wait >>demo
+sed -n 's/^# \([a-z]\)/\1/p' demo >expected
+
+timeout 60 bash demo >printed
+grep -Ev '^(players|control) on ' printed | diff expected -
