@@ -255,6 +255,8 @@ pub fn Character.lose(
       }
   }
 
+  claim if old @phase is :unowned(_, _) { @phase == old @phase }
+
   // It then waits for nothing but the lease.
   claim if (old self).owner() == server { @is_due_an_owner(max(now, renewed_at + 4s)) }
 

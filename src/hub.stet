@@ -59,7 +59,7 @@ pub type Hub {
     if @characters.get(name)?.player is some(link) { @mailroom.peer(link) == :player(name) }
   }
   claim every link in @watchers { @mailroom.peer(link) == :operator }
-  claim every method except [connect_zone, disconnect_zone] {
+  claim every method except [connect_zone, add_zone, disconnect_zone, remove_zone] {
     identical(@atlas.online, old @atlas.online)
       and every server: Text { @zones.get(server)?.link == (old @zones).get(server)?.link }
   }
@@ -98,6 +98,11 @@ pub type Hub {
     collect_mail,
   ] { @mailroom.has_sent_nothing(old @mailroom) }
 
+  // A connection that has been ended stays so, until it's closed.
+  claim every method except [disconnect_zone, disconnect_player, disconnect_operator] {
+    @mailroom.revives_none(old @mailroom)
+  }
+
   // No handover, split or tick sends a player anything or ends their connection. The methods that
   // are left out here have their own claims.
   claim every method except [connect_player, disconnect_player] {
@@ -106,8 +111,10 @@ pub type Hub {
   claim every method except [
     connect_player,
     disconnect_player,
+    connect_zone,
     hear_zone,
     disconnect_zone,
+    remove_zone,
     part_from,
     tell_player,
     visit_tables,
@@ -116,18 +123,24 @@ pub type Hub {
     reject_line,
   ] { @leaves_players_alone(old self) }
 
-  // A server keeps the window that it asked for, and only its own lines make room in it.
-  claim every method except [disconnect_zone] {
-    every server: Text {
-      if (old @zones).get(server)?.window is some(before) {
-        @zones.get(server)?.window is some(after)
-          and after.size == before.size
-          and after.sent_count >= before.sent_count
-      }
-    }
+  // A connection keeps the window that it asked for, and only its own lines make room in it.
+  claim every method except [connect_zone, disconnect_zone, remove_zone] {
+    every server: Text { @keeps_window(server, old self) }
   }
-  claim every method except [connect_zone, disconnect_zone, hear_zone, hear_done] {
+  claim every method except [
+    connect_zone,
+    add_zone,
+    disconnect_zone,
+    remove_zone,
+    hear_zone,
+    hear_done,
+  ] {
     every server: Text { @done_count(server) == (old self).done_count(server) }
+  }
+
+  // Only a sign-in or a ping changes when a lease is taken to have been renewed.
+  claim every method except [connect_zone, add_zone, disconnect_zone, remove_zone, hear_zone] {
+    every server: Text { @renewed_at(server) == (old self).renewed_at(server) }
   }
 
   // No character is kept once it's gone.
@@ -188,7 +201,29 @@ pub fn Hub.connect_zone(
   window_size: WindowSize?,
   now: MonotonicTime,
 ) -> Link {
-  claim @zones.get(server)?.window?.size == window_size
+  claim @speaks_for(server, result) and (old @mailroom).peer(result) is none
+  claim @has_fresh_connection(server, window_size, now)
+  claim if (old @zones).get(server)?.link is some(replaced) { not @mailroom.is_live(replaced) }
+
+  // No area changes, and no other server loses its connection or a character.
+  claim identical(@atlas.areas, old @atlas.areas) and @keeps_other_servers(server, old self)
+  claim @has_interrupted(server, old self)
+
+  // Nobody is given a character that the old server may still be running.
+  claim if (old self).renewed_at(server) is some(renewed_at) and now < renewed_at + 4s {
+    every name: Text {
+      if (old self).may_be_running(server, name) { @awaits_lease(name, renewed_at) }
+    }
+  }
+
+  // No character finds the server offline.
+  claim before Hub.take_step(hub, _, cause, time) {
+    time == now and match cause {
+      :check => hub.atlas.online.has(server)
+      :loss(lost, renewed_at) => lost == server and (old self).renewed_at(server) == renewed_at
+      :report(_, _) => false
+    }
+  }
 
   var names = List<Text>()
   if @zones.get(server)?.link is some(replaced) {
@@ -207,13 +242,19 @@ pub fn Hub.connect_zone(
 }
 
 fn Hub.add_zone(edit self, server: Str, window_size: WindowSize?, now: MonotonicTime) -> Link {
+  proved require not @zones.has(server)
+  claim @speaks_for(server, result) and (old @mailroom).peer(result) is none
+  claim @has_fresh_connection(server, window_size, now) and identical(@characters, old @characters)
+  claim identical(@atlas.areas, old @atlas.areas) and @keeps_other_servers(server, old self)
+  claim @mailroom.touches_only(result, old @mailroom)
+
   link = @mailroom.open(:zone(server), max_zone_backlog)
   window = window_size.map(size => Window(size))
   @zones.put(server, Zone { link, window, renewed_at: now })
   @atlas.edit_value(atlas => atlas.connect(server))
   @has_map_changed = true
   for id, area in copy @atlas.areas {
-    invariant @leaves_players_alone(old self)
+    invariant @mailroom.touches_only(link, old @mailroom)
 
     if area.server == server { @announce_area(id) }
   }
@@ -259,6 +300,12 @@ fn Hub.remove_zone(
   renewed_at: MonotonicTime,
   now: MonotonicTime,
 ) -> List<Text> {
+  claim not @zones.has(server) and @has_interrupted(server, old self)
+  claim identical(@atlas.areas, old @atlas.areas) and @keeps_other_servers(server, old self)
+  claim every name: Text {
+    if (old self).may_be_running(server, name) { @awaits_lease(name, renewed_at) }
+  }
+
   @atlas.edit_value(atlas => atlas.disconnect(server))
   names = @names_involving(server)
   for done, name in names {
@@ -266,6 +313,13 @@ fn Hub.remove_zone(
     invariant every other: Text { not @involves(other, server) or names[done..].has(other) }
     invariant every other: Text { @player(other) == (old self).player(other) }
     invariant every other: Text { not @owns(server, other) or (old self).owns(server, other) }
+    invariant @keeps_other_servers(server, old self)
+    invariant every other: Text {
+      if (old self).may_be_running(server, other) {
+        @may_be_running(server, other) or @awaits_lease(other, renewed_at)
+      }
+    }
+
     invariant every to: Link {
       if (old @mailroom).peer(to) is some(:player(other)) {
         if (old self).is_owned_player(other, to, server) and not @owns(server, other) {
@@ -284,6 +338,11 @@ fn Hub.remove_zone(
 }
 
 fn Hub.advance_each(edit self, names: [Text], now: MonotonicTime) {
+  claim every name: Text { @respects_lease(name, old self, now) }
+  claim every server: Text {
+    every name: Text { @owns(server, name) or not (old self).owns(server, name) }
+  }
+
   for name in names { @advance(name, now) }
 }
 
@@ -291,6 +350,7 @@ fn Hub.advance_each(edit self, names: [Text], now: MonotonicTime) {
 fn Hub.part_from(edit self, server: Str, name: Str, renewed_at: MonotonicTime, now: MonotonicTime) {
   proved require not @atlas.online.has(server)
   claim @changes_only(name, old self) and not @involves(name, server)
+  claim @has_parted(name, server, renewed_at, old self)
   claim every link: Link {
     if (old @mailroom).peer(link) is some(:player(_)) {
       if (old self).is_owned_player(name, link, server) {
@@ -354,6 +414,16 @@ pub fn Hub.hear_zone(
 
   // A ping is answered at once, however many commands are waiting.
   claim if is_heard and message is :ping { @mailroom.has_posted(link, "pong", old @mailroom) }
+
+  // Its lease is counted from that ping.
+  claim every other: Text {
+    @renewed_at(other)
+      == if is_heard and other == server and message is :ping {
+        now
+      } else {
+        (old self).renewed_at(other)
+      }
+  }
 
   // Commands count as done only on their own server's word.
   claim every other: Text {

@@ -44,6 +44,68 @@ spec fn Hub.has_counted(self, server: Str, count: Int, since: Hub) -> Bool {
 
 spec fn Hub.done_count(self, server: Str) -> Int? { @zones.get(server)?.window?.done_count }
 
+spec fn Hub.renewed_at(self, server: Str) -> MonotonicTime? { @zones.get(server)?.renewed_at }
+
+spec fn Hub.keeps_window(self, server: Str, since: Hub) -> Bool {
+  if since.zones.get(server)?.window is some(before) {
+    @zones.get(server)?.window is some(after)
+      and after.size == before.size
+      and after.sent_count >= before.sent_count
+  }
+}
+
+// It has the window that it asked for, with nothing done, has a new lease, and isn't draining.
+spec fn Hub.has_fresh_connection(
+  self,
+  server: Str,
+  window_size: WindowSize?,
+  now: MonotonicTime,
+) -> Bool {
+  @zones.get(server)?.window?.size == window_size
+    and (@done_count(server) else 0) == 0
+    and @renewed_at(server) == now
+    and @atlas.can_take_ground(server)
+}
+
+// Every server but this one keeps its connection, its window, its lease and its characters.
+spec fn Hub.keeps_other_servers(self, server: Str, since: Hub) -> Bool {
+  every other: Text {
+    if other != server {
+      @zones.get(other)?.link == since.zones.get(other)?.link
+        and @keeps_window(other, since)
+        and @done_count(other) == since.done_count(other)
+        and @renewed_at(other) == since.renewed_at(other)
+        and every name: Text { @owns(other, name) or not since.owns(other, name) }
+    }
+  }
+}
+
+// The server owns the character, and hasn't said that it has frozen it.
+spec fn Hub.may_be_running(self, server: Str, name: Str) -> Bool {
+  @owns(server, name) and @characters.get(name)?.phase is not some(:offered(_, _))
+}
+
+spec fn Hub.awaits_lease(self, name: Str, renewed_at: MonotonicTime) -> Bool {
+  @characters.get(name)?.phase == :unowned(renewed_at + 4s, none)
+}
+
+// If the server may have been running the character, it awaits that lease. If the server didn't own
+// it, it keeps its owner, or goes on waiting for one.
+spec fn Hub.has_parted(
+  self,
+  name: Str,
+  server: Str,
+  renewed_at: MonotonicTime,
+  since: Hub,
+) -> Bool {
+  (not since.may_be_running(server, name) or @awaits_lease(name, renewed_at))
+    and (since.owns(server, name)
+      or (@characters.get(name)?.owner() == since.characters.get(name)?.owner()))
+    and if since.characters.get(name)?.phase is some(:unowned(_, _)) {
+      @characters.get(name)?.phase == since.characters.get(name)?.phase
+    }
+}
+
 spec fn Hub.involves(self, name: Str, server: Str) -> Bool {
   @characters.get(name) is some(character) and character.involves(server)
 }

@@ -24,7 +24,10 @@ fn Hub.advance(edit self, name: Str, now: MonotonicTime) {
 fn Hub.take_step(edit self, name: Str, cause: Cause, now: MonotonicTime) {
   claim @changes_only(name, old self) and @turns_to_connected(name, old self)
   claim @keeps_others_in_line(name, old self)
-  claim if cause is :loss(server, _) { not @involves(name, server) }
+  claim if cause is :loss(server, renewed_at) {
+    not @involves(name, server) and @has_parted(name, server, renewed_at, old self)
+  }
+
   claim if cause is :check {
     every server: Text { @owns(server, name) or not (old self).owns(server, name) }
   }

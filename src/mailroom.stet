@@ -41,6 +41,7 @@ pub type Mailroom {
     every link: Link { @is_live(link) == (old self).is_live(link) }
   }
   claim every method except [close, collect] { @has_sent_nothing(old self) }
+  claim every method { @revives_none(old self) }
 
 // Returns none if the link has been closed.
 pub spec fn Mailroom.peer(self, link: Link) -> Peer? {
@@ -63,6 +64,13 @@ pub spec fn Mailroom.is_behind(self, link: Link, size: Int) -> Bool {
 pub spec fn Mailroom.has_sent_nothing(self, since: Mailroom) -> Bool {
   every link: Link {
     if since.outboxes.get(link) is some(before) { @is_behind(link, before.size) }
+  }
+}
+
+// No connection that had been told to end has come back to life.
+pub spec fn Mailroom.revives_none(self, since: Mailroom) -> Bool {
+  every link: Link {
+    if since.outboxes.get(link) is some(before) and before.is_ended { not @is_live(link) }
   }
 }
 
