@@ -82,10 +82,27 @@ echo "move 1 east" >&4
 head -2 <&4
 # ok
 # moved ann spare east
-kill $gateway  # The toy servers end with it.
 ```
 
 `drain spare east` would give all the areas back at once, and retire the spare. If a drain doesn't finish, `status` shows what the server still owns and any `stuck` character, and `watch` shows why handovers fail. To back out of one, send `undrain east` and then `drain spare east`.
+
+## Restart a hung server
+Start a fresh one with the same token. It's let in at once, and replaces the old one, which gets `bye replaced`. Its players are back about 4 seconds after the old one's last ping. Going on from above:
+
+```bash
+ZONE_TOKEN=token-of-the-east tmp/zone --gateway 127.0.0.1:7001 &
+head -1 <&3
+# interrupted
+echo "go 0 0" >&3
+head -1 <&3  # The toy server saves nothing, so it counts from 1 again.
+# event step 1 at 180 0 on east
+head -2 <&4
+# replaced east
+# entered ann east
+kill $gateway  # The toy servers end with it.
+```
+
+A server that gets `bye replaced` shouldn't dial in again, or the two will keep replacing each other.
 
 ## Settings
 | Setting | Meaning |
@@ -106,7 +123,7 @@ Each message is a line of UTF-8 over TCP, with no byte below 0x20. A name is 1 t
 ### Players
 The first line is `play NAME.EXPIRY.SIGNATURE`, where the expiry is in Unix seconds and the signature is the HMAC-SHA-256 of `NAME.EXPIRY`, in hex. Every later line, of up to 1,024 bytes, is a command for the game.
 
-The player gets `event TEXT` from the game, and sees nothing of a handover. `interrupted` means that their server was lost, so their latest commands may not have taken effect. The connection stays open, and later commands wait for the next owner.
+The player gets `event TEXT` from the game, and sees nothing of a handover. `interrupted` means that their server was lost or replaced, so their latest commands may not have taken effect. The connection stays open, and later commands wait for the next owner.
 
 **A player may hang up at any time.** Every whole command that has reached the gateway's machine by then goes to the owner, once and in order, and `leave` follows the last. They're still paced and held as usual, so the character stays for as long as that takes. Events for the player are discarded, and an unfinished last line isn't a command. What the player's own machine hadn't yet sent may never arrive.
 
@@ -138,10 +155,17 @@ The first line is `zone TOKEN window SIZE`, with a size from 1 to 100,000, or ju
 | `resume NAME` | Run the frozen character again. The handover was called off. |
 | `forget NAME` | Discard the warning or the offer. |
 | `bye drained` | Stop, if it likes. It has no characters left, and the connection ends. |
+| `bye replaced` | Stop running its characters. A newer connection has signed in as this server, and this one ends. |
 
 So a handover is `expect`, `freeze`, `offer`, and then either `drop` and `own`, or `forget` and `resume`. The held commands follow `own` or `resume`.
 
 **A server runs characters on a lease.** It has to stop running them all, and close its connection, once 3 seconds have passed since it sent the latest ping that has been answered. Its sign-in counts as the first ping. It also has to stop when the connection ends. A `pong` comes after the lines that were sent before it, so a server that falls seconds behind in reading loses its lease. The gateway drops a server that's silent for 5 seconds, and gives a lost server's characters to nobody for another 4, apart from one whose `frozen` state it has already offered. The rest then come back from the game's storage, so a server should save now and then, and on `freeze`.
+
+**A good sign-in replaces any connection that the server already has,** however recently that was heard from. One with a bad token or a bad line replaces nothing.
+- The new connection gets its `area` lines and then `welcome`, as after any absence. It has the window that it asked for, or none, its `done` counts from 0, and it isn't draining. The areas never go offline.
+- The old connection gets `bye replaced` and is closed. Its lines that haven't been taken by then are ignored.
+- The server starts with no characters, and a handover to it is called off as `server_lost`. The players whose characters it owned get `interrupted`, and their commands are held.
+- The old server may only be cut off, and still running those characters. So they enter again, from the game's storage, 4 seconds after its last `ping` or its sign-in: 3 for its lease, and 1 for it to save them. If that's past, or a character's `frozen` state has already been offered, there's no wait.
 
 **A window keeps an overloaded server within reach.** The server is sent no command while SIZE commands are not yet done. The rest are held, which slows their players and drops nothing. As room comes free, the characters that are waiting take turns, one command each. No other line waits for the window, except that `leave` follows the last command. So the server keeps its lease, and a split can move its characters, whose held commands go to their next owner. With no window, a server that can't keep up falls ever further behind, until its handovers time out and its lease ends.
 
@@ -161,7 +185,7 @@ The first line is `operator TOKEN`. Each reply ends with a line that begins with
 | `merge ID OTHER` | `ok`, or `error not a rectangle` unless the two make exactly one. ID grows and keeps its server, which has to be connected. OTHER's id is never used again. |
 | `drain SERVER TO` | `ok`, or `error same server`. All of SERVER's areas go to TO, and both have to be connected. SERVER is then draining. |
 | `undrain SERVER` | `ok`, or `error not draining`. The areas don't come back by themselves. |
-| `watch` | `ok`, and from then on `up SERVER`, `drained SERVER`, `down SERVER`, `entered NAME SERVER`, `leaving NAME SERVER`, `moved NAME FROM TO` and `stayed NAME FROM TO WHY`. |
+| `watch` | `ok`, and from then on `up SERVER`, `replaced SERVER`, `drained SERVER`, `down SERVER`, `entered NAME SERVER`, `leaving NAME SERVER`, `moved NAME FROM TO` and `stayed NAME FROM TO WHY`. A server that's replaced gets no `down` or `up`. |
 
 A request is checked for `error no such area`, then for its shape, then for `error no such server`, and then for `error draining`. One that's refused changes nothing. After one that's accepted, characters follow by ordinary handovers. A server with no areas hands over all of its characters, wherever they stand, each to the server at which it would enter.
 
@@ -177,7 +201,7 @@ These hold for every input. "Sent" means posted in the mailroom for that connect
 - A character with no owner enters at the server of the nearest area whose server is connected, and the lowest id wins a tie. There's always a server for it, unless no area's server is connected.
 
 **One character** (src/character.stet)
-- A server is told to run a character only when no other can be running it: the last one has said that it stopped, or 4 seconds have passed since it was lost. A handover leaves the character with its old owner until the next one accepts that very handover, unless the old one is lost.
+- A server is told to run a character only when no other can be running it: the last one has said that it stopped, or 4 seconds have passed since it was lost or, if it was replaced, since its last ping or its sign-in. A handover leaves the character with its old owner until the next one accepts that very handover, unless the old one is lost or replaced.
 - Only its owner can move it. All that another server can do is to accept or refuse the offer that it was made.
 - An offer carries the position and state that the owner froze. If it's accepted and the character is still past the margin on that server's ground, or would enter there and has an owner with no areas, the handover completes. If it's accepted and neither holds, it's called off. However a handover ends, the server that doesn't get the character is ordered to `drop` or `forget` it.
 - No handover begins or completes while the character is within the margin of one of its owner's areas. So pacing within the margin of a border causes none, whichever side has the character.
@@ -187,23 +211,24 @@ These hold for every input. "Sent" means posted in the mailroom for that connect
 **The hub** (src/hub.stet and its parts)
 - Each order that a character's rules return is sent once, in order, to the server that it names, which is connected. Those rules are given the real map, settings and sender, and the time that the hub was given.
 - Commands are sent only to the server that's running the character, in order, numbered without a gap, and none is kept to be sent again. Only a player's current connection adds one, and no handover, failed or not, drops or reorders them.
-- Each command is counted against its server's window, and those that aren't yet done never outnumber its size. Only that server's `done` makes room. A `ping` is answered in the same step, however many commands are held.
+- Each command is counted against its server's window, and those that aren't yet done never outnumber its size. Only that server's `done` makes room. A `ping` on its current connection is answered in the same step, however many commands are held.
 - No handover's id is used twice. A server's count of handovers is exact, so it never has more than 64, and no check holds a character back for that limit while it has fewer. One that's held back is marked for the next tick.
 - A tick calls off every handover whose time is up, and gives the character back to its old owner. It leaves no command held for a running character, unless the server is 256 KB behind or the character is in line for its window. It puts away each running character whose player is done. It finds an owner for each that's due one, if any area's server is connected, and no step puts the next try off by more than 2 seconds.
 - A server that has been let go owns no character, has no part in a handover and can't be given ground. A tick ends the connection of each draining server that no character depends on.
-- No operator's request changes a character or its commands. No handover, request or tick sends a player anything or ends their connection. An event reaches a player just when it comes from their character's owner. When a server is lost, each connected player whose character it owned is sent `interrupted`, once, and no other player is sent anything. Either line ends a connection only if it's 256 KB behind.
+- No operator's request changes a character or its commands. No handover, request or tick sends a player anything or ends their connection. An event reaches a player just when it comes from their character's owner. When a server is lost or replaced, each connected player whose character it owned is sent `interrupted`, once, and no other player is sent anything. Either line ends a connection only if it's 256 KB behind.
+- Only a server's newest connection is heard, and the end of an older one changes nothing else. A sign-in ends the connection that it replaces, and leaves the server connected, not draining, and with the window that it asked for and nothing done. It changes no area, no check finds that server offline meanwhile, and every other server keeps its connection and its characters.
 - A check forgets a character only when it has no owner, no player and no commands. No character enters in the gateway's first 4 seconds.
 
 **Connections** (src/player_port.stet, src/control_port.stet and src/ticket.stet)
 - A player gets in only with an unexpired ticket that's signed with the gateway's key, and commands only the character that it names.
-- A zone server or an operator gets in only after Stet's library has accepted a token for that role, and a server speaks only under that token's name.
+- A zone server or an operator gets in only after Stet's library has accepted a token for that role, and a server speaks only under that token's name, and as its own connection.
 - No server is heard once a shutdown has begun, so no lease is renewed after another gateway could have started.
 - A connection collects and ends only its own mail, and one with no good ticket or token is refused in fixed words.
 
 The proofs cover calls that return. They don't rule out a panic, which would undo that one change and end the connection or the tick that made it. `stet prove --list-claims` has the claims themselves.
 
 ## What's checked at run time
-When a player hangs up, or an operator makes a request or hangs up, the hub checks that the link is their own.
+When any connection ends, or an operator makes a request, the hub checks that the link is their own. When a server is replaced, it checks that the last ping isn't in the future.
 
 ## What's only tested
 - That posted lines come out of the mailroom whole and in order and reach the socket, the wording of orders, and parsing.
@@ -211,18 +236,21 @@ When a player hangs up, or an operator makes a request or hangs up, the hub chec
 - That a tick comes every 50 ms with the clock's time, and looks at every character after the map has changed, and at each that's waiting for a handover.
 - That the hub hears of each connection's end, that a good ticket or token is accepted, and that nothing outside the hub closes a player's connection without cause.
 - That servers are told of the map's changes, by `area` and `vacate`, that `bye drained` goes just to a server that's let go and is its last line, that a merge is refused only when the two areas make no rectangle, and which error a refused request gets.
+- That `bye replaced` is an old connection's last line, and that the new one gets its areas and `welcome` before any order.
 - That the characters in line for a window take fair turns, get all the room that comes free, and don't delay a handover.
 - Prediction, flow control, what operators see, and that hanging up loses no commands. That includes keeping the player until their last command has been read.
 
 That a real zone server keeps to its lease is up to that server. The limits in package.stet keep the gateway from saving anything.
 
-The chaos test runs the hub against toy servers over wires that lag and get cut, with and without windows, with a few players and with 140, which reaches the limit on handovers. In some runs the operator also moves, merges, drains and undrains. It judges ownership and commands by what the servers see, and expects each player's mail exactly. A referee that shares no code with the gateway checks each line to a server: the commands' numbers, the margin, ids, offers, leases, windows and turns, where a character enters, when a draining server is let go, and how long commands, handovers and ownerless characters wait.
+The chaos test runs the hub against toy servers over wires that lag and get cut, with and without windows, with a few players and with 140, which reaches the limit on handovers. In some runs the operator also moves, merges, drains and undrains, and in some, servers are replaced while the old ones run on to the end of their leases. It judges ownership and commands by what the servers see, and expects each player's mail exactly. A referee that shares no code with the gateway checks each line to a server: the commands' numbers, the margin, ids, offers, leases, windows and turns, where a character enters, when a draining server is let go, and how long commands, handovers and ownerless characters wait.
 
 One test draws ways for a player to hang up, on a simulated network, and test/hang_up.stet tries some on real sockets. Reading on after a reset needs a system that keeps what had arrived, as Linux does. Another draws traffic in both directions, to show that neither waits for the other, and test/busy_server.stet tries a server that's behind in reading.
 
 test/overload.stet has 300 players send 3,000 commands a second to a server that applies 2,500, with a window of 250. It expects a split to move half of them within 2 seconds, and the server to keep its lease if there's no split. At half that load, it expects a drain to end within 3 seconds, with every command applied once and in order.
 
 test/crowd.stet walks a crowd over a border on real sockets, and then splits the area under it, merges it again, moves it and drains its server, on a map of 1,000 areas. With 900 players who each sent five 1 KB commands a second, the slowest round trip took about 20 ms. With 5,000 it took 0.4 s, and each of those changes up to 4 s. With 10,000 the gateway's one core was overloaded: the slowest took 1 to 2 s, the split 20 to 30 s, and it used about 230 MB.
+
+test/restart.stet replaces a hung server that has 1,000 areas and 900 players, who were all back 4.0 s after its last ping. With 10,000 it was 4.4 s. test/demo.sh runs this page's commands.
 
 ## The files
 In src/, **atlas**, **character**, **motion** and **window** are the rules, and use no network or clock. **hub** applies each message to them and posts the results in the **mailroom**. The **_specs** files define the terms that claims use. **player_port** and **control_port** handle connections, and share the hub through **gateway**, which gives each connection a second task to send its mail. **inbox** goes on taking a connection's lines after its peer has hung up. demo/ has the toy zone server.
