@@ -192,38 +192,58 @@ A request is checked for `error no such area`, then for its shape, then for `err
 **A draining server can't be given ground,** by its own `claim` or by an operator. It runs each of its characters until that one is handed over or put away, however long that takes. Once it owns none and has no part in a handover, it gets `bye drained`, and watchers see `drained` and then `down`. If it's lost first, that's a loss like any other. It isn't draining when it next signs in.
 
 ## What's proved
-These hold for every input. "Sent" means posted in the mailroom for that connection, and a "check" is the hub's look at a character, after a message about it or in a tick.
+These hold for every input, within one run of the gateway. In them:
+- "Sent" means queued for that connection. That it reaches the socket is only tested.
+- A character's position is the last one that its owner reported.
+- The gateway "checks" a character after each message about it, and when it's due in a "tick", which comes every 50 ms.
 
 **The map** (src/atlas.stet)
-- No two areas overlap. A split's two parts cover just what the area did, and the lower keeps its server. A claim takes nothing from a connected server.
-- A split, move, merge or drain leaves just the same ground claimed, changes no area but those that it's about, and changes nothing on the map if it's refused. Any split can be undone by a merge, while the kept area's server is connected. No area's id is used twice.
+- No two areas overlap, and no area's id is used twice. A server's `claim` takes nothing from another that's connected.
+- A split's two parts cover just what the area did, and the lower keeps its server. A merge can undo any split, if the kept area's server is connected.
+- A split, move, merge or drain leaves just the same ground claimed, and changes only the areas that it's about. If it's refused, the map doesn't change.
 - A draining server holds no area, and an offline server isn't draining.
 - A character with no owner enters at the server of the nearest area whose server is connected, and the lowest id wins a tie. There's always a server for it, unless no area's server is connected.
 
-**One character** (src/character.stet)
-- A server is told to run a character only when no other can be running it: the last one has said that it stopped, or 4 seconds have passed since it was lost or, if it was replaced, since its last ping or its sign-in. A handover leaves the character with its old owner until the next one accepts that very handover, unless the old one is lost or replaced.
-- Only its owner can move it. All that another server can do is to accept or refuse the offer that it was made.
-- An offer carries the position and state that the owner froze. If it's accepted and the character is still past the margin on that server's ground, or would enter there and has an owner with no areas, the handover completes. If it's accepted and neither holds, it's called off. However a handover ends, the server that doesn't get the character is ordered to `drop` or `forget` it.
+**Who runs a character** (src/character.stet and src/hub.stet)
+- A server is told to run a character only once the last one has said that it stopped, or its lease is over. That's 4 seconds after it was lost or, if it was replaced, after its last ping or its sign-in.
+- No character enters in the gateway's first 4 seconds.
+- Only its owner can move a character. Another server can only accept or refuse an offer that it was made.
+- A tick gives an owner to each character that's due one, if any area's server is connected.
+- A running character's owner is sent `leave` at the first check at which it has no player and no held commands, and at no other. How soon the gateway counts a player as gone isn't proved, and can be a minute (REVIEWS.md).
+- A check forgets a character only when it has no owner, no player and no commands.
+- Each order about a character is sent once and in order, to the server that it's for, which is connected.
+
+**Handovers**
 - No handover begins or completes while the character is within the margin of one of its owner's areas. So pacing within the margin of a border causes none, whichever side has the character.
-- If its owner has no areas and any area's server is connected, a check begins a handover for a running character, unless it's being put away, or is waiting for a retry or for the limit on handovers.
-- A handover's deadline is never put off. A running character is put away at the first check at which it has no player and no held commands, and at no other.
+- If its owner has no areas and any area's server is connected, a check begins a handover for a running character. The exceptions are one that's being put away, or is waiting for a retry or for the limit of 64.
+- A server never has more than 64 handovers under way, and a check holds a character back for that limit only when it has 64. That character is marked for the next tick. It isn't proved that its turn ever comes, and in a crowd it may not (REVIEWS.md).
+- The offer carries the position and state that the owner froze. No handover's id is used twice.
+- The character stays with its old owner until the next server accepts that very handover, unless the old owner is lost or replaced.
+- An offer that's accepted in time completes the handover if it's still due, and otherwise calls it off. It's due if the character is past the margin and on the next server's ground, or if its owner has no areas and it would enter at that server.
+- A handover's deadline is never put off. A tick calls off each one whose time is up, and gives the character back to its old owner. A retry is never set more than 2 seconds ahead.
+- However a handover ends, the server that doesn't get the character is told to `drop` or `forget` it.
 
-**The hub** (src/hub.stet and its parts)
-- Each order that a character's rules return is sent once, in order, to the server that it names, which is connected. Those rules are given the real map, settings and sender, and the time that the hub was given.
-- Commands are sent only to the server that's running the character, in order, numbered without a gap, and none is kept to be sent again. Only a player's current connection adds one, and no handover, failed or not, drops or reorders them.
-- Each command is counted against its server's window, and those that aren't yet done never outnumber its size. Only that server's `done` makes room. A `ping` on its current connection is answered in the same step, however many commands are held.
-- No handover's id is used twice. A server's count of handovers is exact, so it never has more than 64, and no check holds a character back for that limit while it has fewer. One that's held back is marked for the next tick.
-- A tick calls off every handover whose time is up, and gives the character back to its old owner. It leaves no command held for a running character, unless the server is 256 KB behind or the character is in line for its window. It puts away each running character whose player is done. It finds an owner for each that's due one, if any area's server is connected, and no step puts the next try off by more than 2 seconds.
-- A server that has been let go owns no character, has no part in a handover and can't be given ground. A tick ends the connection of each draining server that no character depends on.
-- No operator's request changes a character or its commands. No handover, request or tick sends a player anything or ends their connection. An event reaches a player just when it comes from their character's owner. When a server is lost or replaced, each connected player whose character it owned is sent `interrupted`, once, and no other player is sent anything. Either line ends a connection only if it's 256 KB behind.
-- Only a server's newest connection is heard, and the end of an older one changes nothing else. A sign-in ends the connection that it replaces, and leaves the server connected, not draining, and with the window that it asked for and nothing done. It changes no area, no check finds that server offline meanwhile, and every other server keeps its connection and its characters.
-- A check forgets a character only when it has no owner, no player and no commands. No character enters in the gateway's first 4 seconds.
+**Commands and events** (src/hub.stet and its parts)
+- Only a player's current connection can command their character.
+- Commands are sent only to the server that's running the character, in order and numbered without a gap. None is kept to be sent again, and no handover, failed or not, drops or reorders them.
+- After a tick, no command is still held for a running character, unless its server is 256 KB behind or it's in line for the server's window.
+- A server with a window never has more commands outstanding than it asked for, and only its own `done` makes room. Its `pong` is sent at once, however many commands are held.
+- A player is sent an event just when it comes from their character's owner.
+- When a server is lost or replaced, each connected player whose character it owned is sent `interrupted`, once. No other player is sent anything.
+- An event or `interrupted` ends a player's connection only if it's 256 KB behind. No handover, operator's request or tick sends a player anything, or ends their connection.
+- An operator's request doesn't itself change a character or its commands.
 
-**Connections** (src/player_port.stet, src/control_port.stet and src/ticket.stet)
+**Draining and replacing a server**
+- A drained server that has been let go owns no character, has no part in a handover and can't be given ground. A tick ends the connection of each draining server that no character depends on.
+- Only a server's newest connection is heard, and the end of an older one changes nothing else.
+- A sign-in ends the connection that it replaces. The server then isn't draining, has the window that it asked for, and counts `done` from 0.
+- A sign-in changes no area, and no character finds the server offline meanwhile. It takes no character from any other server.
+
+**Signing in** (src/player_port.stet, src/control_port.stet and src/ticket.stet)
 - A player gets in only with an unexpired ticket that's signed with the gateway's key, and commands only the character that it names.
-- A zone server or an operator gets in only after Stet's library has accepted a token for that role, and a server speaks only under that token's name, and as its own connection.
-- No server is heard once a shutdown has begun, so no lease is renewed after another gateway could have started.
-- A connection collects and ends only its own mail, and one with no good ticket or token is refused in fixed words.
+- A zone server or an operator gets in only after Stet's library has accepted a token for that role. A server speaks only under that token's name, and for its own connection.
+- A connection is handed only the lines that were queued for it. One with no good ticket or token is refused in fixed words.
+- Once a shutdown has begun, no `ping` is answered, so none renews a lease after another gateway could have started. That doesn't cover a sign-in, which may still be welcomed just before its `bye`.
 
 The proofs cover calls that return. They don't rule out a panic, which would undo that one change and end the connection or the tick that made it. `stet prove --list-claims` has the claims themselves.
 
@@ -232,11 +252,11 @@ When any connection ends, or an operator makes a request, the hub checks that th
 
 ## What's only tested
 - That posted lines come out of the mailroom whole and in order and reach the socket, the wording of orders, and parsing.
-- That the hub starts with the flags' settings and the clock's time.
+- That the hub starts with the flags' settings and the clock's time, and passes each `claim` and operator's request to the map as it was given.
 - That a tick comes every 50 ms with the clock's time, and looks at every character after the map has changed, and at each that's waiting for a handover.
 - That the hub hears of each connection's end, that a good ticket or token is accepted, and that nothing outside the hub closes a player's connection without cause.
 - That servers are told of the map's changes, by `area` and `vacate`, that `bye drained` goes just to a server that's let go and is its last line, that a merge is refused only when the two areas make no rectangle, and which error a refused request gets.
-- That `bye replaced` is an old connection's last line, and that the new one gets its areas and `welcome` before any order.
+- That `bye replaced` is an old connection's last line, that the new one gets its areas and `welcome` before any order, and that other servers' connections stay open.
 - That the characters in line for a window take fair turns, get all the room that comes free, and don't delay a handover.
 - Prediction, flow control, what operators see, and that hanging up loses no commands. That includes keeping the player until their last command has been read.
 
