@@ -35,3 +35,41 @@ README.md or NOTES.md names each of these gaps. I tried them, and each could hur
 
 ### What's called proved
 README.md said that no server is heard once a shutdown has begun, so that no lease is renewed. The claim leaves out a sign-in, which starts a lease. While a connection to the control port had sent half a line, a server that had dialed in earlier signed in 3 seconds after SIGTERM, and got `welcome`. `bye shutting down` followed in 2 ms, and I saw no harm come of it. The next commit corrects this and some smaller points.
+
+## 2027-01-09, at 0c4e364
+The code is the same as above, so those three bugs are still open, and I didn't try them again. I ran the built gateway on real sockets, with scripted peers, and looked at how connections end, at long queues, and at everything happening at once.
+
+These all went as described: prediction at 1 to 60 reports a second; empty, spaced and 8,000-byte states; commands that look like HTTP or a sign-in, end in CRLF or stop mid-character for 12 seconds; a margin of 0 at the map's edges; an operator who sends 150 splits and hangs up; and 100 `status` requests at once. With 10,000 players and 1,000 areas, a drain took 9 to 12 seconds, and delayed no `pong`.
+
+In three random runs of 90 seconds, 60 players walked, hung up and came back, while servers with and without windows stalled and refused offers, and an operator split, moved, merged and drained. Over 1.2 million commands and 3,900 completed handovers, no character ran on two servers, and no command was lost, repeated or reordered. Those players came back only once their last command had arrived.
+
+### Bugs, worst first
+
+**1. A peer that's behind in reading can get half a command or event, with `bye` joined on, as one whole line.**
+- Input: west has no window, and reads 1 to 3 MB a second. 100 players each send it 30 commands of 1,000 bytes, `say xxx…x END`. About 0.4 seconds later, west sends a bad line (a `tell` with a tab in it), and reads on.
+- Right answer: each line that west gets is whole, and `bye bad line` is a line of its own, or doesn't come. A command is either what the player sent or isn't delivered (rule 2).
+- What it did: in 4 runs of 20, west got a line such as `command p9 11 say xxx…xbye bad line`, of 524 bytes, with its newline. That's a well-formed command with the right number, which the player never sent. West's lease was still good, so it would apply it and save the result.
+- A player gets the same at a shutdown, 10 times in 10. `p0` stops reading, west sends her 520 events of 1,000 bytes, the gateway gets SIGTERM, and she reads on 50 ms later. Her last line is `event say xxx…xbye shutting down`.
+- A hung server that woke a second after it was dropped got `command p3 17 say xxx…xbye silent too long`. I didn't see it with `bye replaced` or `bye too slow`, or at a server in a shutdown.
+
+**2. Held commands trickle to an idle server that has no window, and players stay stalled for up to a minute.**
+- Input: no server is up. 5,000 players sign in, and each sends 64 commands of 1,000 bytes. West then signs in with no window, claims `0 0 100 100`, and reads everything as it comes.
+- Right answer: they all arrive within a few seconds. With no window, NOTES.md has commands wait only "while their server is 256 KB behind in reading", and west isn't behind. With `window 1000`, the same script had them all in 5.9 seconds.
+- What it did: half the players waited over 27 seconds, and the last 54. West was idle nearly all that time, and its pongs weren't delayed.
+- With README.md's own load (900 players, five 1 KB commands a second each) and no server for 15 seconds, the last player waited 9.6 seconds more, against 2.3 with a window. With 10,000 players and 30-byte commands, it was 6.3 seconds.
+
+**3. An operator who stops reading for some seconds is cut off at about 1 MB, and not at 16 MB.**
+- Input: an operator sends `watch`, and then doesn't read, as with a pager. 5,000 players with 32-letter names enter, and another operator moves their area three times, 5 seconds apart. That's 20,000 lines, or about 1 MB. The watcher reads 11 seconds after the last move.
+- Right answer: all 20,000 lines, on a connection that's still open. NOTES.md ends an operator's at 16 MB, and no page gives a time limit.
+- What it did: 8,778 lines came, and then a clean end of file with no `bye`.
+- Likewise, 30 `status` requests on a map of 1,000 areas (1 MB) all came after a pause of 2 seconds. After one of 8, four came, and then a reset.
+
+**4. A server with a long token can never sign in.**
+- Input: `ZONE_TOKENS` has a token of 508 bytes, as a signed token may be. The gateway starts, and the server sends `zone TOKEN`.
+- Right answer: `welcome`, since README.md allows a server's lines 8,192 bytes and gives tokens no limit. Or else the gateway should refuse the setting.
+- What it did: `bye line too long`. One of 507 bytes is welcomed.
+
+### For the owner to decide
+README.md names both of these. I tried them, and each could hurt a player.
+- **One character with a large state takes its whole server down.** West answered ann's `freeze` with a state of 8,200 bytes, and got `bye line too long`. Bob, who was standing still on west, was `interrupted` too. A server has no way to decline a `freeze` but to let it time out, so a player who can grow their state could do this at will, unless the game checks the size.
+- **A hung server that wakes and dials in again throws out its healthy replacement.** It needn't have read `bye replaced`: its lease has run out, so it closes the connection, and may simply reconnect. Ann had been back in the game on the fresh server. She was `interrupted` again, and had no owner for 3.7 seconds.
