@@ -4,32 +4,19 @@ import exec
 import net
 import settings
 import tasks
-import server/listener { Connection }
+import server/listener
 import /demo/zone_link
-import ./harness { play_line, read_text, start_gateway }
-
-unique type Peer { socket: net.Conn, connection: Connection }
-
-fn dial(port: net.Port) -> Peer {
-  socket = net.connect("127.0.0.1", port)
-  connection = listener.wrap_outgoing(socket.id(), 30s)
-  Peer { socket, connection }
-}
-
-fn Peer.expect_line(edit self, expected: Str) {
-  line = read_text(edit @connection)
-  if line != expected { panic("expected {expected}, and got {line}") }
-}
+import ./harness { Peer, dial, read_text, sign_in_player, start_gateway }
 
 // The toy server saves nothing, so this is the first step on each.
-fn Peer.take_first_step(edit self) {
-  @connection.send("go 0 0\n")
-  @expect_line("event step 1 at 0 0 on west")
+fn take_first_step(edit player: Peer) {
+  player.connection.send("go 0 0\n")
+  player.expect_line("event step 1 at 0 0 on west")
 }
 
 // Serves until it's canceled, and leaves the connection open.
-fn Peer.serve_west(self, claims: [Text]) {
-  var connection = listener.wrap_outgoing(@socket.id(), 30s)
+fn serve_west(server: Peer, claims: [Text]) {
+  var connection = listener.wrap_outgoing(server.socket.id(), 30s)
   zone_link.serve(edit connection, "token-of-the-west", claims) catch e {
     if not tasks.is_canceled() { panic("west stopped: {e}") }
   }
@@ -45,7 +32,7 @@ fn main() {
   var hung = dial(control)
   var players = tasks.cancel_when(
     () => tasks.map_index(count, number => join(port, number)),
-    () => hung.serve_west(List.filled_by(1000, x => "{x} 0 {x + 1} 1")),
+    () => serve_west(hung, List.filled_by(1000, x => "{x} 0 {x + 1} 1")),
   )
 
   pinged_at = Clock.monotonic()
@@ -56,11 +43,11 @@ fn main() {
   tasks.cancel_when(
     () => tasks.each(edit players, (_, player) => {
       player.expect_line("interrupted")
-      player.take_first_step()
+      take_first_step(edit player)
       stall = Clock.monotonic() - pinged_at
       if not 4s <= stall < 6s { panic("a player was back {stall} after the last ping") }
     }),
-    () => fresh.serve_west([]),
+    () => serve_west(fresh, []),
   )
 
   Console.print("{count} players were back {Clock.monotonic() - pinged_at} after the last ping")
@@ -73,9 +60,7 @@ fn main() {
 
 fn join(port: net.Port, number: Int) -> Peer {
   _ = tasks.sleep(4s + 200us * number)  // No character enters sooner.
-  var player = dial(port)
-  player.connection.send(play_line("player-{number}"))
-  player.expect_line("welcome player-{number}")
-  player.take_first_step()
+  var player = sign_in_player(port, "player-{number}")
+  take_first_step(edit player)
   player
 }
