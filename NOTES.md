@@ -1,7 +1,7 @@
 # Notes
 
 ## Open questions about the spec
-The ticket on replacing a server asks for its players to be back in the game "as soon as you can". The old server may only be cut off, and still running them, so rules 1 and 10 make them wait for its lease: 4 seconds from its last ping. Is that soon enough? Any sooner would need a shorter lease, or a way for the supervisor to say that the old server is dead.
+None.
 
 ## Rules that must always hold
 1. My character is never run by two servers at once, and a handover never leaves it with none.
@@ -25,6 +25,7 @@ The ticket on replacing a server asks for its players to be back in the game "as
 19. My character isn't left on a server that holds no area, unless no area has a connected server.
 20. Once a server has been replaced, only its newest connection speaks for it, and the end of an older one doesn't disturb it.
 21. Replacing a server changes no area, and doesn't interrupt me if my character is on another server.
+22. Every whole line that I get from the gateway is just as it was meant, even as my connection ends.
 
 ## Other rules
 - A restart of the gateway ends every connection, and forgets the map and any held commands. No character enters in its first 4 seconds, since an earlier gateway's leases may still be running.

@@ -118,7 +118,9 @@ A server that gets `bye replaced` shouldn't dial in again, or the two will keep 
 Nothing is encrypted, so keep the control port on a private network, and put a TLS proxy in front of the players' port.
 
 ## The protocol
-Each message is a line of UTF-8 over TCP, with no byte below 0x20. A name is 1 to 32 letters, digits, `_` or `-`. Coordinates are whole numbers within a billion of 0, and an area `X0 Y0 X1 Y1` includes its low edges but not its high ones. The gateway answers a good first line with `welcome NAME`, and sends `bye REASON` before it ends a connection, though a peer that's behind in reading may not get it.
+Each message is a line of UTF-8 over TCP, with no byte below 0x20. A name is 1 to 32 letters, digits, `_` or `-`. Coordinates are whole numbers within a billion of 0, and an area `X0 Y0 X1 Y1` includes its low edges but not its high ones. The gateway answers a good first line with `welcome NAME`, and sends `bye REASON` before it ends a connection.
+
+**Discard a last line that has no newline.** A peer that's behind in reading when its connection ends may be cut off partway through a line, or reset, and may get no `bye`. Every line that has its newline is whole.
 
 ### Players
 The first line is `play NAME.EXPIRY.SIGNATURE`, where the expiry is in Unix seconds and the signature is the HMAC-SHA-256 of `NAME.EXPIRY`, in hex. Every later line, of up to 1,024 bytes, is a command for the game.

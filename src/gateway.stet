@@ -56,10 +56,17 @@ fn has_mail(link: Link) -> Bool {
 pub fn send_mail(socket: net.ConnId, link: Link, write_timeout: Duration) {
   while signal(:writer(link)).wait_until(forever, () => has_mail(link)) {
     mail = change((hub, _) => hub.collect_mail(link))
-    (outcome, _) = net.write_counted(socket, mail.text, write_timeout)
+    is_sent = write(socket, mail.text, write_timeout)
     if mail.is_last { return }
-    if outcome is not :sent { return end_mail(link) }
+    if not is_sent { return end_mail(link) }
   }
+}
+
+// Returns false if the peer has gone, or takes nothing for as long as the timeout.
+fn write(socket: net.ConnId, text: Str, timeout: Duration) -> Bool {
+  // Once a `Net.write` has been broken off, the socket takes no more. After `write_counted` or
+  // `write_some` it would, and a `bye` would be joined on to half a line.
+  tasks.idle_write_timeout(timeout, () => Net.write(socket, text)) is :sent
 }
 
 // Runs `take_lines` beside `send_mail`, and ends as it did once the mail that's waiting has gone.
