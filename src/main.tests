@@ -1508,3 +1508,39 @@ test "a character that a replaced server had frozen enters at once, even at that
     expect receive("ann") == "interrupted\n"
   })
 }
+
+// What's under way when the gateway is told to shut down.
+data Bustle {
+  command_count: CommandCount,  // from Ann, who is slowed down after 200
+  event_count: Int where 0 <= it <= 100,
+  milliseconds_before: Int where 0 <= it <= 20,
+}
+
+test "at a shutdown, each peer that's keeping up gets one goodbye" (bustle: Bustle) {
+  with_ann_in_the_west(() => {
+    sign_in_operator()
+    _ = send("olga", "watch\n")
+    (_, heard) = simulate(
+      only: [],
+      () => tasks.all(
+        () => {
+          _ = tasks.sleep(Duration.from_ms(bustle.milliseconds_before))
+          send_sigterm()
+        },
+        () => tasks.map(["ann", "west", "olga"], peer => {
+          lines = match peer {
+            "ann" => "hit\n".repeat(bustle.command_count)
+            "west" => "ping\ntell ann {"x".repeat(500)}\n".repeat(bustle.event_count)
+            else => "status\n".repeat(bustle.event_count)
+          }
+
+          write_bytes_until(peer, lines, 10s, _ => false).bytes().utf8_lossy()
+        }),
+      ),
+    )
+
+    for text in heard {
+      expect text.lines().last() == "bye shutting down" and text.count("bye") == 1
+    }
+  })
+}
