@@ -152,7 +152,7 @@ fn take_messages(edit connection: listener.Connection, server: Str, link: Link) 
 
     // The listener's own limit doesn't count a server as silent while it's receiving.
     line = tasks.limit_waits(max_silence, () => connection.read_line(max_line_size))
-    if tasks.is_canceled() { return true }
+    if tasks.is_canceled() { fail listener.EndReason.draining }
     if not take_message(server, link, line) {
       _ = tasks.sleep(0s)  // The answers to its earlier lines go first.
       return false

@@ -57,7 +57,9 @@ pub fn send_mail(socket: net.ConnId, link: Link, write_timeout: Duration) {
   while signal(:writer(link)).wait_until(forever, () => has_mail(link)) {
     mail = change((hub, _) => hub.collect_mail(link))
     is_sent = write(socket, mail.text, write_timeout)
-    if mail.is_last { return }
+
+    // A task that's canceled leaves the mail open, since its peer may still be owed a `bye`.
+    if mail.is_last or tasks.is_canceled() { return }
     if not is_sent { return end_mail(link) }
   }
 }

@@ -82,7 +82,7 @@ fn take_commands(edit connection: listener.Connection, name: Str, link: Link) {
 // Returns false if the connection is replaced first, which then leaves the turn to the new one.
 fn wait_for_turn(name: Str, link: Link) -> Bool {
   while not rate.spend(pace, name, 1) {
-    if tasks.sleep(pace.per / pace.n) is not :woke { return false }
+    if tasks.sleep(pace.per / pace.n) is not :woke { fail listener.EndReason.draining }
     if shared_state.read(Gateway, hub => hub.intake(name, link)) is :closed { return false }
   }
 
