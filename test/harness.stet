@@ -98,3 +98,15 @@ pub fn Peer.last_whole_lines(edit self, pause: Duration = 0s) -> List<Text> {
 pub fn put_behind(server: Peer, name: Str, event: Str) {
   server.socket.add("tell {name} {event}\n".repeat(520_000 / event.size))
 }
+
+// Runs `scene` while these servers ping every second.
+pub fn while_pinging<R: Owned>(
+  servers: [net.ConnId],
+  scene: fn() -> R fails listener.EndReason,
+) -> R {
+  tasks.cancel_when(scene, () => {
+    while tasks.sleep(1s) is :woke {
+      for server in servers { _ = Net.write(server, "ping\n") }
+    }
+  })
+}
