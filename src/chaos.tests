@@ -304,6 +304,7 @@ fn World.flush(edit self) {
     }
   }
 
+  @referee.end_waits()
   for edit player in @players {
     link = player.link else continue
     if @hub.mailroom.backlog(link) == 0 { continue }
@@ -477,6 +478,37 @@ test "a crowd's runs reach the limit on handovers, and go on past it" {
   var world = crowded_world()
   world.run_chaos(each(0, 2, 4), 600)
   expect world.referee.most_handovers == 64 and world.news.count("moved") > 64
+}
+
+// Most of a crowd walks from the north to the east, which refuses it or doesn't answer, and the
+// rest to the west. Their names, their pace and the servers' delays are drawn.
+test "however many handovers keep failing, each character gets its turn" (seed: CrowdSeed) {
+  var rng = random.new(seed), world = World(200)
+  for edit player in world.players { player.name += "-{rng.below(1000)}" }
+  world.sign_everyone_in()
+  world.servers[1].game.refuses_offers = true
+  goes_west = world.players.map(_ => rng.below(10) == 0)
+  for index, is_west in goes_west {
+    world.command(index, "go {if is_west { -10 } else { 10 }} -10")
+  }
+
+  answering: List<Size> = if rng.below(2) == 0 { [2, 0, 1] } else { [2, 0] }
+  for _ in 0..12 {
+    for _ in 0..rng.below(50) { world.command(rng.below(200), "go 0 0") }
+    for index in answering + answering { world.catch_up(index) }
+    world.pass(Duration.from_ms(500 + rng.below(2000)))
+    world.check()
+  }
+
+  for index, is_west in goes_west {
+    expect world.referee.owner(world.players[index].name) == if is_west { "west" } else { "north" }
+  }
+}
+
+// The server reads all that's on its wire, and the gateway reads its answers.
+fn World.catch_up(edit self, index: Size) {
+  for _ in 0..@servers[index].to_server.size { @server_reads(index) }
+  for _ in 0..@servers[index].to_gateway.size { @gateway_reads(index) }
 }
 
 type SmallWindow = Int where 1 <= it <= 8

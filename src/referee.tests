@@ -28,6 +28,8 @@ data Track {
   sent_count: Int = 0,
   held_count: Int = 0,
   passed_by: Set<Text> = Set(),  // those who have had a turn while it has waited for one
+  // those who have begun a handover while the limit has kept it waiting, or none if it isn't waiting
+  overtaken_by: Set<Text>? = none,
 }
 
 // A server's window, and its commands.
@@ -136,6 +138,25 @@ fn Referee.note_turn(edit self, server: Str, name: Str) {
   }
 }
 
+// Nobody begins two handovers while another on the same server is kept waiting for one.
+fn Referee.note_handover(edit self, server: Str, name: Str) {
+  @tracks[name].overtaken_by = none
+  for _, edit track in @tracks {
+    if track.owner == server and edit track.overtaken_by is some(names) { expect names.add(name) }
+  }
+}
+
+fn Referee.is_due_a_handover(self, name: Str) -> Bool {
+  @tracks[name].stage is :running and @destination(name) is not none
+}
+
+// A character is no longer kept waiting once it has stepped back, say, or the map has changed.
+pub fn Referee.end_waits(edit self) {
+  for name in @tracks.filter_map((name, track) => track.overtaken_by.map(_ => name)) {
+    if not @is_due_a_handover(name) { @tracks[name].overtaken_by = none }
+  }
+}
+
 pub fn Referee.note_sent(edit self, server: Str, line: Str, now: MonotonicTime) {
   match line.split(' ').list() {
     ["area", id, x0, y0, x1, y1] => @plots[id] = Plot {
@@ -166,6 +187,7 @@ pub fn Referee.note_sent(edit self, server: Str, line: Str, now: MonotonicTime) 
       expect @handover_ids.add(id) and @destination(name) is not none
       @tracks[name].stage = :freezing(id, now)
       @tracks[name].passed_by.clear()
+      @note_handover(server, name)
       @handover_counts.increment(server)
       @most_handovers = max(@most_handovers, @handover_counts[server])
       expect @most_handovers <= max_handovers
@@ -245,11 +267,12 @@ fn Referee.is_stranded(self, track: Track, now: MonotonicTime) -> Bool {
 }
 
 // Call this after a tick. A player is left with no owner, or past the margin, only for a reason.
-pub fn Referee.check_turn(self, name: Str, now: MonotonicTime) {
+pub fn Referee.check_turn(edit self, name: Str, now: MonotonicTime) {
   track = @tracks[name]
   expect not @is_stranded(track, now)
-  if track.stage is not :running or @destination(name) is none { return }
-  expect @full_servers.any(server => track.owner == server) or now < (track.retry_at else now)
+  if not @is_due_a_handover(name) or now < (track.retry_at else now) { return }
+  expect @full_servers.any(server => track.owner == server)
+  if track.overtaken_by is none { @tracks[name].overtaken_by = Set() }
 }
 
 // No command is held while a server is running its character, unless that server's window is full.
