@@ -26,6 +26,7 @@ None.
 20. Once a server has been replaced, only its newest connection speaks for it, and the end of an older one doesn't disturb it.
 21. Replacing a server changes no area, and doesn't interrupt me if my character is on another server.
 22. Every whole line that I get from the gateway is just as it was meant, even as my connection ends.
+23. If my character is due a handover, it gets its turn, however many others keep failing. While it's kept waiting by the limit of 64, no other character on its server begins two handovers.
 
 ## Other rules
 - A restart of the gateway ends every connection, and forgets the map and any held commands. No character enters in its first 4 seconds, since an earlier gateway's leases may still be running.
@@ -42,7 +43,7 @@ None.
 - A failed handover is tried again after 2 seconds. A handover is also called off, as `turned_back`, if it's no longer due when `frozen` or `ready` comes, because the character has stepped back or the map has changed.
 - A draining server is let go at the first tick, within 50 ms, at which it owns no character and has no part in a handover. A mere warning doesn't keep it. Once it has been sent `bye drained`, `undrain` gets `error not draining`.
 - A draining server's `claim` gets `error draining` even if it overlaps an area, and a split to it does even on a full map.
-- A server hands over at most 64 characters at a time. The rest play on until their turn.
+- A server hands over at most 64 characters at a time. The rest play on until their turn, which comes in the order in which they became due. One that steps back, or whose handover fails, goes to the end of the line when it's next due.
 - A character keeps its place in line for a window during a handover. If its turn comes meanwhile, the others go on, and it goes first if the handover is called off. At a new owner it joins the end of the line.
 - Commands also wait while their server is 256 KB behind in reading, with or without a window.
 - A warning is withdrawn 2 seconds after the last prediction that supported it.

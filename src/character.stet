@@ -59,7 +59,8 @@ pub data Order { server: Text, action: Action }
 
 pub data Delivery { server: Text, batch: Batch }
 
-// `handover_id` is for a handover that starts now, and is none if the owner has too many already.
+// `handover_id` is for a handover that starts now, and is none if the character has to wait its
+// turn.
 pub data Surroundings { atlas: Frozen<Atlas>, rules: Rules, now: MonotonicTime, handover_id: Int? }
 
 // A server that has been told to expect the character.
@@ -71,12 +72,14 @@ pub type Character {
   pub readonly position: Point,
   // It's frozen so that a step takes no longer when many commands are held.
   pub readonly commands: Frozen<CommandQueue> = Frozen.of(CommandQueue()),
+  pub readonly is_held_back: Bool = false,  // It's due a handover, and is waiting for its turn.
   motion: Motion = Motion(),
   warning: Warning? = none,
   retry_at: MonotonicTime? = none,
 }
   claim if @phase is :freezing(handover) | :offered(handover, _) { handover.from != handover.to }
   claim if @warning is some(warning) { @phase is :running(owner) and owner != warning.server }
+  claim if @is_held_back { @phase is :running(_) and @retry_at is none }
   claim every method except [hold, deliver] { @commands == old @commands }
 
 pub fn Character.new(position: Point, not_before: MonotonicTime) -> Character {
@@ -269,6 +272,7 @@ pub fn Character.lose(
   if @owner() != server { return [] }
   withdrawals = @unwarn()
   @retry_at = none
+  @is_held_back = false
 
   // An owner that has frozen the character can't still be running it, and its state is up to date.
   @phase = match @phase {
@@ -291,7 +295,7 @@ pub fn Character.needs_attention(self, now: MonotonicTime, awaits_turn: Bool) ->
   claim if @phase is :running(_) and not @commands.held.is_empty() and not awaits_turn { result }
   claim if @is_due_an_owner(now) { result }
 
-  // A handover that had to wait is taken up again.
+  // A handover that failed is tried again.
   claim if @phase is :running(_) and @retry_at is some(time) and now >= time { result }
 
   // A character that's simply being played, or is waiting for its turn, costs a tick nothing.
@@ -358,8 +362,8 @@ pub fn Character.advance(edit self, around: Surroundings) -> List<Order> {
     every order in result { order.action is not :leave }
   }
 
-  // A handover never begins within the margin, and does begin past it unless it has to wait. One
-  // that waits for its turn is due again at once, so every tick looks at it.
+  // A handover never begins within the margin, and does begin past it unless it has to wait.
+  claim if @is_held_back { around.handover_id is none and @phase == old @phase }
   claim if @handover() is not none and (old self).handover() is none { old @phase is :running(_) }
   claim if old @phase is :running(owner) {
     if @handover() is some(handover) {
@@ -369,7 +373,7 @@ pub fn Character.advance(edit self, around: Surroundings) -> List<Order> {
     } else {
       around.atlas.next_owner(owner, @position, around.rules.margin) is none
         or is_left_standing(old self)
-        or (around.handover_id is none and @needs_attention(around.now, awaits_turn: true))
+        or @is_held_back
         or (@retry_at is some(time) and around.now < time)
     }
   }
@@ -379,6 +383,7 @@ pub fn Character.advance(edit self, around: Surroundings) -> List<Order> {
     @phase == if around.now < handover.deadline { old @phase } else { :running(handover.from) }
   }
 
+  @is_held_back = false
   match copy @phase {
     :unowned(not_before, state) => if around.now >= not_before {
       @find_owner(state, around)
@@ -430,7 +435,7 @@ fn Character.follow(edit self, owner: Str, around: Surroundings) -> List<Order> 
   @retry_at = none
   to = @next_owner(owner, around) else return @look_ahead(owner, around)
   id = around.handover_id else {
-    @retry_at = around.now
+    @is_held_back = true
     return @warn(to, around.now)
   }
 

@@ -2,7 +2,7 @@
 // socket. What's to be sent goes into the mailroom, in the same change as its cause.
 part hub_operators, hub_specs, hub_steps
 
-import shared_state { Table, Visitor }
+import shared_state { KeyQueue, Table, Visitor }
 import ./atlas { Atlas }
 import ./character { Character, Order, Report, Rules, Surroundings, lease_wait }
 import ./geometry { Axis, Coordinate, Point, Rectangle }
@@ -34,10 +34,12 @@ data Zone {
   is_let_go: Bool = false,    // It has been sent `bye drained`, and its connection is about to end.
   outgoing_handovers: Size = 0,
   departing: ProofOnly<SpecSet<Text>> = proof_only(SpecSet()),  // the characters that it counts
+  handover_line: KeyQueue<Text> = KeyQueue(),  // the characters that are held back, in turn
 }
 
 fn Zone.visit_tables(edit self, edit visitor: Visitor) {
   if edit @window is some(window) { window.visit_tables(edit visitor) }
+  @handover_line.visit(edit visitor)
 }
 
 pub type Hub {
@@ -455,8 +457,10 @@ pub fn Hub.hear_zone(
     :done(count) => return @hear_done(server, count, now)
     :claim_area(bounds) => @claim_area(server, bounds)
     :report(name, report) => if @characters.has(name) {
+      handover = @characters.at(name).handover()
       @take_step(name, :report(server, report), now)
       @advance(name, now)
+      if handover is some(earlier) { @begin_waiting_handovers(earlier.from, now) }
     }
     :tell(name, event) => if @characters.get(name)?.owner() == server {
       @tell_player(name, "event {event}")
@@ -583,6 +587,7 @@ pub fn Hub.tick(edit self, now: MonotonicTime) {
 
   @give_overdue_turns(now)
   @review(now)
+  @begin_overdue_handovers(now)
   @let_drained_servers_go()
 }
 
@@ -593,6 +598,13 @@ fn Hub.give_overdue_turns(edit self, now: MonotonicTime) {
 
   for server in @zones.keys_where((server, _) => @next_turn(server) is not none) {
     @give_turns(server, now)
+  }
+}
+
+// A handover that has timed out, or lost its next server, has left a place free.
+fn Hub.begin_overdue_handovers(edit self, now: MonotonicTime) {
+  for server in @zones.keys_where((server, _) => @next_to_depart(server) is not none) {
+    @begin_waiting_handovers(server, now)
   }
 }
 

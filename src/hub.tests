@@ -40,6 +40,30 @@ test "a crowd is handed over a few at a time, until all have moved" {
   expect hub.server_lines() == ["server east 150", "server west 0"]
 }
 
+test "a place that comes free goes at once to whoever has waited longest, and is still due" {
+  now = Clock.monotonic()
+  var hub = crowded_west(68, now)
+  expect hub.hear("east", :claim_area(rectangle(100, 0, 200, 100)), now)
+  for number in reverse 0..68 {
+    expect hub.hear("west", :report("{number}", :position(at(150, 5))), now)
+  }
+
+  expect hub.collect("west").size == 64
+  expect hub.ask_west(:report("3", :position(at(50, 5))), now) == []
+  for name in ["3", "2"] {
+    expect hub.ask_west(:report(name, :position(at(160, 5))), now) == []
+  }
+
+  expect hub.ask_west(:report("67", :frozen(1, at(150, 5), "state")), now) == []
+  expect hub.hear("east", :report("67", :refused(1)), now)
+  expect hub.collect("west") == ["resume 67", "freeze 2 65"]
+
+  hub.disconnect_player("1", hub.characters.at("1").player else panic("there's no player"), now)
+  hub.tick(now + 500ms)
+  expect hub.collect("west").filter(line => not line.starts_with("resume "))
+    == ["leave 1", "freeze 0 66", "freeze 3 67"]
+}
+
 test "commands wait for a server that's behind, and then their player has to" {
   now = Clock.monotonic()
   var hub = crowded_west(1, now), count = 0

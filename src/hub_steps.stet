@@ -72,6 +72,7 @@ fn Hub.take_step(edit self, name: Str, cause: Cause, now: MonotonicTime) {
   around = @surroundings(name, now)
   edit character = @characters.at_to_edit(name)
   earlier = character.handover()
+  held_back_by = if character.is_held_back { character.owner() } else { none }
   orders = match cause {
     :report(server, report) => character.hear(server, report, around)
     :loss(server, renewed_at) => character.lose(server, renewed_at, now)
@@ -95,9 +96,20 @@ fn Hub.take_step(edit self, name: Str, cause: Cause, now: MonotonicTime) {
     else => {}
   }
 
+  @update_handover_line(name, held_back_by)
   if is_gone { @characters.remove(name) }
   if has_moved and earlier is some(ended) { @leave_line(ended.from, name) }
   @send_orders(name, orders)
+}
+
+// A character keeps its place for as long as it's held back.
+fn Hub.update_handover_line(edit self, name: Str, held_back_by: Text?) {
+  character = @characters.at(name)
+  if character.is_held_back and character.phase is :running(owner) {
+    @zones.at_to_edit(owner).handover_line.push_back(name)
+  } else if held_back_by is some(server) {
+    @zones.at_to_edit(server).handover_line.remove(name)
+  }
 }
 
 fn Hub.leave_line(edit self, server: Str, name: Str) {
@@ -114,10 +126,26 @@ fn Hub.surroundings(self, name: Str, now: MonotonicTime) -> Surroundings {
     }
   }
 
-  is_crowded = @characters.at(name).owner() is some(owner)
-    and @zones.at(owner).outgoing_handovers >= max_handovers_per_zone
-  handover_id = if is_crowded { none } else { @next_handover_id }
+  must_wait =
+    @characters.at(name).owner() is some(owner) and not @zones.at(owner).may_hand_over(name)
+  handover_id = if must_wait { none } else { @next_handover_id }
   Surroundings { atlas: @atlas, rules: @settings.rules, now, handover_id }
+}
+
+fn Zone.may_hand_over(self, name: Str) -> Bool {
+  @outgoing_handovers < max_handovers_per_zone
+    and (@handover_line.is_empty() or @handover_line.first() == name)
+}
+
+// Returns the character that has been held back longest, if this server may now hand it over.
+fn Hub.next_to_depart(self, server: Str) -> Text? {
+  zone = @zones.at(server)
+  if zone.outgoing_handovers < max_handovers_per_zone { zone.handover_line.first() } else { none }
+}
+
+// Each character leaves the line at its turn, even if it's no longer due a handover.
+fn Hub.begin_waiting_handovers(edit self, server: Str, now: MonotonicTime) {
+  while @next_to_depart(server) is some(name) { @take_step(name, :check, now) }
 }
 
 fn Hub.deliver(edit self, name: Str) {

@@ -28,7 +28,8 @@ data Track {
   sent_count: Int = 0,
   held_count: Int = 0,
   passed_by: Set<Text> = Set(),  // those who have had a turn while it has waited for one
-  // those who have begun a handover while the limit has kept it waiting, or none if it isn't waiting
+  // those who have begun a handover while the limit has kept it waiting, or none if it isn't
+  // waiting
   overtaken_by: Set<Text>? = none,
 }
 
