@@ -1544,3 +1544,36 @@ test "at a shutdown, each peer that's keeping up gets one goodbye" (bustle: Bust
     }
   })
 }
+
+type Exit = hang_up | too_slow | bad_line | too_long
+
+// How Ann's session ends, and what she has sent and left unread by then.
+data Departure {
+  exit: Exit,
+  command_count: CommandCount,
+  event_count: EventCount,
+  is_handed_over: Bool,
+}
+
+test "however a session ends, leave follows the last command within a second" (way: Departure) {
+  with_ann_in_the_west(() => {
+    _ = send_quickly("west", "tell ann {long_event}\n".repeat(way.event_count))
+    if way.is_handed_over { Holdup.handover.begin() }
+    tail: Tail = match way.exit {
+      :hang_up | :too_slow => :nothing
+      :bad_line => :bad
+      :too_long => :too_long
+    }
+
+    _ = send_quickly("ann", numbered_lines(way.command_count, n => "c{n}") + tail.text())
+    if way.exit is :hang_up { close("ann") }
+    var heard = if way.exit is :too_slow { Chatter.flood.send() + Chatter.flood.send() } else { "" }
+    if way.is_handed_over {
+      heard = send_quickly("east", "ready ann 1\n").trim_prefix("own ann\n")
+    }
+
+    serve_ann(if way.is_handed_over { "east" } else { "west" }, edit heard, is_answered: false)
+    count = if way.exit is :too_slow { heard.count("command ") } else { way.command_count }
+    expect heard == numbered_lines(count, n => "command ann {n} c{n}") + "leave ann\n"
+  })
+}
