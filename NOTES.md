@@ -12,7 +12,7 @@ None.
 6. No part of the map belongs to two areas, and a split, move, merge or drain leaves just the same ground claimed.
 7. Nobody else can command my character, and only its owner can speak for it.
 8. Hanging up loses none of my commands that reached the gateway, whatever the game is sending me.
-9. Once I've hung up and my last command is delivered, my character is put away.
+9. Once my session is over and my last command is delivered, my character is put away, whether or not I was reading.
 10. Commands that were sent to an owner which then crashed or was replaced are never sent again, and I'm told `interrupted` if I'm connected at the time. My character has no owner until that server's lease has run out and a connected server can take it, and my later commands are held meanwhile. But if its frozen state was already offered, it enters again at once, with that state.
 11. The zone servers keep my character between visits. The gateway saves nothing, and forgets it once its owner has put it away.
 12. A zone server or an operator connects only with a token, and a player only with a ticket that the game's login service has signed.

@@ -107,7 +107,7 @@ pub type Hub {
 
   // No handover, split or tick sends a player anything or ends their connection. The methods that
   // are left out here have their own claims.
-  claim every method except [connect_player, disconnect_player] {
+  claim every method except [connect_player, sign_out, disconnect_player] {
     every name: Text { @player(name) == (old self).player(name) }
   }
   claim every method except [
@@ -525,6 +525,34 @@ pub fn Hub.connect_player(edit self, name: Str, now: MonotonicTime) -> Link {
   link
 }
 
+// The connection has no more commands to give. It stays open for the mail that's waiting, which the
+// character doesn't wait for.
+pub fn Hub.sign_out(edit self, name: Str, link: Link, now: MonotonicTime) {
+  claim before Hub.take_step(_, _, cause, time) { cause is :check and time == now }
+
+  // The end of a session that was replaced takes nothing from the new one.
+  claim every other: Text {
+    @player(other)
+      == if (old self).player(other) == link and other == name {
+        none
+      } else {
+        (old self).player(other)
+      }
+  }
+
+  // If its last command has been delivered, the character is put away at once.
+  claim if (old self).player(name) == link
+      and (old @characters).get(name) is some(before)
+      and before.phase is :running(owner)
+      and before.commands.held.is_empty() {
+    @characters.get(name)?.phase == :leaving(owner, now)
+  }
+
+  if not @is_playing(name, link) { return }
+  @characters.at_to_edit(name).player = none
+  @advance(name, now)
+}
+
 pub fn Hub.disconnect_player(edit self, name: Str, link: Link, now: MonotonicTime) {
   require @mailroom.is_for(link, :player(name))
 
@@ -541,11 +569,8 @@ pub fn Hub.disconnect_player(edit self, name: Str, link: Link, now: MonotonicTim
     }
   }
 
-  was_playing = @is_playing(name, link)
+  @sign_out(name, link, now)
   @mailroom.close(link)
-  if not was_playing { return }
-  @characters.at_to_edit(name).player = none
-  @advance(name, now)
 }
 
 pub fn Hub.intake(self, name: Str, link: Link) -> Intake {

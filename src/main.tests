@@ -534,7 +534,8 @@ test "a player who doesn't read is dropped, and holds up nobody else" {
   with_ann_in_the_west(() => {
     _ = play("bob", "bob")
     events = numbered_lines(200, _ => "tell ann {"x".repeat(4000)}")
-    expect write_bytes("west", events + "tell bob hello\n", 1s).bytes() == "enter bob 0 0\n"
+    expect write_bytes("west", events + "tell bob hello\n", 1s).bytes()
+      == "enter bob 0 0\nleave ann\n"
     expect receive("bob") == "event hello\n"
     expect send_last("ann", "").ends_with("x\nbye too slow\n")
   })

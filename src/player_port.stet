@@ -31,6 +31,11 @@ fn disconnect_player(name: Str, link: Link) {
   gateway.change((hub, now) => hub.disconnect_player(name, link, now))
 }
 
+// The character is let go as soon as its commands end, though its player may have mail yet to read.
+unique type Playing { name: Text, link: Link } cleanup sign_out(name, link)
+
+fn sign_out(name: Str, link: Link) { gateway.change((hub, now) => hub.sign_out(name, link, now)) }
+
 spec fn has_signed_in(name: Str, link: Link) -> Bool {
   any Hub.connect_player(_, signed_in, _) returned given { signed_in == name and given == link }
 }
@@ -70,6 +75,7 @@ pub fn handle_connection(edit connection: listener.Connection, ticket_key: setti
 }
 
 fn take_commands(edit connection: listener.Connection, name: Str, link: Link) {
+  _playing = Playing { name, link }
   var inbox = Inbox(link, max_line_size)
   while inbox.next_line(edit connection, hub => hub.intake(name, link)) is some(line) {
     command =
