@@ -1,3 +1,4 @@
+import random
 import ./helpers { at, rectangle }
 
 // West holds the whole map and has `count` players, who are named by their numbers.
@@ -17,7 +18,7 @@ fn Hub.hear(edit self, server: Str, message: ZoneMessage, now: MonotonicTime) ->
 }
 
 fn Hub.collect(edit self, server: Str) -> List<Text> {
-  @mailroom.collect(@zones.at(server).link).text.lines().map(line => "{line}")
+  @collect_mail(@zones.at(server).link).text.lines().map(line => "{line}")
 }
 
 test "a crowd is handed over a few at a time, until all have moved" {
@@ -115,6 +116,52 @@ test "the largest window doesn't flood a server's mail, and turns go on once it 
   hub.tick(now)
   expect hub.collect("west").filter_map(line => line.words().get(1))
     == ["0", "1", "2", "3", "1", "2"]
+}
+
+// Players flood west, which reads now and then, and some of them have handovers that fail. No tick
+// comes to help.
+test "a server that has read its mail is sent more, unless its window is full" (
+  seed: u64,
+  window_size: WindowSize?,
+) {
+  now = Clock.monotonic()
+  var hub = crowded_west(20, now, window_size), rng = random.new(seed)
+  var unsent = List.filled(20, 0), sent_count = 0, done_count = 0
+  var handovers = Map<Int, Int>()  // their ids, by their players
+  expect hub.hear("east", :claim_area(rectangle(100, 0, 200, 100)), now)
+  for _ in 0..100 {
+    player = rng.below(20)
+    match rng.below(8) {
+      0..=3 => while hub.has_room_for("{player}") and unsent[player] < 100 {
+        hub.command("{player}", "x".repeat(1024), 1, now)
+        unsent[player] += 1
+      }
+      4 => expect hub.hear("west", :report("{player}", :position(at(150, 5))), now)
+      5 => if handovers.swap_remove(player) is some(id) {
+        expect hub.hear("west", :report("{player}", :frozen(id, at(90, 50), "state")), now)
+      }
+      6 => if window_size is not none {
+        done_count = sent_count
+        expect hub.hear("west", :done(done_count), now)
+      }
+      else => {
+        lines = hub.collect("west")
+        for line in lines {
+          [word, name, number, ..] = line.words().list() else continue
+          index = name.to_int() else panic("a bad name")
+          if word == "freeze" { handovers[index] = number.to_int() else panic("a bad id") }
+          if word == "command" {
+            (unsent[index], sent_count) = (unsent[index] - 1, sent_count + 1)
+          }
+        }
+
+        is_idle = hub.mailroom.backlog(hub.zones.at("west").link) == 0
+        if is_idle and window_size != sent_count - done_count {
+          for index, count in unsent { expect count == 0 or handovers.has(index) }
+        }
+      }
+    }
+  }
 }
 
 test "a tick doesn't look at characters that are waiting for their turn" {
