@@ -44,8 +44,8 @@ None.
 - A draining server is let go at the first tick, within 50 ms, at which it owns no character and has no part in a handover. A mere warning doesn't keep it. Once it has been sent `bye drained`, `undrain` gets `error not draining`.
 - A draining server's `claim` gets `error draining` even if it overlaps an area, and a split to it does even on a full map.
 - A server hands over at most 64 characters at a time. The rest play on until their turn, which comes in the order in which they became due. One that steps back, or whose handover fails, goes to the end of the line when it's next due.
-- A character keeps its place in line for a window during a handover. If its turn comes meanwhile, the others go on, and it goes first if the handover is called off. At a new owner it joins the end of the line.
-- Commands also wait while their server is 256 KB behind in reading, with or without a window.
+- A character whose commands are waiting keeps its place in line during a handover. If its turn comes meanwhile, the others go on, and it goes first if the handover is called off. At a new owner it joins the end of the line.
+- Commands also wait while their server is 256 KB behind in reading, with or without a window, and go on as soon as it has read that. With no window, the characters then take turns too, and each sends all that it has.
 - A warning is withdrawn 2 seconds after the last prediction that supported it.
 - A player may send 100 commands a second, or 200 in a burst, however often they sign in, and have 64 held. Beyond that their connection is read more slowly, and nothing is dropped.
 - Commands' numbers start again from 1 once the character has left and been forgotten.

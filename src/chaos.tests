@@ -135,7 +135,7 @@ fn World.restart(edit self, index: Size, window_size: WindowSize?) {
   @dial_in(index)
   @check_loss(unread, was_owned)
 
-  expect @hub.collect_mail(link)
+  expect @hub.collect_mail(link, @now)
     == Mail { text: if was_let_go { "" } else { "bye replaced\n" }, is_last: true }
   expect @servers[index].to_server.filter(line => not line.starts_with("area ")).first()
     == "welcome {name}"
@@ -163,7 +163,7 @@ fn World.haunt(edit self) {
 fn World.status(edit self) -> Text {
   @hub.hear_operator(@operator, :status, @now)
   _ = @hub.take_tasks_to_wake()
-  @hub.collect_mail(@operator).text
+  @hub.collect_mail(@operator, @now).text
 }
 
 fn World.ping(edit self, index: Size) {
@@ -240,7 +240,7 @@ fn World.meddle(edit self, index: Size, name: Str) {
 fn World.locate(edit self, name: Str) -> Text {
   @flush()
   @hub.hear_operator(@operator, :locate(name), @now)
-  @hub.collect_mail(@operator).text
+  @hub.collect_mail(@operator, @now).text
 }
 
 fn World.end_leases(edit self) {
@@ -298,7 +298,7 @@ fn World.command(edit self, index: Size, command: Str) {
 fn World.flush(edit self) {
   for edit server in @servers {
     link = server.link else continue
-    for line in @hub.collect_mail(link).text.lines() {
+    for line in @hub.collect_mail(link, @now).text.lines() {
       @referee.note_sent(server.game.name, line, @now)
       server.to_server.push_back(line)
     }
@@ -308,12 +308,12 @@ fn World.flush(edit self) {
   for edit player in @players {
     link = player.link else continue
     if @hub.mailroom.backlog(link) == 0 { continue }
-    mail = @hub.collect_mail(link)
+    mail = @hub.collect_mail(link, @now)
     expect not mail.is_last
     player.mail.add(mail.text)
   }
 
-  @news.add(@hub.collect_mail(@operator).text)
+  @news.add(@hub.collect_mail(@operator, @now).text)
 }
 
 // Checks the rules that hold at every moment. A player gets no mail but what a step has expected.
@@ -364,7 +364,7 @@ fn World.take_step(edit self, step: Int, edit rng: random.Rng) {
 fn World.ask(edit self, line: Str) {
   request = protocol.parse_operator_request(line) else panic("a bad request: {line}")
   @hub.hear_operator(@operator, request, @now)
-  reply = @hub.collect_mail(@operator).text
+  reply = @hub.collect_mail(@operator, @now).text
   @news.add(reply)
   @flush()
   if reply.starts_with("ok") {

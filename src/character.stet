@@ -288,7 +288,7 @@ pub fn Character.lose(
 }
 
 // Whether `deliver` or `advance` may have something to do, though nothing new has been heard.
-// `awaits_turn` says that its commands are in line for its server's window.
+// `awaits_turn` says that its commands are in line for its server.
 pub fn Character.needs_attention(self, now: MonotonicTime, awaits_turn: Bool) -> Bool {
   claim if @handover() is some(handover) and now >= handover.deadline { result }
   claim if is_left_standing(self) { result }

@@ -50,7 +50,7 @@ pub fn handle_connection(edit connection: listener.Connection, credentials: Cred
   claim before Hub.hear_zone(_, _, _, _, _) { last listener.is_draining returned false }
 
   // It collects and ends only its own mail.
-  claim before Hub.collect_mail(_, link) {
+  claim before Hub.collect_mail(_, link, _) {
     Hub.connect_zone returned link or Hub.connect_operator returned link
   }
 

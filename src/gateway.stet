@@ -55,7 +55,7 @@ fn has_mail(link: Link) -> Bool {
 // beside the task that takes the connection's lines.
 pub fn send_mail(socket: net.ConnId, link: Link, write_timeout: Duration) {
   while signal(:writer(link)).wait_until(forever, () => has_mail(link)) {
-    mail = change((hub, _) => hub.collect_mail(link))
+    mail = change((hub, now) => hub.collect_mail(link, now))
     is_sent = write(socket, mail.text, write_timeout)
 
     // A task that's canceled leaves the mail open, since its peer may still be owed a `bye`.

@@ -8,6 +8,7 @@ import ./character { Character, Order, Report, Rules, Surroundings, lease_wait }
 import ./geometry { Axis, Coordinate, Point, Rectangle }
 import ./mailroom { Link, Mail, Mailroom, Task }
 import ./protocol { OperatorRequest, ZoneMessage }
+import ./turns { Turns }
 import ./window { Window, WindowSize }
 
 const max_zone_backlog = 64 << 20
@@ -30,6 +31,7 @@ pub type Intake = open | paused | closed
 data Zone {
   link: Link,
   window: Window?,
+  turns: Turns = Turns(),     // for commands, while its window is full or it's behind in reading
   renewed_at: MonotonicTime,  // when its sign-in or its latest ping was heard
   is_let_go: Bool = false,    // It has been sent `bye drained`, and its connection is about to end.
   outgoing_handovers: Size = 0,
@@ -38,7 +40,7 @@ data Zone {
 }
 
 fn Zone.visit_tables(edit self, edit visitor: Visitor) {
-  if edit @window is some(window) { window.visit_tables(edit visitor) }
+  @turns.visit_tables(edit visitor)
   @handover_line.visit(edit visitor)
 }
 
@@ -172,12 +174,30 @@ pub fn Hub.visit_tables(edit self, edit visitor: Visitor) {
   @characters.visit(edit visitor)
 }
 
-pub fn Hub.collect_mail(edit self, link: Link) -> Mail {
-  claim @mailroom.touches_only(link, old @mailroom)
-  claim @mailroom.is_live(link) == (old @mailroom).is_live(link)
-  claim result.is_last == not @mailroom.is_live(link)
+// A server that has collected its mail is no longer behind, so the commands that waited come next.
+pub fn Hub.collect_mail(edit self, link: Link, now: MonotonicTime) -> Mail {
+  claim before Hub.take_step(_, _, cause, time) { cause is :check and time == now }
+  claim result.is_last == not (old @mailroom).is_live(link)
 
-  @mailroom.collect(link)
+  // No player or operator disturbs anyone by reading, or ends their own connection.
+  claim if (old @mailroom).peer(link) is not some(:zone(_)) {
+    @mailroom.touches_only(link, old @mailroom)
+      and @mailroom.is_live(link) == (old @mailroom).is_live(link)
+  } else {
+    @leaves_players_alone(old self)
+  }
+
+  // Nobody is left in line, unless the server is behind again or its window is full.
+  claim every server: Text {
+    if @speaks_for(server, link) and not result.is_last { not @is_left_idle(server) }
+  }
+
+  mail = @mailroom.collect(link)
+  if @mailroom.server(link) is some(server) and @speaks_for(server, link) and not mail.is_last {
+    @give_turns(server, now)
+  }
+
+  mail
 }
 
 pub fn Hub.take_tasks_to_wake(edit self) -> List<Task> { @mailroom.take_tasks_to_wake() }
@@ -610,20 +630,9 @@ pub fn Hub.tick(edit self, now: MonotonicTime) {
   // A draining server that no character depends on has its connection ended.
   claim every server: Text { not @is_kept_needlessly(server) }
 
-  @give_overdue_turns(now)
   @review(now)
   @begin_overdue_handovers(now)
   @let_drained_servers_go()
-}
-
-// A server that was behind with its mail may have caught up, and have room in its window.
-fn Hub.give_overdue_turns(edit self, now: MonotonicTime) {
-  claim before Hub.take_step(_, _, cause, time) { cause is :check and time == now }
-  claim every name: Text { @is_unchanged(name, old self) or (old self).is_holding(name) }
-
-  for server in @zones.keys_where((server, _) => @next_turn(server) is not none) {
-    @give_turns(server, now)
-  }
 }
 
 // A handover that has timed out, or lost its next server, has left a place free.
@@ -699,7 +708,7 @@ fn Hub.names_to_review(self, review_all: Bool, now: MonotonicTime) -> List<Text>
   )
 }
 
-// Whether the character is in line for its server's window, and has nothing else due.
+// Whether the character is in line to send its commands, and has nothing else due.
 fn Hub.only_awaits_turn(self, name: Str, now: MonotonicTime) -> Bool {
   character = @characters.at(name)
   character.phase is :running(owner)
@@ -708,7 +717,7 @@ fn Hub.only_awaits_turn(self, name: Str, now: MonotonicTime) -> Bool {
 }
 
 fn Hub.is_in_line(self, server: Str, name: Str) -> Bool {
-  @zones.get(server) is some(zone) and zone.window is some(window) and window.is_waiting(name)
+  @zones.get(server) is some(zone) and zone.turns.is_waiting(name)
 }
 
 fn Hub.announce_area(edit self, id: Size) {

@@ -18,7 +18,7 @@ fn Hub.hear(edit self, server: Str, message: ZoneMessage, now: MonotonicTime) ->
 }
 
 fn Hub.collect(edit self, server: Str) -> List<Text> {
-  @collect_mail(@zones.at(server).link).text.lines().map(line => "{line}")
+  @collect_mail(@zones.at(server).link, Clock.monotonic()).text.lines().map(line => "{line}")
 }
 
 test "a crowd is handed over a few at a time, until all have moved" {
@@ -75,7 +75,6 @@ test "commands wait for a server that's behind, and then their player has to" {
   }
 
   expect hub.collect("west").size == count - 64
-  hub.tick(now)
   expect hub.collect("west").size == 64 and hub.has_room_for("0")
 }
 
@@ -111,9 +110,8 @@ test "the largest window doesn't flood a server's mail, and turns go on once it 
   }
 
   for name in ["1", "2"] { hub.command(name, "hit", 2, now) }
-  expect hub.collect("west").size < 256
   hub.command("3", "hit", 1, now)
-  hub.tick(now)
+  expect hub.collect("west").size < 256
   expect hub.collect("west").filter_map(line => line.words().get(1))
     == ["0", "1", "2", "3", "1", "2"]
 }
@@ -162,6 +160,18 @@ test "a server that has read its mail is sent more, unless its window is full" (
       }
     }
   }
+}
+
+test "a server with no window gets the commands that waited in turn, all of a player's at once" {
+  now = Clock.monotonic()
+  var hub = crowded_west(4, now)
+  while hub.characters.at("0").commands.held.is_empty() {
+    hub.command("0", "x".repeat(1024), 1, now)
+  }
+
+  for name in ["3", "1", "2", "3"] { hub.command(name, "hit", 1, now) }
+  expect hub.collect("west").size < 256
+  expect hub.collect("west").filter_map(line => line.words().get(1)) == ["0", "3", "3", "1", "2"]
 }
 
 test "a tick doesn't look at characters that are waiting for their turn" {

@@ -200,15 +200,20 @@ spec fn Hub.is_surrounded_by(self, around: Surroundings, now: MonotonicTime) -> 
   identical(around.atlas, @atlas) and around.rules == @settings.rules and around.now == now
 }
 
-// A server is running the character and keeping up with its mail, and yet commands are held, and
-// aren't in line for its window.
+// A server is running the character, and yet commands are held, and aren't in line for it.
 spec fn Hub.is_holding_needlessly(self, name: Str) -> Bool {
   @characters.get(name) is some(character)
     and not character.commands.held.is_empty()
     and character.phase is :running(owner)
-    and @zones.get(owner) is some(zone)
-    and not @mailroom.is_behind(zone.link, 256 << 10)
     and not @is_in_line(owner, name)
+}
+
+// A character is in line for the server, which is keeping up with its mail and has room for more.
+spec fn Hub.is_left_idle(self, server: Str) -> Bool {
+  @zones.get(server) is some(zone)
+    and zone.turns.first() is not none
+    and not @mailroom.is_behind(zone.link, 256 << 10)
+    and zone.window?.room() != 0
 }
 
 // If a step was due, it has been taken: a handover that's out of time is called off, a character

@@ -115,7 +115,7 @@ fn Hub.update_handover_line(edit self, name: Str, held_back_by: Text?) {
 fn Hub.leave_line(edit self, server: Str, name: Str) {
   claim @keeps_others_in_line(name, old self)
 
-  if edit @zones.at_to_edit(server).window is some(window) { window.forget(name) }
+  @zones.at_to_edit(server).turns.forget(name)
 }
 
 fn Hub.surroundings(self, name: Str, now: MonotonicTime) -> Surroundings {
@@ -188,32 +188,34 @@ fn Hub.deliver(edit self, name: Str) {
   if was_full and @characters.at(name).player is some(link) { @mailroom.wake_reader(link) }
 }
 
-// Returns how many of a character's held commands are to be sent now. If the server has a window,
-// they're counted against it, and the character gets in line for the rest.
+// Returns how many of a character's held commands are to be sent now, and gets it in line for the
+// rest. If the server has a window, they're counted against it.
 fn Hub.ask_for_turn(edit self, server: Str, name: Str, held_count: Size) -> Size {
   claim @keeps_others_in_line(name, old self) and @has_counted(server, result, old self)
   claim result <= held_count
-  claim result == held_count
-    or @is_in_line(server, name)
-    or (@zones.get(server) is some(zone) and @mailroom.is_behind(zone.link, 256 << 10))
+  claim result == held_count or @is_in_line(server, name)
 
-  limit = if @is_behind(@zones.at(server)) { 0 } else { held_count }
-  edit window = @zones.at_to_edit(server).window else return limit
-  count = min(limit, window.allowance(name))
-  if count > 0 { window.take_turn(name, count) }
-  if count < held_count { window.wait_for_turn(name) }
+  var count = if @is_behind(@zones.at(server)) { 0 } else { held_count }
+  edit zone = @zones.at_to_edit(server)
+  if edit zone.window is some(window) {
+    count = min(count, zone.turns.allowance(name, window.room()))
+    window.count_sent(count)
+  }
+
+  if count > 0 { zone.turns.forget(name) }
+  if count < held_count { zone.turns.wait_for_turn(name) }
   count
 }
 
 fn Hub.is_behind(self, zone: Zone) -> Bool { @mailroom.backlog(zone.link) >= busy_zone_backlog }
 
-// Returns the character whose turn it is, if this server has a window and can be sent a command.
+// Returns the character whose turn it is, if this server can be sent a command.
 fn Hub.next_turn(self, server: Str) -> Text? {
   zone = @zones.at(server)
-  if zone.window is some(window) and not @is_behind(zone) { window.next_turn() } else { none }
+  if zone.window?.room() == 0 or @is_behind(zone) { none } else { zone.turns.first() }
 }
 
-// Shares out the room in a server's window.
+// Shares out the room in a server's window and its mail.
 fn Hub.give_turns(edit self, server: Str, now: MonotonicTime) {
   claim before Hub.take_step(_, _, cause, time) { cause is :check and time == now }
   claim @next_turn(server) is none
@@ -232,8 +234,8 @@ fn Hub.give_turns(edit self, server: Str, now: MonotonicTime) {
 
       // If its player has gone, `leave` follows the last command.
       if @characters.at(name).commands.held.is_empty() { @take_step(name, :check, now) }
-    } else if edit @zones.at_to_edit(server).window is some(window) {
-      window.skip(name)
+    } else {
+      @zones.at_to_edit(server).turns.skip(name)
     }
   }
 }

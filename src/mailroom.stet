@@ -128,6 +128,13 @@ pub fn Mailroom.is_for(self, link: Link, peer: Peer) -> Bool {
   @outboxes.get(link) is some(outbox) and outbox.peer.value == peer
 }
 
+// Returns the server at the other end, if it's one.
+pub fn Mailroom.server(self, link: Link) -> Text? {
+  claim result == if @peer(link) is some(:zone(server)) { server } else { none }
+
+  if @outboxes.at(link).peer.value is :zone(server) { server } else { none }
+}
+
 pub fn Mailroom.post(edit self, link: Link, take line: Text) {
   claim @has_posted(link, old line, old self) and @touches_only(link, old self)
 

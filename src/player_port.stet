@@ -47,7 +47,7 @@ pub fn handle_connection(edit connection: listener.Connection, ticket_key: setti
   claim before ticket.verify(_, key, now) { key == ticket_key.expose() and Clock.now returned now }
 
   // It collects and ends only its own mail.
-  claim before Hub.collect_mail(_, link) { Hub.connect_player returned link }
+  claim before Hub.collect_mail(_, link, _) { Hub.connect_player returned link }
   claim before Hub.end_mail(_, link) { Hub.connect_player returned link }
   claim before Hub.reject_line(_, link) { Hub.connect_player returned link }
 
