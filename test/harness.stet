@@ -100,10 +100,7 @@ pub fn put_behind(server: Peer, name: Str, event: Str) {
 }
 
 // Runs `scene` while these servers ping every second.
-pub fn while_pinging<R: Owned>(
-  servers: [net.ConnId],
-  scene: fn() -> R fails listener.EndReason,
-) -> R {
+pub fn while_pinging<E>(servers: [net.ConnId], scene: fn() fails E) {
   tasks.cancel_when(scene, () => {
     while tasks.sleep(1s) is :woke {
       for server in servers { _ = Net.write(server, "ping\n") }
