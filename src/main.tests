@@ -335,6 +335,10 @@ fn send_quickly(connection: Str, text: Str) -> Text {
   write_bytes_until(connection, text, 5ms, _ => true).bytes().utf8_lossy()
 }
 
+fn send_without_reading(connection: Str, text: Str) {
+  expect write_bytes(connection, text, 0s).bytes().is_empty()
+}
+
 // This passes the limits on pace and on held commands, and fits in one read. A simulated reset
 // would discard what's still in the socket, so test/hang_up.stet has the larger cases.
 type CommandCount = Int where 0 <= it <= 300
@@ -1576,5 +1580,48 @@ test "however a session ends, leave follows the last command within a second" (w
     serve_ann(if way.is_handed_over { "east" } else { "west" }, edit heard, is_answered: false)
     count = if way.exit is :too_slow { heard.count("command ") } else { way.command_count }
     expect heard == numbered_lines(count, n => "command ann {n} c{n}") + "leave ann\n"
+  })
+}
+
+// What an operator does before they stop reading. The simulated network holds two of the replies.
+data Pause {
+  status_count: Int where 0 <= it <= 8,
+  is_watching: Bool,
+  is_mid_line: Bool,
+  seconds: Int where 0 <= it <= 200,
+}
+
+// Runs the scene once the pause is over. It's given what the operator has yet to read.
+fn Pause.with_operator(self, scene: fn(Str)) {
+  with_gateway(() => {
+    _ = dial_in("west")
+    _ = send("west", numbered_lines(1000, n => "claim {n} 0 {n + 1} 1"))
+    close("west")
+    sign_in_operator()
+    if @is_watching { expect ask("watch") == "ok\n" }
+
+    reply = numbered_lines(1000, n => "area {n - 1} {n} 0 {n + 1} 1 west 0") + "ok\n"
+    unfinished = if @is_mid_line { "sta" } else { "" }
+    send_without_reading("olga", "status\n".repeat(@status_count) + unfinished)
+    wait(1s * @seconds)
+    _ = dial_in("east")
+    close("east")
+    news = if @is_watching { "up east\ndown east\n" } else { "" }
+    scene(reply.repeat(@status_count) + news)
+  })
+}
+
+test "however long an operator pauses, they miss nothing" (pause: Pause) {
+  pause.with_operator(unread => {
+    expect receive("olga") == unread
+    expect ask(if pause.is_mid_line { "tus" } else { "status" }).ends_with("\nok\n")
+  })
+}
+
+test "a shutdown doesn't wait for an operator who has long been behind" (pause: Pause) {
+  Pause { ..pause, status_count: 8, seconds: max(pause.seconds, 6) }.with_operator(_ => {
+    since = checkpoint()
+    send_sigterm()
+    expect since.exit_codes() == [0] and checkpoint().at - since.at < 500
   })
 }
