@@ -50,4 +50,5 @@ None.
 - A player may send 100 commands a second, or 200 in a burst, however often they sign in, and have 64 held. Beyond that their connection is read more slowly, and nothing is dropped.
 - Commands' numbers start again from 1 once the character has left and been forgotten.
 - A ticket can be used again until it expires, and a session outlasts its ticket.
-- A connection that falls behind in reading is ended: a player at 256 KB, an operator at 16 MB and a server at 64 MB.
+- How far a connection is behind in reading leaves out what its socket has taken, and the batch of lines that's being written to it.
+- Once an operator is 16 MB behind, or at a shutdown, a batch that has waited 5 seconds for them is given up, and the connection ends.

@@ -122,6 +122,14 @@ Each message is a line of UTF-8 over TCP, with no byte below 0x20. A name is 1 t
 
 **Discard a last line that has no newline.** A peer that's behind in reading when its connection ends may be cut off partway through a line, or reset, and may get no `bye`. Every line that has its newline is whole.
 
+A peer is dropped for not reading when it's too far behind, or when lines are waiting for it and its socket has taken nothing for too long:
+
+| Peer | Too far behind | Too long |
+|-|-|-|
+| A player | 256 KB | 60 seconds |
+| A zone server | 64 MB | 5 seconds, even if it's pinging |
+| An operator | 16 MB | No limit, even after they have shut down their sending side |
+
 ### Players
 The first line is `play NAME.EXPIRY.SIGNATURE`, where the expiry is in Unix seconds and the signature is the HMAC-SHA-256 of `NAME.EXPIRY`, in hex. Every later line, of up to 1,024 bytes, is a command for the game.
 

@@ -1,4 +1,5 @@
 // Handles one connection to the control port, from a zone server or an operator.
+import net
 import shared_state
 import tasks
 import server/auth_throttle
@@ -14,6 +15,7 @@ import ./window { WindowSize }
 const max_sign_in_size = 512
 const max_line_size = 8 << 10
 const max_silence = 5s
+const pause_check_interval = 50ms
 
 // A server's lines are taken in runs of this many bytes, and the events in one run go out before
 // the next. So a burst doesn't put a player behind who is reading.
@@ -120,7 +122,7 @@ fn serve_zone(edit connection: listener.Connection, server: Str, window_size: Wi
   socket = connection.socket
   was_well_formed = tasks.cancel_when(
     () => hear_out(edit connection, session.server, link),
-    () => gateway.send_mail(socket, link, options.write_timeout),
+    () => gateway.send_mail(link, text => gateway.write(socket, text, options.write_timeout)),
   ) catch reason {
     // The end of its mail cancels the read, which would pass for a shutdown and get a second `bye`.
     if reason is :draining and gateway.is_ended(link) { return }
@@ -186,12 +188,33 @@ fn serve_operator(edit connection: listener.Connection, name: Str) {
   Log.line("operator {name} connected")
   connection.idle_timeout = forever  // An operator may only watch.
 
+  socket = connection.socket
   gateway.while_sending_mail(
-    connection.socket,
     session.link,
-    options.write_timeout,
+    text => write_to_operator(socket, session.link, text),
     () => take_requests(edit connection, session.link),
   )
+}
+
+// An operator may pause for any length of time. A write's time limit counts only once they have
+// fallen too far behind, or at a shutdown.
+fn write_to_operator(socket: net.ConnId, link: Link, text: Str) -> Bool {
+  tasks.cancel_when(
+    () => gateway.write(socket, text, forever),
+    () => {
+      if tasks.sleep(options.write_timeout) is not :woke { return }
+      while not has_overflowed(link) and not listener.is_draining() {
+        if tasks.sleep(pause_check_interval) is not :woke { break }
+      }
+
+      // Otherwise the shutdown would go on to wait for them to take their `bye`.
+      if listener.is_draining() { Net.close(socket) }
+    },
+  )
+}
+
+fn has_overflowed(link: Link) -> Bool {
+  shared_state.read(Gateway, hub => hub.mailroom.has_overflowed(link))
 }
 
 fn take_requests(edit connection: listener.Connection, link: Link) {

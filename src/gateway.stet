@@ -53,10 +53,10 @@ fn has_mail(link: Link) -> Bool {
 
 // Sends the connection its mail as it's posted, until the last has gone or a write fails. Run it
 // beside the task that takes the connection's lines.
-pub fn send_mail(socket: net.ConnId, link: Link, write_timeout: Duration) {
+pub fn send_mail(link: Link, send: fn(Str) -> Bool) {
   while signal(:writer(link)).wait_until(forever, () => has_mail(link)) {
     mail = change((hub, now) => hub.collect_mail(link, now))
-    is_sent = write(socket, mail.text, write_timeout)
+    is_sent = send(mail.text)
 
     // A task that's canceled leaves the mail open, since its peer may still be owed a `bye`.
     if mail.is_last or tasks.is_canceled() { return }
@@ -65,7 +65,7 @@ pub fn send_mail(socket: net.ConnId, link: Link, write_timeout: Duration) {
 }
 
 // Returns false if the peer has gone, or takes nothing for as long as the timeout.
-fn write(socket: net.ConnId, text: Str, timeout: Duration) -> Bool {
+pub fn write(socket: net.ConnId, text: Str, timeout: Duration) -> Bool {
   // Once a `Net.write` has been broken off, the socket takes no more. After `write_counted` or
   // `write_some` it would, and a `bye` would be joined on to half a line.
   tasks.idle_write_timeout(timeout, () => Net.write(socket, text)) is :sent
@@ -73,9 +73,8 @@ fn write(socket: net.ConnId, text: Str, timeout: Duration) -> Bool {
 
 // Runs `take_lines` beside `send_mail`, and ends as it did once the mail that's waiting has gone.
 pub fn while_sending_mail(
-  socket: net.ConnId,
   link: Link,
-  write_timeout: Duration,
+  send: concurrent fn(Str) -> Bool,
   take_lines: fn() fails listener.EndReason,
 ) {
   var failure: listener.EndReason? = none
@@ -84,7 +83,7 @@ pub fn while_sending_mail(
       take_lines() catch reason { failure = reason }
       end_mail(link)
     },
-    () => send_mail(socket, link, write_timeout),
+    () => send_mail(link, send),
   )
 
   if failure is some(reason) { fail reason }

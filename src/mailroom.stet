@@ -20,6 +20,7 @@ data Outbox {
   lines: Queue<Text> = Queue(),
   size: Size = 0,
   is_ended: Bool = false,
+  has_overflowed: Bool = false,
   history: ProofOnly<List<Text>> = proof_only([]),  // every line that has been put in `lines`
 }
 
@@ -138,9 +139,16 @@ pub fn Mailroom.server(self, link: Link) -> Text? {
 pub fn Mailroom.post(edit self, link: Link, take line: Text) {
   claim @has_posted(link, old line, old self) and @touches_only(link, old self)
 
-  if @backlog(link) + line.size > @outboxes.at(link).max_size { return @end(link, "too slow") }
+  if @backlog(link) + line.size > @outboxes.at(link).max_size {
+    @outboxes.at_to_edit(link).has_overflowed = true
+    return @end(link, "too slow")
+  }
+
   @append(link, line)
 }
+
+// Whether the connection has fallen too far behind, and so has been ended.
+pub fn Mailroom.has_overflowed(self, link: Link) -> Bool { @outboxes.at(link).has_overflowed }
 
 // Ends the connection once it has been sent what's already waiting.
 pub fn Mailroom.end(edit self, link: Link, reason: Str) {

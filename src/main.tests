@@ -1267,7 +1267,10 @@ test "of two servers that are drained into each other at once, one is left with 
     _ = send("oscar", "operator token-of-the-operator\n")
     (olga, oscar) = simulate(
       only: [],
-      () => tasks.all(() => ask("drain east north"), () => send("oscar", "drain north east\n")),
+      () => tasks.all(
+        () => write_bytes("olga", "drain east north\n", 1s).bytes().utf8_lossy(),
+        () => write_bytes("oscar", "drain north east\n", 1s).bytes().utf8_lossy(),
+      ),
     )
 
     expect olga.contains("ok\n") != (oscar == "ok\n")
@@ -1417,7 +1420,11 @@ test "each connection replaces the last, and only the newest one's end takes the
 
 test "of the connections that sign in as one server at once, one is left" {
   with_four_servers(() => {
-    replies = simulate(only: [], () => tasks.map_index(3, i => restart_east("east-{i}")))
+    replies = simulate(only: [], () => tasks.map_index(3, i => {
+      connect_to("east-{i}", control)
+      write_bytes("east-{i}", "zone token-of-the-east\n", 1s).bytes().utf8_lossy()
+    }))
+
     wait(200ms)
     expect List
         .filled_by(3, i => replies[i] + send("east-{i}", "ping\n"))

@@ -66,10 +66,10 @@ pub fn handle_connection(edit connection: listener.Connection, ticket_key: setti
   link = gateway.change((hub, now) => hub.connect_player(name, now))
   session = PlayerSession { name, link }
   connection.idle_timeout = forever  // A player may only listen. TCP keepalive drops a dead one.
+  socket = connection.socket
   gateway.while_sending_mail(
-    connection.socket,
     link,
-    options.write_timeout,
+    text => gateway.write(socket, text, options.write_timeout),
     () => take_commands(edit connection, session.name, link),
   )
 }
