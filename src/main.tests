@@ -1577,7 +1577,8 @@ test "however a session ends, leave follows the last command within a second" (w
       :too_long => :too_long
     }
 
-    _ = send_quickly("ann", numbered_lines(way.command_count, n => "c{n}") + tail.text())
+    // This takes no time, so she reads 16 of the events at most.
+    _ = write_bytes("ann", numbered_lines(way.command_count, n => "c{n}") + tail.text(), 0s)
     if way.exit is :hang_up { close("ann") }
     var heard = if way.exit is :too_slow { Chatter.flood.send() + Chatter.flood.send() } else { "" }
     if way.is_handed_over {
