@@ -97,6 +97,11 @@ pub fn Character.owner(self) -> Text? {
   }
 }
 
+// Returns the server in whose line the character is waiting for a handover, if any.
+pub fn Character.held_back_by(self) -> Text? {
+  if @is_held_back and @phase is :running(owner) { owner } else { none }
+}
+
 pub fn Character.handover(self) -> Handover? {
   if @phase is :freezing(handover) | :offered(handover, _) { handover } else { none }
 }
@@ -422,6 +427,8 @@ fn Character.find_owner(edit self, state: Text?, around: Surroundings) -> List<O
 }
 
 fn Character.leave(edit self, owner: Str, now: MonotonicTime) -> List<Order> {
+  proved require not @is_held_back
+
   withdrawals = @unwarn()
   @phase = :leaving(owner, now)
   withdrawals + [Order { server: owner, action: :leave }]
@@ -429,7 +436,7 @@ fn Character.leave(edit self, owner: Str, now: MonotonicTime) -> List<Order> {
 
 // Starts a handover if the character has gone far enough, or warns the next server if it soon will.
 fn Character.follow(edit self, owner: Str, around: Surroundings) -> List<Order> {
-  proved require @phase == :running(owner)
+  proved require @phase == :running(owner) and not @is_held_back
 
   if @retry_at is some(time) and around.now < time { return [] }
   @retry_at = none

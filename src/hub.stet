@@ -164,6 +164,15 @@ pub type Hub {
     }
   }
 
+  // A server's line has just the characters that it's holding back, so none is forgotten.
+  claim every server: Text {
+    if @zones.get(server) is some(zone) {
+      every name: Text {
+        zone.handover_line.has(name) == (@characters.get(name)?.held_back_by() == server)
+      }
+    }
+  }
+
 pub fn Hub.new(settings: Settings, now: MonotonicTime) -> Hub { Hub { settings, started_at: now } }
 
 pub fn Hub.visit_tables(edit self, edit visitor: Visitor) {
@@ -412,9 +421,8 @@ pub fn Hub.hear_zone(
   // A report is put to the character that it names, as coming from this server.
   claim before Hub.take_step(_, subject, cause, time) {
     time == now and match message {
-      :report(name, report) => subject == name
-        and (cause is :check
-          or (cause is :report(from, said) and from == server and said == report))
+      :report(name, report) => cause is :check
+        or (cause is :report(from, said) and subject == name and from == server and said == report)
       :done(_) => cause is :check
       else => false
     }
@@ -425,7 +433,9 @@ pub fn Hub.hear_zone(
   }
 
   claim if message is :report(name, _) {
-    @changes_only(name, old self)
+    every other: Text {
+      other == name or @is_unchanged(other, old self) or (old self).is_held_back(other)
+    }
   } else if message is :done(_) {
     every name: Text {
       @is_unchanged(name, old self) or (old self).holds_for(server, name)
@@ -637,6 +647,9 @@ pub fn Hub.tick(edit self, now: MonotonicTime) {
 
 // A handover that has timed out, or lost its next server, has left a place free.
 fn Hub.begin_overdue_handovers(edit self, now: MonotonicTime) {
+  claim before Hub.take_step(_, _, cause, time) { cause is :check and time == now }
+  claim @changes_only_held_back(old self) and @holds_no_more_needlessly(old self)
+
   for server in @zones.keys_where((server, _) => @next_to_depart(server) is not none) {
     @begin_waiting_handovers(server, now)
   }

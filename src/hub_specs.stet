@@ -12,6 +12,16 @@ spec fn Hub.changes_only(self, name: Str, since: Hub) -> Bool {
   }
 }
 
+spec fn Hub.is_held_back(self, name: Str) -> Bool { @characters.get(name)?.is_held_back == true }
+
+spec fn Hub.changes_only_held_back(self, since: Hub) -> Bool {
+  every name: Text { @is_unchanged(name, since) or since.is_held_back(name) }
+}
+
+spec fn Zone.has_first_in_line_other_than(self, name: Str) -> Bool {
+  @handover_line.first() is some(first) and first != name
+}
+
 spec fn Hub.is_unchanged(self, name: Str, since: Hub) -> Bool {
   @characters.get(name) == since.characters.get(name)
 }
@@ -208,6 +218,12 @@ spec fn Hub.is_holding_needlessly(self, name: Str) -> Bool {
     and not @is_in_line(owner, name)
 }
 
+spec fn Hub.holds_no_more_needlessly(self, since: Hub) -> Bool {
+  every name: Text {
+    not @is_holding_needlessly(name) or since.is_holding_needlessly(name)
+  }
+}
+
 // A character is in line for the server, which is keeping up with its mail and has room for more.
 spec fn Hub.is_left_idle(self, server: Str) -> Bool {
   @zones.get(server) is some(zone)
@@ -218,11 +234,12 @@ spec fn Hub.is_left_idle(self, server: Str) -> Bool {
 
 // If a step was due, it has been taken: a handover that's out of time is called off, a character
 // that was waiting for a connected server enters it, and one whose player is done is put away.
+// Only one that was running already is held back.
 spec fn Hub.has_taken_due_step(self, name: Str, since: Hub, now: MonotonicTime) -> Bool {
   phase = @characters.get(name)?.phase
   if since.characters.get(name) is some(before) {
     is_wanted = before.player is not none or not before.commands.held.is_empty()
-    match before.phase {
+    (before.phase is :running(_) or not @is_held_back(name)) and match before.phase {
       :freezing(handover) | :offered(handover, _) =>
         now < handover.deadline or phase == :running(handover.from)
       :unowned(_, state) => if before.is_due_an_owner(now) {

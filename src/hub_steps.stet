@@ -72,7 +72,7 @@ fn Hub.take_step(edit self, name: Str, cause: Cause, now: MonotonicTime) {
   around = @surroundings(name, now)
   edit character = @characters.at_to_edit(name)
   earlier = character.handover()
-  held_back_by = if character.is_held_back { character.owner() } else { none }
+  was_held_back_by = character.held_back_by()
   orders = match cause {
     :report(server, report) => character.hear(server, report, around)
     :loss(server, renewed_at) => character.lose(server, renewed_at, now)
@@ -80,6 +80,7 @@ fn Hub.take_step(edit self, name: Str, cause: Cause, now: MonotonicTime) {
   }
 
   is_gone = character.phase is :gone
+  held_back_by = character.held_back_by()
   has_moved = earlier is some(handover) and character.owner() == handover.to
   match (earlier, character.handover()) {
     (none, some(begun)) => {
@@ -96,19 +97,33 @@ fn Hub.take_step(edit self, name: Str, cause: Cause, now: MonotonicTime) {
     else => {}
   }
 
-  @update_handover_line(name, held_back_by)
+  update_handover_lines(edit @zones, name, was_held_back_by, held_back_by)
   if is_gone { @characters.remove(name) }
   if has_moved and earlier is some(ended) { @leave_line(ended.from, name) }
   @send_orders(name, orders)
 }
 
-// A character keeps its place for as long as it's held back.
-fn Hub.update_handover_line(edit self, name: Str, held_back_by: Text?) {
-  character = @characters.at(name)
-  if character.is_held_back and character.phase is :running(owner) {
-    @zones.at_to_edit(owner).handover_line.push_back(name)
-  } else if held_back_by is some(server) {
-    @zones.at_to_edit(server).handover_line.remove(name)
+// A character keeps its place in a server's line for as long as that server holds it back.
+fn update_handover_lines(edit zones: Table<Text, Zone>, name: Str, before: Text?, after: Text?) {
+  proved require before is none or after is none or before == after
+  claim every server: Text { zones.has(server) == (old zones).has(server) }
+  claim every server: Text {
+    if (old zones).get(server) is some(was) and zones.get(server) is some(zone) {
+      identical(zone, Zone { ..was, handover_line: zone.handover_line }) and every other: Text {
+        zone.handover_line.has(other)
+          == if other == name and (before == server) != (after == server) {
+            after == server
+          } else {
+            was.handover_line.has(other)
+          }
+      }
+    }
+  }
+
+  match (before, after) {
+    (none, some(server)) => zones.at_to_edit(server).handover_line.push_back(name)
+    (some(server), none) => zones.at_to_edit(server).handover_line.remove(name)
+    else => {}
   }
 }
 
@@ -119,10 +134,24 @@ fn Hub.leave_line(edit self, server: Str, name: Str) {
 }
 
 fn Hub.surroundings(self, name: Str, now: MonotonicTime) -> Surroundings {
-  // A handover has to wait only if its server has 64 under way.
+  claim @is_surrounded_by(result, now)
+    and (result.handover_id else @next_handover_id) == @next_handover_id
+
+  // A handover has to wait only if its server has 64 under way, or another is first in line.
   claim if result.handover_id is none {
     any server: Text {
-      @owns(server, name) and @zones.get(server) is some(zone) and zone.departing.size() == 64
+      @owns(server, name)
+        and @zones.get(server) is some(zone)
+        and (zone.departing.size() == 64 or zone.has_first_in_line_other_than(name))
+    }
+  }
+
+  // It never goes before the first in line.
+  claim every server: Text {
+    if @owns(server, name)
+        and @zones.get(server) is some(zone)
+        and zone.has_first_in_line_other_than(name) {
+      result.handover_id is none
     }
   }
 
@@ -133,8 +162,7 @@ fn Hub.surroundings(self, name: Str, now: MonotonicTime) -> Surroundings {
 }
 
 fn Zone.may_hand_over(self, name: Str) -> Bool {
-  @outgoing_handovers < max_handovers_per_zone
-    and (@handover_line.is_empty() or @handover_line.first() == name)
+  @outgoing_handovers < max_handovers_per_zone and (@handover_line.first() else name) == name
 }
 
 // Returns the character that has been held back longest, if this server may now hand it over.
@@ -145,7 +173,16 @@ fn Hub.next_to_depart(self, server: Str) -> Text? {
 
 // Each character leaves the line at its turn, even if it's no longer due a handover.
 fn Hub.begin_waiting_handovers(edit self, server: Str, now: MonotonicTime) {
-  while @next_to_depart(server) is some(name) { @take_step(name, :check, now) }
+  claim before Hub.take_step(_, _, cause, time) { cause is :check and time == now }
+  claim @next_to_depart(server) is none
+  claim @changes_only_held_back(old self) and @holds_no_more_needlessly(old self)
+
+  while @next_to_depart(server) is some(name) {
+    invariant @changes_only_held_back(old self) and @holds_no_more_needlessly(old self)
+
+    if @characters.at(name).held_back_by() != server { panic("it's in line, and isn't held back") }
+    @advance(name, now)
+  }
 }
 
 fn Hub.deliver(edit self, name: Str) {
