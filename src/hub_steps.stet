@@ -178,8 +178,6 @@ fn Hub.begin_waiting_handovers(edit self, server: Str, now: MonotonicTime) {
   claim @changes_only_held_back(old self) and @holds_no_more_needlessly(old self)
 
   while @next_to_depart(server) is some(name) {
-    invariant @changes_only_held_back(old self) and @holds_no_more_needlessly(old self)
-
     if @characters.at(name).held_back_by() != server { panic("it's in line, and isn't held back") }
     @advance(name, now)
   }
