@@ -218,6 +218,11 @@ spec fn Hub.is_holding_needlessly(self, name: Str) -> Bool {
     and not @is_in_line(owner, name)
 }
 
+spec fn Hub.may_hold_commands_for(self, server: Str) -> Bool {
+  @zones.get(server) is some(zone)
+    and (zone.window is not none or @mailroom.is_behind(zone.link, 256 << 10))
+}
+
 spec fn Hub.holds_no_more_needlessly(self, since: Hub) -> Bool {
   every name: Text {
     not @is_holding_needlessly(name) or since.is_holding_needlessly(name)

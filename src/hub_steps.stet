@@ -189,6 +189,10 @@ fn Hub.deliver(edit self, name: Str) {
   claim @keeps_others_in_line(name, old self)
 
   claim not @is_holding_needlessly(name)
+  claim if was.phase is :running(server) and @is_holding(name) {
+    (old self).may_hold_commands_for(server)
+  }
+
   claim was.phase is :running(_) or @characters.get(name) == was
 
   // The held commands go to the server that's running the character, in order and numbered on from
@@ -228,7 +232,8 @@ fn Hub.deliver(edit self, name: Str) {
 fn Hub.ask_for_turn(edit self, server: Str, name: Str, held_count: Size) -> Size {
   claim @keeps_others_in_line(name, old self) and @has_counted(server, result, old self)
   claim result <= held_count
-  claim result == held_count or @is_in_line(server, name)
+  claim result == held_count
+    or (@is_in_line(server, name) and (old self).may_hold_commands_for(server))
 
   var count = if @is_behind(@zones.at(server)) { 0 } else { held_count }
   edit zone = @zones.at_to_edit(server)
