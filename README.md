@@ -281,7 +281,7 @@ The chaos test runs the hub against toy servers over wires that lag and get cut,
 
 One test draws ways for a player to hang up, on a simulated network, and test/hang_up.stet tries some on real sockets. Reading on after a reset needs a system that keeps what had arrived, as Linux does. Another draws traffic in both directions, to show that neither waits for the other, and test/busy_server.stet tries a server that's behind in reading.
 
-Others draw how a session ends and what's left unread, what's under way at a shutdown, floods of commands, and an operator's pauses. On real sockets, test/torn_lines.stet and test/unread_events.stet end connections whose peers are behind, test/paused_operator.stet stops reading for 8 seconds, and test/refused_crowd.stet has 20 characters cross while 600 are refused. Only real sockets can show a torn line, since the simulated network doesn't join one write on to another.
+Others draw how a session ends and what's left unread, what's under way at a shutdown, floods of commands, and an operator's pauses. On real sockets, test/torn_lines.stet and test/unread_events.stet end connections whose peers are behind, test/paused_operator.stet stops reading for 8 seconds, and test/refused_crowd.stet has 20 characters cross while 600 are refused. slow/long_pause.stet pauses for 7 minutes, and is run by hand. Only real sockets can show a torn line, since the simulated network doesn't join one write on to another.
 
 test/held_commands.stet has 900 players each hold 64 KB of commands for a server that then reads them as they come. They took 0.05 s with no window, and 0.4 s with one. With 10,000 players it was 0.4 s and 5 s.
 

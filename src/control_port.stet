@@ -193,7 +193,19 @@ fn serve_operator(edit connection: listener.Connection, name: Str) {
     session.link,
     text => write_to_operator(socket, session.link, text),
     () => take_requests(edit connection, session.link),
-  )
+  ) catch reason {
+    if reason is :closed and not has_overflowed(session.link) { wait_until_received(socket) }
+    fail reason
+  }
+}
+
+// An operator who has sent their last request may still be pausing, and the system would give up
+// on a closed socket's last replies after a few minutes.
+fn wait_until_received(socket: net.ConnId) {
+  Net.shutdown(socket)
+  while Net.unacked_bytes(socket) > 0 and Net.peek(socket) is not :broken {
+    if listener.is_draining() or tasks.sleep(pause_check_interval) is not :woke { return }
+  }
 }
 
 // An operator may pause for any length of time. A write's time limit counts only once they have
