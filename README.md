@@ -126,8 +126,8 @@ A peer is dropped for not reading when it's too far behind, or when lines are wa
 
 | Peer | Too far behind | Too long |
 |-|-|-|
-| A player | 256 KB | 60 seconds |
-| A zone server | 64 MB | 5 seconds, even if it's pinging |
+| A player | 256 KB | About 60 seconds |
+| A zone server | 64 MB | About 5 seconds, even if it's pinging |
 | An operator | 16 MB | No limit, even after they have shut down their sending side |
 
 ### Players
@@ -139,7 +139,7 @@ The player gets `event TEXT` from the game, and sees nothing of a handover. `int
 
 **Where the gateway itself ends a connection, it may leave later commands untaken.** It does that for a bad or overlong line, a slow reader, a second sign-in or a shutdown. A bad line, a second sign-in and a shutdown also cut short the commands of a player who has already hung up. Those that are delivered have no gap, and come before any from a newer connection. A player who signs in again is welcomed at once.
 
-**However a session ends, `leave` follows the last command within a second,** whatever the player has left unread, unless they have signed in again. The connection stays open meanwhile for the events that were already waiting.
+**However a session ends, `leave` follows the last command within a second,** whatever the player has left unread, unless they have signed in again. The connection stays open for the events that were already waiting.
 
 ### Zone servers
 The first line is `zone TOKEN window SIZE`, with a size from 1 to 100,000, or just `zone TOKEN` for no window. A line may have 8,192 bytes, and a bad one ends the connection.
