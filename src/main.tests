@@ -41,15 +41,21 @@ fn send_last(connection: Str, text: Str) -> Text {
   reply.bytes().utf8_lossy()
 }
 
-fn dial_in(server: Str, window: Int? = none) -> Text {
-  connect_to(server, control)
+fn sign_in_line(server: Str, window: Int? = none) -> Text {
   ending = if window is some(size) { " window {size}" } else { "" }
-  send(server, "zone token-of-the-{server}{ending}\n")
+  "zone token-of-the-{server}{ending}\n"
 }
 
-fn sign_in_operator() {
-  connect_to("olga", control)
-  expect send("olga", "operator token-of-the-operator\n") == "welcome olga\n"
+// Signs a server in, on a connection that has its name unless another is given.
+fn dial_in(server: Str, window: Int? = none, on: Str? = none, patience: Duration = 10ms) -> Text {
+  connection = on else server
+  connect_to(connection, control)
+  write_bytes(connection, sign_in_line(server, window), patience).bytes().utf8_lossy()
+}
+
+fn sign_in_operator(on: Str = "olga") {
+  connect_to(on, control)
+  expect send(on, "operator token-of-the-operator\n") == "welcome olga\n"
 }
 
 fn play(connection: Str, name: Str) -> Text {
@@ -373,8 +379,8 @@ data HangUp {
   holdup: Holdup,
 }
 
-fn Holdup.begin(self) {
-  if self is :nothing { return }
+// West freezes Ann, and east has yet to answer the offer, which is handover 1.
+fn offer_ann_to_the_east() {
   _ = send("west", "at ann 150 5\nfrozen ann 1 150 5 hp=7\n")
   _ = receive("east")
 }
@@ -402,7 +408,7 @@ fn serve_ann(server: Str, edit heard: Text, is_answered: Bool) {
 
 fn HangUp.check(self) {
   with_ann_in_the_west(() => {
-    @holdup.begin()
+    if @holdup is not :nothing { offer_ann_to_the_east() }
     _ = send_quickly("ann", numbered_lines(@command_count, n => "c{n}") + @tail.text())
     var west = if @has_unread_event { send_quickly("west", "tell ann tick\n") } else { "" }
     close("ann")
@@ -459,7 +465,7 @@ test "the lines that a player leaves behind are judged like any others, even in 
 
 // Ann hangs up with more commands than can be held, and the gateway finds that she's gone.
 fn hang_up_during_a_handover() {
-  Holdup.handover.begin()
+  offer_ann_to_the_east()
   _ = send_quickly("ann", numbered_lines(100, n => "c{n}"))
   close("ann")
   _ = Chatter.ticks.send()
@@ -782,7 +788,7 @@ fn expect_only_pongs(servers: [Str]) {
 test "a dead server's player plays on at the nearest server, and goes back when it returns" {
   with_ann_in_the_west(() => {
     add_the_north()
-    Holdup.handover.begin()
+    offer_ann_to_the_east()
     expect send("east", "ready ann 1\n") == "own ann\n"
     expect send("west", "ping\n") == "drop ann\npong\n"
     close("east")
@@ -822,8 +828,10 @@ test "while no area is served, a player waits, and enters at the first server to
   })
 }
 
-fn status_after_areas() -> Text {
-  send("olga", "status\n").cut_text("area 1 100 0 200 100 east 0\n").1 else panic("no last area")
+fn expect_stuck_on_the_west(names: [Str]) {
+  Status { areas, ending, .. } = status()
+  expect areas.last() == "area 1 100 0 200 100 east 0"
+  expect ending == names.map(name => "stuck {name} west") + ["ok"]
 }
 
 test "an operator sees a leave that has gone unanswered for five seconds, until it's answered" {
@@ -833,13 +841,13 @@ test "an operator sees a leave that has gone unanswered for five seconds, until 
     wait(4s)
     expect_only_pongs(["east"])
     expect send("west", "ping\n") == "leave ann\npong\n"
-    expect status_after_areas() == "ok\n"
+    expect_stuck_on_the_west([])
     if each(true, false) { _ = play("ann", "ann") }
     wait(700ms)
-    expect status_after_areas() == "stuck ann west\nok\n"
+    expect_stuck_on_the_west(["ann"])
     expect_only_pongs(["west"])
     _ = send("west", "left ann\n")
-    expect status_after_areas() == "ok\n"
+    expect_stuck_on_the_west([])
   })
 }
 
@@ -856,10 +864,9 @@ test "stuck characters are listed by name, until their server is lost" {
       wait(3s)
     }
 
-    expect status_after_areas()
-      == "stuck bob west\nstuck bob-2 west\nstuck cat west\nstuck dan west\nok\n"
+    expect_stuck_on_the_west(["bob", "bob-2", "cat", "dan"])
     close("west")
-    expect status_after_areas() == "ok\n"
+    expect_stuck_on_the_west([])
   })
 }
 
@@ -1001,8 +1008,7 @@ test "an area is moved from an offline server, which isn't told of it when it re
 
 test "a handover is called off if a move has made it needless, or sent it elsewhere" {
   with_four_servers(() => {
-    _ = send("west", "at ann 150 5\nfrozen ann 1 150 5 hp=7\n")
-    _ = receive("east")
+    offer_ann_to_the_east()
     server = each("west", "spare")
     expect ask("move 1 {server}") == "ok\n" and receive(server) == "area 1 100 0 200 100\n"
     expect send("east", "ready ann 1\n") == "vacate 1\nforget ann\n"
@@ -1071,8 +1077,7 @@ test "only areas that make a rectangle are merged, and only into a connected ser
     expect ask("merge 1 2") == "error not a rectangle\n"
     expect ask("merge 0 1") == "ok\n" and receive("west") == "area 0 0 0 200 100\n"
     expect ask("merge 0 2") == "error not a rectangle\n"
-    expect ask("status").lines().filter(line => line.starts_with("area "))
-      == ["area 0 0 0 200 100 west 1", "area 2 0 100 100 200 north 0"]
+    expect status().areas == ["area 0 0 0 200 100 west 1", "area 2 0 100 100 200 north 0"]
     expect dial_in("east") == "welcome east\n"
   })
 }
@@ -1084,11 +1089,17 @@ test "a server that holds both areas is told of the larger one first" {
   })
 }
 
-// Returns what `status` says after the areas.
-fn status_ending() -> List<Text> {
+// The lines of a reply to `status`. Its ending is all that follows the areas.
+data Status { servers: List<Text>, areas: List<Text>, ending: List<Text> }
+
+fn status() -> Status {
   lines = ask("status").lines().map(line => "{line}")
   last_area = lines.find_last_where(line => line.starts_with("area ")) else panic("no area")
-  copy lines[last_area + 1..]
+  Status {
+    servers: lines.filter(line => line.starts_with("server ")),
+    areas: lines.filter(line => line.starts_with("area ")),
+    ending: copy lines[last_area + 1..],
+  }
 }
 
 // West is draining, and spare has just refused Ann.
@@ -1109,7 +1120,7 @@ test "a draining server goes on running its characters, and can't be given groun
     _ = send("ann", "look\n")
     expect send("west", "claim 500 0 600 100\nclaim 0 0 100 100\n")
       == "command ann 1 look\nerror draining\nerror draining\n"
-    expect status_ending() == ["draining west", "ok"]
+    expect status().ending == ["draining west", "ok"]
     for request in ["split 1 x 150 west", "move 1 west", "drain east west"] {
       expect ask(request) == "error draining\n"
     }
@@ -1152,7 +1163,7 @@ test "areas are drained in order of id, and draining servers are listed by name"
     expect receive("west") == "vacate 0\nvacate 2\nfreeze ann 2\n"
     expect receive("spare").lines().first_items(3)
       == ["area 0 0 0 100 100", "area 2 0 100 100 200", "area 1 100 0 200 100"]
-    expect status_ending() == ["draining east", "draining west", "ok"]
+    expect status().ending == ["draining east", "draining west", "ok"]
   })
 }
 
@@ -1160,14 +1171,14 @@ test "a draining server that's lost is lost like any other, and isn't draining w
   with_refused_drain(() => {
     close("west")
     expect receive("ann") == "interrupted\n" and receive("olga") == "down west\n"
-    expect dial_in("west") == "welcome west\n" and status_ending() == ["ok"]
+    expect dial_in("west") == "welcome west\n" and status().ending == ["ok"]
     expect ask("move 0 west") == "ok\n"
   })
 }
 
 test "an undrained server gets no area back by itself, and so its characters still move on" {
   with_refused_drain(() => {
-    expect ask("undrain west") == "ok\n" and status_ending() == ["ok"]
+    expect ask("undrain west") == "ok\n" and status().ending == ["ok"]
     wait(1500ms)
     expect receive("west") == "freeze ann 2\n" and receive("spare") == "expect ann 75 5\n"
     hand_over("ann", 2, "75 5", from: "west", to: "spare")
@@ -1234,7 +1245,7 @@ test "a draining server is kept until it has put its last character away" {
       expect_only_pongs(all_servers)
     }
 
-    expect status_ending() == ["draining west", "stuck ann west", "ok"]
+    expect status().ending == ["draining west", "stuck ann west", "ok"]
     unfinished = each("", "pi")
     expect send_last("west", "left ann\n{unfinished}") == "bye drained\n"
   })
@@ -1263,8 +1274,7 @@ test "a warning doesn't keep a draining server" {
 
 test "of two servers that are drained into each other at once, one is left with all the ground" {
   with_four_servers(() => {
-    connect_to("oscar", control)
-    _ = send("oscar", "operator token-of-the-operator\n")
+    sign_in_operator(on: "oscar")
     (olga, oscar) = simulate(
       only: [],
       () => tasks.all(
@@ -1281,12 +1291,6 @@ test "of two servers that are drained into each other at once, one is left with 
 
 const east_welcome = "area 1 100 0 200 100\nwelcome east\n"
 
-// Signs in as east on the named connection.
-fn restart_east(connection: Str, ending: Str = "") -> Text {
-  connect_to(connection, control)
-  send(connection, "zone token-of-the-east{ending}\n")
-}
-
 // Lets this many seconds pass, in which these connections ping and are sent nothing else.
 fn keep_pinging(connections: [Str], seconds: Size) {
   for _ in 0..seconds {
@@ -1298,29 +1302,21 @@ fn keep_pinging(connections: [Str], seconds: Size) {
 test "a server's new connection replaces a silent one, and outlasts it" {
   with_four_servers(() => {
     wait(1s)
-    expect restart_east("fresh") == east_welcome
+    expect dial_in("east", on: "fresh") == east_welcome
     expect send_last("east", "") == "bye replaced\n"
     keep_pinging(["west", "fresh", "north", "spare"], seconds: 7)
     expect receive("olga") == "replaced east\n" and receive("ann") == ""
-    expect ask("status").lines().filter(line => line.starts_with("server east"))
-      == ["server east 0"]
-  })
-}
-
-// Returns the ids of the areas that `status` lists.
-fn area_ids() -> List<Text> {
-  ask("status").lines().filter_map(line => {
-    if line.words().list() is ["area", id, ..] { "{id}" } else { none }
+    expect status().servers.filter(line => line.starts_with("server east")) == ["server east 0"]
   })
 }
 
 test "what a replaced connection goes on to send is ignored" {
   with_ann_in_the_west(() => {
     sign_in_operator()
-    expect restart_east("fresh") == east_welcome
+    expect dial_in("east", on: "fresh") == east_welcome
     expect send("east", "claim 500 0 600 100\nhello\n") == "bye replaced\n"
     close("east")
-    expect area_ids() == ["0", "1"]
+    expect status().areas == ["area 0 0 0 100 100 west 1", "area 1 100 0 200 100 east 0"]
     expect_only_pongs(["fresh"])
   })
 }
@@ -1329,19 +1325,19 @@ test "a replaced connection that's behind in reading isn't heard, and gets just 
   with_ann_in_the_west(() => {
     sign_in_operator()
     put_the_west_behind(1)
-    connect_to("fresh", control)
-    expect send("fresh", "zone token-of-the-west\n") == "area 0 0 0 100 100\nwelcome west\n"
+    expect dial_in("west", on: "fresh") == "area 0 0 0 100 100\nwelcome west\n"
     ending = each("", "hello\n", "done 1\n", "{"x".repeat(9000)}\n")
     heard = send_last("west", "ping\nclaim 500 0 600 100\ntell ann a lie\n{ending}")
     expect heard.lines().filter(line => not line.contains(" busy-0 ")) == ["bye replaced"]
-    expect area_ids() == ["0", "1"] and receive("ann") == "interrupted\n"
+    expect status().areas == ["area 0 0 0 100 100 west 2", "area 1 100 0 200 100 east 0"]
+    expect receive("ann") == "interrupted\n"
     expect_only_pongs(["fresh"])
   })
 }
 
 test "a character can be handed to a server that has just been replaced" {
   with_four_servers(() => {
-    expect restart_east("fresh") == east_welcome
+    expect dial_in("east", on: "fresh") == east_welcome
     expect send("west", "at ann 150 5\n") == "freeze ann 1\n"
     expect receive("fresh") == "expect ann 150 5\n"
     hand_over("ann", 1, "150 5", from: "west", to: "fresh")
@@ -1353,7 +1349,7 @@ test "a handover to a server that's replaced is called off, and tried again" {
   with_four_servers(() => {
     expect send("west", "at ann 150 5\nfrozen ann 1 150 5 hp=7\n") == "freeze ann 1\n"
     _ = send("ann", "hi\n")
-    expect restart_east("fresh") == east_welcome
+    expect dial_in("east", on: "fresh") == east_welcome
     expect receive("west") == "resume ann\ncommand ann 1 hi\n"
     expect receive("olga") == "replaced east\nstayed ann west east server_lost\n"
     expect send_last("east", "ready ann 1\n")
@@ -1385,7 +1381,7 @@ test "a new connection has the window that it asked for, and counts from 0" {
     expect send("east", "done 3\n") == ""
     cross(2, "75 5", from: "east", to: "west")
     has_window = each(true, false)
-    expect restart_east("fresh", if has_window { " window 1" } else { "" }) == east_welcome
+    expect dial_in("east", if has_window { 1 } else { none }, on: "fresh") == east_welcome
     cross(3, "150 5", from: "west", to: "fresh")
     _ = send("ann", "a\nb\n")
     if has_window {
@@ -1409,20 +1405,19 @@ test "a bad sign-in replaces nothing" {
 
 test "each connection replaces the last, and only the newest one's end takes the server down" {
   with_four_servers(() => {
-    for name in ["first", "second", "third"] { expect restart_east(name) == east_welcome }
+    for name in ["first", "second", "third"] { expect dial_in("east", on: name) == east_welcome }
     for name in ["east", "first", "second"] { expect send_last(name, "") == "bye replaced\n" }
     expect receive("olga") == "replaced east\n".repeat(3)
     close("third")
     expect receive("olga") == "down east\n"
-    expect restart_east("fourth") == east_welcome and receive("olga") == "up east\n"
+    expect dial_in("east", on: "fourth") == east_welcome and receive("olga") == "up east\n"
   })
 }
 
 test "of the connections that sign in as one server at once, one is left" {
   with_four_servers(() => {
     replies = simulate(only: [], () => tasks.map_index(3, i => {
-      connect_to("east-{i}", control)
-      write_bytes("east-{i}", "zone token-of-the-east\n", 1s).bytes().utf8_lossy()
+      dial_in("east", on: "east-{i}", patience: 1s)
     }))
 
     wait(200ms)
@@ -1437,17 +1432,16 @@ test "of the connections that sign in as one server at once, one is left" {
 
 test "a draining server that's replaced is no longer draining" {
   with_refused_drain(() => {
-    connect_to("fresh", control)
-    expect send("fresh", "zone token-of-the-west\n") == "welcome west\n"
+    expect dial_in("west", on: "fresh") == "welcome west\n"
     expect receive("ann") == "interrupted\n" and receive("olga") == "replaced west\n"
-    expect status_ending() == ["ok"] and ask("move 0 west") == "ok\n"
+    expect status().ending == ["ok"] and ask("move 0 west") == "ok\n"
   })
 }
 
 test "a new connection is warned afresh" {
   with_four_servers(() => {
     expect send("west", "at ann 99 5\n") == ""
-    expect restart_east("fresh") == east_welcome + "expect ann 99 5\n"
+    expect dial_in("east", on: "fresh") == east_welcome + "expect ann 99 5\n"
     expect send_last("east", "") == "expect ann 99 5\nbye replaced\n"
   })
 }
@@ -1468,12 +1462,8 @@ test "a replaced server's players wait for the rest of its lease, and no longer"
 
     connect_to("fresh", control)
     due_at = max(checkpoint().at, pinged_at + 4000)
-    reply = write_bytes_until(
-      "fresh",
-      "zone token-of-the-west\n",
-      5s,
-      reply => reply.bytes().contains("enter"),
-    )
+    reply =
+      write_bytes_until("fresh", sign_in_line("west"), 5s, reply => reply.bytes().contains("enter"))
     expect reply.bytes() == "area 0 0 0 100 100\nwelcome west\nenter ann 7 8\n"
 
     // A read returns 100 ms after its last byte, a checkpoint takes 50 ms, and so may the next
@@ -1490,8 +1480,7 @@ test "a player is interrupted once however often the server is replaced, and los
     expect_only_pongs(["west"])
     for name in ["first", "second"] {
       wait(1s)
-      connect_to(name, control)
-      expect send(name, "zone token-of-the-west\n") == "area 0 0 0 100 100\nwelcome west\n"
+      expect dial_in("west", on: name) == "area 0 0 0 100 100\nwelcome west\n"
     }
 
     if each(true, false) { close("west") }
@@ -1511,10 +1500,11 @@ test "a character that a replaced server had frozen enters at once, even at that
     _ = send_quickly("ann", "hi\n")
     entry = "enter ann 75 5 hp=6\ncommand ann 1 hi\n"
     if each(true, false) {
-      expect restart_east("fresh") == east_welcome and receive("west") == "forget ann\n{entry}"
+      expect dial_in("east", on: "fresh") == east_welcome
+        and receive("west") == "forget ann\n{entry}"
     } else {
       _ = send_quickly("olga", "move 0 east\n")
-      expect restart_east("fresh") == "area 0 0 0 100 100\n{east_welcome}{entry}"
+      expect dial_in("east", on: "fresh") == "area 0 0 0 100 100\n{east_welcome}{entry}"
     }
 
     expect receive("ann") == "interrupted\n"
@@ -1570,7 +1560,7 @@ data Departure {
 test "however a session ends, leave follows the last command within a second" (way: Departure) {
   with_ann_in_the_west(() => {
     _ = send_quickly("west", "tell ann {long_event}\n".repeat(way.event_count))
-    if way.is_handed_over { Holdup.handover.begin() }
+    if way.is_handed_over { offer_ann_to_the_east() }
     tail: Tail = match way.exit {
       :hang_up | :too_slow => :nothing
       :bad_line => :bad
