@@ -4,13 +4,20 @@ import server/scenarios {
   checkpoint, close, connect_to, send_sigterm, wait, write_bytes, write_bytes_until,
 }
 import ./helpers { sign, ticket_key }
+import ./scenes/stage {
+  CommandCount, EventCount, Status, add_the_north, all_servers, ask, dial_in, expect_only_pongs,
+  hand_over, keep_pinging, long_event, longest_command, numbered_lines, offer_ann_to_the_east, play,
+  put_the_west_behind, receive, send, send_last, send_quickly, send_without_reading, sign_in_line,
+  sign_in_operator, status, with_ann_in_the_west, with_four_servers, with_refused_drain,
+  with_west_window,
+}
 
 with scenarios
 
-const players = 7000
-const control = 8090
+pub const players = 7000
+pub const control = 8090
 
-fn with_gateway(scene: fn()) {
+pub fn with_gateway(scene: fn()) {
   zone_tokens = ["west", "east", "north", "spare"].map(name => "{name}:token-of-the-{name}")
   scenarios.run(
     main,
@@ -25,59 +32,6 @@ fn with_gateway(scene: fn()) {
     ],
     scene,
   )
-}
-
-// Sends text on the named connection, which stays open, and returns what arrives at once.
-fn send(connection: Str, text: Str) -> Text {
-  write_bytes(connection, text, 10ms).bytes().utf8_lossy()
-}
-
-fn receive(connection: Str) -> Text { send(connection, "") }
-
-// Sends text that should end the connection, and returns the gateway's last words.
-fn send_last(connection: Str, text: Str) -> Text {
-  reply = write_bytes(connection, text, 1s)
-  expect reply.is_closed()
-  reply.bytes().utf8_lossy()
-}
-
-fn sign_in_line(server: Str, window: Int? = none) -> Text {
-  ending = if window is some(size) { " window {size}" } else { "" }
-  "zone token-of-the-{server}{ending}\n"
-}
-
-// Signs a server in, on a connection that has its name unless another is given.
-fn dial_in(server: Str, window: Int? = none, on: Str? = none, patience: Duration = 10ms) -> Text {
-  connection = on else server
-  connect_to(connection, control)
-  write_bytes(connection, sign_in_line(server, window), patience).bytes().utf8_lossy()
-}
-
-fn sign_in_operator(on: Str = "olga") {
-  connect_to(on, control)
-  expect send(on, "operator token-of-the-operator\n") == "welcome olga\n"
-}
-
-fn play(connection: Str, name: Str) -> Text {
-  connect_to(connection, players)
-  send(connection, "play {sign("{name}.99999999999")}\n")
-}
-
-// West and east meet at x = 100, and Ann is in the west.
-fn with_ann_in_the_west(scene: fn()) { with_west_window(none, scene) }
-
-// The same, where west signs in with this window.
-fn with_west_window(window: Int?, scene: fn()) {
-  with_gateway(() => {
-    wait(4s)
-    _ = dial_in("west", window)
-    _ = dial_in("east")
-    _ = send("west", "claim 0 0 100 100\n")
-    _ = send("east", "claim 100 0 200 100\n")
-    expect play("ann", "ann") == "welcome ann\n"
-    expect receive("west") == "enter ann 0 0\n"
-    scene()
-  })
 }
 
 test "a zone server claims an area, and finds it again when it reconnects" {
@@ -321,10 +275,6 @@ test "a token is good for one role only" {
   })
 }
 
-fn numbered_lines(count: Size, line: fn(Int) -> Text) -> Text {
-  List.filled_by(count, index => line(index + 1) + "\n").join("")
-}
-
 test "a player who floods is slowed down, and loses nothing even by hanging up" {
   with_ann_in_the_west(() => {
     started = checkpoint().at
@@ -336,19 +286,6 @@ test "a player who floods is slowed down, and loses nothing even by hanging up" 
   })
 }
 
-// Like `send`, but takes hardly any time, so what it returns may be only a part of the answer.
-fn send_quickly(connection: Str, text: Str) -> Text {
-  write_bytes_until(connection, text, 5ms, _ => true).bytes().utf8_lossy()
-}
-
-fn send_without_reading(connection: Str, text: Str) {
-  expect write_bytes(connection, text, 0s).bytes().is_empty()
-}
-
-// This passes the limits on pace and on held commands, and fits in one read. A simulated reset
-// would discard what's still in the socket, so test/hang_up.stet has the larger cases.
-type CommandCount = Int where 0 <= it <= 300
-
 // What the game sends Ann after she has gone. A flood is more than a player may fall behind by.
 type Chatter = silence | ticks | flood
 
@@ -357,8 +294,6 @@ type Holdup = nothing | handover | refused_handover | unanswered_handover | lost
 
 // What she sends after her numbered commands.
 type Tail = nothing | unfinished | longest | too_long | bad
-
-const longest_command: Text = "x".repeat(1024)
 
 fn Tail.text(self) -> Text {
   match self {
@@ -377,12 +312,6 @@ data HangUp {
   chatter: Chatter,
   is_answered: Bool,  // whether her server answers each command with an event
   holdup: Holdup,
-}
-
-// West freezes Ann, and east has yet to answer the offer, which is handover 1.
-fn offer_ann_to_the_east() {
-  _ = send("west", "at ann 150 5\nfrozen ann 1 150 5 hp=7\n")
-  _ = receive("east")
 }
 
 // Returns what west gets meanwhile.
@@ -644,14 +573,6 @@ test "the margin, the hold and the spawn point are the ones that were asked for"
   })
 }
 
-// Each of these players sends 100 KB, which is within their limits, and west doesn't read it yet.
-fn put_the_west_behind(player_count: Size) {
-  for number in 0..player_count {
-    _ = play("busy-{number}", "busy-{number}")
-    _ = send("busy-{number}", "{longest_command}\n".repeat(100))
-  }
-}
-
 test "a silent server is dropped after five seconds, even if it has fallen behind since" {
   with_ann_in_the_west(() => {
     wait(4s)
@@ -660,8 +581,6 @@ test "a silent server is dropped after five seconds, even if it has fallen behin
     expect receive("ann") == "interrupted\n"
   })
 }
-
-const long_event: Text = "x".repeat(8000)
 
 // Sends that many long events, and returns what the player gets if they read as it arrives.
 fn read_a_burst(name: Str, count: Size) -> Text {
@@ -679,9 +598,6 @@ test "a player who is being slowed down isn't taken for a slow reader" {
     expect read_a_burst("ann", 40).count("event {long_event}\n") == 40
   })
 }
-
-// The simulated network holds 8 long events, and a player may be 32 more behind.
-type EventCount = Int where 0 <= it <= 40
 
 // What's going on in each direction, after west's last line.
 data Traffic {
@@ -772,17 +688,6 @@ test "a gateway that's shutting down renews no lease, though a server is never b
 
     expect heard == "bye shutting down\n"
   })
-}
-
-// North meets west at y = 100.
-fn add_the_north() {
-  _ = dial_in("north")
-  expect send("north", "claim 0 100 100 200\n") == "area 2 0 100 100 200\n"
-}
-
-// These servers ping, and have been sent nothing else.
-fn expect_only_pongs(servers: [Str]) {
-  for server in servers { expect send(server, "ping\n") == "pong\n" }
 }
 
 test "a dead server's player plays on at the nearest server, and goes back when it returns" {
@@ -959,23 +864,6 @@ test "a server that sends no done is kept, and a player who is slowed by it lose
   })
 }
 
-const all_servers: [Str; 4] = ["west", "east", "north", "spare"]
-
-// West, east and north hold areas 0 to 2, and spare holds none. Ann is on west at 75 5, and the
-// operator is watching.
-fn with_four_servers(scene: fn()) {
-  with_ann_in_the_west(() => {
-    add_the_north()
-    _ = dial_in("spare")
-    sign_in_operator()
-    expect send("olga", "watch\n") == "ok\n" and send("west", "at ann 75 5\n") == ""
-    expect_only_pongs(all_servers)
-    scene()
-  })
-}
-
-fn ask(request: Str) -> Text { send("olga", "{request}\n") }
-
 test "an area is moved to another server, and its players follow" {
   with_four_servers(() => {
     expect ask("move 0 spare") == "ok\n"
@@ -1015,12 +903,6 @@ test "a handover is called off if a move has made it needless, or sent it elsewh
     expect receive("west") == "resume ann\n"
     expect receive("olga") == "stayed ann west east turned_back\n"
   })
-}
-
-// The character has been told to freeze at this place, and both servers do their parts.
-fn hand_over(name: Str, id: Int, place: Str, from: Str, to: Str) {
-  expect send(from, "frozen {name} {id} {place} hp=7\n") == ""
-  expect send(to, "ready {name} {id}\n") == "offer {name} {id} {place} hp=7\nown {name}\n"
 }
 
 test "a character off the map stays while its owner holds any area, and then goes to the nearest" {
@@ -1086,32 +968,6 @@ test "a server that holds both areas is told of the larger one first" {
   with_four_servers(() => {
     expect ask("move 2 west") == "ok\n" and ask("merge 2 0") == "ok\n"
     expect receive("west") == "area 2 0 100 100 200\narea 2 0 0 100 200\nvacate 0\n"
-  })
-}
-
-// The lines of a reply to `status`. Its ending is all that follows the areas.
-data Status { servers: List<Text>, areas: List<Text>, ending: List<Text> }
-
-fn status() -> Status {
-  lines = ask("status").lines().map(line => "{line}")
-  last_area = lines.find_last_where(line => line.starts_with("area ")) else panic("no area")
-  Status {
-    servers: lines.filter(line => line.starts_with("server ")),
-    areas: lines.filter(line => line.starts_with("area ")),
-    ending: copy lines[last_area + 1..],
-  }
-}
-
-// West is draining, and spare has just refused Ann.
-fn with_refused_drain(scene: fn()) {
-  with_four_servers(() => {
-    expect ask("drain west spare") == "ok\n"
-    expect send("west", "frozen ann 1 75 5 hp=7\n") == "vacate 0\nfreeze ann 1\n"
-    expect send("spare", "refuse ann 1\n")
-      == "area 0 0 0 100 100\nexpect ann 75 5\noffer ann 1 75 5 hp=7\nforget ann\n"
-    expect receive("west") == "resume ann\n"
-      and receive("olga") == "stayed ann west spare refused\n"
-    scene()
   })
 }
 
@@ -1290,14 +1146,6 @@ test "of two servers that are drained into each other at once, one is left with 
 }
 
 const east_welcome = "area 1 100 0 200 100\nwelcome east\n"
-
-// Lets this many seconds pass, in which these connections ping and are sent nothing else.
-fn keep_pinging(connections: [Str], seconds: Size) {
-  for _ in 0..seconds {
-    expect_only_pongs(connections)
-    wait(1s - 100ms * connections.size)
-  }
-}
 
 test "a server's new connection replaces a silent one, and outlasts it" {
   with_four_servers(() => {
