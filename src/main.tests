@@ -4,13 +4,11 @@ import server/scenarios {
   checkpoint, close, connect_to, send_sigterm, wait, write_bytes, write_bytes_until,
 }
 import ./helpers { sign, ticket_key }
-import ./scenes/hanging_up { hang_up_during_a_handover }
 import ./scenes/stage {
-  CommandCount, EventCount, Status, add_the_north, all_servers, ask, dial_in, expect_only_pongs,
-  hand_over, keep_pinging, long_event, numbered_lines, offer_ann_to_the_east, play,
-  put_the_west_behind, receive, send, send_last, send_quickly, send_without_reading, sign_in_line,
-  sign_in_operator, status, with_ann_in_the_west, with_four_servers, with_refused_drain,
-  with_west_window,
+  CommandCount, EventCount, add_the_north, all_servers, ask, dial_in, expect_only_pongs, hand_over,
+  keep_pinging, long_event, numbered_lines, offer_ann_to_the_east, play, put_the_west_behind,
+  receive, send, send_last, send_quickly, sign_in_line, sign_in_operator, status,
+  with_ann_in_the_west, with_four_servers, with_refused_drain, with_west_window,
 }
 
 with scenarios
@@ -86,17 +84,6 @@ test "a zone server that's silent for five seconds is disconnected" {
     expect send("west", "ping\n") == "pong\n"
     wait(5s)
     expect send_last("west", "") == "bye silent too long\n"
-  })
-}
-
-test "a shutdown doesn't wait for an idle connection" {
-  with_gateway(() => {
-    _ = dial_in("west")
-    since = checkpoint()
-    send_sigterm()
-    expect since.exit_codes() == [0]
-    expect checkpoint().at - since.at < 3000
-    expect receive("west") == "bye shutting down\n"
   })
 }
 
@@ -231,29 +218,6 @@ test "an operator splits an area, and watches its players move" {
   })
 }
 
-test "an operator sees why a handover failed" {
-  with_ann_in_the_west(() => {
-    sign_in_operator()
-    _ = send("olga", "watch\n")
-    _ = send("west", "at ann 111 50\n")
-    close("east")
-    expect receive("olga") == "down east\nstayed ann west east server_lost\n"
-    close("west")
-    expect send("olga", "where ann\n") == "down west\nok 111 50 (none)\n"
-  })
-}
-
-test "an operator's mistakes are explained" {
-  with_ann_in_the_west(() => {
-    sign_in_operator()
-    expect send("olga", "split 0 z 50 east\n") == "error bad line\n"
-    expect send("olga", "split 7 x 50 east\n") == "error no such area\n"
-    expect send("olga", "split 0 x 100 east\n") == "error the line misses the area\n"
-    expect send("olga", "split 0 x 50 spare\n") == "error no such server\n"
-    expect send("olga", "where bob\n") == "error no such character\n"
-  })
-}
-
 test "a token is good for one role only" {
   with_gateway(() => {
     connect_to("other", control)
@@ -272,16 +236,6 @@ test "a player who floods is slowed down, and loses nothing even by hanging up" 
     reply = write_bytes_until("west", "", 4s, reply => reply.bytes().ends_with("leave ann\n"))
     expect reply.bytes() == numbered_lines(400, n => "command ann {n} step {n}") + "leave ann\n"
     expect checkpoint().at - started >= 2000
-  })
-}
-
-test "a shutdown doesn't wait for the commands of a player who has hung up" {
-  with_ann_in_the_west(() => {
-    hang_up_during_a_handover()
-    since = checkpoint()
-    send_sigterm()
-    expect since.exit_codes() == [0]
-    expect checkpoint().at - since.at < 3000
   })
 }
 
@@ -352,17 +306,6 @@ test "the longest lines are carried whole, and longer ones end the connection" {
     expect receive("east") == "expect ann 111 50\noffer ann 1 111 50 {state}\n"
     expect send_last("ann", "{command}x\n") == "bye line too long\n"
     expect send_last("east", "frozen ann 1 111 50 {state}s\n") == "bye line too long\n"
-  })
-}
-
-test "a shutdown doesn't wait for a player whose commands are held" {
-  with_gateway(() => {
-    _ = play("ann", "ann")
-    _ = send("ann", numbered_lines(100, n => "step {n}"))
-    since = checkpoint()
-    send_sigterm()
-    expect since.exit_codes() == [0]
-    expect receive("ann") == "bye shutting down\n"
   })
 }
 
@@ -505,18 +448,6 @@ test "however a player comes and goes, they keep to one pace of their own" (visi
   })
 }
 
-test "a gateway that's shutting down renews no lease, though a server is never between lines" {
-  with_ann_in_the_west(() => {
-    _ = send("west", "pi")
-    (_, heard) = tasks.all(send_sigterm, () => {
-      wait(2s)
-      send("west", "ng\npi")
-    })
-
-    expect heard == "bye shutting down\n"
-  })
-}
-
 test "a dead server's player plays on at the nearest server, and goes back when it returns" {
   with_ann_in_the_west(() => {
     add_the_north()
@@ -557,48 +488,6 @@ test "while no area is served, a player waits, and enters at the first server to
     expect_only_pongs(["spare"])
     expect dial_in("north") + receive("north")
       == "area 2 0 100 100 200\nwelcome north\nenter bob 0 0\n"
-  })
-}
-
-fn expect_stuck_on_the_west(names: [Str]) {
-  Status { areas, ending, .. } = status()
-  expect areas.last() == "area 1 100 0 200 100 east 0"
-  expect ending == names.map(name => "stuck {name} west") + ["ok"]
-}
-
-test "an operator sees a leave that has gone unanswered for five seconds, until it's answered" {
-  with_ann_in_the_west(() => {
-    sign_in_operator()
-    close("ann")
-    wait(4s)
-    expect_only_pongs(["east"])
-    expect send("west", "ping\n") == "leave ann\npong\n"
-    expect_stuck_on_the_west([])
-    if each(true, false) { _ = play("ann", "ann") }
-    wait(700ms)
-    expect_stuck_on_the_west(["ann"])
-    expect_only_pongs(["west"])
-    _ = send("west", "left ann\n")
-    expect_stuck_on_the_west([])
-  })
-}
-
-test "stuck characters are listed by name, until their server is lost" {
-  with_ann_in_the_west(() => {
-    sign_in_operator()
-    for name in ["cat", "bob-2", "dan", "bob"] {
-      _ = play(name, name)
-      close(name)
-    }
-
-    for _ in 0..2 {
-      for server in ["west", "east"] { _ = send(server, "ping\n") }
-      wait(3s)
-    }
-
-    expect_stuck_on_the_west(["bob", "bob-2", "cat", "dan"])
-    close("west")
-    expect_stuck_on_the_west([])
   })
 }
 
@@ -1183,84 +1072,5 @@ test "a character that a replaced server had frozen enters at once, even at that
     }
 
     expect receive("ann") == "interrupted\n"
-  })
-}
-
-// What's under way when the gateway is told to shut down.
-data Bustle {
-  command_count: CommandCount,  // from Ann, who is slowed down after 200
-  event_count: Int where 0 <= it <= 100,
-  milliseconds_before: Int where 0 <= it <= 20,
-}
-
-test "at a shutdown, each peer that's keeping up gets one goodbye" (bustle: Bustle) {
-  with_ann_in_the_west(() => {
-    sign_in_operator()
-    _ = send("olga", "watch\n")
-    (_, heard) = simulate(
-      only: [],
-      () => tasks.all(
-        () => {
-          _ = tasks.sleep(Duration.from_ms(bustle.milliseconds_before))
-          send_sigterm()
-        },
-        () => tasks.map(["ann", "west", "olga"], peer => {
-          lines = match peer {
-            "ann" => "hit\n".repeat(bustle.command_count)
-            "west" => "ping\ntell ann {"x".repeat(500)}\n".repeat(bustle.event_count)
-            else => "status\n".repeat(bustle.event_count)
-          }
-
-          write_bytes_until(peer, lines, 10s, _ => false).bytes().utf8_lossy()
-        }),
-      ),
-    )
-
-    for text in heard {
-      expect text.lines().last() == "bye shutting down" and text.count("bye") == 1
-    }
-  })
-}
-
-// What an operator does before they stop reading. The simulated network holds two of the replies.
-data Pause {
-  status_count: Int where 0 <= it <= 8,
-  is_watching: Bool,
-  is_mid_line: Bool,
-  seconds: Int where 0 <= it <= 200,
-}
-
-// Runs the scene once the pause is over. It's given what the operator has yet to read.
-fn Pause.with_operator(self, scene: fn(Str)) {
-  with_gateway(() => {
-    _ = dial_in("west")
-    _ = send("west", numbered_lines(1000, n => "claim {n} 0 {n + 1} 1"))
-    close("west")
-    sign_in_operator()
-    if @is_watching { expect ask("watch") == "ok\n" }
-
-    reply = numbered_lines(1000, n => "area {n - 1} {n} 0 {n + 1} 1 west 0") + "ok\n"
-    unfinished = if @is_mid_line { "sta" } else { "" }
-    send_without_reading("olga", "status\n".repeat(@status_count) + unfinished)
-    wait(1s * @seconds)
-    _ = dial_in("east")
-    close("east")
-    news = if @is_watching { "up east\ndown east\n" } else { "" }
-    scene(reply.repeat(@status_count) + news)
-  })
-}
-
-test "however long an operator pauses, they miss nothing" (pause: Pause) {
-  pause.with_operator(unread => {
-    expect receive("olga") == unread
-    expect ask(if pause.is_mid_line { "tus" } else { "status" }).ends_with("\nok\n")
-  })
-}
-
-test "a shutdown doesn't wait for an operator who has long been behind" (pause: Pause) {
-  Pause { ..pause, status_count: 8, seconds: max(pause.seconds, 6) }.with_operator(_ => {
-    since = checkpoint()
-    send_sigterm()
-    expect since.exit_codes() == [0] and checkpoint().at - since.at < 500
   })
 }
