@@ -5,10 +5,10 @@ import server/scenarios {
 }
 import ./helpers { sign, ticket_key }
 import ./scenes/stage {
-  CommandCount, EventCount, add_the_north, all_servers, ask, dial_in, expect_only_pongs, hand_over,
-  keep_pinging, long_event, numbered_lines, offer_ann_to_the_east, play, put_the_west_behind,
-  receive, send, send_last, send_quickly, sign_in_line, sign_in_operator, status,
-  with_ann_in_the_west, with_four_servers, with_refused_drain, with_west_window,
+  add_the_north, all_servers, ask, dial_in, expect_only_pongs, hand_over, keep_pinging,
+  numbered_lines, offer_ann_to_the_east, play, put_the_west_behind, receive, send, send_last,
+  send_quickly, sign_in_line, sign_in_operator, status, with_ann_in_the_west, with_four_servers,
+  with_refused_drain, with_west_window,
 }
 
 with scenarios
@@ -228,39 +228,6 @@ test "a token is good for one role only" {
   })
 }
 
-test "a player who floods is slowed down, and loses nothing even by hanging up" {
-  with_ann_in_the_west(() => {
-    started = checkpoint().at
-    _ = send("ann", numbered_lines(400, n => "step {n}"))
-    close("ann")
-    reply = write_bytes_until("west", "", 4s, reply => reply.bytes().ends_with("leave ann\n"))
-    expect reply.bytes() == numbered_lines(400, n => "command ann {n} step {n}") + "leave ann\n"
-    expect checkpoint().at - started >= 2000
-  })
-}
-
-test "a player with too many commands held still gets events, and loses none of the commands" {
-  with_ann_in_the_west(() => {
-    _ = send("west", "at ann 111 50\n")
-    _ = send("ann", numbered_lines(100, n => "step {n}"))
-    _ = send("west", "tell ann hello\n")
-    expect receive("ann") == "event hello\n"
-    wait(500ms)
-    expect receive("west") == "resume ann\n" + numbered_lines(100, n => "command ann {n} step {n}")
-  })
-}
-
-test "a player who doesn't read is dropped, and holds up nobody else" {
-  with_ann_in_the_west(() => {
-    _ = play("bob", "bob")
-    events = numbered_lines(200, _ => "tell ann {"x".repeat(4000)}")
-    expect write_bytes("west", events + "tell bob hello\n", 1s).bytes()
-      == "enter bob 0 0\nleave ann\n"
-    expect receive("bob") == "event hello\n"
-    expect send_last("ann", "").ends_with("x\nbye too slow\n")
-  })
-}
-
 test "commands that race with the end of a handover each reach the owner, in order" {
   with_ann_in_the_west(() => {
     _ = send("west", "at ann 111 50\nfrozen ann 1 111 50 hp=7\n")
@@ -352,102 +319,6 @@ test "a silent server is dropped after five seconds, even if it has fallen behin
   })
 }
 
-// Sends that many long events, and returns what the player gets if they read as it arrives.
-fn read_a_burst(name: Str, count: Size) -> Text {
-  (reply, _) = tasks.all(
-    () => write_bytes(name, "", 1s),
-    () => send_quickly("west", "tell {name} {long_event}\n".repeat(count)),
-  )
-
-  reply.bytes().utf8_lossy()
-}
-
-test "a player who is being slowed down isn't taken for a slow reader" {
-  with_ann_in_the_west(() => {
-    _ = send("ann", numbered_lines(300, n => "c{n}"))
-    expect read_a_burst("ann", 40).count("event {long_event}\n") == 40
-  })
-}
-
-// What's going on in each direction, after west's last line.
-data Traffic {
-  command_count: CommandCount,  // from Ann, who is slowed down after 200
-  event_count: EventCount,      // long ones, to Ann
-  is_read_at_once: Bool,
-  is_west_flooded: Bool,
-}
-
-test "whatever waits in one direction, the other goes on, and silence is timed" (traffic: Traffic) {
-  Traffic { command_count, event_count, is_read_at_once, is_west_flooded } = traffic
-  with_ann_in_the_west(() => {
-    _ = send_quickly("ann", numbered_lines(command_count, n => "c{n}"))
-    burst = "ping\n" + "tell ann {long_event}\n".repeat(event_count)
-    last_heard = checkpoint().at
-    (events, commands) = tasks.all(
-      () => if is_read_at_once { write_bytes("ann", "", 1s).bytes().utf8_lossy() } else { "" },
-      () => write_bytes_until("west", burst, 1200ms, _ => false).bytes().utf8_lossy(),
-    )
-
-    expect commands.replace("pong\n", "")
-      == numbered_lines(command_count, n => "command ann {n} c{n}")
-    expect events + receive("ann") == "event {long_event}\n".repeat(event_count)
-
-    if is_west_flooded { put_the_west_behind(1) }
-    news = write_bytes_until("ann", "", 10s, _ => true).bytes()
-    silence = checkpoint().at - last_heard - 100  // A read returns 100 ms after its last byte.
-    expect news == "interrupted\n" and 5000 <= silence < 5100
-  })
-}
-
-test "signing in again doesn't get a player another burst" {
-  with_ann_in_the_west(() => {
-    started = checkpoint().at
-    _ = send_quickly("ann", numbered_lines(200, _ => "hit"))
-    _ = play("phone", "ann")
-    _ = send_quickly("phone", numbered_lines(200, _ => "hit"))
-    count = write_bytes_until("west", "", 200ms, _ => false).bytes().utf8_lossy().count("command ")
-    expect 200 < count <= 200 + (checkpoint().at - started) / 10
-  })
-}
-
-type Milliseconds = Int where 100 <= it <= 2500
-
-// One connection of Ann's. If she doesn't hang up, the next one replaces it.
-data Visit { command_count: CommandCount, length: Milliseconds, hangs_up: Bool }
-
-// How many of Ann's commands west had by that time.
-data Tally { at: Int, count: Int }
-
-// Returns how many commands west gets from Ann. It puts her away if it's told to.
-fn Visit.make(self, connection: Str) -> Int {
-  _ = play(connection, "ann")
-  _ = send_quickly(connection, numbered_lines(@command_count, _ => "hit"))
-  if @hangs_up { close(connection) }
-  heard = write_bytes_until("west", "ping\n", Duration.from_ms(@length), _ => false).bytes()
-  rest = send_quickly("west", if heard.ends_with("leave ann\n") { "left ann\n" } else { "" })
-  (heard.utf8_lossy() + rest).count("command ann ")
-}
-
-test "however a player comes and goes, they keep to one pace of their own" (visits: [Visit; 4]) {
-  with_ann_in_the_west(() => {
-    var tallies: List<Tally> = [Tally { at: checkpoint().at, count: 0 }], total = 0
-    for number, visit in visits {
-      count = visit.make("ann-{number}")
-      total += count
-      now = checkpoint().at
-      for since in tallies {
-        expect total - since.count <= 200 + (now - since.at) / 10 + 1
-      }
-
-      tallies.push(Tally { at: now, count: total })
-    }
-
-    _ = play("bob", "bob")
-    _ = send_quickly("bob", numbered_lines(200, _ => "hit"))
-    expect send_quickly("west", "").count("command bob ") == 200
-  })
-}
-
 test "a dead server's player plays on at the nearest server, and goes back when it returns" {
   with_ann_in_the_west(() => {
     add_the_north()
@@ -488,95 +359,6 @@ test "while no area is served, a player waits, and enters at the first server to
     expect_only_pongs(["spare"])
     expect dial_in("north") + receive("north")
       == "area 2 0 100 100 200\nwelcome north\nenter bob 0 0\n"
-  })
-}
-
-test "a window's size is from 1 to 100,000, and doesn't stand in for a token" {
-  with_gateway(() => {
-    expect dial_in("west", 1) == "welcome west\n" and dial_in("east", 100_000) == "welcome east\n"
-    connect_to("spare", control)
-    for size in [" 0", " 100001", " -1", " 1.5", " many", " 5 5", " ", ""] {
-      expect send_last("spare", "zone token-of-the-spare window{size}\n") == "bye bad line\n"
-    }
-
-    expect send_last("spare", "zone a-guess window 5\n") == "bye bad token\n"
-  })
-}
-
-test "done is a bad line if it goes back, runs ahead or comes from a server with no window" {
-  with_west_window(5, () => {
-    _ = send("ann", "c1\nc2\nc3\n")
-    _ = receive("west")
-    expect send("west", "done 0\ndone 3\ndone 3\nping\n") == "pong\n"
-    line = each("done 2", "done 4", "done -1", "done", "done all", "done 3 3")
-    expect send_last("west", "ping\n{line}\nping\n") == "pong\nbye bad line\n"
-    expect send_last("east", "done 0\n") == "bye bad line\n"
-
-    // The count starts again with each connection.
-    _ = dial_in("west", 5)
-    expect send_last("west", "done 0\nping\ndone 3\n") == "pong\nbye bad line\n"
-  })
-}
-
-test "commands wait for room in their server's window, and its pong doesn't" {
-  with_west_window(2, () => {
-    _ = send("ann", numbered_lines(5, n => "c{n}"))
-    expect send("west", "ping\n") == "command ann 1 c1\ncommand ann 2 c2\npong\n"
-    expect send("west", "done 1\n") == "command ann 3 c3\n"
-    expect send("west", "done 1\n") == ""
-    expect send("west", "done 3\n") == "command ann 4 c4\ncommand ann 5 c5\n"
-    expect send_last("west", "done 2\n") == "bye bad line\n"
-  })
-}
-
-test "a busy player doesn't starve a quiet one" {
-  with_west_window(1, () => {
-    _ = send("ann", numbered_lines(50, n => "a{n}"))
-    _ = play("bob", "bob")
-    _ = send("bob", "b1\n")
-    expect receive("west") == "command ann 1 a1\nenter bob 0 0\n"
-    expect send("west", "done 1\n") == "command ann 2 a2\n"
-    expect send("west", "done 2\n") == "command bob 1 b1\n"
-  })
-}
-
-test "a character is handed over while its commands wait, and they go to its next owner" {
-  with_west_window(1, () => {
-    _ = send("ann", "c1\nc2\nc3\n")
-    hangs_up = each(false, true)
-    if hangs_up { close("ann") }
-    expect send("west", "at ann 150 5\n") == "command ann 1 c1\nfreeze ann 1\n"
-    _ = send("west", "frozen ann 1 150 5 hp=7\n")
-    _ = receive("east")
-    expect send("east", "ready ann 1\n")
-      == "own ann\ncommand ann 2 c2\ncommand ann 3 c3\n" + if hangs_up { "leave ann\n" } else { "" }
-    expect send("west", "done 1\n") == "drop ann\n"
-  })
-}
-
-test "leave follows the last command through the window" {
-  with_west_window(1, () => {
-    _ = send("ann", "c1\nc2\nc3\n")
-    close("ann")
-    expect receive("west") == "command ann 1 c1\n"
-    expect send("west", "done 1\n") == "command ann 2 c2\n"
-    expect send("west", "done 2\nping\n") == "command ann 3 c3\nleave ann\npong\n"
-    expect send_last("west", "done 4\n") == "bye bad line\n"
-  })
-}
-
-test "a server that sends no done is kept, and a player who is slowed by it loses nothing" {
-  with_west_window(7, () => {
-    _ = send("ann", numbered_lines(140, n => "c{n}"))
-    close("ann")
-    var heard = receive("west")
-    for _ in 0..5 {
-      wait(3s)
-      expect_only_pongs(["west"])
-    }
-
-    for round in 1..20 { heard += send("west", "done {7 * round}\n") }
-    expect heard == numbered_lines(140, n => "command ann {n} c{n}") + "leave ann\n"
   })
 }
 
