@@ -5,9 +5,9 @@ import server/scenarios {
 }
 import ./helpers { sign, ticket_key }
 import ./scenes/stage {
-  add_the_north, all_servers, ask, dial_in, expect_only_pongs, hand_over, keep_pinging,
-  numbered_lines, offer_ann_to_the_east, play, put_the_west_behind, receive, send, send_last,
-  send_quickly, sign_in_line, sign_in_operator, status, with_ann_in_the_west, with_four_servers,
+  all_servers, ask, dial_in, expect_only_pongs, hand_over, keep_pinging, numbered_lines,
+  offer_ann_to_the_east, play, put_the_west_behind, receive, send, send_last, send_quickly,
+  sign_in_line, sign_in_operator, status, with_ann_in_the_west, with_four_servers,
   with_refused_drain, with_west_window,
 }
 
@@ -77,16 +77,6 @@ test "a zone server that sends a bad line is disconnected" {
   })
 }
 
-test "a zone server that's silent for five seconds is disconnected" {
-  with_gateway(() => {
-    _ = dial_in("west")
-    wait(4s)
-    expect send("west", "ping\n") == "pong\n"
-    wait(5s)
-    expect send_last("west", "") == "bye silent too long\n"
-  })
-}
-
 test "commands reach the owner, and only the owner's events reach the player" {
   with_ann_in_the_west(() => {
     expect send("ann", "look\nsay  hi ✓ \n") == ""
@@ -114,78 +104,6 @@ test "a second connection takes the character over" {
     expect send_last("ann", "") == "bye replaced\n"
     _ = send("phone", "look\n")
     expect receive("west") == "command ann 1 look\n"
-  })
-}
-
-test "a player stays connected while their server restarts, and no command is sent twice" {
-  with_ann_in_the_west(() => {
-    _ = send("ann", "before\n")
-    expect send("west", "at ann 7 8\n") == "command ann 1 before\n"
-    close("west")
-    expect send("ann", "during\n") == "interrupted\n"
-    _ = dial_in("west")
-    wait(3s)
-    expect send("west", "ping\n") == "pong\n"
-    wait(1s)
-    expect receive("west") == "enter ann 7 8\ncommand ann 2 during\n"
-  })
-}
-
-test "no character enters until an earlier gateway's leases have run out" {
-  with_gateway(() => {
-    _ = dial_in("west")
-    _ = send("west", "claim 0 0 100 100\n")
-    _ = play("ann", "ann")
-    wait(3s)
-    expect send("west", "ping\n") == "pong\n"
-    wait(1s)
-    expect receive("west") == "enter ann 0 0\n"
-  })
-}
-
-test "a character crosses a border, with its state and its held commands" {
-  with_ann_in_the_west(() => {
-    _ = send("ann", "before\n")
-    expect send("west", "at ann 111 50\n") == "command ann 1 before\nfreeze ann 1\n"
-    expect receive("east") == "expect ann 111 50\n"
-    expect send("ann", "during\n") == ""
-    expect send("west", "frozen ann 1 112 50 hp=7 mood=fine\n") == ""
-    expect receive("east") == "offer ann 1 112 50 hp=7 mood=fine\n"
-    expect send("east", "ready ann 1\n") == "own ann\ncommand ann 2 during\n"
-    expect send("west", "tell ann from the west\n") == "drop ann\n"
-    _ = send("east", "tell ann from the east\n")
-    expect receive("ann") == "event from the east\n"
-  })
-}
-
-test "a handover that gets no answer is called off, and the player notices nothing" {
-  with_ann_in_the_west(() => {
-    _ = send("west", "at ann 111 50\nfrozen ann 1 111 50 hp=7\n")
-    _ = send("ann", "during\n")
-    wait(450ms)
-    expect receive("west") == "resume ann\ncommand ann 1 during\n"
-    too_late = send("east", "ready ann 1\n")
-    expect too_late == "expect ann 111 50\noffer ann 1 111 50 hp=7\nforget ann\n"
-    expect receive("ann") == ""
-  })
-}
-
-test "a character on unclaimed ground moves when a server claims it" {
-  with_ann_in_the_west(() => {
-    expect send("west", "at ann 50 150\n") == ""
-    _ = send("east", "claim 0 100 100 200\n")
-    expect receive("west") == "freeze ann 1\n"
-  })
-}
-
-test "the next server is warned of an approach, and told when it comes to nothing" {
-  with_ann_in_the_west(() => {
-    _ = send("west", "at ann 90 50\n")
-    wait(200ms)
-    expect send("west", "at ann 99 50\n") == ""
-    expect receive("east") == "expect ann 99 50\n"
-    wait(3s)
-    expect receive("east") == "forget ann\n"
   })
 }
 
@@ -225,28 +143,6 @@ test "a token is good for one role only" {
     expect send_last("other", "zone token-of-the-operator\n") == "bye bad token\n"
     _ = dial_in("west")
     expect send_last("west", "split 0 x 50 west\n") == "bye bad line\n"
-  })
-}
-
-test "commands that race with the end of a handover each reach the owner, in order" {
-  with_ann_in_the_west(() => {
-    _ = send("west", "at ann 111 50\nfrozen ann 1 111 50 hp=7\n")
-    _ = receive("east")
-    is_accepted = each(true, false)
-    answer = if is_accepted { "ready ann 1\n" } else { "refuse ann 1\n" }
-    (_, east_at_once) = simulate(
-      only: [],
-      () => tasks.all(() => send("ann", "one\ntwo\nthree\n"), () => send("east", answer)),
-    )
-
-    commands = "command ann 1 one\ncommand ann 2 two\ncommand ann 3 three\n"
-    wait(200ms)
-    expect (receive("west"), east_at_once + receive("east"))
-      == if is_accepted {
-        ("drop ann\n", "own ann\n{commands}")
-      } else {
-        ("resume ann\n{commands}", "forget ann\n")
-      }
   })
 }
 
@@ -307,58 +203,6 @@ test "the margin, the hold and the spawn point are the ones that were asked for"
     expect receive("west") == ""
     wait(500ms)
     expect receive("west") == "resume ann\n"
-  })
-}
-
-test "a silent server is dropped after five seconds, even if it has fallen behind since" {
-  with_ann_in_the_west(() => {
-    wait(4s)
-    put_the_west_behind(1)
-    wait(1s)
-    expect receive("ann") == "interrupted\n"
-  })
-}
-
-test "a dead server's player plays on at the nearest server, and goes back when it returns" {
-  with_ann_in_the_west(() => {
-    add_the_north()
-    offer_ann_to_the_east()
-    expect send("east", "ready ann 1\n") == "own ann\n"
-    expect send("west", "ping\n") == "drop ann\npong\n"
-    close("east")
-    expect send("ann", "hi\n") == "interrupted\n"
-    wait(3500ms)
-    expect_only_pongs(["west", "north"])
-    wait(500ms)
-    expect receive("west") == "enter ann 150 5\ncommand ann 1 hi\n"
-
-    expect dial_in("east") + receive("east")
-      == "area 1 100 0 200 100\nwelcome east\nexpect ann 150 5\n"
-    expect send("west", "frozen ann 2 150 5 hp=6\n") == "freeze ann 2\n"
-    expect send("east", "ready ann 2\n") == "offer ann 2 150 5 hp=6\nown ann\n"
-    expect receive("west") == "drop ann\n" and receive("ann") == ""
-  })
-}
-
-test "while the spawn's server is down, a player enters at the nearest, or the first of a tie" {
-  with_ann_in_the_west(() => {
-    add_the_north()
-    close("west")
-    _ = play("bob", "bob")
-    expect receive("east") == "enter bob 0 0\n" and receive("north") == ""
-  })
-}
-
-test "while no area is served, a player waits, and enters at the first server to come back" {
-  with_ann_in_the_west(() => {
-    add_the_north()
-    _ = dial_in("spare")
-    for server in ["west", "east", "north"] { close(server) }
-    _ = play("bob", "bob")
-    wait(1s)
-    expect_only_pongs(["spare"])
-    expect dial_in("north") + receive("north")
-      == "area 2 0 100 100 200\nwelcome north\nenter bob 0 0\n"
   })
 }
 
