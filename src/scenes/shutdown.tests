@@ -5,7 +5,7 @@ import /src/main { with_gateway }
 import ./hanging_up { hang_up_during_a_handover }
 import ./operators { Pause }
 import ./stage {
-  CommandCount, dial_in, numbered_lines, play, receive, send, sign_in_operator, status,
+  CommandCount, dial_in, numbered_lines, play, receive, send, sign_in_operator,
   with_ann_in_the_west,
 }
 
