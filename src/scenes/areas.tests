@@ -3,8 +3,8 @@ import tasks
 import server/scenarios { close, wait, write_bytes }
 import /src/main { with_gateway }
 import ./stage {
-  all_servers, ask, dial_in, expect_only_pongs, hand_over, offer_ann_to_the_east, play, receive,
-  send, sign_in_operator, status, with_ann_in_the_west, with_four_servers,
+  all_servers, ask, dial_in, expect_only_pongs, hand_over, numbered_lines, offer_ann_to_the_east,
+  play, receive, send, sign_in_operator, status, with_ann_in_the_west, with_four_servers,
 }
 
 with scenarios
@@ -164,5 +164,29 @@ test "a server that holds both areas is told of the larger one first" {
   with_four_servers(() => {
     expect ask("move 2 west") == "ok\n" and ask("merge 2 0") == "ok\n"
     expect receive("west") == "area 2 0 100 100 200\narea 2 0 0 100 200\nvacate 0\n"
+  })
+}
+
+test "after a split, a server that repeats its first claim is refused, and keeps its part" {
+  with_ann_in_the_west(() => {
+    sign_in_operator()
+    expect ask("split 0 x 50 east") == "ok 2\n"
+    close("west")
+    expect dial_in("west") == "area 0 0 0 50 100\nwelcome west\n"
+    expect send("west", "claim 0 0 100 100\n") == "error overlaps another area\n"
+    expect send("west", "claim 0 0 50 100\n") == "area 0 0 0 50 100\n"
+  })
+}
+
+test "a map of 1,000 areas gets no more, and a claim can still be repeated" {
+  with_gateway(() => {
+    _ = dial_in("west")
+    expect send("west", numbered_lines(1000, n => "claim {n - 1} 0 {n} 2"))
+      == numbered_lines(1000, n => "area {n - 1} {n - 1} 0 {n} 2")
+    expect send("west", "claim 0 5 1 6\n") == "error too many areas\n"
+    expect send("west", "claim 7 0 8 2\n") == "area 7 7 0 8 2\n"
+    sign_in_operator()
+    expect ask("split 0 y 1 west") == "error too many areas\n"
+    expect ask("split 0 y 1 nobody") == "error no such server\n"
   })
 }

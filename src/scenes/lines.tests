@@ -1,7 +1,10 @@
 // What's carried between a player and their server, and which lines end a connection.
-import server/scenarios
+import server/scenarios { checkpoint, write_bytes }
 import /src/main { with_gateway }
-import ./stage { dial_in, receive, send, send_last, with_ann_in_the_west }
+import ./stage {
+  ask, dial_in, expect_only_pongs, keep_pinging, play, receive, send, send_last, sign_in_operator,
+  with_ann_in_the_west,
+}
 
 with scenarios
 
@@ -37,5 +40,36 @@ test "a zone server that sends a bad line is disconnected" {
 
     _ = dial_in("west")
     expect send_last("west", "ping\nhello\n") == "pong\nbye bad line\n"
+  })
+}
+
+test "an overlong state ends its server's connection, and interrupts all of that server's players" {
+  with_ann_in_the_west(() => {
+    _ = play("bob", "bob")
+    expect send("west", "at ann 150 5\n") == "enter bob 0 0\nfreeze ann 1\n"
+    lost_at = checkpoint().at
+    frozen = "frozen ann 1 150 5 ".pad_end(8193, 's')
+    expect send_last("west", "{frozen}\n") == "bye line too long\n"
+    expect receive("ann") == "interrupted\n" and receive("bob") == "interrupted\n"
+    expect receive("east") == "expect ann 150 5\nforget ann\n"
+
+    keep_pinging(["east"], seconds: 3)
+    expect_only_pongs(["east"])
+    entries = write_bytes("east", "", 1s).bytes().utf8_lossy()
+    expect entries.lines().sorted() == ["enter ann 150 5", "enter bob 0 0"]
+    expect checkpoint().at - lost_at <= 4300
+  })
+}
+
+test "a command may be empty, and an operator's line may have extra spaces, but a server's may not" {
+  with_ann_in_the_west(() => {
+    _ = send("ann", "\n")
+    expect receive("west") == "command ann 1 \n"
+    sign_in_operator()
+    for request in ["where ann", "  where   ann  "] { expect ask(request) == "ok 0 0 west\n" }
+    expect ask("") == "error bad line\n"
+    expect ask("watch\nwatch") == "ok\nok\n"
+    expect send_last("east", "at  ann 5 5\n") == "bye bad line\n"
+    expect receive("olga") == "down east\n"
   })
 }

@@ -1,9 +1,11 @@
 // Who is let in on each port, and what a second sign-in does to a player's first.
 import tasks
-import server/scenarios { connect_to, wait }
+import server/scenarios { checkpoint, close, connect_to, wait, write_bytes }
 import /src/helpers { sign }
 import /src/main { control, players, with_gateway }
-import ./stage { dial_in, play, receive, send, send_last, with_ann_in_the_west }
+import ./stage {
+  ask, dial_in, play, receive, send, send_last, sign_in_operator, with_ann_in_the_west,
+}
 
 with scenarios
 
@@ -57,5 +59,43 @@ test "of the connections that sign in as one player at once, one is left, and it
       "welcome bob\nbye replaced\n",
       "welcome bob\nevent hello\n",
     ]
+  })
+}
+
+test "a sign-in on the control port may have 512 bytes" {
+  with_gateway(() => {
+    connect_to("other", control)
+    opening = each("zone ", "operator ")
+    expect send_last("other", opening.pad_end(512, 'x') + "\n") == "bye bad token\n"
+    expect send_last("other", opening.pad_end(513, 'x') + "\n") == "bye line too long\n"
+  })
+}
+
+test "the control port takes 1,100 connections, and players get in even when it's full" {
+  with_gateway(() => {
+    for number in 0..1100 { sign_in_operator(on: "operator-{number}") }
+    connect_to("other", control)
+    expect send_last("other", "") == "bye full\n"
+    expect play("ann", "ann") == "welcome ann\n"
+    close("operator-0")
+    expect dial_in("west") == "welcome west\n"
+  })
+}
+
+test "a connection has 5 seconds to sign in, or 10 if it's a player's, and may then be silent" {
+  with_gateway(() => {
+    expect play("ann", "ann") == "welcome ann\n"
+    sign_in_operator()
+    connect_to("to-control", control)
+    connect_to("to-players", players)
+    started = checkpoint().at
+    _ = tasks.map([("to-control", 5000), ("to-players", 10_000)], ((connection, limit)) => {
+      reply = write_bytes(connection, "", 15s)
+      expect reply.bytes() == "bye silent too long\n" and reply.is_closed()
+      expect limit <= checkpoint().at - started < limit + 300
+    })
+
+    wait(5s)
+    expect receive("ann") == "" and ask("where ann") == "ok 0 0 (none)\n"
   })
 }
