@@ -45,8 +45,6 @@ data World {
   players: List<Player>,
   referee: Referee,
   news: Text = "",
-  is_reshaped: Bool = false,   // whether the operator does more than split
-  has_restarts: Bool = false,  // whether servers are replaced
   ghosts: List<Ghost> = [],
 }
 
@@ -64,12 +62,6 @@ fn World.new(player_count: Size) -> World {
 
   players = List.filled_by(player_count, number => Player { name: "player-{number}" })
   World { hub, now, operator, servers, players, referee: Referee(rules.margin) }
-}
-
-// West has no window, so that characters pass between both kinds of server.
-fn World.set_windows(edit self, east: WindowSize, north: WindowSize) {
-  @servers[1].window_size = east
-  @servers[2].window_size = north
 }
 
 fn World.dial_in(edit self, index: Size) {
@@ -211,6 +203,12 @@ fn World.server_reads(edit self, index: Size) {
 fn World.gateway_reads(edit self, index: Size) {
   line = @servers[index].to_gateway.pop_front() else return
   @hear_zone(copy @servers[index].game.name, line)
+}
+
+// The server reads all that's on its wire, and the gateway reads its answers.
+fn World.catch_up(edit self, index: Size) {
+  for _ in 0..@servers[index].to_server.size { @server_reads(index) }
+  for _ in 0..@servers[index].to_gateway.size { @gateway_reads(index) }
 }
 
 fn World.hear_zone(edit self, server: Str, line: Str) {
@@ -409,12 +407,29 @@ fn World.settle(edit self) {
   }
 }
 
-fn World.run_chaos(edit self, seed: u64, step_count: Size) {
+fn World.sign_everyone_in(edit self) {
+  for index in 0..@players.size { @sign_in(index) }
+  @settle()
+}
+
+// What varies between runs. West starts with no window, so that characters pass between both kinds
+// of server.
+data Setup {
+  player_count: Size,
+  step_count: Size,
+  east_window: WindowSize? = none,
+  north_window: WindowSize? = none,
+  starts_signed_in: Bool = true,
+  is_reshaped: Bool = false,   // whether the operator does more than split
+  has_restarts: Bool = false,  // whether servers are replaced
+}
+
+fn World.run_chaos(edit self, setup: Setup, seed: u64) {
   var rng = random.new(seed)
-  for step in 0..step_count {
+  for step in 0..setup.step_count {
     @take_step(step, edit rng)
-    if @is_reshaped and rng.below(40) == 0 { @reshape(edit rng) }
-    if @has_restarts and rng.below(10) == 0 { @supervise(edit rng) }
+    if setup.is_reshaped and rng.below(40) == 0 { @reshape(edit rng) }
+    if setup.has_restarts and rng.below(10) == 0 { @supervise(edit rng) }
   }
 
   @settle()
@@ -432,51 +447,49 @@ fn World.run_chaos(edit self, seed: u64, step_count: Size) {
   }
 }
 
-// Returns what the operator saw.
-fn run_pair(seed: u64) -> Text {
-  var world = World(2)
-  world.run_chaos(seed, 4000)
-  world.news
+fn Setup.run(self, seed: u64) -> World {
+  var world = World(@player_count)
+  world.servers[1].window_size = @east_window
+  world.servers[2].window_size = @north_window
+  if @starts_signed_in { world.sign_everyone_in() }
+  world.run_chaos(self, seed)
+  world
 }
 
+// Returns all that the operator saw in 100 runs.
+fn Setup.gather_news(self) -> Text { List.filled_by(100, seed => @run(u64(seed)).news).join("") }
+
+const pair = Setup { player_count: 2, step_count: 4000, starts_signed_in: false }
+const few = Setup { player_count: 4, step_count: 2000 }
+
+// Each party is more than a server may hand over at a time.
+const crowd = Setup { player_count: 140, step_count: 600 }
+const crowd_with_windows = Setup { ..crowd, east_window: 100, north_window: 10 }
+
+// A crowd's run is slow, so there are only this many.
+type CrowdSeed = u64 where it < 32
+
+type SmallWindow = Int where 1 <= it <= 8
+
 test "a character runs on one server, and gets each command once and in order" (seed: u64) {
-  _ = run_pair(seed)
+  _ = pair.run(seed)
 }
 
 test "a server that has just dialed in may be handed a character" {
-  _ = run_pair(16579487413319983798)
+  _ = pair.run(16579487413319983798)
 }
 
 test "those runs reach every way for a handover to end" {
-  news = List.filled_by(100, seed => run_pair(u64(seed))).join("")
+  news = pair.gather_news()
   for word in ["moved", "refused", "timed_out", "server_lost", "turned_back", "leaving", "ok 3"] {
     expect news.count(word) >= 20
   }
 }
 
-// Everyone is signed in, and each party is more than a server may hand over at a time.
-fn crowded_world() -> World {
-  var world = World(140)
-  world.sign_everyone_in()
-  world
-}
-
-fn World.sign_everyone_in(edit self) {
-  for index in 0..@players.size { @sign_in(index) }
-  @settle()
-}
-
-// A crowd's run is slow, so there are only this many.
-type CrowdSeed = u64 where it < 32
-
-test "the same rules hold for a crowd" (seed: CrowdSeed) {
-  var world = crowded_world()
-  world.run_chaos(seed, 600)
-}
+test "the same rules hold for a crowd" (seed: CrowdSeed) { _ = crowd.run(seed) }
 
 test "a crowd's runs reach the limit on handovers, and go on past it" {
-  var world = crowded_world()
-  world.run_chaos(each(0, 2, 4), 600)
+  world = crowd.run(each(0, 2, 4))
   expect world.referee.most_handovers == 64 and world.news.count("moved") > 64
 }
 
@@ -505,35 +518,12 @@ test "however many handovers keep failing, each character gets its turn" (seed: 
   }
 }
 
-// The server reads all that's on its wire, and the gateway reads its answers.
-fn World.catch_up(edit self, index: Size) {
-  for _ in 0..@servers[index].to_server.size { @server_reads(index) }
-  for _ in 0..@servers[index].to_gateway.size { @gateway_reads(index) }
-}
-
-type SmallWindow = Int where 1 <= it <= 8
-
 test "the same rules hold with windows" (seed: u64, east: SmallWindow, north: SmallWindow) {
-  var world = World(6)
-  world.set_windows(east, north)
-  world.sign_everyone_in()
-  world.run_chaos(seed, 2000)
+  _ = Setup { ..few, player_count: 6, east_window: east, north_window: north }.run(seed)
 }
 
 test "the same rules hold for a crowd that waits for windows" (seed: CrowdSeed) {
-  var world = World(140)
-  world.set_windows(east: 100, north: 10)
-  world.sign_everyone_in()
-  world.run_chaos(seed, 600)
-}
-
-// Returns what the operator saw.
-fn run_reshaped(seed: u64, east: SmallWindow, north: SmallWindow) -> Text {
-  var world = World { ..World(4), is_reshaped: true }
-  world.set_windows(east, north)
-  world.sign_everyone_in()
-  world.run_chaos(seed, 2000)
-  world.news
+  _ = crowd_with_windows.run(seed)
 }
 
 test "the same rules hold while the map is reshaped" (
@@ -541,11 +531,11 @@ test "the same rules hold while the map is reshaped" (
   east: SmallWindow,
   north: SmallWindow,
 ) {
-  _ = run_reshaped(seed, east, north)
+  _ = Setup { ..few, east_window: east, north_window: north, is_reshaped: true }.run(seed)
 }
 
 test "those runs reach every request, and every way for a handover to fail" {
-  news = List.filled_by(100, seed => run_reshaped(u64(seed), 2, 8)).join("")
+  news = Setup { ..few, east_window: 2, north_window: 8, is_reshaped: true }.gather_news()
   for request in ["move", "merge", "drain", "undrain"] {
     expect news.count("accepted {request}") >= 20
   }
@@ -556,33 +546,20 @@ test "those runs reach every request, and every way for a handover to fail" {
 }
 
 test "the same rules hold for a crowd while the map is reshaped" (seed: CrowdSeed) {
-  var world = World { ..World(140), is_reshaped: true }
-  world.set_windows(east: 100, north: 10)
-  world.sign_everyone_in()
-  world.run_chaos(seed, 600)
-}
-
-// Returns what the operator saw.
-fn run_restarted(seed: u64, is_reshaped: Bool) -> Text {
-  var world = World { ..World(4), has_restarts: true, is_reshaped }
-  world.sign_everyone_in()
-  world.run_chaos(seed, 2000)
-  world.news
+  _ = Setup { ..crowd_with_windows, is_reshaped: true }.run(seed)
 }
 
 test "the same rules hold while servers are replaced" (seed: u64, is_reshaped: Bool) {
-  _ = run_restarted(seed, is_reshaped)
+  _ = Setup { ..few, has_restarts: true, is_reshaped }.run(seed)
 }
 
 test "those runs replace servers during handovers, and some characters enter again at once" {
-  news = List.filled_by(100, seed => run_restarted(u64(seed), true)).join("")
+  news = Setup { ..few, has_restarts: true, is_reshaped: true }.gather_news()
   for word in ["stayed", "entered"] {
     expect ["west", "east", "north"].sum(server => news.count("replaced {server}\n{word} ")) >= 20
   }
 }
 
 test "the same rules hold for a crowd while servers are replaced" (seed: CrowdSeed) {
-  var world = World { ..World(140), has_restarts: true }
-  world.sign_everyone_in()
-  world.run_chaos(seed, 600)
+  _ = Setup { ..crowd, has_restarts: true }.run(seed)
 }
