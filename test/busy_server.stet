@@ -1,11 +1,8 @@
 // Players send more than a server has read, and it goes on talking, and later falls silent. This
 // takes real sockets, since a simulated peer reads whenever it writes.
-import exec
 import net
-import settings
 import tasks
-import server/listener { Connection }
-import ./harness { play_line, read_text, start_gateway }
+import ./harness { Gateway, Peer, dial, play_line, start_gateway, wait_out_earlier_leases }
 
 // Together they send 16 MB, which is more than the system buffers.
 const player_count = 80
@@ -13,58 +10,47 @@ const burst_size = 200
 const command: Text = "x".repeat(1024)
 
 fn main() {
-  program = Env.get("PROGRAM") else panic("PROGRAM isn't set")
-  port = settings.port("PORT") else panic("PORT isn't set")
-  control = net.Port(port + 1)
-  gateway = start_gateway(program, port, control)
-  _ = tasks.sleep(4s)  // No character enters sooner.
+  gateway = start_gateway()
+  wait_out_earlier_leases()
 
-  west_socket = net.connect("127.0.0.1", control)
-  west_id = west_socket.id()
-  var west = listener.wrap_outgoing(west_id, 10s)
-  west.send("zone token-of-the-west\nclaim 0 0 100 100\n")
-  ann_socket = net.connect("127.0.0.1", port)
-  var ann = listener.wrap_outgoing(ann_socket.id(), 3s)
-  ann.send(play_line("ann"))
-  expect_line(edit ann, "welcome ann")
-  for line in ["welcome west", "area 0 0 0 100 100", "enter ann 0 0"] {
-    expect_line(edit west, line)
-  }
+  var west = gateway.sign_in_zone("west", patience: 10s)
+  west.claim_areas(["0 0 100 100"])
+  var ann = gateway.sign_in_player("ann", patience: 3s)
+  west.expect_line("enter ann 0 0")
 
   _ = tasks.all(
     () => {
       _ = tasks.sleep(1s)
       for number in 0..10 {
-        west.send("tell ann {number}\n")
-        expect_line(edit ann, "event {number}")
+        west.socket.add("tell ann {number}\n")
+        ann.expect_line("event {number}")
       }
 
-      catch_up(edit west)
+      read_every_command(edit west)
     },
-    () => send_bursts(port, "early"),
+    () => send_bursts(gateway, "early"),
   )
 
   last_spoke = Clock.monotonic()
-  west.send("ping\n")
-  west.flush()
-  ann.idle_timeout = 10s
+  west.socket.add("ping\n")
+  ann.connection.idle_timeout = 10s
   _ = tasks.all(
-    () => tasks.cancel_when(() => expect_line(edit ann, "interrupted"), () => sip(west_id)),
-    () => send_bursts(port, "late"),
+    () => tasks.cancel_when(() => ann.expect_line("interrupted"), () => sip(west.socket.id())),
+    () => send_bursts(gateway, "late"),
   )
 
   silence = Clock.monotonic() - last_spoke
   if not 5s <= silence < 7s { panic("west was dropped after {silence} of silence") }
 
-  if exec.stop(gateway, :term, 10s) is not :exited(0) { panic("the gateway didn't stop cleanly") }
+  gateway.stop()
 }
 
-// The sockets are returned so that they stay open.
-fn send_bursts(port: net.Port, party: Str) -> List<net.Conn> {
+// The players are returned so that their connections stay open.
+fn send_bursts(gateway: Gateway, party: Str) -> List<Peer> {
   tasks.map_index(player_count, number => {
-    socket = net.connect("127.0.0.1", port)
-    socket.add(play_line("{party}-{number}") + "{command}\n".repeat(burst_size))
-    socket
+    player = dial(gateway.players)
+    player.socket.add(play_line("{party}-{number}") + "{command}\n".repeat(burst_size))
+    player
   })
 }
 
@@ -76,19 +62,13 @@ fn sip(socket: net.ConnId) {
   }
 }
 
-// Reads every command that the players sent.
-fn catch_up(edit west: Connection) {
+fn read_every_command(edit west: Peer) {
   var counts = Map<Text, Int>()
   while counts.count((_, count) => count == burst_size) < player_count {
-    line = read_text(edit west)
+    line = west.read_line()
     if line.starts_with("enter ") { continue }
     ["command", name, ..] = line.words().list() else panic("west got: {line}")
     counts.increment(name)
     if line != "command {name} {counts[name]} {command}" { panic("west got: {line}") }
   }
-}
-
-fn expect_line(edit connection: Connection, expected: Str) {
-  line = read_text(edit connection) catch e { panic("expected {expected}, but: {e}") }
-  if line != expected { panic("expected {expected}, and got {line}") }
 }

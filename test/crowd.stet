@@ -2,29 +2,19 @@
 // allowed. A crowd walks over a border together, and then an operator splits the area under it,
 // merges it again, moves it, and drains the server that has nearly all the areas.
 // Every command is as long as it may be. Set PLAYERS for a crowd of another size.
-import exec
-import net
-import settings
 import tasks
-import server/listener
-import /demo/zone_link
-import ./harness { play_line, read_text, start_gateway }
+import ./harness { Gateway, Peer, crowd_size, dial, start_gateway, wait_out_earlier_leases }
 
 const step_interval = 200ms
+const patience = 60s
 
 fn main() {
-  program = Env.get("PROGRAM") else panic("PROGRAM isn't set")
-  port = settings.port("PORT") else panic("PORT isn't set")
-  control = net.Port(port + 1)
-  count = Size((Env.get("PLAYERS") else "900").to_int() else panic("PLAYERS isn't a number"))
-
-  gateway = start_gateway(program, port, control, spawn_x: 950)
-  tasks.cancel_when(() => run_crowd(port, control, count), () => run_zones(control))
-
-  if exec.stop(gateway, :term, 10s) is not :exited(0) { panic("the gateway didn't stop cleanly") }
+  gateway = start_gateway(spawn_x: 950)
+  tasks.cancel_when(() => run_crowd(gateway, crowd_size()), () => run_zones(gateway))
+  gateway.stop()
 }
 
-fn run_zones(control: net.Port) {
+fn run_zones(gateway: Gateway) {
   _ = tasks.map(["west", "east", "north", "spare"], name => {
     // The small areas come first, so that every search of the map has to pass them.
     claims: List<Text> = match name {
@@ -35,25 +25,21 @@ fn run_zones(control: net.Port) {
     }
 
     if name != "spare" { _ = tasks.sleep(1s) }
-    socket = net.connect("127.0.0.1", control) catch e { panic("{name} couldn't connect: {e}") }
-    var connection = listener.wrap_outgoing(socket.id(), 60s)
-    zone_link.serve(edit connection, "token-of-the-{name}", claims) catch e {
-      if not tasks.is_canceled() { panic("{name} stopped: {e}") }
-    }
+    server = dial(gateway.control, patience) catch e { panic("{name} couldn't connect: {e}") }
+    server.run_toy_zone(name, claims)
   })
 }
 
-fn run_crowd(port: net.Port, control: net.Port, count: Size) {
-  socket = net.connect("127.0.0.1", control)
-  var operator = listener.wrap_outgoing(socket.id(), 60s)
-  operator.send("operator token-of-the-operator\nwatch\n")
+fn run_crowd(gateway: Gateway, count: Size) {
+  var operator = gateway.sign_in_operator(patience)
+  operator.socket.add("watch\n")
   (_, waits) = tasks.all(
     () => {
       watch_moves(edit operator, count, "west east")
-      operator.send("status\n")
+      operator.socket.add("status\n")
       var area = ""
       while area.is_empty() {
-        line = read_text(edit operator)
+        line = operator.read_line()
         if line.words().list() is ["area", id, .., "east", _] { area = id }
       }
 
@@ -64,14 +50,14 @@ fn run_crowd(port: net.Port, control: net.Port, count: Size) {
         ("drain spare north", "spare north"),
       ] {
         started = Clock.monotonic()
-        operator.send("{request}\n")
+        operator.socket.add("{request}\n")
         watch_moves(edit operator, count, route)
         Console.print("{request} moved {count} players in {Clock.monotonic() - started}")
       }
 
-      while read_text(edit operator) != "drained spare" {}
+      while operator.read_line() != "drained spare" {}
     },
-    () => tasks.map_index(count, number => play(port, number)),
+    () => tasks.map_index(count, number => play(gateway, number)),
   )
 
   sorted = waits.flat_map(each => each).sorted()
@@ -79,10 +65,10 @@ fn run_crowd(port: net.Port, control: net.Port, count: Size) {
   Console.print("{sorted.size} commands were answered in {median} (median), and {longest} at most")
 }
 
-fn watch_moves(edit operator: listener.Connection, count: Size, route: Str) {
+fn watch_moves(edit operator: Peer, count: Size, route: Str) {
   var moved = Set<Text>()
   while moved.size < count {
-    line = read_text(edit operator)
+    line = operator.read_line()
     if line.words().list() is ["moved", name, from, to] {
       if "{from} {to}" != route or not moved.add(name) { panic("unexpected: {line}") }
     } else if line.starts_with("error ") or line.starts_with("down ") {
@@ -93,17 +79,14 @@ fn watch_moves(edit operator: listener.Connection, count: Size, route: Str) {
 
 // Walks east for ten steps, and then marks time until the north server answers. Returns how long
 // each command took.
-fn play(port: net.Port, number: Int) -> List<Duration> {
-  _ = tasks.sleep(4s + 200us * number)
-  socket = net.connect("127.0.0.1", port)
-  var connection = listener.wrap_outgoing(socket.id(), 60s), waits = List<Duration>()
-  connection.send(play_line("player-{number}"))
-  if read_text(edit connection) != "welcome player-{number}" { panic("{number} wasn't welcome") }
-
+fn play(gateway: Gateway, number: Int) -> List<Duration> {
+  wait_out_earlier_leases()
+  _ = tasks.sleep(200us * number)
+  var player = gateway.sign_in_player("player-{number}", patience), waits = List<Duration>()
   for step in 1..=1000 {
     sent_at = Clock.monotonic()
-    connection.send((if step <= 10 { "go 10 0 " } else { "go 0 0 " }).pad_end(1024, 'x') + "\n")
-    event = read_text(edit connection)
+    player.socket.add((if step <= 10 { "go 10 0 " } else { "go 0 0 " }).pad_end(1024, 'x') + "\n")
+    event = player.read_line()
     waits.push(Clock.monotonic() - sent_at)
     server = event.strip_prefix("event step {step} at {950 + 10 * min(step, 10)} 0 on ")
       else panic("player {number} got, at step {step}: {event}")

@@ -1,29 +1,22 @@
 // Players and an operator hang up on the built gateway. This takes real sockets, since a simulated
 // reset discards the input that had arrived, and Linux keeps it.
-import exec
-import net
-import settings
 import tasks
-import server/listener { Connection }
-import ./harness { play_line, read_text, start_gateway }
+import ./harness { Gateway, Peer, dial, start_gateway, wait_out_earlier_leases }
+
+const patience = 10s
 
 // West and east meet at x = 100.
-type World { port: net.Port, west: Connection, east: Connection }
+type World { gateway: read Gateway, west: Peer, east: Peer }
 
 fn main() {
-  program = Env.get("PROGRAM") else panic("PROGRAM isn't set")
-  port = settings.port("PORT") else panic("PORT isn't set")
-  control = net.Port(port + 1)
-  gateway = start_gateway(program, port, control)
-  _ = tasks.sleep(4s)  // No character enters sooner.
+  gateway = start_gateway()
+  wait_out_earlier_leases()
 
-  west = net.connect("127.0.0.1", control)
-  east = net.connect("127.0.0.1", control)
-  var world = World {
-    port,
-    west: dial_in(west, "west", "0 0 100 100"),
-    east: dial_in(east, "east", "100 0 200 100"),
-  }
+  west = gateway.sign_in_zone("west", patience)
+  east = gateway.sign_in_zone("east", patience)
+  var world = World { gateway, west, east }
+  world.west.claim_areas(["0 0 100 100"])
+  world.east.claim_areas(["100 0 200 100"], first_id: 1)
 
   for _ in 0..3 {
     for _ in 0..10 { world.quit_after_a_burst() }
@@ -41,16 +34,16 @@ fn main() {
   world.quit_and_come_back()
   world.rest()
   world.quit_with_the_longest_commands_in_a_flood()
-  world.quit_as_an_operator(control)
+  world.quit_as_an_operator()
 
-  if exec.stop(gateway, :term, 10s) is not :exited(0) { panic("the gateway didn't stop cleanly") }
+  gateway.stop()
 }
 
 // Waits until Ann may send a whole burst again.
 fn World.rest(edit self) {
   _ = tasks.sleep(2s)
-  check("west, at rest", catch_up(edit @west), [])
-  check("east, at rest", catch_up(edit @east), [])
+  check("west, at rest", lines_until_pong(edit @west), [])
+  check("east, at rest", lines_until_pong(edit @east), [])
 }
 
 fn World.quit_after_a_burst(edit self) {
@@ -74,33 +67,36 @@ fn World.quit_while_slowed(edit self) {
 
 fn World.quit_during_a_handover(edit self) {
   id = @quit_while_freezing()
-  @east.send("ready ann {id}\n")
+  @east.connection.send("ready ann {id}\n")
   check("east, accepting", serve_ann(edit @east), ["own ann"] + commands(100) + ["leave ann"])
-  check("west, relieved", catch_up(edit @west), ["drop ann"])
+  check("west, relieved", lines_until_pong(edit @west), ["drop ann"])
 }
 
 fn World.quit_during_a_refused_handover(edit self) {
   id = @quit_while_freezing()
-  @east.send("refuse ann {id}\n")
-  check("east, refusing", catch_up(edit @east), ["forget ann"])
+  @east.connection.send("refuse ann {id}\n")
+  check("east, refusing", lines_until_pong(edit @east), ["forget ann"])
   check("west, refused", serve_ann(edit @west), ["resume ann"] + commands(100) + ["leave ann"])
 }
 
 // Returns the handover's id, once east has the offer.
 fn World.quit_while_freezing(edit self) -> Text {
   ann = @sign_in()
-  @west.send("at ann 150 5\n")
-  freeze = read_text(edit @west)
+  @west.connection.send("at ann 150 5\n")
+  freeze = @west.read_line()
   id = freeze.strip_prefix("freeze ann ") else panic("west got: {freeze}")
   send_and_close(ann, numbered(100))
   for _ in 0..5 {
-    @west.send("tell ann tick\n")
+    @west.connection.send("tell ann tick\n")
     _ = tasks.sleep(20ms)
   }
 
-  @west.send("frozen ann {id} 150 5 hp=7\n")
-  check("west, frozen", catch_up(edit @west), [])
-  check("the offer", catch_up(edit @east), ["expect ann 150 5", "offer ann {id} 150 5 hp=7"])
+  @west.connection.send("frozen ann {id} 150 5 hp=7\n")
+  check("west, frozen", lines_until_pong(edit @west), [])
+  check("the offer", lines_until_pong(edit @east), [
+    "expect ann 150 5",
+    "offer ann {id} 150 5 hp=7",
+  ])
   id
 }
 
@@ -111,12 +107,12 @@ fn World.quit_within_a_line(edit self) {
 
 fn World.quit_and_come_back(edit self) {
   send_and_close(@sign_in(), numbered(400))
-  port = @port
+  gateway = @gateway
   (lines, _) = tasks.all(
     () => serve_ann(edit @west),
     () => {
       _ = tasks.sleep(500ms)
-      send_and_close(connect_ann(port), "again\n")
+      send_and_close(gateway.sign_in_player("ann", patience), "again\n")
     },
   )
 
@@ -134,70 +130,55 @@ fn World.quit_and_come_back(edit self) {
 fn World.quit_with_the_longest_commands_in_a_flood(edit self) {
   longest = "x".repeat(1024)
   send_and_close(@sign_in(), numbered(250) + "{longest}\n".repeat(20))
-  @west.send("tell ann {"x".repeat(8000)}\n".repeat(200))
+  @west.connection.send("tell ann {"x".repeat(8000)}\n".repeat(200))
   expected = commands(250) + List.filled_by(20, index => "command ann {251 + index} {longest}")
   check("a flood", serve_ann(edit @west), expected + ["leave ann"])
 }
 
-fn World.quit_as_an_operator(edit self, control: net.Port) {
+fn World.quit_as_an_operator(edit self) {
   requests = "status\n".repeat(3000) + "split 0 x 50 east\n"
-  send_and_close(net.connect("127.0.0.1", control), "operator token-of-the-operator\n{requests}")
-  check("an operator's last request", [read_text(edit @east)], ["area 2 50 0 100 100"])
-}
-
-fn dial_in(socket: net.Conn, name: Str, area: Str) -> Connection {
-  var server = listener.wrap_outgoing(socket.id(), 10s)
-  server.send("zone token-of-the-{name}\nclaim {area}\n")
-  _ = catch_up(edit server)
-  server
+  send_and_close(dial(@gateway.control), "operator token-of-the-operator\n{requests}")
+  check("an operator's last request", [@east.read_line()], ["area 2 50 0 100 100"])
 }
 
 // Returns Ann's connection, once she has newly entered on west.
-fn World.sign_in(edit self) -> net.Conn {
-  check("east, before a case", catch_up(edit @east), [])
-  ann = connect_ann(@port)
-  check("signing in", [read_text(edit @west)], ["enter ann 0 0"])
+fn World.sign_in(edit self) -> Peer {
+  check("east, before a case", lines_until_pong(edit @east), [])
+  ann = @gateway.sign_in_player("ann", patience)
+  check("signing in", [@west.read_line()], ["enter ann 0 0"])
   ann
 }
 
-fn connect_ann(port: net.Port) -> net.Conn {
-  socket = net.connect("127.0.0.1", port)
-  var connection = listener.wrap_outgoing(socket.id(), 10s)
-  connection.send(play_line("ann"))
-  check("the welcome", [read_text(edit connection)], ["welcome ann"])
-  socket
-}
-
 // After this, closing her connection resets it.
-fn World.leave_an_event_unread(edit self, ann: net.Conn) {
-  @west.send("tell ann tick\n")
-  while Net.peek(ann) is :quiet and tasks.sleep(1ms) is :woke {}
+fn World.leave_an_event_unread(edit self, ann: Peer) {
+  @west.connection.send("tell ann tick\n")
+  while Net.peek(ann.socket) is :quiet and tasks.sleep(1ms) is :woke {}
 }
 
-fn send_and_close(socket: net.Conn, text: Str) {
-  socket.add(text)
-  Net.close(socket)
+fn send_and_close(peer: Peer, text: Str) {
+  peer.socket.add(text)
+  Net.close(peer.socket)
 }
 
 // Answers each command as a game would, until Ann is put away. Returns all that the server got.
-fn serve_ann(edit server: Connection) -> List<Text> {
+fn serve_ann(edit server: Peer) -> List<Text> {
   var lines = List<Text>()
   while lines.last() != "leave ann" {
-    line = read_text(edit server)
-    if line.starts_with("command ") { server.send("tell ann done\n") }
+    line = server.read_line()
+    if line.starts_with("command ") { server.connection.send("tell ann done\n") }
     lines.push(line)
   }
 
-  server.send("left ann\n")
-  lines + catch_up(edit server)
+  server.connection.send("left ann\n")
+  lines + lines_until_pong(edit server)
 }
 
 // Waits until the gateway has heard all that the server has sent, and returns what came meanwhile.
-fn catch_up(edit server: Connection) -> List<Text> {
-  server.send("ping\n")
+fn lines_until_pong(edit server: Peer) -> List<Text> {
+  server.connection.send("ping\n")
   var lines = List<Text>()
   loop {
-    line = read_text(edit server)
+    line = server.read_line()
     if line == "pong" { return lines }
     lines.push(line)
   }

@@ -1,36 +1,28 @@
 // A crowd's commands are held while no server is up, and then go to one that reads them as they
 // come, on real sockets. Set PLAYERS for a crowd of another size.
-import net
-import settings
 import tasks
-import ./harness {
-  Peer, dial, read_text, sign_in_player, start_gateway, stop_gateway, while_pinging,
-}
+import ./harness { Peer, crowd_size, dial, start_gateway, wait_out_earlier_leases, while_pinging }
 
 const burst_size = 64
 const padding: Text = "x".repeat(997)
 const lease = 3s
 
 fn main() {
-  program = Env.get("PROGRAM") else panic("PROGRAM isn't set")
-  port = settings.port("PORT") else panic("PORT isn't set")
-  count = Size((Env.get("PLAYERS") else "900").to_int() else panic("PLAYERS isn't a number"))
-  for window in ["", " window 100000"] { run(program, port, count, window) }
+  for window in ["", " window 100000"] { run(crowd_size(), window) }
 }
 
-fn run(program: Str, port: net.Port, count: Size, window: Str) {
-  control = net.Port(port + 1)
-  gateway = start_gateway(program, port, control)
+fn run(count: Size, window: Str) {
+  gateway = start_gateway()
   burst = List.filled_by(burst_size, index => "{(index + 1).zero_pad(2)} {padding}\n").join("")
   _players = tasks.map_index(count, number => {
     _ = tasks.sleep(200us * number)
-    player = sign_in_player(port, "p{number}")
+    player = gateway.sign_in_player("p{number}")
     player.socket.add(burst)
     player
   })
 
-  _ = tasks.sleep(4s)  // No character enters sooner.
-  var west = dial(control)
+  wait_out_earlier_leases()
+  var west = dial(gateway.control)
   started = Clock.monotonic()
   west.socket.add("zone token-of-the-west{window}\nclaim 0 0 100 100\n")
   while_pinging([west.socket.id()], () => read_commands(edit west, count, window != ""))
@@ -41,14 +33,14 @@ fn run(program: Str, port: net.Port, count: Size, window: Str) {
   }
 
   Console.print("with `zone TOKEN{window}`, {count * burst_size} commands took {elapsed}")
-  stop_gateway(gateway)
+  gateway.stop()
 }
 
 // A server with a window reports once for each half of it.
 fn read_commands(edit west: Peer, player_count: Size, has_window: Bool) {
   var counts = Map<Text, Int>(), total = 0, pinged_at = Clock.monotonic()
   while total < player_count * burst_size {
-    line = read_text(edit west.connection)
+    line = west.read_line()
     if Clock.monotonic() >= pinged_at + lease { panic("west lost its lease") }
     match line.split(' ').list() {
       ["command", name, number, step, rest] => {

@@ -1,11 +1,8 @@
 // East refuses a crowd from west, on real sockets, while some others walk toward north.
 import net
-import settings
 import tasks
 import server/listener
-import ./harness {
-  Peer, read_text, sign_in_player, sign_in_zone, start_gateway, stop_gateway, while_pinging,
-}
+import ./harness { Peer, read_text, start_gateway, wait_out_earlier_leases, while_pinging }
 
 const crowd: List<Text> = List.filled_by(600, number => "p{number}")
 const walkers: List<Text> = List.filled_by(20, number => "w{number}")
@@ -14,22 +11,22 @@ const nothing_else = tasks.Notify.new()
 data Answer { due_at: MonotonicTime, line: Text }
 
 fn main() {
-  program = Env.get("PROGRAM") else panic("PROGRAM isn't set")
-  port = settings.port("PORT") else panic("PORT isn't set")
   _ = tasks.all(
-    () => run(program, port, repeats_positions: false),
-    () => run(program, net.Port(port + 2), repeats_positions: true),
+    () => run(slot: 0, repeats_positions: false),
+    () => run(slot: 1, repeats_positions: true),
   )
 }
 
-fn run(program: Str, port: net.Port, repeats_positions: Bool) {
-  control = net.Port(port + 1)
-  gateway = start_gateway(program, port, control)
-  _ = tasks.sleep(4s)  // No character enters sooner.
-  var west = sign_in_zone(control, "west", "0 0 100 100")
-  east = sign_in_zone(control, "east", "100 0 200 100")
-  north = sign_in_zone(control, "north", "0 100 100 200")
-  _players = tasks.map(crowd + walkers, name => sign_in_player(port, name))
+fn run(slot: Size, repeats_positions: Bool) {
+  gateway = start_gateway(slot)
+  wait_out_earlier_leases()
+  var west = gateway.sign_in_zone("west")
+  west.claim_areas(["0 0 100 100"])
+  var east = gateway.sign_in_zone("east")
+  east.claim_areas(["100 0 200 100"], first_id: 1)
+  var north = gateway.sign_in_zone("north")
+  north.claim_areas(["0 100 100 200"], first_id: 2)
+  _players = tasks.map(crowd + walkers, name => gateway.sign_in_player(name))
 
   west_id = west.socket.id()
   while_pinging(
@@ -46,7 +43,7 @@ fn run(program: Str, port: net.Port, repeats_positions: Bool) {
     ),
   )
 
-  stop_gateway(gateway)
+  gateway.stop()
 }
 
 // Reports the crowd, and 3 seconds later the walkers, and returns 5 seconds after that.
@@ -71,7 +68,7 @@ fn place(name: Str) -> Str {
 fn hand_over(edit west: Peer) {
   var tried = Set<Text>(), moved_count = 0, under_way = 0
   while moved_count < walkers.size or tried.size < crowd.size + walkers.size {
-    line = read_text(edit west.connection) catch _ {
+    line = west.read_line() catch _ {
       panic("{moved_count} walkers moved, and {tried.size} characters were frozen")
     }
 

@@ -1,25 +1,20 @@
 // Connections end while their peers are behind in reading, on real sockets.
-import net
-import settings
 import tasks
-import ./harness { put_behind, sign_in_player, sign_in_zone, start_gateway, stop_gateway }
+import ./harness { Gateway, put_behind, start_gateway, wait_out_earlier_leases }
 
 const text: Text = "say ".pad_end(996, 'x') + " END"
 
 fn main() {
-  program = Env.get("PROGRAM") else panic("PROGRAM isn't set")
-  port = settings.port("PORT") else panic("PORT isn't set")
-  _ = tasks.all(() => drop_servers(program, port), () => shut_down(program, net.Port(port + 2)))
+  _ = tasks.all(() => drop_servers(start_gateway(slot: 0)), () => shut_down(start_gateway(slot: 1)))
 }
 
-fn drop_servers(program: Str, port: net.Port) {
-  control = net.Port(port + 1)
-  gateway = start_gateway(program, port, control)
-  _ = tasks.sleep(4s)  // No character enters sooner.
+fn drop_servers(gateway: Gateway) {
+  wait_out_earlier_leases()
 
   for round in 0..=20 {
-    var west = sign_in_zone(control, "west", "0 0 100 100")
-    players = tasks.map_index(100, number => sign_in_player(port, "p{round}-{number}"))
+    var west = gateway.sign_in_zone("west")
+    if round == 0 { west.claim_areas(["0 0 100 100"]) }
+    players = tasks.map_index(100, number => gateway.sign_in_player("p{round}-{number}"))
     for player in players { player.socket.add("{text}\n".repeat(30)) }
     socket = west.socket.id()
     (lines, _) = tasks.all(
@@ -41,15 +36,14 @@ fn drop_servers(program: Str, port: net.Port) {
     }
   }
 
-  stop_gateway(gateway)
+  gateway.stop()
 }
 
-fn shut_down(program: Str, port: net.Port) {
-  control = net.Port(port + 1)
-  gateway = start_gateway(program, port, control)
-  _ = tasks.sleep(4s)
-  west = sign_in_zone(control, "west", "0 0 100 100")
-  var ann = sign_in_player(port, "ann"), bob = sign_in_player(port, "bob")
+fn shut_down(gateway: Gateway) {
+  wait_out_earlier_leases()
+  var west = gateway.sign_in_zone("west")
+  west.claim_areas(["0 0 100 100"])
+  var ann = gateway.sign_in_player("ann"), bob = gateway.sign_in_player("bob")
   put_behind(west, "ann", text)
   west.socket.add("tell bob {text}\n")
   bob.expect_line("event {text}")
@@ -59,7 +53,7 @@ fn shut_down(program: Str, port: net.Port) {
       _ = tasks.sleep(50ms)
       ann.last_whole_lines()
     },
-    () => stop_gateway(gateway),
+    () => gateway.stop(),
   )
 
   for line in lines {

@@ -1,29 +1,23 @@
 // Sessions end while their players have events unread. This takes real sockets, since a simulated
 // peer can't shut down just its sending side.
-import net
-import settings
 import tasks
-import ./harness {
-  Peer, put_behind, read_text, sign_in_player, sign_in_zone, start_gateway, stop_gateway,
-}
+import ./harness { Gateway, Peer, put_behind, start_gateway, wait_out_earlier_leases }
 
 const event: Text = "x".repeat(1000)
 
 fn main() {
-  program = Env.get("PROGRAM") else panic("PROGRAM isn't set")
-  port = settings.port("PORT") else panic("PORT isn't set")
-  control = net.Port(port + 1)
-  gateway = start_gateway(program, port, control)
-  _ = tasks.sleep(4s)  // No character enters sooner.
+  gateway = start_gateway()
+  wait_out_earlier_leases()
 
-  var west = sign_in_zone(control, "west", "0 0 100 100")
-  hang_up(edit west, port)
-  fall_too_far_behind(edit west, port)
-  stop_gateway(gateway)
+  var west = gateway.sign_in_zone("west")
+  west.claim_areas(["0 0 100 100"])
+  hang_up(edit west, gateway)
+  fall_too_far_behind(edit west, gateway)
+  gateway.stop()
 }
 
-fn hang_up(edit west: Peer, port: net.Port) {
-  ann = enter(edit west, port, "ann")
+fn hang_up(edit west: Peer, gateway: Gateway) {
+  ann = enter(edit west, gateway, "ann")
   put_behind(west, "ann", event)
   expect_nothing_more(edit west)
   ann.socket.add("last\n")
@@ -31,7 +25,7 @@ fn hang_up(edit west: Peer, port: net.Port) {
   west.expect_line("command ann 1 last")
   put_away(edit west, "ann")
 
-  again = enter(edit west, port, "ann")
+  again = enter(edit west, gateway, "ann")
   again.socket.add("hi\n")
   west.expect_line("command ann 1 hi")
   Net.close(ann.socket)
@@ -42,22 +36,22 @@ fn hang_up(edit west: Peer, port: net.Port) {
   put_away(edit west, "ann")
 }
 
-fn fall_too_far_behind(edit west: Peer, port: net.Port) {
-  _ann = enter(edit west, port, "ann")
-  bob = enter(edit west, port, "bob")
+fn fall_too_far_behind(edit west: Peer, gateway: Gateway) {
+  _ann = enter(edit west, gateway, "ann")
+  bob = enter(edit west, gateway, "bob")
   for _ in 0..4 { put_behind(west, "ann", event) }
   put_away(edit west, "ann")
   if Net.peek(bob.socket) is not :quiet { panic("bob was sent something") }
 }
 
-fn enter(edit west: Peer, port: net.Port, name: Str) -> Peer {
-  player = sign_in_player(port, name)
+fn enter(edit west: Peer, gateway: Gateway, name: Str) -> Peer {
+  player = gateway.sign_in_player(name)
   west.expect_line("enter {name} 0 0")
   player
 }
 
 fn put_away(edit west: Peer, name: Str) {
-  line = tasks.limit_waits(1s, () => read_text(edit west.connection)) catch _ {
+  line = tasks.limit_waits(1s, () => west.read_line()) catch _ {
     panic("west got no leave within a second")
   }
 
