@@ -1,6 +1,12 @@
 // How the hub applies one character's rules, and sends the orders and commands that come of them.
 part of hub
 
+// Commands are held while their server's window is full or it's this many bytes behind, and a
+// player's connection isn't read while this many are held. So a flood slows its sender, and nothing
+// has to be dropped.
+const busy_zone_backlog = 256 << 10
+const max_held_commands = 64
+
 // What a character's next step is for.
 type Cause =
   | report(server: Str, report: read Report)
@@ -18,6 +24,15 @@ fn Hub.advance(edit self, name: Str, now: MonotonicTime) {
   @deliver(name)
   @take_step(name, :check, now)
   if @characters.has(name) { @deliver(name) }
+}
+
+fn Hub.advance_each(edit self, names: [Text], now: MonotonicTime) {
+  claim every name: Text { @respects_lease(name, old self, now) }
+  claim every server: Text {
+    every name: Text { @owns(server, name) or not (old self).owns(server, name) }
+  }
+
+  for name in names { @advance(name, now) }
 }
 
 // Every change of a character's phase is made here, along with its bookkeeping and its orders.
