@@ -112,30 +112,3 @@ fn Hub.merge(edit self, area: Size, other: Size) -> Text {
   @announce_transfer(area, vacated: other, holder)
   "ok"
 }
-
-fn Hub.drain(edit self, server: Str, to: Str) -> Text {
-  areas = @atlas.edit_value(atlas => atlas.drain(server, to)) catch refusal {
-    return "error {refusal.words}"
-  }
-
-  for area in areas { @announce_transfer(area, vacated: area, holder: server) }
-  "ok"
-}
-
-fn Hub.undrain(edit self, server: Str) -> Text {
-  if @zones.get(server) is some(zone) and zone.is_let_go { return "error not draining" }
-  @atlas.edit_value(atlas => atlas.undrain(server)) catch refusal { return "error {refusal.words}" }
-
-  "ok"
-}
-
-// Ground that `holder` had as the area `vacated` now belongs to `area`.
-fn Hub.announce_transfer(edit self, area: Size, vacated: Size, holder: Str) {
-  @has_map_changed = true
-  @announce_area(area)
-  @tell_zone(holder, "vacate {vacated}")
-}
-
-fn Hub.tell_watchers(edit self, news: Str) {
-  for link in @watchers { @mailroom.post(link, news) }
-}

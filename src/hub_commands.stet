@@ -1,0 +1,115 @@
+// How held commands reach their servers, in turns if they can't all go at once.
+part of hub
+
+// Commands are held while their server's window is full or it's this many bytes behind, and a
+// player's connection isn't read while this many are held. So a flood slows its sender, and nothing
+// has to be dropped.
+const busy_zone_backlog = 256 << 10
+const max_held_commands = 64
+
+fn Hub.deliver(edit self, name: Str) {
+  spec was = (old @characters).at(name)
+  claim @changes_only(name, old self) and @turns_to_connected(name, old self)
+  claim @keeps_others_in_line(name, old self)
+
+  claim not @is_holding_needlessly(name)
+  claim if was.phase is :running(server) and @is_holding(name) {
+    (old self).may_hold_commands_for(server)
+  }
+
+  claim was.phase is :running(_) or @characters.get(name) == was
+
+  // The held commands go to the server that's running the character, in order and numbered on from
+  // the last. Just those that went are counted as sent.
+  claim before Hub.tell_zone(_, server, line) {
+    done = Hub.tell_zone.calls.size
+    was.phase == :running(server)
+      and was.commands.held.get(done) is some(command)
+      and line == "command {name} {was.commands.sent_count + done + 1} {command}"
+  }
+
+  claim @characters.get(name) is some(character)
+    and character.is_same_but_for_commands(was)
+    and character.commands.sent_count == was.commands.sent_count + Hub.tell_zone.calls.size
+
+  // Each one is counted against that server's window, if it has one.
+  claim if was.phase is :running(server) {
+    @has_counted(server, Hub.tell_zone.calls.size, old self)
+  }
+
+  held_count = @characters.at(name).commands.held.size
+  if held_count == 0 { return }
+  :running(owner) = copy @characters.at(name).phase else return
+  count = @ask_for_turn(owner, name, held_count)
+  if count == 0 { return }
+  delivery = @characters.at_to_edit(name).deliver(count) else return
+  for index, command in delivery.batch.commands {
+    @tell_zone(delivery.server, "command {name} {delivery.batch.first_number + index} {command}")
+  }
+
+  was_full = held_count >= max_held_commands
+  if was_full and @characters.at(name).player is some(link) { @mailroom.wake_reader(link) }
+}
+
+// Returns how many of a character's held commands are to be sent now, and gets it in line for the
+// rest. If the server has a window, they're counted against it.
+fn Hub.ask_for_turn(edit self, server: Str, name: Str, held_count: Size) -> Size {
+  claim @keeps_others_in_line(name, old self) and @has_counted(server, result, old self)
+  claim result <= held_count
+  claim result == held_count
+    or (@is_in_line(server, name) and (old self).may_hold_commands_for(server))
+
+  var count = if @is_behind(@zones.at(server)) { 0 } else { held_count }
+  edit zone = @zones.at_to_edit(server)
+  if edit zone.window is some(window) {
+    count = min(count, zone.turns.allowance(name, window.room()))
+    window.count_sent(count)
+  }
+
+  if count > 0 { zone.turns.forget(name) }
+  if count < held_count { zone.turns.wait_for_turn(name) }
+  count
+}
+
+fn Hub.is_behind(self, zone: Zone) -> Bool { @mailroom.backlog(zone.link) >= busy_zone_backlog }
+
+// Returns the character whose turn it is, if this server can be sent a command.
+fn Hub.next_turn(self, server: Str) -> Text? {
+  zone = @zones.at(server)
+  if zone.window?.room() == 0 or @is_behind(zone) { none } else { zone.turns.first() }
+}
+
+// Shares out the room in a server's window and its mail.
+fn Hub.give_turns(edit self, server: Str, now: MonotonicTime) {
+  claim before Hub.take_step(_, _, cause, time) { cause is :check and time == now }
+  claim @next_turn(server) is none
+  claim every name: Text {
+    @is_unchanged(name, old self) or (old self).holds_for(server, name)
+  }
+
+  while @next_turn(server) is some(name) {
+    invariant every other: Text {
+      @is_unchanged(other, old self) or (old self).holds_for(server, other)
+    }
+
+    if @characters.at(name).phase == :running(server) {
+      if @characters.at(name).commands.held.is_empty() { panic("it's in line with no command") }
+      @deliver(name)
+
+      // If its player has gone, `leave` follows the last command.
+      if @characters.at(name).commands.held.is_empty() { @take_step(name, :check, now) }
+    } else {
+      @zones.at_to_edit(server).turns.skip(name)
+    }
+  }
+}
+
+fn Hub.is_in_line(self, server: Str, name: Str) -> Bool {
+  @zones.get(server) is some(zone) and zone.turns.is_waiting(name)
+}
+
+fn Hub.leave_line(edit self, server: Str, name: Str) {
+  claim @keeps_others_in_line(name, old self)
+
+  @zones.at_to_edit(server).turns.forget(name)
+}
