@@ -72,14 +72,14 @@ pub type Character {
   pub readonly position: Point,
   // It's frozen so that a step takes no longer when many commands are held.
   pub readonly commands: Frozen<CommandQueue> = Frozen.of(CommandQueue()),
-  pub readonly is_held_back: Bool = false,  // It's due a handover, and is waiting for its turn.
+  pub readonly awaits_handover_turn: Bool = false,  // It's due one, and plays on meanwhile.
   motion: Motion = Motion(),
   warning: Warning? = none,
   retry_at: MonotonicTime? = none,
 }
   claim if @phase is :freezing(handover) | :offered(handover, _) { handover.from != handover.to }
   claim if @warning is some(warning) { @phase is :running(owner) and owner != warning.server }
-  claim if @is_held_back { @phase is :running(_) and @retry_at is none }
+  claim if @awaits_handover_turn { @phase is :running(_) and @retry_at is none }
   claim every method except [hold, deliver] { @commands == old @commands }
 
 pub fn Character.new(position: Point, not_before: MonotonicTime) -> Character {
@@ -99,7 +99,7 @@ pub fn Character.owner(self) -> Text? {
 
 // Returns the server in whose line the character is waiting for a handover, if any.
 pub fn Character.held_back_by(self) -> Text? {
-  if @is_held_back and @phase is :running(owner) { owner } else { none }
+  if @awaits_handover_turn and @phase is :running(owner) { owner } else { none }
 }
 
 pub fn Character.handover(self) -> Handover? {
@@ -277,7 +277,7 @@ pub fn Character.lose(
   if @owner() != server { return [] }
   withdrawals = @unwarn()
   @retry_at = none
-  @is_held_back = false
+  @awaits_handover_turn = false
 
   // An owner that has frozen the character can't still be running it, and its state is up to date.
   @phase = match @phase {
@@ -368,7 +368,7 @@ pub fn Character.advance(edit self, around: Surroundings) -> List<Order> {
   }
 
   // A handover never begins within the margin, and does begin past it unless it has to wait.
-  claim if @is_held_back { around.handover_id is none and @phase == old @phase }
+  claim if @awaits_handover_turn { around.handover_id is none and @phase == old @phase }
   claim if @handover() is not none and (old self).handover() is none { old @phase is :running(_) }
   claim if old @phase is :running(owner) {
     if @handover() is some(handover) {
@@ -378,7 +378,7 @@ pub fn Character.advance(edit self, around: Surroundings) -> List<Order> {
     } else {
       around.atlas.next_owner(owner, @position, around.rules.margin) is none
         or is_left_standing(old self)
-        or @is_held_back
+        or @awaits_handover_turn
         or (@retry_at is some(time) and around.now < time)
     }
   }
@@ -388,7 +388,7 @@ pub fn Character.advance(edit self, around: Surroundings) -> List<Order> {
     @phase == if around.now < handover.deadline { old @phase } else { :running(handover.from) }
   }
 
-  @is_held_back = false
+  @awaits_handover_turn = false
   match copy @phase {
     :unowned(not_before, state) => if around.now >= not_before {
       @find_owner(state, around)
@@ -427,7 +427,7 @@ fn Character.find_owner(edit self, state: Text?, around: Surroundings) -> List<O
 }
 
 fn Character.leave(edit self, owner: Str, now: MonotonicTime) -> List<Order> {
-  proved require not @is_held_back
+  proved require not @awaits_handover_turn
 
   withdrawals = @unwarn()
   @phase = :leaving(owner, now)
@@ -436,13 +436,13 @@ fn Character.leave(edit self, owner: Str, now: MonotonicTime) -> List<Order> {
 
 // Starts a handover if the character has gone far enough, or warns the next server if it soon will.
 fn Character.follow(edit self, owner: Str, around: Surroundings) -> List<Order> {
-  proved require @phase == :running(owner) and not @is_held_back
+  proved require @phase == :running(owner) and not @awaits_handover_turn
 
   if @retry_at is some(time) and around.now < time { return [] }
   @retry_at = none
   to = @next_owner(owner, around) else return @look_ahead(owner, around)
   id = around.handover_id else {
-    @is_held_back = true
+    @awaits_handover_turn = true
     return @warn(to, around.now)
   }
 

@@ -18,7 +18,7 @@ import ./character { Character, Order, Report, Rules, Surroundings, lease_wait }
 import ./geometry { Axis, Coordinate, Point, Rectangle }
 import ./mailroom { Link, Mail, Mailroom, Task }
 import ./protocol { OperatorRequest, ZoneMessage }
-import ./turns { Turns }
+import ./command_turns { CommandTurns }
 import ./window { Window, WindowSize }
 
 pub data Settings { spawn: Point, rules: Rules }
@@ -26,7 +26,7 @@ pub data Settings { spawn: Point, rules: Rules }
 data Zone {
   link: Link,
   window: Window?,
-  turns: Turns = Turns(),     // for commands, while its window is full or it's behind in reading
+  command_turns: CommandTurns = CommandTurns(),
   renewed_at: MonotonicTime,  // when its sign-in or its latest ping was heard
   is_let_go: Bool = false,    // It has been sent `bye drained`, and its connection is about to end.
   outgoing_handovers: Size = 0,
@@ -35,7 +35,7 @@ data Zone {
 }
 
 fn Zone.visit_tables(edit self, edit visitor: Visitor) {
-  @turns.visit_tables(edit visitor)
+  @command_turns.visit_tables(edit visitor)
   @handover_line.visit(edit visitor)
 }
 

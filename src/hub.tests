@@ -179,7 +179,7 @@ test "a tick doesn't look at characters that are waiting for their turn" {
   var hub = crowded_west(2, now, window_size: 1)
   for name in ["0", "1"] { hub.command(name, "hit", 3, now) }
   hub.disconnect_player("1", hub.characters.at("1").player else panic("there's no player"), now)
-  for name in ["0", "1"] { expect hub.only_awaits_turn(name, now + 1h) }
+  for name in ["0", "1"] { expect hub.only_awaits_command_turn(name, now + 1h) }
 }
 
 test "a server that has been let go can't be undrained or given ground before it has gone" {

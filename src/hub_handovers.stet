@@ -33,29 +33,31 @@ fn update_handover_lines(edit zones: Table<Text, Zone>, name: Str, before: Text?
 }
 
 // Returns the character that has been held back longest, if this server may now hand it over.
-fn Hub.next_to_depart(self, server: Str) -> Text? {
+fn Hub.next_handover_turn(self, server: Str) -> Text? {
   zone = @zones.at(server)
   if zone.outgoing_handovers < max_handovers_per_zone { zone.handover_line.first() } else { none }
 }
 
 // Each character leaves the line at its turn, even if it's no longer due a handover.
-fn Hub.begin_waiting_handovers(edit self, server: Str, now: MonotonicTime) {
+fn Hub.give_handover_turns(edit self, server: Str, now: MonotonicTime) {
   claim before Hub.take_step(_, _, cause, time) { cause is :check and time == now }
-  claim @next_to_depart(server) is none
-  claim @changes_only_held_back(old self) and @holds_no_more_needlessly(old self)
+  claim @next_handover_turn(server) is none
+  claim @changes_only_those_awaiting_handovers(old self)
+    and @holds_no_more_commands_needlessly(old self)
 
-  while @next_to_depart(server) is some(name) {
+  while @next_handover_turn(server) is some(name) {
     if @characters.at(name).held_back_by() != server { panic("it's in line, and isn't held back") }
     @advance(name, now)
   }
 }
 
 // A handover that has timed out, or lost its next server, has left a place free.
-fn Hub.begin_overdue_handovers(edit self, now: MonotonicTime) {
+fn Hub.give_overdue_handover_turns(edit self, now: MonotonicTime) {
   claim before Hub.take_step(_, _, cause, time) { cause is :check and time == now }
-  claim @changes_only_held_back(old self) and @holds_no_more_needlessly(old self)
+  claim @changes_only_those_awaiting_handovers(old self)
+    and @holds_no_more_commands_needlessly(old self)
 
-  for server in @zones.keys_where((server, _) => @next_to_depart(server) is not none) {
-    @begin_waiting_handovers(server, now)
+  for server in @zones.keys_where((server, _) => @next_handover_turn(server) is not none) {
+    @give_handover_turns(server, now)
   }
 }

@@ -53,14 +53,15 @@ pub fn Hub.collect_mail(edit self, link: Link, now: MonotonicTime) -> Mail {
     @leaves_players_alone(old self)
   }
 
-  // Nobody is left in line, unless the server is behind again or its window is full.
+  // Nobody is left awaiting a command turn, unless the server is behind again or its window is
+  // full.
   claim every server: Text {
     if @speaks_for(server, link) and not result.is_last { not @is_left_idle(server) }
   }
 
   mail = @mailroom.collect(link)
   if @mailroom.server(link) is some(server) and @speaks_for(server, link) and not mail.is_last {
-    @give_turns(server, now)
+    @give_command_turns(server, now)
   }
 
   mail

@@ -12,10 +12,14 @@ spec fn Hub.changes_only(self, name: Str, since: Hub) -> Bool {
   }
 }
 
-spec fn Hub.is_held_back(self, name: Str) -> Bool { @characters.get(name)?.is_held_back == true }
+spec fn Hub.awaits_handover_turn(self, name: Str) -> Bool {
+  @characters.get(name)?.awaits_handover_turn == true
+}
 
-spec fn Hub.changes_only_held_back(self, since: Hub) -> Bool {
-  every name: Text { @is_unchanged(name, since) or since.is_held_back(name) }
+spec fn Hub.changes_only_those_awaiting_handovers(self, since: Hub) -> Bool {
+  every name: Text {
+    @is_unchanged(name, since) or since.awaits_handover_turn(name)
+  }
 }
 
 spec fn Zone.has_first_in_line_other_than(self, name: Str) -> Bool {
@@ -27,20 +31,21 @@ spec fn Hub.is_unchanged(self, name: Str, since: Hub) -> Bool {
 }
 
 // A server is running the character, which has commands held.
-spec fn Hub.is_holding(self, name: Str) -> Bool {
+spec fn Hub.has_held_commands(self, name: Str) -> Bool {
   @characters.get(name) is some(character)
     and character.phase is :running(_)
     and not character.commands.held.is_empty()
 }
 
-spec fn Hub.holds_for(self, server: Str, name: Str) -> Bool {
-  @is_holding(name) and @owns(server, name)
+spec fn Hub.holds_commands_for(self, server: Str, name: Str) -> Bool {
+  @has_held_commands(name) and @owns(server, name)
 }
 
-spec fn Hub.keeps_others_in_line(self, name: Str, since: Hub) -> Bool {
+spec fn Hub.keeps_other_command_turns(self, name: Str, since: Hub) -> Bool {
   every server: Text {
     every other: Text {
-      other == name or @is_in_line(server, other) == since.is_in_line(server, other)
+      other == name
+        or @awaits_command_turn(server, other) == since.awaits_command_turn(server, other)
     }
   }
 }
@@ -128,12 +133,14 @@ spec fn Hub.is_needed(self, server: Str) -> Bool {
   any name: Text { @depends_on(name, server) }
 }
 
-// The characters, their places in line and the map are as they were.
+// The characters, their command turns and the map are as they were.
 spec fn Hub.keeps_characters_and_map(self, since: Hub) -> Bool {
   identical(@characters, since.characters)
     and identical(@atlas, since.atlas)
     and every server: Text {
-      every name: Text { @is_in_line(server, name) == since.is_in_line(server, name) }
+      every name: Text {
+        @awaits_command_turn(server, name) == since.awaits_command_turn(server, name)
+      }
     }
 }
 
@@ -210,12 +217,12 @@ spec fn Hub.is_surrounded_by(self, around: Surroundings, now: MonotonicTime) -> 
   identical(around.atlas, @atlas) and around.rules == @settings.rules and around.now == now
 }
 
-// A server is running the character, and yet commands are held, and aren't in line for it.
-spec fn Hub.is_holding_needlessly(self, name: Str) -> Bool {
+// A server is running the character, and yet it has commands held and awaits no turn for them.
+spec fn Hub.holds_commands_needlessly(self, name: Str) -> Bool {
   @characters.get(name) is some(character)
     and not character.commands.held.is_empty()
     and character.phase is :running(owner)
-    and not @is_in_line(owner, name)
+    and not @awaits_command_turn(owner, name)
 }
 
 spec fn Hub.may_hold_commands_for(self, server: Str) -> Bool {
@@ -223,16 +230,16 @@ spec fn Hub.may_hold_commands_for(self, server: Str) -> Bool {
     and (zone.window is not none or @mailroom.is_behind(zone.link, 256 << 10))
 }
 
-spec fn Hub.holds_no_more_needlessly(self, since: Hub) -> Bool {
+spec fn Hub.holds_no_more_commands_needlessly(self, since: Hub) -> Bool {
   every name: Text {
-    not @is_holding_needlessly(name) or since.is_holding_needlessly(name)
+    not @holds_commands_needlessly(name) or since.holds_commands_needlessly(name)
   }
 }
 
-// A character is in line for the server, which is keeping up with its mail and has room for more.
+// A character awaits a command turn at the server, which is keeping up and has room for more.
 spec fn Hub.is_left_idle(self, server: Str) -> Bool {
   @zones.get(server) is some(zone)
-    and zone.turns.first() is not none
+    and zone.command_turns.first() is not none
     and not @mailroom.is_behind(zone.link, 256 << 10)
     and zone.window?.room() != 0
 }
@@ -244,7 +251,7 @@ spec fn Hub.has_taken_due_step(self, name: Str, since: Hub, now: MonotonicTime) 
   phase = @characters.get(name)?.phase
   if since.characters.get(name) is some(before) {
     is_wanted = before.player is not none or not before.commands.held.is_empty()
-    (before.phase is :running(_) or not @is_held_back(name)) and match before.phase {
+    (before.phase is :running(_) or not @awaits_handover_turn(name)) and match before.phase {
       :freezing(handover) | :offered(handover, _) =>
         now < handover.deadline or phase == :running(handover.from)
       :unowned(_, state) => if before.is_due_an_owner(now) {
@@ -261,7 +268,7 @@ spec fn Hub.has_taken_due_step(self, name: Str, since: Hub, now: MonotonicTime) 
 }
 
 spec fn Hub.has_attended_to(self, name: Str, since: Hub, now: MonotonicTime) -> Bool {
-  @has_taken_due_step(name, since, now) and not @is_holding_needlessly(name)
+  @has_taken_due_step(name, since, now) and not @holds_commands_needlessly(name)
 }
 
 // An unowned character is neither given an owner nor forgotten until any lease on it has run out.

@@ -13,7 +13,7 @@ fn Hub.advance(edit self, name: Str, now: MonotonicTime) {
   claim @has_attended_to(name, old self, now) and @respects_lease(name, old self, now)
   claim every server: Text { @owns(server, name) or not (old self).owns(server, name) }
   claim @changes_only(name, old self) and @turns_to_connected(name, old self)
-  claim @keeps_others_in_line(name, old self)
+  claim @keeps_other_command_turns(name, old self)
 
   @deliver(name)
   @take_step(name, :check, now)
@@ -32,7 +32,7 @@ fn Hub.advance_each(edit self, names: [Text], now: MonotonicTime) {
 // Every change of a character's phase is made here, along with its bookkeeping and its orders.
 fn Hub.take_step(edit self, name: Str, cause: Cause, now: MonotonicTime) {
   claim @changes_only(name, old self) and @turns_to_connected(name, old self)
-  claim @keeps_others_in_line(name, old self)
+  claim @keeps_other_command_turns(name, old self)
   claim if cause is :loss(server, renewed_at) {
     not @involves(name, server) and @has_parted(name, server, renewed_at, old self)
   }
@@ -108,7 +108,7 @@ fn Hub.take_step(edit self, name: Str, cause: Cause, now: MonotonicTime) {
 
   update_handover_lines(edit @zones, name, was_held_back_by, held_back_by)
   if is_gone { @characters.remove(name) }
-  if has_moved and earlier is some(ended) { @leave_line(ended.from, name) }
+  if has_moved and earlier is some(ended) { @forget_command_turn(ended.from, name) }
   @send_orders(name, orders)
 }
 

@@ -9,7 +9,7 @@ pub fn Hub.tick(edit self, now: MonotonicTime) {
   claim every server: Text { not @is_kept_needlessly(server) }
 
   @review(now)
-  @begin_overdue_handovers(now)
+  @give_overdue_handover_turns(now)
   @let_drained_servers_go()
 }
 
@@ -28,7 +28,7 @@ fn Hub.review(edit self, now: MonotonicTime) {
       }
     }
 
-    if review_all or not @only_awaits_turn(name, now) { @advance(name, now) }
+    if review_all or not @only_awaits_command_turn(name, now) { @advance(name, now) }
   }
 }
 
@@ -47,9 +47,9 @@ fn Hub.names_to_review(self, review_all: Bool, now: MonotonicTime) -> List<Text>
 }
 
 // Whether the character is in line to send its commands, and has nothing else due.
-fn Hub.only_awaits_turn(self, name: Str, now: MonotonicTime) -> Bool {
+fn Hub.only_awaits_command_turn(self, name: Str, now: MonotonicTime) -> Bool {
   character = @characters.at(name)
   character.phase is :running(owner)
-    and @is_in_line(owner, name)
+    and @awaits_command_turn(owner, name)
     and not character.needs_attention(now, awaits_turn: true)
 }

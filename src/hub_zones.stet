@@ -204,11 +204,11 @@ pub fn Hub.hear_zone(
 
   claim if message is :report(name, _) {
     every other: Text {
-      other == name or @is_unchanged(other, old self) or (old self).is_held_back(other)
+      other == name or @is_unchanged(other, old self) or (old self).awaits_handover_turn(other)
     }
   } else if message is :done(_) {
     every name: Text {
-      @is_unchanged(name, old self) or (old self).holds_for(server, name)
+      @is_unchanged(name, old self) or (old self).holds_commands_for(server, name)
     }
   } else {
     identical(@characters, old @characters)
@@ -260,7 +260,7 @@ pub fn Hub.hear_zone(
       handover = @characters.at(name).handover()
       @take_step(name, :report(server, report), now)
       @advance(name, now)
-      if handover is some(earlier) { @begin_waiting_handovers(earlier.from, now) }
+      if handover is some(earlier) { @give_handover_turns(earlier.from, now) }
     }
     :tell(name, event) => if @characters.get(name)?.owner() == server {
       @tell_player(name, "event {event}")
@@ -273,7 +273,7 @@ pub fn Hub.hear_zone(
 fn Hub.hear_done(edit self, server: Str, count: Int, now: MonotonicTime) -> Bool {
   edit window = @zones.at_to_edit(server).window else return false
   if not window.hear_done(count) { return false }
-  @give_turns(server, now)
+  @give_command_turns(server, now)
   true
 }
 

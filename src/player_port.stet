@@ -80,13 +80,14 @@ fn take_commands(edit connection: listener.Connection, name: Str, link: Link) {
   while inbox.next_line(edit connection, hub => hub.intake(name, link)) is some(line) {
     command =
       protocol.printable_text(line) else return gateway.change((hub, _) => hub.reject_line(link))
-    if not wait_for_turn(name, link) { return }
+    if not keep_to_pace(name, link) { return }
     gateway.change((hub, now) => hub.hear_player(name, link, command, now))
   }
 }
 
-// Returns false if the connection is replaced first, which then leaves the turn to the new one.
-fn wait_for_turn(name: Str, link: Link) -> Bool {
+// Waits until the player's pace allows another command. Returns false if the connection is replaced
+// first, which leaves that allowance to the new one.
+fn keep_to_pace(name: Str, link: Link) -> Bool {
   while not rate.spend(pace, name, 1) {
     if tasks.sleep(pace.per / pace.n) is not :woke { fail listener.EndReason.draining }
     if shared_state.read(Gateway, hub => hub.intake(name, link)) is :closed { return false }
