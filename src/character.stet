@@ -5,6 +5,7 @@ part character_specs
 import ./atlas { Atlas }
 import ./command_queue { Batch, CommandQueue }
 import ./geometry { Distance, Point }
+import ./handover_turns { HandoverTurn }
 import ./mailroom { Link }
 import ./motion { Motion }
 
@@ -97,9 +98,16 @@ pub fn Character.owner(self) -> Text? {
   }
 }
 
-// Returns the server in whose line the character is waiting for a handover, if any.
-pub fn Character.held_back_by(self) -> Text? {
-  if @awaits_handover_turn and @phase is :running(owner) { owner } else { none }
+// Returns none unless the character is being handed over, or is waiting to be.
+pub fn Character.handover_turn(self) -> HandoverTurn? {
+  match @phase {
+    :running(owner) if @awaits_handover_turn => HandoverTurn { server: owner, stage: :waiting }
+    :freezing(handover) | :offered(handover, _) => HandoverTurn {
+      server: handover.from,
+      stage: :under_way,
+    }
+    else => none
+  }
 }
 
 pub fn Character.handover(self) -> Handover? {

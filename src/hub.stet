@@ -12,10 +12,11 @@ part hub_steps
 part hub_tick
 part hub_zones
 
-import shared_state { KeyQueue, Table, Visitor }
+import shared_state { Table, Visitor }
 import ./atlas { Atlas }
 import ./character { Character, Order, Report, Rules, Surroundings, lease_wait }
 import ./geometry { Axis, Coordinate, Point, Rectangle }
+import ./handover_turns { HandoverTurn, HandoverTurns }
 import ./mailroom { Link, Mail, Mailroom, Task }
 import ./protocol { OperatorRequest, ZoneMessage }
 import ./command_turns { CommandTurns }
@@ -27,16 +28,14 @@ data Zone {
   link: Link,
   window: Window?,
   command_turns: CommandTurns = CommandTurns(),
+  handover_turns: HandoverTurns = HandoverTurns(),
   renewed_at: MonotonicTime,  // when its sign-in or its latest ping was heard
   is_let_go: Bool = false,    // It has been sent `bye drained`, and its connection is about to end.
-  outgoing_handovers: Size = 0,
-  departing: ProofOnly<SpecSet<Text>> = proof_only(SpecSet()),  // the characters that it counts
-  handover_line: KeyQueue<Text> = KeyQueue(),  // the characters that are held back, in turn
 }
 
 fn Zone.visit_tables(edit self, edit visitor: Visitor) {
   @command_turns.visit_tables(edit visitor)
-  @handover_line.visit(edit visitor)
+  @handover_turns.visit_tables(edit visitor)
 }
 
 pub type Hub {
@@ -147,23 +146,24 @@ pub type Hub {
 
   // A server's count of handovers is exact, and within the limit.
   claim every server: Text {
-    if @zones.get(server) is some(zone) {
-      zone.outgoing_handovers == zone.departing.size() and zone.outgoing_handovers <= 64
+    if @zones.get(server)?.handover_turns is some(turns) {
+      turns.under_way_count == turns.under_way.size() and turns.under_way_count <= 64
     }
   }
   claim every server: Text {
     if @zones.get(server) is some(zone) {
       every name: Text {
-        zone.departing.has(name) == is_departing(@characters.get(name), server)
+        zone.handover_turns.under_way.has(name) == is_handed_over_by(@characters.get(name), server)
       }
     }
   }
 
-  // A server's line has just the characters that it's holding back, so none is forgotten.
+  // A server knows of just the characters that await a handover turn there, so none is forgotten.
   claim every server: Text {
     if @zones.get(server) is some(zone) {
       every name: Text {
-        zone.handover_line.has(name) == (@characters.get(name)?.held_back_by() == server)
+        zone.handover_turns.is_waiting(name)
+          == (@awaits_handover_turn(name) and @owns(server, name))
       }
     }
   }

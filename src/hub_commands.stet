@@ -108,8 +108,11 @@ fn Hub.awaits_command_turn(self, server: Str, name: Str) -> Bool {
   @zones.get(server) is some(zone) and zone.command_turns.is_waiting(name)
 }
 
-fn Hub.forget_command_turn(edit self, server: Str, name: Str) {
+// Only a character's owner keeps it a turn for its commands.
+fn Hub.drop_command_turn_if_moved(edit self, server: Str, name: Str) {
   claim @keeps_other_command_turns(name, old self)
 
-  @zones.at_to_edit(server).command_turns.forget(name)
+  if @characters.get(name)?.owner() != server {
+    @zones.at_to_edit(server).command_turns.forget(name)
+  }
 }

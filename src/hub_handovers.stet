@@ -1,44 +1,31 @@
 // How characters take turns to begin their handovers.
 part of hub
 
-// If a whole crowd were frozen at once, its server might answer too late for every one of them.
-const max_handovers_per_zone = 64
-
-fn Zone.may_hand_over(self, name: Str) -> Bool {
-  @outgoing_handovers < max_handovers_per_zone and (@handover_line.first() else name) == name
-}
-
-// A character keeps its place in a server's line for as long as that server holds it back.
-fn update_handover_lines(edit zones: Table<Text, Zone>, name: Str, before: Text?, after: Text?) {
-  proved require before is none or after is none or before == after
-  claim every server: Text { zones.has(server) == (old zones).has(server) }
-  claim every server: Text {
-    if (old zones).get(server) is some(was) and zones.get(server) is some(zone) {
-      identical(zone, Zone { ..was, handover_line: zone.handover_line }) and every other: Text {
-        zone.handover_line.has(other)
-          == if other == name and (before == server) != (after == server) {
-            after == server
-          } else {
-            was.handover_line.has(other)
-          }
-      }
-    }
+// Brings a server's turns up to date with a character's step. This isn't a method, since the hub's
+// claims don't hold until it returns.
+fn update_handover_turns(
+  edit zones: Table<Text, Zone>,
+  name: Str,
+  before: HandoverTurn?,
+  after: HandoverTurn?,
+) {
+  if before == after { return }
+  if before is some(turn) {
+    zones.at_to_edit(turn.server).handover_turns.remove(name, turn.stage)
   }
 
-  match (before, after) {
-    (none, some(server)) => zones.at_to_edit(server).handover_line.push_back(name)
-    (some(server), none) => zones.at_to_edit(server).handover_line.remove(name)
-    else => {}
+  if after is some(turn) {
+    zones.at_to_edit(turn.server).handover_turns.add(name, turn.stage)
   }
 }
 
-// Returns the character that has been held back longest, if this server may now hand it over.
+// Returns the character that has waited longest, if this server may now hand it over.
 fn Hub.next_handover_turn(self, server: Str) -> Text? {
-  zone = @zones.at(server)
-  if zone.outgoing_handovers < max_handovers_per_zone { zone.handover_line.first() } else { none }
+  turns = @zones.at(server).handover_turns
+  if turns.has_room() { turns.first() } else { none }
 }
 
-// Each character leaves the line at its turn, even if it's no longer due a handover.
+// Each character stops waiting at its turn, even if it's no longer due a handover.
 fn Hub.give_handover_turns(edit self, server: Str, now: MonotonicTime) {
   claim before Hub.take_step(_, _, cause, time) { cause is :check and time == now }
   claim @next_handover_turn(server) is none
@@ -46,7 +33,10 @@ fn Hub.give_handover_turns(edit self, server: Str, now: MonotonicTime) {
     and @holds_no_more_commands_needlessly(old self)
 
   while @next_handover_turn(server) is some(name) {
-    if @characters.at(name).held_back_by() != server { panic("it's in line, and isn't held back") }
+    if @characters.at(name).handover_turn() != (HandoverTurn { server, stage: :waiting }) {
+      panic("its turn has come, and it isn't waiting")
+    }
+
     @advance(name, now)
   }
 }

@@ -1,8 +1,7 @@
 // The terms that the claims in hub.stet are written in.
 part of hub
 
-// Whether this server is handing the character over.
-spec fn is_departing(character: read Character?, server: Str) -> Bool {
+spec fn is_handed_over_by(character: read Character?, server: Str) -> Bool {
   character is some(known) and known.handover() is some(handover) and handover.from == server
 }
 
@@ -22,8 +21,8 @@ spec fn Hub.changes_only_those_awaiting_handovers(self, since: Hub) -> Bool {
   }
 }
 
-spec fn Zone.has_first_in_line_other_than(self, name: Str) -> Bool {
-  @handover_line.first() is some(first) and first != name
+spec fn Zone.has_another_first_for_a_handover(self, name: Str) -> Bool {
+  @handover_turns.first() is some(first) and first != name
 }
 
 spec fn Hub.is_unchanged(self, name: Str, since: Hub) -> Bool {

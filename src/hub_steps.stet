@@ -80,35 +80,18 @@ fn Hub.take_step(edit self, name: Str, cause: Cause, now: MonotonicTime) {
 
   around = @surroundings(name, now)
   edit character = @characters.at_to_edit(name)
-  earlier = character.handover()
-  was_held_back_by = character.held_back_by()
+  earlier_turn = character.handover_turn()
   orders = match cause {
     :report(server, report) => character.hear(server, report, around)
     :loss(server, renewed_at) => character.lose(server, renewed_at, now)
     :check => character.advance(around)
   }
 
-  is_gone = character.phase is :gone
-  held_back_by = character.held_back_by()
-  has_moved = earlier is some(handover) and character.owner() == handover.to
-  match (earlier, character.handover()) {
-    (none, some(begun)) => {
-      @next_handover_id += 1
-      edit zone = @zones.at_to_edit(begun.from)
-      zone.outgoing_handovers += 1
-      zone.departing = proof_only(zone.departing.with_key(name))
-    }
-    (some(ended), none) => {
-      edit zone = @zones.at_to_edit(ended.from)
-      zone.outgoing_handovers -= 1
-      zone.departing = proof_only(zone.departing.without(name))
-    }
-    else => {}
-  }
-
-  update_handover_lines(edit @zones, name, was_held_back_by, held_back_by)
-  if is_gone { @characters.remove(name) }
-  if has_moved and earlier is some(ended) { @forget_command_turn(ended.from, name) }
+  turn = character.handover_turn()
+  if character.phase is :gone { @characters.remove(name) }
+  if turn?.stage == :under_way and turn != earlier_turn { @next_handover_id += 1 }
+  update_handover_turns(edit @zones, name, earlier_turn, turn)
+  if earlier_turn is some(earlier) { @drop_command_turn_if_moved(earlier.server, name) }
   @send_orders(name, orders)
 }
 
@@ -116,26 +99,27 @@ fn Hub.surroundings(self, name: Str, now: MonotonicTime) -> Surroundings {
   claim @is_surrounded_by(result, now)
     and (result.handover_id else @next_handover_id) == @next_handover_id
 
-  // A handover has to wait only if its server has 64 under way, or another is first in line.
+  // A handover has to wait only if its server has 64 under way, or it's another's turn.
   claim if result.handover_id is none {
     any server: Text {
       @owns(server, name)
         and @zones.get(server) is some(zone)
-        and (zone.departing.size() == 64 or zone.has_first_in_line_other_than(name))
+        and (zone.handover_turns.under_way.size() == 64
+          or zone.has_another_first_for_a_handover(name))
     }
   }
 
-  // It never goes before the first in line.
+  // It never goes before the one whose turn is first.
   claim every server: Text {
     if @owns(server, name)
         and @zones.get(server) is some(zone)
-        and zone.has_first_in_line_other_than(name) {
+        and zone.has_another_first_for_a_handover(name) {
       result.handover_id is none
     }
   }
 
   must_wait =
-    @characters.at(name).owner() is some(owner) and not @zones.at(owner).may_hand_over(name)
+    @characters.at(name).owner() is some(owner) and not @zones.at(owner).handover_turns.allows(name)
   handover_id = if must_wait { none } else { @next_handover_id }
   Surroundings { atlas: @atlas, rules: @settings.rules, now, handover_id }
 }
