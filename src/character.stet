@@ -300,33 +300,31 @@ pub fn Character.lose(
   }
 }
 
-// Whether `deliver` or `advance` may have something to do, though nothing new has been heard.
-// `awaits_turn` says that its commands are in line for its server.
-pub fn Character.needs_attention(self, now: MonotonicTime, awaits_turn: Bool) -> Bool {
+// Whether `advance` may have something to do, though nothing new has been heard.
+pub fn Character.has_step_due(self, now: MonotonicTime) -> Bool {
   claim if @handover() is some(handover) and now >= handover.deadline { result }
   claim if is_left_standing(self) { result }
-  claim if @phase is :running(_) and not @commands.held.is_empty() and not awaits_turn { result }
   claim if @is_due_an_owner(now) { result }
 
   // A handover that failed is tried again.
   claim if @phase is :running(_) and @retry_at is some(time) and now >= time { result }
 
-  // A character that's simply being played, or is waiting for its turn, costs a tick nothing.
+  // A character that's simply being played, or is waiting for a turn, costs a tick nothing.
   claim if @phase is :running(_) and @retry_at is none and @warning is none {
-    not result or if @commands.held.is_empty() { @player is none } else { not awaits_turn }
+    not result or is_left_standing(self)
   }
 
   match @phase {
     :unowned(not_before, _) => now >= max(not_before, @retry_at else not_before)
-    :running(_) => (if @commands.held.is_empty() { @player is none } else { not awaits_turn })
-      or ((@retry_at else @warning?.until) is some(time) and now >= time)
+    :running(_) =>
+      not @is_wanted() or ((@retry_at else @warning?.until) is some(time) and now >= time)
     :freezing(handover) | :offered(handover, _) => now >= handover.deadline
     :leaving(_, _) | :gone => false
   }
 }
 
 // Takes the step that's due, if any. Call it after each change to the character or the map, and
-// when `needs_attention` says to.
+// when `has_step_due` says to.
 pub fn Character.advance(edit self, around: Surroundings) -> List<Order> {
   claim orders_match(old @phase, @phase, result) and tells_both_sides(old @phase, @phase, result)
   claim @position == old @position and waits_briefly(old self, self, around.now)

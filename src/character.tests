@@ -256,14 +256,14 @@ test "a handover that failed doesn't keep a character waiting beyond its owner's
   var bench = in_either_round()
   expect bench.lose("east") == called_off(:server_lost)
   expect bench.character.lose("west", renewed_at: bench.now - 3s, bench.now) == []
-  expect not bench.character.needs_attention(bench.now + 999ms, awaits_turn: false)
-  expect bench.character.needs_attention(bench.now + 1s, awaits_turn: false)
+  expect not bench.character.has_step_due(bench.now + 999ms)
+  expect bench.character.has_step_due(bench.now + 1s)
 }
 
 test "a character that's waiting for a server isn't looked at on every tick" {
   var bench = running_in_the_west()
   for server in ["west", "east"] { _ = bench.lose(server) }
-  expect bench.character.needs_attention(bench.now + 4s, awaits_turn: false)
+  expect bench.character.has_step_due(bench.now + 4s)
   expect bench.advance(after: 4s) == []
-  expect not bench.character.needs_attention(bench.now + 50ms, awaits_turn: false)
+  expect not bench.character.has_step_due(bench.now + 50ms)
 }

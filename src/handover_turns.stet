@@ -15,6 +15,35 @@ pub type HandoverTurns {
   pub readonly under_way: ProofOnly<SpecSet<Text>> = proof_only(SpecSet()),  // those it counts
 }
 
+pub spec fn stage_at(server: Str, turn: HandoverTurn?) -> Stage? {
+  if turn is some(known) and known.server == server { known.stage } else { none }
+}
+
+// This character has left the one stage and joined the other, and nobody else has moved.
+pub spec fn HandoverTurns.has_moved(
+  self,
+  name: Str,
+  from: Stage?,
+  to: Stage?,
+  since: HandoverTurns,
+) -> Bool {
+  (if from == to or (from != :under_way and to != :under_way) {
+    @under_way_count == since.under_way_count and @under_way == since.under_way
+  } else if to == :under_way {
+    @under_way_count == since.under_way_count + 1 and @under_way == since.under_way.with_key(name)
+  } else {
+    @under_way_count == since.under_way_count - 1 and @under_way == since.under_way.without(name)
+  })
+    and every other: Text {
+      @is_waiting(other)
+        == if other == name and (from == :waiting) != (to == :waiting) {
+          to == :waiting
+        } else {
+          since.is_waiting(other)
+        }
+    }
+}
+
 pub fn HandoverTurns.new() -> HandoverTurns { HandoverTurns {} }
 
 pub fn HandoverTurns.visit_tables(edit self, edit visitor: Visitor) { @waiting.visit(edit visitor) }
@@ -31,6 +60,8 @@ pub fn HandoverTurns.allows(self, name: Str) -> Bool {
 }
 
 pub fn HandoverTurns.add(edit self, name: Str, stage: Stage) {
+  claim @has_moved(name, none, stage, old self)
+
   match stage {
     :under_way => {
       @under_way_count += 1
@@ -41,6 +72,8 @@ pub fn HandoverTurns.add(edit self, name: Str, stage: Stage) {
 }
 
 pub fn HandoverTurns.remove(edit self, name: Str, stage: Stage) {
+  claim @has_moved(name, stage, none, old self)
+
   match stage {
     :under_way => {
       @under_way_count -= 1

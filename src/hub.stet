@@ -16,7 +16,7 @@ import shared_state { Table, Visitor }
 import ./atlas { Atlas }
 import ./character { Character, Order, Report, Rules, Surroundings, lease_wait }
 import ./geometry { Axis, Coordinate, Point, Rectangle }
-import ./handover_turns { HandoverTurn, HandoverTurns }
+import ./handover_turns { HandoverTurn, HandoverTurns, stage_at }
 import ./mailroom { Link, Mail, Mailroom, Task }
 import ./protocol { OperatorRequest, ZoneMessage }
 import ./command_turns { CommandTurns }

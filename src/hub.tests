@@ -21,6 +21,17 @@ fn Hub.collect(edit self, server: Str) -> List<Text> {
   @collect_mail(@zones.at(server).link, Clock.monotonic()).text.lines().map(line => "{line}")
 }
 
+fn Hub.command(edit self, name: Str, command: Str, count: Size, now: MonotonicTime) {
+  link = @characters.at(name).player else panic("there's no player")
+  for _ in 0..count { @hear_player(name, link, command, now) }
+}
+
+// Returns what west gets after it has sent this.
+fn Hub.ask_west(edit self, message: ZoneMessage, now: MonotonicTime) -> List<Text> {
+  expect @hear("west", message, now)
+  @collect("west")
+}
+
 test "a crowd is handed over a few at a time, until all have moved" {
   now = Clock.monotonic()
   var hub = crowded_west(150, now), rounds = List<Int>()
@@ -76,17 +87,6 @@ test "commands wait for a server that's behind, and then their player has to" {
 
   expect hub.collect("west").size == count - 64
   expect hub.collect("west").size == 64 and hub.has_room_for("0")
-}
-
-fn Hub.command(edit self, name: Str, command: Str, count: Size, now: MonotonicTime) {
-  link = @characters.at(name).player else panic("there's no player")
-  for _ in 0..count { @hear_player(name, link, command, now) }
-}
-
-// Returns what west gets after it has sent this.
-fn Hub.ask_west(edit self, message: ZoneMessage, now: MonotonicTime) -> List<Text> {
-  expect @hear("west", message, now)
-  @collect("west")
 }
 
 test "a failed handover costs a character no turn, and holds up nobody else's" {
@@ -179,7 +179,8 @@ test "a tick doesn't look at characters that are waiting for their turn" {
   var hub = crowded_west(2, now, window_size: 1)
   for name in ["0", "1"] { hub.command(name, "hit", 3, now) }
   hub.disconnect_player("1", hub.characters.at("1").player else panic("there's no player"), now)
-  for name in ["0", "1"] { expect hub.only_awaits_command_turn(name, now + 1h) }
+  for name in ["0", "1"] { expect hub.awaits_command_turn("west", name) }
+  expect hub.names_to_review(review_all: false, now + 1h) == []
 }
 
 test "a server that has been let go can't be undrained or given ground before it has gone" {

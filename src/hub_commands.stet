@@ -99,9 +99,13 @@ fn Hub.give_command_turns(edit self, server: Str, now: MonotonicTime) {
       // If its player has gone, `leave` follows the last command.
       if @characters.at(name).commands.held.is_empty() { @take_step(name, :check, now) }
     } else {
-      @zones.at_to_edit(server).command_turns.skip(name)
+      @skip_command_turn(server, name)
     }
   }
+}
+
+fn Hub.skip_command_turn(edit self, server: Str, name: Str) {
+  @zones.at_to_edit(server).command_turns.skip(name)
 }
 
 fn Hub.awaits_command_turn(self, server: Str, name: Str) -> Bool {

@@ -9,6 +9,19 @@ fn update_handover_turns(
   before: HandoverTurn?,
   after: HandoverTurn?,
 ) {
+  claim every server: Text { zones.has(server) == (old zones).has(server) }
+  claim every server: Text {
+    if (old zones).get(server) is some(was) and zones.get(server) is some(zone) {
+      identical(zone, Zone { ..was, handover_turns: zone.handover_turns })
+        and zone.handover_turns.has_moved(
+          name,
+          stage_at(server, before),
+          stage_at(server, after),
+          was.handover_turns,
+        )
+    }
+  }
+
   if before == after { return }
   if before is some(turn) {
     zones.at_to_edit(turn.server).handover_turns.remove(name, turn.stage)

@@ -25,10 +25,11 @@ fn Hub.review(edit self, now: MonotonicTime) {
         @has_attended_to(other, old self, now)
       } else {
         @characters.get(other) == (old @characters).get(other)
+          and (not @holds_commands_needlessly(other) or (old self).holds_commands_needlessly(other))
       }
     }
 
-    if review_all or not @only_awaits_command_turn(name, now) { @advance(name, now) }
+    @advance(name, now)
   }
 }
 
@@ -36,20 +37,21 @@ fn Hub.names_to_review(self, review_all: Bool, now: MonotonicTime) -> List<Text>
   claim every name: Text {
     result.has(name)
       == (@characters.get(name) is some(character)
-        and (review_all or character.needs_attention(now, awaits_turn: false)))
+        and (review_all or @needs_attention(name, character, now)))
   }
 
   claim every j, name in result { not result[..j].has(name) }
 
-  @characters.keys_where(
-    (_, character) => review_all or character.needs_attention(now, awaits_turn: false)
-  )
+  @characters.keys_where((name, character) => review_all or @needs_attention(name, character, now))
 }
 
-// Whether the character is in line to send its commands, and has nothing else due.
-fn Hub.only_awaits_command_turn(self, name: Str, now: MonotonicTime) -> Bool {
-  character = @characters.at(name)
-  character.phase is :running(owner)
-    and @awaits_command_turn(owner, name)
-    and not character.needs_attention(now, awaits_turn: true)
+// Commands that await a turn need nothing from a tick, since they go when their server has room.
+fn Hub.needs_attention(self, name: Str, character: Character, now: MonotonicTime) -> Bool {
+  claim if @characters.get(name) == character {
+    result == (character.has_step_due(now) or @holds_commands_needlessly(name))
+  }
+
+  if character.has_step_due(now) { return true }
+  :running(owner) = character.phase else return false
+  not character.commands.held.is_empty() and not @awaits_command_turn(owner, name)
 }

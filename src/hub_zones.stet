@@ -271,6 +271,10 @@ pub fn Hub.hear_zone(
 }
 
 fn Hub.hear_done(edit self, server: Str, count: Int, now: MonotonicTime) -> Bool {
+  claim every name: Text {
+    @is_unchanged(name, old self) or (old self).holds_commands_for(server, name)
+  }
+
   edit window = @zones.at_to_edit(server).window else return false
   if not window.hear_done(count) { return false }
   @give_command_turns(server, now)
