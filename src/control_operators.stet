@@ -3,22 +3,26 @@ part of control_port
 
 const pause_check_interval = 50ms
 
-unique type OperatorSession { link: Link } cleanup disconnect_operator(link)
+// However the connection ends, even in a panic, the hub hears of it.
+unique type OperatorConnection { link: Link } cleanup disconnect_operator(link)
 
 fn disconnect_operator(link: Link) { gateway.change((hub, _) => hub.disconnect_operator(link)) }
 
+// The connection ends when a read fails, which gets its `bye` from `gateway.send_goodbye`, or when
+// its mail ends, because they're too far behind or a write has failed. A bad line doesn't end it.
 fn serve_operator(edit connection: listener.Connection, name: Str) {
-  session = OperatorSession { link: gateway.change((hub, _) => hub.connect_operator(name)) }
+  link = gateway.change((hub, _) => hub.connect_operator(name))
+  _connected = OperatorConnection { link }
   Log.line("operator {name} connected")
   connection.idle_timeout = forever  // An operator may only watch.
 
   socket = connection.socket
   gateway.while_sending_mail(
-    session.link,
-    text => write_to_operator(socket, session.link, text),
-    () => take_requests(edit connection, session.link),
+    link,
+    text => write_to_operator(socket, link, text),
+    () => take_requests(edit connection, link),
   ) catch reason {
-    if reason is :closed and not has_overflowed(session.link) { wait_until_received(socket) }
+    if reason is :closed and not has_overflowed(link) { wait_until_received(socket) }
     fail reason
   }
 }
@@ -28,7 +32,7 @@ fn serve_operator(edit connection: listener.Connection, name: Str) {
 fn wait_until_received(socket: net.ConnId) {
   Net.shutdown(socket)
   while Net.unacked_bytes(socket) > 0 and Net.peek(socket) is not :broken {
-    if listener.is_draining() or tasks.sleep(pause_check_interval) is not :woke { return }
+    if gateway.is_shutting_down() or tasks.sleep(pause_check_interval) is not :woke { return }
   }
 }
 
@@ -39,12 +43,12 @@ fn write_to_operator(socket: net.ConnId, link: Link, text: Str) -> Bool {
     () => gateway.write(socket, text, forever),
     () => {
       if tasks.sleep(options.write_timeout) is not :woke { return }
-      while not has_overflowed(link) and not listener.is_draining() {
+      while not has_overflowed(link) and not gateway.is_shutting_down() {
         if tasks.sleep(pause_check_interval) is not :woke { break }
       }
 
       // Otherwise the shutdown would go on to wait for them to take their `bye`.
-      if listener.is_draining() { Net.close(socket) }
+      if gateway.is_shutting_down() { Net.close(socket) }
     },
   )
 }

@@ -13,6 +13,12 @@ const shutdown_check_interval = 1s
 const mail_posted = tasks.Notify.new()
 const intake_changed = tasks.Notify.new()
 
+// The listener calls a shutdown "draining", which has nothing to do with draining a server. It also
+// fails a canceled read this way.
+pub const shutdown = listener.EndReason.draining
+
+pub fn is_shutting_down() -> Bool { listener.is_draining() }
+
 pub shared port Gateway = SharedState<Hub>
 
 pub fn new(take hub: Hub) -> SharedState<Hub> { shared_state.new(hub, Hub.visit_tables) }
@@ -102,7 +108,7 @@ pub fn read_line_until_ended(
 // Waits until `is_ready` is true of the hub, which then has to wake the link's reader.
 pub fn wait_until(link: Link, is_ready: pure fn(Hub) -> Bool) {
   while not shared_state.read(Gateway, is_ready) {
-    if tasks.is_canceled() or listener.is_draining() { fail listener.EndReason.draining }
+    if tasks.is_canceled() or is_shutting_down() { fail shutdown }
     _ = signal(:reader(link))
       .wait_until(shutdown_check_interval, () => shared_state.read(Gateway, is_ready))
   }
