@@ -73,6 +73,7 @@ pub fn Hub.sign_out(edit self, name: Str, link: Link, now: MonotonicTime) {
   @advance(name, now)
 }
 
+// No character may keep a link that's closed, so this ends the session too, if nothing else has.
 pub fn Hub.disconnect_player(edit self, name: Str, link: Link, now: MonotonicTime) {
   require @mailroom.is_for(link, :player(name))
 

@@ -24,18 +24,6 @@ pub const options: listener.Options = listener.Options {
   files_per_connection: 0,
 }
 
-// However the connection ends, even in a panic, the hub hears of it.
-unique type PlayerSession { name: Text, link: Link } cleanup disconnect_player(name, link)
-
-fn disconnect_player(name: Str, link: Link) {
-  gateway.change((hub, now) => hub.disconnect_player(name, link, now))
-}
-
-// The character is let go as soon as its commands end, though its player may have mail yet to read.
-unique type Playing { name: Text, link: Link } cleanup sign_out(name, link)
-
-fn sign_out(name: Str, link: Link) { gateway.change((hub, now) => hub.sign_out(name, link, now)) }
-
 spec fn has_signed_in(name: Str, link: Link) -> Bool {
   any Hub.connect_player(_, signed_in, _) returned given { signed_in == name and given == link }
 }
@@ -62,36 +50,58 @@ pub fn handle_connection(edit connection: listener.Connection, ticket_key: setti
   name = ticket.verify(given, ticket_key.expose(), Clock.now())
     else return connection.send("bye bad ticket\n")
   if not config.has_memory_for_growth() { fail listener.EndReason.full }
+  serve_player(edit connection, name)
+}
 
+// A player's part ends in two stages, and the hub hears of each, even in a panic. The session ends
+// when their commands do, which lets their character be put away. The connection lasts until the
+// mail that was waiting has gone.
+unique type PlayerSession { name: Text, link: Link } cleanup sign_out(name, link)
+unique type PlayerConnection { name: Text, link: Link } cleanup disconnect(name, link)
+
+fn sign_out(name: Str, link: Link) { gateway.change((hub, now) => hub.sign_out(name, link, now)) }
+
+fn disconnect(name: Str, link: Link) {
+  gateway.change((hub, now) => hub.disconnect_player(name, link, now))
+}
+
+fn serve_player(edit connection: listener.Connection, name: Str) {
   link = gateway.change((hub, now) => hub.connect_player(name, now))
-  session = PlayerSession { name, link }
+  _connected = PlayerConnection { name, link }
   connection.idle_timeout = forever  // A player may only listen. TCP keepalive drops a dead one.
   socket = connection.socket
   gateway.while_sending_mail(
     link,
     text => gateway.write(socket, text, options.write_timeout),
-    () => take_commands(edit connection, session.name, link),
+    () => run_session(edit connection, name, link),
   )
 }
 
-fn take_commands(edit connection: listener.Connection, name: Str, link: Link) {
-  _playing = Playing { name, link }
+// Every way for a session to end is here. If the hub ended it, the mail has its `bye replaced` or
+// `bye too slow`. A failed read or a shutdown gets its `bye` from `gateway.send_goodbye`.
+fn run_session(edit connection: listener.Connection, name: Str, link: Link) {
+  _session = PlayerSession { name, link }
   var inbox = Inbox(link, max_line_size)
   while inbox.next_line(edit connection, hub => hub.intake(name, link)) is some(line) {
     command =
       protocol.printable_text(line) else return gateway.change((hub, _) => hub.reject_line(link))
-    if not keep_to_pace(name, link) { return }
-    gateway.change((hub, now) => hub.hear_player(name, link, command, now))
+    match keep_to_pace(name, link) {
+      :allowed => gateway.change((hub, now) => hub.hear_player(name, link, command, now))
+      :replaced => return
+      :shutting_down => fail gateway.shutdown
+    }
   }
 }
 
-// Waits until the player's pace allows another command. Returns false if the connection is replaced
-// first, which leaves that allowance to the new one.
-fn keep_to_pace(name: Str, link: Link) -> Bool {
+type PaceOutcome = allowed | replaced | shutting_down
+
+// Waits until the player's pace allows another command. A connection that's replaced first leaves
+// that allowance to the new one.
+fn keep_to_pace(name: Str, link: Link) -> PaceOutcome {
   while not rate.spend(pace, name, 1) {
-    if tasks.sleep(pace.per / pace.n) is not :woke { fail listener.EndReason.draining }
-    if shared_state.read(Gateway, hub => hub.intake(name, link)) is :closed { return false }
+    if tasks.sleep(pace.per / pace.n) is not :woke { return :shutting_down }
+    if shared_state.read(Gateway, hub => hub.intake(name, link)) is :closed { return :replaced }
   }
 
-  true
+  :allowed
 }
