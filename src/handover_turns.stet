@@ -27,7 +27,7 @@ pub spec fn HandoverTurns.has_moved(
   to: Stage?,
   since: HandoverTurns,
 ) -> Bool {
-  (if from == to or (from != :under_way and to != :under_way) {
+  (if (from == :under_way) == (to == :under_way) {
     @under_way_count == since.under_way_count and @under_way == since.under_way
   } else if to == :under_way {
     @under_way_count == since.under_way_count + 1 and @under_way == since.under_way.with_key(name)

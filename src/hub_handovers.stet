@@ -9,6 +9,7 @@ fn update_handover_turns(
   before: HandoverTurn?,
   after: HandoverTurn?,
 ) {
+  proved require before != after
   claim every server: Text { zones.has(server) == (old zones).has(server) }
   claim every server: Text {
     if (old zones).get(server) is some(was) and zones.get(server) is some(zone) {
@@ -22,7 +23,6 @@ fn update_handover_turns(
     }
   }
 
-  if before == after { return }
   if before is some(turn) {
     zones.at_to_edit(turn.server).handover_turns.remove(name, turn.stage)
   }

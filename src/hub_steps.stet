@@ -89,9 +89,12 @@ fn Hub.take_step(edit self, name: Str, cause: Cause, now: MonotonicTime) {
 
   turn = character.handover_turn()
   if character.phase is :gone { @characters.remove(name) }
-  if turn?.stage == :under_way and turn != earlier_turn { @next_handover_id += 1 }
-  update_handover_turns(edit @zones, name, earlier_turn, turn)
-  if earlier_turn is some(earlier) { @drop_command_turn_if_moved(earlier.server, name) }
+  if turn != earlier_turn {
+    if turn?.stage == :under_way { @next_handover_id += 1 }
+    update_handover_turns(edit @zones, name, earlier_turn, turn)
+    if earlier_turn is some(earlier) { @drop_command_turn_if_moved(earlier.server, name) }
+  }
+
   @send_orders(name, orders)
 }
 

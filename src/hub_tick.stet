@@ -51,7 +51,8 @@ fn Hub.needs_attention(self, name: Str, character: Character, now: MonotonicTime
     result == (character.has_step_due(now) or @holds_commands_needlessly(name))
   }
 
-  if character.has_step_due(now) { return true }
-  :running(owner) = character.phase else return false
-  not character.commands.held.is_empty() and not @awaits_command_turn(owner, name)
+  character.has_step_due(now)
+    or (not character.commands.held.is_empty()
+      and character.phase is :running(owner)
+      and not @awaits_command_turn(owner, name))
 }
