@@ -65,143 +65,13 @@ head -2 <&4
 # moved ann spare east
 ```
 
-## Upgrade a server
-Drain it to a spare server, and wait for `down`. It's then safe to stop, and the toy server ends by itself. Start the new version, with no claim, and move each of its areas back. Going on from above:
+Stop the gateway, and the toy servers end with it:
 
 ```bash
-echo "drain east spare" >&4
-head -4 <&4
-# ok
-# moved ann east spare
-# drained east
-# down east
-ZONE_TOKEN=token-of-the-east tmp/zone --gateway 127.0.0.1:7001 &
-head -1 <&4
-# up east
-echo "move 1 east" >&4
-head -2 <&4
-# ok
-# moved ann spare east
+kill $gateway
 ```
 
-`drain spare east` would give all the areas back at once, and retire the spare. If a drain doesn't finish, `status` shows what the server still owns and any `stuck` character, and `watch` shows why handovers fail. To back out of one, send `undrain east` and then `drain spare east`.
-
-## Restart a hung server
-Start a fresh one with the same token. It's let in at once, and replaces the old one, which gets `bye replaced`. Its players are back about 4 seconds after the old one's last ping. Going on from above:
-
-```bash
-ZONE_TOKEN=token-of-the-east tmp/zone --gateway 127.0.0.1:7001 &
-head -1 <&3
-# interrupted
-echo "go 0 0" >&3
-head -1 <&3  # The toy server saves nothing, so it counts from 1 again.
-# event step 1 at 180 0 on east
-head -2 <&4
-# replaced east
-# entered ann east
-kill $gateway  # The toy servers end with it.
-```
-
-A server that gets `bye replaced` shouldn't dial in again, or the two will keep replacing each other.
-
-## Settings
-| Setting | Meaning |
-|-|-|
-| `--listen HOST:PORT` | Where players connect. |
-| `--control HOST:PORT` | Where zone servers and operators connect. |
-| `--margin 10` | How far a character may stray from its owner's areas before it's handed over. |
-| `--max-hold 500ms` | How long a handover may take before it's called off. It's checked every 50 ms. |
-| `--spawn-x 0`, `--spawn-y 0` | Where a character enters. |
-| `TICKET_KEY` | The key that signs players' tickets, of at least 16 bytes. |
-| `ZONE_TOKENS`, `OPERATOR_TOKENS` | `name:token` pairs, separated by commas. A server goes by its token's name. |
-
-Nothing is encrypted, so keep the control port on a private network, and put a TLS proxy in front of the players' port.
-
-## The protocol
-Each message is a line of UTF-8 over TCP, with no byte below 0x20. A name is 1 to 32 letters, digits, `_` or `-`. Coordinates are whole numbers within a billion of 0, and an area `X0 Y0 X1 Y1` includes its low edges but not its high ones. The gateway answers a good first line with `welcome NAME`, and sends `bye REASON` before it ends a connection.
-
-**Discard a last line that has no newline.** A peer that's behind in reading when its connection ends may be cut off partway through a line, or reset, and may get no `bye`. Every line that has its newline is whole.
-
-A peer is dropped for not reading when it's too far behind, or when lines are waiting for it and its socket has taken nothing for too long:
-
-| Peer | Too far behind | Too long |
-|-|-|-|
-| A player | 256 KB | About 60 seconds |
-| A zone server | 64 MB | About 5 seconds, even if it's pinging |
-| An operator | 16 MB | No limit, even after they have shut down their sending side |
-
-### Players
-The first line is `play NAME.EXPIRY.SIGNATURE`, where the expiry is in Unix seconds and the signature is the HMAC-SHA-256 of `NAME.EXPIRY`, in hex. Every later line, of up to 1,024 bytes, is a command for the game.
-
-The player gets `event TEXT` from the game, and sees nothing of a handover. `interrupted` means that their server was lost or replaced, so their latest commands may not have taken effect. The connection stays open, and later commands wait for the next owner.
-
-**A player may hang up at any time.** Every whole command that has reached the gateway's machine by then goes to the owner, once and in order, and `leave` follows the last. They're still paced and held as usual, so the character stays for as long as that takes. Events for the player are discarded, and an unfinished last line isn't a command. What the player's own machine hadn't yet sent may never arrive.
-
-**Where the gateway itself ends a connection, it may leave later commands untaken.** It does that for a bad or overlong line, a slow reader, a second sign-in or a shutdown. A bad line, a second sign-in and a shutdown also cut short the commands of a player who has already hung up. Those that are delivered have no gap, and come before any from a newer connection. A player who signs in again is welcomed at once.
-
-**However a session ends, `leave` follows the last command within a second,** whatever the player has left unread, unless they have signed in again. The connection stays open for the events that were already waiting.
-
-### Zone servers
-The first line is `zone TOKEN window SIZE`, with a size from 1 to 100,000, or just `zone TOKEN` for no window. A line may have 8,192 bytes, and a bad one ends the connection.
-
-| The server sends | Meaning |
-|-|-|
-| `ping` | Answered by `pong`. Send one every second. |
-| `done COUNT` | How many commands it has applied on this connection, in all. There's no answer. It's a bad line if the count is below its last or above what it was sent, or if it has no window. |
-| `claim X0 Y0 X1 Y1` | Answered by `area …` or `error REASON`. |
-| `at NAME X Y` | A character's position. |
-| `tell NAME TEXT` | An event for its player. |
-
-| The gateway sends | The server has to |
-|-|-|
-| `area ID X0 Y0 X1 Y1` | Note that it holds this area. A split may shrink it, and a merge may grow it. |
-| `vacate ID` | Note that it no longer holds this area. It goes on running each character until that one is handed over. |
-| `enter NAME X Y [STATE]` | Run the character. With no state, load it from the game's own storage, and report its position if it differs. The position may be outside this server's areas, as when another server is offline. |
-| `command NAME NUMBER TEXT` | Apply the command. Numbers count up from 1, across handovers. |
-| `leave NAME` | Stop running it, save it and answer `left NAME`. |
-| `expect NAME X Y` | Get ready, if it likes. The character is likely to arrive within a second. |
-| `freeze NAME ID` | Stop running it, but keep it, and answer `frozen NAME ID X Y STATE`. The state is any text. |
-| `offer NAME ID X Y STATE` | Answer `refuse NAME ID`, or load it without running it and answer `ready NAME ID`. |
-| `own NAME` | Run the character that it was offered. |
-| `drop NAME` | Discard the frozen character, which has a new owner. |
-| `resume NAME` | Run the frozen character again. The handover was called off. |
-| `forget NAME` | Discard the warning or the offer. |
-| `bye drained` | Stop, if it likes. It has no characters left, and the connection ends. |
-| `bye replaced` | Stop running its characters. A newer connection has signed in as this server, and this one ends. |
-
-So a handover is `expect`, `freeze`, `offer`, and then either `drop` and `own`, or `forget` and `resume`. The held commands follow `own` or `resume`.
-
-**A server runs characters on a lease.** It has to stop running them all, and close its connection, once 3 seconds have passed since it sent the latest ping that has been answered. Its sign-in counts as the first ping. It also has to stop when the connection ends. A `pong` comes after the lines that were sent before it, so a server that falls seconds behind in reading loses its lease. The gateway drops a server that's silent for 5 seconds, and gives a lost server's characters to nobody for another 4, apart from one whose `frozen` state it has already offered. The rest then come back from the game's storage, so a server should save now and then, and on `freeze`.
-
-**A good sign-in replaces any connection that the server already has,** however recently that was heard from. One with a bad token or a bad line replaces nothing.
-- The new connection gets its `area` lines and then `welcome`, as after any absence. It has the window that it asked for, or none, its `done` counts from 0, and it isn't draining. The areas never go offline.
-- The old connection gets `bye replaced` and is closed. Its lines that haven't been taken by then are ignored.
-- The server starts with no characters, and a handover to it is called off as `server_lost`. The players whose characters it owned get `interrupted`, and their commands are held.
-- The old server may only be cut off, and still running those characters. So they enter again, from the game's storage, 4 seconds after its last `ping` or its sign-in: 3 for its lease, and 1 for it to save them. If that's past, or a character's `frozen` state has already been offered, there's no wait.
-
-**A window keeps an overloaded server within reach.** The server is sent no command while SIZE commands are not yet done. The rest are held, which slows their players and drops nothing. As room comes free, the characters that are waiting take turns, one command each. No other line waits for the window, except that `leave` follows the last command. So the server keeps its lease, and a split can move its characters, whose held commands go to their next owner. With no window, a server that can't keep up falls ever further behind, until its handovers time out and its lease ends.
-
-**To choose a window's size,** take what the server applies in a tenth of a second when it's busy, such as 250 for 2,500 commands a second.
-- A `freeze` can be behind one full window, and its `offer` behind another at the next server. Both have to be worked through well within `--max-hold`, so too large a window brings the timeouts back.
-- Too small a window leaves the server idle. It has to cover what's applied between two `done` lines, plus a round trip to the gateway. So send `done` several times in each window, say every 20 ms. The toy server sends one for each quarter of its window.
-
-### Operators
-The first line is `operator TOKEN`. Each reply ends with a line that begins with `ok` or `error`. Requests that have arrived are carried out even if the operator hangs up.
-
-| Request | Reply |
-|-|-|
-| `status` | `server NAME CHARACTERS` for each connected server, `area ID X0 Y0 X1 Y1 SERVER CHARACTERS` for each area, `draining SERVER` for each that's draining, sorted by name, and then `stuck NAME SERVER`, sorted by name, for each character whose `leave` has gone unanswered for 5 seconds. |
-| `where NAME` | `ok X Y SERVER`, with `(none)` if it has no owner. |
-| `split ID x LINE SERVER`, or with `y` | `ok ID`, for the new area. It's the part from the line upward, and goes to that server. |
-| `move ID SERVER` | `ok`. The whole area goes to that server, even from one that's offline. |
-| `merge ID OTHER` | `ok`, or `error not a rectangle` unless the two make exactly one. ID grows and keeps its server, which has to be connected. OTHER's id is never used again. |
-| `drain SERVER TO` | `ok`, or `error same server`. All of SERVER's areas go to TO, and both have to be connected. SERVER is then draining. |
-| `undrain SERVER` | `ok`, or `error not draining`. The areas don't come back by themselves. |
-| `watch` | `ok`, and from then on `up SERVER`, `replaced SERVER`, `drained SERVER`, `down SERVER`, `entered NAME SERVER`, `leaving NAME SERVER`, `moved NAME FROM TO` and `stayed NAME FROM TO WHY`. A server that's replaced gets no `down` or `up`. |
-
-A request is checked for `error no such area`, then for its shape, then for `error no such server`, and then for `error draining`. One that's refused changes nothing. After one that's accepted, characters follow by ordinary handovers. A server with no areas hands over all of its characters, wherever they stand, each to the server at which it would enter.
-
-**A draining server can't be given ground,** by its own `claim` or by an operator. It runs each of its characters until that one is handed over or put away, however long that takes. Once it owns none and has no part in a handover, it gets `bye drained`, and watchers see `drained` and then `down`. If it's lost first, that's a loss like any other. It isn't draining when it next signs in.
+[docs/OPERATING.md](docs/OPERATING.md) has the settings and an operator's requests, and [docs/PROTOCOL.md](docs/PROTOCOL.md) has what players and zone servers send.
 
 ## What's proved
 These hold for every input, within one run of the gateway. In them:

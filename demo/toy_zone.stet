@@ -1,6 +1,6 @@
-// The smallest game that plays a zone server's part, written from README.md and sharing no code
-// with the gateway. `go DX DY` moves a character, and its state is how many commands it has had.
-// It panics at any line that the protocol doesn't allow.
+// The smallest game that plays a zone server's part, written from docs/PROTOCOL.md and sharing no
+// code with the gateway. `go DX DY` moves a character, and its state is how many commands it has
+// had. It panics at any line that the protocol doesn't allow.
 
 pub type Mode = running | frozen | offered
 

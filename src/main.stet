@@ -1,4 +1,4 @@
-// A game gateway that hands characters between zone servers. README.md has its settings and its
+// A game gateway that hands characters between zone servers. docs/ has its settings and its
 // protocol.
 
 import cli

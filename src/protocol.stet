@@ -1,4 +1,4 @@
-// The lines that zone servers and operators send and get. README.md describes them.
+// The lines that zone servers and operators send and get. The pages in docs/ describe them.
 import ./character { Action, Order, Report }
 import ./geometry { Axis, Coordinate, Point, Rectangle }
 import ./window { WindowSize }

@@ -1,6 +1,5 @@
 // Judges the gateway by the lines that pass between it and the zone servers, at the moment when it
-// sends or reads them. It's written from README.md and NOTES.md, and shares no code with the
-// gateway.
+// sends or reads them. It's written from docs/ and NOTES.md, and shares no code with the gateway.
 
 const max_hold = 500ms
 const lease_wait = 4s

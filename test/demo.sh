@@ -1,6 +1,6 @@
 #!/usr/bin/env bash
-# Runs README.md's bash blocks, and expects the output that their lowercase comments show. West
-# starts late, as it may on a busy machine.
+# Runs the pages' bash blocks, and expects the output that their lowercase comments show. West starts
+# late, as it may on a busy machine.
 set -eu
 project=$(dirname "$(dirname "$(realpath "$0")")")
 if ! command -v openssl >/dev/null; then
@@ -19,11 +19,20 @@ exec "$zone" "\$@"
 END
 chmod +x tmp/zone
 
-sed -n '/^```bash$/,/^```$/p' "$project/README.md" |
-  sed -e '/^```/d' -e '/^stet build/d' \
-    -e "s/\b7000\b/@players/g; s/\b7001\b/$((PORT + 1))/g; s/@players/$PORT/g" >demo
-echo wait >>demo
-sed -n 's/^# \([a-z]\)/\1/p' demo >expected
+blocks() {
+  sed -n '/^```bash$/,/^```$/p' "$project/$1" |
+    sed -e '/^```/d' -e '/^stet build/d' \
+      -e "s/\b7000\b/@players/g; s/\b7001\b/$((PORT + 1))/g; s/@players/$PORT/g"
+}
 
-timeout 60 bash demo >printed
-grep -Ev '^(players|control) on ' printed | diff expected -
+run() {
+  { cat; echo wait; } >demo
+  sed -n 's/^# \([a-z]\)/\1/p' demo >expected
+  timeout 60 bash demo >printed
+  grep -Ev '^(players|control) on ' printed | diff expected -
+}
+
+blocks README.md | run
+
+# The operator's examples take the place of README.md's last step, which stops the gateway.
+{ blocks README.md | sed '$d'; blocks docs/OPERATING.md; } | run
