@@ -12,6 +12,10 @@ This page is for whoever runs the gateway and its zone servers. [PROTOCOL.md](PR
 | `TICKET_KEY` | The key that signs players' tickets, of at least 16 bytes. |
 | `ZONE_TOKENS`, `OPERATOR_TOKENS` | `name:token` pairs, separated by commas. A server goes by its token's name. |
 
+A token has to fit in a sign-in of 512 bytes, which leaves 507 for a server's, less its ` window SIZE`, and 503 for an operator's. A server's token can't contain ` window `, or end in ` window`. The gateway starts with such a token, but nobody can sign in with it.
+
+The control port takes 1,100 connections, from servers and operators together, and then says `bye full`. A replaced connection counts until it closes, so if hundreds of servers are restarted at once, some may have to dial in again.
+
 Nothing is encrypted, so keep the control port on a private network, and put a TLS proxy in front of the players' port.
 
 ## An operator's requests
@@ -27,6 +31,8 @@ An operator connects to the control port, and their first line is `operator TOKE
 | `drain SERVER TO` | `ok`, or `error same server`. All of SERVER's areas go to TO, and both have to be connected. SERVER is then draining. |
 | `undrain SERVER` | `ok`, or `error not draining`. The areas don't come back by themselves. |
 | `watch` | `ok`, and from then on `up SERVER`, `replaced SERVER`, `drained SERVER`, `down SERVER`, `entered NAME SERVER`, `leaving NAME SERVER`, `moved NAME FROM TO` and `stayed NAME FROM TO WHY`. A server that's replaced gets no `down` or `up`. |
+
+`status` gives no sign of a server that pings but never sends `done`. It's listed like any other, while its window stays full and its players' commands are held.
 
 A request is checked for `error no such area`, then for its shape, then for `error no such server`, and then for `error draining`. One that's refused changes nothing. After one that's accepted, characters follow by ordinary handovers. A server with no areas hands over all of its characters, wherever they stand, each to the server at which it would enter.
 
@@ -69,4 +75,6 @@ head -2 <&4
 kill $gateway  # The toy servers end with it.
 ```
 
-A server that gets `bye replaced` shouldn't dial in again, or the two will keep replacing each other.
+**Start the fresh server before you stop the hung one.** If the old connection closes first, that's a loss, and the players wait 4 seconds from the closing and not from the last ping.
+
+**Then make sure that the hung one is stopped.** If it wakes and dials in again, it replaces its replacement, and the players are interrupted a second time.
