@@ -27,11 +27,11 @@ None.
 - There can be 1,000 areas at a time.
 - A server keeps its areas while it's offline. Another server can take one over meanwhile by claiming exactly that rectangle.
 - A character that walks onto unclaimed ground, or into an offline server's area, stays with its owner, if that holds any area.
-- The nearest area, at whose server a character enters, is found by counting steps along the axes. When its own area is served again, it goes there by an ordinary handover.
+- The nearest area, at whose server a character enters, is found by counting steps along the axes, and the lowest id wins a tie. When its own area is served again, it goes there by an ordinary handover.
 
 ### Handovers
 - A failed handover is tried again after 2 seconds. One that's no longer due when `frozen` or `ready` comes is called off as `turned_back`.
-- Characters that wait for a handover play on, and take their turns in the order in which they became due. One that steps back, or whose handover fails, goes to the back when it's next due.
+- A server hands over at most 64 characters at a time. The rest play on, and take their turns in the order in which they became due. One that steps back, or whose handover fails, goes to the back when it's next due.
 - A warning is withdrawn 2 seconds after the last prediction that supported it.
 
 ### Players and their commands

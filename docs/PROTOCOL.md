@@ -59,7 +59,7 @@ So a handover is `expect`, `freeze`, `offer`, and then either `drop` and `own`, 
 
 **A server that signs in again is told which areas it still holds,** before its `welcome`. If one was split meanwhile, repeating the first `claim` gets `error overlaps another area`, but the server keeps its part.
 
-**A server runs characters on a lease.** It has to stop running them all, and close its connection, once 3 seconds have passed since it sent the latest ping that has been answered. Its sign-in counts as the first ping. It also has to stop when the connection ends. A `pong` comes after the lines that were sent before it, so a server that falls seconds behind in reading loses its lease. The gateway drops a server that's silent for 5 seconds, and gives a lost server's characters to nobody for another 4, apart from one whose `frozen` state it has already offered. The rest then come back from the game's storage, so a server should save now and then, and on `freeze`.
+**A server runs characters on a lease.** It has to stop running them all, and close its connection, once 3 seconds have passed since it sent the latest ping that has been answered. Its sign-in counts as the first ping. It also has to stop when the connection ends. A `pong` comes after the lines that were sent before it, so a server that falls seconds behind in reading loses its lease. The gateway drops a server that's silent for 5 seconds, and gives a lost server's characters to nobody for another 4, apart from one whose `frozen` state it has already offered. The rest then come back from the game's storage, so a server should save now and then, and on `freeze`. No character enters in a gateway's first 4 seconds, since an earlier gateway's leases may still be running.
 
 **A good sign-in replaces any connection that the server already has,** however recently that was heard from. One with a bad token or a bad line replaces nothing.
 - The new connection gets its `area` lines and then `welcome`, as after any absence. It has the window that it asked for, or none, its `done` counts from 0, and it isn't draining. The areas never go offline.
