@@ -5,7 +5,9 @@ An online game's world is often divided among several servers, and its players s
 Zone servers dial in and claim rectangular *areas* of the map. The gateway carries each player's commands to the server that owns their character. When the character strays more than a *margin* beyond that server's areas, the gateway holds its commands for a moment and hands it to the next server, which is a *handover*. An operator can split a crowded area, merge it again, or drain a server before an upgrade, and no player is disconnected.
 
 ## Try it
-You need `stet` and `openssl`. In bash, from the project's folder, build the gateway and a toy zone server, and start a world with a border at x = 100:
+You need `stet` and `openssl`. The lowercase comments show what each step prints, apart from the programs' own logs.
+
+In bash, from the project's folder, build the gateway and a toy zone server, and start a world with a border at x = 100:
 
 ```bash
 stet build

@@ -15,11 +15,11 @@ part hub_zones
 import shared_state { Table, Visitor }
 import ./atlas { Atlas }
 import ./character { Character, Order, Report, Rules, Surroundings, lease_wait }
+import ./command_turns { CommandTurns }
 import ./geometry { Axis, Coordinate, Point, Rectangle }
 import ./handover_turns { HandoverTurn, HandoverTurns, stage_at }
 import ./mailroom { Link, Mail, Mailroom, Task }
 import ./protocol { OperatorRequest, ZoneMessage }
-import ./command_turns { CommandTurns }
 import ./window { Window, WindowSize }
 
 pub data Settings { spawn: Point, rules: Rules }

@@ -48,7 +48,7 @@ spec fn were_returned(orders: [Order]) -> Bool {
 
 // If a step was due, it has been taken: a handover that's out of time is called off, a character
 // that was waiting for a connected server enters it, and one whose player is done is put away.
-// Only one that was running already is held back.
+// Only one that was running already awaits a handover turn.
 spec fn Hub.has_taken_due_step(self, name: Str, since: Hub, now: MonotonicTime) -> Bool {
   phase = @characters.get(name)?.phase
   if since.characters.get(name) is some(before) {
