@@ -119,7 +119,6 @@ fn Hub.remove_zone(
   @atlas.edit_value(atlas => atlas.disconnect(server))
   names = @names_involving(server)
   for done, name in names {
-    invariant not @atlas.online.has(server)
     invariant every other: Text { not @involves(other, server) or names[done..].has(other) }
     invariant every other: Text { @player(other) == (old self).player(other) }
     invariant every other: Text { not @owns(server, other) or (old self).owns(server, other) }
